@@ -1,0 +1,57 @@
+// The messages that the feeds carry, and how they're read from a datagram.
+must not panic
+
+import time
+import ./trades { Dollars, Kind, Number, Price, Shares, Symbol, Trade }
+
+pub type Body = trade(Trade) | heartbeat
+
+// `sent` is when the exchange sent the message, which may be long after the trade that it's about.
+pub data Message { number: Number, sent: Moment, body: Body }
+
+pub data Datagram { messages: List<Message> = [], bad_lines: Size = 0 }
+
+// A bad line is left out, and doesn't spoil the others.
+pub fn parse_datagram(bytes: [u8]) -> Datagram {
+  // A web page can send STUN messages to a local port, with lines of its choice inside. Those
+  // always have a zero byte.
+  if bytes.has(0) { return Datagram { bad_lines: 1 } }
+
+  lines = bytes.split('\n').filter(line => not line.trim().is_empty())
+  parsed = lines.map(line => parse_line(line))
+  Datagram {
+    messages: parsed.filter_map(message => message),
+    bad_lines: parsed.count(message => message is none),
+  }
+}
+
+pub fn parse_line(line: [u8]) -> Message? {
+  words = (try line.utf8()).words().list()
+  [number, sent, ..] = words[..] else return none
+  Message {
+    number: try parse_number(number),
+    sent: try time.parse(sent),
+    body: try parse_body(words[2..]),
+  }
+}
+
+fn parse_body(words: [Str]) -> Body? {
+  match words {
+    ["TRADE", ..] => :trade(try parse_trade(words[1..]))
+    ["HEARTBEAT"] => :heartbeat
+    else => none
+  }
+}
+
+fn parse_trade(words: [Str]) -> Trade? {
+  [symbol, traded_at, price, shares, kind] = words else return none
+  Trade {
+    symbol: try Symbol.of(symbol),
+    time: try time.parse(traded_at),
+    price: try Price.of(try Dollars.read(price)),
+    shares: try Shares.of(try shares.parse_digits(10)),
+    kind: try Kind.of(kind),
+  }
+}
+
+fn parse_number(word: Str) -> Number? { Number.of(try word.parse_digits(10)) }
