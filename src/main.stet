@@ -1,13 +1,17 @@
 // Collects trades from two UDP feeds, and serves price bars to charts. README.md has the protocols.
 import cli
+import io
 import net
+import settings
 import system
 import tasks
 import server/listener
+import server/rules
 import server/saved_state
 import server/saved_state_disk
 import ./collector
 import ./inbox { Arrivals, Inbox }
+import ./kinds
 import ./state { database }
 import ./talk
 
@@ -16,6 +20,7 @@ data Options is cli.Cli {
   listen: net.Address,  // where charts connect, over TCP
   feed_a: net.Address,  // where one feed arrives, over UDP
   feed_b: net.Address,  // where the other feed arrives
+  kinds: cli.File,      // the CSV table of which kinds of trade affect prices
   data: cli.File?,      // the folder that holds the trades and bars (data by default)
 }
 
@@ -39,8 +44,14 @@ fn serve(address: net.Address, feed_a: net.Socket, feed_b: net.Socket) -> Bool {
 fn main() {
   system.private_file_modes()  // so that this machine's other users can't read what it saves
   options = cli.read<Options>("bars")
+  table_text = io.read_text(options.kinds.path()) catch e {
+    fail settings.invalid("--kinds", "{e}")
+  }
+
+  kinds_table = kinds.parse(table_text)
   folder: Path = options.data?.path() else "data"
   with saved_state.Store = saved_state_disk.open_in(database, folder) {
+    database.change(rules.no_caller(), (state, _) => state.set_kinds(kinds_table))
     feed_a = net.listen_udp(options.feed_a.host, options.feed_a.port)
     feed_b = net.listen_udp(options.feed_b.host, options.feed_b.port)
     has_listened = database.upkeep().run(() => serve(options.listen, feed_a, feed_b))

@@ -7,10 +7,13 @@ const arguments: [Str] = [
   "--listen=127.0.0.1:8090",
   "--feed-a=127.0.0.1:9001",
   "--feed-b=127.0.0.1:9002",
+  "--kinds=kinds.csv",
 ]
 
+const kinds_csv = "kind,affects\nregular,prices\nodd_lot,volume\n"
+
 fn with_server(scenario: fn()) {
-  scenarios.run(main, settings: arguments, () => {
+  scenarios.run(main, settings: arguments, files: [("kinds.csv", kinds_csv)], () => {
     udp_connect_to("A", 9001)
     udp_connect_to("B", 9002)
     scenario()
@@ -28,6 +31,50 @@ fn ask(connection: Str, request: Str) -> List<Text> {
 fn at(clock: Str) -> Text { "2027-01-08T{clock}Z" }
 
 fn heartbeat(number: Int, clock: Str) -> Text { "{number} {at(clock)} HEARTBEAT" }
+
+fn trade(number: Int, clock: Str, price: Int, kind: Str = "regular") -> Text {
+  "{number} {at(clock)} TRADE ACME {at(clock)} {price} 100 {kind}"
+}
+
+fn window(length: Str) -> Text { "ACME {length} {at("14:00:00")} {at("15:00:00")}" }
+
+// Returns a reply's bars, with just the hour and minute of each one's start.
+fn bars_in(reply: [Text]) -> List<Text> {
+  expect reply[0].starts_with("OK {reply.size - 1} ")
+  reply[1..].map(line => line.trim_prefix("2027-01-08T").replace(":00Z", ""))
+}
+
+fn chart(length: Str) -> List<Text> { bars_in(ask("chart", "BARS {window(length)}")) }
+
+test "trades from both feeds make bars at every length" {
+  with_server(() => {
+    expect ask("chart", "BARS {window("1m")}") == ["OK 0 -"]
+    feed("A", [trade(1, "14:30:05", 10), trade(2, "14:30:40", 12), trade(3, "14:31:00", 9)])
+    feed("B", [trade(3, "14:31:00", 9), trade(4, "14:35:00", 99, "odd_lot")])
+    expect chart("1m")
+      == ["14:30 10 12 10 12 200 2 ok", "14:31 9 9 9 9 100 1 ok", "14:35 - - - - 100 1 ok"]
+    expect chart("5m") == ["14:30 10 12 9 9 300 3 ok", "14:35 - - - - 100 1 ok"]
+    expect chart("15m") == ["14:30 10 12 9 9 400 4 ok"]
+    expect chart("1h") == ["14:00 10 12 9 9 400 4 ok"]
+    expect chart("1d") == ["00:00 10 12 9 9 400 4 ok"]
+  })
+}
+
+test "a trade that's reported late goes in the bar of its own time" {
+  with_server(() => {
+    feed("A", [trade(1, "14:30:05", 10)])
+    feed("A", ["2 {at("14:50:00")} TRADE ACME {at("14:30:01")} 10.25 5 regular"])
+    expect chart("1m") == ["14:30 10.25 10.25 10 10 105 2 ok"]
+    expect ask("chart", "BARS {window("1m")}")[0].ends_with(at("14:50:00"))
+  })
+}
+
+test "a kind that isn't in the table adds only volume, and marks its bar" {
+  with_server(() => {
+    feed("A", [trade(1, "14:30:05", 10), trade(2, "14:30:06", 99, "novel")])
+    expect chart("1m") == ["14:30 10 10 10 10 200 2 incomplete"]
+  })
+}
 
 test "a message is kept once, whichever feeds deliver it, and outlasts a power failure" {
   with_server(() => {

@@ -1,10 +1,13 @@
 // Everything that's saved, and the one path by which the feeds' messages change it.
 import server/saved_state
 import server/store
+import ./charts { Charts }
+import ./kinds { Kinds }
 import ./messages { Message }
 import ./tape { Tape }
+import ./trades { Number, Trade }
 
-pub type State { pub readonly tape: Tape = Tape() }
+pub type State { pub readonly tape: Tape = Tape(), pub readonly charts: Charts = Charts() }
 pub State is store.Tables
 
 pub const database = saved_state.Database<State>.new()
@@ -15,7 +18,16 @@ pub State is saved_state.Stored {
 
 pub fn State.new() -> State { State {} }
 
+pub fn State.set_kinds(edit self, kinds: Kinds) { @charts.set_kinds(kinds) }
+
 // A message that's already here changes nothing, so it's safe to apply a batch again.
 pub fn State.apply(edit self, batch: [Message]) {
-  for message in batch { @tape.record(message) }
+  var added = List<(Number, Trade)>()
+  for message in batch {
+    if @tape.record(message) and message.body is :trade(trade) {
+      added.push((message.number, trade))
+    }
+  }
+
+  @charts.add(added)
 }

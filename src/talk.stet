@@ -2,9 +2,12 @@
 import net
 import server/listener
 import server/store
+import ./replies
+import ./requests { Request }
 import ./state { database }
 
 const max_line_size = 256
+const memory_per_bar = 1_000  // The most that a bar takes while its reply is being built.
 
 pub const options: listener.Options = listener.Options {
   idle_timeout: 5m,
@@ -18,17 +21,29 @@ pub fn handle_connection(edit connection: listener.Connection) {
     connection.mark_idle()  // A shutdown doesn't wait for a connection that is between requests.
     line = connection.read_line(max_line_size)
 
-    // The client may be speaking another protocol, so its later lines aren't read.
-    if line != "STATUS" { return connection.send("ERR command\n") }
-    reply = store.read_state(database.state(), state => {
-      "OK 2\nmessages {state.tape.size()}\nhighest {state.tape.highest_number()}\n"
-    }) catch e {
-      Log.line("can't read the store: {e}")
-      "ERR down\n"
+    request = requests.parse(line) catch refusal {
+      connection.send("ERR {refusal.name}\n")
+
+      // The client may be speaking another protocol, so its later lines aren't read.
+      if refusal is :command { return }
+      continue
     }
 
-    connection.send(reply)
+    respond(edit connection, request)
   }
+}
+
+fn respond(edit connection: listener.Connection, request: Request) {
+  if request is :bars(window) {
+    connection.reserve_memory(window.period_count() * memory_per_bar)
+  }
+
+  reply = store.read_state(database.state(), state => replies.answer(state, request)) catch e {
+    Log.line("can't read the store: {e}")
+    "ERR down\n"
+  }
+
+  connection.send(reply)
 }
 
 pub fn send_goodbye(socket: net.Conn, reason: listener.EndReason) {

@@ -22,9 +22,11 @@ pub fn Tape.size(self) -> Size { @entries.size() }
 // Returns 0 if the tape is empty.
 pub fn Tape.highest_number(self) -> Int { @latest?.number else 0 }
 
-pub fn Tape.record(edit self, message: Message) {
+// Returns false if the tape already had the message.
+pub fn Tape.record(edit self, message: Message) -> Bool {
   Message { number, sent, body } = message
-  if @entries.has(number) { return }
+  if @entries.has(number) { return false }
   @entries.put(number, Entry { sent, body })
   if number > @highest_number() { @latest = Latest { number, sent } }
+  true
 }

@@ -1,0 +1,43 @@
+// Answers a request from one version of the state. README.md describes the replies.
+import time
+import ./bars { Bar }
+import ./requests { Request, Window }
+import ./state { State }
+import ./trades { Price }
+
+pub fn answer(state: State, request: Request) -> Text {
+  match request {
+    :bars(window) => listing(bar_lines(state, window), " {as_of(state)}")
+    :status => listing(["messages {state.tape.size()}", "highest {state.tape.highest_number()}"])
+  }
+}
+
+fn listing(lines: [Text], heading: Str = "") -> Text {
+  var text = "OK {lines.size}{heading}\n"
+  for line in lines { text.add("{line}\n") }
+
+  text
+}
+
+// The time that the feeds have reached. If both go silent, this is how a chart can tell.
+fn as_of(state: State) -> Text { time_text(state.tape.latest?.sent else return "-") }
+
+fn bar_lines(state: State, window: Window) -> List<Text> {
+  found = state.charts.between(window.symbol, window.length, window.from, window.to)
+  found.map(((start, bar)) => bar_line(start, bar, bar.unknown_trades > 0))
+}
+
+fn bar_line(start: Moment, bar: Bar, is_incomplete: Bool) -> Text {
+  prices = if bar.prices is some(p) {
+    [p.first.price, p.high, p.low, p.last.price].map(price_text).join(" ")
+  } else {
+    "- - - -"
+  }
+
+  mark = if is_incomplete { "incomplete" } else { "ok" }
+  "{time_text(start)} {prices} {bar.volume} {bar.trades} {mark}"
+}
+
+fn price_text(price: Price) -> Text { price.text().without_trailing_zeros() }
+
+fn time_text(moment: Moment) -> Text { time.format(moment).replace(".000Z", "Z") }

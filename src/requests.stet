@@ -1,0 +1,44 @@
+// What a chart can ask, and how a line is read as a request.
+must not panic
+
+import time
+import ./periods { Length }
+import ./trades { Symbol }
+
+pub const max_periods = 10_000
+
+// One stock's periods of one length, which start from `from` up to but not including `to`.
+pub data Window { symbol: Symbol, length: Length, from: Moment, to: Moment }
+
+pub type Request = bars(Window) | status
+
+// A case's name is the word after ERR in the reply.
+pub type Refusal = command | symbol | length | time | range
+
+pub fn parse(line: [u8]) -> Request fails Refusal {
+  text = line.utf8() else fail :command
+  match text.words().list() {
+    ["BARS", symbol, length, from, to] => :bars(parse_window(symbol, length, from, to))
+    ["STATUS"] => :status
+    else => fail :command
+  }
+}
+
+fn parse_window(symbol: Str, label: Str, from: Str, to: Str) -> Window fails Refusal {
+  length = Length.from_label(label) else fail :length
+  begin = time.parse(from) else fail :time
+  end = time.parse(to) else fail :time
+  window = Window {
+    symbol: Symbol.of(symbol) else fail :symbol,
+    length,
+    from: length.start_of(begin),
+    to: end,
+  }
+
+  if end <= begin or window.period_count() > max_periods { fail :range }
+  window
+}
+
+pub fn Window.period_count(self) -> Int {
+  (@to - @from).micros().ceil_div(@length.duration.micros())
+}
