@@ -1,12 +1,19 @@
 // The trades that count, and every stock's bars at every length.
+//
+// A new trade is merged into its bars. A trade can't be taken out that way, since a bar doesn't
+// know its second highest price. So then its minute is rebuilt from the trades that are left, and
+// each longer bar from the shorter ones inside it.
 import server/store
 import ./bars { Bar, Sale, Tick }
 import ./kinds { Kinds }
-import ./periods { Length }
-import ./trades { Kind, Number, Price, Shares, Symbol, Trade }
+import ./periods { Length, shorter_than }
+import ./trades { Kind, Number, Price, Revision, Shares, Symbol }
+
+data Terms { price: Price, shares: Shares, kind: Kind }
 
 pub type Charts {
   pub readonly kinds: Kinds = Kinds {},
+  trades: store.Table<(Symbol, Moment, Number), Terms, store.OnDisk> = store.Table(),
 
   // The key is the length's, the stock and the period's start.
   bars: store.Table<(Int, Symbol, Moment), Bar, store.OnDisk> = store.Table(),
@@ -30,34 +37,75 @@ pub fn Charts.between(
   rows.map(row => (row.key().2, row.value()))
 }
 
-// Writes each bar once, however many of these trades are in it.
-pub fn Charts.add(edit self, trades: [(Number, Trade)]) {
-  var additions = Map<(Symbol, Moment), Bar>()
-  for (number, trade) in trades {
-    tick = Tick { time: trade.time, number, price: trade.price }
-    sale = Sale { tick, shares: trade.shares, effect: @kinds.effect(trade.kind) }
-    edit total = additions.get_or_insert((trade.symbol, Length.minute.start_of(trade.time)), Bar {})
-    total = total.merge(Bar.of(sale))
-  }
+// What has to be done to a bar.
+type Repair = merge(Bar) | rebuild
 
-  for length in Length.all {
-    additions = group_by_period(additions, length)
-    for (symbol, start), addition in additions {
-      key = (length.key(), symbol, start)
-      @bars.put(key, (@bars.get(key) else Bar {}).merge(addition))
-    }
+// The repairs to the bars of one length, by stock and start.
+data Repairs { length: Length, by_bar: Map<(Symbol, Moment), Repair> = Map() }
+
+fn Repairs.add(edit self, symbol: Symbol, time: Moment, repair: Repair) {
+  edit planned = @by_bar.get_or_insert((symbol, @length.start_of(time)), :merge(Bar {}))
+  planned = match (planned, repair) {
+    (:merge(earlier), :merge(later)) => :merge(earlier.merge(later))
+    (:rebuild, _) | (_, :rebuild) => :rebuild
   }
 }
 
-fn group_by_period(
-  additions: Map<(Symbol, Moment), Bar>,
-  length: Length,
-) -> Map<(Symbol, Moment), Bar> {
-  var grouped = Map<(Symbol, Moment), Bar>()
-  for (symbol, start), addition in additions {
-    edit total = grouped.get_or_insert((symbol, length.start_of(start)), Bar {})
-    total = total.merge(addition)
+// Repairs each bar once, however many of these revisions touch it.
+pub fn Charts.revise(edit self, revisions: [Revision]) {
+  var repairs = Repairs { length: :minute }
+  for revision in revisions {
+    number = revision.number
+    if revision.before is some(trade) {
+      @trades.remove((trade.symbol, trade.time, number))
+      repairs.add(trade.symbol, trade.time, :rebuild)
+    }
+
+    if revision.after is some(trade) {
+      terms = Terms { price: trade.price, shares: trade.shares, kind: trade.kind }
+      repairs.add(trade.symbol, trade.time, :merge(@bar_of(trade.time, number, terms)))
+      @trades.put((trade.symbol, trade.time, number), terms)
+    }
   }
 
-  grouped
+  @repair_every_length(repairs)
+}
+
+// The shortest bars go first, since longer ones may be rebuilt from them.
+fn Charts.repair_every_length(edit self, minutes: Repairs) {
+  for length in Length.all {
+    var repairs = Repairs { length }
+    for (symbol, start), repair in minutes.by_bar { repairs.add(symbol, start, repair) }
+    for (symbol, start), repair in repairs.by_bar { @repair(symbol, length, start, repair) }
+  }
+}
+
+fn Charts.repair(edit self, symbol: Symbol, length: Length, start: Moment, repair: Repair) {
+  key = (length.key(), symbol, start)
+  bar = match repair {
+    :merge(addition) => (@bars.get(key) else Bar {}).merge(addition)
+    :rebuild => @rebuilt(symbol, length, start)
+  }
+
+  if bar.trades == 0 { @bars.remove(key) } else { @bars.put(key, bar) }
+}
+
+fn Charts.rebuilt(self, symbol: Symbol, length: Length, start: Moment) -> Bar {
+  end = start + length.duration
+  var bar = Bar {}
+  if shorter_than(length) is some(shorter) {
+    for (_, part) in @between(symbol, shorter, start, end) { bar = bar.merge(part) }
+  } else {
+    for row in @trades.all().from((symbol, start)).before((symbol, end)) {
+      (_, time, number) = row.key()
+      bar = bar.merge(@bar_of(time, number, row.value()))
+    }
+  }
+
+  bar
+}
+
+fn Charts.bar_of(self, time: Moment, number: Number, terms: Terms) -> Bar {
+  tick = Tick { time, number, price: terms.price }
+  Bar.of(Sale { tick, shares: terms.shares, effect: @kinds.effect(terms.kind) })
 }

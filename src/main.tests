@@ -36,6 +36,13 @@ fn trade(number: Int, clock: Str, price: Int, kind: Str = "regular") -> Text {
   "{number} {at(clock)} TRADE ACME {at(clock)} {price} 100 {kind}"
 }
 
+fn cancel(number: Int, clock: Str, target: Int) -> Text { "{number} {at(clock)} CANCEL {target}" }
+
+// The correction is sent at 14:50.
+fn correct(number: Int, target: Int, clock: Str, price: Int, symbol: Str = "ACME") -> Text {
+  "{number} {at("14:50:00")} CORRECT {target} {symbol} {at(clock)} {price} 100 regular"
+}
+
 fn window(length: Str) -> Text { "ACME {length} {at("14:00:00")} {at("15:00:00")}" }
 
 // Returns a reply's bars, with just the hour and minute of each one's start.
@@ -66,6 +73,42 @@ test "a trade that's reported late goes in the bar of its own time" {
     feed("A", ["2 {at("14:50:00")} TRADE ACME {at("14:30:01")} 10.25 5 regular"])
     expect chart("1m") == ["14:30 10.25 10.25 10 10 105 2 ok"]
     expect ask("chart", "BARS {window("1m")}")[0].ends_with(at("14:50:00"))
+  })
+}
+
+test "a canceled trade leaves no trace, in whichever order the messages arrive" {
+  lines = [trade(1, "14:30:05", 10), trade(2, "14:30:06", 99), cancel(3, "14:32:00", 2)]
+  order = each([0, 1, 2], [0, 2, 1], [1, 0, 2], [1, 2, 0], [2, 0, 1], [2, 1, 0])
+  with_server(() => {
+    for index in order { feed("A", [lines[index]]) }
+
+    expect chart("1m") == ["14:30 10 10 10 10 100 1 ok"]
+    expect chart("1d") == ["00:00 10 10 10 10 100 1 ok"]
+  })
+}
+
+test "a cancellation is final, and a bar whose only trade is canceled goes away" {
+  with_server(() => {
+    feed("A", [trade(1, "14:30:05", 10)])
+    feed("A", [cancel(2, "14:31:00", 1)])
+    feed("B", [trade(1, "14:30:05", 10), correct(3, 1, "14:30:05", 11)])
+    expect chart("1m") == []
+    expect chart("1d") == []
+  })
+}
+
+test "the last correction that was sent wins, and can move a trade to another bar or stock" {
+  with_server(() => {
+    feed("A", [trade(1, "14:30:05", 10), trade(2, "14:30:06", 99)])
+    feed("A", [correct(4, 2, "14:36:00", 12)])
+    feed("B", [correct(3, 2, "14:30:06", 50)])
+    expect chart("5m") == ["14:30 10 10 10 10 100 1 ok", "14:35 12 12 12 12 100 1 ok"]
+    expect chart("1h") == ["14:00 10 12 10 12 200 2 ok"]
+
+    feed("A", [correct(5, 1, "14:30:05", 10, "BOLT")])
+    expect chart("1h") == ["14:00 12 12 12 12 100 1 ok"]
+    expect bars_in(ask("chart", "BARS {window("1h").replace("ACME", "BOLT")}"))
+      == ["14:00 10 10 10 10 100 1 ok"]
   })
 }
 

@@ -2,12 +2,23 @@
 must not panic
 
 import time
+import ./standing { Standing }
 import ./trades { Dollars, Kind, Number, Price, Shares, Symbol, Trade }
 
-pub type Body = trade(Trade) | heartbeat
+pub type Body = trade(Trade) | cancel(Number) | correct(Number, Trade) | heartbeat
 
 // `sent` is when the exchange sent the message, which may be long after the trade that it's about.
 pub data Message { number: Number, sent: Moment, body: Body }
+
+// Returns the number of the trade that this is about, and what it says of that trade.
+pub fn Message.news(self) -> (Number, Standing)? {
+  match @body {
+    :trade(trade) => (@number, :reported(trade))
+    :cancel(target) => (target, :canceled)
+    :correct(target, trade) => (target, :corrected(@number, trade))
+    :heartbeat => none
+  }
+}
 
 pub data Datagram { messages: List<Message> = [], bad_lines: Size = 0 }
 
@@ -38,6 +49,8 @@ pub fn parse_line(line: [u8]) -> Message? {
 fn parse_body(words: [Str]) -> Body? {
   match words {
     ["TRADE", ..] => :trade(try parse_trade(words[1..]))
+    ["CANCEL", target] => :cancel(try parse_number(target))
+    ["CORRECT", target, ..] => :correct(try parse_number(target), try parse_trade(words[2..]))
     ["HEARTBEAT"] => :heartbeat
     else => none
   }

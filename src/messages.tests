@@ -14,6 +14,9 @@ test "a line with a part that's missing, extra or out of range is refused" {
     "1000000000000000001 {at} HEARTBEAT",
     "1 yesterday HEARTBEAT",
     "1 {at} HEARTBEAT now",
+    "1 {at} CANCEL",
+    "1 {at} CANCEL 0",
+    "2 {at} CORRECT 1",
     "1 {at} TRADE ACME {at} 10 100",
     "1 {at} TRADE AC/ME {at} 10 100 regular",
     "1 {at} TRADE ACME {at} 0 100 regular",

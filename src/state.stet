@@ -4,8 +4,7 @@ import server/store
 import ./charts { Charts }
 import ./kinds { Kinds }
 import ./messages { Message }
-import ./tape { Tape }
-import ./trades { Number, Trade }
+import ./tape { Consequences, Tape }
 
 pub type State { pub readonly tape: Tape = Tape(), pub readonly charts: Charts = Charts() }
 pub State is store.Tables
@@ -22,12 +21,8 @@ pub fn State.set_kinds(edit self, kinds: Kinds) { @charts.set_kinds(kinds) }
 
 // A message that's already here changes nothing, so it's safe to apply a batch again.
 pub fn State.apply(edit self, batch: [Message]) {
-  var added = List<(Number, Trade)>()
-  for message in batch {
-    if @tape.record(message) and message.body is :trade(trade) {
-      added.push((message.number, trade))
-    }
-  }
+  var consequences = Consequences {}
+  for message in batch { @tape.record(message, edit consequences) }
 
-  @charts.add(added)
+  @charts.revise(consequences.revisions)
 }

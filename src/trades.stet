@@ -16,3 +16,6 @@ fn is_name(text: Str) -> Bool {
 }
 
 pub data Trade { symbol: Symbol, time: Moment, price: Price, shares: Shares, kind: Kind }
+
+// How one message changed a trade. A side is none if the trade didn't count then.
+pub data Revision { number: Number, before: Trade?, after: Trade? }
