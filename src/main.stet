@@ -21,6 +21,7 @@ data Options is cli.Cli {
   feed_a: net.Address,  // where one feed arrives, over UDP
   feed_b: net.Address,  // where the other feed arrives
   kinds: cli.File,      // the CSV table of which kinds of trade affect prices
+  look_back: Duration,  // how far into the past a lost message may have reached, such as 15m
   data: cli.File?,      // the folder that holds the trades and bars (data by default)
 }
 
@@ -51,7 +52,11 @@ fn main() {
   kinds_table = kinds.parse(table_text)
   folder: Path = options.data?.path() else "data"
   with saved_state.Store = saved_state_disk.open_in(database, folder) {
-    database.change(rules.no_caller(), (state, _) => state.set_kinds(kinds_table))
+    database.change(rules.no_caller(), (state, _) => {
+      state.set_kinds(kinds_table)
+      state.set_look_back(options.look_back)
+    })
+
     feed_a = net.listen_udp(options.feed_a.host, options.feed_a.port)
     feed_b = net.listen_udp(options.feed_b.host, options.feed_b.port)
     has_listened = database.upkeep().run(() => serve(options.listen, feed_a, feed_b))

@@ -3,21 +3,30 @@ import server/scenarios { power_loss, start, udp_connect_to, write_bytes }
 
 with scenarios
 
-const arguments: [Str] = [
-  "--listen=127.0.0.1:8090",
-  "--feed-a=127.0.0.1:9001",
-  "--feed-b=127.0.0.1:9002",
-  "--kinds=kinds.csv",
-]
+fn arguments(look_back: Str = "10s") -> List<Text> {
+  [
+    "--listen=127.0.0.1:8090",
+    "--feed-a=127.0.0.1:9001",
+    "--feed-b=127.0.0.1:9002",
+    "--kinds=kinds.csv",
+    "--look-back={look_back}",
+  ]
+}
 
 const kinds_csv = "kind,affects\nregular,prices\nodd_lot,volume\n"
 
 fn with_server(scenario: fn()) {
-  scenarios.run(main, settings: arguments, files: [("kinds.csv", kinds_csv)], () => {
-    udp_connect_to("A", 9001)
-    udp_connect_to("B", 9002)
-    scenario()
-  })
+  words = arguments()
+  scenarios.run(
+    main,
+    settings: words.map(word => word[..]),
+    files: [("kinds.csv", kinds_csv)],
+    () => {
+      udp_connect_to("A", 9001)
+      udp_connect_to("B", 9002)
+      scenario()
+    },
+  )
 }
 
 // Sends one datagram on feed "A" or "B", and gives the server a second to save it.
@@ -116,6 +125,61 @@ test "a kind that isn't in the table adds only volume, and marks its bar" {
   with_server(() => {
     feed("A", [trade(1, "14:30:05", 10), trade(2, "14:30:06", 99, "novel")])
     expect chart("1m") == ["14:30 10 10 10 10 200 2 incomplete"]
+  })
+}
+
+test "a gap in both feeds marks its bars, even empty ones, until either feed fills it" {
+  with_server(() => {
+    lines = [
+      trade(1, "14:20:00", 9),
+      trade(2, "14:30:30", 10),
+      trade(5, "14:32:30", 11),
+      trade(6, "14:40:00", 12),
+    ]
+    feed("A", lines)
+    feed("B", lines)
+    expect ask("operator", "GAPS") == ["OK 1", "3 4 {at("14:32:30")}"]
+    expect chart("1m") == [
+      "14:20 9 9 9 9 100 1 ok",
+      "14:30 10 10 10 10 100 1 incomplete",
+      "14:31 - - - - 0 0 incomplete",
+      "14:32 11 11 11 11 100 1 incomplete",
+      "14:40 12 12 12 12 100 1 ok",
+    ]
+    expect chart("15m") == ["14:15 9 9 9 9 100 1 ok", "14:30 10 12 10 12 300 3 incomplete"]
+
+    feed("B", [heartbeat(3, "14:32:20")])
+    expect chart("1m")[1..3] == ["14:30 10 10 10 10 100 1 ok", "14:32 11 11 11 11 100 1 incomplete"]
+
+    feed("A", [trade(4, "14:32:25", 8)])
+    expect chart("15m") == ["14:15 9 9 9 9 100 1 ok", "14:30 10 12 8 12 400 4 ok"]
+    expect ask("operator", "GAPS") == ["OK 0"]
+  })
+}
+
+test "if the feeds began before the server did, all earlier bars are incomplete" {
+  with_server(() => {
+    feed("A", [trade(500, "14:20:00", 9), trade(501, "14:30:00", 10)])
+    expect chart("15m") == [
+      "14:00 - - - - 0 0 incomplete",
+      "14:15 9 9 9 9 100 1 incomplete",
+      "14:30 10 10 10 10 100 1 ok",
+    ]
+  })
+}
+
+test "a gap reaches back as far as the server was last told to" {
+  with_server(() => {
+    feed("A", [trade(1, "14:20:00", 9), heartbeat(2, "14:30:30"), heartbeat(4, "14:30:31")])
+    expect chart("15m") == ["14:15 9 9 9 9 100 1 ok", "14:30 - - - - 0 0 incomplete"]
+
+    power_loss()
+    start(arguments(look_back: "15m"))
+    expect bars_in(ask("after", "BARS {window("15m")}"))
+      == ["14:15 9 9 9 9 100 1 incomplete", "14:30 - - - - 0 0 incomplete"]
+
+    feed("B", [cancel(3, "14:30:30", 1)])
+    expect bars_in(ask("after", "BARS {window("15m")}")) == []
   })
 }
 

@@ -1,14 +1,22 @@
 // Answers a request from one version of the state. README.md describes the replies.
 import time
 import ./bars { Bar }
+import ./gaps { Gap }
 import ./requests { Request, Window }
 import ./state { State }
 import ./trades { Price }
 
+const max_listed_gaps = 500
+
 pub fn answer(state: State, request: Request) -> Text {
   match request {
     :bars(window) => listing(bar_lines(state, window), " {as_of(state)}")
-    :status => listing(["messages {state.tape.size()}", "highest {state.tape.highest_number()}"])
+    :gaps => listing(state.tape.newest_gaps(max_listed_gaps).map(gap_line))
+    :status => listing([
+      "messages {state.tape.size()}",
+      "highest {state.tape.highest_number()}",
+      "gaps {state.tape.gap_count()}",
+    ])
   }
 }
 
@@ -22,9 +30,21 @@ fn listing(lines: [Text], heading: Str = "") -> Text {
 // The time that the feeds have reached. If both go silent, this is how a chart can tell.
 fn as_of(state: State) -> Text { time_text(state.tape.latest?.sent else return "-") }
 
+fn gap_line(gap: Gap) -> Text { "{gap.first()} {gap.last()} {time_text(gap.after.sent)}" }
+
+// A period with no trades is listed only if it's incomplete.
 fn bar_lines(state: State, window: Window) -> List<Text> {
-  found = state.charts.between(window.symbol, window.length, window.from, window.to)
-  found.map(((start, bar)) => bar_line(start, bar, bar.unknown_trades > 0))
+  starts = window.starts()
+  marks = state.marks.of_periods(window.length, starts)
+  found = Map.of_pairs(state.charts.between(window.symbol, window.length, window.from, window.to))
+  var lines = List<Text>()
+  for index, start in starts {
+    bar = found.get(start) else Bar {}
+    is_incomplete = marks[index].gaps > 0 or bar.unknown_trades > 0
+    if bar.trades > 0 or is_incomplete { lines.push(bar_line(start, bar, is_incomplete)) }
+  }
+
+  lines
 }
 
 fn bar_line(start: Moment, bar: Bar, is_incomplete: Bool) -> Text {

@@ -10,7 +10,7 @@ pub const max_periods = 10_000
 // One stock's periods of one length, which start from `from` up to but not including `to`.
 pub data Window { symbol: Symbol, length: Length, from: Moment, to: Moment }
 
-pub type Request = bars(Window) | status
+pub type Request = bars(Window) | gaps | status
 
 // A case's name is the word after ERR in the reply.
 pub type Refusal = command | symbol | length | time | range
@@ -19,6 +19,7 @@ pub fn parse(line: [u8]) -> Request fails Refusal {
   text = line.utf8() else fail :command
   match text.words().list() {
     ["BARS", symbol, length, from, to] => :bars(parse_window(symbol, length, from, to))
+    ["GAPS"] => :gaps
     ["STATUS"] => :status
     else => fail :command
   }
@@ -41,4 +42,8 @@ fn parse_window(symbol: Str, label: Str, from: Str, to: Str) -> Window fails Ref
 
 pub fn Window.period_count(self) -> Int {
   (@to - @from).micros().ceil_div(@length.duration.micros())
+}
+
+pub fn Window.starts(self) -> List<Moment> {
+  List.filled_by(@period_count(), index => @from + @length.duration * index)
 }

@@ -2,11 +2,19 @@
 import server/saved_state
 import server/store
 import ./charts { Charts }
+import ./gaps { Gap, Span }
 import ./kinds { Kinds }
+import ./marks { Marks }
 import ./messages { Message }
 import ./tape { Consequences, Tape }
 
-pub type State { pub readonly tape: Tape = Tape(), pub readonly charts: Charts = Charts() }
+pub type State {
+  pub readonly tape: Tape = Tape(),
+  pub readonly charts: Charts = Charts(),
+  pub readonly marks: Marks = Marks(),
+  look_back: Duration = 0s,
+}
+
 pub State is store.Tables
 
 pub const database = saved_state.Database<State>.new()
@@ -19,10 +27,21 @@ pub fn State.new() -> State { State {} }
 
 pub fn State.set_kinds(edit self, kinds: Kinds) { @charts.set_kinds(kinds) }
 
+// The gaps that are already open are marked again, to suit the new setting.
+pub fn State.set_look_back(edit self, look_back: Duration) {
+  if look_back == @look_back { return }
+  open = @tape.newest_gaps(@tape.gap_count())
+  @marks.update(spans(open, look_back), spans(open, @look_back))
+  @look_back = look_back
+}
+
 // A message that's already here changes nothing, so it's safe to apply a batch again.
 pub fn State.apply(edit self, batch: [Message]) {
   var consequences = Consequences {}
   for message in batch { @tape.record(message, edit consequences) }
 
   @charts.revise(consequences.revisions)
+  @marks.update(spans(consequences.opened, @look_back), spans(consequences.closed, @look_back))
 }
+
+fn spans(gaps: [Gap], look_back: Duration) -> List<Span> { gaps.map(gap => gap.span(look_back)) }

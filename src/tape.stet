@@ -1,17 +1,18 @@
 // The tape is the two feeds combined. It has one copy of each message that either has delivered.
 import server/store
+import ./gaps { Gap, Stamp }
 import ./messages { Body, Message }
 import ./standing { Standing }
 import ./trades { Number, Revision }
 
 data Entry { sent: Moment, body: Body }
 
-// The message with the highest number so far.
-pub data Latest { number: Number, sent: Moment }
-
 pub type Tape {
   entries: store.Table<Number, Entry, store.OnDisk> = store.Table(),
-  pub readonly latest: Latest? = none,
+  pub readonly latest: Stamp? = none,  // The message with the highest number.
+
+  // The key is the number of the message after the gap.
+  gaps: store.Table<Number, Gap, store.OnDisk> = store.Table(),
 
   // Has a row for each trade that has been canceled or corrected, even one that hasn't arrived.
   amended: store.Table<Number, Standing, store.OnDisk> = store.Table(),
@@ -26,8 +27,19 @@ pub fn Tape.size(self) -> Size { @entries.size() }
 // Returns 0 if the tape is empty.
 pub fn Tape.highest_number(self) -> Int { @latest?.number else 0 }
 
-// What some messages have changed, for the bars to follow.
-pub data Consequences { revisions: List<Revision> = [] }
+pub fn Tape.gap_count(self) -> Size { @gaps.size() }
+
+// Returns up to `limit` gaps, beginning with the newest.
+pub fn Tape.newest_gaps(self, limit: Size) -> List<Gap> {
+  @gaps.all().reversed().limit(limit).values()
+}
+
+// What some messages have changed, for the bars and their marks to follow.
+pub data Consequences {
+  revisions: List<Revision> = [],
+  opened: List<Gap> = [],
+  closed: List<Gap> = [],
+}
 
 // A message that the tape already has changes nothing.
 pub fn Tape.record(edit self, message: Message, edit consequences: Consequences) {
@@ -37,7 +49,29 @@ pub fn Tape.record(edit self, message: Message, edit consequences: Consequences)
   // This reads the trade's standing, so it has to come before the entry is added.
   if message.news() is some((target, news)) { @revise(target, news, edit consequences) }
   @entries.put(number, Entry { sent, body })
-  if number > @highest_number() { @latest = Latest { number, sent } }
+  @update_gaps(Stamp { number, sent }, edit consequences)
+}
+
+fn Tape.update_gaps(edit self, arrival: Stamp, edit consequences: Consequences) {
+  if arrival.number > @highest_number() {
+    @open_gap(Gap.between(@latest, arrival), edit consequences)
+    @latest = arrival
+    return
+  }
+
+  [gap] = @gaps.all().after(arrival.number).limit(1).values()
+    else panic("a missing number below the highest is in a gap")
+  @gaps.remove(gap.after.number)
+  consequences.closed.push(gap)
+  (lower, upper) = gap.split(arrival)
+  @open_gap(lower, edit consequences)
+  @open_gap(upper, edit consequences)
+}
+
+fn Tape.open_gap(edit self, possible_gap: Gap?, edit consequences: Consequences) {
+  gap = possible_gap else return
+  @gaps.put(gap.after.number, gap)
+  consequences.opened.push(gap)
 }
 
 fn Tape.revise(edit self, number: Number, news: Standing, edit consequences: Consequences) {

@@ -1,0 +1,43 @@
+// A gap is a run of numbers that neither feed has delivered, though a later one has arrived.
+import ./trades { Number }
+
+// No timestamp can name a time before the year 0.
+const earliest_time = Moment.from_seconds(-62_167_219_200)
+
+// A message's number, and when it was sent.
+pub data Stamp { number: Number, sent: Moment }
+
+// The messages on each side. `before` is none if the gap begins with the feeds' first message.
+pub data Gap { before: Stamp?, after: Stamp }
+
+// A stretch of time that includes both of its ends.
+pub data Span { from: Moment, through: Moment }
+
+// Returns none if there's no number between the two.
+pub fn Gap.between(before: Stamp?, after: Stamp) -> Gap? {
+  gap = Gap { before, after }
+  if gap.first() <= gap.last() { gap } else { none }
+}
+
+pub fn Gap.first(self) -> Int { (@before?.number else 0) + 1 }
+
+pub fn Gap.last(self) -> Int { @after.number - 1 }
+
+// Returns what's left on each side when one of the gap's messages arrives.
+pub fn Gap.split(self, arrival: Stamp) -> (Gap?, Gap?) {
+  require @first() <= arrival.number <= @last()
+
+  (Gap.between(@before, arrival), Gap.between(arrival, @after))
+}
+
+// Returns the times of the trades that the missing messages may be about. They were sent between
+// their neighbors, and each can reach up to `look_back` into the past.
+pub fn Gap.span(self, look_back: Duration) -> Span {
+  before = @before else return Span { from: earliest_time, through: @after.sent }
+
+  // The sender's clock may have been set back during the gap.
+  Span {
+    from: max(min(before.sent, @after.sent) - look_back, earliest_time),
+    through: max(before.sent, @after.sent),
+  }
+}
