@@ -33,29 +33,44 @@ fn receive(name: Literal, socket: net.Socket) {
       }
     }
 
-    Arrivals.add(messages.parse_datagram(bytes).messages)
+    Arrivals.add(messages.parse_datagram(bytes).messages, Clock.monotonic())
     messages_added.wake_all()
   }
 }
 
 fn save_batches() {
   while messages_added.wait_until(forever, () => not Arrivals.is_empty()) {
-    batch = Arrivals.take_batch(max_batch_size)
-    room_freed.wake_all()
-    while not save(batch) {
-      if tasks.sleep(pause_after_failure) is not :woke { return }
+    pause = match save_batch(inbox.patience) {
+      some(size) => if size < max_batch_size { pause_between_batches } else { 0s }
+      none => pause_after_failure
     }
 
-    if batch.size < max_batch_size and tasks.sleep(pause_between_batches) is not :woke { return }
+    if tasks.sleep(pause) is not :woke { return }
   }
 }
 
-// Returns false if the batch may not have been saved.
-fn save(batch: [Message]) -> Bool {
-  database.change(rules.no_caller(), (state, _) => state.apply(batch)) catch e {
-    Log.line("can't save {batch.size} messages: {e}")
-    return false
+// Saves what's left once `run` has returned. Returns false if some of it may have been lost.
+pub fn finish() -> Bool {
+  while not Arrivals.is_empty() {
+    if save_batch(0s) is none { return false }
   }
 
   true
+}
+
+// Returns the batch's size. If the batch may not have been saved, it goes back in the inbox, and
+// this returns none.
+fn save_batch(patience: Duration) -> Size? {
+  overdue = Clock.monotonic() - patience
+  batch = Arrivals.take_batch(database.state().tape.highest_number(), overdue, max_batch_size)
+  if batch.is_empty() { return 0 }
+
+  database.change(rules.no_caller(), (state, _) => state.apply(batch)) catch e {
+    Log.line("can't save {batch.size} messages: {e}")
+    Arrivals.add(batch, overdue)
+    return none
+  }
+
+  room_freed.wake_all()
+  batch.size
 }

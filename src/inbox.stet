@@ -1,11 +1,17 @@
 // The messages that have arrived and aren't saved yet.
+//
+// One feed runs a little behind the other. So a message that skips a number is held for a moment,
+// and a loss that the other feed makes good in that time never shows as a gap.
 import ./messages { Message }
 
 const capacity = 500_000
+pub const patience = 250ms
 
 pub shared port Arrivals = Inbox { add, take_batch, has_room, is_empty }
 
-pub type Inbox { waiting: Deque<Message> = Deque() }
+data Waiting { message: Message, position: Int, arrived: MonotonicTime }
+
+pub type Inbox { waiting: Heap<Waiting> = Heap(), arrival_count: Int = 0 }
 
 pub fn Inbox.new() -> Inbox { Inbox {} }
 
@@ -13,13 +19,32 @@ pub fn Inbox.has_room(self) -> Bool { @waiting.size < capacity }
 
 pub fn Inbox.is_empty(self) -> Bool { @waiting.is_empty() }
 
-pub fn Inbox.add(edit self, take messages: List<Message>) {
-  for message in take messages { @waiting.push_back(message) }
+fn goes_before(a: Waiting, b: Waiting) -> Bool {
+  (a.message.number, a.position) < (b.message.number, b.position)
 }
 
-pub fn Inbox.take_batch(edit self, max_size: Size) -> List<Message> {
-  var batch = List<Message>()
-  while batch.size < max_size { batch.push(@waiting.pop_front() else break) }
+pub fn Inbox.add(edit self, take messages: List<Message>, now: MonotonicTime) {
+  for message in take messages {
+    @waiting.push(Waiting { message, position: @arrival_count, arrived: now }, goes_before)
+    @arrival_count += 1
+  }
+}
+
+// Takes messages in the order of their numbers. It stops at one that would skip a number, unless
+// that one arrived by `overdue`.
+pub fn Inbox.take_batch(
+  edit self,
+  highest_saved: Int,
+  overdue: MonotonicTime,
+  max_size: Size,
+) -> List<Message> {
+  var batch = List<Message>(), highest = highest_saved
+  while batch.size < max_size and @waiting.peek() is some(next) {
+    if next.message.number - 1 > highest and next.arrived > overdue { break }
+    highest = max(highest, next.message.number)
+    batch.push(next.message)
+    @waiting.pop(goes_before)
+  }
 
   batch
 }

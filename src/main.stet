@@ -25,10 +25,10 @@ data Options is cli.Cli {
   data: cli.File?,      // the folder that holds the trades and bars (data by default)
 }
 
-// Returns false if it couldn't listen.
+// Returns false if it couldn't listen, or couldn't save the last messages.
 fn serve(address: net.Address, feed_a: net.Socket, feed_b: net.Socket) -> Bool {
   with Arrivals = Inbox() {
-    listener.serve(
+    has_listened = listener.serve(
       address.host,
       address.port,
       talk.options,
@@ -37,6 +37,7 @@ fn serve(address: net.Address, feed_a: net.Socket, feed_b: net.Socket) -> Bool {
       talk.send_goodbye,
       background: () => collector.run(feed_a, feed_b),
     )
+    has_listened and collector.finish()
   }
 }
 
@@ -59,7 +60,7 @@ fn main() {
 
     feed_a = net.listen_udp(options.feed_a.host, options.feed_a.port)
     feed_b = net.listen_udp(options.feed_b.host, options.feed_b.port)
-    has_listened = database.upkeep().run(() => serve(options.listen, feed_a, feed_b))
-    if not has_listened { tasks.quit(1) }
+    has_succeeded = database.upkeep().run(() => serve(options.listen, feed_a, feed_b))
+    if not has_succeeded { tasks.quit(1) }
   }
 }

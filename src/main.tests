@@ -1,5 +1,7 @@
 // These tests run the real main on a simulated network, disk and clock.
-import server/scenarios { power_loss, start, udp_connect_to, write_bytes }
+import server/scenarios {
+  checkpoint, power_loss, send_sigterm, set_disk_fault, start, udp_connect_to, wait, write_bytes,
+}
 
 with scenarios
 
@@ -29,8 +31,10 @@ fn with_server(scenario: fn()) {
   )
 }
 
-// Sends one datagram on feed "A" or "B", and gives the server a second to save it.
-fn feed(name: Str, lines: [Text]) { _ = write_bytes(name, lines.join("\n"), 1s) }
+// Sends one datagram on feed "A" or "B", and gives the server time to save it.
+fn feed(name: Str, lines: [Text], pause: Duration = 1s) {
+  _ = write_bytes(name, lines.join("\n"), pause)
+}
 
 // Sends a request on the named connection, which stays open, and returns the reply's lines.
 fn ask(connection: Str, request: Str) -> List<Text> {
@@ -193,6 +197,39 @@ test "a message is kept once, whichever feeds deliver it, and outlasts a power f
     start([])
     feed("A", [heartbeat(3, "14:30:02")])
     expect ask("after", "STATUS").has("messages 3")
+  })
+}
+
+test "a loss in one feed marks nothing if the other is just behind" {
+  with_server(() => {
+    feed("A", [trade(1, "14:30:05", 10), trade(3, "14:30:07", 12)], pause: 50ms)
+    expect chart("1m") == ["14:30 10 10 10 10 100 1 ok"]
+    feed("B", [trade(1, "14:30:05", 10), trade(2, "14:30:06", 9)])
+    expect chart("1m") == ["14:30 10 12 9 12 300 3 ok"]
+  })
+}
+
+test "a shutdown saves the messages that were being held" {
+  with_server(() => {
+    feed("A", [heartbeat(2, "14:30:00")], pause: 10ms)
+    since = checkpoint()
+    send_sigterm()
+    expect since.exit_codes() == [0]
+    start([])
+    expect ask("after", "STATUS").has("messages 1")
+  })
+}
+
+test "messages that arrive while the disk is full are saved once it has room" {
+  with_server(() => {
+    set_disk_fault(:full)
+    feed("A", [trade(1, "14:30:05", 10)])
+    feed("A", [trade(2, "14:30:06", 11)])
+    expect chart("1m") == []
+
+    set_disk_fault(:ok)
+    wait(10s)
+    expect chart("1m") == ["14:30 10 11 10 11 200 2 ok"]
   })
 }
 
