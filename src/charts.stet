@@ -8,15 +8,19 @@ import ./bars { Bar, Sale, Tick }
 import ./kinds { Kinds }
 import ./periods { Length, shorter_than }
 import ./trades { Kind, Number, Price, Revision, Shares, Symbol }
+import ./visits { Version }
 
 data Terms { price: Price, shares: Shares, kind: Kind }
+
+// A bar stays here after its last trade has gone, so that charts can be told of that too.
+pub data SavedBar { bar: Bar = Bar {}, changed_in: Version = 0 }
 
 pub type Charts {
   pub readonly kinds: Kinds = Kinds {},
   trades: store.Table<(Symbol, Moment, Number), Terms, store.OnDisk> = store.Table(),
 
   // The key is the length's, the stock and the period's start.
-  bars: store.Table<(Int, Symbol, Moment), Bar, store.OnDisk> = store.Table(),
+  bars: store.Table<(Int, Symbol, Moment), SavedBar, store.OnDisk> = store.Table(),
 }
 
 pub Charts is store.Tables
@@ -32,7 +36,7 @@ pub fn Charts.between(
   length: Length,
   from: Moment,
   to: Moment,
-) -> List<(Moment, Bar)> {
+) -> List<(Moment, SavedBar)> {
   rows = @bars.all().from((length.key(), symbol, from)).before((length.key(), symbol, to))
   rows.map(row => (row.key().2, row.value()))
 }
@@ -52,7 +56,7 @@ fn Repairs.add(edit self, symbol: Symbol, time: Moment, repair: Repair) {
 }
 
 // Repairs each bar once, however many of these revisions touch it.
-pub fn Charts.revise(edit self, revisions: [Revision]) {
+pub fn Charts.revise(edit self, revisions: [Revision], version: Version) {
   var repairs = Repairs { length: :minute }
   for revision in revisions {
     number = revision.number
@@ -68,33 +72,36 @@ pub fn Charts.revise(edit self, revisions: [Revision]) {
     }
   }
 
-  @repair_every_length(repairs)
+  @repair_every_length(repairs, version)
 }
 
 // The shortest bars go first, since longer ones may be rebuilt from them.
-fn Charts.repair_every_length(edit self, minutes: Repairs) {
+fn Charts.repair_every_length(edit self, minutes: Repairs, version: Version) {
   for length in Length.all {
     var repairs = Repairs { length }
     for (symbol, start), repair in minutes.by_bar { repairs.add(symbol, start, repair) }
-    for (symbol, start), repair in repairs.by_bar { @repair(symbol, length, start, repair) }
+    @repair(repairs, version)
   }
 }
 
-fn Charts.repair(edit self, symbol: Symbol, length: Length, start: Moment, repair: Repair) {
-  key = (length.key(), symbol, start)
-  bar = match repair {
-    :merge(addition) => (@bars.get(key) else Bar {}).merge(addition)
-    :rebuild => @rebuilt(symbol, length, start)
-  }
+fn Charts.repair(edit self, repairs: Repairs, version: Version) {
+  for (symbol, start), repair in repairs.by_bar {
+    key = (repairs.length.key(), symbol, start)
+    previous = @bars.get(key)?.bar else Bar {}
+    bar = match repair {
+      :merge(addition) => previous.merge(addition)
+      :rebuild => @rebuilt(symbol, repairs.length, start)
+    }
 
-  if bar.trades == 0 { @bars.remove(key) } else { @bars.put(key, bar) }
+    if bar != previous { @bars.put(key, SavedBar { bar, changed_in: version }) }
+  }
 }
 
 fn Charts.rebuilt(self, symbol: Symbol, length: Length, start: Moment) -> Bar {
   end = start + length.duration
   var bar = Bar {}
   if shorter_than(length) is some(shorter) {
-    for (_, part) in @between(symbol, shorter, start, end) { bar = bar.merge(part) }
+    for (_, part) in @between(symbol, shorter, start, end) { bar = bar.merge(part.bar) }
   } else {
     for row in @trades.all().from((symbol, start)).before((symbol, end)) {
       (_, time, number) = row.key()

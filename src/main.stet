@@ -53,7 +53,9 @@ fn main() {
   kinds_table = kinds.parse(table_text)
   folder: Path = options.data?.path() else "data"
   with saved_state.Store = saved_state_disk.open_in(database, folder) {
-    database.change(rules.no_caller(), (state, _) => {
+    database.change(rules.no_caller(), (state, tx) => {
+      tx.allow_when_full()  // so that charts can still read
+      state.begin_run(Random.below(1 << 48).hex(12))
       state.set_kinds(kinds_table)
       state.set_look_back(options.look_back)
     })

@@ -66,9 +66,17 @@ fn bars_in(reply: [Text]) -> List<Text> {
 
 fn chart(length: Str) -> List<Text> { bars_in(ask("chart", "BARS {window(length)}")) }
 
+fn cursor_in(reply: [Text]) -> Text { reply[0].words().get(2) else panic("there's no cursor") }
+
+fn cursor_now() -> Text { cursor_in(ask("chart", "BARS {window("1d")}")) }
+
+fn changes(length: Str, cursor: Str, connection: Str = "chart") -> List<Text> {
+  bars_in(ask(connection, "CHANGES {window(length)} {cursor}"))
+}
+
 test "trades from both feeds make bars at every length" {
   with_server(() => {
-    expect ask("chart", "BARS {window("1m")}") == ["OK 0 -"]
+    expect ask("chart", "BARS {window("1m")}") == ["OK 0 {cursor_now()} -"]
     feed("A", [trade(1, "14:30:05", 10), trade(2, "14:30:40", 12), trade(3, "14:31:00", 9)])
     feed("B", [trade(3, "14:31:00", 9), trade(4, "14:35:00", 99, "odd_lot")])
     expect chart("1m")
@@ -184,6 +192,55 @@ test "a gap reaches back as far as the server was last told to" {
 
     feed("B", [cancel(3, "14:30:30", 1)])
     expect bars_in(ask("after", "BARS {window("15m")}")) == []
+  })
+}
+
+test "a chart is told of just the bars that have changed, including one that's gone" {
+  with_server(() => {
+    feed("A", [trade(1, "14:10:00", 10), trade(2, "14:20:00", 11), trade(3, "14:30:00", 12)])
+    cursor = cursor_now()
+    feed("B", [trade(3, "14:30:00", 12), heartbeat(4, "14:35:00")])
+    expect changes("1m", cursor) == []
+
+    // The hour's bar is the same after this correction, since 11.5 is no extreme.
+    feed("A", ["5 {at("14:36:00")} CORRECT 2 ACME {at("14:20:00")} 11.5 100 regular"])
+    expect changes("1m", cursor) == ["14:20 11.5 11.5 11.5 11.5 100 1 ok"]
+    expect changes("1h", cursor) == []
+
+    later = cursor_now()
+    feed("A", [cancel(6, "14:37:00", 1)])
+    expect changes("1m", later) == ["14:10 - - - - 0 0 ok"]
+    expect changes("1h", later) == ["14:00 11.5 12 11.5 12 200 2 ok"]
+  })
+}
+
+test "a chart is told when a bar becomes incomplete, and when it's whole again" {
+  with_server(() => {
+    feed("A", [trade(1, "14:30:30", 10)])
+    cursor = cursor_now()
+    feed("A", [heartbeat(4, "14:31:30")])
+    expect changes("1m", cursor)
+      == ["14:30 10 10 10 10 100 1 incomplete", "14:31 - - - - 0 0 incomplete"]
+
+    later = cursor_now()
+    feed("B", [heartbeat(2, "14:30:40")])
+    expect changes("1m", later) == []
+    feed("B", [heartbeat(3, "14:30:50")])
+    expect changes("1m", later) == ["14:30 10 10 10 10 100 1 ok", "14:31 - - - - 0 0 ok"]
+  })
+}
+
+test "a cursor works after a restart, but not on other data" {
+  with_server(() => {
+    feed("A", [trade(1, "14:10:00", 10)])
+    cursor = cursor_now()
+    start([])
+    feed("A", [trade(2, "14:20:00", 11)])
+    expect changes("1m", cursor, "restarted") == ["14:20 11 11 11 11 100 1 ok"]
+
+    start(arguments() + ["--data=elsewhere"])
+    feed("A", [trade(1, "14:40:00", 12)])
+    expect ask("moved", "CHANGES {window("1m")} {cursor}") == ["ERR stale"]
   })
 }
 

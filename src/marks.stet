@@ -4,8 +4,10 @@
 import server/store
 import ./gaps { Span }
 import ./periods { Length }
+import ./visits { Version }
 
-pub data Mark { gaps: Size = 0 }
+// `changed_in` is when the period last went from no gaps to some, or from some to none.
+pub data Mark { gaps: Size = 0, changed_in: Version = 0 }
 
 pub type Marks {
   // The key is the length's, and the start of a run. Each run lasts until the next one.
@@ -38,7 +40,7 @@ fn Marks.mark_at(self, length: Length, start: Moment) -> Mark {
 
 // Marks the spans of gaps that have opened, and unmarks those of gaps that have closed. A gap can
 // be in both lists.
-pub fn Marks.update(edit self, opened: [Span], closed: [Span]) {
+pub fn Marks.update(edit self, opened: [Span], closed: [Span], version: Version) {
   for length in Length.all {
     // When a gap is filled a message at a time, most of its spans cancel out here.
     var changes = Map<(Moment, Moment), Int>()
@@ -47,11 +49,11 @@ pub fn Marks.update(edit self, opened: [Span], closed: [Span]) {
 
     // Additions go first, so a period that stays under a gap is never unmarked on the way.
     for (from, to), change in changes {
-      if change > 0 { @add_gaps(length, from, to, change) }
+      if change > 0 { @add_gaps(length, from, to, change, version) }
     }
 
     for (from, to), change in changes {
-      if change < 0 { @add_gaps(length, from, to, change) }
+      if change < 0 { @add_gaps(length, from, to, change, version) }
     }
   }
 }
@@ -61,9 +63,20 @@ fn periods_under(span: Span, length: Length) -> (Moment, Moment) {
   (length.start_of(span.from), length.start_of(span.through) + length.duration)
 }
 
-fn Marks.add_gaps(edit self, length: Length, from: Moment, to: Moment, change: Int) {
+fn Marks.add_gaps(
+  edit self,
+  length: Length,
+  from: Moment,
+  to: Moment,
+  change: Int,
+  version: Version,
+) {
   for edge in [from, to] { @runs.put((length.key(), edge), @mark_at(length, edge)) }
 
   covered = @runs.all().from((length.key(), from)).before((length.key(), to)).to_list()
-  for (key, mark) in covered { @runs.put(key, Mark { gaps: mark.gaps + change }) }
+  for (key, mark) in covered {
+    gaps = mark.gaps + change
+    has_flipped = (gaps == 0) != (mark.gaps == 0)
+    @runs.put(key, Mark { gaps, changed_in: if has_flipped { version } else { mark.changed_in } })
+  }
 }

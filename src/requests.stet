@@ -4,21 +4,25 @@ must not panic
 import time
 import ./periods { Length }
 import ./trades { Symbol }
+import ./visits { Cursor }
 
 pub const max_periods = 10_000
 
 // One stock's periods of one length, which start from `from` up to but not including `to`.
 pub data Window { symbol: Symbol, length: Length, from: Moment, to: Moment }
 
-pub type Request = bars(Window) | gaps | status
+pub type Request = bars(Window) | changes(Window, since: Cursor) | gaps | status
 
 // A case's name is the word after ERR in the reply.
-pub type Refusal = command | symbol | length | time | range
+pub type Refusal = command | symbol | length | time | range | cursor
 
 pub fn parse(line: [u8]) -> Request fails Refusal {
   text = line.utf8() else fail :command
   match text.words().list() {
     ["BARS", symbol, length, from, to] => :bars(parse_window(symbol, length, from, to))
+    ["CHANGES", symbol, length, from, to, cursor] => {
+      :changes(parse_window(symbol, length, from, to), Cursor.parse(cursor) else fail :cursor)
+    }
     ["GAPS"] => :gaps
     ["STATUS"] => :status
     else => fail :command

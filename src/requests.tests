@@ -14,6 +14,7 @@ test outcome {
   "BARS A 2m 2027-01-08T14:31:00Z 2027-01-08T14:35:00Z" => "length"
   "BARS A? 1m 2027-01-08T14:31:00Z 2027-01-08T14:35:00Z" => "symbol"
   "BARS A 1m 14:31 14:35" => "time"
+  "CHANGES A 1m 2027-01-08T14:31:00Z 2027-01-08T14:35:00Z 7" => "cursor"
   "BARS A 1m"             => "command"
   ""                      => "command"
 }

@@ -7,11 +7,13 @@ import ./kinds { Kinds }
 import ./marks { Marks }
 import ./messages { Message }
 import ./tape { Consequences, Tape }
+import ./visits { History }
 
 pub type State {
   pub readonly tape: Tape = Tape(),
   pub readonly charts: Charts = Charts(),
   pub readonly marks: Marks = Marks(),
+  pub readonly history: History = History(),
   look_back: Duration = 0s,
 }
 
@@ -25,13 +27,15 @@ pub State is saved_state.Stored {
 
 pub fn State.new() -> State { State {} }
 
+pub fn State.begin_run(edit self, run: Str) { @history.begin_run(run) }
+
 pub fn State.set_kinds(edit self, kinds: Kinds) { @charts.set_kinds(kinds) }
 
 // The gaps that are already open are marked again, to suit the new setting.
 pub fn State.set_look_back(edit self, look_back: Duration) {
   if look_back == @look_back { return }
   open = @tape.newest_gaps(@tape.gap_count())
-  @marks.update(spans(open, look_back), spans(open, @look_back))
+  @marks.update(spans(open, look_back), spans(open, @look_back), @history.next_version())
   @look_back = look_back
 }
 
@@ -40,8 +44,13 @@ pub fn State.apply(edit self, batch: [Message]) {
   var consequences = Consequences {}
   for message in batch { @tape.record(message, edit consequences) }
 
-  @charts.revise(consequences.revisions)
-  @marks.update(spans(consequences.opened, @look_back), spans(consequences.closed, @look_back))
+  version = @history.next_version()
+  @charts.revise(consequences.revisions, version)
+  @marks.update(
+    spans(consequences.opened, @look_back),
+    spans(consequences.closed, @look_back),
+    version,
+  )
 }
 
 fn spans(gaps: [Gap], look_back: Duration) -> List<Span> { gaps.map(gap => gap.span(look_back)) }

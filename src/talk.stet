@@ -34,7 +34,7 @@ pub fn handle_connection(edit connection: listener.Connection) {
 }
 
 fn respond(edit connection: listener.Connection, request: Request) {
-  if request is :bars(window) {
+  if request is :bars(window) | :changes(window, _) {
     connection.reserve_memory(window.period_count() * memory_per_bar)
   }
 
