@@ -15,8 +15,12 @@ data Terms { price: Price, shares: Shares, kind: Kind }
 // A bar stays here after its last trade has gone, so that charts can be told of that too.
 pub data SavedBar { bar: Bar = Bar {}, changed_in: Version = 0 }
 
+// How far the minutes' bars have been rebuilt, since the table of kinds last changed.
+type Recount = not_begun | after(Symbol, Moment) | done
+
 pub type Charts {
-  pub readonly kinds: Kinds = Kinds {},
+  kinds: Kinds = Kinds {},
+  recount: Recount = :done,
   trades: store.Table<(Symbol, Moment, Number), Terms, store.OnDisk> = store.Table(),
 
   // The key is the length's, the stock and the period's start.
@@ -26,8 +30,6 @@ pub type Charts {
 pub Charts is store.Tables
 
 pub fn Charts.new() -> Charts { Charts {} }
-
-pub fn Charts.set_kinds(edit self, kinds: Kinds) { @kinds = kinds }
 
 // Returns the bars that start from `from` up to but not including `to`, with their starts.
 pub fn Charts.between(
@@ -115,4 +117,40 @@ fn Charts.rebuilt(self, symbol: Symbol, length: Length, start: Moment) -> Bar {
 fn Charts.bar_of(self, time: Moment, number: Number, terms: Terms) -> Bar {
   tick = Tick { time, number, price: terms.price }
   Bar.of(Sale { tick, shares: terms.shares, effect: @kinds.effect(terms.kind) })
+}
+
+// ## A new table of kinds
+
+// The bars that are already here follow the new table as `recount_some` reaches them.
+pub fn Charts.set_kinds(edit self, kinds: Kinds) {
+  if kinds == @kinds { return }
+  @kinds = kinds
+  if @bars.size() > 0 { @recount = :not_begun }
+}
+
+pub fn Charts.is_recounting(self) -> Bool { @recount is not :done }
+
+// Rebuilds the next minutes, until it has read about `max_rows` rows. New trades may be added
+// between two calls, since they're counted by the new table already.
+pub fn Charts.recount_some(edit self, max_rows: Size, version: Version) {
+  minutes = @bars.all().under(Length.minute.key())
+  remaining = match @recount {
+    :not_begun => minutes
+    :after(symbol, start) => minutes.after((Length.minute.key(), symbol, start))
+    :done => return
+  }
+
+  var repairs = Repairs { length: :minute }, rows = 0, progress = Recount.done
+  for row in remaining {
+    (_, symbol, start) = row.key()
+    repairs.add(symbol, start, :rebuild)
+    rows += 1 + row.value().bar.trades
+    if rows >= max_rows {
+      progress = :after(symbol, start)
+      break
+    }
+  }
+
+  @repair_every_length(repairs, version)
+  @recount = progress
 }

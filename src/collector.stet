@@ -8,6 +8,7 @@ import ./state { database }
 
 const max_datagram_size = 65_536
 const max_batch_size = 2_000
+const rows_per_recount = 5_000
 const pause_between_batches = 20ms
 const pause_after_failure = 1s
 
@@ -16,7 +17,7 @@ const room_freed = tasks.Notify.new()
 
 // Runs until it's canceled.
 pub fn run(feed_a: net.Socket, feed_b: net.Socket) {
-  _ = tasks.all(save_batches, () => receive("A", feed_a), () => receive("B", feed_b))
+  _ = tasks.all(save_batches, recount, () => receive("A", feed_a), () => receive("B", feed_b))
 }
 
 fn receive(name: Literal, socket: net.Socket) {
@@ -73,4 +74,14 @@ fn save_batch(patience: Duration) -> Size? {
 
   room_freed.wake_all()
   batch.size
+}
+
+// Brings old bars into line with a new table of kinds, in steps so that the feeds aren't held up.
+fn recount() {
+  while database.state().charts.is_recounting() and tasks.sleep(pause_between_batches) is :woke {
+    database.change(rules.no_caller(), (state, _) => state.recount_some(rows_per_recount)) catch e {
+      Log.line("can't recount the bars: {e}")
+      _ = tasks.sleep(pause_after_failure)
+    }
+  }
 }

@@ -1,6 +1,7 @@
 // These tests run the real main on a simulated network, disk and clock.
 import server/scenarios {
   checkpoint, power_loss, send_sigterm, set_disk_fault, start, udp_connect_to, wait, write_bytes,
+  write_file,
 }
 
 with scenarios
@@ -133,10 +134,48 @@ test "the last correction that was sent wins, and can move a trade to another ba
   })
 }
 
+test "times keep their microseconds when they're saved" {
+  with_server(() => {
+    start(arguments(look_back: "1500us"))
+    feed("A", [trade(1, "14:30:00.000002", 10), trade(2, "14:30:00.000001", 11)])
+    feed("A", [trade(3, "14:30:59.999998", 12), trade(4, "14:30:59.999999", 13)])
+    start([])
+    feed("A", [cancel(5, "14:31:00.000001", 4)])
+    expect chart("1m") == ["14:30 11 12 10 12 300 3 ok"]
+  })
+}
+
 test "a kind that isn't in the table adds only volume, and marks its bar" {
   with_server(() => {
     feed("A", [trade(1, "14:30:05", 10), trade(2, "14:30:06", 99, "novel")])
     expect chart("1m") == ["14:30 10 10 10 10 200 2 incomplete"]
+  })
+}
+
+test "after a restart with a new table of kinds, old bars follow it and charts are told" {
+  with_server(() => {
+    feed("A", [
+      trade(1, "14:20:00", 9),
+      trade(2, "14:30:05", 10),
+      trade(3, "14:30:06", 99, "novel"),
+    ])
+    cursor = cursor_now()
+    write_file("kinds.csv", "{kinds_csv}novel,prices\n")
+    start([])
+    wait(1s)
+    expect changes("1m", cursor, "after") == ["14:30 10 99 10 99 200 2 ok"]
+    expect changes("1h", cursor, "after") == ["14:00 9 99 9 99 300 3 ok"]
+    expect ask("after", "STATUS").has("recounting false")
+  })
+}
+
+test "the server doesn't start with a bad table of kinds" {
+  with_server(() => {
+    write_file("kinds.csv", "kind,affects\nregular,all\n")
+    since = checkpoint()
+    start([])
+    expect since.exit_codes() == [0, 2]
+    expect since.was_logged("--kinds")
   })
 }
 

@@ -19,6 +19,7 @@ pub fn answer(state: State, request: Request) -> Text {
       "messages {state.tape.size()}",
       "highest {state.tape.highest_number()}",
       "gaps {state.tape.gap_count()}",
+      "recounting {state.charts.is_recounting()}",
     ])
   }
 }

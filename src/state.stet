@@ -31,6 +31,10 @@ pub fn State.begin_run(edit self, run: Str) { @history.begin_run(run) }
 
 pub fn State.set_kinds(edit self, kinds: Kinds) { @charts.set_kinds(kinds) }
 
+pub fn State.recount_some(edit self, max_rows: Size) {
+  @charts.recount_some(max_rows, @history.next_version())
+}
+
 // The gaps that are already open are marked again, to suit the new setting.
 pub fn State.set_look_back(edit self, look_back: Duration) {
   if look_back == @look_back { return }
