@@ -19,7 +19,7 @@ pub data SavedBar { bar: Bar = Bar {}, changed_in: Version = 0 }
 type Recount = not_begun | after(Symbol, Moment) | done
 
 pub type Charts {
-  kinds: Kinds = Kinds {},
+  pub readonly kinds: Kinds = Kinds {},
   recount: Recount = :done,
   trades: store.Table<(Symbol, Moment, Number), Terms, store.OnDisk> = store.Table(),
 

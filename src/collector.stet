@@ -4,6 +4,7 @@ import tasks
 import server/rules
 import ./inbox { Arrivals }
 import ./messages { Message }
+import ./monitor { Feed, Watch }
 import ./state { database }
 
 const max_datagram_size = 65_536
@@ -17,10 +18,10 @@ const room_freed = tasks.Notify.new()
 
 // Runs until it's canceled.
 pub fn run(feed_a: net.Socket, feed_b: net.Socket) {
-  _ = tasks.all(save_batches, recount, () => receive("A", feed_a), () => receive("B", feed_b))
+  _ = tasks.all(save_batches, recount, () => receive(:a, feed_a), () => receive(:b, feed_b))
 }
 
-fn receive(name: Literal, socket: net.Socket) {
+fn receive(feed: Feed, socket: net.Socket) {
   var bytes = List<u8>()
   while tasks.yield_now() and room_freed.wait_until(forever, () => Arrivals.has_room()) {
     bytes.clear()
@@ -29,12 +30,15 @@ fn receive(name: Literal, socket: net.Socket) {
       :refused | :timed_out => continue
       :canceled => return
       :closed | :malformed => {
-        Log.line("feed {name}: the socket failed")
+        Log.line("feed {feed.label}: the socket failed")
         tasks.quit(1)
       }
     }
 
-    Arrivals.add(messages.parse_datagram(bytes).messages, Clock.monotonic())
+    datagram = messages.parse_datagram(bytes)
+    Watch.count(feed, datagram)
+    if datagram.bad_lines > 0 { monitor.warn(:bad_line(feed)) }
+    Arrivals.add(datagram.messages, Clock.monotonic())
     messages_added.wake_all()
   }
 }
@@ -66,11 +70,13 @@ fn save_batch(patience: Duration) -> Size? {
   batch = Arrivals.take_batch(database.state().tape.highest_number(), overdue, max_batch_size)
   if batch.is_empty() { return 0 }
 
-  database.change(rules.no_caller(), (state, _) => state.apply(batch)) catch e {
+  warnings = database.change(rules.no_caller(), (state, _) => state.apply(batch)) catch e {
     Log.line("can't save {batch.size} messages: {e}")
     Arrivals.add(batch, overdue)
     return none
   }
+
+  for warning in warnings { monitor.warn(warning) }
 
   room_freed.wake_all()
   batch.size

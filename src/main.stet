@@ -12,6 +12,7 @@ import server/saved_state_disk
 import ./collector
 import ./inbox { Arrivals, Inbox }
 import ./kinds
+import ./monitor { Monitor, Watch }
 import ./state { database }
 import ./talk
 
@@ -27,7 +28,7 @@ data Options is cli.Cli {
 
 // Returns false if it couldn't listen, or couldn't save the last messages.
 fn serve(address: net.Address, feed_a: net.Socket, feed_b: net.Socket) -> Bool {
-  with Arrivals = Inbox() {
+  with Arrivals = Inbox(), Watch = Monitor() {
     has_listened = listener.serve(
       address.host,
       address.port,

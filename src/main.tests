@@ -329,6 +329,45 @@ test "messages that arrive while the disk is full are saved once it has room" {
   })
 }
 
+test "a bad line becomes a gap, and is counted and logged once a minute" {
+  with_server(() => {
+    since = checkpoint()
+    feed("B", [heartbeat(1, "14:30:30"), trade(2, "14:30:31", 0), heartbeat(3, "14:30:32")])
+    feed("B", ["nonsense"])
+    expect chart("1m") == ["14:30 - - - - 0 0 incomplete"]
+    expect since.log_lines().count(line => line.contains("feed B sent")) == 1
+    expect ask("operator", "STATUS") == [
+      "OK 8",
+      "messages 2",
+      "highest 3",
+      "gaps 1",
+      "recounting false",
+      "feed_a_messages 0",
+      "feed_a_bad_lines 0",
+      "feed_b_messages 2",
+      "feed_b_bad_lines 2",
+    ]
+  })
+}
+
+test "the log tells of feeds that disagree, an unknown kind and a look-back that's too short" {
+  with_server(() => {
+    since = checkpoint()
+    feed("A", [trade(1, "14:30:05", 10)])
+    feed("B", [trade(1, "14:30:05", 10)])
+    expect since.log_lines().is_empty()
+
+    feed("B", [trade(1, "14:30:05", 11)])
+    expect since.was_logged("two different messages have number 1")
+    expect chart("1m") == ["14:30 10 10 10 10 100 1 ok"]
+
+    feed("A", [trade(2, "14:30:06", 10, "novel"), cancel(3, "14:30:15", 1)])
+    expect since.was_logged("novel") and not since.was_logged("--look-back")
+    feed("A", [cancel(4, "14:30:17", 2)])
+    expect since.was_logged("trade 2 is outside --look-back")
+  })
+}
+
 test "a line that isn't a command closes the connection" {
   with_server(() => {
     reply = write_bytes("stranger", "HELLO\nSTATUS\n", 1s)

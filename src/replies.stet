@@ -1,6 +1,7 @@
 // Answers a request from one version of the state. README.md describes the replies.
 import time
 import ./gaps { Gap }
+import ./monitor { Feed, FeedCounts }
 import ./requests { Request }
 import ./state { State }
 import ./trades { Price }
@@ -8,20 +9,31 @@ import ./views { View }
 
 const max_listed_gaps = 500
 
-pub fn answer(state: State, request: Request) -> Text {
+pub fn answer(state: State, counts: [(Feed, FeedCounts)], request: Request) -> Text {
   match request {
     :bars(window) => bar_listing(state, views.bars(state, window))
     :changes(window, since) => {
       bar_listing(state, views.changes(state, window, since) else return "ERR stale\n")
     }
     :gaps => listing(state.tape.newest_gaps(max_listed_gaps).map(gap_line))
-    :status => listing([
-      "messages {state.tape.size()}",
-      "highest {state.tape.highest_number()}",
-      "gaps {state.tape.gap_count()}",
-      "recounting {state.charts.is_recounting()}",
-    ])
+    :status => listing(status_lines(state, counts))
   }
+}
+
+fn status_lines(state: State, counts: [(Feed, FeedCounts)]) -> List<Text> {
+  var lines: List<Text> = [
+    "messages {state.tape.size()}",
+    "highest {state.tape.highest_number()}",
+    "gaps {state.tape.gap_count()}",
+    "recounting {state.charts.is_recounting()}",
+  ]
+
+  for (feed, count) in counts {
+    lines.push("feed_{feed.name}_messages {count.messages}")
+    lines.push("feed_{feed.name}_bad_lines {count.bad_lines}")
+  }
+
+  lines
 }
 
 fn listing(lines: [Text], heading: Str = "") -> Text {

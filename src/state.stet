@@ -6,6 +6,7 @@ import ./gaps { Gap, Span }
 import ./kinds { Kinds }
 import ./marks { Marks }
 import ./messages { Message }
+import ./monitor { Warning }
 import ./tape { Consequences, Tape }
 import ./visits { History }
 
@@ -44,7 +45,7 @@ pub fn State.set_look_back(edit self, look_back: Duration) {
 }
 
 // A message that's already here changes nothing, so it's safe to apply a batch again.
-pub fn State.apply(edit self, batch: [Message]) {
+pub fn State.apply(edit self, batch: [Message]) -> List<Warning> {
   var consequences = Consequences {}
   for message in batch { @tape.record(message, edit consequences) }
 
@@ -55,6 +56,20 @@ pub fn State.apply(edit self, batch: [Message]) {
     spans(consequences.closed, @look_back),
     version,
   )
+  @warnings(consequences)
+}
+
+fn State.warnings(self, consequences: Consequences) -> List<Warning> {
+  var warnings = consequences.conflicts.map(number => Warning.conflict(number))
+  for revision in consequences.revisions {
+    if revision.after is some(trade) and @charts.kinds.effect(trade.kind) is :unknown {
+      warnings.push(:unknown_kind(revision.number, trade.kind))
+    }
+
+    if not revision.is_within(@look_back) { warnings.push(:out_of_reach(revision.number)) }
+  }
+
+  warnings
 }
 
 fn spans(gaps: [Gap], look_back: Duration) -> List<Span> { gaps.map(gap => gap.span(look_back)) }

@@ -2,6 +2,7 @@
 import net
 import server/listener
 import server/store
+import ./monitor { Watch }
 import ./replies
 import ./requests { Request }
 import ./state { database }
@@ -38,7 +39,11 @@ fn respond(edit connection: listener.Connection, request: Request) {
     connection.reserve_memory(window.period_count() * memory_per_bar)
   }
 
-  reply = store.read_state(database.state(), state => replies.answer(state, request)) catch e {
+  counts = Watch.counts()
+  reply = store.read_state(
+    database.state(),
+    state => replies.answer(state, counts, request),
+  ) catch e {
     Log.line("can't read the store: {e}")
     "ERR down\n"
   }

@@ -39,16 +39,21 @@ pub data Consequences {
   revisions: List<Revision> = [],
   opened: List<Gap> = [],
   closed: List<Gap> = [],
+  conflicts: List<Number> = [],  // These numbers came again, on a different message.
 }
 
-// A message that the tape already has changes nothing.
+// A message whose number the tape already has changes nothing.
 pub fn Tape.record(edit self, message: Message, edit consequences: Consequences) {
   Message { number, sent, body } = message
-  if @entries.has(number) { return }
+  entry = Entry { sent, body }
+  if @entries.get(number) is some(earlier) {
+    if earlier != entry { consequences.conflicts.push(number) }
+    return
+  }
 
   // This reads the trade's standing, so it has to come before the entry is added.
-  if message.news() is some((target, news)) { @revise(target, news, edit consequences) }
-  @entries.put(number, Entry { sent, body })
+  if message.news() is some((target, news)) { @revise(target, news, sent, edit consequences) }
+  @entries.put(number, entry)
   @update_gaps(Stamp { number, sent }, edit consequences)
 }
 
@@ -74,12 +79,23 @@ fn Tape.open_gap(edit self, possible_gap: Gap?, edit consequences: Consequences)
   consequences.opened.push(gap)
 }
 
-fn Tape.revise(edit self, number: Number, news: Standing, edit consequences: Consequences) {
+fn Tape.revise(
+  edit self,
+  number: Number,
+  news: Standing,
+  sent: Moment,
+  edit consequences: Consequences,
+) {
   before = @standing(number)
   after = before.combine(news)
   if after == before { return }
   if after is :corrected(_, _) | :canceled { @amended.put(number, after) }
-  consequences.revisions.push(Revision { number, before: before.trade(), after: after.trade() })
+  consequences.revisions.push(Revision {
+    number,
+    sent,
+    before: before.trade(),
+    after: after.trade(),
+  })
 }
 
 fn Tape.standing(self, number: Number) -> Standing {

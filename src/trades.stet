@@ -17,5 +17,13 @@ fn is_name(text: Str) -> Bool {
 
 pub data Trade { symbol: Symbol, time: Moment, price: Price, shares: Shares, kind: Kind }
 
-// How one message changed a trade. A side is none if the trade didn't count then.
-pub data Revision { number: Number, before: Trade?, after: Trade? }
+// How the message that was sent at `sent` changed a trade. A side is none if the trade didn't count
+// then.
+pub data Revision { number: Number, sent: Moment, before: Trade?, after: Trade? }
+
+// Returns whether the trade's time, both before and after, is in the `look_back` up to `sent`.
+pub fn Revision.is_within(self, look_back: Duration) -> Bool {
+  [@before?.time, @after?.time].all(
+    side => side is not some(time) or @sent - look_back <= time <= @sent
+  )
+}
