@@ -1,0 +1,79 @@
+// A slow, plain model of the bars, written from SPEC.md and README.md. It works each bar out afresh
+// from the messages that have arrived, and calls none of the program's functions.
+import ./messages { Message }
+import ./trades { Price, Trade }
+
+// `prices` has the first, highest, lowest and last, or is empty.
+pub data Shown { start: Moment, prices: List<Price>, volume: Int, trades: Int, is_incomplete: Bool }
+
+pub data Model {
+  arrived: List<Message> = [],
+  price_kinds: List<Text>,
+  volume_kinds: List<Text>,
+  look_back: Duration,
+}
+
+pub fn Model.deliver(edit self, message: Message) {
+  if @arrived.any(earlier => earlier.number == message.number) { return }
+  @arrived.push(message)
+  @arrived.sort_by(each_message => each_message.number)
+}
+
+// Returns the trades that count, in order of time and then of number.
+fn Model.trades(self) -> List<Trade> {
+  var by_number = Map<Int, Trade>()
+  for message in @arrived {
+    if message.body is :trade(trade) { by_number[message.number] = trade }
+  }
+
+  for message in @arrived {
+    if message.body is :correct(target, trade) { by_number[target] = trade }
+  }
+
+  for message in @arrived {
+    if message.body is :cancel(target) { by_number.swap_remove(target) }
+  }
+
+  by_number.entry_list().sorted_by(entry => (entry.value.time, entry.key)).map(entry => entry.value)
+}
+
+fn Model.is_under_gap(self, start: Moment, end: Moment) -> Bool {
+  if @arrived.first() is some(first) and first.number > 1 and start <= first.sent { return true }
+  for index in 1..@arrived.size {
+    before = @arrived[index - 1]
+    after = @arrived[index]
+    if after.number == before.number + 1 { continue }
+    begins_in_time = start <= before.sent or start <= after.sent
+    ends_in_time = end + @look_back > before.sent or end + @look_back > after.sent
+    if begins_in_time and ends_in_time { return true }
+  }
+
+  false
+}
+
+// `from` has to be the start of a period.
+pub fn Model.bars(self, symbol: Str, length: Duration, from: Moment, to: Moment) -> List<Shown> {
+  counted = @trades().filter(trade => trade.symbol == symbol)
+  var shown = List<Shown>(), start = from
+  while start < to {
+    inside = counted.filter(trade => start <= trade.time < start + length)
+    prices = inside.filter(trade => @price_kinds.has(trade.kind)).map(trade => trade.price)
+    ranked = prices.sorted()
+    last = prices.size - 1
+    is_incomplete = @is_under_gap(start, start + length)
+      or inside.any(trade => not @price_kinds.has(trade.kind) and not @volume_kinds.has(trade.kind))
+    if is_incomplete or not inside.is_empty() {
+      shown.push(Shown {
+        start,
+        prices: if last < 0 { [] } else { [prices[0], ranked[last], ranked[0], prices[last]] },
+        volume: inside.sum(trade => Int(trade.shares)),
+        trades: inside.size,
+        is_incomplete,
+      })
+    }
+
+    start += length
+  }
+
+  shown
+}
