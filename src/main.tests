@@ -1,4 +1,5 @@
 // These tests run the real main on a simulated network, disk and clock.
+import tasks
 import server/scenarios {
   checkpoint, power_loss, send_sigterm, set_disk_fault, start, udp_connect_to, wait, write_bytes,
   write_file,
@@ -373,5 +374,51 @@ test "a line that isn't a command closes the connection" {
     reply = write_bytes("stranger", "HELLO\nSTATUS\n", 1s)
     expect reply.bytes() == "ERR command\n"
     expect reply.is_closed()
+  })
+}
+
+test "while both feeds and two charts act at once, each trade counts once and no change is missed" {
+  with_server(() => {
+    feed("A", [trade(1, "14:30:05", 10)])
+    lines = [trade(2, "14:30:06", 99), trade(3, "14:30:07", 12), cancel(4, "14:30:08", 2)]
+    (_, replies) = simulate(
+      only: [],
+      () => tasks.all(
+        () => tasks.map(["A", "B"], name => feed(name, lines)),
+        () => tasks.map(["one", "two"], name => ask(name, "BARS {window("1m")}")),
+      ),
+    )
+
+    before: List<Text> = ["14:30 10 10 10 10 100 1 ok"]
+    after: List<Text> = ["14:30 10 12 10 12 200 2 ok"]
+    expect chart("1m") == after
+    for reply in replies {
+      news = changes("1m", cursor_in(reply))
+      expect (bars_in(reply) == before and news == after)
+        or (bars_in(reply) == after and news == [])
+    }
+  })
+}
+
+// This runs many times, each with a crash, a power loss or a disk fault at a different step.
+test "whatever fails, a repair reaches all lengths or none, and one that was shown is kept" {
+  with_server(() => {
+    feed("A", [trade(1, "14:30:05", 10), trade(2, "14:30:06", 99)])
+    cursor = cursor_now()
+    reply = simulate(() => {
+      feed("A", [cancel(3, "14:30:07", 2)])
+      ask("during", "BARS {window("1m")}")
+    })
+
+    power_loss()
+    start([])
+    was_shown = reply.any(line => line.ends_with("10 10 10 10 100 1 ok"))
+    minute = bars_in(ask("after", "BARS {window("1m")}"))
+    expect minute == ["14:30 10 10 10 10 100 1 ok"]
+      or (minute == ["14:30 10 99 10 99 200 2 ok"] and not was_shown)
+    expect bars_in(ask("after", "BARS {window("1d")}")) == [minute[0].replace("14:30", "00:00")]
+
+    feed("B", [cancel(3, "14:30:07", 2)])
+    expect changes("1m", cursor, "after") == ["14:30 10 10 10 10 100 1 ok"]
   })
 }
