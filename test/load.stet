@@ -1,0 +1,121 @@
+// Runs the built server on real sockets: two lossy feeds at volume, a kill, the widest request, and
+// many charts at once.
+import exec
+import io
+import net
+import settings
+import streams
+import tasks
+import time
+
+const minutes = 10_000  // The most that one request can cover.
+const messages_per_minute = 10
+const message_count = minutes * messages_per_minute
+const messages_per_datagram = 100
+const chart_count = 50
+const first_minute = Moment.from_seconds(20_000 * 86_400)
+
+type Client { connection: net.Conn, lines: streams.LineReader }
+
+fn Client.new(port: net.Port) -> Client {
+  Client { connection: net.connect("127.0.0.1", port), lines: streams.LineReader.new(256) }
+}
+
+fn Client.read_line(edit self) -> Text {
+  if not @connection.next_line(edit @lines) { panic("the server closed the connection") }
+  @lines.line().utf8_lossy()
+}
+
+// Returns the lines after the reply's heading.
+fn Client.ask(edit self, request: Str) -> List<Text> {
+  @connection.add("{request}\n")
+  heading = @read_line()
+  count = heading.words().get(1)?.to_int() else panic("a request was refused")
+  List.filled_by(count, _ => @read_line())
+}
+
+fn Client.wait_for_status(edit self, line: Str) {
+  tasks.limit_waits(60s, () => {
+    while not @ask("STATUS").has(line) { _ = tasks.sleep(5ms) }
+  })
+}
+
+// Each minute has nine trades at $1 to $9. Its last message cancels the $9 trade of the minute
+// before, or in the first minute that of the very last, which hasn't been sent yet.
+fn message(number: Int) -> Text {
+  sent = time.format(first_minute + 6s * (number - 1))
+  price = number % messages_per_minute
+  if price > 0 {
+    return "{number} {sent} TRADE ACME {sent} {price} 100 regular\n"
+  }
+
+  "{number} {sent} CANCEL {(number - 1 - messages_per_minute).floor_mod(message_count)}\n"
+}
+
+// Each feed loses a different tenth of its datagrams.
+fn send_feeds(port: net.Port) {
+  var client = Client(port)
+  feeds = [open_feed(port, 1), open_feed(port, 2)]
+  for index in 0..message_count / messages_per_datagram {
+    sent_before = index * messages_per_datagram
+    datagram = List.filled_by(messages_per_datagram, i => message(sent_before + i + 1)).join("")
+    for side in 0..2 {
+      if index % 10 == 3 + side { continue }
+      if Udp.write(feeds[side], datagram) is not :sent { panic("a datagram wasn't sent") }
+    }
+
+    // Without a pause, the system's buffer could overflow and lose a datagram on both feeds.
+    if index % 10 == 9 {
+      client.wait_for_status("messages {sent_before + messages_per_datagram}")
+    }
+  }
+}
+
+fn port_after(port: net.Port, offset: Int) -> net.Port {
+  net.Port.of(port.number() + offset) else panic("there's no port after PORT")
+}
+
+fn open_feed(port: net.Port, offset: Int) -> net.Socket {
+  :ok(socket) = Udp.connect("127.0.0.1", port_after(port, offset)) else panic("no UDP socket")
+  socket
+}
+
+fn start_server(port: net.Port) -> exec.Child {
+  program = Env.get("PROGRAM") else panic("PROGRAM isn't set")
+  command = exec.any_program(program, [
+    "--listen=127.0.0.1:{port}",
+    "--feed-a=127.0.0.1:{port_after(port, 1)}",
+    "--feed-b=127.0.0.1:{port_after(port, 2)}",
+    "--kinds=kinds.csv",
+    "--look-back=2m",
+  ])
+  :started(server) = exec.start(command, exec.Start { output: :pipe, error: :inherit })
+    else panic("the server didn't start")
+  if Exec.stream(server, :output)?.next() is none { panic("the server didn't start") }
+  server
+}
+
+fn check_chart(port: net.Port) {
+  var client = Client(port)
+  range = "{first_minute} {first_minute + 1m * minutes}"
+  bars = client.ask("BARS ACME 1m {range}")
+  if bars.size != minutes or not bars.all(bar => bar.ends_with("Z 1 8 1 8 800 8 ok")) {
+    panic("the minutes' bars are wrong")
+  }
+
+  if client.ask("BARS ACME 1d {range}")[0] != "2024-10-04T00:00:00Z 1 8 1 8 1152000 11520 ok" {
+    panic("the first day's bar is wrong")
+  }
+}
+
+fn main() {
+  port = settings.port("PORT") else panic("PORT isn't set")
+  io.save("kinds.csv", "kind,affects\nregular,prices\n")
+  first_run = start_server(port)
+  send_feeds(port)
+  _ = exec.stop(first_run, :kill, 10s)
+
+  second_run = start_server(port)
+  tasks.each_index(chart_count, _ => check_chart(port))
+  if exec.stop(second_run, :term, 10s) is not :exited(0) { panic("the server didn't stop cleanly") }
+}
