@@ -24,6 +24,8 @@ fn Tick.is_before(self, other: Tick) -> Bool {
 }
 
 pub fn Bar.of(sale: Sale) -> Bar {
+  claim describes(result, [sale])
+
   tick = sale.tick
   bar = Bar { volume: sale.shares, trades: 1 }
   match sale.effect {
@@ -54,5 +56,71 @@ fn merge_prices(left: Prices?, right: Prices?) -> Prices? {
     high: max(a.high, b.high),
     low: min(a.low, b.low),
     last: if a.last.is_before(b.last) { b.last } else { a.last },
+  }
+}
+
+// ## What's proved
+
+// Says what the bar of these trades has to be.
+pub spec fn describes(bar: Bar, sales: [Sale]) -> Bool {
+  bar.volume == sales.sum(sale => sale.shares)
+    and bar.trades == sales.size
+    and bar.unknown_trades == sales.count(sale => sale.effect is :unknown)
+    and match bar.prices {
+      some(prices) => bounds_all(prices, sales) and were_traded(prices, sales)
+      none => every sale in sales { sale.effect is not :prices }
+    }
+}
+
+spec fn bounds_all(prices: Prices, sales: [Sale]) -> Bool {
+  every sale in sales {
+    if sale.effect is :prices {
+      prices.low <= sale.tick.price <= prices.high
+        and is_in_order(prices.first, sale.tick)
+        and is_in_order(sale.tick, prices.last)
+    }
+  }
+}
+
+spec fn were_traded(prices: Prices, sales: [Sale]) -> Bool {
+  (any sale in sales { sale.effect is :prices and sale.tick == prices.first })
+    and (any sale in sales { sale.effect is :prices and sale.tick.price == prices.high })
+    and (any sale in sales { sale.effect is :prices and sale.tick.price == prices.low })
+    and (any sale in sales { sale.effect is :prices and sale.tick == prices.last })
+}
+
+spec fn is_in_order(a: Tick, b: Tick) -> Bool {
+  a.time < b.time
+    or (a.time == b.time and (a.number < b.number or (a.number == b.number and a.price <= b.price)))
+}
+
+pub proof fn an_empty_bar_has_no_trades() { claim describes(Bar {}, []) }
+
+pub proof fn merging_describes_both(a: Bar, a_sales: [Sale], b: Bar, b_sales: [Sale]) {
+  require describes(a, a_sales) and describes(b, b_sales)
+
+  claim describes(a.merge(b), a_sales + b_sales)
+}
+
+// So a bar that's rebuilt equals one that was added up as the same trades arrived, and a day's bar
+// is the same whether it's made from hours or from trades.
+pub proof fn order_and_grouping_are_ignored(a: Bar, b: Bar, c: Bar) {
+  claim a.merge(b) == b.merge(a)
+  claim a.merge(b).merge(c) == a.merge(b.merge(c))
+  claim a.merge(Bar {}) == a
+}
+
+pub proof fn only_a_price_trade_moves_prices(bar: Bar, sale: Sale) {
+  require sale.effect is not :prices
+
+  claim bar.merge(Bar.of(sale)).prices == bar.prices
+}
+
+// A chart can't draw a bar whose first or last price is outside its range.
+pub proof fn a_bar_can_be_drawn(bar: Bar, sales: [Sale]) {
+  require describes(bar, sales)
+
+  claim if bar.prices is some(p) {
+    p.low <= p.first.price <= p.high and p.low <= p.last.price <= p.high
   }
 }

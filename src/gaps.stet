@@ -13,8 +13,16 @@ pub data Gap { before: Stamp?, after: Stamp }
 // A stretch of time that includes both of its ends.
 pub data Span { from: Moment, through: Moment }
 
+spec fn is_missing(possible_gap: Gap?, number: Number) -> Bool {
+  possible_gap is some(gap) and (gap.before?.number else 0) < number < gap.after.number
+}
+
 // Returns none if there's no number between the two.
 pub fn Gap.between(before: Stamp?, after: Stamp) -> Gap? {
+  claim every number: Number {
+    is_missing(result, number) == ((before?.number else 0) < number < after.number)
+  }
+
   gap = Gap { before, after }
   if gap.first() <= gap.last() { gap } else { none }
 }
@@ -26,6 +34,11 @@ pub fn Gap.last(self) -> Int { @after.number - 1 }
 // Returns what's left on each side when one of the gap's messages arrives.
 pub fn Gap.split(self, arrival: Stamp) -> (Gap?, Gap?) {
   require @first() <= arrival.number <= @last()
+
+  claim every number: Number {
+    (is_missing(result.0, number) or is_missing(result.1, number))
+      == (is_missing(self, number) and number != arrival.number)
+  }
 
   (Gap.between(@before, arrival), Gap.between(arrival, @after))
 }

@@ -27,3 +27,19 @@ pub fn Length.key(self) -> Int { @duration.seconds() }
 
 // Returns the start of the period that contains `time`.
 pub fn Length.start_of(self, time: Moment) -> Moment { time.round_down(@duration) }
+
+// This covers every time that a timestamp can name, which is the years 0 to 9999.
+spec fn is_nameable(time: Moment) -> Bool { -(1 << 58) <= time.micros() <= 1 << 58 }
+
+pub proof fn a_time_is_in_its_period(length: Length, time: Moment) {
+  require is_nameable(time)
+
+  claim length.start_of(time) <= time < length.start_of(time) + length.duration
+}
+
+// A shorter period is never split between two longer ones.
+pub proof fn periods_nest(length: Length, shorter: Length, time: Moment) {
+  require is_nameable(time) and shorter.duration <= length.duration
+
+  claim length.start_of(shorter.start_of(time)) == length.start_of(time)
+}

@@ -1,5 +1,5 @@
 // What a chart can ask, and how a line is read as a request.
-must not panic
+must only panic explicitly
 
 import time
 import ./periods { Length }
@@ -9,7 +9,7 @@ import ./visits { Cursor }
 pub const max_periods = 10_000
 
 // One stock's periods of one length, which start from `from` up to but not including `to`.
-pub data Window { symbol: Symbol, length: Length, from: Moment, to: Moment }
+pub data Window { symbol: Symbol, length: Length, from: Moment, to: Moment } where from < to
 
 pub type Request = bars(Window) | changes(Window, since: Cursor) | gaps | status
 
@@ -33,14 +33,10 @@ fn parse_window(symbol: Str, label: Str, from: Str, to: Str) -> Window fails Ref
   length = Length.from_label(label) else fail :length
   begin = time.parse(from) else fail :time
   end = time.parse(to) else fail :time
-  window = Window {
-    symbol: Symbol.of(symbol) else fail :symbol,
-    length,
-    from: length.start_of(begin),
-    to: end,
-  }
-
-  if end <= begin or window.period_count() > max_periods { fail :range }
+  start = length.start_of(begin)
+  if end <= begin { fail :range }
+  window = Window { symbol: Symbol.of(symbol) else fail :symbol, length, from: start, to: end }
+  if window.period_count() > max_periods { fail :range }
   window
 }
 

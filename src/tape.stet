@@ -42,8 +42,25 @@ pub data Consequences {
   conflicts: List<Number> = [],  // These numbers came again, on a different message.
 }
 
+spec fn Tape.is_canceled(self, number: Number) -> Bool { @amended.row(number) is some(:canceled) }
+
 // A message whose number the tape already has changes nothing.
 pub fn Tape.record(edit self, message: Message, edit consequences: Consequences) {
+  claim @entries.row(message.number) is not none
+  claim @entries.differs_only_at(old @entries, message.number)
+  claim if (old @entries).row(message.number) is not none {
+    identical(self, old self) and consequences.revisions == old consequences.revisions
+  }
+
+  // A cancellation is kept even if its trade hasn't come, and no later message undoes it.
+  claim if (old @entries).row(message.number) is none and message.body is :cancel(target) {
+    @is_canceled(target)
+  }
+
+  claim every number: Number {
+    if (old self).is_canceled(number) { @is_canceled(number) }
+  }
+
   Message { number, sent, body } = message
   entry = Entry { sent, body }
   if @entries.get(number) is some(earlier) {

@@ -5,7 +5,7 @@
 // would then silently miss some.
 import server/store
 
-pub type Version = Int where 0 <= it
+pub type Version = Size
 pub data Cursor { run: Text, version: Version }
 
 pub fn Cursor.parse(word: Str) -> Cursor? {
