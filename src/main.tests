@@ -146,6 +146,31 @@ test "times keep their microseconds when they're saved" {
   })
 }
 
+test "the earliest and latest times, and the largest values, are saved like any others" {
+  first = "0000-01-01T00:00:00Z"
+  last = "9999-12-31T23:59:59.999999Z"
+  with_server(() => {
+    start(arguments(look_back: each("0s", "99999999h")))
+    feed("A", [
+      "2 {first} TRADE ACME {last} 1000000000 1000000000 regular",
+      "1000000000000000000 {last} TRADE ACME {first} 0.0001 1 regular",
+    ])
+    start([])
+    expect ask("chart", "BARS ACME 1d 9999-12-31T00:00:00Z {last}")[1..] == [
+      "9999-12-31T00:00:00Z 1000000000 1000000000 1000000000 1000000000 1000000000 1 incomplete",
+    ]
+    expect ask("chart", "BARS ACME 1m {first} 0000-01-01T00:01:00Z")[1..]
+      == ["{first} 0.0001 0.0001 0.0001 0.0001 1 1 incomplete"]
+    expect chart("1h") == ["14:00 - - - - 0 0 incomplete"]
+  })
+}
+
+test "a request that's refused for its values leaves the connection open" {
+  with_server(() => {
+    expect ask("chart", "BARS {window("2m")}\nGAPS") == ["ERR length", "OK 0"]
+  })
+}
+
 test "a kind that isn't in the table adds only volume, and marks its bar" {
   with_server(() => {
     feed("A", [trade(1, "14:30:05", 10), trade(2, "14:30:06", 99, "novel")])
