@@ -8,8 +8,11 @@ import ./monitor { Feed, Watch }
 import ./state { database }
 
 const max_datagram_size = 65_536
-const max_batch_size = 2_000
-const rows_per_recount = 5_000
+
+// One trade can edit seven rows, and the store advises about 10,000 at most for a change.
+const max_batch_size = 1_000
+const rows_per_recount = 3_000
+
 const pause_between_batches = 20ms
 const pause_after_failure = 1s
 

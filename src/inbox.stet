@@ -4,7 +4,9 @@
 // and a loss that the other feed makes good in that time never shows as a gap.
 import ./messages { Message }
 
-const capacity = 500_000
+// This is about 50 MB, and a few seconds' work. While it's full, the feeds aren't read.
+const capacity = 200_000
+
 pub const patience = 250ms
 
 pub shared port Arrivals = Inbox { add, take_batch, has_room, is_empty }
