@@ -73,7 +73,10 @@ fn save_batch(patience: Duration) -> Size? {
   batch = Arrivals.take_batch(database.state().tape.highest_number(), overdue, max_batch_size)
   if batch.is_empty() { return 0 }
 
-  warnings = database.change(rules.no_caller(), (state, _) => state.apply(batch)) catch e {
+  // A shutdown lets this batch finish, since it would only have to save it again.
+  warnings = tasks.uncanceled(forever, () => {
+    database.change(rules.no_caller(), (state, _) => state.apply(batch))
+  }) catch e {
     Log.line("can't save {batch.size} messages: {e}")
     Arrivals.add(batch, overdue)
     return none

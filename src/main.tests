@@ -342,6 +342,20 @@ test "a shutdown saves the messages that were being held" {
   })
 }
 
+test "a shutdown waits for a batch that's on its way to a slow disk" {
+  with_server(() => {
+    set_disk_fault(:slow(1s))
+    feed("A", [heartbeat(1, "14:30:00")], pause: 10ms)
+    since = checkpoint()
+    send_sigterm()
+    expect since.exit_codes() == [0] and not since.was_logged("can't save")
+
+    set_disk_fault(:ok)
+    start([])
+    expect ask("after", "STATUS").has("messages 1")
+  })
+}
+
 test "messages that arrive while the disk is full are saved once it has room" {
   with_server(() => {
     set_disk_fault(:full)
