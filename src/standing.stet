@@ -10,6 +10,7 @@ pub fn Standing.combine(self, news: Standing) -> Standing {
   claim if self is :canceled or news is :canceled { result.trade() is none }
   claim (result is :canceled) == (self is :canceled or news is :canceled)
   claim if self is :unheard { result == news }
+  claim if self is :unheard and news is :reported(trade) { result.trade() == trade }
   claim if self is :reported(_) and news is :corrected(_, trade) { result.trade() == trade }
   claim if self is :corrected(earlier, _) and news is :corrected(later, trade) and earlier < later {
     result.trade() == trade
