@@ -20,3 +20,24 @@
    feeds.
 6. A chart that asks what has changed since its last visit misses no change.
 7. What a chart has been shown isn't lost in a crash.
+
+## Other rules
+- Trades at the same instant go in the order of their numbers.
+- A trade whose kind isn't in the table adds only volume, and its bars are incomplete until the table
+  has that kind.
+- A message that skips a number is held for 250 ms, for the other feed to fill the hole. After that
+  it's a gap, even if the other feed is only slow.
+- If the first message to arrive isn't number 1, every bar up to its time is incomplete.
+- A lost trade's number is still a gap after its cancellation or correction has arrived.
+- A correction counts as a trade even if its original never arrives. A cancellation or a correction
+  names the original, and never another correction.
+- A message that reaches back further than `--look-back` is applied like any other, and logged.
+- If two messages have the same number, the first is kept, and a difference is logged.
+- A bad line is dropped, and the rest of its datagram is kept. A datagram with a zero byte is dropped
+  whole. Each sort of warning is logged at most once a minute.
+- Messages that weren't saved before a crash, or that arrive while the server is down or 200,000
+  behind, are lost, and show as a gap. A shutdown first saves those that it has read.
+- CHANGES may list a bar that looks the same, as when it changed and then changed back.
+- A new `--look-back` applies to the gaps that are already open. Until STATUS says `recounting false`,
+  some bars still follow the old table of kinds.
+- A chart that's silent for five minutes is disconnected.
