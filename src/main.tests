@@ -110,6 +110,22 @@ test "a canceled trade leaves no trace, in whichever order the messages arrive" 
   })
 }
 
+test "a repaired hour keeps its other quarters, and a repaired day its other hours" {
+  with_server(() => {
+    feed("A", [
+      trade(1, "00:00:00", 7),
+      trade(2, "14:00:00", 10),
+      trade(3, "14:20:00", 99),
+      trade(4, "14:59:59.999999", 12),
+      trade(5, "15:00:00", 20),
+      trade(6, "23:59:59.999999", 8),
+    ])
+    feed("A", [cancel(7, "23:59:59.999999", 3)])
+    expect chart("1h") == ["14:00 10 12 10 12 200 2 ok"]
+    expect chart("1d") == ["00:00 7 20 7 8 500 5 ok"]
+  })
+}
+
 test "a cancellation is final, and a bar whose only trade is canceled goes away" {
   with_server(() => {
     feed("A", [trade(1, "14:30:05", 10)])

@@ -1,5 +1,5 @@
 // These tests deliver random feeds with losses, repeats and shuffling, and compare what charts see
-// with the model. The trades are close to a midnight, where a period of every length begins.
+// with the model. The trades are around a midnight, where a period of every length begins.
 import random
 import ./kinds
 import ./messages { Body }
@@ -14,9 +14,19 @@ const message_count = 24
 const symbols: [Str] = ["A", "AA"]
 const kind_names: [Str] = ["regular", "regular", "regular", "regular", "odd_lot", "novel"]
 
-// Half-minute steps give many ties, and the jitter gives times just beside a period's edge.
-fn random_time(edit rng: random.Rng) -> Moment {
-  midnight + 30s * (rng.below(40) - 20) + 1us * (rng.below(3) - 1)
+// A narrow feed stays within ten minutes of midnight. A wide one uses two days, two hours of each
+// day, two quarters of each hour and so on, so that a bar of any length has trades in two parts.
+type Spread = narrow | wide
+
+// Few choices give many ties, and the jitter gives times just beside a period's edge.
+fn random_time(edit rng: random.Rng, spread: Spread) -> Moment {
+  var time = midnight + 1us * (rng.below(3) - 1)
+  match spread {
+    :narrow => time += 30s * (rng.below(40) - 20)
+    :wide => for step in [-24h, 13h, 30m, 5m, 2m] { time += step * rng.below(2) }
+  }
+
+  time
 }
 
 fn random_trade(edit rng: random.Rng, time: Moment) -> Trade {
@@ -30,9 +40,9 @@ fn random_trade(edit rng: random.Rng, time: Moment) -> Trade {
 }
 
 // Nothing about this feed is in order, and it may cancel or correct any number at all.
-fn wild_feed(edit rng: random.Rng) -> List<Message> {
+fn wild_feed(edit rng: random.Rng, spread: Spread) -> List<Message> {
   List.filled_by(message_count, index => {
-    trade = random_trade(edit rng, random_time(edit rng))
+    trade = random_trade(edit rng, random_time(edit rng, spread))
     target = 1 + rng.below(message_count)
     body: Body = match rng.below(8) {
       0 => :heartbeat
@@ -41,7 +51,7 @@ fn wild_feed(edit rng: random.Rng) -> List<Message> {
       else => :trade(trade)
     }
 
-    Message { number: index + 1, sent: random_time(edit rng), body }
+    Message { number: index + 1, sent: random_time(edit rng, spread), body }
   })
 }
 
@@ -92,11 +102,33 @@ fn deliver(edit state: State, edit model: Model, batch: [Message]) {
   for message in batch { model.deliver(message) }
 }
 
-fn every_window() -> List<Window> {
+fn windows_near_midnight() -> List<Window> {
   symbols.flat_map(symbol => Length.all.map(length => {
     reach = max(length.duration, 15m)
     Window { symbol, length, from: midnight - reach, to: midnight + reach }
   }))
+}
+
+// A wide feed has too many periods to check them all, so these are the ones around each trade.
+fn windows_near_trades(feed: [Message]) -> List<Window> {
+  var windows = List<Window>()
+  for message in feed {
+    :trade(trade) | :correct(_, trade) = message.body else continue
+    for length in Length.all {
+      from = trade.time.round_down(length.duration) - length.duration
+      to = from + length.duration * 3
+      windows.push_unique(Window { symbol: trade.symbol, length, from, to })
+    }
+  }
+
+  windows
+}
+
+fn windows_for(feed: [Message], spread: Spread) -> List<Window> {
+  match spread {
+    :narrow => windows_near_midnight()
+    :wide => windows_near_trades(feed)
+  }
 }
 
 fn as_shown(view: View) -> Shown {
@@ -126,18 +158,15 @@ fn updated_chart(before: State, after: State, window: Window) -> List<Shown> {
   chart.values().filter(bar => bar.trades > 0 or bar.is_incomplete).sorted_by(bar => bar.start)
 }
 
-test "the bars agree with the model, and a chart that asks for changes keeps up" (seed: u64) {
-  set_time_limit(120s)
-  var rng = random.new(seed)
+fn compare_after_each_batch(edit rng: random.Rng, feed: List<Message>, windows: [Window]) {
   var (state, model) = start(look_back: 30s * rng.below(4))
-  feed = if rng.below(2) == 0 { wild_feed(edit rng) } else { orderly_feed(edit rng) }
   var visits: List<State> = [copy state]
 
   // The last batch fills every gap.
   for batch in random_batches(edit rng, feed) + [feed] {
     deliver(edit state, edit model, batch)
     last_visit = visits[rng.below(visits.size)]
-    for window in every_window() {
+    for window in windows {
       expected = model.window(window)
       expect fetch(state, window) == expected
       expect updated_chart(last_visit, state, window) == expected
@@ -149,6 +178,20 @@ test "the bars agree with the model, and a chart that asks for changes keeps up"
   expect state.tape.gap_count() == 0
 }
 
+test "the bars agree with the model, and a chart that asks for changes keeps up" (seed: u64) {
+  set_time_limit(120s)
+  var rng = random.new(seed)
+  feed = if rng.below(2) == 0 { wild_feed(edit rng, :narrow) } else { orderly_feed(edit rng) }
+  compare_after_each_batch(edit rng, feed, windows_near_midnight())
+}
+
+test "the bars and changes agree with the model across quarters, hours and days" (seed: u64) {
+  set_time_limit(120s)
+  var rng = random.new(seed)
+  feed = wild_feed(edit rng, :wide)
+  compare_after_each_batch(edit rng, feed, windows_near_trades(feed))
+}
+
 test "a bar that isn't marked is what it would be if nothing had been lost" (seed: u64) {
   var rng = random.new(seed)
   var (state, model) = start(look_back: 3m)
@@ -158,7 +201,7 @@ test "a bar that isn't marked is what it would be if nothing had been lost" (see
   // The loss of the last message can't be noticed.
   for batch in random_batches(edit rng, feed) + [copy feed.last_items(1)] { _ = state.apply(batch) }
 
-  for window in every_window() {
+  for window in windows_near_midnight() {
     shown = fetch(state, window)
     marked = shown.filter(bar => bar.is_incomplete).map(bar => bar.start)
     expect shown.filter(bar => not bar.is_incomplete)
@@ -167,9 +210,12 @@ test "a bar that isn't marked is what it would be if nothing had been lost" (see
 }
 
 test "new settings reach every bar, though messages arrive during the recount" (seed: u64) {
+  set_time_limit(120s)
   var rng = random.new(seed)
   var (state, model) = start(look_back: 1m)
-  batches = random_batches(edit rng, wild_feed(edit rng))
+  spread = each(Spread.all)
+  feed = wild_feed(edit rng, spread)
+  batches = random_batches(edit rng, feed)
   for batch in batches[..batches.size / 2] { deliver(edit state, edit model, batch) }
 
   last_visit = copy state
@@ -188,7 +234,7 @@ test "new settings reach every bar, though messages arrive during the recount" (
 
   while state.charts.is_recounting() { state.recount_some(3) }
 
-  for window in every_window() {
+  for window in windows_for(feed, spread) {
     expect fetch(state, window) == model.window(window)
     expect updated_chart(last_visit, state, window) == model.window(window)
   }
