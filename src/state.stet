@@ -46,9 +46,7 @@ pub fn State.set_look_back(edit self, look_back: Duration) {
 
 // A message that's already here changes nothing, so it's safe to apply a batch again.
 pub fn State.apply(edit self, batch: [Message]) -> List<Warning> {
-  var consequences = Consequences {}
-  for message in batch { @tape.record(message, edit consequences) }
-
+  consequences = @tape.record_all(batch)
   version = @history.next_version()
   @charts.revise(consequences.revisions, version)
   @marks.update(

@@ -3,7 +3,7 @@ import server/store
 import ./gaps { Gap, Stamp }
 import ./messages { Body, Message }
 import ./standing { Standing }
-import ./trades { Number, Revision }
+import ./trades { Number, Revision, Trade, follow_on, revised }
 
 data Entry { sent: Moment, body: Body }
 
@@ -42,10 +42,27 @@ pub data Consequences {
   conflicts: List<Number> = [],  // These numbers came again, on a different message.
 }
 
-spec fn Tape.is_canceled(self, number: Number) -> Bool { @amended.row(number) is some(:canceled) }
+pub fn Tape.record_all(edit self, batch: [Message]) -> Consequences {
+  claim @has_added(old self, batch)
+  claim if (old self).has_right_trades() {
+    @has_right_trades() and @is_revised_from(old self, result.revisions)
+  }
+
+  var consequences = Consequences {}
+  for done, message in batch {
+    invariant @has_added(old self, batch[..done])
+    invariant if (old self).has_right_trades() {
+      @has_right_trades() and @is_revised_from(old self, consequences.revisions)
+    }
+
+    @record(message, edit consequences)
+  }
+
+  consequences
+}
 
 // A message whose number the tape already has changes nothing.
-pub fn Tape.record(edit self, message: Message, edit consequences: Consequences) {
+fn Tape.record(edit self, message: Message, edit consequences: Consequences) {
   claim @entries.row(message.number) is not none
   claim @entries.differs_only_at(old @entries, message.number)
   claim if (old @entries).row(message.number) is not none {
@@ -59,6 +76,33 @@ pub fn Tape.record(edit self, message: Message, edit consequences: Consequences)
 
   claim every number: Number {
     if (old self).is_canceled(number) { @is_canceled(number) }
+  }
+
+  claim if (old @entries).row(message.number) is none { @has_message(message) }
+  claim if (old self).has_right_trades() { @has_right_trades() }
+
+  // A new message gives one revision if it changes its trade's standing, and otherwise none.
+  claim if (old @entries).row(message.number) is none and message.news() is some((target, news)) {
+    spec was = (old self).saved_standing(target)
+    spec now = was.combine(news)
+    spec revision = Revision {
+      number: target,
+      sent: message.sent,
+      before: was.trade(),
+      after: now.trade(),
+    }
+
+    consequences.revisions == old consequences.revisions + if now == was { [] } else { [revision] }
+  } else {
+    consequences.revisions == old consequences.revisions
+  }
+
+  // The revisions account for every change to a trade.
+  claim every earlier: Tape {
+    if (old self).has_right_trades()
+        and (old self).is_revised_from(earlier, old consequences.revisions) {
+      @is_revised_from(earlier, consequences.revisions)
+    }
   }
 
   Message { number, sent, body } = message
@@ -75,6 +119,9 @@ pub fn Tape.record(edit self, message: Message, edit consequences: Consequences)
 }
 
 fn Tape.update_gaps(edit self, arrival: Stamp, edit consequences: Consequences) {
+  claim identical(@entries, old @entries) and identical(@amended, old @amended)
+  claim consequences.revisions == old consequences.revisions
+
   if arrival.number > @highest_number() {
     @open_gap(Gap.between(@latest, arrival), edit consequences)
     @latest = arrival
@@ -107,15 +154,104 @@ fn Tape.revise(
   after = before.combine(news)
   if after == before { return }
   if after is :corrected(_, _) | :canceled { @amended.put(number, after) }
-  consequences.revisions.push(Revision {
-    number,
-    sent,
-    before: before.trade(),
-    after: after.trade(),
-  })
+  revision = Revision { number, sent, before: before.trade(), after: after.trade() }
+  proof trades.one_more_revision(consequences.revisions, revision)
+  consequences.revisions.push(revision)
 }
 
 fn Tape.standing(self, number: Number) -> Standing {
+  claim result == @saved_standing(number)
+
   if @amended.get(number) is some(standing) { return standing }
   if @entries.get(number)?.body is some(:trade(trade)) { :reported(trade) } else { :unheard }
+}
+
+// ## What's proved
+
+spec fn Tape.body(self, number: Number) -> Body? { @entries.row(number)?.body }
+
+spec fn Tape.has_message(self, message: Message) -> Bool {
+  @entries.row(message.number) == Entry { sent: message.sent, body: message.body }
+}
+
+// The tape has kept what it had, has each of the batch's numbers, and has made nothing up.
+pub spec fn Tape.has_added(self, earlier: Tape, batch: [Message]) -> Bool {
+  (every message in batch { @entries.row(message.number) is not none }) and every number: Number {
+    @entries.row(number) == earlier.entries.row(number)
+      or (earlier.entries.row(number) is none
+        and any message in batch { message.number == number and @has_message(message) })
+  }
+}
+
+spec fn Tape.is_canceled(self, number: Number) -> Bool { @amended.row(number) is some(:canceled) }
+
+spec fn Tape.saved_standing(self, number: Number) -> Standing {
+  match (@amended.row(number), @body(number)) {
+    (some(standing), _) => standing
+    (none, some(:trade(trade))) => :reported(trade)
+    (none, _) => :unheard
+  }
+}
+
+// The trade that counts under this number. `only_the_messages_decide` says which that is.
+pub spec fn Tape.counted(self, number: Number) -> Trade? { @saved_standing(number).trade() }
+
+pub spec fn Tape.is_revised_from(self, earlier: Tape, revisions: [Revision]) -> Bool {
+  every number: Number {
+    follow_on(earlier.counted(number), number, revisions)
+      and revised(earlier.counted(number), number, revisions) == @counted(number)
+  }
+}
+
+// Each row of `amended` comes from a message, and no message is left out of it.
+pub spec fn Tape.has_right_trades(self) -> Bool {
+  (every number: Number { @has_amendment_source(number) })
+    and every number: Number { @has_heeded(number) }
+}
+
+spec fn Tape.has_amendment_source(self, target: Number) -> Bool {
+  match @amended.row(target) {
+    some(:canceled) => @has_cancellation(target)
+    some(:corrected(number, trade)) => @body(number) == :correct(target, trade)
+    some(_) => false
+    none => true
+  }
+}
+
+spec fn Tape.has_heeded(self, number: Number) -> Bool {
+  match @body(number) {
+    some(:cancel(target)) => @is_canceled(target)
+    some(:correct(target, _)) => @is_canceled(target)
+      or (@amended.row(target) is some(:corrected(winner, _)) and winner >= number)
+    else => true
+  }
+}
+
+spec fn Tape.has_cancellation(self, target: Number) -> Bool {
+  any number: Number { @body(number) == :cancel(target) }
+}
+
+spec fn Tape.is_correction(self, number: Number, target: Number) -> Bool {
+  @body(number) is some(:correct(corrected, _)) and corrected == target
+}
+
+// What counts depends on which messages are on the tape, and not on the order that they came in.
+pub proof fn only_the_messages_decide(tape: Tape, target: Number) {
+  require tape.has_right_trades()
+
+  claim if tape.has_cancellation(target) { tape.counted(target) is none }
+
+  claim every last: Number {
+    if not tape.has_cancellation(target)
+        and tape.body(last) is some(:correct(corrected, trade))
+        and corrected == target
+        and (every number: Number { number <= last or not tape.is_correction(number, target) }) {
+      tape.counted(target) == trade
+    }
+  }
+
+  claim if not tape.has_cancellation(target)
+      and (every number: Number { not tape.is_correction(number, target) }) {
+    tape.counted(target) == if tape.body(target) is some(:trade(trade)) { trade } else { none }
+  }
 }

@@ -27,3 +27,31 @@ pub fn Revision.is_within(self, look_back: Duration) -> Bool {
     side => side is not some(time) or @sent - look_back <= time <= @sent
   )
 }
+
+// What the trade with this number becomes, if it starts as `trade`.
+pub spec fn revised(trade: Trade?, number: Number, revisions: [Revision]) -> Trade? {
+  last = revisions.last() else return trade
+  if last.number == number { return last.after }
+  revised(trade, number, revisions[..revisions.size - 1])
+}
+
+// Whether each of that trade's revisions begins where the one before it ended.
+pub spec fn follow_on(trade: Trade?, number: Number, revisions: [Revision]) -> Bool {
+  last = revisions.last() else return true
+  earlier = revisions[..revisions.size - 1]
+  follow_on(trade, number, earlier)
+    and (last.number != number or last.before == revised(trade, number, earlier))
+}
+
+pub proof fn one_more_revision(revisions: [Revision], last: Revision) {
+  claim every trade: Trade? {
+    every number: Number {
+      spec so_far = revised(trade, number, revisions)
+      revised(trade, number, revisions + [last])
+          == (if last.number == number { last.after } else { so_far })
+        and follow_on(trade, number, revisions + [last])
+          == (follow_on(trade, number, revisions)
+            and (last.number != number or last.before == so_far))
+    }
+  }
+}
