@@ -13,7 +13,7 @@ pub data Gap { before: Stamp?, after: Stamp }
 // A stretch of time that includes both of its ends.
 pub data Span { from: Moment, through: Moment }
 
-spec fn is_missing(possible_gap: Gap?, number: Number) -> Bool {
+pub spec fn is_missing(possible_gap: Gap?, number: Number) -> Bool {
   possible_gap is some(gap) and (gap.before?.number else 0) < number < gap.after.number
 }
 

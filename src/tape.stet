@@ -1,6 +1,6 @@
 // The tape is the two feeds combined. It has one copy of each message that either has delivered.
 import server/store
-import ./gaps { Gap, Stamp }
+import ./gaps { Gap, Stamp, is_missing }
 import ./messages { Body, Message }
 import ./standing { Standing }
 import ./trades { Number, Revision, Trade, follow_on, revised }
@@ -48,11 +48,17 @@ pub fn Tape.record_all(edit self, batch: [Message]) -> Consequences {
     @has_right_trades() and @is_revised_from(old self, result.revisions)
   }
 
+  claim if (old self).has_right_gaps() { @has_right_gaps() and @has_gaps_from(old self, result) }
+
   var consequences = Consequences {}
   for done, message in batch {
     invariant @has_added(old self, batch[..done])
     invariant if (old self).has_right_trades() {
       @has_right_trades() and @is_revised_from(old self, consequences.revisions)
+    }
+
+    invariant if (old self).has_right_gaps() {
+      @has_right_gaps() and @has_gaps_from(old self, consequences)
     }
 
     @record(message, edit consequences)
@@ -105,6 +111,13 @@ fn Tape.record(edit self, message: Message, edit consequences: Consequences) {
     }
   }
 
+  claim if (old self).has_right_gaps() { @has_right_gaps() }
+  claim if (old self).has_right_gaps() {
+    every gap: Gap {
+      @gap_balance(gap, consequences) == (old self).gap_balance(gap, old consequences)
+    }
+  }
+
   Message { number, sent, body } = message
   entry = Entry { sent, body }
   if @entries.get(number) is some(earlier) {
@@ -121,6 +134,17 @@ fn Tape.record(edit self, message: Message, edit consequences: Consequences) {
 fn Tape.update_gaps(edit self, arrival: Stamp, edit consequences: Consequences) {
   claim identical(@entries, old @entries) and identical(@amended, old @amended)
   claim consequences.revisions == old consequences.revisions
+  claim every earlier: Tape {
+    if (old self).has_just_added(earlier, arrival) { @has_right_gaps() }
+  }
+
+  claim every earlier: Tape {
+    if (old self).has_just_added(earlier, arrival) {
+      every gap: Gap {
+        @gap_balance(gap, consequences) == (old self).gap_balance(gap, old consequences)
+      }
+    }
+  }
 
   if arrival.number > @highest_number() {
     @open_gap(Gap.between(@latest, arrival), edit consequences)
@@ -253,5 +277,58 @@ pub proof fn only_the_messages_decide(tape: Tape, target: Number) {
   claim if not tape.has_cancellation(target)
       and (every number: Number { not tape.is_correction(number, target) }) {
     tape.counted(target) == if tape.body(target) is some(:trade(trade)) { trade } else { none }
+  }
+}
+
+// ## What's proved of the gaps
+
+spec fn Tape.has_stamp(self, stamp: Stamp) -> Bool {
+  @entries.row(stamp.number)?.sent == stamp.sent
+}
+
+// Both of its neighbors are on the tape, and there are numbers between them, which aren't.
+pub spec fn Tape.is_gap(self, gap: Gap) -> Bool {
+  spec lower = gap.before?.number else 0
+  @has_stamp(gap.after)
+    and (gap.before is not some(before) or @has_stamp(before))
+    and lower + 1 < gap.after.number
+    and every number: Number {
+      if lower < number < gap.after.number { @entries.row(number) is none }
+    }
+}
+
+spec fn Tape.lists_gap(self, gap: Gap) -> Bool { @gaps.row(gap.after.number) == gap }
+
+pub spec fn Tape.has_right_gaps(self) -> Bool {
+  (@latest is not some(latest) or @has_stamp(latest))
+    and (every number: Number { number <= @highest_number() or @entries.row(number) is none })
+    and (every key: Number {
+      if @gaps.row(key) is some(gap) { gap.after.number == key and @is_gap(gap) }
+    })
+    and every number: Number {
+      if number <= @highest_number() and @entries.row(number) is none {
+        any key: Number { is_missing(@gaps.row(key), number) }
+      }
+    }
+}
+
+// The gaps were right until this one entry was added.
+spec fn Tape.has_just_added(self, earlier: Tape, arrival: Stamp) -> Bool {
+  earlier.has_right_gaps()
+    and identical(@gaps, earlier.gaps)
+    and @latest == earlier.latest
+    and earlier.entries.row(arrival.number) is none
+    and @has_stamp(arrival)
+    and @entries.differs_only_at(earlier.entries, arrival.number)
+}
+
+// This stays the same as long as the consequences report each time that the gap opens or closes.
+spec fn Tape.gap_balance(self, gap: Gap, consequences: Consequences) -> Int {
+  Int(@lists_gap(gap)) - consequences.opened.count_of(gap) + consequences.closed.count_of(gap)
+}
+
+pub spec fn Tape.has_gaps_from(self, earlier: Tape, consequences: Consequences) -> Bool {
+  every gap: Gap {
+    @gap_balance(gap, consequences) == Int(earlier.lists_gap(gap))
   }
 }
