@@ -1,5 +1,5 @@
 // A gap is a run of numbers that neither feed has delivered, though a later one has arrived.
-import ./trades { Number }
+import ./trades { Number, Revision }
 
 // No timestamp can name a time before the year 0.
 const earliest_time = Moment.from_seconds(-62_167_219_200)
@@ -46,6 +46,12 @@ pub fn Gap.split(self, arrival: Stamp) -> (Gap?, Gap?) {
 // Returns the times of the trades that the missing messages may be about. They were sent between
 // their neighbors, and each can reach up to `look_back` into the past.
 pub fn Gap.span(self, look_back: Duration) -> Span {
+  claim every time: Moment {
+    if look_back >= 0s {
+      (result.from <= time <= result.through) == @may_concern(time, look_back)
+    }
+  }
+
   before = @before else return Span { from: earliest_time, through: @after.sent }
 
   // The sender's clock may have been set back during the gap.
@@ -53,4 +59,28 @@ pub fn Gap.span(self, look_back: Duration) -> Span {
     from: max(min(before.sent, @after.sent) - look_back, earliest_time),
     through: max(before.sent, @after.sent),
   }
+}
+
+// Whether a missing message may be about a trade at this time.
+pub spec fn Gap.may_concern(self, time: Moment, look_back: Duration) -> Bool {
+  time >= earliest_time and match @before {
+    none => time <= @after.sent
+    some(before) => (time <= before.sent or time <= @after.sent)
+      and (before.sent - time <= look_back or @after.sent - time <= look_back)
+  }
+}
+
+// Losing a message can't leave a trade's bar unmarked, unless receiving it would have been logged
+// as reaching too far.
+pub proof fn a_lost_revision_is_covered(
+  gap: Gap,
+  lost: Revision,
+  look_back: Duration,
+  time: Moment,
+) {
+  require (gap.before?.sent else lost.sent) <= lost.sent <= gap.after.sent
+  require lost.is_within(look_back) and time >= earliest_time
+  require lost.before?.time == time or lost.after?.time == time
+
+  claim gap.span(look_back).from <= time <= gap.span(look_back).through
 }

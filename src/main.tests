@@ -221,6 +221,14 @@ test "the server doesn't start with a bad table of kinds" {
   })
 }
 
+test "the server doesn't start with a negative look-back, which would shrink every gap" {
+  with_server(() => {
+    since = checkpoint()
+    start(arguments(look_back: "-5m"))
+    expect since.exit_codes() == [0, 2]
+  })
+}
+
 test "a gap in both feeds marks its bars, even empty ones, until either feed fills it" {
   with_server(() => {
     lines = [

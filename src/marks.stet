@@ -3,7 +3,7 @@
 // one.
 import server/store
 import ./gaps { Span }
-import ./periods { Length }
+import ./periods { Length, is_nameable }
 import ./visits { Version }
 
 // `changed_in` is when the period last went from no gaps to some, or from some to none.
@@ -20,12 +20,45 @@ pub fn Marks.new() -> Marks { Marks {} }
 
 // Returns the mark of each of these periods, which are in order.
 pub fn Marks.of_periods(self, length: Length, starts: [Moment]) -> List<Mark> {
+  claim if starts.is_sorted() {
+    result.size == starts.size
+      and every index, start in starts { result[index] == @at(length, start) }
+  }
+
   [first, ..] = starts else return []
   last = starts[starts.size - 1]
   var mark = @mark_at(length, first), marks = List<Mark>()
+  spec var reached = first
   for row in @runs.all().after((length.key(), first)).through((length.key(), last)) {
-    while starts[marks.size] < row.key().1 { marks.push(mark) }
+    invariant if starts.is_sorted() { marks.size < starts.size }
+    invariant if starts.is_sorted() {
+      every index, found in marks { index < starts.size and found == @at(length, starts[index]) }
+    }
 
+    invariant if starts.is_sorted() {
+      every index in marks.size..starts.size { reached <= starts[index] }
+    }
+
+    invariant mark == @at(length, reached)
+    invariant every time: Moment {
+      _rest.rows_left().has((length.key(), time))
+        == (reached < time <= last and @begins_run(length, time))
+    }
+
+    while starts[marks.size] < row.key().1 {
+      invariant if starts.is_sorted() { marks.size < starts.size }
+      invariant if starts.is_sorted() {
+        every index, found in marks { index < starts.size and found == @at(length, starts[index]) }
+      }
+
+      invariant if starts.is_sorted() {
+        every index in marks.size..starts.size { reached <= starts[index] }
+      }
+
+      marks.push(mark)
+    }
+
+    spec reached = row.key().1
     mark = row.value()
   }
 
@@ -34,6 +67,8 @@ pub fn Marks.of_periods(self, length: Length, starts: [Moment]) -> List<Mark> {
 }
 
 fn Marks.mark_at(self, length: Length, start: Moment) -> Mark {
+  claim result == @at(length, start)
+
   var runs = @runs.all().under(length.key()).through((length.key(), start)).reversed()
   runs.next()?.value() else Mark {}
 }
@@ -41,25 +76,92 @@ fn Marks.mark_at(self, length: Length, start: Moment) -> Mark {
 // Marks the spans of gaps that have opened, and unmarks those of gaps that have closed. A gap can
 // be in both lists.
 pub fn Marks.update(edit self, opened: [Span], closed: [Span], version: Version) {
-  for length in Length.all {
-    // When a gap is filled a message at a time, most of its spans cancel out here.
-    var changes = Map<(Moment, Moment), Int>()
-    for span in opened { changes.get_or_insert(periods_under(span, length), 0) += 1 }
-    for span in closed { changes.get_or_insert(periods_under(span, length), 0) -= 1 }
+  claim @is_stamped(old self, version)
+  claim every length: Length, start: Moment {
+    @at(length, start).gaps
+      == (old self).at(length, start).gaps
+        + count_over(opened, length, start)
+        - count_over(closed, length, start)
+  }
 
-    // Additions go first, so a period that stays under a gap is never unmarked on the way.
-    for (from, to), change in changes {
-      if change > 0 { @add_gaps(length, from, to, change, version) }
+  for done, length in Length.all {
+    invariant @is_stamped(old self, version)
+    invariant every other: Length, start: Moment {
+      spec change = count_over(opened, other, start) - count_over(closed, other, start)
+      @at(other, start).gaps
+        == (old self).at(other, start).gaps + if Int(other) < done { change } else { 0 }
     }
 
-    for (from, to), change in changes {
-      if change < 0 { @add_gaps(length, from, to, change, version) }
+    @apply(length, net_changes(opened, closed, length).entry_list(), version)
+  }
+}
+
+// How many gaps to add to the periods from one time up to another.
+type Change = MapEntry<(Moment, Moment), Int>
+
+// When a gap is filled a message at a time, most of its spans cancel out here.
+fn net_changes(opened: [Span], closed: [Span], length: Length) -> Map<(Moment, Moment), Int> {
+  claim every start: Moment {
+    sum_over(result.entry_list(), start)
+      == count_over(opened, length, start) - count_over(closed, length, start)
+  }
+
+  var changes = Map<(Moment, Moment), Int>()
+  for done, span in opened {
+    invariant every start: Moment {
+      sum_over(changes.entry_list(), start) == count_over(opened[..done], length, start)
+    }
+
+    changes.get_or_insert(periods_under(span, length), 0) += 1
+  }
+
+  for done, span in closed {
+    invariant every start: Moment {
+      sum_over(changes.entry_list(), start)
+        == count_over(opened, length, start) - count_over(closed[..done], length, start)
+    }
+
+    changes.get_or_insert(periods_under(span, length), 0) -= 1
+  }
+
+  changes
+}
+
+fn Marks.apply(edit self, length: Length, changes: [Change], version: Version) {
+  claim @is_stamped(old self, version)
+  claim every other: Length, start: Moment {
+    @at(other, start).gaps
+      == (old self).at(other, start).gaps
+        + if other == length { sum_over(changes, start) } else { 0 }
+  }
+
+  // Additions go first, so a period that stays under a gap is never unmarked on the way.
+  in_order = changes.sorted_by(change => change.value < 0)
+  for done, change in in_order {
+    invariant @is_stamped(old self, version)
+    invariant every other: Length, start: Moment {
+      @at(other, start).gaps
+        == (old self).at(other, start).gaps
+          + if other == length { sum_over(in_order[..done], start) } else { 0 }
+    }
+
+    if change.value != 0 {
+      @add_gaps(length, change.key.0, change.key.1, change.value, version)
     }
   }
 }
 
 // Returns the start of the first period, and the end of the last.
 fn periods_under(span: Span, length: Length) -> (Moment, Moment) {
+  // Every time in the span is in one of the periods, and each of the periods overlaps the span.
+  claim every time: Moment {
+    if is_nameable(time) {
+      spec start = length.start_of(time)
+      (result.0 <= start < result.1)
+        == (start <= span.through and span.from < start + length.duration)
+    }
+  }
+
   (length.start_of(span.from), length.start_of(span.through) + length.duration)
 }
 
@@ -71,12 +173,128 @@ fn Marks.add_gaps(
   change: Int,
   version: Version,
 ) {
-  for edge in [from, to] { @runs.put((length.key(), edge), @mark_at(length, edge)) }
+  claim every other: Length, time: Moment {
+    spec was = (old self).at(other, time)
+    @at(other, time).gaps
+        == was.gaps + (if other == length and from <= time < to { change } else { 0 })
+      and @at(other, time).is_stamped(was, version)
+  }
 
-  covered = @runs.all().from((length.key(), from)).before((length.key(), to)).to_list()
-  for (key, mark) in covered {
+  @split_run(length, from)
+  @split_run(length, to)
+
+  spec split = self
+  covered = @runs_between(length, from, to)
+  for done, (key, mark) in covered {
+    invariant every index in done..covered.size { @runs.row(covered[index].0) == covered[index].1 }
+    invariant every index in 0..done {
+      @runs.row(covered[index].0) is some(now)
+        and now.gaps == covered[index].1.gaps + change
+        and now.is_stamped(covered[index].1, version)
+    }
+
+    invariant every other: (Int, Moment) {
+      @runs.row(other) == split.runs.row(other)
+        or (other.0 == length.key() and from <= other.1 < to and split.runs.row(other) is not none)
+    }
+
     gaps = mark.gaps + change
     has_flipped = (gaps == 0) != (mark.gaps == 0)
     @runs.put(key, Mark { gaps, changed_in: if has_flipped { version } else { mark.changed_in } })
   }
+
+  prove every time: Moment {
+    if from <= time < to and split.runs.row((length.key(), time)) is some(was) {
+      @runs.row((length.key(), time)) is some(now)
+        and now.gaps == was.gaps + change
+        and now.is_stamped(was, version)
+    }
+  }
+
+  prove every other: Length, time: Moment {
+    @run_start(other, time) == split.run_start(other, time)
+  }
+
+  prove every other: Length { other == length or other.key() != length.key() }
+  prove every time: Moment {
+    (from <= time < to) == (split.run_start(length, time) is some(start) and from <= start < to)
+  }
+}
+
+fn Marks.runs_between(
+  self,
+  length: Length,
+  from: Moment,
+  to: Moment,
+) -> List<((Int, Moment), Mark)> {
+  claim every (key, mark) in result {
+    key.0 == length.key() and from <= key.1 < to and @runs.row(key) == mark
+  }
+
+  claim every time: Moment {
+    if from <= time < to and @runs.row((length.key(), time)) is some(mark) {
+      result.has(((length.key(), time), mark))
+    }
+  }
+
+  claim result.all_distinct(row => row.0)
+
+  @runs.all().from((length.key(), from)).before((length.key(), to)).to_list()
+}
+
+// Makes a run begin at `edge`.
+fn Marks.split_run(edit self, length: Length, edge: Moment) {
+  claim @begins_run(length, edge) and @runs.differs_only_at(old @runs, (length.key(), edge))
+  claim every other: Length, time: Moment { @at(other, time) == (old self).at(other, time) }
+
+  @runs.put((length.key(), edge), @mark_at(length, edge))
+}
+
+// ## What's proved
+
+spec fn Marks.begins_run(self, length: Length, time: Moment) -> Bool {
+  @runs.row((length.key(), time)) is not none
+}
+
+spec fn Marks.run_start(self, length: Length, time: Moment) -> Moment? {
+  opaque
+
+  decreases time.micros() + (1 << 59)
+  claim if result is some(start) { start <= time and @begins_run(length, start) }
+  claim every other: Moment {
+    if other <= time and @begins_run(length, other) { result is some(start) and other <= start }
+  }
+
+  if @begins_run(length, time) { return time }
+  if time - 1us == time { none } else { @run_start(length, time - 1us) }
+}
+
+// The mark of the period that starts at `time`.
+pub spec fn Marks.at(self, length: Length, time: Moment) -> Mark {
+  start = @run_start(length, time) else return Mark {}
+  @runs.row((length.key(), start)) else Mark {}
+}
+
+// A mark has this version if it has come or gone, and otherwise it may keep the one that it had.
+pub spec fn Mark.is_stamped(self, was: Mark, version: Version) -> Bool {
+  @changed_in == version or (@changed_in == was.changed_in and (@gaps == 0) == (was.gaps == 0))
+}
+
+pub spec fn Marks.is_stamped(self, earlier: Marks, version: Version) -> Bool {
+  every length: Length, start: Moment {
+    @at(length, start).is_stamped(earlier.at(length, start), version)
+  }
+}
+
+pub spec fn is_over(span: Span, length: Length, start: Moment) -> Bool {
+  (from, to) = periods_under(span, length)
+  from <= start < to
+}
+
+pub spec fn count_over(spans: [Span], length: Length, start: Moment) -> Int {
+  spans.count(span => is_over(span, length, start))
+}
+
+spec fn sum_over(changes: [Change], start: Moment) -> Int {
+  changes.sum(change => if change.key.0 <= start < change.key.1 { change.value } else { 0 })
 }

@@ -29,7 +29,7 @@ pub fn Length.key(self) -> Int { @duration.seconds() }
 pub fn Length.start_of(self, time: Moment) -> Moment { time.round_down(@duration) }
 
 // This covers every time that a timestamp can name, which is the years 0 to 9999.
-spec fn is_nameable(time: Moment) -> Bool { -(1 << 58) <= time.micros() <= 1 << 58 }
+pub spec fn is_nameable(time: Moment) -> Bool { -(1 << 58) <= time.micros() <= 1 << 58 }
 
 pub proof fn a_time_is_in_its_period(length: Length, time: Moment) {
   require is_nameable(time)
