@@ -40,6 +40,8 @@ pub fn Bar.of(sale: Sale) -> Bar {
 
 // Returns the bar of both bars' trades. Their times may overlap, or be in either order.
 pub fn Bar.merge(self, other: Bar) -> Bar {
+  claim result.total() == @total().plus(other.total())
+
   Bar {
     prices: merge_prices(@prices, other.prices),
     volume: @volume + other.volume,
@@ -61,12 +63,42 @@ fn merge_prices(left: Prices?, right: Prices?) -> Prices? {
 
 // ## What's proved
 
+// A bar whose numbers can't overflow, for proofs to add up.
+pub spec data Total {
+  prices: Prices? = none,
+  volume: Int = 0,
+  trades: Int = 0,
+  unknown_trades: Int = 0,
+}
+
+pub spec fn Bar.total(self) -> Total {
+  Total { prices: @prices, volume: @volume, trades: @trades, unknown_trades: @unknown_trades }
+}
+
+pub spec fn Total.plus(self, other: Total) -> Total {
+  opaque
+
+  claim if other == Total {} { result == self }
+  claim if self == Total {} { result == other }
+
+  Total {
+    prices: merge_prices(@prices, other.prices),
+    volume: @volume + other.volume,
+    trades: @trades + other.trades,
+    unknown_trades: @unknown_trades + other.unknown_trades,
+  }
+}
+
+pub spec fn describes(bar: Bar, sales: [Sale]) -> Bool { bar.total().describes(sales) }
+
 // Says what the bar of these trades has to be.
-pub spec fn describes(bar: Bar, sales: [Sale]) -> Bool {
-  bar.volume == sales.sum(sale => sale.shares)
-    and bar.trades == sales.size
-    and bar.unknown_trades == sales.count(sale => sale.effect is :unknown)
-    and match bar.prices {
+pub spec fn Total.describes(self, sales: [Sale]) -> Bool {
+  opaque
+
+  @volume == sales.sum(sale => sale.shares)
+    and @trades == sales.size
+    and @unknown_trades == sales.count(sale => sale.effect is :unknown)
+    and match @prices {
       some(prices) => bounds_all(prices, sales) and were_traded(prices, sales)
       none => every sale in sales { sale.effect is not :prices }
     }
@@ -100,6 +132,33 @@ pub proof fn merging_describes_both(a: Bar, a_sales: [Sale], b: Bar, b_sales: [S
   require describes(a, a_sales) and describes(b, b_sales)
 
   claim describes(a.merge(b), a_sales + b_sales)
+}
+
+pub proof fn adding_describes_both(a: Total, a_sales: [Sale], b: Total, b_sales: [Sale]) {
+  require a.describes(a_sales) and b.describes(b_sales)
+
+  claim a.plus(b).describes(a_sales + b_sales)
+}
+
+pub proof fn totals_add_in_any_order(a: Total, b: Total, c: Total) {
+  claim a.plus(b).plus(c) == a.plus(b.plus(c))
+  claim a.plus(b).plus(c) == a.plus(c).plus(b)
+}
+
+pub proof fn the_order_of_sales_is_ignored(total: Total, sales: [Sale], reordered: [Sale]) {
+  require every sale: Sale { sales.count_of(sale) == reordered.count_of(sale) }
+  require total.describes(sales)
+
+  claim total.describes(reordered)
+
+  prove is_permutation(sales, reordered)
+}
+
+// The same trades can't have two different bars, so a canceled trade leaves no trace.
+pub proof fn trades_have_one_bar(a: Bar, b: Bar, sales: [Sale]) {
+  require describes(a, sales) and describes(b, sales)
+
+  claim a == b
 }
 
 // So a bar that's rebuilt equals one that was added up as the same trades arrived, and a day's bar

@@ -3,12 +3,17 @@
 // A new trade is merged into its bars. A trade can't be taken out that way, since a bar doesn't
 // know its second highest price. So then its minute is rebuilt from the trades that are left, and
 // each longer bar from the shorter ones inside it.
+part proofs/totals
+
 import server/store
-import ./bars { Bar, Sale, Tick }
+import ./bars { Bar, Sale, Tick, Total, describes }
 import ./kinds { Kinds }
 import ./periods { Length, shorter_than }
 import ./trades { Kind, Number, Price, Revision, Shares, Symbol }
 import ./visits { Version }
+
+type TradeKey = (Symbol, Moment, Number)
+type BarKey = (Int, Symbol, Moment)
 
 data Terms { price: Price, shares: Shares, kind: Kind }
 
@@ -39,8 +44,58 @@ pub fn Charts.between(
   from: Moment,
   to: Moment,
 ) -> List<(Moment, SavedBar)> {
-  rows = @bars.all().from((length.key(), symbol, from)).before((length.key(), symbol, to))
-  rows.map(row => (row.key().2, row.value()))
+  claim every (start, saved) in result {
+    from <= start < to and @bars.row((length.key(), symbol, start)) == saved
+  }
+
+  claim every start: Moment {
+    if from <= start < to and @bars.row((length.key(), symbol, start)) is some(saved) {
+      result.has((start, saved))
+    }
+  }
+
+  claim result.strictly_sorted((a, b) => a.0 < b.0)
+
+  @rows_between(length.key(), symbol, from, to).map(((key, saved)) => (key.2, saved))
+}
+
+fn Charts.rows_between(
+  self,
+  length_key: Int,
+  symbol: Symbol,
+  from: Moment,
+  to: Moment,
+) -> List<(BarKey, SavedBar)> {
+  claim every (key, saved) in result {
+    key.0 == length_key and key.1 == symbol and from <= key.2 < to and @bars.row(key) == saved
+  }
+
+  claim every start: Moment {
+    if from <= start < to and @bars.row((length_key, symbol, start)) is some(saved) {
+      result.has(((length_key, symbol, start), saved))
+    }
+  }
+
+  claim result.strictly_sorted((a, b) => a.0.2 < b.0.2)
+
+  // Without `under`, a proof can't tell that no other stock's rows lie between the two keys.
+  rows = @bars.all()
+    .under((length_key, symbol))
+    .from((length_key, symbol, from))
+    .before((length_key, symbol, to))
+  prove every key: BarKey {
+    rows.plan.rows.get(key)
+      == if key.0 == length_key and key.1 == symbol and from <= key.2 < to {
+        @bars.row(key)
+      } else {
+        none
+      }
+  } by {
+    bar_keys_go_by_time((length_key, symbol, from), key)
+    bar_keys_go_by_time((length_key, symbol, to), key)
+  }
+
+  rows.to_list()
 }
 
 // What has to be done to a bar.
@@ -69,7 +124,11 @@ pub fn Charts.revise(edit self, revisions: [Revision], version: Version) {
 
     if revision.after is some(trade) {
       terms = Terms { price: trade.price, shares: trade.shares, kind: trade.kind }
-      repairs.add(trade.symbol, trade.time, :merge(@bar_of(trade.time, number, terms)))
+      repairs.add(
+        trade.symbol,
+        trade.time,
+        :merge(Bar.of(sale_of((trade.symbol, trade.time, number), terms, @kinds))),
+      )
       @trades.put((trade.symbol, trade.time, number), terms)
     }
   }
@@ -100,23 +159,76 @@ fn Charts.repair(edit self, repairs: Repairs, version: Version) {
 }
 
 fn Charts.rebuilt(self, symbol: Symbol, length: Length, start: Moment) -> Bar {
-  end = start + length.duration
-  var bar = Bar {}
-  if shorter_than(length) is some(shorter) {
-    for (_, part) in @between(symbol, shorter, start, end) { bar = bar.merge(part.bar) }
-  } else {
-    for row in @trades.all().from((symbol, start)).before((symbol, end)) {
-      (_, time, number) = row.key()
-      bar = bar.merge(@bar_of(time, number, row.value()))
-    }
+  claim match shorter_than(length) {
+    some(shorter) =>
+      result.total() == total_of_bars(@bars, shorter.key(), symbol, start, start + length.duration)
+    none => describes(result, sales_in(@trades, @kinds, symbol, start, start + length.duration))
   }
 
+  end = start + length.duration
+  match shorter_than(length) {
+    some(shorter) => @merge_bars(symbol, shorter, start, end)
+    none => @merge_trades(symbol, start, end)
+  }
+}
+
+fn Charts.merge_bars(self, symbol: Symbol, length: Length, from: Moment, to: Moment) -> Bar {
+  claim result.total() == total_of_bars(@bars, length.key(), symbol, from, to)
+
+  parts = @between(symbol, length, from, to)
+  var bar = Bar {}
+  spec var reached = from
+  for done, (start, part) in parts {
+    invariant bar.total() == total_of_bars(@bars, length.key(), symbol, from, reached)
+    invariant from <= reached <= max(from, to)
+    invariant every index in 0..parts.size { (parts[index].0 < reached) == (index < done) }
+
+    proof no_bars_add_nothing(@bars, length.key(), symbol, from, reached, start)
+    bar = bar.merge(part.bar)
+    spec reached = start + 1us
+  }
+
+  proof no_bars_add_nothing(@bars, length.key(), symbol, from, reached, max(from, to))
   bar
 }
 
-fn Charts.bar_of(self, time: Moment, number: Number, terms: Terms) -> Bar {
+fn Charts.merge_trades(self, symbol: Symbol, from: Moment, to: Moment) -> Bar {
+  claim describes(result, sales_in(@trades, @kinds, symbol, from, to))
+
+  rows = @trades.all().under(symbol).from((symbol, from)).before((symbol, to))
+  prove every key: TradeKey {
+    rows.plan.rows.get(key)
+      == if key.0 == symbol and from <= key.1 < to { @trades.row(key) } else { none }
+  } by {
+    trade_keys_go_by_time(symbol, from, key)
+    trade_keys_go_by_time(symbol, to, key)
+  }
+
+  var bar = Bar {}
+  spec sales = sales_in(@trades, @kinds, symbol, from, to)
+  spec var merged: [Sale] = []
+  for row in rows {
+    invariant describes(bar, merged)
+    invariant every sale: Sale {
+      spec is_left = _rest.rows_left().has((symbol, sale.tick.time, sale.tick.number))
+      merged.count_of(sale) == if is_left { 0 } else { sales.count_of(sale) }
+    }
+
+    sale = sale_of(row.key(), row.value(), @kinds)
+    addition = Bar.of(sale)
+    proof bars.adding_describes_both(bar.total(), merged, addition.total(), [sale])
+    bar = bar.merge(addition)
+    spec merged = merged + [sale]
+  }
+
+  proof bars.the_order_of_sales_is_ignored(bar.total(), merged, sales)
+  bar
+}
+
+fn sale_of(key: TradeKey, terms: Terms, kinds: Kinds) -> Sale {
+  (_, time, number) = key
   tick = Tick { time, number, price: terms.price }
-  Bar.of(Sale { tick, shares: terms.shares, effect: @kinds.effect(terms.kind) })
+  Sale { tick, shares: terms.shares, effect: kinds.effect(terms.kind) }
 }
 
 // ## A new table of kinds
