@@ -3,12 +3,12 @@
 // A new trade is merged into its bars. A trade can't be taken out that way, since a bar doesn't
 // know its second highest price. So then its minute is rebuilt from the trades that are left, and
 // each longer bar from the shorter ones inside it.
-part proofs/totals
+part proofs/totals, proofs/repairs
 
 import server/store
 import ./bars { Bar, Sale, Tick, Total, describes }
 import ./kinds { Kinds }
-import ./periods { Length, shorter_than }
+import ./periods { Length, is_nameable, longer_than, shorter_than }
 import ./trades { Kind, Number, Price, Revision, Shares, Symbol }
 import ./visits { Version }
 
@@ -102,10 +102,15 @@ fn Charts.rows_between(
 type Repair = merge(Bar) | rebuild
 
 // The repairs to the bars of one length, by stock and start.
-data Repairs { length: Length, by_bar: Map<(Symbol, Moment), Repair> = Map() }
+data Repairs { by_bar: Map<(Symbol, Moment), Repair> = Map() }
 
-fn Repairs.add(edit self, symbol: Symbol, time: Moment, repair: Repair) {
-  edit planned = @by_bar.get_or_insert((symbol, @length.start_of(time)), :merge(Bar {}))
+fn Repairs.add(edit self, symbol: Symbol, start: Moment, repair: Repair) {
+  claim is_combined(@by_bar.get((symbol, start)), (old @by_bar).get((symbol, start)), repair)
+  claim every other: (Symbol, Moment) {
+    other == (symbol, start) or @by_bar.get(other) == (old @by_bar).get(other)
+  }
+
+  edit planned = @by_bar.get_or_insert((symbol, start), :merge(Bar {}))
   planned = match (planned, repair) {
     (:merge(earlier), :merge(later)) => :merge(earlier.merge(later))
     (:rebuild, _) | (_, :rebuild) => :rebuild
@@ -114,19 +119,19 @@ fn Repairs.add(edit self, symbol: Symbol, time: Moment, repair: Repair) {
 
 // Repairs each bar once, however many of these revisions touch it.
 pub fn Charts.revise(edit self, revisions: [Revision], version: Version) {
-  var repairs = Repairs { length: :minute }
+  var repairs = Repairs {}
   for revision in revisions {
     number = revision.number
     if revision.before is some(trade) {
       @trades.remove((trade.symbol, trade.time, number))
-      repairs.add(trade.symbol, trade.time, :rebuild)
+      repairs.add(trade.symbol, Length.minute.start_of(trade.time), :rebuild)
     }
 
     if revision.after is some(trade) {
       terms = Terms { price: trade.price, shares: trade.shares, kind: trade.kind }
       repairs.add(
         trade.symbol,
-        trade.time,
+        Length.minute.start_of(trade.time),
         :merge(Bar.of(sale_of((trade.symbol, trade.time, number), terms, @kinds))),
       )
       @trades.put((trade.symbol, trade.time, number), terms)
@@ -137,24 +142,132 @@ pub fn Charts.revise(edit self, revisions: [Revision], version: Version) {
 }
 
 // The shortest bars go first, since longer ones may be rebuilt from them.
-fn Charts.repair_every_length(edit self, minutes: Repairs, version: Version) {
-  for length in Length.all {
-    var repairs = Repairs { length }
-    for (symbol, start), repair in minutes.by_bar { repairs.add(symbol, start, repair) }
-    @repair(repairs, version)
+fn Charts.repair_every_length(edit self, take minutes: Repairs, version: Version) {
+  claim @has_only_stamped_bars(old self, version)
+  claim if (old self).needs_only(:minute, old minutes) { @has_right_bars() }
+
+  var length = Length.minute, repairs = minutes
+  loop {
+    invariant @has_only_stamped_bars(old self, version)
+    invariant if (old self).needs_only(:minute, old minutes) { @needs_only(length, repairs) }
+
+    repairs = @repair(length, repairs, version)
+    length = longer_than(length) else return
   }
 }
 
-fn Charts.repair(edit self, repairs: Repairs, version: Version) {
+// Returns the repairs that the next longer bars then need.
+fn Charts.repair(edit self, length: Length, repairs: Repairs, version: Version) -> Repairs {
+  claim @has_only_stamped_bars(old self, version)
+  claim if (old self).needs_only(length, repairs) {
+    if longer_than(length) is some(longer) {
+      @needs_only(longer, result)
+    } else {
+      @has_right_bars()
+    }
+  }
+
+  spec was_right = @needs_only(length, repairs)
+  var next = Repairs {}
   for (symbol, start), repair in repairs.by_bar {
-    key = (repairs.length.key(), symbol, start)
-    previous = @bars.get(key)?.bar else Bar {}
-    bar = match repair {
-      :merge(addition) => previous.merge(addition)
-      :rebuild => @rebuilt(symbol, repairs.length, start)
+    invariant @has_only_stamped_bars(old self, version)
+    invariant if was_right { @has_bars_only_at_periods() }
+    invariant if was_right {
+      every other: Length, stock: Symbol, time: Moment {
+        spec is_left = other == length and _rest.has((stock, time))
+        @is_right_after(
+          other,
+          stock,
+          time,
+          if is_left {
+            repairs.by_bar.get((stock, time))
+          } else {
+            next.for_bar(longer_than(length), other, stock, time)
+          },
+        )
+      }
     }
 
-    if bar != previous { @bars.put(key, SavedBar { bar, changed_in: version }) }
+    @repair_bar(length, symbol, start, repair, version, edit next)
+  }
+
+  next
+}
+
+fn Charts.repair_bar(
+  edit self,
+  length: Length,
+  symbol: Symbol,
+  start: Moment,
+  repair: Repair,
+  version: Version,
+  edit next: Repairs,
+) {
+  claim @has_only_stamped_bars(old self, version)
+  claim if (old self).is_right_after(length, symbol, start, repair)
+      and (old self).has_bars_only_at_periods() {
+    @has_bars_only_at_periods()
+  }
+
+  claim if (old self).is_right_after(length, symbol, start, repair) {
+    @is_right_after(length, symbol, start, none)
+  }
+
+  claim every other: Length, stock: Symbol, time: Moment, planned: Repair? {
+    if (other, stock, time) != (length, symbol, start)
+        and longer_than(length) != other
+        and (old self).is_right_after(other, stock, time, planned) {
+      @is_right_after(other, stock, time, planned)
+    }
+  }
+
+  claim every longer: Length, stock: Symbol, time: Moment {
+    if longer_than(length) == longer
+        and (old self).is_right_after(length, symbol, start, repair)
+        and (old self).is_right_after(longer, stock, time, (old next).by_bar.get((stock, time))) {
+      @is_right_after(longer, stock, time, next.by_bar.get((stock, time)))
+    }
+  }
+
+  proof periods.lengths_form_a_chain()
+  key = (length.key(), symbol, start)
+  previous = @bars.get(key)?.bar else Bar {}
+  bar = match repair {
+    :merge(addition) => previous.merge(addition)
+    :rebuild => @rebuilt(symbol, length, start)
+  }
+
+  if bar == previous { return }
+  @bars.put(key, SavedBar { bar, changed_in: version })
+  if longer_than(length) is some(longer) { next.add(symbol, longer.start_of(start), repair) }
+
+  prove every other: Length, stock: Symbol, time: Moment, total: Total {
+    if longer_than(length) != other and (old self).should_have(other, stock, time, total) {
+      @should_have(other, stock, time, total)
+    }
+  } by {
+    other_lengths_are_unmoved(old self, self, length, symbol, start, other, stock, time, total)
+  }
+
+  prove every longer: Length, stock: Symbol, time: Moment {
+    if longer_than(length) == longer
+        and (old self).is_right_after(longer, stock, time, (old next).by_bar.get((stock, time))) {
+      @is_right_after(longer, stock, time, next.by_bar.get((stock, time)))
+    }
+  } by {
+    a_repair_is_passed_up(
+      old self,
+      self,
+      length,
+      symbol,
+      start,
+      repair,
+      longer,
+      stock,
+      time,
+      (old next).by_bar.get((stock, time)),
+      next.by_bar.get((stock, time)),
+    )
   }
 }
 
@@ -252,7 +365,7 @@ pub fn Charts.recount_some(edit self, max_rows: Size, version: Version) {
     :done => return
   }
 
-  var repairs = Repairs { length: :minute }, rows = 0, progress = Recount.done
+  var repairs = Repairs {}, rows = 0, progress = Recount.done
   for row in remaining {
     (_, symbol, start) = row.key()
     repairs.add(symbol, start, :rebuild)
@@ -265,4 +378,59 @@ pub fn Charts.recount_some(edit self, max_rows: Size, version: Version) {
 
   @repair_every_length(repairs, version)
   @recount = progress
+}
+
+// ## What's proved
+
+// A period with no row has the empty bar.
+pub spec fn Charts.saved(self, length: Length, symbol: Symbol, start: Moment) -> SavedBar {
+  @bars.row((length.key(), symbol, start)) else SavedBar {}
+}
+
+pub spec fn Charts.has_right_bars(self) -> Bool {
+  @has_bars_only_at_periods() and every length: Length, symbol: Symbol, start: Moment {
+    @is_right_after(length, symbol, start, none)
+  }
+}
+
+// A minute's bar is that of its trades, and a longer bar is the total of the next shorter ones.
+spec fn Charts.should_have(
+  self,
+  length: Length,
+  symbol: Symbol,
+  start: Moment,
+  total: Total,
+) -> Bool {
+  opaque
+
+  end = start + length.duration
+  match shorter_than(length) {
+    some(shorter) => total == total_of_bars(@bars, shorter.key(), symbol, start, end)
+    none => @awaits_recount(symbol, start)
+      or total.describes(sales_in(@trades, @kinds, symbol, start, end))
+  }
+}
+
+spec fn Charts.awaits_recount(self, symbol: Symbol, start: Moment) -> Bool {
+  key = (Length.minute.key(), symbol, start)
+  @bars.row(key) is not none and @recount.is_before(key)
+}
+
+spec fn Charts.has_bars_only_at_periods(self) -> Bool {
+  opaque
+
+  every length: Length, symbol: Symbol, start: Moment {
+    @bars.row((length.key(), symbol, start)) is none or may_have_bar(length, start)
+  }
+}
+
+spec fn may_have_bar(length: Length, start: Moment) -> Bool {
+  length.has_period_at(start) or not is_nameable(start)
+}
+
+// Each bar that has changed has this version.
+pub spec fn Charts.is_stamped(self, earlier: Charts, version: Version) -> Bool {
+  every key: BarKey {
+    @bars.row(key) == earlier.bars.row(key) or @bars.row(key)?.changed_in == version
+  }
 }

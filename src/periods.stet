@@ -22,14 +22,47 @@ pub table shorter_than(length: Length) -> Length? {
   :day             => :hour
 }
 
+pub table longer_than(length: Length) -> Length? {
+  :minute          => :five_minutes
+  :five_minutes    => :fifteen_minutes
+  :fifteen_minutes => :hour
+  :hour            => :day
+  :day             => none
+}
+
 // Stands for the length in a saved key, where it stays the same if other lengths are added.
 pub fn Length.key(self) -> Int { @duration.seconds() }
 
 // Returns the start of the period that contains `time`.
 pub fn Length.start_of(self, time: Moment) -> Moment { time.round_down(@duration) }
 
-// This covers every time that a timestamp can name, which is the years 0 to 9999.
-pub spec fn is_nameable(time: Moment) -> Bool { -(1 << 58) <= time.micros() <= 1 << 58 }
+// This covers every time that a timestamp can name, which is the years 0 to 9999. It's a whole
+// number of days, so no period is partly inside it.
+pub spec fn is_nameable(time: Moment) -> Bool {
+  reach = 3_400_000 * 86_400_000_000
+  -reach <= time.micros() < reach
+}
+
+pub spec fn Length.has_period_at(self, start: Moment) -> Bool {
+  opaque
+
+  is_nameable(start) and start.micros().floor_mod(@duration.micros()) == 0
+}
+
+pub proof fn a_time_has_one_period(length: Length, time: Moment) {
+  claim length.has_period_at(length.start_of(time)) == is_nameable(time)
+  claim is_nameable(length.start_of(time)) == is_nameable(time)
+  claim every start: Moment {
+    if length.has_period_at(start) {
+      (length.start_of(time) == start) == (start <= time < start + length.duration)
+    }
+  }
+}
+
+pub proof fn lengths_form_a_chain() {
+  claim every a: Length, b: Length { (shorter_than(a) == b) == (longer_than(b) == a) }
+  claim every a: Length, b: Length { (a.key() == b.key()) == (a == b) }
+}
 
 pub proof fn a_time_is_in_its_period(length: Length, time: Moment) {
   require is_nameable(time)

@@ -99,6 +99,41 @@ proof fn no_bars_add_nothing(
   }
 }
 
+// What's merged into a bar is added to the totals that it's in. No other total changes.
+proof fn one_bar_changes(
+  before: BarTable,
+  after: BarTable,
+  key: BarKey,
+  addition: Total,
+  length_key: Int,
+  symbol: Symbol,
+  from: Moment,
+  to: Moment,
+) {
+  require after.differs_only_at(before, key)
+  decreases to.micros() - from.micros()
+
+  claim {
+    spec was = total_of_bars(before, length_key, symbol, from, to)
+    spec now = total_of_bars(after, length_key, symbol, from, to)
+    if key.0 == length_key and key.1 == symbol and from <= key.2 < to {
+      total_at(after, key) != total_at(before, key).plus(addition) or now == was.plus(addition)
+    } else {
+      now == was
+    }
+  }
+
+  if from < to {
+    last = to - 1us
+    one_bar_changes(before, after, key, addition, length_key, symbol, from, last)
+    bars.totals_add_in_any_order(
+      total_of_bars(before, length_key, symbol, from, last),
+      total_at(before, (length_key, symbol, last)),
+      addition,
+    )
+  }
+}
+
 // ## The order of keys
 
 spec fn bar_prefix(parts: store.Prefix<BarKey>) -> store.Prefix<BarKey> { parts }

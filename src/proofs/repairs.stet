@@ -1,0 +1,162 @@
+// Why the planned repairs are always the ones that the bars need.
+part of charts
+
+// Whether the bar is right once this repair is made, or as it stands if there's none.
+spec fn Charts.is_right_after(
+  self,
+  length: Length,
+  symbol: Symbol,
+  start: Moment,
+  repair: Repair?,
+) -> Bool {
+  opaque
+
+  if not length.has_period_at(start) { return repair is none or may_have_bar(length, start) }
+  total = total_at(@bars, (length.key(), symbol, start))
+  match repair {
+    none => @should_have(length, symbol, start, total)
+    some(:merge(addition)) => @should_have(length, symbol, start, total.plus(addition.total()))
+    some(:rebuild) => true
+  }
+}
+
+// The repair for one bar, if these are the repairs for the length `own`.
+spec fn Repairs.for_bar(
+  self,
+  own: Length?,
+  length: Length,
+  symbol: Symbol,
+  start: Moment,
+) -> Repair? {
+  if own == length { @by_bar.get((symbol, start)) } else { none }
+}
+
+// Every bar is right, apart from these repairs to those of one length.
+spec fn Charts.needs_only(self, own: Length, repairs: Repairs) -> Bool {
+  @has_bars_only_at_periods() and every length: Length, symbol: Symbol, start: Moment {
+    @is_right_after(length, symbol, start, repairs.for_bar(own, length, symbol, start))
+  }
+}
+
+spec fn Charts.has_only_stamped_bars(self, earlier: Charts, version: Version) -> Bool {
+  @differs_only_in_bars(earlier) and @is_stamped(earlier, version)
+}
+
+spec fn Charts.differs_only_in_bars(self, earlier: Charts) -> Bool {
+  identical(@trades, earlier.trades)
+    and identical(@kinds, earlier.kinds)
+    and @recount == earlier.recount
+}
+
+// Whether `both` does the work of `earlier` and then `later`.
+spec fn is_combined(both: Repair?, earlier: Repair?, later: Repair) -> Bool {
+  match (earlier, later) {
+    (none, _) => both == later
+    (some(:merge(a)), :merge(b)) =>
+      both is some(:merge(sum)) and sum.total() == a.total().plus(b.total())
+    else => both is some(:rebuild)
+  }
+}
+
+// Whether the recount has yet to reach this minute's key, in the store's order.
+spec fn Recount.is_before(self, key: BarKey) -> Bool {
+  opaque
+
+  match self {
+    :not_begun => true
+    :after(symbol, start) => {
+      reached = bar_prefix((Length.minute.key(), symbol, start))
+      not reached.follows(key) and not reached.covers(key)
+    }
+    :done => false
+  }
+}
+
+// Saving one bar can only change what the bars of the next longer length should be.
+proof fn other_lengths_are_unmoved(
+  before: Charts,
+  after: Charts,
+  length: Length,
+  symbol: Symbol,
+  start: Moment,
+  other: Length,
+  stock: Symbol,
+  time: Moment,
+  total: Total,
+) {
+  require after.differs_only_in_bars(before)
+  require after.bars.differs_only_at(before.bars, (length.key(), symbol, start))
+  require after.bars.row((length.key(), symbol, start)) is not none
+  require longer_than(length) != other and before.should_have(other, stock, time, total)
+
+  claim after.should_have(other, stock, time, total)
+
+  periods.lengths_form_a_chain()
+  if shorter_than(other) is some(shorter) {
+    key = (length.key(), symbol, start)
+    one_bar_changes(
+      before.bars,
+      after.bars,
+      key,
+      Total {},
+      shorter.key(),
+      stock,
+      time,
+      time + other.duration,
+    )
+  }
+}
+
+// The longer bar around a repaired one needs the same repair, and the other longer bars need none.
+proof fn a_repair_is_passed_up(
+  before: Charts,
+  after: Charts,
+  length: Length,
+  symbol: Symbol,
+  start: Moment,
+  repair: Repair,
+  longer: Length,
+  stock: Symbol,
+  time: Moment,
+  planned: Repair?,
+  both: Repair?,
+) {
+  require longer_than(length) == longer
+  require after.bars.differs_only_at(before.bars, (length.key(), symbol, start))
+  require if repair is :merge(addition) {
+    total_at(after.bars, (length.key(), symbol, start))
+      == total_at(before.bars, (length.key(), symbol, start)).plus(addition.total())
+  }
+
+  require if (stock, time) == (symbol, longer.start_of(start)) {
+    is_combined(both, planned, repair)
+  } else {
+    both == planned
+  }
+
+  require before.is_right_after(longer, stock, time, planned)
+
+  claim after.is_right_after(longer, stock, time, both)
+
+  periods.lengths_form_a_chain()
+  periods.a_time_has_one_period(longer, start)
+  added = if repair is :merge(addition) { addition.total() } else { Total {} }
+  key = (length.key(), symbol, start)
+  one_bar_changes(
+    before.bars,
+    after.bars,
+    key,
+    added,
+    length.key(),
+    stock,
+    time,
+    time + longer.duration,
+  )
+  if planned is some(:merge(earlier)) {
+    bars.totals_add_in_any_order(
+      total_at(before.bars, (longer.key(), stock, time)),
+      earlier.total(),
+      added,
+    )
+  }
+}
