@@ -9,7 +9,7 @@ import server/store
 import ./bars { Bar, Sale, Tick, Total, describes }
 import ./kinds { Kinds }
 import ./periods { Length, is_nameable, longer_than, shorter_than }
-import ./trades { Kind, Number, Price, Revision, Shares, Symbol }
+import ./trades { Kind, Number, Price, Revision, Shares, Symbol, Trade, follow_on, revised }
 import ./visits { Version }
 
 type TradeKey = (Symbol, Moment, Number)
@@ -34,7 +34,12 @@ pub type Charts {
 
 pub Charts is store.Tables
 
-pub fn Charts.new() -> Charts { Charts {} }
+pub fn Charts.new() -> Charts {
+  claim result.has_right_bars() by { empty_charts_are_right(result) }
+  claim every number: Number { result.holds(number, none) }
+
+  Charts {}
+}
 
 // Returns the bars that start from `from` up to but not including `to`, with their starts.
 pub fn Charts.between(
@@ -105,10 +110,7 @@ type Repair = merge(Bar) | rebuild
 data Repairs { by_bar: Map<(Symbol, Moment), Repair> = Map() }
 
 fn Repairs.add(edit self, symbol: Symbol, start: Moment, repair: Repair) {
-  claim is_combined(@by_bar.get((symbol, start)), (old @by_bar).get((symbol, start)), repair)
-  claim every other: (Symbol, Moment) {
-    other == (symbol, start) or @by_bar.get(other) == (old @by_bar).get(other)
-  }
+  claim @has_added(old self, (symbol, start), repair)
 
   edit planned = @by_bar.get_or_insert((symbol, start), :merge(Bar {}))
   planned = match (planned, repair) {
@@ -119,26 +121,82 @@ fn Repairs.add(edit self, symbol: Symbol, start: Moment, repair: Repair) {
 
 // Repairs each bar once, however many of these revisions touch it.
 pub fn Charts.revise(edit self, revisions: [Revision], version: Version) {
+  claim @is_stamped(old self, version)
+  claim @has_followed(old self, revisions)
+  claim if (old self).has_right_bars() and (old self).can_follow(revisions) { @has_right_bars() }
+  claim @is_recounting() == (old self).is_recounting() and identical(@kinds, old @kinds)
+
   var repairs = Repairs {}
-  for revision in revisions {
-    number = revision.number
-    if revision.before is some(trade) {
-      @trades.remove((trade.symbol, trade.time, number))
-      repairs.add(trade.symbol, Length.minute.start_of(trade.time), :rebuild)
+  for done, revision in revisions {
+    invariant @differs_only_in_trades(old self)
+    invariant @has_followed(old self, revisions[..done])
+    invariant if (old self).has_right_bars() and (old self).can_follow(revisions[..done]) {
+      @needs_only(:minute, repairs)
     }
 
-    if revision.after is some(trade) {
-      terms = Terms { price: trade.price, shares: trade.shares, kind: trade.kind }
-      repairs.add(
-        trade.symbol,
-        Length.minute.start_of(trade.time),
-        :merge(Bar.of(sale_of((trade.symbol, trade.time, number), terms, @kinds))),
-      )
-      @trades.put((trade.symbol, trade.time, number), terms)
-    }
+    proof trades.one_more_revision(revisions[..done], revision)
+    @replace_trade(revision, edit repairs)
   }
 
   @repair_every_length(repairs, version)
+}
+
+fn Charts.replace_trade(edit self, revision: Revision, edit repairs: Repairs) {
+  claim @differs_only_in_trades(old self)
+  claim every number: Number, trade: Trade? {
+    if number != revision.number and (old self).holds(number, trade) { @holds(number, trade) }
+  }
+
+  claim if (old self).holds(revision.number, revision.before) {
+    @holds(revision.number, revision.after)
+  }
+
+  claim if (old self).holds(revision.number, revision.before)
+      and (old self).needs_only(:minute, old repairs) {
+    @needs_only(:minute, repairs)
+  }
+
+  if revision.before is some(trade) {
+    @remove_trade((trade.symbol, trade.time, revision.number), edit repairs)
+  }
+
+  if revision.after is some(trade) {
+    terms = Terms { price: trade.price, shares: trade.shares, kind: trade.kind }
+    @add_trade((trade.symbol, trade.time, revision.number), terms, edit repairs)
+  }
+}
+
+fn Charts.remove_trade(edit self, key: TradeKey, edit repairs: Repairs) {
+  claim @differs_only_in_trades(old self)
+  claim @trades.row(key) is none and @trades.differs_only_at(old @trades, key)
+  claim if (old self).needs_only(:minute, old repairs) { @needs_only(:minute, repairs) } by {
+    a_trade_touches_one_minute(old self, self, key, :rebuild, old repairs, repairs)
+  }
+
+  (symbol, time, _) = key
+  @trades.remove(key)
+  repairs.add(symbol, Length.minute.start_of(time), :rebuild)
+}
+
+fn Charts.add_trade(edit self, key: TradeKey, terms: Terms, edit repairs: Repairs) {
+  claim @differs_only_in_trades(old self)
+  claim @trades.row(key) == terms and @trades.differs_only_at(old @trades, key)
+  claim if (old self).needs_only(:minute, old repairs) and (old @trades).row(key) is none {
+    @needs_only(:minute, repairs)
+  } by {
+    a_trade_touches_one_minute(
+      old self,
+      self,
+      key,
+      :merge(Bar.of(sale_of(key, terms, @kinds))),
+      old repairs,
+      repairs,
+    )
+  }
+
+  (symbol, time, _) = key
+  @trades.put(key, terms)
+  repairs.add(symbol, Length.minute.start_of(time), :merge(Bar.of(sale_of(key, terms, @kinds))))
 }
 
 // The shortest bars go first, since longer ones may be rebuilt from them.
@@ -432,5 +490,33 @@ spec fn may_have_bar(length: Length, start: Moment) -> Bool {
 pub spec fn Charts.is_stamped(self, earlier: Charts, version: Version) -> Bool {
   every key: BarKey {
     @bars.row(key) == earlier.bars.row(key) or @bars.row(key)?.changed_in == version
+  }
+}
+
+// This is the only trade that's here under this number.
+pub spec fn Charts.holds(self, number: Number, possible_trade: Trade?) -> Bool {
+  every symbol: Symbol, time: Moment {
+    @trades.row((symbol, time, number)) == match possible_trade {
+      some(trade) if trade.symbol == symbol and trade.time == time =>
+        some(Terms { price: trade.price, shares: trade.shares, kind: trade.kind })
+      else => none
+    }
+  }
+}
+
+// The revisions begin from the trades that are here.
+pub spec fn Charts.can_follow(self, revisions: [Revision]) -> Bool {
+  every number: Number {
+    any trade: Trade? {
+      @holds(number, trade) and follow_on(trade, number, revisions)
+    }
+  }
+}
+
+pub spec fn Charts.has_followed(self, earlier: Charts, revisions: [Revision]) -> Bool {
+  every number: Number, trade: Trade? {
+    if earlier.holds(number, trade) and follow_on(trade, number, revisions) {
+      @holds(number, revised(trade, number, revisions))
+    }
   }
 }

@@ -48,6 +48,18 @@ spec fn Charts.differs_only_in_bars(self, earlier: Charts) -> Bool {
     and @recount == earlier.recount
 }
 
+spec fn Charts.differs_only_in_trades(self, earlier: Charts) -> Bool {
+  identical(@bars, earlier.bars)
+    and identical(@kinds, earlier.kinds)
+    and @recount == earlier.recount
+}
+
+spec fn Repairs.has_added(self, earlier: Repairs, bar: (Symbol, Moment), repair: Repair) -> Bool {
+  is_combined(@by_bar.get(bar), earlier.by_bar.get(bar), repair) and every other: (Symbol, Moment) {
+    other == bar or @by_bar.get(other) == earlier.by_bar.get(other)
+  }
+}
+
 // Whether `both` does the work of `earlier` and then `later`.
 spec fn is_combined(both: Repair?, earlier: Repair?, later: Repair) -> Bool {
   match (earlier, later) {
@@ -69,6 +81,117 @@ spec fn Recount.is_before(self, key: BarKey) -> Bool {
       not reached.follows(key) and not reached.covers(key)
     }
     :done => false
+  }
+}
+
+proof fn empty_charts_are_right(charts: Charts) {
+  require every key: BarKey { charts.bars.row(key) is none }
+  require every key: TradeKey { charts.trades.row(key) is none }
+
+  claim charts.has_right_bars()
+
+  prove every length: Length, symbol: Symbol, start: Moment {
+    charts.is_right_after(length, symbol, start, none)
+  } by {
+    end = start + length.duration
+    if shorter_than(length) is some(shorter) {
+      no_bars_add_nothing(charts.bars, shorter.key(), symbol, start, start, end)
+    }
+
+    sales = sales_in(charts.trades, charts.kinds, symbol, start, end)
+    bars.the_order_of_sales_is_ignored(Total {}, [], sales)
+  }
+}
+
+// One trade's row has changed, and the repair is a rebuild unless that trade is new.
+spec fn Charts.has_one_edit(self, earlier: Charts, key: TradeKey, repair: Repair) -> Bool {
+  @differs_only_in_trades(earlier)
+    and @trades.differs_only_at(earlier.trades, key)
+    and match repair {
+      :merge(addition) => earlier.trades.row(key) is none
+        and @trades.row(key) is some(terms)
+        and describes(addition, [sale_of(key, terms, @kinds)])
+      :rebuild => true
+    }
+}
+
+proof fn a_trade_touches_one_minute(
+  before: Charts,
+  after: Charts,
+  key: TradeKey,
+  repair: Repair,
+  planned: Repairs,
+  both: Repairs,
+) {
+  require after.has_one_edit(before, key, repair)
+  require both.has_added(planned, (key.0, Length.minute.start_of(key.1)), repair)
+  require before.needs_only(:minute, planned)
+
+  claim after.needs_only(:minute, both)
+
+  prove every length: Length, symbol: Symbol, start: Moment {
+    after.is_right_after(length, symbol, start, both.for_bar(:minute, length, symbol, start))
+  } by {
+    earlier = planned.for_bar(:minute, length, symbol, start)
+    prove before.is_right_after(length, symbol, start, earlier)
+    if length is :minute {
+      a_minute_stays_right(
+        before,
+        after,
+        key,
+        repair,
+        symbol,
+        start,
+        earlier,
+        both.by_bar.get((symbol, start)),
+      )
+    }
+  }
+}
+
+proof fn a_minute_stays_right(
+  before: Charts,
+  after: Charts,
+  key: TradeKey,
+  repair: Repair,
+  symbol: Symbol,
+  start: Moment,
+  planned: Repair?,
+  both: Repair?,
+) {
+  require after.has_one_edit(before, key, repair)
+  require if (symbol, start) == (key.0, Length.minute.start_of(key.1)) {
+    is_combined(both, planned, repair)
+  } else {
+    both == planned
+  }
+
+  require before.is_right_after(:minute, symbol, start, planned)
+
+  claim after.is_right_after(:minute, symbol, start, both)
+
+  periods.a_time_has_one_period(:minute, key.1)
+  if not Length.minute.has_period_at(start)
+      or both is some(:rebuild)
+      or before.awaits_recount(symbol, start) {
+    return
+  }
+
+  were = sales_in(before.trades, before.kinds, symbol, start, start + 1m)
+  are = sales_in(after.trades, after.kinds, symbol, start, start + 1m)
+  saved = total_at(before.bars, (Length.minute.key(), symbol, start))
+  pending = if planned is some(:merge(earlier)) { earlier.total() } else { Total {} }
+  total = saved.plus(pending)
+  if key.0 == symbol
+      and start <= key.1 < start + 1m
+      and repair is :merge(addition)
+      and after.trades.row(key) is some(terms) {
+    sale = sale_of(key, terms, after.kinds)
+    bars.adding_describes_both(total, were, addition.total(), [sale])
+    bars.the_order_of_sales_is_ignored(total.plus(addition.total()), were + [sale], are)
+    bars.totals_add_in_any_order(saved, pending, addition.total())
+  } else {
+    bars.the_order_of_sales_is_ignored(total, were, are)
   }
 }
 
