@@ -3,7 +3,7 @@
 // A new trade is merged into its bars. A trade can't be taken out that way, since a bar doesn't
 // know its second highest price. So then its minute is rebuilt from the trades that are left, and
 // each longer bar from the shorter ones inside it.
-part proofs/totals, proofs/repairs
+part proofs/totals, proofs/repairs, proofs/recounts
 
 import server/store
 import ./bars { Bar, Sale, Tick, Total, describes }
@@ -406,6 +406,11 @@ fn sale_of(key: TradeKey, terms: Terms, kinds: Kinds) -> Sale {
 
 // The bars that are already here follow the new table as `recount_some` reaches them.
 pub fn Charts.set_kinds(edit self, kinds: Kinds) {
+  claim @kinds == kinds and identical(@bars, old @bars) and identical(@trades, old @trades)
+  claim if (old self).has_right_bars() { @has_right_bars() } by {
+    if kinds != old @kinds { a_recount_excuses_old_bars(old self, self) }
+  }
+
   if kinds == @kinds { return }
   @kinds = kinds
   if @bars.size() > 0 { @recount = :not_begun }
@@ -416,26 +421,58 @@ pub fn Charts.is_recounting(self) -> Bool { @recount is not :done }
 // Rebuilds the next minutes, until it has read about `max_rows` rows. New trades may be added
 // between two calls, since they're counted by the new table already.
 pub fn Charts.recount_some(edit self, max_rows: Size, version: Version) {
+  claim @is_stamped(old self, version)
+  claim identical(@trades, old @trades) and identical(@kinds, old @kinds)
+  claim if (old self).has_right_bars() { @has_right_bars() }
+
+  (repairs, progress) = @next_minutes(max_rows)
+  @recount = progress
+  prove if (old self).has_right_bars() { @needs_only(:minute, repairs) } by {
+    a_recount_skips_no_minute(old self, self, repairs)
+  }
+
+  @repair_every_length(repairs, version)
+}
+
+// Returns the minutes to rebuild, and how far the recount will then have got.
+fn Charts.next_minutes(self, max_rows: Size) -> (Repairs, Recount) {
+  claim @only_rebuilds_saved_minutes(result.0) and @leaves_out_no_minute(result.0, result.1)
+
+  var repairs = Repairs {}, rows = 0
   minutes = @bars.all().under(Length.minute.key())
   remaining = match @recount {
     :not_begun => minutes
     :after(symbol, start) => minutes.after((Length.minute.key(), symbol, start))
-    :done => return
+    :done => return (repairs, :done)
   }
 
-  var repairs = Repairs {}, rows = 0, progress = Recount.done
-  for row in remaining {
-    (_, symbol, start) = row.key()
-    repairs.add(symbol, start, :rebuild)
-    rows += 1 + row.value().bar.trades
-    if rows >= max_rows {
-      progress = :after(symbol, start)
-      break
+  prove every stock: Symbol, time: Moment {
+    if @awaits_recount(stock, time) { remaining.plan.rows.has((Length.minute.key(), stock, time)) }
+  } by {
+    if @recount is :after(symbol, start) {
+      a_walk_resumes_in_order(
+        (Length.minute.key(), symbol, start),
+        (Length.minute.key(), stock, time),
+      )
     }
   }
 
-  @repair_every_length(repairs, version)
-  @recount = progress
+  for row in remaining {
+    invariant @only_rebuilds_saved_minutes(repairs)
+    invariant every stock: Symbol, time: Moment {
+      if @awaits_recount(stock, time) {
+        repairs.by_bar.has((stock, time))
+          or _rest.rows_left().has((Length.minute.key(), stock, time))
+      }
+    }
+
+    (_, symbol, start) = row.key()
+    repairs.by_bar[(symbol, start)] = :rebuild
+    rows += 1 + row.value().bar.trades
+    if rows >= max_rows { return (repairs, :after(symbol, start)) }
+  }
+
+  (repairs, :done)
 }
 
 // ## What's proved

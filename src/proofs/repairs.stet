@@ -70,20 +70,6 @@ spec fn is_combined(both: Repair?, earlier: Repair?, later: Repair) -> Bool {
   }
 }
 
-// Whether the recount has yet to reach this minute's key, in the store's order.
-spec fn Recount.is_before(self, key: BarKey) -> Bool {
-  opaque
-
-  match self {
-    :not_begun => true
-    :after(symbol, start) => {
-      reached = bar_prefix((Length.minute.key(), symbol, start))
-      not reached.follows(key) and not reached.covers(key)
-    }
-    :done => false
-  }
-}
-
 proof fn empty_charts_are_right(charts: Charts) {
   require every key: BarKey { charts.bars.row(key) is none }
   require every key: TradeKey { charts.trades.row(key) is none }
