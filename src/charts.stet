@@ -3,7 +3,7 @@
 // A new trade is merged into its bars. A trade can't be taken out that way, since a bar doesn't
 // know its second highest price. So then its minute is rebuilt from the trades that are left, and
 // each longer bar from the shorter ones inside it.
-part proofs/totals, proofs/repairs, proofs/recounts
+part proofs/totals, proofs/repairs, proofs/recounts, proofs/agreement
 
 import server/store
 import ./bars { Bar, Sale, Tick, Total, describes }
@@ -556,4 +556,12 @@ pub spec fn Charts.has_followed(self, earlier: Charts, revisions: [Revision]) ->
       @holds(number, revised(trade, number, revisions))
     }
   }
+}
+
+pub spec fn Charts.sales(self, symbol: Symbol, from: Moment, to: Moment) -> [Sale] {
+  sales_in(@trades, @kinds, symbol, from, to)
+}
+
+pub spec fn Charts.total(self, length: Length, symbol: Symbol, from: Moment, to: Moment) -> Total {
+  total_of_bars(@bars, length.key(), symbol, from, to)
 }

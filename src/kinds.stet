@@ -27,6 +27,9 @@ pub fn parse(text: Str) -> Kinds fails settings.Invalid {
 }
 
 pub fn Kinds.effect(self, kind: Kind) -> Effect {
+  claim (result is :prices) == (@listed.get(kind) is some(:prices))
+  claim (result is :unknown) == not @listed.has(kind)
+
   match @listed.get(kind) {
     some(:prices) => :prices
     some(:volume) => :volume

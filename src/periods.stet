@@ -76,3 +76,16 @@ pub proof fn periods_nest(length: Length, shorter: Length, time: Moment) {
 
   claim length.start_of(shorter.start_of(time)) == length.start_of(time)
 }
+
+pub proof fn a_period_is_made_of_shorter_ones(length: Length, shorter: Length, start: Moment) {
+  require shorter_than(length) == shorter and length.has_period_at(start)
+
+  claim shorter.has_period_at(start)
+    and shorter.has_period_at(start + length.duration - shorter.duration)
+}
+
+pub proof fn the_previous_period_is_adjacent(length: Length, earlier: Moment, start: Moment) {
+  require length.has_period_at(earlier) and length.has_period_at(start) and earlier < start
+
+  claim length.has_period_at(start - length.duration) and earlier <= start - length.duration
+}

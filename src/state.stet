@@ -1,13 +1,16 @@
 // Everything that's saved, and the one path by which the feeds' messages change it.
 import server/saved_state
 import server/store
+import ./bars { Sale, describes }
 import ./charts { Charts }
 import ./gaps { Gap, Span }
 import ./kinds { Kinds }
 import ./marks { Marks }
 import ./messages { Message }
 import ./monitor { Warning }
+import ./periods { Length }
 import ./tape { Consequences, Tape }
+import ./trades { Number, Symbol }
 import ./visits { History }
 
 pub type State {
@@ -23,21 +26,41 @@ pub State is store.Tables
 pub const database = saved_state.Database<State>.new()
 
 pub State is saved_state.Stored {
-  fn rules(_before: State, _after: State, edit _tx: saved_state.Tx) {}
+  // These are proved of every change to the store, including any that's added later. They don't
+  // run.
+  fn rules(before: State, after: State, edit _tx: saved_state.Tx) {
+    proved require if before.is_valid() { after.is_valid() }
+  }
 }
 
-pub fn State.new() -> State { State {} }
+pub fn State.new() -> State {
+  claim result.is_valid()
 
-pub fn State.begin_run(edit self, run: Str) { @history.begin_run(run) }
+  State {}
+}
 
-pub fn State.set_kinds(edit self, kinds: Kinds) { @charts.set_kinds(kinds) }
+pub fn State.begin_run(edit self, run: Str) {
+  claim if (old self).is_valid() { @is_valid() }
+
+  @history.begin_run(run)
+}
+
+pub fn State.set_kinds(edit self, kinds: Kinds) {
+  claim if (old self).is_valid() { @is_valid() }
+
+  @charts.set_kinds(kinds)
+}
 
 pub fn State.recount_some(edit self, max_rows: Size) {
+  claim if (old self).is_valid() { @is_valid() }
+
   @charts.recount_some(max_rows, @history.next_version())
 }
 
 // The gaps that are already open are marked again, to suit the new setting.
 pub fn State.set_look_back(edit self, look_back: Duration) {
+  claim if (old self).is_valid() { @is_valid() }
+
   if look_back == @look_back { return }
   open = @tape.newest_gaps(@tape.gap_count())
   @marks.update(spans(open, look_back), spans(open, @look_back), @history.next_version())
@@ -46,6 +69,9 @@ pub fn State.set_look_back(edit self, look_back: Duration) {
 
 // A message that's already here changes nothing, so it's safe to apply a batch again.
 pub fn State.apply(edit self, batch: [Message]) -> List<Warning> {
+  claim @tape.has_added(old @tape, batch)
+  claim if (old self).is_valid() { @is_valid() }
+
   consequences = @tape.record_all(batch)
   version = @history.next_version()
   @charts.revise(consequences.revisions, version)
@@ -71,3 +97,38 @@ fn State.warnings(self, consequences: Consequences) -> List<Warning> {
 }
 
 fn spans(gaps: [Gap], look_back: Duration) -> List<Span> { gaps.map(gap => gap.span(look_back)) }
+
+// ## What's proved
+
+// The tape agrees with its messages, and the bars with the tape.
+pub spec fn State.is_valid(self) -> Bool {
+  @tape.has_right_trades()
+    and @tape.has_right_gaps()
+    and @charts.has_right_bars()
+    and every number: Number { @charts.holds(number, @tape.counted(number)) }
+}
+
+// Whether this is one of the stock's trades, as the tape's messages have left them.
+pub spec fn State.counts(self, symbol: Symbol, sale: Sale) -> Bool {
+  @tape.counted(sale.tick.number) is some(trade)
+    and trade.symbol == symbol
+    and trade.time == sale.tick.time
+    and trade.price == sale.tick.price
+    and trade.shares == sale.shares
+    and @charts.kinds.effect(trade.kind) == sale.effect
+}
+
+// A saved bar is the bar of its period's trades, each counted once, and so depends on nothing else.
+pub proof fn a_saved_bar_is_exact(state: State, length: Length, symbol: Symbol, start: Moment) {
+  require state.is_valid() and not state.charts.is_recounting() and length.has_period_at(start)
+
+  claim {
+    spec end = start + length.duration
+    spec sales = state.charts.sales(symbol, start, end)
+    describes(state.charts.saved(length, symbol, start).bar, sales) and every sale: Sale {
+      sales.count_of(sale) == Int(state.counts(symbol, sale) and start <= sale.tick.time < end)
+    }
+  }
+
+  charts.a_bar_has_its_trades(state.charts, length, symbol, start)
+}

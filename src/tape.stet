@@ -20,7 +20,11 @@ pub type Tape {
 
 pub Tape is store.Tables
 
-pub fn Tape.new() -> Tape { Tape {} }
+pub fn Tape.new() -> Tape {
+  claim result.has_right_trades() and result.has_right_gaps()
+
+  Tape {}
+}
 
 pub fn Tape.size(self) -> Size { @entries.size() }
 
