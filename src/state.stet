@@ -5,10 +5,10 @@ import ./bars { Sale, describes }
 import ./charts { Charts }
 import ./gaps { Gap, Span }
 import ./kinds { Kinds }
-import ./marks { Marks }
+import ./marks { Marks, count_over, is_over }
 import ./messages { Message }
 import ./monitor { Warning }
-import ./periods { Length }
+import ./periods { Length, is_nameable }
 import ./tape { Consequences, Tape }
 import ./trades { Number, Symbol }
 import ./visits { History }
@@ -65,6 +65,10 @@ pub fn State.set_look_back(edit self, look_back: Duration) {
   open = @tape.newest_gaps(@tape.gap_count())
   @marks.update(spans(open, look_back), spans(open, @look_back), @history.next_version())
   @look_back = look_back
+  prove if (old self).is_valid() { @has_right_marks() } by {
+    the_order_of_gaps_is_ignored(open, @tape.all_gaps(), look_back)
+    the_order_of_gaps_is_ignored(open, @tape.all_gaps(), old @look_back)
+  }
 }
 
 // A message that's already here changes nothing, so it's safe to apply a batch again.
@@ -80,6 +84,14 @@ pub fn State.apply(edit self, batch: [Message]) -> List<Warning> {
     spans(consequences.closed, @look_back),
     version,
   )
+  prove if (old self).is_valid() { @has_right_marks() } by {
+    the_order_of_gaps_is_ignored(
+      @tape.all_gaps() + consequences.closed,
+      (old @tape).all_gaps() + consequences.opened,
+      @look_back,
+    )
+  }
+
   @warnings(consequences)
 }
 
@@ -96,15 +108,22 @@ fn State.warnings(self, consequences: Consequences) -> List<Warning> {
   warnings
 }
 
-fn spans(gaps: [Gap], look_back: Duration) -> List<Span> { gaps.map(gap => gap.span(look_back)) }
+fn spans(gaps: [Gap], look_back: Duration) -> List<Span> {
+  claim every length: Length, start: Moment {
+    count_over(result, length, start) == count_gaps(gaps, look_back, length, start)
+  }
+
+  gaps.map(gap => gap.span(look_back))
+}
 
 // ## What's proved
 
-// The tape agrees with its messages, and the bars with the tape.
+// The tape agrees with its messages, and the bars and marks with the tape.
 pub spec fn State.is_valid(self) -> Bool {
   @tape.has_right_trades()
     and @tape.has_right_gaps()
     and @charts.has_right_bars()
+    and @has_right_marks()
     and every number: Number { @charts.holds(number, @tape.counted(number)) }
 }
 
@@ -131,4 +150,51 @@ pub proof fn a_saved_bar_is_exact(state: State, length: Length, symbol: Symbol, 
   }
 
   charts.a_bar_has_its_trades(state.charts, length, symbol, start)
+}
+
+// Each period's mark has the number of gaps that are over it.
+spec fn State.has_right_marks(self) -> Bool {
+  every length: Length, start: Moment {
+    @marks.at(length, start).gaps == count_gaps(@tape.all_gaps(), @look_back, length, start)
+  }
+}
+
+spec fn count_gaps(gaps: [Gap], look_back: Duration, length: Length, start: Moment) -> Int {
+  gaps.count(gap => is_over(gap.span(look_back), length, start))
+}
+
+proof fn the_order_of_gaps_is_ignored(a: [Gap], b: [Gap], look_back: Duration) {
+  require is_permutation(a, b)
+
+  claim every length: Length, start: Moment {
+    count_gaps(a, look_back, length, start) == count_gaps(b, look_back, length, start)
+  }
+}
+
+// Whether a message that's missing from both feeds may be about a trade at this time.
+pub spec fn State.is_in_doubt(self, time: Moment) -> Bool {
+  any gap in @tape.all_gaps() { gap.may_concern(time, @look_back) }
+}
+
+pub proof fn a_doubtful_period_is_marked(state: State, length: Length, time: Moment) {
+  require state.is_valid() and state.look_back >= 0s and is_nameable(time)
+  require state.is_in_doubt(time)
+
+  claim state.marks.at(length, length.start_of(time)).gaps > 0
+
+  periods.a_time_is_in_its_period(length, time)
+}
+
+// So a mark goes once the gaps around it are filled.
+pub proof fn a_marked_period_is_under_a_gap(state: State, length: Length, start: Moment) {
+  require state.is_valid() and length.has_period_at(start)
+  require state.marks.at(length, start).gaps > 0
+
+  claim any gap in state.tape.all_gaps() {
+    spec span = gap.span(state.look_back)
+    start <= span.through and span.from < start + length.duration
+  }
+
+  periods.a_time_has_one_period(length, start)
+  prove length.start_of(start) == start
 }

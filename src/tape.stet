@@ -21,7 +21,7 @@ pub type Tape {
 pub Tape is store.Tables
 
 pub fn Tape.new() -> Tape {
-  claim result.has_right_trades() and result.has_right_gaps()
+  claim result.has_right_trades() and result.has_right_gaps() and result.all_gaps().size == 0
 
   Tape {}
 }
@@ -31,11 +31,36 @@ pub fn Tape.size(self) -> Size { @entries.size() }
 // Returns 0 if the tape is empty.
 pub fn Tape.highest_number(self) -> Int { @latest?.number else 0 }
 
-pub fn Tape.gap_count(self) -> Size { @gaps.size() }
+pub fn Tape.gap_count(self) -> Size {
+  claim result == @all_gaps().size
+
+  @gaps.size()
+}
 
 // Returns up to `limit` gaps, beginning with the newest.
 pub fn Tape.newest_gaps(self, limit: Size) -> List<Gap> {
-  @gaps.all().reversed().limit(limit).values()
+  claim if @has_right_gaps() and limit >= @all_gaps().size {
+    is_permutation(result, @all_gaps())
+  } by {
+    if @has_right_gaps() and limit >= @all_gaps().size {
+      prove every gap in result { @lists_gap(gap) }
+      prove every gap: Gap {
+        if @lists_gap(gap) { result.has(gap) }
+      }
+
+      prove result.all_distinct(gap => gap)
+      distinct_gaps_come_once(result)
+    }
+  }
+
+  rows = @gaps.all().reversed().limit(limit).to_list()
+  prove rows.all_distinct(row => row.0)
+  prove every (key, gap) in rows { @gaps.row(key) == gap }
+  prove every key: Number {
+    if limit >= @gaps.count_in(:all) and @gaps.row(key) is some(gap) { rows.has((key, gap)) }
+  }
+
+  rows.map(row => row.1)
 }
 
 // What some messages have changed, for the bars and their marks to follow.
@@ -52,7 +77,10 @@ pub fn Tape.record_all(edit self, batch: [Message]) -> Consequences {
     @has_right_trades() and @is_revised_from(old self, result.revisions)
   }
 
-  claim if (old self).has_right_gaps() { @has_right_gaps() and @has_gaps_from(old self, result) }
+  claim if (old self).has_right_gaps() {
+    @has_right_gaps()
+      and is_permutation(@all_gaps() + result.closed, (old self).all_gaps() + result.opened)
+  }
 
   var consequences = Consequences {}
   for done, message in batch {
@@ -331,8 +359,51 @@ spec fn Tape.gap_balance(self, gap: Gap, consequences: Consequences) -> Int {
   Int(@lists_gap(gap)) - consequences.opened.count_of(gap) + consequences.closed.count_of(gap)
 }
 
-pub spec fn Tape.has_gaps_from(self, earlier: Tape, consequences: Consequences) -> Bool {
+spec fn Tape.has_gaps_from(self, earlier: Tape, consequences: Consequences) -> Bool {
   every gap: Gap {
     @gap_balance(gap, consequences) == Int(earlier.lists_gap(gap))
+  }
+}
+
+pub spec fn Tape.all_gaps(self) -> [Gap] {
+  opaque
+
+  claim result.size == @gaps.count_in(:all)
+  claim if @has_right_gaps() {
+    every gap: Gap { result.count_of(gap) == Int(@lists_gap(gap)) }
+  } by {
+    if @has_right_gaps() {
+      prove every gap in result { @lists_gap(gap) }
+      prove every gap: Gap {
+        if @lists_gap(gap) { result.has(gap) }
+      }
+
+      distinct_gaps_come_once(result)
+    }
+  }
+
+  @gaps.entries().map(row => row.1)
+}
+
+proof fn distinct_gaps_come_once(listed: [Gap]) {
+  require listed.all_distinct(gap => gap)
+
+  claim every gap: Gap { listed.count_of(gap) == Int(listed.has(gap)) }
+}
+
+// Neither feed has delivered this number, though a higher one has come.
+pub spec fn Tape.lacks(self, number: Number) -> Bool {
+  @entries.row(number) is none
+    and any higher: Number { higher > number and @entries.row(higher) is not none }
+}
+
+pub proof fn the_gaps_are_the_missing_numbers(tape: Tape) {
+  require tape.has_right_gaps()
+
+  claim every gap in tape.all_gaps() { tape.is_gap(gap) }
+  claim every number: Number {
+    if tape.lacks(number) {
+      any gap in tape.all_gaps() { is_missing(gap, number) }
+    }
   }
 }
