@@ -275,9 +275,14 @@ pub spec fn Marks.at(self, length: Length, time: Moment) -> Mark {
   @runs.row((length.key(), start)) else Mark {}
 }
 
-// A mark has this version if it has come or gone, and otherwise it may keep the one that it had.
-pub spec fn Mark.is_stamped(self, was: Mark, version: Version) -> Bool {
-  @changed_in == version or (@changed_in == was.changed_in and (@gaps == 0) == (was.gaps == 0))
+// A chart can't tell one gap from several.
+pub spec fn Mark.looks_like(self, other: Mark) -> Bool {
+  @changed_in == other.changed_in and (@gaps == 0) == (other.gaps == 0)
+}
+
+// A mark that has come or gone has this version.
+spec fn Mark.is_stamped(self, was: Mark, version: Version) -> Bool {
+  @changed_in == version or @looks_like(was)
 }
 
 pub spec fn Marks.is_stamped(self, earlier: Marks, version: Version) -> Bool {

@@ -30,6 +30,8 @@ pub State is saved_state.Stored {
   // run.
   fn rules(before: State, after: State, edit _tx: saved_state.Tx) {
     proved require if before.is_valid() { after.is_valid() }
+    proved require after.follows(before)
+    proved require after.tape.has_kept(before.tape)
   }
 }
 
@@ -41,18 +43,21 @@ pub fn State.new() -> State {
 
 pub fn State.begin_run(edit self, run: Str) {
   claim if (old self).is_valid() { @is_valid() }
+  claim @follows(old self)
 
   @history.begin_run(run)
 }
 
 pub fn State.set_kinds(edit self, kinds: Kinds) {
   claim if (old self).is_valid() { @is_valid() }
+  claim @follows(old self)
 
   @charts.set_kinds(kinds)
 }
 
 pub fn State.recount_some(edit self, max_rows: Size) {
   claim if (old self).is_valid() { @is_valid() }
+  claim @follows(old self)
 
   @charts.recount_some(max_rows, @history.next_version())
 }
@@ -60,6 +65,7 @@ pub fn State.recount_some(edit self, max_rows: Size) {
 // The gaps that are already open are marked again, to suit the new setting.
 pub fn State.set_look_back(edit self, look_back: Duration) {
   claim if (old self).is_valid() { @is_valid() }
+  claim @follows(old self)
 
   if look_back == @look_back { return }
   open = @tape.newest_gaps(@tape.gap_count())
@@ -75,6 +81,7 @@ pub fn State.set_look_back(edit self, look_back: Duration) {
 pub fn State.apply(edit self, batch: [Message]) -> List<Warning> {
   claim @tape.has_added(old @tape, batch)
   claim if (old self).is_valid() { @is_valid() }
+  claim @follows(old self)
 
   consequences = @tape.record_all(batch)
   version = @history.next_version()
@@ -197,4 +204,24 @@ pub proof fn a_marked_period_is_under_a_gap(state: State, length: Length, start:
 
   periods.a_time_has_one_period(length, start)
   prove length.start_of(start) == start
+}
+
+// Each bar or mark that has changed since `earlier` is newer than any cursor that it gave.
+pub spec fn State.follows(self, earlier: State) -> Bool {
+  seen = earlier.history.now.version
+  @history.now.version >= seen
+    and (every length: Length, symbol: Symbol, start: Moment {
+      spec saved = @charts.saved(length, symbol, start)
+      saved.changed_in > seen or saved == earlier.charts.saved(length, symbol, start)
+    })
+    and every length: Length, start: Moment {
+      spec mark = @marks.at(length, start)
+      mark.changed_in > seen or mark.looks_like(earlier.marks.at(length, start))
+    }
+}
+
+pub proof fn any_number_of_changes_follow(first: State, second: State, third: State) {
+  require second.follows(first) and third.follows(second)
+
+  claim third.follows(first)
 }

@@ -230,6 +230,12 @@ spec fn Tape.has_message(self, message: Message) -> Bool {
   @entries.row(message.number) == Entry { sent: message.sent, body: message.body }
 }
 
+pub spec fn Tape.has_kept(self, earlier: Tape) -> Bool {
+  every number: Number {
+    if earlier.entries.row(number) is some(entry) { @entries.row(number) == entry }
+  }
+}
+
 // The tape has kept what it had, has each of the batch's numbers, and has made nothing up.
 pub spec fn Tape.has_added(self, earlier: Tape, batch: [Message]) -> Bool {
   (every message in batch { @entries.row(message.number) is not none }) and every number: Number {
