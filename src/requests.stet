@@ -2,7 +2,7 @@
 must only panic explicitly
 
 import time
-import ./periods { Length }
+import ./periods { Length, is_nameable }
 import ./trades { Symbol }
 import ./visits { Cursor }
 
@@ -17,6 +17,8 @@ pub type Request = bars(Window) | changes(Window, since: Cursor) | gaps | status
 pub type Refusal = command | symbol | length | time | range | cursor
 
 pub fn parse(line: [u8]) -> Request fails Refusal {
+  claim if succeeds and result is :bars(window) | :changes(window, _) { window.is_aligned() }
+
   text = line.utf8() else fail :command
   match text.words().list() {
     ["BARS", symbol, length, from, to] => :bars(parse_window(symbol, length, from, to))
@@ -30,10 +32,13 @@ pub fn parse(line: [u8]) -> Request fails Refusal {
 }
 
 fn parse_window(symbol: Str, label: Str, from: Str, to: Str) -> Window fails Refusal {
+  claim if succeeds { result.is_aligned() }
+
   length = Length.from_label(label) else fail :length
   begin = time.parse(from) else fail :time
   end = time.parse(to) else fail :time
   start = length.start_of(begin)
+  proof periods.a_time_has_one_period(length, begin)
   if end <= begin { fail :range }
   window = Window { symbol: Symbol.of(symbol) else fail :symbol, length, from: start, to: end }
   if window.period_count() > max_periods { fail :range }
@@ -45,5 +50,25 @@ pub fn Window.period_count(self) -> Int {
 }
 
 pub fn Window.starts(self) -> List<Moment> {
+  claim result.strictly_sorted((a, b) => a < b) by { cases @length }
+  claim if @is_aligned() {
+    every start in result { @has_period_at(start) }
+  } by {
+    cases @length
+  }
+
+  claim every start: Moment {
+    if @is_aligned() and @has_period_at(start) { result.has(start) }
+  } by {
+    index = (start - @from) / @length.duration
+    prove result.get(index) == start by { cases @length }
+  }
+
   List.filled_by(@period_count(), index => @from + @length.duration * index)
+}
+
+pub spec fn Window.is_aligned(self) -> Bool { @length.has_period_at(@from) and is_nameable(@to) }
+
+pub spec fn Window.has_period_at(self, start: Moment) -> Bool {
+  @length.has_period_at(start) and @from <= start < @to
 }
