@@ -49,6 +49,7 @@ pub fn State.begin_run(edit self, run: Str) {
 }
 
 pub fn State.set_kinds(edit self, kinds: Kinds) {
+  claim @charts.kinds == kinds
   claim if (old self).is_valid() { @is_valid() }
   claim @follows(old self)
 
@@ -64,6 +65,7 @@ pub fn State.recount_some(edit self, max_rows: Size) {
 
 // The gaps that are already open are marked again, to suit the new setting.
 pub fn State.set_look_back(edit self, look_back: Duration) {
+  claim @look_back == look_back
   claim if (old self).is_valid() { @is_valid() }
   claim @follows(old self)
 
@@ -80,6 +82,8 @@ pub fn State.set_look_back(edit self, look_back: Duration) {
 // A message that's already here changes nothing, so it's safe to apply a batch again.
 pub fn State.apply(edit self, batch: [Message]) -> List<Warning> {
   claim @tape.has_added(old @tape, batch)
+  claim @look_back == old @look_back and identical(@charts.kinds, old @charts.kinds)
+  claim @charts.is_recounting() == (old @charts).is_recounting()
   claim if (old self).is_valid() { @is_valid() }
   claim @follows(old self)
 
