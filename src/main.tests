@@ -211,6 +211,32 @@ test "after a restart with a new table of kinds, old bars follow it and charts a
   })
 }
 
+test "a long recount carries on after a power failure and a full disk" {
+  set_time_limit(120s)
+  with_server(() => {
+    // Each minute has more trades than half of what one step of a recount reads.
+    for datagram in 0..48 {
+      clock = "14:{20 + datagram / 16}:00"
+      feed("A", List.filled_by(100, index => trade(datagram * 100 + index + 1, clock, 9, "novel")))
+    }
+
+    write_file("kinds.csv", "{kinds_csv}novel,prices\n")
+    set_disk_fault(:slow(200ms))  // Otherwise the recount would end before `start` returns.
+    start([])
+    power_loss()
+    start([])
+    set_disk_fault(:full)
+    wait(2s)
+    expect ask("chart", "STATUS").has("recounting true")
+    expect chart("1m")[2] == "14:22 - - - - 160000 1600 incomplete"
+
+    set_disk_fault(:ok)
+    wait(10s)
+    expect ask("chart", "STATUS").has("recounting false")
+    expect chart("1d") == ["00:00 9 9 9 9 480000 4800 ok"]
+  })
+}
+
 test "the server doesn't start with a bad table of kinds" {
   with_server(() => {
     write_file("kinds.csv", "kind,affects\nregular,all\n")
@@ -393,6 +419,32 @@ test "messages that arrive while the disk is full are saved once it has room" {
   })
 }
 
+test "a shutdown that can't save its messages fails, and they show as a gap" {
+  with_server(() => {
+    feed("A", [trade(1, "14:30:15", 10)])
+    set_disk_fault(:full)
+    feed("A", [cancel(2, "14:30:16", 1)])
+    since = checkpoint()
+    send_sigterm()
+    expect since.exit_codes() == [1]
+
+    set_disk_fault(:ok)
+    start([])
+    feed("A", [heartbeat(3, "14:30:17")])
+    expect chart("1m") == ["14:30 10 10 10 10 100 1 incomplete"]
+  })
+}
+
+test "GAPS lists the newest 500, newest first" {
+  with_server(() => {
+    feed("A", List.filled_by(501, index => heartbeat(2 * index + 2, "14:30:00")))
+    reply = ask("operator", "GAPS")
+    expect reply[0] == "OK 500"
+    expect reply[1] == "1001 1001 {at("14:30:00")}" and reply[500] == "3 3 {at("14:30:00")}"
+    expect ask("operator", "STATUS").has("gaps 501")
+  })
+}
+
 test "a bad line becomes a gap, and is counted and logged once a minute" {
   with_server(() => {
     since = checkpoint()
@@ -483,5 +535,29 @@ test "whatever fails, a repair reaches all lengths or none, and one that was sho
 
     feed("B", [cancel(3, "14:30:07", 2)])
     expect changes("1m", cursor, "after") == ["14:30 10 10 10 10 100 1 ok"]
+  })
+}
+
+test "whatever fails, a gap and its marks go together, and a cursor that was given still works" {
+  with_server(() => {
+    feed("A", [trade(1, "14:30:15", 10), heartbeat(3, "14:30:17")])
+    reply = simulate(() => {
+      feed("A", [heartbeat(2, "14:30:16")])
+      ask("during", "BARS {window("1m")}")
+    })
+
+    power_loss()
+    start([])
+    whole = "14:30 10 10 10 10 100 1 ok"
+    is_open = ask("after", "GAPS") != ["OK 0"]
+    expect bars_in(ask("after", "BARS {window("1m")}"))
+      == [if is_open { "14:30 10 10 10 10 100 1 incomplete" } else { whole }]
+
+    feed("B", [heartbeat(2, "14:30:16")])
+    if reply.any(line => line.ends_with(" ok")) {
+      expect not is_open and changes("1m", cursor_in(reply), "after") == []
+    } else if reply.any(line => line.ends_with(" incomplete")) {
+      expect changes("1m", cursor_in(reply), "after") == [whole]
+    }
   })
 }
