@@ -1,9 +1,15 @@
 // These tests run the real main on a simulated network, disk and clock.
+import random
 import tasks
+import time
 import server/scenarios {
   checkpoint, power_loss, send_sigterm, set_disk_fault, start, udp_connect_to, wait, write_bytes,
   write_file,
 }
+import ./messages { Message }
+import ./model { Model, Shown }
+import ./random_feeds { random_batches, wild_feed, windows_near_trades }
+import ./trades { Dollars, Price, Trade }
 
 with scenarios
 
@@ -558,6 +564,63 @@ test "whatever fails, a gap and its marks go together, and a cursor that was giv
       expect not is_open and changes("1m", cursor_in(reply), "after") == []
     } else if reply.any(line => line.ends_with(" incomplete")) {
       expect changes("1m", cursor_in(reply), "after") == [whole]
+    }
+  })
+}
+
+// ## The whole server against the model
+
+fn trade_words(each_trade: Trade) -> Text {
+  Trade { symbol, price, shares, kind, .. } = each_trade
+  "{symbol} {time.format(each_trade.time)} {price} {shares} {kind}"
+}
+
+fn message_line(message: Message) -> Text {
+  body = match message.body {
+    :trade(reported) => "TRADE {trade_words(reported)}"
+    :cancel(target) => "CANCEL {target}"
+    :correct(target, corrected) => "CORRECT {target} {trade_words(corrected)}"
+    :heartbeat => "HEARTBEAT"
+  }
+
+  "{message.number} {time.format(message.sent)} {body}"
+}
+
+fn read_bar(line: Str) -> Shown? {
+  [begin, first, high, low, last, volume, count, mark] = line.words().list() else return none
+  Shown {
+    start: try time.parse(begin),
+    prices: [first, high, low, last].filter_map(word => Price.of(try Dollars.read(word))),
+    volume: try volume.to_int(),
+    trades: try count.to_int(),
+    is_incomplete: mark == "incomplete",
+  }
+}
+
+// This reaches what the proofs don't: the datagrams, the inbox, the rows on disk and the replies.
+test "a random feed gives the model's bars, through a power failure" (seed: u64) {
+  set_time_limit(120s)
+  with_server(() => {
+    var rng = random.new(seed)
+    var model = Model { price_kinds: ["regular"], volume_kinds: ["odd_lot"], look_back: 10s }
+    messages = wild_feed(edit rng, :wide)
+    batches = random_batches(edit rng, messages)
+    last_before_failure = rng.below(batches.size)
+    for index, batch in batches {
+      feed(if rng.below(2) == 0 { "A" } else { "B" }, batch.map(message_line))
+      for message in batch { model.deliver(message) }
+
+      if index == last_before_failure {
+        power_loss()
+        start([])
+      }
+    }
+
+    for asked in windows_near_trades(messages) {
+      reply = ask("chart", "BARS {asked.symbol} {asked.length.label} {asked.from} {asked.to}")
+      expected = model.bars(asked.symbol, asked.length.duration, asked.from, asked.to)
+      expect reply[0].starts_with("OK {expected.size} ")
+      expect reply[1..].filter_map(line => read_bar(line)) == expected
     }
   })
 }

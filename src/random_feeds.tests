@@ -1,0 +1,95 @@
+// Random feeds, with losses, repeats and shuffling. The trades are around a midnight, where a
+// period of every length begins.
+import random
+import ./messages { Body, Message }
+import ./periods { Length }
+import ./requests { Window }
+import ./trades { Dollars, Trade }
+
+pub const midnight = Moment.from_seconds(20_000 * 86_400)
+const message_count = 24
+pub const symbols: [Str] = ["A", "AA"]
+const kind_names: [Str] = ["regular", "regular", "regular", "regular", "odd_lot", "novel"]
+
+// A narrow feed stays within ten minutes of midnight. A wide one uses two days, two hours of each
+// day, two quarters of each hour and so on, so that a bar of any length has trades in two parts.
+pub type Spread = narrow | wide
+
+// Few choices give many ties, and the jitter gives times just beside a period's edge.
+fn random_time(edit rng: random.Rng, spread: Spread) -> Moment {
+  var time = midnight + 1us * (rng.below(3) - 1)
+  match spread {
+    :narrow => time += 30s * (rng.below(40) - 20)
+    :wide => for step in [-24h, 13h, 30m, 5m, 2m] { time += step * rng.below(2) }
+  }
+
+  time
+}
+
+fn random_trade(edit rng: random.Rng, time: Moment) -> Trade {
+  Trade {
+    symbol: symbols[rng.below(symbols.size)],
+    time,
+    price: Dollars.units(1 + rng.below(9)),
+    shares: 1 + rng.below(9),
+    kind: kind_names[rng.below(kind_names.size)],
+  }
+}
+
+// Nothing about this feed is in order, and it may cancel or correct any number at all.
+pub fn wild_feed(edit rng: random.Rng, spread: Spread) -> List<Message> {
+  List.filled_by(message_count, index => {
+    trade = random_trade(edit rng, random_time(edit rng, spread))
+    target = 1 + rng.below(message_count)
+    body: Body = match rng.below(8) {
+      0 => :heartbeat
+      1 => :cancel(target)
+      2 | 3 => :correct(target, trade)
+      else => :trade(trade)
+    }
+
+    Message { number: index + 1, sent: random_time(edit rng, spread), body }
+  })
+}
+
+// This one sends a message every 45 seconds, and none reaches back more than three minutes.
+pub fn orderly_feed(edit rng: random.Rng) -> List<Message> {
+  var feed = List<Message>()
+  for number in 1..=message_count {
+    sent = midnight - 9m + 45s * number
+    trade = random_trade(edit rng, sent - 30s * rng.below(4))
+    target = number - 1 - rng.below(2)
+    can_amend = feed.get(target - 1)?.body is some(:trade(_))
+    body: Body = match rng.below(4) {
+      0 if can_amend => :cancel(target)
+      1 if can_amend => :correct(target, trade)
+      else => :trade(trade)
+    }
+
+    feed.push(Message { number, sent, body })
+  }
+
+  feed
+}
+
+// Each of two feeds loses about a quarter of the messages.
+pub fn random_batches(edit rng: random.Rng, feed: [Message]) -> List<List<Message>> {
+  var deliveries = (feed + feed).filter(_ => rng.below(4) > 0)
+  rng.shuffle(edit deliveries)
+  deliveries.chunks(2 + rng.below(10)).map(batch => copy batch)
+}
+
+// A wide feed has too many periods to check them all, so these are the ones around each trade.
+pub fn windows_near_trades(feed: [Message]) -> List<Window> {
+  var windows = List<Window>()
+  for message in feed {
+    :trade(trade) | :correct(_, trade) = message.body else continue
+    for length in Length.all {
+      from = trade.time.round_down(length.duration) - length.duration
+      to = from + length.duration * 3
+      windows.push_unique(Window { symbol: trade.symbol, length, from, to })
+    }
+  }
+
+  windows
+}
