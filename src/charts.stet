@@ -128,13 +128,11 @@ pub fn Charts.revise(edit self, revisions: [Revision], version: Version) {
 
   var repairs = Repairs {}
   for done, revision in revisions {
-    invariant @differs_only_in_trades(old self)
     invariant @has_followed(old self, revisions[..done])
     invariant if (old self).has_right_bars() and (old self).can_follow(revisions[..done]) {
       @needs_only(:minute, repairs)
     }
 
-    proof trades.one_more_revision(revisions[..done], revision)
     @replace_trade(revision, edit repairs)
   }
 
@@ -207,6 +205,8 @@ fn Charts.repair_every_length(edit self, take minutes: Repairs, version: Version
   var length = Length.minute, repairs = minutes
   loop {
     invariant @has_only_stamped_bars(old self, version)
+
+    // Only one length's bars are ever behind.
     invariant if (old self).needs_only(:minute, old minutes) { @needs_only(length, repairs) }
 
     repairs = @repair(length, repairs, version)
@@ -287,7 +287,6 @@ fn Charts.repair_bar(
     }
   }
 
-  proof periods.lengths_form_a_chain()
   key = (length.key(), symbol, start)
   previous = @bars.get(key)?.bar else Bar {}
   bar = match repair {
@@ -379,6 +378,7 @@ fn Charts.merge_trades(self, symbol: Symbol, from: Moment, to: Moment) -> Bar {
   spec sales = sales_in(@trades, @kinds, symbol, from, to)
   spec var merged: [Sale] = []
   for row in rows {
+    // The bar is that of the trades that have been walked so far.
     invariant describes(bar, merged)
     invariant every sale: Sale {
       spec is_left = _rest.rows_left().has((symbol, sale.tick.time, sale.tick.number))

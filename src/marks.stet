@@ -85,7 +85,6 @@ pub fn Marks.update(edit self, opened: [Span], closed: [Span], version: Version)
   }
 
   for done, length in Length.all {
-    invariant @is_stamped(old self, version)
     invariant every other: Length, start: Moment {
       spec change = count_over(opened, other, start) - count_over(closed, other, start)
       @at(other, start).gaps
@@ -186,7 +185,6 @@ fn Marks.add_gaps(
   spec split = self
   covered = @runs_between(length, from, to)
   for done, (key, mark) in covered {
-    invariant every index in done..covered.size { @runs.row(covered[index].0) == covered[index].1 }
     invariant every index in 0..done {
       @runs.row(covered[index].0) is some(now)
         and now.gaps == covered[index].1.gaps + change
@@ -215,7 +213,6 @@ fn Marks.add_gaps(
     @run_start(other, time) == split.run_start(other, time)
   }
 
-  prove every other: Length { other == length or other.key() != length.key() }
   prove every time: Moment {
     (from <= time < to) == (split.run_start(length, time) is some(start) and from <= start < to)
   }

@@ -38,7 +38,6 @@ fn parse_window(symbol: Str, label: Str, from: Str, to: Str) -> Window fails Ref
   begin = time.parse(from) else fail :time
   end = time.parse(to) else fail :time
   start = length.start_of(begin)
-  proof periods.a_time_has_one_period(length, begin)
   if end <= begin { fail :range }
   window = Window { symbol: Symbol.of(symbol) else fail :symbol, length, from: start, to: end }
   if window.period_count() > max_periods { fail :range }
@@ -50,18 +49,16 @@ pub fn Window.period_count(self) -> Int {
 }
 
 pub fn Window.starts(self) -> List<Moment> {
-  claim result.strictly_sorted((a, b) => a < b) by { cases @length }
+  claim result.strictly_sorted((a, b) => a < b)
   claim if @is_aligned() {
     every start in result { @has_period_at(start) }
-  } by {
-    cases @length
   }
 
   claim every start: Moment {
     if @is_aligned() and @has_period_at(start) { result.has(start) }
   } by {
     index = (start - @from) / @length.duration
-    prove result.get(index) == start by { cases @length }
+    prove result.get(index) == start
   }
 
   List.filled_by(@period_count(), index => @from + @length.duration * index)

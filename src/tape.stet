@@ -48,13 +48,11 @@ pub fn Tape.newest_gaps(self, limit: Size) -> List<Gap> {
         if @lists_gap(gap) { result.has(gap) }
       }
 
-      prove result.all_distinct(gap => gap)
       distinct_gaps_come_once(result)
     }
   }
 
   rows = @gaps.all().reversed().limit(limit).to_list()
-  prove rows.all_distinct(row => row.0)
   prove every (key, gap) in rows { @gaps.row(key) == gap }
   prove every key: Number {
     if limit >= @gaps.count_in(:all) and @gaps.row(key) is some(gap) { rows.has((key, gap)) }
@@ -83,12 +81,7 @@ pub fn Tape.record_all(edit self, batch: [Message]) -> Consequences {
   }
 
   var consequences = Consequences {}
-  for done, message in batch {
-    invariant @has_added(old self, batch[..done])
-    invariant if (old self).has_right_trades() {
-      @has_right_trades() and @is_revised_from(old self, consequences.revisions)
-    }
-
+  for message in batch {
     invariant if (old self).has_right_gaps() {
       @has_right_gaps() and @has_gaps_from(old self, consequences)
     }

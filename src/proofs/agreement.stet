@@ -69,11 +69,6 @@ proof fn a_period_has_one_bar(
       .plus(charts.saved(length, symbol, start).bar.total())
 
   end = start + length.duration
-  prove every time: Moment {
-    if start < time < end { not may_have_bar(length, time) }
-  } by {
-    periods.a_time_has_one_period(length, time)
-  }
 
   no_bars_add_nothing(charts.bars, length.key(), symbol, from, start + 1us, end)
 }

@@ -48,8 +48,6 @@ proof fn a_recount_skips_no_minute(before: Charts, after: Charts, repairs: Repai
 
   prove every length: Length, symbol: Symbol, start: Moment {
     after.is_right_after(length, symbol, start, repairs.for_bar(:minute, length, symbol, start))
-  } by {
-    prove before.is_right_after(length, symbol, start, none)
   }
 }
 

@@ -83,9 +83,6 @@ proof fn empty_charts_are_right(charts: Charts) {
     if shorter_than(length) is some(shorter) {
       no_bars_add_nothing(charts.bars, shorter.key(), symbol, start, start, end)
     }
-
-    sales = sales_in(charts.trades, charts.kinds, symbol, start, end)
-    bars.the_order_of_sales_is_ignored(Total {}, [], sales)
   }
 }
 
@@ -156,7 +153,6 @@ proof fn a_minute_stays_right(
 
   claim after.is_right_after(:minute, symbol, start, both)
 
-  periods.a_time_has_one_period(:minute, key.1)
   if not Length.minute.has_period_at(start)
       or both is some(:rebuild)
       or before.awaits_recount(symbol, start) {
@@ -199,21 +195,6 @@ proof fn other_lengths_are_unmoved(
   require longer_than(length) != other and before.should_have(other, stock, time, total)
 
   claim after.should_have(other, stock, time, total)
-
-  periods.lengths_form_a_chain()
-  if shorter_than(other) is some(shorter) {
-    key = (length.key(), symbol, start)
-    one_bar_changes(
-      before.bars,
-      after.bars,
-      key,
-      Total {},
-      shorter.key(),
-      stock,
-      time,
-      time + other.duration,
-    )
-  }
 }
 
 // The longer bar around a repaired one needs the same repair, and the other longer bars need none.
@@ -247,7 +228,6 @@ proof fn a_repair_is_passed_up(
 
   claim after.is_right_after(longer, stock, time, both)
 
-  periods.lengths_form_a_chain()
   periods.a_time_has_one_period(longer, start)
   added = if repair is :merge(addition) { addition.total() } else { Total {} }
   key = (length.key(), symbol, start)
