@@ -70,8 +70,8 @@ pub spec fn Gap.may_concern(self, time: Moment, look_back: Duration) -> Bool {
   }
 }
 
-// Losing a message can't leave a trade's bar unmarked, unless receiving it would have been logged
-// as reaching too far.
+// A gap covers the trades of a message that was sent between its neighbors, unless receiving that
+// message would have been logged as reaching too far.
 pub proof fn a_lost_revision_is_covered(
   gap: Gap,
   lost: Revision,

@@ -26,8 +26,7 @@ pub State is store.Tables
 pub const database = saved_state.Database<State>.new()
 
 pub State is saved_state.Stored {
-  // These are proved of every change to the store, including any that's added later. They don't
-  // run.
+  // These are proved of every change to the store, even one that's added later, and never run.
   fn rules(before: State, after: State, edit _tx: saved_state.Tx) {
     proved require if before.is_valid() { after.is_valid() }
     proved require after.follows(before)

@@ -69,6 +69,7 @@ pub data Consequences {
   conflicts: List<Number> = [],  // These numbers came again, on a different message.
 }
 
+// Of two messages with the same number, the one that came first is kept.
 pub fn Tape.record_all(edit self, batch: [Message]) -> Consequences {
   claim @has_added(old self, batch)
   claim if (old self).has_right_trades() {
@@ -215,7 +216,7 @@ fn Tape.standing(self, number: Number) -> Standing {
   if @entries.get(number)?.body is some(:trade(trade)) { :reported(trade) } else { :unheard }
 }
 
-// ## What's proved
+// ## What's proved of the trades
 
 spec fn Tape.body(self, number: Number) -> Body? { @entries.row(number)?.body }
 
