@@ -425,6 +425,20 @@ test "messages that arrive while the disk is full are saved once it has room" {
   })
 }
 
+test "the first of two messages with one number is kept, though its save failed" {
+  with_server(() => {
+    set_disk_fault(:full)
+
+    // The first fills a batch, so the second stays in the inbox.
+    filler = List.filled_by(999, index => heartbeat(index + 1, "14:30:00"))
+    feed("A", filler + [trade(1_000, "14:30:05", 10), trade(1_000, "14:30:05", 99)])
+    wait(each(500ms, 1500ms))  // The save is tried again each second.
+    set_disk_fault(:ok)
+    wait(10s)
+    expect chart("1m") == ["14:30 10 10 10 10 100 1 ok"]
+  })
+}
+
 test "a shutdown that can't save its messages fails, and they show as a gap" {
   with_server(() => {
     feed("A", [trade(1, "14:30:15", 10)])
