@@ -611,6 +611,15 @@ fn read_bar(line: Str) -> Shown? {
   }
 }
 
+fn compare_charts(model: Model, messages: [Message]) {
+  for asked in windows_near_trades(messages) {
+    reply = ask("chart", "BARS {asked.symbol} {asked.length.label} {asked.from} {asked.to}")
+    expected = model.bars(asked.symbol, asked.length.duration, asked.from, asked.to)
+    expect reply[0].starts_with("OK {expected.size} ")
+    expect reply[1..].filter_map(line => read_bar(line)) == expected
+  }
+}
+
 // This reaches what the proofs don't: the datagrams, the inbox, the rows on disk and the replies.
 test "a random feed gives the model's bars, through a power failure" (seed: u64) {
   set_time_limit(120s)
@@ -630,11 +639,26 @@ test "a random feed gives the model's bars, through a power failure" (seed: u64)
       }
     }
 
-    for asked in windows_near_trades(messages) {
-      reply = ask("chart", "BARS {asked.symbol} {asked.length.label} {asked.from} {asked.to}")
-      expected = model.bars(asked.symbol, asked.length.duration, asked.from, asked.to)
-      expect reply[0].starts_with("OK {expected.size} ")
-      expect reply[1..].filter_map(line => read_bar(line)) == expected
+    compare_charts(model, messages)
+  })
+}
+
+// The feeds disagree about every number, so the bars show which message was taken first.
+test "saves that are slow or fail make no difference to the bars" (seed: u64) {
+  set_time_limit(120s)
+  with_server(() => {
+    var rng = random.new(seed)
+    var model = Model { price_kinds: ["regular"], volume_kinds: ["odd_lot"], look_back: 10s }
+    messages = wild_feed(edit rng, :wide) + wild_feed(edit rng, :wide)
+    faults: List<scenarios.DiskFault> = [:ok, :slow(500ms), :error, :full]
+    for batch in random_batches(edit rng, messages) {
+      set_disk_fault(faults[rng.below(faults.size)], optional: true)
+      feed(if rng.below(2) == 0 { "A" } else { "B" }, batch.map(message_line), pause: 200ms)
+      for message in batch { model.deliver(message) }
     }
+
+    set_disk_fault(:ok)
+    wait(1m)
+    compare_charts(model, messages)
   })
 }
