@@ -78,7 +78,7 @@ fn save_batch(patience: Duration) -> Size? {
     database.change(rules.no_caller(), (state, _) => state.apply(batch))
   }) catch e {
     Log.line("can't save {batch.size} messages: {e}")
-    Arrivals.add(batch, overdue)
+    Arrivals.put_back(batch)
     return none
   }
 

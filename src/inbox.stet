@@ -9,17 +9,21 @@ const capacity = 200_000
 
 pub const patience = 250ms
 
-pub shared port Arrivals = Inbox { add, take_batch, has_room, is_empty }
+pub shared port Arrivals = Inbox { add, take_batch, put_back, has_room, is_empty }
 
 data Waiting { message: Message, position: Int, arrived: MonotonicTime }
 
-pub type Inbox { waiting: Heap<Waiting> = Heap(), arrival_count: Int = 0 }
+pub type Inbox {
+  waiting: Heap<Waiting> = Heap(),
+  arrival_count: Int = 0,
+  failed_batch: List<Message> = [],
+}
 
 pub fn Inbox.new() -> Inbox { Inbox {} }
 
 pub fn Inbox.has_room(self) -> Bool { @waiting.size < capacity }
 
-pub fn Inbox.is_empty(self) -> Bool { @waiting.is_empty() }
+pub fn Inbox.is_empty(self) -> Bool { @waiting.is_empty() and @failed_batch.is_empty() }
 
 fn goes_before(a: Waiting, b: Waiting) -> Bool {
   (a.message.number, a.position) < (b.message.number, b.position)
@@ -40,6 +44,8 @@ pub fn Inbox.take_batch(
   overdue: MonotonicTime,
   max_size: Size,
 ) -> List<Message> {
+  if not @failed_batch.is_empty() { return replace(edit @failed_batch, []) }
+
   var batch = List<Message>(), highest = highest_saved
   while batch.size < max_size and @waiting.peek() is some(next) {
     if next.message.number - 1 > highest and next.arrived > overdue { break }
@@ -49,4 +55,11 @@ pub fn Inbox.take_batch(
   }
 
   batch
+}
+
+// Makes the batch that was just taken the next one too, so that nothing overtakes it.
+pub fn Inbox.put_back(edit self, take batch: List<Message>) {
+  require @failed_batch.is_empty()
+
+  @failed_batch = batch
 }
