@@ -387,6 +387,16 @@ test "a loss in one feed marks nothing if the other is just behind" {
   })
 }
 
+test "a gap is marked in time, though messages keep arriving in reverse order" {
+  with_server(() => {
+    feed("A", [trade(1, "14:30:15", 10)])
+    for number in reverse 10..20 { feed("A", [trade(number, "14:30:20", 10)], pause: 200ms) }
+
+    // Only the last of them is still held.
+    expect chart("1m")[0].ends_with(" 10 incomplete")
+  })
+}
+
 test "a shutdown saves the messages that were being held" {
   with_server(() => {
     feed("A", [heartbeat(2, "14:30:00")], pause: 10ms)
