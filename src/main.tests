@@ -672,3 +672,21 @@ test "saves that are slow or fail make no difference to the bars" (seed: u64) {
     compare_charts(model, messages)
   })
 }
+
+test "in whatever order messages arrive, each is saved once its 250 ms are over" (seed: u64) {
+  set_time_limit(120s)
+  with_server(() => {
+    var rng = random.new(seed), numbers = List.filled_by(20, index => index + 1)
+    var arrivals = List<MonotonicTime>()
+    rng.shuffle(edit numbers)
+    for number in numbers {
+      arrivals.push(Clock.monotonic())
+      feed("A", [heartbeat(number, "14:30:00")], pause: 10ms * (1 + rng.below(15)))
+
+      // The other 30 ms are for the pause between batches, and the save.
+      due = arrivals.count(arrived => Clock.monotonic() - arrived > 280ms)
+      saved = ask("operator", "STATUS")[1].trim_prefix("messages ").to_int()
+      expect saved is some(count) and count >= due
+    }
+  })
+}
