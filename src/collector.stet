@@ -69,8 +69,7 @@ pub fn finish() -> Bool {
 // Returns the batch's size. If the batch may not have been saved, it goes back in the inbox, and
 // this returns none.
 fn save_batch(patience: Duration) -> Size? {
-  overdue = Clock.monotonic() - patience
-  batch = Arrivals.take_batch(database.state().tape.highest_number(), overdue, max_batch_size)
+  batch = Arrivals.take_batch(Clock.monotonic() - patience, max_batch_size)
   if batch.is_empty() { return 0 }
 
   // A shutdown lets this batch finish, since it would only have to save it again.

@@ -28,7 +28,7 @@ data Options is cli.Cli {
 
 // Returns false if it couldn't listen, or couldn't save the last messages.
 fn serve(address: net.Address, feed_a: net.Socket, feed_b: net.Socket) -> Bool {
-  with Arrivals = Inbox(), Watch = Monitor() {
+  with Arrivals = Inbox(database.state().tape.highest_number()), Watch = Monitor() {
     has_listened = listener.serve(
       address.host,
       address.port,

@@ -387,13 +387,21 @@ test "a loss in one feed marks nothing if the other is just behind" {
   })
 }
 
+test "after a restart, the next number isn't held" {
+  with_server(() => {
+    feed("A", [heartbeat(1, "14:30:00")])
+    start([])
+    feed("A", [heartbeat(2, "14:30:01"), heartbeat(4, "14:30:03")], pause: 50ms)
+    expect ask("after", "STATUS").has("messages 2")
+  })
+}
+
 test "a gap is marked in time, though messages keep arriving in reverse order" {
   with_server(() => {
     feed("A", [trade(1, "14:30:15", 10)])
     for number in reverse 10..20 { feed("A", [trade(number, "14:30:20", 10)], pause: 200ms) }
 
-    // Only the last of them is still held.
-    expect chart("1m")[0].ends_with(" 10 incomplete")
+    expect chart("1m") == ["14:30 10 10 10 10 1100 11 incomplete"]
   })
 }
 
