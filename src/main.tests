@@ -405,6 +405,39 @@ test "a gap is marked in time, though messages keep arriving in reverse order" {
   })
 }
 
+// Sends the numbers 1 to 1,000 on feed A, this many times.
+fn replay_on_a(times: Size) {
+  lines = List.filled_by(1_000, index => heartbeat(index + 1, "14:00:00"))
+  for _ in 0..times { feed("A", lines, pause: 1ms) }
+}
+
+test "a new trade doesn't wait behind old messages that are being sent again" {
+  set_time_limit(120s)
+  with_server(() => {
+    replay_on_a(1)
+    wait(1s)
+    set_disk_fault(:full)  // This lets a backlog build up.
+    replay_on_a(30)
+    feed("B", [trade(1_001, "14:30:05", 10)], pause: 1ms)
+    set_disk_fault(:slow(500ms))
+    wait(8s)
+    expect chart("1m") == ["14:30 10 10 10 10 100 1 ok"]
+  })
+}
+
+test "one feed's backlog doesn't stop the other from being read" {
+  set_time_limit(120s)
+  with_server(() => {
+    set_disk_fault(:full)
+    replay_on_a(201)
+    for number in 1_001..=1_003 { feed("B", [heartbeat(number, "14:30:00")], pause: 1ms) }
+
+    status = ask("operator", "STATUS")
+    expect status.has("feed_a_messages 201000") and status.has("feed_b_messages 3")
+    power_loss()  // A shutdown would fail, since the disk is full.
+  })
+}
+
 test "a shutdown saves the messages that were being held" {
   with_server(() => {
     feed("A", [heartbeat(2, "14:30:00")], pause: 10ms)
