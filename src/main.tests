@@ -425,6 +425,30 @@ test "a new trade doesn't wait behind old messages that are being sent again" {
   })
 }
 
+// The old messages may be repeats, fill an open gap, or lie between the tape's end and the new
+// ones.
+test "new messages keep up, whatever old ones arrive faster than they can be saved" {
+  set_time_limit(120s)
+  (highest_saved, step) = each((1_000, 0), (99_999, 1_000), (1, 1_000))
+  live_feed = each("A", "B")
+  with_server(() => {
+    feed("A", [heartbeat(highest_saved, "14:00:00")])
+    set_disk_fault(:slow(200ms))
+    for round in 0..30 {
+      feed(live_feed, [heartbeat(100_000 + round, "14:30:00")], pause: 50ms)
+      replay = List.filled_by(1_000, index => heartbeat(round * step + index + 1, "14:00:00"))
+      feed("A", replay, pause: 50ms)
+    }
+
+    wait(500ms)
+    expect ask("operator", "STATUS").has("highest 100029")
+
+    wait(1m)
+    saved = if step == 0 { 1_030 } else { 30_030 + Int(highest_saved > 30_000) }
+    expect ask("operator", "STATUS").has("messages {saved}")
+  })
+}
+
 test "one feed's backlog doesn't stop the other from being read" {
   set_time_limit(120s)
   with_server(() => {
