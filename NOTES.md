@@ -35,9 +35,10 @@
 - If two messages have the same number, the first is kept, and a difference is logged.
 - A bad line is dropped, and the rest of its datagram is kept. A datagram with a zero byte is dropped
   whole. Each sort of warning is logged at most once a minute.
+- New messages are saved before repeats and those that fill a gap, so a replay doesn't delay them.
 - Messages that weren't saved before a crash, or that arrive while the server is down or 200,000
-  behind, are lost, and show as a gap. A shutdown first saves those that it has read, and exits with 1
-  if it can't.
+  behind on their feed, are lost, and show as a gap unless the other feed has them. A shutdown first
+  saves those that it has read, and exits with 1 if it can't.
 - CHANGES may list a bar that looks the same, as when it changed and then changed back.
 - A new `--look-back` applies to the gaps that are already open. Until STATUS says `recounting false`,
   some bars still follow the old table of kinds.

@@ -26,7 +26,7 @@ pub fn run(feed_a: net.Socket, feed_b: net.Socket) {
 
 fn receive(feed: Feed, socket: net.Socket) {
   var bytes = List<u8>()
-  while tasks.yield_now() and room_freed.wait_until(forever, () => Arrivals.has_room()) {
+  while tasks.yield_now() and room_freed.wait_until(forever, () => Arrivals.has_room(feed)) {
     bytes.clear()
     match Udp.receive(socket, edit bytes, max_datagram_size) {
       :ok(_, _) => {}
@@ -41,7 +41,7 @@ fn receive(feed: Feed, socket: net.Socket) {
     datagram = messages.parse_datagram(bytes)
     Watch.count(feed, datagram)
     if datagram.bad_lines > 0 { monitor.warn(:bad_line(feed)) }
-    Arrivals.add(datagram.messages, Clock.monotonic())
+    Arrivals.add(feed, datagram.messages, Clock.monotonic())
     messages_added.wake_all()
   }
 }
