@@ -30,13 +30,19 @@ pub type Inbox {
   arrival_count: Int = 0,
 }
 
-pub fn Inbox.new(highest_saved: Int) -> Inbox { Inbox { reached: highest_saved } }
+pub fn Inbox.new(highest_saved: Int) -> Inbox {
+  claim result.is_empty()
+
+  Inbox { reached: highest_saved }
+}
 
 pub fn Inbox.has_room(self, feed: Feed) -> Bool {
   (@count_by_feed.get(feed) else 0) < capacity_per_feed
 }
 
 pub fn Inbox.is_empty(self) -> Bool {
+  claim every message: Message { not result or @copies_of(message) == 0 }
+
   @fresh.is_empty() and @late.is_empty() and @failed_batch.is_empty()
 }
 
@@ -45,8 +51,16 @@ fn goes_before(a: Waiting, b: Waiting) -> Bool {
 }
 
 pub fn Inbox.add(edit self, feed: Feed, take messages: List<Message>, now: MonotonicTime) {
+  claim every message: Message {
+    @copies_of(message) == (old self).copies_of(message) + (old messages).count_of(message)
+  }
+
   @count_by_feed.get_or_insert(feed, 0) += messages.size
-  for message in take messages {
+  for done, message in take messages {
+    invariant every other: Message {
+      @copies_of(other) == (old self).copies_of(other) + (old messages)[..done].count_of(other)
+    }
+
     number = message.number
     waiting = Waiting { message, feed, position: @arrival_count }
     @arrival_count += 1
@@ -61,6 +75,10 @@ pub fn Inbox.add(edit self, feed: Feed, take messages: List<Message>, now: Monot
 
 // A missing number holds back those above it, unless one of them arrived by `overdue`.
 pub fn Inbox.take_batch(edit self, overdue: MonotonicTime, max_size: Size) -> List<Message> {
+  claim every message: Message {
+    @copies_of(message) + result.count_of(message) == (old self).copies_of(message)
+  }
+
   while @holds.first() is some(hold) and hold.since <= overdue {
     @reached = max(@reached, hold.number)
     @holds.pop_front()
@@ -70,6 +88,10 @@ pub fn Inbox.take_batch(edit self, overdue: MonotonicTime, max_size: Size) -> Li
 
   var batch = List<Message>()
   while batch.size < max_size {
+    invariant every message: Message {
+      @copies_of(message) + batch.count_of(message) == (old self).copies_of(message)
+    }
+
     next = @take_next() else break
     @count_by_feed.get_or_insert(next.feed, 0) -= 1
     batch.push(next.message)
@@ -81,6 +103,10 @@ pub fn Inbox.take_batch(edit self, overdue: MonotonicTime, max_size: Size) -> Li
 // Of two messages with one number, the first to arrive is the first to be taken. If only one of
 // them is late, it's the second.
 fn Inbox.take_next(edit self) -> Waiting? {
+  claim every message: Message {
+    @copies_of(message) + Int(result?.message == message) == (old self).copies_of(message)
+  }
+
   if @fresh.peek() is some(next) and next.message.number - 1 <= @reached {
     @reached = max(@reached, next.message.number)
     return @fresh.pop(goes_before)
@@ -93,5 +119,18 @@ fn Inbox.take_next(edit self) -> Waiting? {
 pub fn Inbox.put_back(edit self, take batch: List<Message>) {
   require @failed_batch.is_empty()
 
+  claim every message: Message {
+    @copies_of(message) == (old self).copies_of(message) + (old batch).count_of(message)
+  }
+
   @failed_batch = batch
+}
+
+// ## What's proved
+
+// The claims count each message in and out, so the inbox loses none and makes none up.
+pub spec fn Inbox.copies_of(self, message: Message) -> Int {
+  @fresh.items().count(waiting => waiting.message == message)
+    + @late.items().count(waiting => waiting.message == message)
+    + @failed_batch.count_of(message)
 }
