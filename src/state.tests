@@ -1,6 +1,7 @@
 // These tests deliver random feeds, and compare what charts see with the model.
 import random
 import ./kinds
+import ./messages { Message }
 import ./model { Model, Shown }
 import ./periods { Length }
 import ./random_feeds {
@@ -151,4 +152,30 @@ test "new settings reach every bar, though messages arrive during the recount" (
     expect fetch(state, window) == model.window(window)
     expect updated_chart(last_visit, state, window) == model.window(window)
   }
+}
+
+// ## Many gaps
+// These tests take a second or two. If the work grew as the square of the number of gaps, they'd
+// run out of time.
+
+const gap_count = 20_000
+
+// Every other number from `first`, one each minute.
+fn alternate_heartbeats(first: Int) -> List<Message> {
+  List.filled_by(gap_count, index => {
+    Message { number: first + 2 * index, sent: midnight + 1m * index, body: :heartbeat }
+  })
+}
+
+fn is_marked(state: State, minute: Moment) -> Bool {
+  window = Window { symbol: "A", length: :minute, from: minute, to: minute + 1m }
+  fetch(state, window).any(bar => bar.is_incomplete)
+}
+
+test "a new look-back is applied quickly to many gaps" {
+  set_time_limit(30s)
+  var (state, _) = start(look_back: 1m)
+  _ = state.apply(alternate_heartbeats(first: 1))
+  state.set_look_back(720h)
+  expect is_marked(state, midnight - 720h) and not is_marked(state, midnight - 720h - 1m)
 }
