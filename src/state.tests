@@ -179,3 +179,17 @@ test "a new look-back is applied quickly to many gaps" {
   state.set_look_back(720h)
   expect is_marked(state, midnight - 720h) and not is_marked(state, midnight - 720h - 1m)
 }
+
+test "many gaps open and close quickly, whether a look-back or a jumping clock makes them overlap" {
+  set_time_limit(30s)
+  (look_back, jump) = each((720h, 0h), (0h, 720h))
+  var (state, _) = start(look_back)
+  var odd = alternate_heartbeats(first: 1)
+  for index in 0..gap_count by 2 { odd[index].sent -= jump }
+
+  _ = state.apply(odd)
+  expect is_marked(state, midnight - 720h) and not is_marked(state, midnight - 720h - 1m)
+
+  _ = state.apply(alternate_heartbeats(first: 2))
+  expect not is_marked(state, midnight - 720h) and not is_marked(state, midnight + 1h)
+}
