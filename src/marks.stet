@@ -91,62 +91,88 @@ pub fn Marks.update(edit self, opened: [Span], closed: [Span], version: Version)
         == (old self).at(other, start).gaps + if Int(other) < done { change } else { 0 }
     }
 
-    @apply(length, net_changes(opened, closed, length).entry_list(), version)
+    @apply(length, net_steps(opened, closed, length), version)
   }
 }
 
-// How many gaps to add to the periods from one time up to another.
-type Change = MapEntry<(Moment, Moment), Int>
+// How many gaps to add to every period from this time on. A span is a step up and a step down.
+type Step = MapEntry<Moment, Int>
 
-// When a gap is filled a message at a time, most of its spans cancel out here.
-fn net_changes(opened: [Span], closed: [Span], length: Length) -> Map<(Moment, Moment), Int> {
+// When a gap is filled a message at a time, most of its steps cancel out here.
+fn net_steps(opened: [Span], closed: [Span], length: Length) -> List<Step> {
+  claim height(result) == 0
   claim every start: Moment {
-    sum_over(result.entry_list(), start)
+    height_at(result, start)
       == count_over(opened, length, start) - count_over(closed, length, start)
   }
 
-  var changes = Map<(Moment, Moment), Int>()
+  var steps = Map<Moment, Int>()
   for done, span in opened {
+    invariant height(steps.entry_list()) == 0
     invariant every start: Moment {
-      sum_over(changes.entry_list(), start) == count_over(opened[..done], length, start)
+      height_at(steps.entry_list(), start) == count_over(opened[..done], length, start)
     }
 
-    changes.get_or_insert(periods_under(span, length), 0) += 1
+    add_steps(edit steps, span, length, 1)
   }
 
   for done, span in closed {
+    invariant height(steps.entry_list()) == 0
     invariant every start: Moment {
-      sum_over(changes.entry_list(), start)
+      height_at(steps.entry_list(), start)
         == count_over(opened, length, start) - count_over(closed[..done], length, start)
     }
 
-    changes.get_or_insert(periods_under(span, length), 0) -= 1
+    add_steps(edit steps, span, length, -1)
   }
 
-  changes
+  steps.entry_list()
 }
 
-fn Marks.apply(edit self, length: Length, changes: [Change], version: Version) {
+fn add_steps(edit steps: Map<Moment, Int>, span: Span, length: Length, change: Int) {
+  claim height(steps.entry_list()) == height((old steps).entry_list())
+  claim every start: Moment {
+    height_at(steps.entry_list(), start)
+      == height_at((old steps).entry_list(), start)
+        + if is_over(span, length, start) { change } else { 0 }
+  }
+
+  (from, to) = periods_under(span, length)
+  if to < from {
+    panic("only a negative look-back, which is refused, could reverse a span")
+  }
+
+  steps.get_or_insert(from, 0) += change
+  steps.get_or_insert(to, 0) -= change
+}
+
+// This goes from each step to the next, so a run is changed once however many spans are over it.
+fn Marks.apply(edit self, length: Length, steps: [Step], version: Version) {
+  proved require height(steps) == 0
+
   claim @is_stamped(old self, version)
   claim every other: Length, start: Moment {
     @at(other, start).gaps
       == (old self).at(other, start).gaps
-        + if other == length { sum_over(changes, start) } else { 0 }
+        + if other == length { height_at(steps, start) } else { 0 }
   }
 
-  // Additions go first, so a period that stays under a gap is never unmarked on the way.
-  in_order = changes.sorted_by(change => change.value < 0)
-  for done, change in in_order {
+  in_order = steps.sorted_by(step => step.key)
+  [first, ..] = in_order else return
+  var from = first.key, change = 0
+  for done, step in in_order {
     invariant @is_stamped(old self, version)
+    invariant change == height(in_order[..done])
+    invariant every index in done..in_order.size { from <= in_order[index].key }
     invariant every other: Length, start: Moment {
+      spec added = height_at(in_order[..done], start) - if from <= start { change } else { 0 }
       @at(other, start).gaps
-        == (old self).at(other, start).gaps
-          + if other == length { sum_over(in_order[..done], start) } else { 0 }
+        == (old self).at(other, start).gaps + if other == length { added } else { 0 }
     }
 
-    if change.value != 0 {
-      @add_gaps(length, change.key.0, change.key.1, change.value, version)
-    }
+    if change != 0 { @add_gaps(length, from, step.key, change, version) }
+    from = step.key
+    change += step.value
   }
 }
 
@@ -297,6 +323,8 @@ pub spec fn count_over(spans: [Span], length: Length, start: Moment) -> Int {
   spans.count(span => is_over(span, length, start))
 }
 
-spec fn sum_over(changes: [Change], start: Moment) -> Int {
-  changes.sum(change => if change.key.0 <= start < change.key.1 { change.value } else { 0 })
+spec fn height(steps: [Step]) -> Int { steps.sum(step => step.value) }
+
+spec fn height_at(steps: [Step], start: Moment) -> Int {
+  steps.sum(step => if step.key <= start { step.value } else { 0 })
 }
