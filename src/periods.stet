@@ -77,6 +77,13 @@ pub proof fn periods_nest(length: Length, shorter: Length, time: Moment) {
   claim length.start_of(shorter.start_of(time)) == length.start_of(time)
 }
 
+pub proof fn a_period_lies_in_a_longer_one(length: Length, shorter: Length, start: Moment) {
+  require shorter.has_period_at(start) and shorter.duration <= length.duration
+
+  claim is_nameable(start) and length.start_of(start) <= start
+  claim start + shorter.duration <= length.start_of(start) + length.duration
+}
+
 pub proof fn a_period_is_made_of_shorter_ones(length: Length, shorter: Length, start: Moment) {
   require shorter_than(length) == shorter and length.has_period_at(start)
 

@@ -209,6 +209,22 @@ pub proof fn a_marked_period_is_under_a_gap(state: State, length: Length, start:
   prove length.start_of(start) == start
 }
 
+// A longer bar isn't shown as whole while a shorter one inside it is under a gap.
+pub proof fn a_mark_reaches_longer_periods(
+  state: State,
+  shorter: Length,
+  length: Length,
+  start: Moment,
+) {
+  require state.is_valid() and shorter.has_period_at(start) and shorter.duration <= length.duration
+  require state.look_back >= 0s and state.marks.at(shorter, start).gaps > 0
+
+  claim state.marks.at(length, length.start_of(start)).gaps > 0
+
+  a_marked_period_is_under_a_gap(state, shorter, start)
+  periods.a_period_lies_in_a_longer_one(length, shorter, start)
+}
+
 // Each bar or mark that has changed since `earlier` is newer than any cursor that it gave.
 pub spec fn State.follows(self, earlier: State) -> Bool {
   seen = earlier.history.now.version

@@ -9,7 +9,7 @@ pub data View { start: Moment, bar: Bar, is_incomplete: Bool, changed_in: Versio
 
 // A period with no trades is left out, unless it's incomplete.
 pub fn bars(state: State, window: Window) -> List<View> {
-  claim are_current(result, state, window)
+  claim are_current(result, state, window) and are_in_order(result)
   claim every start: Moment {
     if window.is_aligned() and window.has_period_at(start) {
       spec view = view_at(state, window, start)
@@ -23,7 +23,7 @@ pub fn bars(state: State, window: Window) -> List<View> {
 // Includes the periods that have become empty. Returns none if the cursor is from other data.
 pub fn changes(state: State, window: Window, since: Cursor) -> List<View>? {
   claim (result is not none) == state.history.includes(since)
-  claim if result is some(listed) { are_current(listed, state, window) }
+  claim if result is some(listed) { are_current(listed, state, window) and are_in_order(listed) }
 
   // Whatever looks different from when the cursor was given is listed.
   claim every earlier: State, start: Moment {
@@ -43,7 +43,7 @@ pub fn changes(state: State, window: Window, since: Cursor) -> List<View>? {
 }
 
 fn every_period(state: State, window: Window) -> List<View> {
-  claim are_current(result, state, window)
+  claim are_current(result, state, window) and are_in_order(result)
   claim every start: Moment {
     if window.is_aligned() and window.has_period_at(start) {
       result.has(view_at(state, window, start))
@@ -76,6 +76,9 @@ spec fn view_at(state: State, window: Window, start: Moment) -> View {
     changed_in: max(saved.changed_in, mark.changed_in),
   }
 }
+
+// No period is listed twice, which a chart could count twice.
+spec fn are_in_order(listed: [View]) -> Bool { listed.strictly_sorted((a, b) => a.start < b.start) }
 
 // Each is one of the window's periods, with the bar and the mark that are saved for it.
 spec fn are_current(listed: [View], state: State, window: Window) -> Bool {
