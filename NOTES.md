@@ -6,8 +6,21 @@
   owner knows how late their messages can be, so `--look-back` has to be given and has no default. If
   a lost message reached back further than that, its bar is wrong and isn't marked.
 - **What are the formats?** SPEC.md gives none, so the feeds' messages, the table of kinds and the
-  charts' requests are all this program's own. It takes the feeds' numbers to start at 1 and never
-  start again, not even on a new day.
+  charts' requests are all this program's own.
+- **Do the feeds' numbers ever start again?** They're taken to start at 1 and never restart. If they
+  restarted each day, the new day's trades would be dropped as repeats, with a line in the log and no
+  bar marked. The alternative is a session's name in each message.
+- **Should feeds that disagree mark a bar?** The first message with a number is kept, and its bar says
+  `ok`. The alternative is to mark the bars of both messages.
+- **Can a correction or a cancellation name a correction?** It's taken to name the original. A
+  correction that doesn't is counted as a second trade, and a cancellation that doesn't has no effect.
+  Neither is logged. The alternative is to follow the chain back to the original.
+- **Can a trade be dated after its message was sent,** as it could if two clocks differ? It's counted
+  and logged, but a gap only marks bars up to its end, so losing such a trade may leave its bar `ok`.
+  The alternative is a setting like `--look-back` for the other direction.
+- **How far can the numbers jump?** Any jump is believed. So one stray, very high number marks every
+  later bar incomplete and stops `as_of`, until the data is restored from a backup. The alternative is a
+  limit, which would also refuse the feeds after a long outage.
 - **When does a day begin?** SPEC.md names no exchange or hours, so days begin at midnight UTC.
 
 ## Rules that must always hold
@@ -23,6 +36,7 @@
 
 ## Other rules
 - Trades at the same instant go in the order of their numbers.
+- A trade in a leap second, at 23:59:60, counts in the next day.
 - A trade whose kind isn't in the table adds only volume, and its bars are incomplete until the table
   has that kind.
 - A message that skips a number is held for 250 ms, for the other feed to fill the hole. After that
@@ -34,12 +48,14 @@
 - A message that reaches back further than `--look-back` is applied like any other, and logged.
 - If two messages have the same number, the first is kept, and a difference is logged.
 - A bad line is dropped, and the rest of its datagram is kept. A datagram with a zero byte is dropped
-  whole. Each sort of warning is logged at most once a minute.
+  whole.
+- Each sort of warning about the feeds is logged at most once a minute. Every failed read or save is
+  logged, and a save is tried again each second.
 - New messages are saved before repeats and those that fill a gap, so a replay doesn't delay them.
 - Messages that weren't saved before a crash, or that arrive while the server is down or 200,000
   behind on their feed, are lost, and show as a gap unless the other feed has them. A shutdown first
   saves those that it has read, and exits with 1 if it can't.
 - CHANGES may list a bar that looks the same, as when it changed and then changed back.
 - A new `--look-back` applies to the gaps that are already open. Until STATUS says `recounting false`,
-  some bars still follow the old table of kinds.
+  some bars still follow the old table of kinds, and aren't marked for that.
 - A chart that's silent for five minutes is disconnected.
