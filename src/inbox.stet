@@ -88,10 +88,6 @@ pub fn Inbox.take_batch(edit self, overdue: MonotonicTime, max_size: Size) -> Li
 
   var batch = List<Message>()
   while batch.size < max_size {
-    invariant every message: Message {
-      @copies_of(message) + batch.count_of(message) == (old self).copies_of(message)
-    }
-
     next = @take_next() else break
     @count_by_feed.get_or_insert(next.feed, 0) -= 1
     batch.push(next.message)

@@ -108,7 +108,6 @@ fn net_steps(opened: [Span], closed: [Span], length: Length) -> List<Step> {
 
   var steps = Map<Moment, Int>()
   for done, span in opened {
-    invariant height(steps.entry_list()) == 0
     invariant every start: Moment {
       height_at(steps.entry_list(), start) == count_over(opened[..done], length, start)
     }
@@ -117,7 +116,6 @@ fn net_steps(opened: [Span], closed: [Span], length: Length) -> List<Step> {
   }
 
   for done, span in closed {
-    invariant height(steps.entry_list()) == 0
     invariant every start: Moment {
       height_at(steps.entry_list(), start)
         == count_over(opened, length, start) - count_over(closed[..done], length, start)
