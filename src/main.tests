@@ -316,6 +316,14 @@ test "a gap reaches back as far as the server was last told to" {
   })
 }
 
+test "a gap marks the bar just after it, where a fast clock may have dated a lost trade" {
+  with_server(() => {
+    start(arguments(look_back: "1m"))
+    feed("A", [trade(1, "14:30:05", 10), heartbeat(3, "14:30:59.999"), trade(4, "14:31:05", 11)])
+    expect chart("1m").last() == "14:31 11 11 11 11 100 1 incomplete"
+  })
+}
+
 test "a chart is told of just the bars that have changed, including one that's gone" {
   with_server(() => {
     feed("A", [trade(1, "14:10:00", 10), trade(2, "14:20:00", 11), trade(3, "14:30:00", 12)])
