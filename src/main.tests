@@ -8,7 +8,7 @@ import server/scenarios {
 }
 import ./messages { Message }
 import ./model { Model, Shown }
-import ./random_feeds { random_batches, wild_feed, windows_near_trades }
+import ./random_feeds { random_batches, skewed_feed, wild_feed, windows_near_trades }
 import ./trades { Dollars, Price, Trade }
 
 with scenarios
@@ -701,6 +701,33 @@ fn compare_charts(model: Model, messages: [Message]) {
     expect reply[0].starts_with("OK {expected.size} ")
     expect reply[1..].filter_map(line => read_bar(line)) == expected
   }
+}
+
+// This is what a customer relies on, and it doesn't depend on the model's rule for marks.
+fn check_unmarked_bars(truth: Model, messages: [Message]) {
+  for asked in windows_near_trades(messages) {
+    reply = ask("chart", "BARS {asked.symbol} {asked.length.label} {asked.from} {asked.to}")
+    shown = reply[1..].filter_map(line => read_bar(line))
+    marked = shown.filter(bar => bar.is_incomplete).map(bar => bar.start)
+    expected = truth.bars(asked.symbol, asked.length.duration, asked.from, asked.to)
+    expect shown.filter(bar => not bar.is_incomplete)
+      == expected.filter(bar => not marked.has(bar.start))
+  }
+}
+
+test "a bar that says ok lacks no lost trade, though the clocks differ by a second" (seed: u64) {
+  set_time_limit(120s)
+  with_server(() => {
+    var rng = random.new(seed)
+    var truth = Model { price_kinds: ["regular"], volume_kinds: ["odd_lot"], look_back: 10s }
+    messages = skewed_feed(edit rng)
+    for message in messages { truth.deliver(message) }
+
+    // The loss of the last message can't be noticed.
+    lost = each(1..messages.size)
+    feed("A", messages.filter(message => message.number != lost).map(message_line))
+    check_unmarked_bars(truth, messages)
+  })
 }
 
 // This reaches what the proofs don't: the datagrams, the inbox, the rows on disk and the replies.

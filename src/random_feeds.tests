@@ -72,6 +72,16 @@ pub fn orderly_feed(edit rng: random.Rng) -> List<Message> {
   feed
 }
 
+// These trades are sent in the seconds around midnight, and each is dated up to a second before or
+// after its message. None is of an unknown kind, which would mark its bar anyway.
+pub fn skewed_feed(edit rng: random.Rng) -> List<Message> {
+  List.filled_by(8, index => {
+    sent = midnight + 250ms * (index - 5)
+    trade = random_trade(edit rng, sent + 500ms * (rng.below(5) - 2))
+    Message { number: index + 1, sent, body: :trade(Trade { ..trade, kind: "regular" }) }
+  })
+}
+
 // Each of two feeds loses about a quarter of the messages.
 pub fn random_batches(edit rng: random.Rng, feed: [Message]) -> List<List<Message>> {
   var deliveries = (feed + feed).filter(_ => rng.below(4) > 0)
