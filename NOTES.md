@@ -15,9 +15,6 @@
 - **Can a correction or a cancellation name a correction?** It's taken to name the original. A
   correction that doesn't is counted as a second trade, and a cancellation that doesn't has no effect.
   Neither is logged. The alternative is to follow the chain back to the original.
-- **Can a trade be dated after its message was sent,** as it could if two clocks differ? It's counted
-  and logged, but a gap only marks bars up to its end, so losing such a trade may leave its bar `ok`.
-  The alternative is a setting like `--look-back` for the other direction.
 - **How far can the numbers jump?** Any jump is believed. So one stray, very high number marks every
   later bar incomplete and stops `as_of`, until the data is restored from a backup. The alternative is a
   limit, which would also refuse the feeds after a long outage.
@@ -41,11 +38,12 @@
   has that kind.
 - A message that skips a number is held for 250 ms, for the other feed to fill the hole. After that
   it's a gap, even if the other feed is only slow.
-- If the first message to arrive isn't number 1, every bar up to its time is incomplete.
+- If the first message to arrive isn't number 1, every bar up to `--look-ahead` after it is incomplete.
 - A lost trade's number is still a gap after its cancellation or correction has arrived.
 - A correction counts as a trade even if its original never arrives. A cancellation or a correction
   names the original, and never another correction.
-- A message that reaches back further than `--look-back` is applied like any other, and logged.
+- A message that reaches further than `--look-back` or `--look-ahead` is applied like any other, and
+  logged. If it's lost, its bar is wrong and may not be marked.
 - If two messages have the same number, the first is kept, and a difference is logged.
 - A bad line is dropped, and the rest of its datagram is kept. A datagram with a zero byte is dropped
   whole.
@@ -56,6 +54,6 @@
   behind on their feed, are lost, and show as a gap unless the other feed has them. A shutdown first
   saves those that it has read, and exits with 1 if it can't.
 - CHANGES may list a bar that looks the same, as when it changed and then changed back.
-- A new `--look-back` applies to the gaps that are already open. Until STATUS says `recounting false`,
-  some bars still follow the old table of kinds, and aren't marked for that.
+- Until STATUS says `recounting false`, some bars still follow the old table of kinds, and aren't
+  marked for that.
 - A chart that's silent for five minutes is disconnected.

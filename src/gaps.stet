@@ -1,5 +1,5 @@
 // A gap is a run of numbers that neither feed has delivered, though a later one has arrived.
-import ./trades { Number, Revision }
+import ./trades { Number, Reach, Revision }
 
 // No timestamp can name a time before the year 0.
 const earliest_time = Moment.from_seconds(-62_167_219_200)
@@ -44,43 +44,38 @@ pub fn Gap.split(self, arrival: Stamp) -> (Gap?, Gap?) {
 }
 
 // Returns the times of the trades that the missing messages may be about. They were sent between
-// their neighbors, and each can reach up to `look_back` into the past.
-pub fn Gap.span(self, look_back: Duration) -> Span {
+// their neighbors.
+pub fn Gap.span(self, reach: Reach) -> Span {
   claim every time: Moment {
-    if look_back >= 0s {
-      (result.from <= time <= result.through) == @may_concern(time, look_back)
+    if reach.is_valid() {
+      (result.from <= time <= result.through) == @may_concern(time, reach)
     }
   }
 
-  before = @before else return Span { from: earliest_time, through: @after.sent }
+  before = @before else return Span { from: earliest_time, through: @after.sent + reach.ahead }
 
   // The sender's clock may have been set back during the gap.
   Span {
-    from: max(min(before.sent, @after.sent) - look_back, earliest_time),
-    through: max(before.sent, @after.sent),
+    from: max(min(before.sent, @after.sent) - reach.back, earliest_time),
+    through: max(before.sent, @after.sent) + reach.ahead,
   }
 }
 
 // Whether a missing message may be about a trade at this time.
-pub spec fn Gap.may_concern(self, time: Moment, look_back: Duration) -> Bool {
+pub spec fn Gap.may_concern(self, time: Moment, reach: Reach) -> Bool {
   time >= earliest_time and match @before {
-    none => time <= @after.sent
-    some(before) => (time <= before.sent or time <= @after.sent)
-      and (before.sent - time <= look_back or @after.sent - time <= look_back)
+    none => time - @after.sent <= reach.ahead
+    some(before) => (time - before.sent <= reach.ahead or time - @after.sent <= reach.ahead)
+      and (before.sent - time <= reach.back or @after.sent - time <= reach.back)
   }
 }
 
 // A gap covers the trades of a message that was sent between its neighbors, unless receiving that
 // message would have been logged as reaching too far.
-pub proof fn a_lost_revision_is_covered(
-  gap: Gap,
-  lost: Revision,
-  look_back: Duration,
-  time: Moment,
-) {
+pub proof fn a_lost_revision_is_covered(gap: Gap, lost: Revision, reach: Reach, time: Moment) {
   require (gap.before?.sent else lost.sent) <= lost.sent <= gap.after.sent
-  require lost.is_within(look_back) and time >= earliest_time
+  require lost.is_within(reach) and time >= earliest_time
   require lost.before?.time == time or lost.after?.time == time
 
-  claim gap.span(look_back).from <= time <= gap.span(look_back).through
+  claim gap.span(reach).from <= time <= gap.span(reach).through
 }

@@ -15,15 +15,17 @@ import ./kinds
 import ./monitor { Monitor, Watch }
 import ./state { database }
 import ./talk
+import ./trades { Reach }
 
 // Builds price bars from two redundant trade feeds.
 data Options is cli.Cli {
-  listen: net.Address,  // where charts connect, over TCP
-  feed_a: net.Address,  // where one feed arrives, over UDP
-  feed_b: net.Address,  // where the other feed arrives
-  kinds: cli.File,      // the CSV table of which kinds of trade affect prices
-  look_back: Duration,  // how far into the past a lost message may have reached, such as 15m
-  data: cli.File?,      // the folder that holds the trades and bars (data by default)
+  listen: net.Address,        // where charts connect, over TCP
+  feed_a: net.Address,        // where one feed arrives, over UDP
+  feed_b: net.Address,        // where the other feed arrives
+  kinds: cli.File,            // the CSV table of which kinds of trade affect prices
+  look_back: Duration,        // how far into the past a lost message may have reached, such as 15m
+  look_ahead: Duration = 1s,  // how far ahead of its message a trade may be dated
+  data: cli.File?,            // the folder that holds the trades and bars (data by default)
 }
 
 // Returns false if it couldn't listen, or couldn't save the last messages.
@@ -58,7 +60,7 @@ fn main() {
       tx.allow_when_full()  // so that charts can still read
       state.begin_run(Random.below(1 << 48).hex(12))
       state.set_kinds(kinds_table)
-      state.set_look_back(options.look_back)
+      state.set_reach(Reach { back: options.look_back, ahead: options.look_ahead })
     })
 
     feed_a = net.listen_udp(options.feed_a.host, options.feed_a.port)

@@ -172,7 +172,8 @@ test "the earliest and latest times, and the largest values, are saved like any 
   first = "0000-01-01T00:00:00Z"
   last = "9999-12-31T23:59:59.999999Z"
   with_server(() => {
-    start(arguments(look_back: each("0s", "99999999h")))
+    longest = "99999999h"
+    start(arguments(look_back: each("0s", longest)) + ["--look-ahead", each("0s", longest)])
     feed("A", [
       "2 {first} TRADE ACME {last} 1000000000 1000000000 regular",
       "1000000000000000000 {last} TRADE ACME {first} 0.0001 1 regular",
@@ -261,6 +262,14 @@ test "the server doesn't start with a negative look-back, which would shrink eve
   })
 }
 
+test "the server doesn't start with a negative look-ahead" {
+  with_server(() => {
+    since = checkpoint()
+    start(arguments() + ["--look-ahead", "-1s"])
+    expect since.exit_codes() == [0, 2]
+  })
+}
+
 test "a gap in both feeds marks its bars, even empty ones, until either feed fills it" {
   with_server(() => {
     lines = [
@@ -321,6 +330,10 @@ test "a gap marks the bar just after it, where a fast clock may have dated a los
     start(arguments(look_back: "1m"))
     feed("A", [trade(1, "14:30:05", 10), heartbeat(3, "14:30:59.999"), trade(4, "14:31:05", 11)])
     expect chart("1m").last() == "14:31 11 11 11 11 100 1 incomplete"
+
+    cursor = cursor_now()
+    start(arguments(look_back: "1m") + ["--look-ahead", "0s"])
+    expect changes("1m", cursor, "after") == ["14:31 11 11 11 11 100 1 ok"]
   })
 }
 
@@ -584,6 +597,18 @@ test "the log tells of feeds that disagree, an unknown kind and a look-back that
     expect since.was_logged("novel") and not since.was_logged("--look-back")
     feed("A", [cancel(4, "14:30:17", 2)])
     expect since.was_logged("trade 2 is outside --look-back")
+  })
+}
+
+test "a trade that's dated ahead of its message counts, and is logged if it's past --look-ahead" {
+  with_server(() => {
+    since = checkpoint()
+    feed("A", ["1 {at("14:30:59")} TRADE ACME {at("14:31:00")} 10 100 regular"])
+    expect since.log_lines().is_empty()
+
+    feed("A", ["2 {at("14:30:59")} TRADE ACME {at("14:31:00.000001")} 11 100 regular"])
+    expect since.was_logged("trade 2 is outside --look-back or --look-ahead")
+    expect chart("1m") == ["14:31 10 11 10 11 200 2 ok"]
   })
 }
 

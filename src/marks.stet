@@ -137,7 +137,7 @@ fn add_steps(edit steps: Map<Moment, Int>, span: Span, length: Length, change: I
 
   (from, to) = periods_under(span, length)
   if to < from {
-    panic("only a negative look-back, which is refused, could reverse a span")
+    panic("only a negative reach, which is refused, could reverse a span")
   }
 
   steps.get_or_insert(from, 0) += change

@@ -11,6 +11,7 @@ pub data Model {
   price_kinds: List<Text>,
   volume_kinds: List<Text>,
   look_back: Duration,
+  look_ahead: Duration = 1s,
 }
 
 pub fn Model.deliver(edit self, message: Message) {
@@ -38,12 +39,15 @@ fn Model.trades(self) -> List<Trade> {
 }
 
 fn Model.is_under_gap(self, start: Moment, end: Moment) -> Bool {
-  if @arrived.first() is some(first) and first.number > 1 and start <= first.sent { return true }
+  if @arrived.first() is some(first) and first.number > 1 and start - @look_ahead <= first.sent {
+    return true
+  }
+
   for index in 1..@arrived.size {
     before = @arrived[index - 1]
     after = @arrived[index]
     if after.number == before.number + 1 { continue }
-    begins_in_time = start <= before.sent or start <= after.sent
+    begins_in_time = start - @look_ahead <= before.sent or start - @look_ahead <= after.sent
     ends_in_time = end + @look_back > before.sent or end + @look_back > after.sent
     if begins_in_time and ends_in_time { return true }
   }

@@ -53,7 +53,7 @@ pub fn warn(warning: Warning) {
       log("kind", "trade {number} is of kind {kind}, which isn't in --kinds")
     :out_of_reach(number) => log(
       "reach",
-      "a message about trade {number} is outside --look-back, so losing it wouldn't have marked its bar",
+      "a message about trade {number} is outside --look-back or --look-ahead, so losing it wouldn't have marked its bar",
     )
   }
 }

@@ -10,7 +10,7 @@ import ./messages { Message }
 import ./monitor { Warning }
 import ./periods { Length, is_nameable }
 import ./tape { Consequences, Tape }
-import ./trades { Number, Symbol }
+import ./trades { Number, Reach, Symbol }
 import ./visits { History }
 
 pub type State {
@@ -19,6 +19,7 @@ pub type State {
   pub readonly marks: Marks = Marks(),
   pub readonly history: History = History(),
   look_back: Duration = 0s,
+  look_ahead: Duration = 0s,  // Data that was saved without this was marked with none.
 }
 
 pub State is store.Tables
@@ -62,26 +63,29 @@ pub fn State.recount_some(edit self, max_rows: Size) {
   @charts.recount_some(max_rows, @history.next_version())
 }
 
-// The gaps that are already open are marked again, to suit the new setting.
-pub fn State.set_look_back(edit self, look_back: Duration) {
-  claim @look_back == look_back
+fn State.reach(self) -> Reach { Reach { back: @look_back, ahead: @look_ahead } }
+
+// The gaps that are already open are marked again, to suit the new settings.
+pub fn State.set_reach(edit self, reach: Reach) {
+  claim @reach() == reach
   claim if (old self).is_valid() { @is_valid() }
   claim @follows(old self)
 
-  if look_back == @look_back { return }
+  if reach == @reach() { return }
   open = @tape.newest_gaps(@tape.gap_count())
-  @marks.update(spans(open, look_back), spans(open, @look_back), @history.next_version())
-  @look_back = look_back
+  @marks.update(spans(open, reach), spans(open, @reach()), @history.next_version())
+  @look_back = reach.back
+  @look_ahead = reach.ahead
   prove if (old self).is_valid() { @has_right_marks() } by {
-    the_order_of_gaps_is_ignored(open, @tape.all_gaps(), look_back)
-    the_order_of_gaps_is_ignored(open, @tape.all_gaps(), old @look_back)
+    the_order_of_gaps_is_ignored(open, @tape.all_gaps(), reach)
+    the_order_of_gaps_is_ignored(open, @tape.all_gaps(), (old self).reach())
   }
 }
 
 // A message that's already here changes nothing, so it's safe to apply a batch again.
 pub fn State.apply(edit self, batch: [Message]) -> List<Warning> {
   claim @tape.has_added(old @tape, batch)
-  claim @look_back == old @look_back and identical(@charts.kinds, old @charts.kinds)
+  claim @reach() == (old self).reach() and identical(@charts.kinds, old @charts.kinds)
   claim @charts.is_recounting() == (old @charts).is_recounting()
   claim if (old self).is_valid() { @is_valid() }
   claim @follows(old self)
@@ -89,16 +93,12 @@ pub fn State.apply(edit self, batch: [Message]) -> List<Warning> {
   consequences = @tape.record_all(batch)
   version = @history.next_version()
   @charts.revise(consequences.revisions, version)
-  @marks.update(
-    spans(consequences.opened, @look_back),
-    spans(consequences.closed, @look_back),
-    version,
-  )
+  @marks.update(spans(consequences.opened, @reach()), spans(consequences.closed, @reach()), version)
   prove if (old self).is_valid() { @has_right_marks() } by {
     the_order_of_gaps_is_ignored(
       @tape.all_gaps() + consequences.closed,
       (old @tape).all_gaps() + consequences.opened,
-      @look_back,
+      @reach(),
     )
   }
 
@@ -112,18 +112,18 @@ fn State.warnings(self, consequences: Consequences) -> List<Warning> {
       warnings.push(:unknown_kind(revision.number, trade.kind))
     }
 
-    if not revision.is_within(@look_back) { warnings.push(:out_of_reach(revision.number)) }
+    if not revision.is_within(@reach()) { warnings.push(:out_of_reach(revision.number)) }
   }
 
   warnings
 }
 
-fn spans(gaps: [Gap], look_back: Duration) -> List<Span> {
+fn spans(gaps: [Gap], reach: Reach) -> List<Span> {
   claim every length: Length, start: Moment {
-    count_over(result, length, start) == count_gaps(gaps, look_back, length, start)
+    count_over(result, length, start) == count_gaps(gaps, reach, length, start)
   }
 
-  gaps.map(gap => gap.span(look_back))
+  gaps.map(gap => gap.span(reach))
 }
 
 // ## What's proved
@@ -165,29 +165,29 @@ pub proof fn a_saved_bar_is_exact(state: State, length: Length, symbol: Symbol, 
 // Each period's mark has the number of gaps that are over it.
 spec fn State.has_right_marks(self) -> Bool {
   every length: Length, start: Moment {
-    @marks.at(length, start).gaps == count_gaps(@tape.all_gaps(), @look_back, length, start)
+    @marks.at(length, start).gaps == count_gaps(@tape.all_gaps(), @reach(), length, start)
   }
 }
 
-spec fn count_gaps(gaps: [Gap], look_back: Duration, length: Length, start: Moment) -> Int {
-  gaps.count(gap => is_over(gap.span(look_back), length, start))
+spec fn count_gaps(gaps: [Gap], reach: Reach, length: Length, start: Moment) -> Int {
+  gaps.count(gap => is_over(gap.span(reach), length, start))
 }
 
-proof fn the_order_of_gaps_is_ignored(a: [Gap], b: [Gap], look_back: Duration) {
+proof fn the_order_of_gaps_is_ignored(a: [Gap], b: [Gap], reach: Reach) {
   require is_permutation(a, b)
 
   claim every length: Length, start: Moment {
-    count_gaps(a, look_back, length, start) == count_gaps(b, look_back, length, start)
+    count_gaps(a, reach, length, start) == count_gaps(b, reach, length, start)
   }
 }
 
 // Whether a message that's missing from both feeds may be about a trade at this time.
 pub spec fn State.is_in_doubt(self, time: Moment) -> Bool {
-  any gap in @tape.all_gaps() { gap.may_concern(time, @look_back) }
+  any gap in @tape.all_gaps() { gap.may_concern(time, @reach()) }
 }
 
 pub proof fn a_doubtful_period_is_marked(state: State, length: Length, time: Moment) {
-  require state.is_valid() and state.look_back >= 0s and is_nameable(time)
+  require state.is_valid() and state.reach().is_valid() and is_nameable(time)
   require state.is_in_doubt(time)
 
   claim state.marks.at(length, length.start_of(time)).gaps > 0
@@ -201,7 +201,7 @@ pub proof fn a_marked_period_is_under_a_gap(state: State, length: Length, start:
   require state.marks.at(length, start).gaps > 0
 
   claim any gap in state.tape.all_gaps() {
-    spec span = gap.span(state.look_back)
+    spec span = gap.span(state.reach())
     start <= span.through and span.from < start + length.duration
   }
 
@@ -217,7 +217,7 @@ pub proof fn a_mark_reaches_longer_periods(
   start: Moment,
 ) {
   require state.is_valid() and shorter.has_period_at(start) and shorter.duration <= length.duration
-  require state.look_back >= 0s and state.marks.at(shorter, start).gaps > 0
+  require state.reach().is_valid() and state.marks.at(shorter, start).gaps > 0
 
   claim state.marks.at(length, length.start_of(start)).gaps > 0
 

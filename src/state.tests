@@ -8,18 +8,18 @@ import ./random_feeds {
   Spread, midnight, orderly_feed, random_batches, symbols, wild_feed, windows_near_trades,
 }
 import ./requests { Window }
-import ./trades { Price }
+import ./trades { Price, Reach }
 import ./views { View }
 
 fn configure(edit state: State, model: Model) {
   rows =
     model.price_kinds.map(kind => "{kind},prices") + model.volume_kinds.map(kind => "{kind},volume")
   state.set_kinds(kinds.parse("kind,affects\n{rows.join("\n")}"))
-  state.set_look_back(model.look_back)
+  state.set_reach(Reach { back: model.look_back, ahead: model.look_ahead })
 }
 
-fn start(look_back: Duration) -> (State, Model) {
-  model = Model { price_kinds: ["regular"], volume_kinds: ["odd_lot"], look_back }
+fn start(look_back: Duration, look_ahead: Duration = 1s) -> (State, Model) {
+  model = Model { price_kinds: ["regular"], volume_kinds: ["odd_lot"], look_back, look_ahead }
   var state = State()
   state.begin_run("test")
   configure(edit state, model)
@@ -73,7 +73,7 @@ fn updated_chart(before: State, after: State, window: Window) -> List<Shown> {
 }
 
 fn compare_after_each_batch(edit rng: random.Rng, feed: List<Message>, windows: [Window]) {
-  var (state, model) = start(look_back: 30s * rng.below(4))
+  var (state, model) = start(look_back: 30s * rng.below(4), look_ahead: 30s * rng.below(3))
   var visits: List<State> = [copy state]
 
   // The last batch fills every gap.
@@ -138,6 +138,7 @@ test "new settings reach every bar, though messages arrive during the recount" (
     price_kinds: ["odd_lot", "novel"],
     volume_kinds: ["regular"],
     look_back: 30s * rng.below(5),
+    look_ahead: 30s * rng.below(3),
   }
 
   configure(edit state, model)
@@ -176,7 +177,7 @@ test "a new look-back is applied quickly to many gaps" {
   set_time_limit(30s)
   var (state, _) = start(look_back: 1m)
   _ = state.apply(alternate_heartbeats(first: 1))
-  state.set_look_back(720h)
+  state.set_reach(Reach { back: 720h, ahead: 1s })
   expect is_marked(state, midnight - 720h) and not is_marked(state, midnight - 720h - 1m)
 }
 

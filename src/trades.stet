@@ -21,10 +21,15 @@ pub data Trade { symbol: Symbol, time: Moment, price: Price, shares: Shares, kin
 // then.
 pub data Revision { number: Number, sent: Moment, before: Trade?, after: Trade? }
 
-// Returns whether the trade's time, both before and after, is in the `look_back` up to `sent`.
-pub fn Revision.is_within(self, look_back: Duration) -> Bool {
+// How long before and after a message was sent the trade that it's about may be dated.
+pub data Reach { back: Duration, ahead: Duration }
+
+pub spec fn Reach.is_valid(self) -> Bool { @back >= 0s and @ahead >= 0s }
+
+// Returns whether the trade's time, both before and after, is within reach of `sent`.
+pub fn Revision.is_within(self, reach: Reach) -> Bool {
   [@before?.time, @after?.time].all(
-    side => side is not some(time) or @sent - look_back <= time <= @sent
+    side => side is not some(time) or @sent - reach.back <= time <= @sent + reach.ahead
   )
 }
 
