@@ -337,6 +337,34 @@ test "a gap marks the bar just after it, where a fast clock may have dated a los
   })
 }
 
+test "a message that's dropped for having another's number marks its bars for good" {
+  with_server(() => {
+    start(arguments(look_back: "1m"))
+    feed("A", [trade(1, "14:30:05", 10)])
+    cursor = cursor_now()
+    marked: List<Text> = ["14:29 - - - - 0 0 incomplete", "14:30 10 10 10 10 100 1 incomplete"]
+    for connection in ["first", "repeated", "restarted"] {
+      if connection == "restarted" { start([]) } else { feed("B", [trade(1, "14:30:05", 100)]) }
+      expect bars_in(ask(connection, "BARS {window("1m")}")) == marked
+      expect changes("1m", cursor, connection) == marked
+      expect ask(connection, "GAPS") == ["OK 0"]
+      expect ask(connection, "STATUS").has("conflicts 1")
+    }
+  })
+}
+
+test "if the numbers begin again on Monday, Monday's bars are marked and Friday's aren't" {
+  with_server(() => {
+    start(arguments(look_back: "1m"))
+    feed("A", [trade(1, "14:30:05", 10)])
+    feed("A", [trade(1, "14:30:05", 20).replace("01-08", "01-11")])
+    expect ask("chart", "BARS ACME 1d 2027-01-08T00:00:00Z 2027-01-12T00:00:00Z")[1..] == [
+      "2027-01-08T00:00:00Z 10 10 10 10 100 1 ok",
+      "2027-01-11T00:00:00Z - - - - 0 0 incomplete",
+    ]
+  })
+}
+
 test "a chart is told of just the bars that have changed, including one that's gone" {
   with_server(() => {
     feed("A", [trade(1, "14:10:00", 10), trade(2, "14:20:00", 11), trade(3, "14:30:00", 12)])
