@@ -8,7 +8,7 @@ import server/scenarios {
 }
 import ./messages { Message }
 import ./model { Model, Shown }
-import ./random_feeds { random_batches, skewed_feed, wild_feed, windows_near_trades }
+import ./random_feeds { midnight, random_batches, skewed_feed, wild_feed, windows_near_trades }
 import ./trades { Dollars, Price, Trade }
 
 with scenarios
@@ -779,6 +779,26 @@ test "a bar that says ok lacks no lost trade, though the clocks differ by a seco
     // The loss of the last message can't be noticed.
     lost = each(1..messages.size)
     feed("A", messages.filter(message => message.number != lost).map(message_line))
+    check_unmarked_bars(truth, messages)
+  })
+}
+
+test "a bar that says ok lacks no trade that came with a number already in use" (seed: u64) {
+  set_time_limit(120s)
+  with_server(() => {
+    var rng = random.new(seed)
+    var messages = List<Message>()
+    for delay in [0m, 1m + 1m * rng.below(2), 72h] {
+      restarted = skewed_feed(edit rng, around: midnight + delay)
+      sent = if messages.is_empty() { restarted } else { restarted.filter(_ => rng.below(4) == 0) }
+      feed(if rng.below(2) == 0 { "A" } else { "B" }, sent.map(message_line))
+      messages.extend(sent)
+    }
+
+    // Here every trade has a number of its own.
+    var truth = Model { price_kinds: ["regular"], volume_kinds: ["odd_lot"], look_back: 10s }
+    for index, message in messages { truth.deliver(Message { ..message, number: index + 1 }) }
+
     check_unmarked_bars(truth, messages)
   })
 }

@@ -72,11 +72,11 @@ pub fn orderly_feed(edit rng: random.Rng) -> List<Message> {
   feed
 }
 
-// These trades are sent in the seconds around midnight, and each is dated up to a second before or
+// These trades are sent in the seconds near `around`, and each is dated up to a second before or
 // after its message. None is of an unknown kind, which would mark its bar anyway.
-pub fn skewed_feed(edit rng: random.Rng) -> List<Message> {
+pub fn skewed_feed(edit rng: random.Rng, around: Moment = midnight) -> List<Message> {
   List.filled_by(8, index => {
-    sent = midnight + 250ms * (index - 5)
+    sent = around + 250ms * (index - 5)
     trade = random_trade(edit rng, sent + 500ms * (rng.below(5) - 2))
     Message { number: index + 1, sent, body: :trade(Trade { ..trade, kind: "regular" }) }
   })
