@@ -7,11 +7,6 @@
   a lost message reached back further than that, its bar is wrong and isn't marked.
 - **What are the formats?** SPEC.md gives none, so the feeds' messages, the table of kinds and the
   charts' requests are all this program's own.
-- **Do the feeds' numbers ever start again?** They're taken to start at 1 and never restart. If they
-  restarted each day, the new day's trades would be dropped as repeats, with a line in the log and no
-  bar marked. The alternative is a session's name in each message.
-- **Should feeds that disagree mark a bar?** The first message with a number is kept, and its bar says
-  `ok`. The alternative is to mark the bars of both messages.
 - **Can a correction or a cancellation name a correction?** It's taken to name the original. A
   correction that doesn't is counted as a second trade, and a cancellation that doesn't has no effect.
   Neither is logged. The alternative is to follow the chain back to the original.
@@ -26,9 +21,10 @@
    arrives first. A corrected or late trade leaves them as if it had been right and on time.
 3. A trade of a kind that affects only volume never moves a price.
 4. A longer bar always agrees with the shorter ones inside it.
-5. A bar is marked incomplete for as long as a message that may belong in it is missing from both
-   feeds.
-6. A chart that asks what has changed since its last visit misses no change.
+5. A bar never says `ok` while a message that may belong in it is missing from both feeds, or was
+   dropped for having another's number.
+6. A chart that asks what has changed since its last visit misses no change, whether of a bar or
+   a mark.
 7. What a chart has been shown isn't lost in a crash.
 
 ## Other rules
@@ -44,7 +40,9 @@
   names the original, and never another correction.
 - A message that reaches further than `--look-back` or `--look-ahead` is applied like any other, and
   logged. If it's lost, its bar is wrong and may not be marked.
-- If two messages have the same number, the first is kept, and a difference is logged.
+- Any difference between two messages with one number is logged, even one in `sent` alone.
+- A conflict marks the bars near its own `sent`, and not those of the message that was kept. GAPS
+  doesn't list it. One that's lost before it's saved leaves no mark.
 - A bad line is dropped, and the rest of its datagram is kept. A datagram with a zero byte is dropped
   whole.
 - Each sort of warning about the feeds is logged at most once a minute. Every failed read or save is

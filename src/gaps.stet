@@ -13,6 +13,21 @@ pub data Gap { before: Stamp?, after: Stamp }
 // A stretch of time that includes both of its ends.
 pub data Span { from: Moment, through: Moment }
 
+// Returns the times of the trades that a message may be about, if it was sent at this time.
+pub fn Span.around(sent: Moment, reach: Reach) -> Span {
+  claim every time: Moment {
+    if reach.is_valid() {
+      (result.from <= time <= result.through) == may_concern(sent, time, reach)
+    }
+  }
+
+  Span { from: max(sent - reach.back, earliest_time), through: sent + reach.ahead }
+}
+
+pub spec fn may_concern(sent: Moment, time: Moment, reach: Reach) -> Bool {
+  time >= earliest_time and sent - time <= reach.back and time - sent <= reach.ahead
+}
+
 pub spec fn is_missing(possible_gap: Gap?, number: Number) -> Bool {
   possible_gap is some(gap) and (gap.before?.number else 0) < number < gap.after.number
 }
@@ -52,13 +67,11 @@ pub fn Gap.span(self, reach: Reach) -> Span {
     }
   }
 
-  before = @before else return Span { from: earliest_time, through: @after.sent + reach.ahead }
+  after = Span.around(@after.sent, reach)
+  before = Span.around(@before?.sent else return Span { ..after, from: earliest_time }, reach)
 
   // The sender's clock may have been set back during the gap.
-  Span {
-    from: max(min(before.sent, @after.sent) - reach.back, earliest_time),
-    through: max(before.sent, @after.sent) + reach.ahead,
-  }
+  Span { from: min(before.from, after.from), through: max(before.through, after.through) }
 }
 
 // Whether a missing message may be about a trade at this time.

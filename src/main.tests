@@ -353,6 +353,17 @@ test "a message that's dropped for having another's number marks its bars for go
   })
 }
 
+test "a message that differs only in when it was sent is logged, and marks nothing" {
+  with_server(() => {
+    since = checkpoint()
+    feed("A", [trade(1, "14:30:05", 10)])
+    feed("B", ["1 {at("14:30:06")} TRADE ACME {at("14:30:05")} 10 100 regular"])
+    expect chart("1m") == ["14:30 10 10 10 10 100 1 ok"]
+    expect ask("operator", "STATUS").has("conflicts 0")
+    expect since.was_logged("two different messages have number 1")
+  })
+}
+
 test "if the numbers begin again on Monday, Monday's bars are marked and Friday's aren't" {
   with_server(() => {
     start(arguments(look_back: "1m"))
@@ -559,7 +570,7 @@ test "the first of two messages with one number is kept, though its save failed"
     wait(each(500ms, 1500ms))  // The save is tried again each second.
     set_disk_fault(:ok)
     wait(10s)
-    expect chart("1m") == ["14:30 10 10 10 10 100 1 ok"]
+    expect chart("1m") == ["14:29 - - - - 0 0 incomplete", "14:30 10 10 10 10 100 1 incomplete"]
   })
 }
 
@@ -597,10 +608,11 @@ test "a bad line becomes a gap, and is counted and logged once a minute" {
     expect chart("1m") == ["14:30 - - - - 0 0 incomplete"]
     expect since.log_lines().count(line => line.contains("feed B sent")) == 1
     expect ask("operator", "STATUS") == [
-      "OK 8",
+      "OK 9",
       "messages 2",
       "highest 3",
       "gaps 1",
+      "conflicts 0",
       "recounting false",
       "feed_a_messages 0",
       "feed_a_bad_lines 0",
@@ -619,7 +631,7 @@ test "the log tells of feeds that disagree, an unknown kind and a look-back that
 
     feed("B", [trade(1, "14:30:05", 11)])
     expect since.was_logged("two different messages have number 1")
-    expect chart("1m") == ["14:30 10 10 10 10 100 1 ok"]
+    expect chart("1m") == ["14:29 - - - - 0 0 incomplete", "14:30 10 10 10 10 100 1 incomplete"]
 
     feed("A", [trade(2, "14:30:06", 10, "novel"), cancel(3, "14:30:15", 1)])
     expect since.was_logged("novel") and not since.was_logged("--look-back")

@@ -1,6 +1,6 @@
-// Which periods lie under a gap. A missing message could be about any stock, so they all share
-// these marks. A gap can last for years, so the marks are kept as runs of periods and not one by
-// one.
+// Which periods lie under a gap. A conflict counts here as a gap that never closes. A missing
+// message could be about any stock, so they all share these marks. A gap can last for years, so the
+// marks are kept as runs of periods and not one by one.
 import server/store
 import ./gaps { Span }
 import ./periods { Length, is_nameable }

@@ -2,6 +2,7 @@
 must not panic
 
 import time
+import ./gaps { Stamp }
 import ./standing { Standing }
 import ./trades { Dollars, Kind, Number, Price, Shares, Symbol, Trade }
 
@@ -9,6 +10,8 @@ pub type Body = trade(Trade) | cancel(Number) | correct(Number, Trade) | heartbe
 
 // `sent` is when the exchange sent the message, which may be long after the trade that it's about.
 pub data Message { number: Number, sent: Moment, body: Body }
+
+pub fn Message.stamp(self) -> Stamp { Stamp { number: @number, sent: @sent } }
 
 // Returns the number of the trade that this is about, and what it says of that trade.
 pub fn Message.news(self) -> (Number, Standing)? {

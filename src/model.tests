@@ -8,6 +8,7 @@ pub data Shown { start: Moment, prices: List<Price>, volume: Int, trades: Int, i
 
 pub data Model {
   arrived: List<Message> = [],
+  dropped: List<Message> = [],
   price_kinds: List<Text>,
   volume_kinds: List<Text>,
   look_back: Duration,
@@ -15,7 +16,11 @@ pub data Model {
 }
 
 pub fn Model.deliver(edit self, message: Message) {
-  if @arrived.any(earlier => earlier.number == message.number) { return }
+  if @arrived.first_where(earlier => earlier.number == message.number) is some(kept) {
+    if kept.body != message.body { @dropped.push(message) }
+    return
+  }
+
   @arrived.push(message)
   @arrived.sort_by(each_message => each_message.number)
 }
@@ -55,6 +60,12 @@ fn Model.is_under_gap(self, start: Moment, end: Moment) -> Bool {
   false
 }
 
+fn Model.is_near_conflict(self, start: Moment, end: Moment) -> Bool {
+  @dropped.any(message => start - @look_ahead <= message.sent < end + @look_back)
+}
+
+pub fn Model.conflict_count(self) -> Size { Set.of(@dropped.map(message => message.number)).size }
+
 // `from` has to be the start of a period.
 pub fn Model.bars(self, symbol: Str, length: Duration, from: Moment, to: Moment) -> List<Shown> {
   counted = @trades().filter(trade => trade.symbol == symbol)
@@ -65,6 +76,7 @@ pub fn Model.bars(self, symbol: Str, length: Duration, from: Moment, to: Moment)
     ranked = prices.sorted()
     last = prices.size - 1
     is_incomplete = @is_under_gap(start, start + length)
+      or @is_near_conflict(start, start + length)
       or inside.any(trade => not @price_kinds.has(trade.kind) and not @volume_kinds.has(trade.kind))
     if is_incomplete or not inside.is_empty() {
       shown.push(Shown {

@@ -82,6 +82,20 @@ pub fn skewed_feed(edit rng: random.Rng, around: Moment = midnight) -> List<Mess
   })
 }
 
+// Adds a few messages whose numbers are in use. Some differ only in when they were sent, and some
+// only in what they say.
+pub fn with_conflicts(edit rng: random.Rng, feed: [Message], spread: Spread) -> List<Message> {
+  others = wild_feed(edit rng, spread)
+  feed + List.filled_by(rng.below(5), index => {
+    original = feed[rng.below(3)]
+    match rng.below(3) {
+      0 => Message { ..original, sent: others[index].sent }
+      1 => Message { ..original, body: others[index].body }
+      else => Message { ..others[index], number: original.number }
+    }
+  })
+}
+
 // Each of two feeds loses about a quarter of the messages.
 pub fn random_batches(edit rng: random.Rng, feed: [Message]) -> List<List<Message>> {
   var deliveries = (feed + feed).filter(_ => rng.below(4) > 0)

@@ -25,6 +25,7 @@ fn status_lines(state: State, counts: [(Feed, FeedCounts)]) -> List<Text> {
     "messages {state.tape.size()}",
     "highest {state.tape.highest_number()}",
     "gaps {state.tape.gap_count()}",
+    "conflicts {state.conflicts.number_count()}",
     "recounting {state.charts.is_recounting()}",
   ]
 

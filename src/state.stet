@@ -3,7 +3,8 @@ import server/saved_state
 import server/store
 import ./bars { Sale, describes }
 import ./charts { Charts }
-import ./gaps { Gap, Span }
+import ./conflicts { Conflicts }
+import ./gaps { Gap, Span, may_concern }
 import ./kinds { Kinds }
 import ./marks { Marks, count_over, is_over }
 import ./messages { Message }
@@ -15,6 +16,7 @@ import ./visits { History }
 
 pub type State {
   pub readonly tape: Tape = Tape(),
+  pub readonly conflicts: Conflicts = Conflicts(),
   pub readonly charts: Charts = Charts(),
   pub readonly marks: Marks = Marks(),
   pub readonly history: History = History(),
@@ -31,7 +33,7 @@ pub State is saved_state.Stored {
   fn rules(before: State, after: State, edit _tx: saved_state.Tx) {
     proved require if before.is_valid() { after.is_valid() }
     proved require after.follows(before)
-    proved require after.tape.has_kept(before.tape)
+    proved require after.tape.has_kept(before.tape) and after.conflicts.has_kept(before.conflicts)
   }
 }
 
@@ -65,7 +67,7 @@ pub fn State.recount_some(edit self, max_rows: Size) {
 
 fn State.reach(self) -> Reach { Reach { back: @look_back, ahead: @look_ahead } }
 
-// The gaps that are already open are marked again, to suit the new settings.
+// The open gaps and the conflicts are marked again, to suit the new settings.
 pub fn State.set_reach(edit self, reach: Reach) {
   claim @reach() == reach
   claim if (old self).is_valid() { @is_valid() }
@@ -73,31 +75,60 @@ pub fn State.set_reach(edit self, reach: Reach) {
 
   if reach == @reach() { return }
   open = @tape.newest_gaps(@tape.gap_count())
-  @marks.update(spans(open, reach), spans(open, @reach()), @history.next_version())
+  dropped = @conflicts.sent_times()
+  @marks.update(
+    spans(open, dropped, reach),
+    spans(open, dropped, @reach()),
+    @history.next_version(),
+  )
   @look_back = reach.back
   @look_ahead = reach.ahead
   prove if (old self).is_valid() { @has_right_marks() } by {
     the_order_of_gaps_is_ignored(open, @tape.all_gaps(), reach)
     the_order_of_gaps_is_ignored(open, @tape.all_gaps(), (old self).reach())
+    the_order_of_conflicts_is_ignored(dropped, @conflicts.all_times(), reach)
+    the_order_of_conflicts_is_ignored(dropped, @conflicts.all_times(), (old self).reach())
   }
 }
 
 // A message that's already here changes nothing, so it's safe to apply a batch again.
 pub fn State.apply(edit self, batch: [Message]) -> List<Warning> {
-  claim @tape.has_added(old @tape, batch)
+  claim @tape.has_added(old @tape, batch) and @conflicts.has_kept(old @conflicts)
+
+  // No message is dropped in silence, unless the tape has one that says the same.
+  claim every message in batch {
+    @tape.agrees_with(message) or @conflicts.has(message.stamp())
+  }
+
+  // Nor does any other make a mark for good.
+  claim every sent in @conflicts.all_times() {
+    (old @conflicts).all_times().has(sent)
+      or any message in batch { message.sent == sent and not @tape.agrees_with(message) }
+  }
+
   claim @reach() == (old self).reach() and identical(@charts.kinds, old @charts.kinds)
   claim @charts.is_recounting() == (old @charts).is_recounting()
   claim if (old self).is_valid() { @is_valid() }
   claim @follows(old self)
 
   consequences = @tape.record_all(batch)
+  dropped = @conflicts.add_all(consequences.conflicts)
   version = @history.next_version()
   @charts.revise(consequences.revisions, version)
-  @marks.update(spans(consequences.opened, @reach()), spans(consequences.closed, @reach()), version)
+  @marks.update(
+    spans(consequences.opened, dropped, @reach()),
+    spans(consequences.closed, [], @reach()),
+    version,
+  )
   prove if (old self).is_valid() { @has_right_marks() } by {
     the_order_of_gaps_is_ignored(
       @tape.all_gaps() + consequences.closed,
       (old @tape).all_gaps() + consequences.opened,
+      @reach(),
+    )
+    the_order_of_conflicts_is_ignored(
+      @conflicts.all_times(),
+      (old @conflicts).all_times() + dropped,
       @reach(),
     )
   }
@@ -106,7 +137,8 @@ pub fn State.apply(edit self, batch: [Message]) -> List<Warning> {
 }
 
 fn State.warnings(self, consequences: Consequences) -> List<Warning> {
-  var warnings = consequences.conflicts.map(number => Warning.conflict(number))
+  reused = consequences.conflicts.map(stamp => stamp.number) + consequences.redated
+  var warnings = reused.map(number => Warning.conflict(number))
   for revision in consequences.revisions {
     if revision.after is some(trade) and @charts.kinds.effect(trade.kind) is :unknown {
       warnings.push(:unknown_kind(revision.number, trade.kind))
@@ -118,12 +150,14 @@ fn State.warnings(self, consequences: Consequences) -> List<Warning> {
   warnings
 }
 
-fn spans(gaps: [Gap], reach: Reach) -> List<Span> {
+// `dropped` has the times at which conflicting messages were sent.
+fn spans(gaps: [Gap], dropped: [Moment], reach: Reach) -> List<Span> {
   claim every length: Length, start: Moment {
-    count_over(result, length, start) == count_gaps(gaps, reach, length, start)
+    count_over(result, length, start)
+      == count_gaps(gaps, reach, length, start) + count_conflicts(dropped, reach, length, start)
   }
 
-  gaps.map(gap => gap.span(reach))
+  gaps.map(gap => gap.span(reach)) + dropped.map(sent => Span.around(sent, reach))
 }
 
 // ## What's proved
@@ -162,10 +196,12 @@ pub proof fn a_saved_bar_is_exact(state: State, length: Length, symbol: Symbol, 
   charts.a_bar_has_its_trades(state.charts, length, symbol, start)
 }
 
-// Each period's mark has the number of gaps that are over it.
+// Each period's mark has the number of gaps and conflicts that are over it.
 spec fn State.has_right_marks(self) -> Bool {
   every length: Length, start: Moment {
-    @marks.at(length, start).gaps == count_gaps(@tape.all_gaps(), @reach(), length, start)
+    @marks.at(length, start).gaps
+      == count_gaps(@tape.all_gaps(), @reach(), length, start)
+        + count_conflicts(@conflicts.all_times(), @reach(), length, start)
   }
 }
 
@@ -181,9 +217,23 @@ proof fn the_order_of_gaps_is_ignored(a: [Gap], b: [Gap], reach: Reach) {
   }
 }
 
-// Whether a message that's missing from both feeds may be about a trade at this time.
+spec fn count_conflicts(dropped: [Moment], reach: Reach, length: Length, start: Moment) -> Int {
+  dropped.count(sent => is_over(Span.around(sent, reach), length, start))
+}
+
+proof fn the_order_of_conflicts_is_ignored(a: [Moment], b: [Moment], reach: Reach) {
+  require is_permutation(a, b)
+
+  claim every length: Length, start: Moment {
+    count_conflicts(a, reach, length, start) == count_conflicts(b, reach, length, start)
+  }
+}
+
+// Whether a message that's missing from both feeds, or was dropped for having another's number, may
+// be about a trade at this time.
 pub spec fn State.is_in_doubt(self, time: Moment) -> Bool {
-  any gap in @tape.all_gaps() { gap.may_concern(time, @reach()) }
+  (any gap in @tape.all_gaps() { gap.may_concern(time, @reach()) })
+    or any sent in @conflicts.all_times() { may_concern(sent, time, @reach()) }
 }
 
 pub proof fn a_doubtful_period_is_marked(state: State, length: Length, time: Moment) {
@@ -195,21 +245,25 @@ pub proof fn a_doubtful_period_is_marked(state: State, length: Length, time: Mom
   periods.a_time_is_in_its_period(length, time)
 }
 
-// So a mark goes once the gaps around it are filled.
-pub proof fn a_marked_period_is_under_a_gap(state: State, length: Length, start: Moment) {
+// So a mark goes once the gaps around it are filled, unless a conflict reaches it.
+pub proof fn a_marked_period_has_a_cause(state: State, length: Length, start: Moment) {
   require state.is_valid() and length.has_period_at(start)
   require state.marks.at(length, start).gaps > 0
 
-  claim any gap in state.tape.all_gaps() {
-    spec span = gap.span(state.reach())
-    start <= span.through and span.from < start + length.duration
-  }
+  claim (any gap in state.tape.all_gaps() { overlaps(gap.span(state.reach()), length, start) })
+    or any sent in state.conflicts.all_times() {
+      overlaps(Span.around(sent, state.reach()), length, start)
+    }
 
   periods.a_time_has_one_period(length, start)
   prove length.start_of(start) == start
 }
 
-// A longer bar isn't shown as whole while a shorter one inside it is under a gap.
+spec fn overlaps(span: Span, length: Length, start: Moment) -> Bool {
+  start <= span.through and span.from < start + length.duration
+}
+
+// A longer bar isn't shown as whole while a shorter one inside it is marked.
 pub proof fn a_mark_reaches_longer_periods(
   state: State,
   shorter: Length,
@@ -221,7 +275,7 @@ pub proof fn a_mark_reaches_longer_periods(
 
   claim state.marks.at(length, length.start_of(start)).gaps > 0
 
-  a_marked_period_is_under_a_gap(state, shorter, start)
+  a_marked_period_has_a_cause(state, shorter, start)
   periods.a_period_lies_in_a_longer_one(length, shorter, start)
 }
 

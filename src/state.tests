@@ -6,6 +6,7 @@ import ./model { Model, Shown }
 import ./periods { Length }
 import ./random_feeds {
   Spread, midnight, orderly_feed, random_batches, symbols, wild_feed, windows_near_trades,
+  with_conflicts,
 }
 import ./requests { Window }
 import ./trades { Price, Reach }
@@ -104,6 +105,27 @@ test "the bars and changes agree with the model across quarters, hours and days"
   var rng = random.new(seed)
   feed = wild_feed(edit rng, :wide)
   compare_after_each_batch(edit rng, feed, windows_near_trades(feed))
+}
+
+test "the marks of conflicts agree with the model, and follow new settings" (seed: u64) {
+  set_time_limit(120s)
+  var rng = random.new(seed)
+  var (state, model) = start(look_back: 1m)
+  spread = each(Spread.all)
+  feed = with_conflicts(edit rng, wild_feed(edit rng, spread), spread)
+  batches = random_batches(edit rng, feed) + [copy feed]
+  for batch in batches {
+    last_visit = copy state
+    deliver(edit state, edit model, batch)
+    model = Model { ..model, look_back: 30s * rng.below(3), look_ahead: 30s * rng.below(2) }
+    configure(edit state, model)
+    expect state.conflicts.number_count() == model.conflict_count()
+    for window in windows_for(feed, spread) {
+      expected = model.window(window)
+      expect fetch(state, window) == expected
+      expect updated_chart(last_visit, state, window) == expected
+    }
+  }
 }
 
 test "a bar that isn't marked is what it would be if nothing had been lost" (seed: u64) {

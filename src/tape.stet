@@ -66,12 +66,13 @@ pub data Consequences {
   revisions: List<Revision> = [],
   opened: List<Gap> = [],
   closed: List<Gap> = [],
-  conflicts: List<Number> = [],  // These numbers came again, on a different message.
+  conflicts: List<Stamp> = [],  // These were dropped, and said something other than what was kept.
+  redated: List<Number> = [],   // These came again, and differed only in when they were sent.
 }
 
 // Of two messages with the same number, the one that came first is kept.
 pub fn Tape.record_all(edit self, batch: [Message]) -> Consequences {
-  claim @has_added(old self, batch)
+  claim @has_added(old self, batch) and @has_dropped(batch, result.conflicts)
   claim if (old self).has_right_trades() {
     @has_right_trades() and @is_revised_from(old self, result.revisions)
   }
@@ -82,7 +83,8 @@ pub fn Tape.record_all(edit self, batch: [Message]) -> Consequences {
   }
 
   var consequences = Consequences {}
-  for message in batch {
+  for done, message in batch {
+    invariant @has_dropped(batch[..done], consequences.conflicts)
     invariant if (old self).has_right_gaps() {
       @has_right_gaps() and @has_gaps_from(old self, consequences)
     }
@@ -100,6 +102,9 @@ fn Tape.record(edit self, message: Message, edit consequences: Consequences) {
   claim if (old @entries).row(message.number) is not none {
     identical(self, old self) and consequences.revisions == old consequences.revisions
   }
+
+  claim consequences.conflicts
+    == old consequences.conflicts + if @agrees_with(message) { [] } else { [message.stamp()] }
 
   // A cancellation is kept even if its trade hasn't come, and no later message undoes it.
   claim if (old @entries).row(message.number) is none and message.body is :cancel(target) {
@@ -145,21 +150,26 @@ fn Tape.record(edit self, message: Message, edit consequences: Consequences) {
   }
 
   Message { number, sent, body } = message
-  entry = Entry { sent, body }
   if @entries.get(number) is some(earlier) {
-    if earlier != entry { consequences.conflicts.push(number) }
+    if earlier.body != body {
+      consequences.conflicts.push(message.stamp())
+    } else if earlier.sent != sent {
+      consequences.redated.push(number)
+    }
+
     return
   }
 
   // This reads the trade's standing, so it has to come before the entry is added.
   if message.news() is some((target, news)) { @revise(target, news, sent, edit consequences) }
-  @entries.put(number, entry)
-  @update_gaps(Stamp { number, sent }, edit consequences)
+  @entries.put(number, Entry { sent, body })
+  @update_gaps(message.stamp(), edit consequences)
 }
 
 fn Tape.update_gaps(edit self, arrival: Stamp, edit consequences: Consequences) {
   claim identical(@entries, old @entries) and identical(@amended, old @amended)
   claim consequences.revisions == old consequences.revisions
+  claim consequences.conflicts == old consequences.conflicts
   claim every earlier: Tape {
     if (old self).has_just_added(earlier, arrival) { @has_right_gaps() }
   }
@@ -237,6 +247,19 @@ pub spec fn Tape.has_added(self, earlier: Tape, batch: [Message]) -> Bool {
       or (earlier.entries.row(number) is none
         and any message in batch { message.number == number and @has_message(message) })
   }
+}
+
+// The message that's kept under this one's number says the same, whenever it was sent.
+pub spec fn Tape.agrees_with(self, message: Message) -> Bool {
+  @body(message.number) == message.body
+}
+
+// The conflicts are just those of the batch's messages that the tape doesn't agree with.
+pub spec fn Tape.has_dropped(self, batch: [Message], conflicts: [Stamp]) -> Bool {
+  (every message in batch { @agrees_with(message) or conflicts.has(message.stamp()) })
+    and every stamp in conflicts {
+      any message in batch { message.stamp() == stamp and not @agrees_with(message) }
+    }
 }
 
 spec fn Tape.is_canceled(self, number: Number) -> Bool { @amended.row(number) is some(:canceled) }
