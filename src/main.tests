@@ -376,6 +376,23 @@ test "if the numbers begin again on Monday, Monday's bars are marked and Friday'
   })
 }
 
+test "a stray number is logged and counted as a bad line, and changes nothing else" {
+  with_server(() => {
+    start(arguments(look_back: "1m"))
+    since = checkpoint()
+    feed("A", [trade(1, "14:30:05", 10)])
+    feed("A", [heartbeat(9_000_000_000, "14:30:06")])
+    feed("A", [trade(2, "14:40:05", 12)])
+    expect chart("1m") == ["14:30 10 10 10 10 100 1 ok", "14:40 12 12 12 12 100 1 ok"]
+    expect ask("chart", "BARS {window("1m")}")[0].ends_with(at("14:40:05"))
+    expect ask("operator", "GAPS") == ["OK 0"]
+    status = ask("operator", "STATUS")
+    expect status.has("highest 2")
+    expect status.has("feed_a_messages 2") and status.has("feed_a_bad_lines 1")
+    expect since.was_logged("9000000000")
+  })
+}
+
 test "a chart is told of just the bars that have changed, including one that's gone" {
   with_server(() => {
     feed("A", [trade(1, "14:10:00", 10), trade(2, "14:20:00", 11), trade(3, "14:30:00", 12)])
