@@ -855,6 +855,33 @@ test "a random feed gives the model's bars, through a power failure" (seed: u64)
   })
 }
 
+// The model never hears of the strays. Each has the number after the last, but a real message comes
+// between any two on one feed.
+test "lone strays make no difference to the bars, whatever they say and wherever they come" (
+  seed: u64,
+) {
+  set_time_limit(120s)
+  with_server(() => {
+    var rng = random.new(seed)
+    var model = Model { price_kinds: ["regular"], volume_kinds: ["odd_lot"], look_back: 10s }
+    messages = wild_feed(edit rng, :wide)
+    var stray_number = each(messages.size + 10_001, 9_000_000_000)
+    for batch in random_batches(edit rng, messages) + [copy messages] {
+      var lines = batch.map(message_line)
+      stray = Message { ..messages[rng.below(messages.size)], number: stray_number }
+      lines.insert(rng.below(lines.size), message_line(stray))
+      stray_number += 1
+      feed(if rng.below(2) == 0 { "A" } else { "B" }, lines)
+      for message in batch { model.deliver(message) }
+
+      if rng.below(8) == 0 { start([]) }
+    }
+
+    compare_charts(model, messages)
+    expect ask("operator", "GAPS") == ["OK 0"]
+  })
+}
+
 // The feeds disagree about every number, so the bars show which message was taken first.
 test "saves that are slow or fail make no difference to the bars" (seed: u64) {
   set_time_limit(120s)
