@@ -10,9 +10,6 @@
 - **Can a correction or a cancellation name a correction?** It's taken to name the original. A
   correction that doesn't is counted as a second trade, and a cancellation that doesn't has no effect.
   Neither is logged. The alternative is to follow the chain back to the original.
-- **How far can the numbers jump?** Any jump is believed. So one stray, very high number marks every
-  later bar incomplete and stops `as_of`, until the data is restored from a backup. The alternative is a
-  limit, which would also refuse the feeds after a long outage.
 - **When does a day begin?** SPEC.md names no exchange or hours, so days begin at midnight UTC.
 
 ## Rules that must always hold
@@ -43,6 +40,9 @@
 - Any difference between two messages with one number is logged, even one in `sent` alone.
 - A conflict marks the bars near its own `sent`, and not those of the message that was kept. GAPS
   doesn't list it. One that's lost before it's saved leaves no mark.
+- A real message that's dropped as a stray shows as a gap once a higher number is accepted. A bad line
+  doesn't count as a feed's previous message, and nor does a message from before a restart. So a feed
+  that mixes a replay with new messages isn't believed until two new ones come together.
 - A bad line is dropped, and the rest of its datagram is kept. A datagram with a zero byte is dropped
   whole.
 - Each sort of warning about the feeds is logged at most once a minute. Every failed read or save is

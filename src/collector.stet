@@ -6,6 +6,7 @@ import ./inbox { Arrivals }
 import ./messages { Message }
 import ./monitor { Feed, Watch }
 import ./state { database }
+import ./strays { Strays }
 
 const max_datagram_size = 65_536
 
@@ -38,9 +39,10 @@ fn receive(feed: Feed, socket: net.Socket) {
       }
     }
 
-    datagram = messages.parse_datagram(bytes)
+    datagram = Strays.sift(feed, messages.parse_datagram(bytes))
     Watch.count(feed, datagram)
     if datagram.bad_lines > 0 { monitor.warn(:bad_line(feed)) }
+    if datagram.strays.first() is some(number) { monitor.warn(:stray(feed, number)) }
     Arrivals.add(feed, datagram.messages, Clock.monotonic())
     messages_added.wake_all()
   }

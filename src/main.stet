@@ -14,6 +14,7 @@ import ./inbox { Arrivals, Inbox }
 import ./kinds
 import ./monitor { Monitor, Watch }
 import ./state { database }
+import ./strays { Sieve, Strays }
 import ./talk
 import ./trades { Reach }
 
@@ -30,7 +31,8 @@ data Options is cli.Cli {
 
 // Returns false if it couldn't listen, or couldn't save the last messages.
 fn serve(address: net.Address, feed_a: net.Socket, feed_b: net.Socket) -> Bool {
-  with Arrivals = Inbox(database.state().tape.highest_number()), Watch = Monitor() {
+  highest_saved = database.state().tape.highest_number()
+  with Strays = Sieve(highest_saved), Arrivals = Inbox(highest_saved), Watch = Monitor() {
     has_listened = listener.serve(
       address.host,
       address.port,

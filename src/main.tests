@@ -176,6 +176,7 @@ test "the earliest and latest times, and the largest values, are saved like any 
     start(arguments(look_back: each("0s", longest)) + ["--look-ahead", each("0s", longest)])
     feed("A", [
       "2 {first} TRADE ACME {last} 1000000000 1000000000 regular",
+      "999999999999999999 {last} HEARTBEAT",
       "1000000000000000000 {last} TRADE ACME {first} 0.0001 1 regular",
     ])
     start([])
@@ -393,6 +394,32 @@ test "a stray number is logged and counted as a bad line, and changes nothing el
   })
 }
 
+test "a jump of over 10,000 is believed from a feed's second message" {
+  with_server(() => {
+    feed("A", [trade(1, "14:30:05", 10), heartbeat(10_002, "14:35:00")])
+    expect ask("operator", "GAPS") == ["OK 0"]
+    feed("B", [heartbeat(10_003, "14:35:01")])
+    expect ask("operator", "GAPS") == ["OK 0"]
+    feed("A", ["nonsense", heartbeat(10_003, "14:35:01")])
+    expect ask("operator", "GAPS") == ["OK 1", "2 10002 {at("14:35:01")}"]
+  })
+}
+
+test "a jump of 10,000 is believed at once, from new data, a held message or a saved one" {
+  with_server(() => {
+    feed("A", [heartbeat(10_001, "14:30:00"), trade(1, "14:30:05", 10)])
+    feed("A", [heartbeat(10_001, "14:35:00")])
+    expect ask("operator", "GAPS") == ["OK 1", "2 10000 {at("14:35:00")}"]
+
+    feed("A", [heartbeat(20_001, "14:36:00")], pause: 1ms)
+    feed("B", [heartbeat(30_001, "14:37:00")])
+    start([])
+    feed("B", [heartbeat(40_002, "14:38:00"), heartbeat(40_001, "14:38:00")])
+    status = ask("after", "STATUS")
+    expect status.has("messages 5") and status.has("highest 40001")
+  })
+}
+
 test "a chart is told of just the bars that have changed, including one that's gone" {
   with_server(() => {
     feed("A", [trade(1, "14:10:00", 10), trade(2, "14:20:00", 11), trade(3, "14:30:00", 12)])
@@ -509,7 +536,10 @@ test "new messages keep up, whatever old ones arrive faster than they can be sav
   (highest_saved, step) = each((1_000, 0), (99_999, 1_000), (1, 1_000))
   live_feed = each("A", "B")
   with_server(() => {
+    // A long jump is only believed after the number just below it, which is dropped.
+    if highest_saved > 10_000 { feed("A", [heartbeat(highest_saved - 1, "14:00:00")]) }
     feed("A", [heartbeat(highest_saved, "14:00:00")])
+    feed(live_feed, [heartbeat(99_999, "14:00:00")])
     set_disk_fault(:slow(200ms))
     for round in 0..30 {
       feed(live_feed, [heartbeat(100_000 + round, "14:30:00")], pause: 50ms)

@@ -23,7 +23,7 @@ pub fn Message.news(self) -> (Number, Standing)? {
   }
 }
 
-pub data Datagram { messages: List<Message> = [], bad_lines: Size = 0 }
+pub data Datagram { messages: List<Message> = [], bad_lines: Size = 0, strays: List<Number> = [] }
 
 // A bad line is left out, and doesn't spoil the others.
 pub fn parse_datagram(bytes: [u8]) -> Datagram {

@@ -12,6 +12,7 @@ pub table Feed | label: Literal {
 
 pub type Warning =
   | bad_line(Feed)
+  | stray(Feed, Number)
   | conflict(Number)
   | unknown_kind(Number, Kind)
   | out_of_reach(Number)
@@ -30,7 +31,7 @@ pub fn Monitor.new() -> Monitor { Monitor {} }
 pub fn Monitor.count(edit self, feed: Feed, datagram: Datagram) {
   edit counts = @by_feed.get_or_insert(feed, FeedCounts {})
   counts.messages += datagram.messages.size
-  counts.bad_lines += datagram.bad_lines
+  counts.bad_lines += datagram.bad_lines + datagram.strays.size
 }
 
 pub fn Monitor.counts(self) -> List<(Feed, FeedCounts)> {
@@ -47,6 +48,10 @@ pub fn warn(warning: Warning) {
   match warning {
     :bad_line(feed) =>
       log("bad line {feed.name}", "feed {feed.label} sent a line that isn't a message")
+    :stray(feed, number) => log(
+      "stray {feed.name}",
+      "feed {feed.label} sent number {number}, which is too far above the rest and was dropped",
+    )
     :conflict(number) =>
       log("conflict", "two different messages have number {number}, and the first was kept")
     :unknown_kind(number, kind) =>
