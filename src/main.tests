@@ -157,6 +157,35 @@ test "the last correction that was sent wins, and can move a trade to another ba
   })
 }
 
+// The correction keeps the time 14:30:05.
+fn reprice(number: Int, clock: Str, target: Int, price: Int) -> Text {
+  "{number} {at(clock)} CORRECT {target} ACME {at("14:30:05")} {price} 100 regular"
+}
+
+test "a correction of a correction is about the same trade, in whichever order they arrive" {
+  lines = [trade(1, "14:30:05", 10), reprice(2, "14:30:06", 1, 99), reprice(3, "14:30:07", 2, 11)]
+  order = each([0, 1, 2], [0, 2, 1], [1, 0, 2], [1, 2, 0], [2, 0, 1], [2, 1, 0])
+  with_server(() => {
+    start(arguments(look_back: "1m"))
+    for index in order { feed("A", [lines[index]]) }
+
+    expect chart("1m") == ["14:30 11 11 11 11 100 1 ok"]
+  })
+}
+
+test "canceling a correction cancels its trade, once that correction has arrived" {
+  with_server(() => {
+    start(arguments(look_back: "1m"))
+    feed("A", [trade(1, "14:30:05", 10), cancel(3, "14:30:07", 2)])
+    expect chart("1m") == ["14:29 - - - - 0 0 incomplete", "14:30 10 10 10 10 100 1 incomplete"]
+
+    cursor = cursor_now()
+    feed("A", [reprice(2, "14:30:06", 1, 99)])
+    expect chart("1m") == []
+    expect changes("1m", cursor) == ["14:29 - - - - 0 0 ok", "14:30 - - - - 0 0 ok"]
+  })
+}
+
 test "times keep their microseconds when they're saved" {
   with_server(() => {
     start(arguments(look_back: "1500us"))
