@@ -25,6 +25,12 @@ pub fn Model.deliver(edit self, message: Message) {
   @arrived.sort_by(each_message => each_message.number)
 }
 
+// Returns the number of the trade that's meant by a message which names this one.
+fn Model.meant_by(self, named: Int) -> Int {
+  body = @arrived.first_where(message => message.number == named)?.body
+  if body is some(:correct(target, _)) and target < named { @meant_by(target) } else { named }
+}
+
 // Returns the trades that count, in order of time and then of number.
 fn Model.trades(self) -> List<Trade> {
   var by_number = Map<Int, Trade>()
@@ -33,11 +39,11 @@ fn Model.trades(self) -> List<Trade> {
   }
 
   for message in @arrived {
-    if message.body is :correct(target, trade) { by_number[target] = trade }
+    if message.body is :correct(target, trade) { by_number[@meant_by(target)] = trade }
   }
 
   for message in @arrived {
-    if message.body is :cancel(target) { by_number.swap_remove(target) }
+    if message.body is :cancel(target) { by_number.swap_remove(@meant_by(target)) }
   }
 
   by_number.entry_list().sorted_by(entry => (entry.value.time, entry.key)).map(entry => entry.value)

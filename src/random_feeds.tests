@@ -52,6 +52,24 @@ pub fn wild_feed(edit rng: random.Rng, spread: Spread) -> List<Message> {
   })
 }
 
+// Most of these are corrections, and most name one of the last few numbers. The others may name
+// their own, or a higher one.
+pub fn chained_feed(edit rng: random.Rng) -> List<Message> {
+  List.filled_by(message_count, index => {
+    // There are only two times, so that the trades' numbers have ties to settle.
+    trade = random_trade(edit rng, midnight - 1m * rng.below(2))
+    target = max(1, index + 1 + if rng.below(6) == 0 { rng.below(3) } else { -1 - rng.below(4) })
+    body: Body = match rng.below(12) {
+      _ if index == 0 => :trade(trade)
+      0 => :cancel(target)
+      1 | 2 | 3 => :trade(trade)
+      else => :correct(target, trade)
+    }
+
+    Message { number: index + 1, sent: midnight, body }
+  })
+}
+
 // This one sends a message every 45 seconds, and none reaches back more than three minutes.
 pub fn orderly_feed(edit rng: random.Rng) -> List<Message> {
   var feed = List<Message>()

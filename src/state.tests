@@ -5,11 +5,11 @@ import ./messages { Message }
 import ./model { Model, Shown }
 import ./periods { Length }
 import ./random_feeds {
-  Spread, midnight, orderly_feed, random_batches, symbols, wild_feed, windows_near_trades,
-  with_conflicts,
+  Spread, chained_feed, midnight, orderly_feed, random_batches, symbols, wild_feed,
+  windows_near_trades, with_conflicts,
 }
 import ./requests { Window }
-import ./trades { Price, Reach }
+import ./trades { Number, Price, Reach }
 import ./views { View }
 
 fn configure(edit state: State, model: Model) {
@@ -105,6 +105,42 @@ test "the bars and changes agree with the model across quarters, hours and days"
   var rng = random.new(seed)
   feed = wild_feed(edit rng, :wide)
   compare_after_each_batch(edit rng, feed, windows_near_trades(feed))
+}
+
+test "the bars and changes agree with the model while chains of corrections join up" (seed: u64) {
+  set_time_limit(120s)
+  var rng = random.new(seed)
+  feed = chained_feed(edit rng)
+  compare_after_each_batch(edit rng, feed, windows_near_trades(feed))
+}
+
+fn naming(message: Message, target: Number) -> Message {
+  match message.body {
+    :cancel(_) => Message { ..message, body: :cancel(target) }
+    :correct(_, trade) => Message { ..message, body: :correct(target, trade) }
+    :trade(_) | :heartbeat => message
+  }
+}
+
+// This doesn't use the model, so it doesn't share any rule for following a chain.
+test "it makes no difference which of a trade's numbers a message names" (seed: u64) {
+  set_time_limit(120s)
+  var rng = random.new(seed)
+  var numbers_by_trade = List<List<Number>>(), plain = List<Message>(), chained = List<Message>()
+  for message in chained_feed(edit rng) {
+    if message.body is :trade(_) { numbers_by_trade.push([message.number]) }
+    edit numbers = numbers_by_trade[rng.below(numbers_by_trade.size)]
+    plain.push(naming(message, numbers[0]))
+    chained.push(naming(message, numbers[rng.below(numbers.size)]))
+    if message.body is :correct(_, _) { numbers.push(message.number) }
+  }
+
+  var (expected, _) = start(look_back: 1m)
+  var state = copy expected
+  _ = expected.apply(plain)
+  for batch in random_batches(edit rng, chained) + [copy chained] { _ = state.apply(batch) }
+
+  for window in windows_near_midnight() { expect fetch(state, window) == fetch(expected, window) }
 }
 
 test "the marks of conflicts agree with the model, and follow new settings" (seed: u64) {
