@@ -7,15 +7,14 @@
   a lost message reached back further than that, its bar is wrong and isn't marked.
 - **What are the formats?** SPEC.md gives none, so the feeds' messages, the table of kinds and the
   charts' requests are all this program's own.
-- **Can a correction or a cancellation name a correction?** It's taken to name the original. A
-  correction that doesn't is counted as a second trade, and a cancellation that doesn't has no effect.
-  Neither is logged. The alternative is to follow the chain back to the original.
 - **When does a day begin?** SPEC.md names no exchange or hours, so days begin at midnight UTC.
 
 ## Rules that must always hold
-1. A trade counts once, however often and in whatever order the feeds deliver it.
-2. Canceling a trade leaves the bars exactly as if it had never happened, even if the cancellation
-   arrives first. A corrected or late trade leaves them as if it had been right and on time.
+1. A trade counts once, however often and in whatever order the feeds deliver it, and however its
+   corrections name it.
+2. Canceling a trade, by any of its numbers, leaves the bars exactly as if it had never happened, even
+   if the cancellation arrives first. A corrected or late trade leaves them as if it had been right and
+   on time.
 3. A trade of a kind that affects only volume never moves a price.
 4. A longer bar always agrees with the shorter ones inside it.
 5. A bar never says `ok` while a message that may belong in it is missing from both feeds, or was
@@ -25,7 +24,7 @@
 7. What a chart has been shown isn't lost in a crash.
 
 ## Other rules
-- Trades at the same instant go in the order of their numbers.
+- Trades at the same instant go in the order of their originals' numbers.
 - A trade in a leap second, at 23:59:60, counts in the next day.
 - A trade whose kind isn't in the table adds only volume, and its bars are incomplete until the table
   has that kind.
@@ -33,8 +32,9 @@
   it's a gap, even if the other feed is only slow.
 - If the first message to arrive isn't number 1, every bar up to `--look-ahead` after it is incomplete.
 - A lost trade's number is still a gap after its cancellation or correction has arrived.
-- A correction counts as a trade even if its original never arrives. A cancellation or a correction
-  names the original, and never another correction.
+- A correction counts as a trade even if its original never arrives.
+- A correction that names its own number or a higher one still corrects the trade that this number
+  leads to. But its own number doesn't lead there, and stands for a trade of its own.
 - A message that reaches further than `--look-back` or `--look-ahead` is applied like any other, and
   logged. If it's lost, its bar is wrong and may not be marked.
 - Any difference between two messages with one number is logged, even one in `sent` alone.

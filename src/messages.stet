@@ -8,12 +8,18 @@ import ./trades { Dollars, Kind, Number, Price, Shares, Symbol, Trade }
 
 pub type Body = trade(Trade) | cancel(Number) | correct(Number, Trade) | heartbeat
 
+// A correction's number is another name for the one that it corrects, if that's lower. So no chain
+// of links can go round in a circle.
+pub fn Body.link(self, own_number: Number) -> Number? {
+  if self is :correct(target, _) and target < own_number { target } else { none }
+}
+
 // `sent` is when the exchange sent the message, which may be long after the trade that it's about.
 pub data Message { number: Number, sent: Moment, body: Body }
 
 pub fn Message.stamp(self) -> Stamp { Stamp { number: @number, sent: @sent } }
 
-// Returns the number of the trade that this is about, and what it says of that trade.
+// Returns the number by which this names its trade, and what it says of that trade.
 pub fn Message.news(self) -> (Number, Standing)? {
   match @body {
     :trade(trade) => (@number, :reported(trade))

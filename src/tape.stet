@@ -1,4 +1,8 @@
 // The tape is the two feeds combined. It has one copy of each message that either has delivered.
+//
+// A message may name its trade by a correction's number. Following the links back from there leads
+// to the *original*, which is the number that the trade counts under. A missing link is an original
+// until it arrives, and then what was said of it is merged into its own.
 import server/store
 import ./gaps { Gap, Stamp, is_missing }
 import ./messages { Body, Message }
@@ -6,6 +10,7 @@ import ./standing { Standing }
 import ./trades { Number, Revision, Trade, follow_on, revised }
 
 data Entry { sent: Moment, body: Body }
+type EntryTable = store.Table<Number, Entry, store.OnDisk>
 
 pub type Tape {
   entries: store.Table<Number, Entry, store.OnDisk> = store.Table(),
@@ -14,7 +19,7 @@ pub type Tape {
   // The key is the number of the message after the gap.
   gaps: store.Table<Number, Gap, store.OnDisk> = store.Table(),
 
-  // Has a row for each trade that has been canceled or corrected, even one that hasn't arrived.
+  // Has a row for each original that has been canceled or corrected, even one that hasn't arrived.
   amended: store.Table<Number, Standing, store.OnDisk> = store.Table(),
 }
 
@@ -107,19 +112,21 @@ fn Tape.record(edit self, message: Message, edit consequences: Consequences) {
     == old consequences.conflicts + if @agrees_with(message) { [] } else { [message.stamp()] }
 
   // A cancellation is kept even if its trade hasn't come, and no later message undoes it.
-  claim if (old @entries).row(message.number) is none and message.body is :cancel(target) {
-    @is_canceled(target)
+  claim if (old @entries).row(message.number) is none and message.body is :cancel(named) {
+    @is_canceled(@original(named))
   }
 
   claim every number: Number {
-    if (old self).is_canceled(number) { @is_canceled(number) }
+    if (old self).is_canceled(number) { @is_canceled(number) or @is_canceled(@original(number)) }
   }
 
   claim if (old @entries).row(message.number) is none { @has_message(message) }
   claim if (old self).has_right_trades() { @has_right_trades() }
 
-  // A new message gives one revision if it changes its trade's standing, and otherwise none.
-  claim if (old @entries).row(message.number) is none and message.news() is some((target, news)) {
+  // A new message gives one revision if it changes its trade's standing, and otherwise none. Only a
+  // link that other messages have already named may give more.
+  claim if (old @entries).row(message.number) is none and message.news() is some((named, news)) {
+    spec target = (old self).original(named)
     spec was = (old self).saved_standing(target)
     spec now = was.combine(news)
     spec revision = Revision {
@@ -129,7 +136,10 @@ fn Tape.record(edit self, message: Message, edit consequences: Consequences) {
       after: now.trade(),
     }
 
-    consequences.revisions == old consequences.revisions + if now == was { [] } else { [revision] }
+    (link_in(@entries, message.number) is not none
+        and (old @amended).row(message.number) is not none)
+      or consequences.revisions
+        == old consequences.revisions + if now == was { [] } else { [revision] }
   } else {
     consequences.revisions == old consequences.revisions
   }
@@ -161,9 +171,34 @@ fn Tape.record(edit self, message: Message, edit consequences: Consequences) {
   }
 
   // This reads the trade's standing, so it has to come before the entry is added.
-  if message.news() is some((target, news)) { @revise(target, news, sent, edit consequences) }
+  if message.news() is some((named, news)) {
+    original = if body is :trade(_) { number } else { @follow_links(named) }
+    @revise(original, news, sent, edit consequences.revisions)
+  }
+
   @entries.put(number, Entry { sent, body })
   @update_gaps(message.stamp(), edit consequences)
+  if body is :correct(_, _) { @merge(number, edit consequences.revisions) }
+}
+
+// Returns the original.
+fn Tape.follow_links(self, named: Number) -> Number {
+  claim result == @original(named)
+
+  var number = named
+  while @entries.get(number)?.body.link(number) is some(earlier) { number = earlier }
+
+  number
+}
+
+// If this number is a link, moves what has been said of it to its original.
+fn Tape.merge(edit self, number: Number, edit revisions: List<Revision>) {
+  standing = @amended.get(number) else return
+  Entry { sent, body } = @entries.get(number) else return
+  original = @follow_links(body.link(number) else return)
+  @amended.remove(number)
+  revisions.push(Revision { number, sent, before: standing.trade(), after: none })
+  @revise(original, standing, sent, edit revisions)
 }
 
 fn Tape.update_gaps(edit self, arrival: Stamp, edit consequences: Consequences) {
@@ -208,15 +243,15 @@ fn Tape.revise(
   number: Number,
   news: Standing,
   sent: Moment,
-  edit consequences: Consequences,
+  edit revisions: List<Revision>,
 ) {
   before = @standing(number)
   after = before.combine(news)
   if after == before { return }
   if after is :corrected(_, _) | :canceled { @amended.put(number, after) }
   revision = Revision { number, sent, before: before.trade(), after: after.trade() }
-  proof trades.one_more_revision(consequences.revisions, revision)
-  consequences.revisions.push(revision)
+  proof trades.one_more_revision(revisions, revision)
+  revisions.push(revision)
 }
 
 fn Tape.standing(self, number: Number) -> Standing {
@@ -229,6 +264,24 @@ fn Tape.standing(self, number: Number) -> Standing {
 // ## What's proved of the trades
 
 spec fn Tape.body(self, number: Number) -> Body? { @entries.row(number)?.body }
+
+spec fn Tape.original(self, number: Number) -> Number { original_in(@entries, number) }
+
+spec fn link_in(entries: EntryTable, number: Number) -> Number? {
+  if entries.row(number)?.body is some(:correct(target, _)) and target < number {
+    target
+  } else {
+    none
+  }
+}
+
+spec fn original_in(entries: EntryTable, number: Number) -> Number {
+  decreases number
+  claim result <= number and link_in(entries, result) is none
+
+  earlier = link_in(entries, number) else return number
+  original_in(entries, earlier)
+}
 
 spec fn Tape.has_message(self, message: Message) -> Bool {
   @entries.row(message.number) == Entry { sent: message.sent, body: message.body }
@@ -285,13 +338,14 @@ pub spec fn Tape.is_revised_from(self, earlier: Tape, revisions: [Revision]) -> 
 // Each row of `amended` comes from a message, and no message is left out of it.
 pub spec fn Tape.has_right_trades(self) -> Bool {
   (every number: Number { @has_amendment_source(number) })
-    and every number: Number { @has_heeded(number) }
+    and (every number: Number { @has_heeded(number) })
+    and every number: Number { @is_merged(number) }
 }
 
-spec fn Tape.has_amendment_source(self, target: Number) -> Bool {
-  match @amended.row(target) {
-    some(:canceled) => @has_cancellation(target)
-    some(:corrected(number, trade)) => @body(number) == :correct(target, trade)
+spec fn Tape.has_amendment_source(self, key: Number) -> Bool {
+  match @amended.row(key) {
+    some(:canceled) => @has_cancellation(@original(key))
+    some(:corrected(number, trade)) => @correction(number, @original(key)) == trade
     some(_) => false
     none => true
   }
@@ -299,19 +353,36 @@ spec fn Tape.has_amendment_source(self, target: Number) -> Bool {
 
 spec fn Tape.has_heeded(self, number: Number) -> Bool {
   match @body(number) {
-    some(:cancel(target)) => @is_canceled(target)
-    some(:correct(target, _)) => @is_canceled(target)
-      or (@amended.row(target) is some(:corrected(winner, _)) and winner >= number)
+    some(:cancel(named)) => any key: Number {
+      @original(key) == @original(named) and @is_canceled(key)
+    }
+    some(:correct(named, _)) => any key: Number {
+      @original(key) == @original(named)
+        and (@is_canceled(key)
+          or (@amended.row(key) is some(:corrected(winner, _)) and winner >= number))
+    }
     else => true
   }
 }
 
-spec fn Tape.has_cancellation(self, target: Number) -> Bool {
-  any number: Number { @body(number) == :cancel(target) }
+spec fn Tape.is_merged(self, number: Number) -> Bool {
+  @amended.row(number) is none or link_in(@entries, number) is none
 }
 
-spec fn Tape.is_correction(self, number: Number, target: Number) -> Bool {
-  @body(number) is some(:correct(corrected, _)) and corrected == target
+// Whether a message cancels this original, by any of its numbers.
+spec fn Tape.has_cancellation(self, original: Number) -> Bool {
+  any number: Number {
+    @body(number) is some(:cancel(named)) and @original(named) == original
+  }
+}
+
+// What this message says the trade was, if it corrects this original by any of its numbers.
+spec fn Tape.correction(self, number: Number, original: Number) -> Trade? {
+  if @body(number) is some(:correct(named, trade)) and @original(named) == original {
+    trade
+  } else {
+    none
+  }
 }
 
 // What counts depends on which messages are on the tape, and not on the order that they came in.
@@ -322,15 +393,14 @@ pub proof fn only_the_messages_decide(tape: Tape, target: Number) {
 
   claim every last: Number {
     if not tape.has_cancellation(target)
-        and tape.body(last) is some(:correct(corrected, trade))
-        and corrected == target
-        and (every number: Number { number <= last or not tape.is_correction(number, target) }) {
+        and tape.correction(last, target) is some(trade)
+        and (every number: Number { number <= last or tape.correction(number, target) is none }) {
       tape.counted(target) == trade
     }
   }
 
   claim if not tape.has_cancellation(target)
-      and (every number: Number { not tape.is_correction(number, target) }) {
+      and (every number: Number { tape.correction(number, target) is none }) {
     tape.counted(target) == if tape.body(target) is some(:trade(trade)) { trade } else { none }
   }
 }
