@@ -173,6 +173,26 @@ test "a correction of a correction is about the same trade, in whichever order t
   })
 }
 
+test "a chain of 5,000 corrections comes to one trade, sent in order, in reverse or shuffled" {
+  set_time_limit(120s)
+  var lines = List.filled_by(4_999, index => reprice(index + 2, "14:30:06", index + 1, index + 2))
+  var rng = random.new(1)
+  match each("in order", "reversed", "shuffled") {
+    "reversed" => lines.reverse()
+    "shuffled" => rng.shuffle(edit lines)
+    else => {}
+  }
+
+  with_server(() => {
+    start(arguments(look_back: "1m"))
+    feed("A", [trade(1, "14:30:05", 10)])
+    for datagram in lines.chunks(100) { feed("A", datagram, pause: 100ms) }
+
+    wait(1s)
+    expect chart("1m") == ["14:30 5000 5000 5000 5000 100 1 ok"]
+  })
+}
+
 test "canceling a correction cancels its trade, once that correction has arrived" {
   with_server(() => {
     start(arguments(look_back: "1m"))

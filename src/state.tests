@@ -9,7 +9,7 @@ import ./random_feeds {
   windows_near_trades, with_conflicts,
 }
 import ./requests { Window }
-import ./trades { Number, Price, Reach }
+import ./trades { Dollars, Number, Price, Reach, Trade }
 import ./views { View }
 
 fn configure(edit state: State, model: Model) {
@@ -251,4 +251,47 @@ test "many gaps open and close quickly, whether a look-back or a jumping clock m
 
   _ = state.apply(alternate_heartbeats(first: 2))
   expect not is_marked(state, midnight - 720h) and not is_marked(state, midnight + 1h)
+}
+
+// ## A long chain
+
+// If each message followed the whole chain back, this would run out of time.
+test "a long chain of corrections is quick to follow, in any order and from any link" {
+  set_time_limit(60s)
+  last = 30_000
+  var chain = List.filled_by(last, index => {
+    trade = Trade {
+      symbol: "A",
+      time: midnight,
+      price: Dollars.units(index + 1),
+      shares: 1,
+      kind: "regular",
+    }
+
+    Message {
+      number: index + 1,
+      sent: midnight,
+      body: if index == 0 { :trade(trade) } else { :correct(index, trade) },
+    }
+  })
+
+  var rng = random.new(1)
+  match each("in order", "reversed", "shuffled") {
+    "reversed" => chain.reverse()
+    "shuffled" => rng.shuffle(edit chain)
+    else => {}
+  }
+
+  var (state, _) = start(look_back: 1m)
+  window = Window { symbol: "A", length: :minute, from: midnight, to: midnight + 1m }
+  for batch in chain.chunks(1_000) { _ = state.apply(batch) }
+
+  expect fetch(state, window) is [Shown { trades: 1, prices, .. }]
+    and prices[0] == Dollars.units(last)
+
+  _ = state.apply(List.filled_by(last, index => {
+    Message { number: last + index + 1, sent: midnight, body: :cancel(last - index) }
+  }))
+
+  expect fetch(state, window) == []
 }

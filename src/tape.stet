@@ -9,6 +9,9 @@ import ./messages { Body, Message }
 import ./standing { Standing }
 import ./trades { Number, Revision, Trade, follow_on, revised }
 
+// A shortcut from every link of a long chain could be more than one change is allowed to save.
+const shortcuts_per_walk = 16
+
 data Entry { sent: Moment, body: Body }
 type EntryTable = store.Table<Number, Entry, store.OnDisk>
 
@@ -21,6 +24,10 @@ pub type Tape {
 
   // Has a row for each original that has been canceled or corrected, even one that hasn't arrived.
   amended: store.Table<Number, Standing, store.OnDisk> = store.Table(),
+
+  // Leads from some of a chain's links to a number further back, so that it's quick to follow
+  // again.
+  shortcuts: store.Table<Number, Number, store.OnDisk> = store.Table(),
 }
 
 pub Tape is store.Tables
@@ -181,14 +188,30 @@ fn Tape.record(edit self, message: Message, edit consequences: Consequences) {
   if body is :correct(_, _) { @merge(number, edit consequences.revisions) }
 }
 
-// Returns the original.
-fn Tape.follow_links(self, named: Number) -> Number {
-  claim result == @original(named)
+// Returns the original, and leaves shortcuts to it at even steps along the way.
+fn Tape.follow_links(edit self, named: Number) -> Number {
+  claim identical(self, Tape { ..old self, shortcuts: @shortcuts })
+  claim if (old self).has_right_shortcuts() {
+    @has_right_shortcuts() and result == @original(named)
+  }
 
-  var number = named
-  while @entries.get(number)?.body.link(number) is some(earlier) { number = earlier }
+  var number = named, passed = List<Number>()
+  while @step_back(number) is some(earlier) {
+    passed.push(number)
+    number = earlier
+  }
+
+  // The last of them leads straight there already.
+  for index in 0..passed.size - 1 by 1 + passed.size / shortcuts_per_walk {
+    @shortcuts.put(passed[index], number)
+  }
 
   number
+}
+
+fn Tape.step_back(self, number: Number) -> Number? {
+  target = try @entries.get(number)?.body.link(number)
+  @shortcuts.get(number) else target
 }
 
 // If this number is a link, moves what has been said of it to its original.
@@ -337,9 +360,16 @@ pub spec fn Tape.is_revised_from(self, earlier: Tape, revisions: [Revision]) -> 
 
 // Each row of `amended` comes from a message, and no message is left out of it.
 pub spec fn Tape.has_right_trades(self) -> Bool {
-  (every number: Number { @has_amendment_source(number) })
+  @has_right_shortcuts()
+    and (every number: Number { @has_amendment_source(number) })
     and (every number: Number { @has_heeded(number) })
     and every number: Number { @is_merged(number) }
+}
+
+spec fn Tape.has_right_shortcuts(self) -> Bool {
+  every number: Number {
+    if @shortcuts.row(number) is some(earlier) { @original(earlier) == @original(number) }
+  }
 }
 
 spec fn Tape.has_amendment_source(self, key: Number) -> Bool {
