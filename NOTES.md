@@ -52,6 +52,6 @@
   behind on their feed, are lost, and show as a gap unless the other feed has them. A shutdown first
   saves those that it has read, and exits with 1 if it can't.
 - CHANGES may list a bar that looks the same, as when it changed and then changed back.
-- Until STATUS says `recounting false`, some bars still follow the old table of kinds, and aren't
-  marked for that.
+- Until STATUS says `recounting false`, some bars still follow the old table of kinds, or an earlier
+  build's reading of a chain of corrections, and aren't marked for that.
 - A chart that's silent for five minutes is disconnected.

@@ -89,10 +89,14 @@ fn save_batch(patience: Duration) -> Size? {
   batch.size
 }
 
-// Brings old bars into line with a new table of kinds, in steps so that the feeds aren't held up.
+// Brings old bars into line with their chains of corrections and with a new table of kinds, in
+// steps so that the feeds aren't held up.
 fn recount() {
-  while database.state().charts.is_recounting() and tasks.sleep(pause_between_batches) is :woke {
-    database.change(rules.no_caller(), (state, _) => state.recount_some(rows_per_recount)) catch e {
+  while database.state().is_recounting() and tasks.sleep(pause_between_batches) is :woke {
+    database.change(rules.no_caller(), (state, _) => {
+      state.merge_some(max_batch_size)
+      state.recount_some(rows_per_recount)
+    }) catch e {
       Log.line("can't recount the bars: {e}")
       _ = tasks.sleep(pause_after_failure)
     }

@@ -3,8 +3,8 @@ import random
 import tasks
 import time
 import server/scenarios {
-  checkpoint, power_loss, send_sigterm, set_disk_fault, start, udp_connect_to, wait, write_bytes,
-  write_file,
+  becomes_true, checkpoint, power_loss, send_sigterm, set_disk_fault, start, udp_connect_to, wait,
+  write_bytes, write_file,
 }
 import ./messages { Message }
 import ./model { Model, Shown }
@@ -265,6 +265,39 @@ test "after a restart with a new table of kinds, old bars follow it and charts a
     expect changes("1m", cursor, "after") == ["14:30 10 99 10 99 200 2 ok"]
     expect changes("1h", cursor, "after") == ["14:00 9 99 9 99 300 3 ok"]
     expect ask("after", "STATUS").has("recounting false")
+  })
+}
+
+// The last build that had no chains or look-ahead saved this, with `--look-back 1m`. It has a trade
+// that was corrected twice at 14:30, one whose correction was canceled at 14:35, and a gap that
+// ends at 14:40:59.999.
+const old_state_0: [u8] = embed "../test/old-data/state.0"
+const old_state_1: [u8] = embed "../test/old-data/state.1"
+
+test "an earlier build's data opens, and its bars and marks are repaired" {
+  scenarios.run(
+    main,
+    autostart: false,
+    files: [("data/state.0", old_state_0), ("data/state.1", old_state_1)],
+    () => {
+      write_file("kinds.csv", "kind,affects\nregular,prices\n")
+      start(arguments(look_back: "1m"))
+      expect becomes_true(10s, () => ask("chart", "STATUS").has("recounting false"))
+      expect chart("1m") == [
+        "14:30 11 11 11 11 100 1 ok",
+        "14:39 - - - - 0 0 incomplete",
+        "14:40 - - - - 0 0 incomplete",
+        "14:41 - - - - 0 0 incomplete",
+      ]
+    },
+  )
+}
+
+test "new data isn't said to be recounting" {
+  with_server(() => {
+    set_disk_fault(:slow(200ms))  // Otherwise a recount would end before `start` returns.
+    start(arguments() + ["--data=elsewhere"])
+    expect ask("operator", "STATUS").has("recounting false")
   })
 }
 

@@ -26,7 +26,7 @@ fn status_lines(state: State, counts: [(Feed, FeedCounts)]) -> List<Text> {
     "highest {state.tape.highest_number()}",
     "gaps {state.tape.gap_count()}",
     "conflicts {state.conflicts.number_count()}",
-    "recounting {state.charts.is_recounting()}",
+    "recounting {state.is_recounting()}",
   ]
 
   for (feed, count) in counts {

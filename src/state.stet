@@ -48,6 +48,7 @@ pub fn State.begin_run(edit self, run: Str) {
   claim @follows(old self)
 
   @history.begin_run(run)
+  @tape.skip_needless_merging()
 }
 
 pub fn State.set_kinds(edit self, kinds: Kinds) {
@@ -56,6 +57,17 @@ pub fn State.set_kinds(edit self, kinds: Kinds) {
   claim @follows(old self)
 
   @charts.set_kinds(kinds)
+}
+
+pub fn State.is_recounting(self) -> Bool { @tape.is_merging() or @charts.is_recounting() }
+
+// Repairs the bars in which an earlier build took a correction's number for another trade.
+pub fn State.merge_some(edit self, max_rows: Size) {
+  claim if (old self).is_valid() { @is_valid() }
+  claim @follows(old self)
+
+  revisions = @tape.merge_some(max_rows)
+  @charts.revise(revisions, @history.next_version())
 }
 
 pub fn State.recount_some(edit self, max_rows: Size) {
@@ -108,6 +120,7 @@ pub fn State.apply(edit self, batch: [Message]) -> List<Warning> {
 
   claim @reach() == (old self).reach() and identical(@charts.kinds, old @charts.kinds)
   claim @charts.is_recounting() == (old @charts).is_recounting()
+  claim @tape.is_merging() == (old @tape).is_merging()
   claim if (old self).is_valid() { @is_valid() }
   claim @follows(old self)
 

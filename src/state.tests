@@ -213,6 +213,38 @@ test "new settings reach every bar, though messages arrive during the recount" (
   }
 }
 
+test "an earlier build's bars are repaired, though messages arrive meanwhile" (seed: u64) {
+  set_time_limit(120s)
+  var rng = random.new(seed)
+  var (_, model) = start(look_back: 1m)
+  feed = chained_feed(edit rng)
+  batches = random_batches(edit rng, feed)
+  old_count = rng.below(batches.size + 1)
+  var state = State()
+  configure(edit state, model)
+  for batch in batches[..old_count] {
+    consequences = tape.record_without_links(edit state.tape, batch)
+    state.charts.revise(consequences.revisions, 0)
+    opened = spans(consequences.opened, [], state.reach())
+    state.marks.update(opened, spans(consequences.closed, [], state.reach()), 0)
+    for message in batch { model.deliver(message) }
+  }
+
+  state.begin_run("upgraded")
+  last_visit = copy state
+  for batch in batches[old_count..] {
+    state.merge_some(rng.below(3))
+    deliver(edit state, edit model, batch)
+  }
+
+  while state.is_recounting() { state.merge_some(3) }
+
+  for window in windows_near_trades(feed) {
+    expect fetch(state, window) == model.window(window)
+    expect updated_chart(last_visit, state, window) == model.window(window)
+  }
+}
+
 // ## Many gaps
 // These tests take a second or two. If the work grew as the square of the number of gaps, they'd
 // run out of time.

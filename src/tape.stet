@@ -28,6 +28,10 @@ pub type Tape {
   // Leads from some of a chain's links to a number further back, so that it's quick to follow
   // again.
   shortcuts: store.Table<Number, Number, store.OnDisk> = store.Table(),
+
+  // Earlier builds didn't follow links. From this number on, `amended` may still have rows for
+  // them.
+  unmerged_from: Number? = 1,
 }
 
 pub Tape is store.Tables
@@ -284,6 +288,31 @@ fn Tape.standing(self, number: Number) -> Standing {
   if @entries.get(number)?.body is some(:trade(trade)) { :reported(trade) } else { :unheard }
 }
 
+// ## Data from earlier builds
+
+pub fn Tape.is_merging(self) -> Bool { @unmerged_from is not none }
+
+// New data has nothing to merge, and shouldn't be said to be recounting.
+pub fn Tape.skip_needless_merging(edit self) {
+  if @amended.size() == 0 { @unmerged_from = none }
+}
+
+// Merges the links among the next `max_rows` rows. New messages may be recorded between two calls.
+pub fn Tape.merge_some(edit self, max_rows: Size) -> List<Revision> {
+  var revisions = List<Revision>()
+  for _ in 0..max_rows {
+    from = @unmerged_from else break
+    if @amended.all().from(from).limit(1).keys() is [number] {
+      @merge(number, edit revisions)
+      @unmerged_from = Number.of(number + 1)
+    } else {
+      @unmerged_from = none
+    }
+  }
+
+  revisions
+}
+
 // ## What's proved of the trades
 
 spec fn Tape.body(self, number: Number) -> Body? { @entries.row(number)?.body }
@@ -363,7 +392,7 @@ pub spec fn Tape.has_right_trades(self) -> Bool {
   @has_right_shortcuts()
     and (every number: Number { @has_amendment_source(number) })
     and (every number: Number { @has_heeded(number) })
-    and every number: Number { @is_merged(number) }
+    and every number: Number { @is_merged_or_awaited(number) }
 }
 
 spec fn Tape.has_right_shortcuts(self) -> Bool {
@@ -395,8 +424,10 @@ spec fn Tape.has_heeded(self, number: Number) -> Bool {
   }
 }
 
-spec fn Tape.is_merged(self, number: Number) -> Bool {
-  @amended.row(number) is none or link_in(@entries, number) is none
+spec fn Tape.is_merged_or_awaited(self, number: Number) -> Bool {
+  @amended.row(number) is none
+    or link_in(@entries, number) is none
+    or (@unmerged_from is some(from) and from <= number)
 }
 
 // Whether a message cancels this original, by any of its numbers.
@@ -417,7 +448,7 @@ spec fn Tape.correction(self, number: Number, original: Number) -> Trade? {
 
 // What counts depends on which messages are on the tape, and not on the order that they came in.
 pub proof fn only_the_messages_decide(tape: Tape, target: Number) {
-  require tape.has_right_trades()
+  require tape.has_right_trades() and not tape.is_merging()
 
   claim if tape.has_cancellation(target) { tape.counted(target) is none }
 
