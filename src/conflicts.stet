@@ -23,7 +23,11 @@ pub fn Conflicts.number_count(self) -> Size { @numbers.size() }
 pub fn Conflicts.sent_times(self) -> List<Moment> {
   claim is_permutation(result, @all_times())
 
-  @times.all().to_list().map(row => row.0)
+  times = @times.all().keys()
+  prove times.all_distinct(sent => sent)
+  prove every sent: Moment { times.has(sent) == (@times.row(sent) is not none) }
+  prove every sent: Moment { times.count_of(sent) == Int(times.has(sent)) }
+  times
 }
 
 // Returns the times that weren't here already.

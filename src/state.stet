@@ -270,6 +270,12 @@ pub proof fn a_marked_period_has_a_cause(state: State, length: Length, start: Mo
 
   periods.a_time_has_one_period(length, start)
   prove length.start_of(start) == start
+  prove every span: Span {
+    is_over(span, length, start) == overlaps(span, length, start)
+  }
+
+  prove count_gaps(state.tape.all_gaps(), state.reach(), length, start) > 0
+    or count_conflicts(state.conflicts.all_times(), state.reach(), length, start) > 0
 }
 
 spec fn overlaps(span: Span, length: Length, start: Moment) -> Bool {
@@ -290,6 +296,13 @@ pub proof fn a_mark_reaches_longer_periods(
 
   a_marked_period_has_a_cause(state, shorter, start)
   periods.a_period_lies_in_a_longer_one(length, shorter, start)
+  longer = length.start_of(start)
+  prove every span: Span {
+    if overlaps(span, shorter, start) { is_over(span, length, longer) }
+  }
+
+  prove count_gaps(state.tape.all_gaps(), state.reach(), length, longer) > 0
+    or count_conflicts(state.conflicts.all_times(), state.reach(), length, longer) > 0
 }
 
 // Each bar or mark that has changed since `earlier` is newer than any cursor that it gave.

@@ -3,6 +3,8 @@
 // A message may name its trade by a correction's number. Following the links back from there leads
 // to the *original*, which is the number that the trade counts under. A missing link is an original
 // until it arrives, and then what was said of it is merged into its own.
+part proofs/chains
+
 import server/store
 import ./gaps { Gap, Stamp, is_missing }
 import ./messages { Body, Message }
@@ -13,7 +15,6 @@ import ./trades { Number, Revision, Trade, follow_on, revised }
 const shortcuts_per_walk = 16
 
 data Entry { sent: Moment, body: Body }
-type EntryTable = store.Table<Number, Entry, store.OnDisk>
 
 pub type Tape {
   entries: store.Table<Number, Entry, store.OnDisk> = store.Table(),
@@ -89,6 +90,7 @@ pub data Consequences {
 // Of two messages with the same number, the one that came first is kept.
 pub fn Tape.record_all(edit self, batch: [Message]) -> Consequences {
   claim @has_added(old self, batch) and @has_dropped(batch, result.conflicts)
+  claim @is_merging() == (old self).is_merging()
   claim if (old self).has_right_trades() {
     @has_right_trades() and @is_revised_from(old self, result.revisions)
   }
@@ -100,6 +102,7 @@ pub fn Tape.record_all(edit self, batch: [Message]) -> Consequences {
 
   var consequences = Consequences {}
   for done, message in batch {
+    invariant every earlier in batch[..done] { @entries.row(earlier.number) is not none }
     invariant @has_dropped(batch[..done], consequences.conflicts)
     invariant if (old self).has_right_gaps() {
       @has_right_gaps() and @has_gaps_from(old self, consequences)
@@ -123,37 +126,21 @@ fn Tape.record(edit self, message: Message, edit consequences: Consequences) {
     == old consequences.conflicts + if @agrees_with(message) { [] } else { [message.stamp()] }
 
   // A cancellation is kept even if its trade hasn't come, and no later message undoes it.
-  claim if (old @entries).row(message.number) is none and message.body is :cancel(named) {
-    @is_canceled(@original(named))
+  claim if (old self).has_right_trades()
+      and (old @entries).row(message.number) is none
+      and message.body is :cancel(named) {
+    @is_canceled((old self).original(named))
   }
 
   claim every number: Number {
-    if (old self).is_canceled(number) { @is_canceled(number) or @is_canceled(@original(number)) }
+    if (old self).has_right_trades() and (old self).is_canceled(number) {
+      @is_canceled(number) or @is_canceled(@original(number))
+    }
   }
 
   claim if (old @entries).row(message.number) is none { @has_message(message) }
   claim if (old self).has_right_trades() { @has_right_trades() }
-
-  // A new message gives one revision if it changes its trade's standing, and otherwise none. Only a
-  // link that other messages have already named may give more.
-  claim if (old @entries).row(message.number) is none and message.news() is some((named, news)) {
-    spec target = (old self).original(named)
-    spec was = (old self).saved_standing(target)
-    spec now = was.combine(news)
-    spec revision = Revision {
-      number: target,
-      sent: message.sent,
-      before: was.trade(),
-      after: now.trade(),
-    }
-
-    (link_in(@entries, message.number) is not none
-        and (old @amended).row(message.number) is not none)
-      or consequences.revisions
-        == old consequences.revisions + if now == was { [] } else { [revision] }
-  } else {
-    consequences.revisions == old consequences.revisions
-  }
+  claim @unmerged_from == old @unmerged_from
 
   // The revisions account for every change to a trade.
   claim every earlier: Tape {
@@ -181,15 +168,72 @@ fn Tape.record(edit self, message: Message, edit consequences: Consequences) {
     return
   }
 
+  @add_entry(message, edit consequences.revisions)
+  @update_gaps(message.stamp(), edit consequences)
+  if body is :correct(_, _) { @merge(number, edit consequences.revisions) }
+}
+
+fn Tape.add_entry(edit self, message: Message, edit revisions: List<Revision>) {
+  proved require @entries.row(message.number) is none
+
+  claim @has_message(message) and @entries.differs_only_at(old @entries, message.number)
+  claim identical(@gaps, old @gaps)
+    and @latest == old @latest
+    and @unmerged_from == old @unmerged_from
+  claim if (old self).has_right_trades() {
+    @has_right_chains()
+      and every number: Number { number == message.number or @is_merged_or_awaited(number) }
+  }
+
+  claim if (old self).has_right_trades() and message.body is :cancel(named) {
+    @is_canceled((old self).original(named))
+  }
+
+  claim every number: Number {
+    if (old self).is_canceled(number) { @is_canceled(number) }
+  }
+
+  // A new message gives one revision if it changes its trade's standing, and otherwise none.
+  claim if message.news() is some((named, news)) {
+    spec target = (old self).original(named)
+    spec was = (old self).saved_standing(target)
+    spec now = was.combine(news)
+    spec revision = Revision {
+      number: target,
+      sent: message.sent,
+      before: was.trade(),
+      after: now.trade(),
+    }
+
+    not (old self).has_right_shortcuts()
+      or revisions == old revisions + if now == was { [] } else { [revision] }
+  } else {
+    revisions == old revisions
+  }
+
+  claim every earlier: Tape {
+    if (old self).has_right_trades() and (old self).is_revised_from(earlier, old revisions) {
+      @is_revised_from(earlier, revisions)
+    }
+  }
+
+  Message { number, sent, body } = message
+  proof if @has_right_trades() { only_amendments_are_said(@entries, @amended) }
+
   // This reads the trade's standing, so it has to come before the entry is added.
   if message.news() is some((named, news)) {
     original = if body is :trade(_) { number } else { @follow_links(named) }
-    @revise(original, news, sent, edit consequences.revisions)
+    @revise(original, news, sent, edit revisions)
   }
 
   @entries.put(number, Entry { sent, body })
-  @update_gaps(message.stamp(), edit consequences)
-  if body is :correct(_, _) { @merge(number, edit consequences.revisions) }
+  prove if (old self).has_right_trades() { are_right(@entries, @amended) } by {
+    a_new_message_is_heeded(old self, self, message)
+  }
+
+  prove if (old self).has_right_trades() { @has_right_shortcuts() } by {
+    chains_never_split(old @entries, @entries, number)
+  }
 }
 
 // Returns the original, and leaves shortcuts to it at even steps along the way.
@@ -201,12 +245,20 @@ fn Tape.follow_links(edit self, named: Number) -> Number {
 
   var number = named, passed = List<Number>()
   while @step_back(number) is some(earlier) {
+    invariant if @has_right_shortcuts() {
+      @original(number) == @original(named)
+        and every link in passed { @original(link) == @original(named) }
+    }
+
     passed.push(number)
     number = earlier
   }
 
   // The last of them leads straight there already.
   for index in 0..passed.size - 1 by 1 + passed.size / shortcuts_per_walk {
+    invariant identical(self, Tape { ..old self, shortcuts: @shortcuts })
+    invariant if (old self).has_right_shortcuts() { @has_right_shortcuts() }
+
     @shortcuts.put(passed[index], number)
   }
 
@@ -214,22 +266,64 @@ fn Tape.follow_links(edit self, named: Number) -> Number {
 }
 
 fn Tape.step_back(self, number: Number) -> Number? {
+  claim (result is none) == (link_in(@entries, number) is none)
+  claim if @has_right_shortcuts() and result is some(earlier) {
+    @original(earlier) == @original(number)
+  }
+
+  proof a_link_keeps_the_original(@entries, number)
   target = try @entries.get(number)?.body.link(number)
   @shortcuts.get(number) else target
 }
 
 // If this number is a link, moves what has been said of it to its original.
 fn Tape.merge(edit self, number: Number, edit revisions: List<Revision>) {
+  claim @differs_only_in_chains(old self)
+  claim if link_in(@entries, number) is none {
+    identical(self, old self) and revisions == old revisions
+  }
+
+  claim if (old self).has_right_chains() {
+    @has_right_chains() and (@amended.row(number) is none or link_in(@entries, number) is none)
+  }
+
+  claim every other: Number {
+    if (old self).has_right_chains()
+        and (old @amended).row(other) is none
+        and link_in(@entries, other) is not none {
+      @amended.row(other) is none
+    }
+  }
+
+  claim every other: Number {
+    if (old self).has_right_chains() and (old self).is_canceled(other) {
+      @is_canceled(other) or @is_canceled(@original(other))
+    }
+  }
+
+  claim every earlier: Tape {
+    if (old self).has_right_chains() and (old self).is_revised_from(earlier, old revisions) {
+      @is_revised_from(earlier, revisions)
+    }
+  }
+
   standing = @amended.get(number) else return
   Entry { sent, body } = @entries.get(number) else return
   original = @follow_links(body.link(number) else return)
+  proof a_link_keeps_the_original(@entries, number)
+  proof if (old self).has_right_chains() { only_amendments_are_said(@entries, @amended) }
   @amended.remove(number)
-  revisions.push(Revision { number, sent, before: standing.trade(), after: none })
+  withdrawal = Revision { number, sent, before: standing.trade(), after: none }
+  proof trades.one_more_revision(revisions, withdrawal)
+  revisions.push(withdrawal)
   @revise(original, standing, sent, edit revisions)
+  prove if (old self).has_right_chains() { are_right(@entries, @amended) } by {
+    a_merge_loses_nothing(@entries, old @amended, @amended, number)
+  }
 }
 
 fn Tape.update_gaps(edit self, arrival: Stamp, edit consequences: Consequences) {
-  claim identical(@entries, old @entries) and identical(@amended, old @amended)
+  claim identical(self, Tape { ..old self, gaps: @gaps, latest: @latest })
   claim consequences.revisions == old consequences.revisions
   claim consequences.conflicts == old consequences.conflicts
   claim every earlier: Tape {
@@ -299,8 +393,20 @@ pub fn Tape.skip_needless_merging(edit self) {
 
 // Merges the links among the next `max_rows` rows. New messages may be recorded between two calls.
 pub fn Tape.merge_some(edit self, max_rows: Size) -> List<Revision> {
+  claim identical(@entries, old @entries) and identical(@gaps, old @gaps) and @latest == old @latest
+  claim if (old self).has_right_trades() {
+    @has_right_trades() and @is_revised_from(old self, result)
+  }
+
   var revisions = List<Revision>()
   for _ in 0..max_rows {
+    invariant identical(@entries, old @entries)
+      and identical(@gaps, old @gaps)
+      and @latest == old @latest
+    invariant if (old self).has_right_trades() {
+      @has_right_trades() and @is_revised_from(old self, revisions)
+    }
+
     from = @unmerged_from else break
     if @amended.all().from(from).limit(1).keys() is [number] {
       @merge(number, edit revisions)
@@ -318,22 +424,6 @@ pub fn Tape.merge_some(edit self, max_rows: Size) -> List<Revision> {
 spec fn Tape.body(self, number: Number) -> Body? { @entries.row(number)?.body }
 
 spec fn Tape.original(self, number: Number) -> Number { original_in(@entries, number) }
-
-spec fn link_in(entries: EntryTable, number: Number) -> Number? {
-  if entries.row(number)?.body is some(:correct(target, _)) and target < number {
-    target
-  } else {
-    none
-  }
-}
-
-spec fn original_in(entries: EntryTable, number: Number) -> Number {
-  decreases number
-  claim result <= number and link_in(entries, result) is none
-
-  earlier = link_in(entries, number) else return number
-  original_in(entries, earlier)
-}
 
 spec fn Tape.has_message(self, message: Message) -> Bool {
   @entries.row(message.number) == Entry { sent: message.sent, body: message.body }
@@ -387,12 +477,13 @@ pub spec fn Tape.is_revised_from(self, earlier: Tape, revisions: [Revision]) -> 
   }
 }
 
-// Each row of `amended` comes from a message, and no message is left out of it.
+// `amended` agrees with the messages, and has no row for a link that a recount won't reach.
 pub spec fn Tape.has_right_trades(self) -> Bool {
-  @has_right_shortcuts()
-    and (every number: Number { @has_amendment_source(number) })
-    and (every number: Number { @has_heeded(number) })
-    and every number: Number { @is_merged_or_awaited(number) }
+  @has_right_chains() and every number: Number { @is_merged_or_awaited(number) }
+}
+
+spec fn Tape.has_right_chains(self) -> Bool {
+  are_right(@entries, @amended) and @has_right_shortcuts()
 }
 
 spec fn Tape.has_right_shortcuts(self) -> Bool {
@@ -401,33 +492,14 @@ spec fn Tape.has_right_shortcuts(self) -> Bool {
   }
 }
 
-spec fn Tape.has_amendment_source(self, key: Number) -> Bool {
-  match @amended.row(key) {
-    some(:canceled) => @has_cancellation(@original(key))
-    some(:corrected(number, trade)) => @correction(number, @original(key)) == trade
-    some(_) => false
-    none => true
-  }
-}
-
-spec fn Tape.has_heeded(self, number: Number) -> Bool {
-  match @body(number) {
-    some(:cancel(named)) => any key: Number {
-      @original(key) == @original(named) and @is_canceled(key)
-    }
-    some(:correct(named, _)) => any key: Number {
-      @original(key) == @original(named)
-        and (@is_canceled(key)
-          or (@amended.row(key) is some(:corrected(winner, _)) and winner >= number))
-    }
-    else => true
-  }
-}
-
 spec fn Tape.is_merged_or_awaited(self, number: Number) -> Bool {
   @amended.row(number) is none
     or link_in(@entries, number) is none
     or (@unmerged_from is some(from) and from <= number)
+}
+
+spec fn Tape.differs_only_in_chains(self, earlier: Tape) -> Bool {
+  identical(self, Tape { ..earlier, amended: @amended, shortcuts: @shortcuts })
 }
 
 // Whether a message cancels this original, by any of its numbers.
@@ -463,6 +535,28 @@ pub proof fn only_the_messages_decide(tape: Tape, target: Number) {
   claim if not tape.has_cancellation(target)
       and (every number: Number { tape.correction(number, target) is none }) {
     tape.counted(target) == if tape.body(target) is some(:trade(trade)) { trade } else { none }
+  }
+
+  // So a trade can't count twice, under its own number and a correction's.
+  claim if tape.original(target) != target { tape.counted(target) is none }
+
+  only_amendments_are_said(tape.entries, tape.amended)
+  prove tape.is_merged_or_awaited(target)
+  prove if tape.amended.row(target) is some(standing) { is_said(tape.entries, target, standing) }
+  prove every number: Number {
+    if tape.body(number) is some(:cancel(named)) and tape.original(named) == target {
+      tape.is_canceled(target)
+    }
+  } by {
+    an_original_heeds_its_chain(tape, number, target, :canceled)
+  }
+
+  prove every number: Number, trade: Trade {
+    if tape.correction(number, target) == trade {
+      covers(tape.amended.row(target), :corrected(number, trade))
+    }
+  } by {
+    an_original_heeds_its_chain(tape, number, target, :corrected(number, trade))
   }
 }
 
