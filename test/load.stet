@@ -1,5 +1,5 @@
-// Runs the built server on real sockets: two lossy feeds at volume, a kill, the widest request, and
-// many charts at once.
+// Runs the built server on real sockets: two lossy feeds at volume, a kill, the widest request,
+// many charts at once, and a long chain of corrections.
 import exec
 import io
 import net
@@ -13,6 +13,7 @@ const messages_per_minute = 10
 const message_count = minutes * messages_per_minute
 const messages_per_datagram = 100
 const chart_count = 50
+const chain_length = 50_000
 const first_minute = Moment.from_seconds(20_000 * 86_400)
 
 type Client { connection: net.Conn, lines: streams.LineReader }
@@ -61,7 +62,7 @@ fn send_feeds(port: net.Port) {
     datagram = List.filled_by(messages_per_datagram, i => message(sent_before + i + 1)).join("")
     for side in 0..2 {
       if index % 10 == 3 + side { continue }
-      if Udp.write(feeds[side], datagram) is not :sent { panic("a datagram wasn't sent") }
+      send(feeds[side], datagram)
     }
 
     // Without a pause, the system's buffer could overflow and lose a datagram on both feeds.
@@ -69,6 +70,10 @@ fn send_feeds(port: net.Port) {
       client.wait_for_status("messages {sent_before + messages_per_datagram}")
     }
   }
+}
+
+fn send(feed: net.Socket, datagram: Str) {
+  if Udp.write(feed, datagram) is not :sent { panic("a datagram wasn't sent") }
 }
 
 fn port_after(port: net.Port, offset: Int) -> net.Port {
@@ -108,6 +113,40 @@ fn check_chart(port: net.Port) {
   }
 }
 
+// Reverse order leaves no shortcuts, so the cancellation has to follow every link.
+fn check_long_chain(port: net.Port) {
+  var client = Client(port)
+  feed = open_feed(port, 1)
+  at = time.format(first_minute)
+  last = message_count + chain_length
+  send(feed, "{last} {at} HEARTBEAT\n{last + 1} {at} HEARTBEAT")  // The first is a stray.
+  for index in 0..chain_length / messages_per_datagram {
+    sent_before = index * messages_per_datagram
+    send(
+      feed,
+      List
+        .filled_by(messages_per_datagram, i => {
+          number = last - sent_before - i
+          body = if number == message_count + 1 { "TRADE" } else { "CORRECT {number - 1}" }
+          "{number} {at} {body} BOLT {at} {number} 100 regular\n"
+        })
+        .join(""),
+    )
+    if index % 10 == 9 {
+      client.wait_for_status("messages {message_count + 1 + sent_before + messages_per_datagram}")
+    }
+  }
+
+  request = "BARS BOLT 1m {first_minute} {first_minute + 1m}"
+  if client.ask(request) != ["2024-10-04T00:00:00Z {last} {last} {last} {last} 100 1 ok"] {
+    panic("the chain didn't come to one trade")
+  }
+
+  send(feed, "{last + 2} {at} CANCEL {last}")
+  client.wait_for_status("highest {last + 2}")
+  if not client.ask(request).is_empty() { panic("the chain's trade wasn't canceled") }
+}
+
 fn main() {
   port = settings.port("PORT") else panic("PORT isn't set")
   io.save("kinds.csv", "kind,affects\nregular,prices\n")
@@ -117,5 +156,6 @@ fn main() {
 
   second_run = start_server(port)
   tasks.each_index(chart_count, _ => check_chart(port))
+  check_long_chain(port)
   if exec.stop(second_run, :term, 10s) is not :exited(0) { panic("the server didn't stop cleanly") }
 }
