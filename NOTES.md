@@ -1,13 +1,15 @@
 # Notes
 
 ## Open questions
-- **How far back does a gap reach?** A lost message may have canceled a trade of any age, so strictly
-  every earlier bar is in doubt, and marking them all would make the mark useless. Only the feeds'
-  owner knows how late their messages can be, so `--look-back` has to be given and has no default. If
-  a lost message reached back further than that, its bar is wrong and isn't marked.
-- **What are the formats?** SPEC.md gives none, so the feeds' messages, the table of kinds and the
-  charts' requests are all this program's own.
-- **When does a day begin?** SPEC.md names no exchange or hours, so days begin at midnight UTC.
+- **Which trade does a correction that names a higher number correct?** It's taken to correct the trade
+  that this number leads to, so that the trade still counts once. Only its own number isn't followed
+  back, and so a cancellation that names it has no effect on that trade. The alternative is to count it
+  as a trade under the number that it names, even if that's another correction's.
+- **Should a conflict also mark the bar of the message that was kept?** Only the bars near the dropped
+  message's `sent` are marked. So if a wrong message comes first and is dated far from the right one,
+  its own bar says `ok`.
+- **Should a stray that an earlier build saved be removed?** It stays on the tape as the highest number,
+  so that data's later bars stay incomplete. Nor are the conflicts that such a build dropped known.
 
 ## Rules that must always hold
 1. A trade counts once, however often and in whatever order the feeds deliver it, and however its
@@ -33,13 +35,11 @@
 - If the first message to arrive isn't number 1, every bar up to `--look-ahead` after it is incomplete.
 - A lost trade's number is still a gap after its cancellation or correction has arrived.
 - A correction counts as a trade even if its original never arrives.
-- A correction that names its own number or a higher one still corrects the trade that this number
-  leads to. But its own number doesn't lead there, and stands for a trade of its own.
 - A message that reaches further than `--look-back` or `--look-ahead` is applied like any other, and
-  logged. If it's lost, its bar is wrong and may not be marked.
+  logged. If it's lost, its bar is wrong and may not be marked. The same goes for a lost link, if a
+  later correction has moved its trade out of that link's reach.
 - Any difference between two messages with one number is logged, even one in `sent` alone.
-- A conflict marks the bars near its own `sent`, and not those of the message that was kept. GAPS
-  doesn't list it. One that's lost before it's saved leaves no mark.
+- GAPS doesn't list conflicts. One that's lost before it's saved leaves no mark.
 - A real message that's dropped as a stray shows as a gap once a higher number is accepted. A bad line
   doesn't count as a feed's previous message, and nor does a message from before a restart. So a feed
   that mixes a replay with new messages isn't believed until two new ones come together.
