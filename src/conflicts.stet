@@ -24,8 +24,6 @@ pub fn Conflicts.sent_times(self) -> List<Moment> {
   claim is_permutation(result, @all_times())
 
   times = @times.all().keys()
-  prove times.all_distinct(sent => sent)
-  prove every sent: Moment { times.has(sent) == (@times.row(sent) is not none) }
   prove every sent: Moment { times.count_of(sent) == Int(times.has(sent)) }
   times
 }

@@ -139,11 +139,6 @@ pub fn State.apply(edit self, batch: [Message]) -> List<Warning> {
       (old @tape).all_gaps() + consequences.opened,
       @reach(),
     )
-    the_order_of_conflicts_is_ignored(
-      @conflicts.all_times(),
-      (old @conflicts).all_times() + dropped,
-      @reach(),
-    )
   }
 
   @warnings(consequences)
@@ -269,7 +264,6 @@ pub proof fn a_marked_period_has_a_cause(state: State, length: Length, start: Mo
     }
 
   periods.a_time_has_one_period(length, start)
-  prove length.start_of(start) == start
   prove every span: Span {
     is_over(span, length, start) == overlaps(span, length, start)
   }

@@ -256,9 +256,6 @@ fn Tape.follow_links(edit self, named: Number) -> Number {
 
   // The last of them leads straight there already.
   for index in 0..passed.size - 1 by 1 + passed.size / shortcuts_per_walk {
-    invariant identical(self, Tape { ..old self, shortcuts: @shortcuts })
-    invariant if (old self).has_right_shortcuts() { @has_right_shortcuts() }
-
     @shortcuts.put(passed[index], number)
   }
 
@@ -271,7 +268,6 @@ fn Tape.step_back(self, number: Number) -> Number? {
     @original(earlier) == @original(number)
   }
 
-  proof a_link_keeps_the_original(@entries, number)
   target = try @entries.get(number)?.body.link(number)
   @shortcuts.get(number) else target
 }
@@ -541,23 +537,7 @@ pub proof fn only_the_messages_decide(tape: Tape, target: Number) {
   claim if tape.original(target) != target { tape.counted(target) is none }
 
   only_amendments_are_said(tape.entries, tape.amended)
-  prove tape.is_merged_or_awaited(target)
   prove if tape.amended.row(target) is some(standing) { is_said(tape.entries, target, standing) }
-  prove every number: Number {
-    if tape.body(number) is some(:cancel(named)) and tape.original(named) == target {
-      tape.is_canceled(target)
-    }
-  } by {
-    an_original_heeds_its_chain(tape, number, target, :canceled)
-  }
-
-  prove every number: Number, trade: Trade {
-    if tape.correction(number, target) == trade {
-      covers(tape.amended.row(target), :corrected(number, trade))
-    }
-  } by {
-    an_original_heeds_its_chain(tape, number, target, :corrected(number, trade))
-  }
 }
 
 // ## What's proved of the gaps

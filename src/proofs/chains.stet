@@ -50,8 +50,6 @@ proof fn an_entry_joins_two_chains(
       original_in(before, number)
     }
 
-  a_link_keeps_the_original(before, number)
-  a_link_keeps_the_original(after, number)
   if link_in(after, number) is some(earlier) {
     an_entry_joins_two_chains(before, after, added, earlier)
   }
@@ -155,38 +153,12 @@ proof fn a_new_message_is_heeded(before: Tape, after: Tape, message: Message) {
   chains_never_split(before.entries, after.entries, message.number)
   prove every key: Number, news: Standing {
     if is_said(before.entries, key, news) { is_said(after.entries, key, news) }
-  } by {
-    prove every number: Number {
-      if says(before.entries, number, key, news) { says(after.entries, number, key, news) }
-    }
-  }
-
-  prove every key: Number, news: Standing {
-    if covers(before.amended.row(key), news) { covers(after.amended.row(key), news) }
   }
 
   prove every named: Number, news: Standing {
     if is_heeded(before.entries, before.amended, named, news) {
       is_heeded(after.entries, after.amended, named, news)
     }
-  }
-
-  if message.news() is some((named, news)) and news is not :reported(_) {
-    key = before.original(named)
-    prove before.original(key) == key
-    prove after.original(key) == after.original(named)
-    prove says(after.entries, message.number, key, news)
-    prove is_said(after.entries, key, news)
-    prove covers(after.amended.row(key), news)
-    prove is_heeded(after.entries, after.amended, named, news)
-  }
-
-  prove every key: Number {
-    if after.amended.row(key) is some(standing) { is_said(after.entries, key, standing) }
-  }
-
-  prove every number: Number { heeds(after.entries, after.amended, number) } by {
-    prove heeds(before.entries, before.amended, number)
   }
 }
 
@@ -216,45 +188,7 @@ proof fn a_merge_loses_nothing(
 
   claim are_right(entries, after)
 
-  original = original_in(entries, link)
-  only_amendments_are_said(entries, before)
-  prove original_in(entries, original) == original
-  prove every news: Standing {
-    if is_said(entries, link, news) { is_said(entries, original, news) }
-  } by {
-    prove every number: Number {
-      says(entries, number, link, news) == says(entries, number, original, news)
-    }
-  }
-
-  prove every key: Number, news: Standing {
-    if covers(before.row(key), news) {
-      covers(after.row(if key == link { original } else { key }), news)
-    }
-  }
-
   prove every named: Number, news: Standing {
     if is_heeded(entries, before, named, news) { is_heeded(entries, after, named, news) }
-  }
-
-  prove every key: Number {
-    if after.row(key) is some(standing) { is_said(entries, key, standing) }
-  }
-
-  prove every number: Number { heeds(entries, after, number) } by {
-    prove heeds(entries, before, number)
-  }
-}
-
-// Once the links are merged, an original's own row has the last word on each message about it.
-proof fn an_original_heeds_its_chain(tape: Tape, number: Number, target: Number, news: Standing) {
-  require tape.has_right_trades() and not tape.is_merging()
-  require tape.original(target) == target and says(tape.entries, number, target, news)
-
-  claim covers(tape.amended.row(target), news)
-
-  prove heeds(tape.entries, tape.amended, number)
-  prove every key: Number {
-    if tape.amended.row(key) is not none { tape.original(key) == key }
   }
 }
