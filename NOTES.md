@@ -1,15 +1,10 @@
 # Notes
 
 ## Open questions
-- **Which trade does a correction that names a higher number correct?** It's taken to correct the trade
-  that this number leads to, so that the trade still counts once. Only its own number isn't followed
-  back, and so a cancellation that names it has no effect on that trade. The alternative is to count it
-  as a trade under the number that it names, even if that's another correction's.
-- **Should a conflict also mark the bar of the message that was kept?** Only the bars near the dropped
-  message's `sent` are marked. So if a wrong message comes first and is dated far from the right one,
-  its own bar says `ok`.
-- **Should a stray that an earlier build saved be removed?** It stays on the tape as the highest number,
-  so that data's later bars stay incomplete. Nor are the conflicts that such a build dropped known.
+- **Does CHANGES with HOURS get `ERR stale` or `ERR calendar` when both apply,** as when the calendar has
+  been removed since its cursor? It gets `ERR stale`, since every earlier cursor does, and only an
+  otherwise good request gets `ERR calendar`. The chart's BARS then gets `ERR calendar`. A stale cursor
+  also comes before a window of too many periods, which depends on the calendar too.
 
 ## Rules that must always hold
 1. A trade counts once, however often and in whatever order the feeds deliver it, and however its
@@ -24,6 +19,11 @@
 6. A chart that asks what has changed since its last visit misses no change, whether of a bar or
    a mark.
 7. What a chart has been shown isn't lost in a crash.
+8. An HOURS bar is exactly the total of the plain 1m bars in its trading hours, mark included. So a
+   trade outside hours never touches it, and a longer HOURS bar agrees with the shorter ones inside it.
+9. A chart that asks what has changed, with HOURS, misses no change or is told that its cursor is stale,
+   even across a new calendar.
+10. The calendar never changes a bar that's asked for without HOURS.
 
 ## Other rules
 - Trades at the same instant go in the order of their originals' numbers.
@@ -35,6 +35,8 @@
 - If the first message to arrive isn't number 1, every bar up to `--look-ahead` after it is incomplete.
 - A lost trade's number is still a gap after its cancellation or correction has arrived.
 - A correction counts as a trade even if its original never arrives.
+- A correction that names a higher number corrects the trade that this number leads to. Its own number
+  isn't followed back, so a cancellation that names it has no effect on that trade.
 - A message that reaches further than `--look-back` or `--look-ahead` is applied like any other, and
   logged. If it's lost, its bar is wrong and may not be marked. The same goes for a lost link, if a
   later correction has moved its trade out of that link's reach.
@@ -51,7 +53,13 @@
 - Messages that weren't saved before a crash, or that arrive while the server is down or 200,000
   behind on their feed, are lost, and show as a gap unless the other feed has them. A shutdown first
   saves those that it has read, and exits with 1 if it can't.
-- CHANGES may list a bar that looks the same, as when it changed and then changed back.
+- CHANGES may list a bar that looks the same, as when it changed and then changed back. With HOURS, it
+  may also list one whose minutes have changed though their total hasn't.
+- The calendar's columns are found by name, and any others are ignored, as in the table of kinds.
+- A row's `day` needn't be near its times. It only says which 1d and 1w periods the row is in.
+- A 1d or 1w period lasts from its first open to its last close, so a request that lies wholly in its
+  lunch break or in one of its nights still covers it.
+- Going back to an earlier calendar doesn't make its cursors good again.
 - Until STATUS says `recounting false`, some bars still follow the old table of kinds, or an earlier
   build's reading of a chain of corrections, and aren't marked for that.
 - A chart that's silent for five minutes is disconnected.
