@@ -55,7 +55,7 @@
   saves those that it has read, and exits with 1 if it can't.
 - CHANGES may list a bar that looks the same, as when it changed and then changed back. With HOURS, it
   may also list one whose minutes have changed though their total hasn't.
-- The calendar's columns are found by name, and any others are ignored, as in the table of kinds.
+- The calendar has just its three columns, in that order. Its blank lines are ignored.
 - A row's `day` needn't be near its times. It only says which 1d and 1w periods the row is in.
 - A 1d or 1w period lasts from its first open to its last close, so a request that lies wholly in its
   lunch break or in one of its nights still covers it.

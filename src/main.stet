@@ -9,6 +9,7 @@ import server/listener
 import server/rules
 import server/saved_state
 import server/saved_state_disk
+import ./calendar { Calendar }
 import ./collector
 import ./inbox { Arrivals, Inbox }
 import ./kinds
@@ -24,13 +25,14 @@ data Options is cli.Cli {
   feed_a: net.Address,        // where one feed arrives, over UDP
   feed_b: net.Address,        // where the other feed arrives
   kinds: cli.File,            // the CSV table of which kinds of trade affect prices
+  calendar: cli.File?,        // the CSV table of when the exchange is open, for bars with HOURS
   look_back: Duration,        // how far into the past a lost message may have reached, such as 15m
   look_ahead: Duration = 1s,  // how far ahead of its message a trade may be dated
   data: cli.File?,            // the folder that holds the trades and bars (data by default)
 }
 
 // Returns false if it couldn't listen, or couldn't save the last messages.
-fn serve(address: net.Address, feed_a: net.Socket, feed_b: net.Socket) -> Bool {
+fn serve(address: net.Address, feed_a: net.Socket, feed_b: net.Socket, exchange: Calendar) -> Bool {
   highest_saved = database.state().tape.highest_number()
   with Strays = Sieve(highest_saved), Arrivals = Inbox(highest_saved), Watch = Monitor() {
     has_listened = listener.serve(
@@ -38,12 +40,17 @@ fn serve(address: net.Address, feed_a: net.Socket, feed_b: net.Socket) -> Bool {
       address.port,
       talk.options,
       port => Console.line("listening on {address.line_with_port(port)}"),
-      connection => talk.handle_connection(edit connection),
+      connection => talk.handle_connection(edit connection, exchange),
       talk.send_goodbye,
       background: () => collector.run(feed_a, feed_b),
     )
     has_listened and collector.finish()
   }
+}
+
+fn read_calendar(file: cli.File) -> Calendar {
+  text = io.read_text(file.path()) catch e { fail settings.invalid("--calendar", "{e}") }
+  calendar.parse(text)
 }
 
 // The exit code is 2 for a bad setting, 3 if the data is in use, 4 if it's damaged, and 1 for any
@@ -56,6 +63,7 @@ fn main() {
   }
 
   kinds_table = kinds.parse(table_text)
+  exchange = if options.calendar is some(file) { read_calendar(file) } else { Calendar() }
   folder: Path = options.data?.path() else "data"
   with saved_state.Store = saved_state_disk.open_in(database, folder) {
     database.change(rules.no_caller(), (state, tx) => {
@@ -67,7 +75,7 @@ fn main() {
 
     feed_a = net.listen_udp(options.feed_a.host, options.feed_a.port)
     feed_b = net.listen_udp(options.feed_b.host, options.feed_b.port)
-    has_succeeded = database.upkeep().run(() => serve(options.listen, feed_a, feed_b))
+    has_succeeded = database.upkeep().run(() => serve(options.listen, feed_a, feed_b, exchange))
     if not has_succeeded { tasks.quit(1) }
   }
 }

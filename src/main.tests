@@ -737,7 +737,7 @@ test "a bad line becomes a gap, and is counted and logged once a minute" {
     expect chart("1m") == ["14:30 - - - - 0 0 incomplete"]
     expect since.log_lines().count(line => line.contains("feed B sent")) == 1
     expect ask("operator", "STATUS") == [
-      "OK 9",
+      "OK 10",
       "messages 2",
       "highest 3",
       "gaps 1",
@@ -747,6 +747,7 @@ test "a bad line becomes a gap, and is counted and logged once a minute" {
       "feed_a_bad_lines 0",
       "feed_b_messages 2",
       "feed_b_bad_lines 2",
+      "calendar_end -",
     ]
   })
 }
@@ -856,6 +857,77 @@ test "whatever fails, a gap and its marks go together, and a cursor that was giv
     } else if reply.any(line => line.ends_with(" incomplete")) {
       expect changes("1m", cursor_in(reply), "after") == [whole]
     }
+  })
+}
+
+// ## Trading hours
+
+const thursday = "2027-01-07,2027-01-07T09:30:00-05:00,2027-01-07T16:00:00-05:00"
+const friday = "2027-01-08,2027-01-08T09:30:00-05:00,2027-01-08T16:00:00-05:00"
+const monday = "2027-01-11,2027-01-11T09:30:00-05:00,2027-01-11T16:00:00-05:00"
+
+// Takes a time such as "08T14:30:00".
+fn january(day_and_clock: Str) -> Text { "2027-01-{day_and_clock}Z" }
+
+fn january_trade(number: Int, day_and_clock: Str, price: Int) -> Text {
+  "{number} {january(day_and_clock)} TRADE ACME {january(day_and_clock)} {price} 100 regular"
+}
+
+fn start_with_calendar(rows: [Str]) {
+  write_file("calendar.csv", "day,open,close\n{rows.join("\n")}\n")
+  start(arguments(look_back: "1m") + ["--calendar=calendar.csv"])
+}
+
+// Three New York days, with trades before, during and after Friday's hours.
+fn with_new_york(scenario: fn()) {
+  with_server(() => {
+    start_with_calendar([thursday, friday, monday])
+    feed("A", [
+      january_trade(1, "07T15:00:00", 98),
+      january_trade(2, "08T13:00:00", 95),
+      january_trade(3, "08T14:30:00", 100),
+      january_trade(4, "08T15:29:59", 104),
+      january_trade(5, "08T20:59:59.999999", 102),
+      january_trade(6, "08T21:00:00", 90),
+      january_trade(7, "09T00:30:00", 91),
+      january_trade(8, "11T14:30:00", 103),
+    ])
+    scenario()
+  })
+}
+
+test "STATUS gives the calendar's last close" {
+  with_new_york(() => {
+    expect ask("operator", "STATUS").has("calendar_end 2027-01-11T21:00:00Z")
+  })
+}
+
+test "a bad calendar stops the server, which names the line and leaves the data alone" {
+  bad_row = each(
+    friday.replace("09:30:00", "09:30:30"),
+    friday.replace("16:00", "09:30"),
+    friday.replace("2027-01-08,", "2027-01-06,"),
+    friday.replace("2027-01-08,", "2027-01-07,"),
+    "2027-01-08,2027-01-07T15:59:00-05:00,2027-01-07T16:59:00-05:00",
+  )
+  with_new_york(() => {
+    cursor = cursor_now()
+    since = checkpoint()
+    start_with_calendar([thursday, bad_row, monday])
+    expect since.exit_codes() == [0, 2]
+    expect since.was_logged("--calendar: line 3")
+
+    start_with_calendar([thursday, friday, monday])
+    expect changes("1m", cursor, "after") == []
+  })
+}
+
+test "the server doesn't start with a calendar that it can't read" {
+  with_server(() => {
+    since = checkpoint()
+    start(arguments() + ["--calendar=missing.csv"])
+    expect since.exit_codes() == [0, 2]
+    expect since.was_logged("--calendar")
   })
 }
 

@@ -1,5 +1,6 @@
 // Answers a request from one version of the state. README.md describes the replies.
 import time
+import ./calendar { Calendar }
 import ./gaps { Gap }
 import ./monitor { Feed, FeedCounts }
 import ./requests { Request }
@@ -9,18 +10,23 @@ import ./views { View }
 
 const max_listed_gaps = 500
 
-pub fn answer(state: State, counts: [(Feed, FeedCounts)], request: Request) -> Text {
+pub fn answer(
+  state: State,
+  calendar: Calendar,
+  counts: [(Feed, FeedCounts)],
+  request: Request,
+) -> Text {
   match request {
     :bars(window) => bar_listing(state, views.bars(state, window))
     :changes(window, since) => {
       bar_listing(state, views.changes(state, window, since) else return "ERR stale\n")
     }
     :gaps => listing(state.tape.newest_gaps(max_listed_gaps).map(gap_line))
-    :status => listing(status_lines(state, counts))
+    :status => listing(status_lines(state, calendar, counts))
   }
 }
 
-fn status_lines(state: State, counts: [(Feed, FeedCounts)]) -> List<Text> {
+fn status_lines(state: State, calendar: Calendar, counts: [(Feed, FeedCounts)]) -> List<Text> {
   var lines: List<Text> = [
     "messages {state.tape.size()}",
     "highest {state.tape.highest_number()}",
@@ -34,6 +40,7 @@ fn status_lines(state: State, counts: [(Feed, FeedCounts)]) -> List<Text> {
     lines.push("feed_{feed.name}_bad_lines {count.bad_lines}")
   }
 
+  lines.push("calendar_end {calendar.end().map(end => time_text(end)) else "-"}")
   lines
 }
 

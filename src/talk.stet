@@ -2,6 +2,7 @@
 import net
 import server/listener
 import server/store
+import ./calendar { Calendar }
 import ./monitor { Watch }
 import ./replies
 import ./requests { Request }
@@ -17,7 +18,7 @@ pub const options: listener.Options = listener.Options {
   files_per_connection: 0,
 }
 
-pub fn handle_connection(edit connection: listener.Connection) {
+pub fn handle_connection(edit connection: listener.Connection, calendar: Calendar) {
   loop {
     connection.mark_idle()  // A shutdown doesn't wait for a connection that is between requests.
     line = connection.read_line(max_line_size)
@@ -30,11 +31,11 @@ pub fn handle_connection(edit connection: listener.Connection) {
       continue
     }
 
-    respond(edit connection, request)
+    respond(edit connection, calendar, request)
   }
 }
 
-fn respond(edit connection: listener.Connection, request: Request) {
+fn respond(edit connection: listener.Connection, calendar: Calendar, request: Request) {
   if request is :bars(window) | :changes(window, _) {
     connection.reserve_memory(window.period_count() * memory_per_bar)
   }
@@ -42,7 +43,7 @@ fn respond(edit connection: listener.Connection, request: Request) {
   counts = Watch.counts()
   reply = store.read_state(
     database.state(),
-    state => replies.answer(state, counts, request),
+    state => replies.answer(state, calendar, counts, request),
   ) catch e {
     Log.line("can't read the store: {e}")
     "ERR down\n"

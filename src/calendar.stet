@@ -1,0 +1,72 @@
+// The exchange's calendar, which says when it's open.
+import csv
+import settings
+import time
+
+// A stretch of trading, which includes its open but not its close. `day` is the exchange's own
+// date.
+pub data Row { day: time.Date, open: Moment, close: Moment }
+
+// A server that was given no calendar has one with no rows.
+pub type Calendar { pub readonly rows: List<Row> = [] }
+
+pub fn Calendar.new() -> Calendar { Calendar {} }
+
+// Returns the last close.
+pub fn Calendar.end(self) -> Moment? { @rows.last()?.close }
+
+// ## Reading the table
+
+// A Timestamp keeps the fractions of a microsecond that a Moment would drop.
+data Cells is csv.Csv { day: time.Date, open: time.Timestamp, close: time.Timestamp }
+
+pub fn parse(text: Str) -> Calendar fails settings.Invalid {
+  rows = read_rows(text) catch e { fail settings.invalid("--calendar", "{e}") }
+  if rows.is_empty() { fail settings.invalid("--calendar", "the table has no rows") }
+  Calendar { rows }
+}
+
+type BadLine { line: Int, reason: Literal }
+
+BadLine is Shown {
+  fn text(self) -> LogLine { "line {@line}: {@reason}" }
+}
+
+fn read_rows(text: Str) -> List<Row> {
+  var reader = csv.named_reader(text, ','), rows = List<Row>()
+  if reader.names != ["day", "open", "close"] {
+    fail BadLine { line: reader.line, reason: "the heading must be day,open,close" }
+  }
+
+  var day_opened = Moment.epoch()
+  while reader.next() {
+    line = reader.line
+    cells = reader.decode<Cells>()
+    if not is_on_a_minute(cells.open) or not is_on_a_minute(cells.close) {
+      fail BadLine { line, reason: "its times must be on whole minutes" }
+    }
+
+    row = Row { day: cells.day, open: cells.open.moment(), close: cells.close.moment() }
+    if row.close <= row.open {
+      fail BadLine { line, reason: "it must close after it opens" }
+    }
+
+    if rows.last() is some(previous) {
+      if row.day < previous.day { fail BadLine { line, reason: "its day is out of order" } }
+      if row.open < previous.close {
+        fail BadLine { line, reason: "it opens before the previous row closes" }
+      }
+    }
+
+    if rows.last()?.day != row.day { day_opened = row.open }
+    if row.close - day_opened > 24h { fail BadLine { line, reason: "its day lasts over 24 hours" } }
+    rows.push(row)
+  }
+
+  rows
+}
+
+fn is_on_a_minute(timestamp: time.Timestamp) -> Bool {
+  (seconds, nanoseconds) = timestamp.to_parts()
+  seconds % 60 == 0 and nanoseconds == 0
+}
