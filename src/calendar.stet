@@ -15,6 +15,15 @@ pub fn Calendar.new() -> Calendar { Calendar {} }
 // Returns the last close.
 pub fn Calendar.end(self) -> Moment? { @rows.last()?.close }
 
+// Returns the rows that close after `from` and open before `to`.
+pub fn Calendar.rows_between(self, from: Moment, to: Moment) -> [Row] {
+  later = @rows[@rows.partition_point(row => row.close <= from)..]
+  later[..later.partition_point(row => row.open < to)]
+}
+
+// Whether the calendar goes on past this time. After its end, nobody knows when the exchange opens.
+pub fn Calendar.reaches(self, moment: Moment) -> Bool { @end() is some(end) and moment < end }
+
 // ## Reading the table
 
 // A Timestamp keeps the fractions of a microsecond that a Moment would drop.

@@ -896,8 +896,15 @@ fn with_new_york(scenario: fn()) {
   })
 }
 
-test "STATUS gives the calendar's last close" {
+test "CALENDAR lists the rows that overlap a range, and STATUS gives the last close" {
   with_new_york(() => {
+    expect ask("chart", "CALENDAR 2027-01-07T21:00:00Z 2027-01-11T14:31:00Z") == [
+      "OK 2",
+      "2027-01-08 2027-01-08T14:30:00Z 2027-01-08T21:00:00Z",
+      "2027-01-11 2027-01-11T14:30:00Z 2027-01-11T21:00:00Z",
+    ]
+    expect ask("chart", "CALENDAR 2027-01-08T21:00:00Z 2027-01-11T14:30:00Z") == ["OK 0"]
+    expect ask("chart", "CALENDAR 2027-01-11T21:00:00Z 2027-02-01T00:00:00Z") == ["ERR calendar"]
     expect ask("operator", "STATUS").has("calendar_end 2027-01-11T21:00:00Z")
   })
 }

@@ -1,9 +1,9 @@
 // Answers a request from one version of the state. README.md describes the replies.
 import time
-import ./calendar { Calendar }
+import ./calendar { Calendar, Row }
 import ./gaps { Gap }
 import ./monitor { Feed, FeedCounts }
-import ./requests { Request }
+import ./requests { Refusal, Request }
 import ./state { State }
 import ./trades { Price }
 import ./views { View }
@@ -15,16 +15,19 @@ pub fn answer(
   calendar: Calendar,
   counts: [(Feed, FeedCounts)],
   request: Request,
-) -> Text {
+) -> Text fails Refusal {
   match request {
     :bars(window) => bar_listing(state, views.bars(state, window))
     :changes(window, since) => {
       bar_listing(state, views.changes(state, window, since) else return "ERR stale\n")
     }
+    :calendar(range) => listing(range.rows(calendar).map(row_line))
     :gaps => listing(state.tape.newest_gaps(max_listed_gaps).map(gap_line))
     :status => listing(status_lines(state, calendar, counts))
   }
 }
+
+pub fn refuse(refusal: Refusal) -> Text { "ERR {refusal.name}\n" }
 
 fn status_lines(state: State, calendar: Calendar, counts: [(Feed, FeedCounts)]) -> List<Text> {
   var lines: List<Text> = [
@@ -55,6 +58,8 @@ fn listing(lines: [Text], heading: Str = "") -> Text {
 fn as_of(state: State) -> Text { time_text(state.tape.latest?.sent else return "-") }
 
 fn gap_line(gap: Gap) -> Text { "{gap.first()} {gap.last()} {time_text(gap.after.sent)}" }
+
+fn row_line(row: Row) -> Text { "{row.day} {time_text(row.open)} {time_text(row.close)}" }
 
 fn bar_listing(state: State, shown: [View]) -> Text {
   listing(shown.map(bar_line), " {state.history.now.word()} {as_of(state)}")

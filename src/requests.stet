@@ -2,19 +2,24 @@
 must only panic explicitly
 
 import time
+import ./calendar { Calendar, Row }
 import ./periods { Length, is_nameable }
 import ./trades { Symbol }
 import ./visits { Cursor }
 
 pub const max_periods = 10_000
+const max_rows = 10_000
 
 // One stock's periods of one length, which start from `from` up to but not including `to`.
 pub data Window { symbol: Symbol, length: Length, from: Moment, to: Moment } where from < to
 
-pub type Request = bars(Window) | changes(Window, since: Cursor) | gaps | status
+// The times that a request names. It doesn't include `to`.
+pub data Range { from: Moment, to: Moment } where from < to
+
+pub type Request = bars(Window) | changes(Window, since: Cursor) | calendar(Range) | gaps | status
 
 // A case's name is the word after ERR in the reply.
-pub type Refusal = command | symbol | length | time | range | cursor
+pub type Refusal = command | symbol | length | time | range | cursor | calendar
 
 pub fn parse(line: [u8]) -> Request fails Refusal {
   claim if succeeds and result is :bars(window) | :changes(window, _) { window.is_aligned() }
@@ -25,6 +30,7 @@ pub fn parse(line: [u8]) -> Request fails Refusal {
     ["CHANGES", symbol, length, from, to, cursor] => {
       :changes(parse_window(symbol, length, from, to), Cursor.parse(cursor) else fail :cursor)
     }
+    ["CALENDAR", from, to] => :calendar(parse_range(from, to))
     ["GAPS"] => :gaps
     ["STATUS"] => :status
     else => fail :command
@@ -35,13 +41,25 @@ fn parse_window(symbol: Str, label: Str, from: Str, to: Str) -> Window fails Ref
   claim if succeeds { result.is_aligned() }
 
   length = Length.from_label(label) else fail :length
-  begin = time.parse(from) else fail :time
-  end = time.parse(to) else fail :time
-  start = length.start_of(begin)
-  if end <= begin { fail :range }
-  window = Window { symbol: Symbol.of(symbol) else fail :symbol, length, from: start, to: end }
+  range = parse_range(from, to)
+  start = length.start_of(range.from)
+  window = Window { symbol: Symbol.of(symbol) else fail :symbol, length, from: start, to: range.to }
   if window.period_count() > max_periods { fail :range }
   window
+}
+
+fn parse_range(from: Str, to: Str) -> Range fails Refusal {
+  begin = time.parse(from) else fail :time
+  end = time.parse(to) else fail :time
+  if end <= begin { fail :range }
+  Range { from: begin, to: end }
+}
+
+pub fn Range.rows(self, calendar: Calendar) -> List<Row> fails Refusal {
+  if not calendar.reaches(@from) { fail :calendar }
+  rows = calendar.rows_between(@from, @to)
+  if rows.size > max_rows { fail :range }
+  rows
 }
 
 pub fn Window.period_count(self) -> Int {

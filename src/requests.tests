@@ -1,3 +1,5 @@
+import ./calendar
+
 fn outcome(line: Str) -> Text {
   request = parse(line) catch refusal { return refusal.name }
   :bars(window) = request else return "another request"
@@ -17,4 +19,36 @@ test outcome {
   "CHANGES A 1m 2027-01-08T14:31:00Z 2027-01-08T14:35:00Z 7" => "cursor"
   "BARS A 1m"             => "command"
   ""                      => "command"
+}
+
+// This is open for every other minute of 2027, until it has 10,001 rows.
+fn alternate_minutes() -> Calendar {
+  new_year = time.parse("2027-01-01T00:00:00Z") else panic("that's a time")
+  rows = List.filled_by(10_001, index => {
+    open = new_year + 2m * index
+    "{time.date(open)},{open},{open + 1m}"
+  })
+
+  calendar.parse("day,open,close\n{rows.join("\n")}") catch _ { panic("that's a calendar") }
+}
+
+fn calendar_outcome(line: Str) -> Text {
+  {
+    :calendar(range) = parse(line) else return "another request"
+    "{range.rows(alternate_minutes()).size} rows"
+  } catch refusal {
+    refusal.name
+  }
+}
+
+test calendar_outcome {
+  "CALENDAR 0000-01-01T00:00:00Z 2027-01-01T00:00:00Z"               => "0 rows"
+  "CALENDAR 2027-01-01T00:00:59.999999Z 2027-01-01T00:02:00.000001Z" => "2 rows"
+  "CALENDAR 2027-01-01T00:01:00Z 9999-01-01T00:00:00Z"               => "10000 rows"
+  "CALENDAR 2027-01-01T00:00:00Z 9999-01-01T00:00:00Z"               => "range"
+  "CALENDAR 2027-01-14T21:20:59Z 9999-01-01T00:00:00Z"               => "1 rows"
+  "CALENDAR 2027-01-14T21:21:00Z 9999-01-01T00:00:00Z"               => "calendar"
+  "CALENDAR 2028-01-01T00:00:00Z 2028-01-01T00:00:00Z"               => "range"
+  "CALENDAR 2028-01-01T00:00:00Z tomorrow"                           => "time"
+  "CALENDAR 2027-01-01T00:00:00Z"                                    => "command"
 }

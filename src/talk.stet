@@ -24,7 +24,7 @@ pub fn handle_connection(edit connection: listener.Connection, calendar: Calenda
     line = connection.read_line(max_line_size)
 
     request = requests.parse(line) catch refusal {
-      connection.send("ERR {refusal.name}\n")
+      connection.send(replies.refuse(refusal))
 
       // The client may be speaking another protocol, so its later lines aren't read.
       if refusal is :command { return }
@@ -43,7 +43,9 @@ fn respond(edit connection: listener.Connection, calendar: Calendar, request: Re
   counts = Watch.counts()
   reply = store.read_state(
     database.state(),
-    state => replies.answer(state, calendar, counts, request),
+    state => replies.answer(state, calendar, counts, request) catch refusal {
+      replies.refuse(refusal)
+    },
   ) catch e {
     Log.line("can't read the store: {e}")
     "ERR down\n"
