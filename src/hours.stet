@@ -1,0 +1,53 @@
+// The periods that a calendar divides trading hours into, for a request with HOURS.
+import time
+import ./calendar { Calendar, Row }
+import ./periods { Length }
+
+// The lengths from 1m to 1h divide each row. The others gather whole rows by their `day`.
+pub type HoursLength = part_of_row(Length) | day | week
+
+pub fn HoursLength.from_label(label: Str) -> HoursLength? {
+  if label == "1w" { return :week }
+  length = try Length.from_label(label)
+  if length is :day { :day } else { :part_of_row(length) }
+}
+
+// This lasts from its first open moment to its last close, and may have closed time in between.
+pub data Period { start: Moment, end: Moment }
+
+// Returns the periods that end after `from` and start before `to`, or none if there are too many.
+pub fn HoursLength.periods(
+  self,
+  calendar: Calendar,
+  from: Moment,
+  to: Moment,
+  limit: Size,
+) -> List<Period>? {
+  runs = match self {
+    :part_of_row(length) => return divide(calendar.rows_between(from, to), length, from, to, limit)
+    :day => calendar.rows.chunks_by(row => row.day)
+    :week => calendar.rows.chunks_by(row => row.day.monday())
+  }
+
+  covered = runs
+    .map(run => Period { start: run[0].open, end: run[run.size - 1].close })
+    .filter(period => period.end > from and period.start < to)
+  if covered.size > limit { none } else { covered }
+}
+
+// This stops at the limit, since a long calendar has millions of minutes.
+fn divide(rows: [Row], length: Length, from: Moment, to: Moment, limit: Size) -> List<Period>? {
+  var covered = List<Period>()
+  for row in rows {
+    skipped = (max(from, row.open) - row.open) / length.duration
+    var start = row.open + length.duration * skipped
+    while start < min(row.close, to) {
+      if covered.size == limit { return none }
+      end = min(start + length.duration, row.close)
+      covered.push(Period { start, end })
+      start = end
+    }
+  }
+
+  covered
+}
