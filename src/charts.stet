@@ -41,6 +41,10 @@ pub fn Charts.new() -> Charts {
   Charts {}
 }
 
+pub fn Charts.get(self, length: Length, symbol: Symbol, start: Moment) -> SavedBar {
+  @bars.get((length.key(), symbol, start)) else SavedBar {}
+}
+
 // Returns the bars that start from `from` up to but not including `to`, with their starts.
 pub fn Charts.between(
   self,

@@ -15,6 +15,20 @@ pub fn HoursLength.from_label(label: Str) -> HoursLength? {
 // This lasts from its first open moment to its last close, and may have closed time in between.
 pub data Period { start: Moment, end: Moment }
 
+// Returns the start of each minute of the period's trading hours, in order.
+pub fn Period.open_minutes(self, calendar: Calendar) -> List<Moment> {
+  var minutes = List<Moment>()
+  for row in calendar.rows_between(@start, @end) {
+    var minute = max(row.open, @start)
+    while minute < min(row.close, @end) {
+      minutes.push(minute)
+      minute += 1m
+    }
+  }
+
+  minutes
+}
+
 // Returns the periods that end after `from` and start before `to`, or none if there are too many.
 pub fn HoursLength.periods(
   self,

@@ -896,6 +896,86 @@ fn with_new_york(scenario: fn()) {
   })
 }
 
+fn month(length: Str) -> Text { "ACME {length} 2027-01-01T00:00:00Z 2027-02-01T00:00:00Z" }
+
+// Returns the bars of a request that has to succeed.
+fn listed(request: Str, connection: Str = "chart") -> List<Text> {
+  reply = ask(connection, request)
+  expect reply[0].starts_with("OK {reply.size - 1} ")
+  reply[1..]
+}
+
+test "days and weeks with HOURS count only the trades in trading hours" {
+  with_new_york(() => {
+    expect listed("BARS {month("1d")} HOURS") == [
+      "2027-01-07T14:30:00Z 98 98 98 98 100 1 ok",
+      "2027-01-08T14:30:00Z 100 104 100 102 300 3 ok",
+      "2027-01-11T14:30:00Z 103 103 103 103 100 1 ok",
+    ]
+    expect listed("BARS {month("1w")} HOURS") == [
+      "2027-01-07T14:30:00Z 98 104 98 102 400 4 ok",
+      "2027-01-11T14:30:00Z 103 103 103 103 100 1 ok",
+    ]
+    expect listed("BARS {month("1d")}")[1] == "2027-01-08T00:00:00Z 95 104 90 90 500 5 ok"
+    expect ask("chart", "BARS {month("1w")}") == ["ERR length"]
+  })
+}
+
+test "a request with HOURS covers whole periods, and closed time doesn't count toward its limit" {
+  with_new_york(() => {
+    expect listed("BARS ACME 1h {at("15:00:00")} {at("20:31:00")} HOURS") == [
+      "2027-01-08T14:30:00Z 100 104 100 104 200 2 ok",
+      "2027-01-08T20:30:00Z 102 102 102 102 100 1 ok",
+    ]
+    expect ask("chart", "BARS ACME 1d {at("21:00:00")} {january("11T14:30:00")} HOURS")
+      == ["OK 0 {cursor_now()} 2027-01-11T14:30:00Z"]
+    expect listed("BARS {month("1m")} HOURS").size == 5
+    expect ask("chart", "BARS {month("1m")}") == ["ERR range"]
+    expect ask("chart", "BARS ACME 1d {january("11T21:00:00")} {january("31T00:00:00")} HOURS")
+      == ["ERR calendar"]
+  })
+}
+
+test "a day may open on the day before in UTC, and each row's periods run from its own open" {
+  with_server(() => {
+    start_with_calendar([
+      "2027-01-08,2027-01-08T10:00:00+11:00,2027-01-08T16:00:00+11:00",
+      "2027-01-11,2027-01-11T10:00:00+11:00,2027-01-11T12:00:00+11:00",
+      "2027-01-11,2027-01-11T13:07:00+11:00,2027-01-11T16:00:00+11:00",
+    ])
+    feed("A", [
+      january_trade(1, "08T04:00:00", 19),
+      january_trade(2, "10T23:10:00", 20),
+      january_trade(3, "11T01:30:00", 50),
+      january_trade(4, "11T02:13:00", 21),
+    ])
+    for length in ["1d", "1w"] {
+      expect listed("BARS {month(length)} HOURS") == [
+        "2027-01-07T23:00:00Z 19 19 19 19 100 1 ok",
+        "2027-01-10T23:00:00Z 20 21 20 21 200 2 ok",
+      ]
+    }
+
+    expect listed("BARS {month("5m")} HOURS").last() == "2027-01-11T02:12:00Z 21 21 21 21 100 1 ok"
+  })
+}
+
+test "a calendar may hold the earliest and latest times" {
+  with_server(() => {
+    start_with_calendar([
+      "0000-01-01,0000-01-01T00:00:00Z,0000-01-02T00:00:00Z",
+      "0000-01-03,0000-01-02T00:00:00Z,0000-01-03T00:00:00Z",
+      "9999-12-31,9999-12-31T00:00:00Z,9999-12-31T23:59:00Z",
+    ])
+    feed("A", ["2 9999-12-31T23:58:59Z TRADE ACME 9999-12-31T23:58:59Z 10 100 regular"])
+    expect listed("BARS ACME 1w 0000-01-01T00:00:00Z 9999-12-31T23:59:59Z HOURS") == [
+      "0000-01-01T00:00:00Z - - - - 0 0 incomplete",
+      "0000-01-02T00:00:00Z - - - - 0 0 incomplete",
+      "9999-12-31T00:00:00Z 10 10 10 10 100 1 incomplete",
+    ]
+  })
+}
+
 test "CALENDAR lists the rows that overlap a range, and STATUS gives the last close" {
   with_new_york(() => {
     expect ask("chart", "CALENDAR 2027-01-07T21:00:00Z 2027-01-11T14:31:00Z") == [

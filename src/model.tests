@@ -1,5 +1,7 @@
 // A slow, plain model of the bars, written from SPEC.md and README.md. It works each bar out afresh
 // from the messages that have arrived, and calls none of the program's functions.
+import time
+import ./calendar { Row }
 import ./messages { Message }
 import ./trades { Price, Trade }
 
@@ -72,30 +74,69 @@ fn Model.is_near_conflict(self, start: Moment, end: Moment) -> Bool {
 
 pub fn Model.conflict_count(self) -> Size { Set.of(@dropped.map(message => message.number)).size }
 
+// Each part has a start and an end. Returns none if there's no bar to show.
+fn Model.bar_of(self, counted: [Trade], parts: [(Moment, Moment)]) -> Shown? {
+  inside = counted.filter(trade => parts.any(((start, end)) => start <= trade.time < end))
+  prices = inside.filter(trade => @price_kinds.has(trade.kind)).map(trade => trade.price)
+  ranked = prices.sorted()
+  last = prices.size - 1
+  is_incomplete = parts.any(
+    ((start, end)) => @is_under_gap(start, end) or @is_near_conflict(start, end)
+  ) or inside.any(trade => not @price_kinds.has(trade.kind) and not @volume_kinds.has(trade.kind))
+  if inside.is_empty() and not is_incomplete { return none }
+  Shown {
+    start: parts[0].0,
+    prices: if last < 0 { [] } else { [prices[0], ranked[last], ranked[0], prices[last]] },
+    volume: inside.sum(trade => Int(trade.shares)),
+    trades: inside.size,
+    is_incomplete,
+  }
+}
+
 // `from` has to be the start of a period.
 pub fn Model.bars(self, symbol: Str, length: Duration, from: Moment, to: Moment) -> List<Shown> {
   counted = @trades().filter(trade => trade.symbol == symbol)
   var shown = List<Shown>(), start = from
   while start < to {
-    inside = counted.filter(trade => start <= trade.time < start + length)
-    prices = inside.filter(trade => @price_kinds.has(trade.kind)).map(trade => trade.price)
-    ranked = prices.sorted()
-    last = prices.size - 1
-    is_incomplete = @is_under_gap(start, start + length)
-      or @is_near_conflict(start, start + length)
-      or inside.any(trade => not @price_kinds.has(trade.kind) and not @volume_kinds.has(trade.kind))
-    if is_incomplete or not inside.is_empty() {
-      shown.push(Shown {
-        start,
-        prices: if last < 0 { [] } else { [prices[0], ranked[last], ranked[0], prices[last]] },
-        volume: inside.sum(trade => Int(trade.shares)),
-        trades: inside.size,
-        is_incomplete,
-      })
-    }
-
+    if @bar_of(counted, [(start, start + length)]) is some(bar) { shown.push(bar) }
     start += length
   }
 
   shown
+}
+
+// Returns the parts of each period with HOURS.
+fn trading_periods(rows: [Row], label: Str) -> List<List<(Moment, Moment)>> {
+  var by_name = Map<Int, List<(Moment, Moment)>>()
+  for row in rows {
+    day_number = Int(row.day.day_number())
+    if label is "1d" | "1w" {
+      name = if label == "1d" { day_number } else { day_number - row.day.weekday() }
+      by_name.get_or_insert(name, []).push((row.open, row.close))
+      continue
+    }
+
+    length = time.parse_duration(label) else panic("that's a length")
+    var start = row.open
+    while start < row.close {
+      by_name[start.seconds()] = [(start, min(start + length, row.close))]
+      start += length
+    }
+  }
+
+  by_name.values()
+}
+
+pub fn Model.hours_bars(
+  self,
+  rows: [Row],
+  symbol: Str,
+  label: Str,
+  from: Moment,
+  to: Moment,
+) -> List<Shown> {
+  counted = @trades().filter(trade => trade.symbol == symbol)
+  trading_periods(rows, label)
+    .filter(parts => parts.any(part => part.1 > from) and parts.any(part => part.0 < to))
+    .filter_map(parts => @bar_of(counted, parts))
 }

@@ -33,6 +33,8 @@ pub table longer_than(length: Length) -> Length? {
 // Stands for the length in a saved key, where it stays the same if other lengths are added.
 pub fn Length.key(self) -> Int { @duration.seconds() }
 
+pub fn Length.minute_count(self) -> Int { @duration / 1m }
+
 // Returns the start of the period that contains `time`.
 pub fn Length.start_of(self, time: Moment) -> Moment { time.round_down(@duration) }
 

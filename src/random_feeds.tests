@@ -1,6 +1,8 @@
 // Random feeds, with losses, repeats and shuffling. The trades are around a midnight, where a
 // period of every length begins.
 import random
+import time
+import ./calendar { Row }
 import ./messages { Body, Message }
 import ./periods { Length }
 import ./requests { Window }
@@ -134,4 +136,31 @@ pub fn windows_near_trades(feed: [Message]) -> List<Window> {
   }
 
   windows
+}
+
+// The rows open and close near the trades, and often touch. Their days cross the ends of weeks.
+pub fn random_rows(edit rng: random.Rng, spread: Spread) -> List<Row> {
+  var edges =
+    List.filled_by(8, _ => random_time(edit rng, spread).round_down(1m) + 1m * rng.below(2))
+  edges += [midnight - 1m * (11 + rng.below(90)), midnight + 1m * (11 + rng.below(90))]
+  if rng.below(2) == 0 { edges += [midnight - 24h, midnight, midnight + 24h] }
+  edges.sort()
+  edges.dedup()
+
+  var rows = List<Row>(), day = time.date(midnight), day_opened = edges[0]
+  for index in 1..edges.size {
+    if not rows.is_empty() and rng.below(3) == 0 { continue }
+    if edges[index] - day_opened > 24h or rng.below(3) == 0 {
+      day = day.plus_days(1 + rng.below(3)) else panic("that's a date")
+      day_opened = edges[index - 1]
+    }
+
+    rows.push(Row { day, open: edges[index - 1], close: edges[index] })
+  }
+
+  rows
+}
+
+pub fn calendar_text(rows: [Row]) -> Text {
+  "day,open,close\n{rows.map(row => "{row.day},{row.open},{row.close}\n").join("")}"
 }

@@ -2,6 +2,7 @@
 import time
 import ./calendar { Calendar, Row }
 import ./gaps { Gap }
+import ./hours_views
 import ./monitor { Feed, FeedCounts }
 import ./requests { Refusal, Request }
 import ./state { State }
@@ -21,6 +22,7 @@ pub fn answer(
     :changes(window, since) => {
       bar_listing(state, views.changes(state, window, since) else return "ERR stale\n")
     }
+    :hours_bars(window) => bar_listing(state, hours_views.bars(state, calendar, window))
     :calendar(range) => listing(range.rows(calendar).map(row_line))
     :gaps => listing(state.tape.newest_gaps(max_listed_gaps).map(gap_line))
     :status => listing(status_lines(state, calendar, counts))

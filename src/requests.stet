@@ -3,6 +3,7 @@ must only panic explicitly
 
 import time
 import ./calendar { Calendar, Row }
+import ./hours { HoursLength, Period }
 import ./periods { Length, is_nameable }
 import ./trades { Symbol }
 import ./visits { Cursor }
@@ -16,7 +17,16 @@ pub data Window { symbol: Symbol, length: Length, from: Moment, to: Moment } whe
 // The times that a request names. It doesn't include `to`.
 pub data Range { from: Moment, to: Moment } where from < to
 
-pub type Request = bars(Window) | changes(Window, since: Cursor) | calendar(Range) | gaps | status
+// What a request with HOURS names. The calendar says which periods that covers.
+pub data HoursWindow { symbol: Symbol, length: HoursLength, range: Range }
+
+pub type Request =
+  | bars(Window)
+  | changes(Window, since: Cursor)
+  | hours_bars(HoursWindow)
+  | calendar(Range)
+  | gaps
+  | status
 
 // A case's name is the word after ERR in the reply.
 pub type Refusal = command | symbol | length | time | range | cursor | calendar
@@ -29,6 +39,9 @@ pub fn parse(line: [u8]) -> Request fails Refusal {
     ["BARS", symbol, length, from, to] => :bars(parse_window(symbol, length, from, to))
     ["CHANGES", symbol, length, from, to, cursor] => {
       :changes(parse_window(symbol, length, from, to), Cursor.parse(cursor) else fail :cursor)
+    }
+    ["BARS", symbol, length, from, to, "HOURS"] => {
+      :hours_bars(parse_hours_window(symbol, length, from, to))
     }
     ["CALENDAR", from, to] => :calendar(parse_range(from, to))
     ["GAPS"] => :gaps
@@ -48,6 +61,12 @@ fn parse_window(symbol: Str, label: Str, from: Str, to: Str) -> Window fails Ref
   window
 }
 
+fn parse_hours_window(symbol: Str, label: Str, from: Str, to: Str) -> HoursWindow fails Refusal {
+  length = HoursLength.from_label(label) else fail :length
+  range = parse_range(from, to)
+  HoursWindow { symbol: Symbol.of(symbol) else fail :symbol, length, range }
+}
+
 fn parse_range(from: Str, to: Str) -> Range fails Refusal {
   begin = time.parse(from) else fail :time
   end = time.parse(to) else fail :time
@@ -60,6 +79,20 @@ pub fn Range.rows(self, calendar: Calendar) -> List<Row> fails Refusal {
   rows = calendar.rows_between(@from, @to)
   if rows.size > max_rows { fail :range }
   rows
+}
+
+pub fn HoursWindow.periods(self, calendar: Calendar) -> List<Period> fails Refusal {
+  if not calendar.reaches(@range.from) { fail :calendar }
+  @length.periods(calendar, @range.from, @range.to, max_periods) else fail :range
+}
+
+// The most bars that the reply can have.
+pub fn Request.period_count(self, calendar: Calendar) -> Int {
+  match self {
+    :bars(window) | :changes(window, _) => window.period_count()
+    :hours_bars(window) => (window.periods(calendar).size) catch _ { 0 }  // It will be refused.
+    :calendar(_) | :gaps | :status => 0
+  }
 }
 
 pub fn Window.period_count(self) -> Int {

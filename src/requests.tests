@@ -34,8 +34,11 @@ fn alternate_minutes() -> Calendar {
 
 fn calendar_outcome(line: Str) -> Text {
   {
-    :calendar(range) = parse(line) else return "another request"
-    "{range.rows(alternate_minutes()).size} rows"
+    match parse(line) {
+      :calendar(range) => "{range.rows(alternate_minutes()).size} rows"
+      :hours_bars(window) => "{window.periods(alternate_minutes()).size} periods"
+      else => "another request"
+    }
   } catch refusal {
     refusal.name
   }
@@ -51,4 +54,13 @@ test calendar_outcome {
   "CALENDAR 2028-01-01T00:00:00Z 2028-01-01T00:00:00Z"               => "range"
   "CALENDAR 2028-01-01T00:00:00Z tomorrow"                           => "time"
   "CALENDAR 2027-01-01T00:00:00Z"                                    => "command"
+  "BARS A 1m 2027-01-01T00:01:00Z 9999-01-01T00:00:00Z HOURS"        => "10000 periods"
+  "BARS A 1m 2027-01-01T00:00:59Z 9999-01-01T00:00:00Z HOURS"        => "range"
+  "BARS A 1w 0000-01-01T00:00:00Z 9999-01-01T00:00:00Z HOURS"        => "3 periods"
+  "BARS A 1w 2027-01-14T21:21:00Z 9999-01-01T00:00:00Z HOURS"        => "calendar"
+  "BARS A 1d 2028-01-01T00:00:00Z 2028-01-01T00:00:00Z HOURS"        => "range"
+  "BARS A 2m 2028-01-01T00:00:00Z 2029-01-01T00:00:00Z HOURS"        => "length"
+  "BARS ? 1m 2028-01-01T00:00:00Z 2029-01-01T00:00:00Z HOURS"        => "symbol"
+  "BARS A 1m 2028-01-01T00:00:00Z tomorrow HOURS"                    => "time"
+  "BARS A 1m 2027-01-01T00:00:00Z 2027-01-02T00:00:00Z hours"        => "command"
 }

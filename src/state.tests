@@ -1,14 +1,17 @@
 // These tests deliver random feeds, and compare what charts see with the model.
 import random
+import ./calendar { Calendar }
+import ./hours { HoursLength }
+import ./hours_views
 import ./kinds
 import ./messages { Message }
 import ./model { Model, Shown }
 import ./periods { Length }
 import ./random_feeds {
-  Spread, chained_feed, midnight, orderly_feed, random_batches, symbols, wild_feed,
-  windows_near_trades, with_conflicts,
+  Spread, calendar_text, chained_feed, midnight, orderly_feed, random_batches, random_rows, symbols,
+  wild_feed, windows_near_trades, with_conflicts,
 }
-import ./requests { Window }
+import ./requests { HoursWindow, Range, Window }
 import ./trades { Dollars, Number, Price, Reach, Trade }
 import ./views { View }
 
@@ -242,6 +245,45 @@ test "an earlier build's bars are repaired, though messages arrive meanwhile" (s
   for window in windows_near_trades(feed) {
     expect fetch(state, window) == model.window(window)
     expect updated_chart(last_visit, state, window) == model.window(window)
+  }
+}
+
+// ## Trading hours
+
+const hours_labels: [Str] = ["1m", "5m", "15m", "1h", "1d", "1w"]
+
+// Half of these are the whole calendar. The others begin just beside a row's open, or well past it.
+fn random_range(edit rng: random.Rng, exchange: Calendar) -> Range {
+  if rng.below(2) == 0 { return Range { from: midnight - 48h, to: midnight + 48h } }
+  row = exchange.rows[rng.below(exchange.rows.size)]
+  from = row.open + (row.close - row.open) / 2 * rng.below(2) + 1us * (rng.below(3) - 1)
+  Range { from, to: from + 1us + 1m * rng.below(30) }
+}
+
+fn hours_window(symbol: Str, label: Str, range: Range) -> HoursWindow {
+  HoursWindow { symbol, length: HoursLength.from_label(label) else panic("that's a length"), range }
+}
+
+fn fetch_hours(state: State, exchange: Calendar, window: HoursWindow) -> List<Shown> {
+  hours_views.bars(state, exchange, window).map(as_shown)
+}
+
+test "the bars with HOURS agree with the model, for any calendar" (seed: u64) {
+  set_time_limit(120s)
+  var rng = random.new(seed)
+  var (state, model) = start(look_back: 30s * rng.below(4), look_ahead: 30s * rng.below(3))
+  spread = each(Spread.all)
+  feed = with_conflicts(edit rng, wild_feed(edit rng, spread), spread)
+  rows = random_rows(edit rng, spread)
+  exchange = calendar.parse(calendar_text(rows))
+  for batch in random_batches(edit rng, feed) + [copy feed] {
+    deliver(edit state, edit model, batch)
+    for label in hours_labels {
+      symbol = symbols[rng.below(symbols.size)]
+      range = random_range(edit rng, exchange)
+      expect fetch_hours(state, exchange, hours_window(symbol, label, range))
+        == model.hours_bars(rows, symbol, label, range.from, range.to)
+    }
   }
 }
 

@@ -36,9 +36,7 @@ pub fn handle_connection(edit connection: listener.Connection, calendar: Calenda
 }
 
 fn respond(edit connection: listener.Connection, calendar: Calendar, request: Request) {
-  if request is :bars(window) | :changes(window, _) {
-    connection.reserve_memory(window.period_count() * memory_per_bar)
-  }
+  connection.reserve_memory(request.period_count(calendar) * memory_per_bar)
 
   counts = Watch.counts()
   reply = store.read_state(
