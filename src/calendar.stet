@@ -1,6 +1,8 @@
 // The exchange's calendar, which says when it's open.
+import codec
 import csv
 import settings
+import sha256
 import time
 
 // A stretch of trading, which includes its open but not its close. `day` is the exchange's own
@@ -23,6 +25,14 @@ pub fn Calendar.rows_between(self, from: Moment, to: Moment) -> [Row] {
 
 // Whether the calendar goes on past this time. After its end, nobody knows when the exchange opens.
 pub fn Calendar.reaches(self, moment: Moment) -> Bool { @end() is some(end) and moment < end }
+
+// Stands for the rows, however they were written. It's saved, so hashing them in another way would
+// make every cursor stale.
+pub fn Calendar.digest(self) -> Text? {
+  if @rows.is_empty() { return none }
+  lines = @rows.map(row => "{row.day.day_number()} {row.open.seconds()} {row.close.seconds()}\n")
+  codec.hex(sha256.sha256(lines.join("")))
+}
 
 // ## Reading the table
 

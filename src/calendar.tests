@@ -52,5 +52,17 @@ test "a row that can't be read is named by its line, which counts blank ones" {
 test "the same rows can be written with any offset, quotes or line ending" {
   written =
     "\u{feff}day,open,close\r\n\"2027-01-08\",2027-01-08T09:30:00.0-05:00,2027-01-09T02:45:00+05:45"
-  expect parse(written).rows == parse(table_of("08 08T14:30 08T21:00")).rows
+  plain = parse(table_of("08 08T14:30 08T21:00"))
+  expect parse(written).rows == plain.rows
+  expect parse(written).digest() == plain.digest()
+}
+
+test "a change to any part of a row changes the digest" {
+  other = each(
+    "09 08T14:30 08T21:00",
+    "08 08T14:31 08T21:00",
+    "08 08T14:30 08T21:01",
+    "08 08T14:30 08T15:00; 08 08T15:00 08T21:00",
+  )
+  expect parse(table_of(other)).digest() != parse(table_of("08 08T14:30 08T21:00")).digest()
 }

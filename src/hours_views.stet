@@ -7,10 +7,19 @@ import ./requests { HoursWindow, Refusal }
 import ./state { State }
 import ./trades { Symbol }
 import ./views { View }
+import ./visits { Cursor }
 
 // A period with no trades is left out, unless it's incomplete.
 pub fn bars(state: State, calendar: Calendar, window: HoursWindow) -> List<View> fails Refusal {
   every_period(state, calendar, window).filter(view => view.bar.trades > 0 or view.is_incomplete)
+}
+
+// Includes the periods that have become empty. Returns none if the cursor is from other data, or
+// from before the calendar last changed.
+pub fn changes(state: State, calendar: Calendar, window: HoursWindow, since: Cursor) -> List<View>?
+    fails Refusal {
+  if not state.accepts_with_hours(since) { return none }
+  every_period(state, calendar, window).filter(view => view.changed_in > since.version)
 }
 
 fn every_period(state: State, calendar: Calendar, window: HoursWindow) -> List<View> fails Refusal {

@@ -70,6 +70,7 @@ fn main() {
       tx.allow_when_full()  // so that charts can still read
       state.begin_run(Random.below(1 << 48).hex(12))
       state.set_kinds(kinds_table)
+      state.set_calendar(exchange.digest())
       state.set_reach(Reach { back: options.look_back, ahead: options.look_ahead })
     })
 

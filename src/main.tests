@@ -905,6 +905,10 @@ fn listed(request: Str, connection: Str = "chart") -> List<Text> {
   reply[1..]
 }
 
+fn hours_changes(length: Str, cursor: Str, connection: Str = "chart") -> List<Text> {
+  listed("CHANGES {month(length)} {cursor} HOURS", connection)
+}
+
 test "days and weeks with HOURS count only the trades in trading hours" {
   with_new_york(() => {
     expect listed("BARS {month("1d")} HOURS") == [
@@ -960,6 +964,80 @@ test "a day may open on the day before in UTC, and each row's periods run from i
   })
 }
 
+test "a chart is told when a correction moves a trade out of hours, and not of one outside them" {
+  with_new_york(() => {
+    cursor = cursor_now()
+    feed("A", ["9 {january("11T14:31:00")} CORRECT 5 ACME {at("21:00:30")} 102 100 regular"])
+    expect hours_changes("1h", cursor) == ["2027-01-08T20:30:00Z - - - - 0 0 ok"]
+    expect hours_changes("1d", cursor) == ["2027-01-08T14:30:00Z 100 104 100 104 200 2 ok"]
+
+    later = cursor_now()
+    feed("A", [january_trade(10, "11T14:29:59.999999", 1), january_trade(11, "11T21:00:00", 1)])
+    for length in ["1m", "1h", "1d", "1w"] { expect hours_changes(length, later) == [] }
+  })
+}
+
+test "a gap that stays outside trading hours marks no bar with HOURS" {
+  with_new_york(() => {
+    feed("A", ["9 {january("11T21:01:00")} HEARTBEAT", "11 {january("11T22:00:00")} HEARTBEAT"])
+    expect listed("BARS {month("1d")} HOURS")[2] == "2027-01-11T14:30:00Z 103 103 103 103 100 1 ok"
+    expect listed("BARS {month("1d")}").last()
+      == "2027-01-11T00:00:00Z 103 103 103 103 100 1 incomplete"
+  })
+}
+
+test "a gap that reaches the last open minute marks its bars with HOURS, until it's filled" {
+  with_new_york(() => {
+    feed("A", ["9 {january("11T21:00:59")} HEARTBEAT", "11 {january("11T22:00:00")} HEARTBEAT"])
+    opening = "2027-01-11T14:30:00Z 103 103 103 103 100 1"
+    closing = "2027-01-11T20:30:00Z - - - - 0 0"
+    expect listed("BARS {month("1d")} HOURS").last() == "{opening} incomplete"
+    expect listed("BARS {month("1w")} HOURS").last() == "{opening} incomplete"
+    expect listed("BARS {month("1h")} HOURS")[3..] == ["{opening} ok", "{closing} incomplete"]
+
+    cursor = cursor_now()
+    feed("B", ["10 {january("11T21:30:00")} HEARTBEAT"])
+    expect hours_changes("1d", cursor) == ["{opening} ok"]
+    expect hours_changes("1w", cursor) == ["{opening} ok"]
+    expect hours_changes("1h", cursor) == ["{closing} ok"]
+  })
+}
+
+test "a new calendar applies at once, and makes earlier cursors stale only with HOURS" {
+  with_new_york(() => {
+    cursor = cursor_now()
+    plain = listed("BARS {month("1d")}")
+    start_with_calendar([
+      "2027-01-07,2027-01-07T14:30:00Z,2027-01-07T21:00:00Z",
+      "2027-01-08,2027-01-08T14:30:00Z,2027-01-08T21:00:00Z",
+      "2027-01-11,2027-01-11T14:30:00Z,2027-01-11T21:00:00Z",
+    ])
+    expect hours_changes("1d", cursor, "same") == []
+
+    start_with_calendar([thursday, friday.replace("16:00", "13:00"), monday])
+    expect listed("BARS {month("1d")} HOURS", "early")[1]
+      == "2027-01-08T14:30:00Z 100 104 100 104 200 2 ok"
+    expect ask("early", "CHANGES {month("1d")} {cursor} HOURS") == ["ERR stale"]
+    expect listed("CHANGES {month("1d")} {cursor}", "early") == []
+    expect listed("BARS {month("1d")}", "early") == plain
+    expect hours_changes("1d", cursor_in(ask("early", "BARS {month("1d")} HOURS")), "early") == []
+
+    start(arguments(look_back: "1m"))
+    newest = cursor_in(ask("without", "BARS {month("1d")}"))
+    expect ask("without", "BARS {month("1d")} HOURS") == ["ERR calendar"]
+    expect ask("without", "CHANGES {month("1d")} {newest} HOURS") == ["ERR calendar"]
+    expect ask("without", "CHANGES {month("1d")} {cursor} HOURS") == ["ERR stale"]
+    expect ask("without", "CALENDAR {at("00:00:00")} {at("23:00:00")}") == ["ERR calendar"]
+    expect ask("without", "STATUS").has("calendar_end -")
+
+    start_with_calendar([thursday, friday, monday])
+    for earlier in [cursor, newest] {
+      expect ask("again", "CHANGES {month("1d")} {earlier} HOURS") == ["ERR stale"]
+      expect listed("CHANGES {month("1d")} {earlier}", "again") == []
+    }
+  })
+}
+
 test "a calendar may hold the earliest and latest times" {
   with_server(() => {
     start_with_calendar([
@@ -1005,7 +1083,7 @@ test "a bad calendar stops the server, which names the line and leaves the data 
     expect since.was_logged("--calendar: line 3")
 
     start_with_calendar([thursday, friday, monday])
-    expect changes("1m", cursor, "after") == []
+    expect hours_changes("1m", cursor, "after") == []
   })
 }
 

@@ -23,6 +23,10 @@ pub fn answer(
       bar_listing(state, views.changes(state, window, since) else return "ERR stale\n")
     }
     :hours_bars(window) => bar_listing(state, hours_views.bars(state, calendar, window))
+    :hours_changes(window, since) => {
+      changed = hours_views.changes(state, calendar, window, since) else return "ERR stale\n"
+      bar_listing(state, changed)
+    }
     :calendar(range) => listing(range.rows(calendar).map(row_line))
     :gaps => listing(state.tape.newest_gaps(max_listed_gaps).map(gap_line))
     :status => listing(status_lines(state, calendar, counts))

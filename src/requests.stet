@@ -24,6 +24,7 @@ pub type Request =
   | bars(Window)
   | changes(Window, since: Cursor)
   | hours_bars(HoursWindow)
+  | hours_changes(HoursWindow, since: Cursor)
   | calendar(Range)
   | gaps
   | status
@@ -42,6 +43,10 @@ pub fn parse(line: [u8]) -> Request fails Refusal {
     }
     ["BARS", symbol, length, from, to, "HOURS"] => {
       :hours_bars(parse_hours_window(symbol, length, from, to))
+    }
+    ["CHANGES", symbol, length, from, to, cursor, "HOURS"] => {
+      window = parse_hours_window(symbol, length, from, to)
+      :hours_changes(window, Cursor.parse(cursor) else fail :cursor)
     }
     ["CALENDAR", from, to] => :calendar(parse_range(from, to))
     ["GAPS"] => :gaps
@@ -90,7 +95,9 @@ pub fn HoursWindow.periods(self, calendar: Calendar) -> List<Period> fails Refus
 pub fn Request.period_count(self, calendar: Calendar) -> Int {
   match self {
     :bars(window) | :changes(window, _) => window.period_count()
-    :hours_bars(window) => (window.periods(calendar).size) catch _ { 0 }  // It will be refused.
+    :hours_bars(window) | :hours_changes(window, _) => {
+      (window.periods(calendar).size) catch _ { 0 }  // It will be refused.
+    }
     :calendar(_) | :gaps | :status => 0
   }
 }

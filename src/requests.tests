@@ -36,7 +36,8 @@ fn calendar_outcome(line: Str) -> Text {
   {
     match parse(line) {
       :calendar(range) => "{range.rows(alternate_minutes()).size} rows"
-      :hours_bars(window) => "{window.periods(alternate_minutes()).size} periods"
+      :hours_bars(window) | :hours_changes(window, _) =>
+        "{window.periods(alternate_minutes()).size} periods"
       else => "another request"
     }
   } catch refusal {
@@ -63,4 +64,7 @@ test calendar_outcome {
   "BARS ? 1m 2028-01-01T00:00:00Z 2029-01-01T00:00:00Z HOURS"        => "symbol"
   "BARS A 1m 2028-01-01T00:00:00Z tomorrow HOURS"                    => "time"
   "BARS A 1m 2027-01-01T00:00:00Z 2027-01-02T00:00:00Z hours"        => "command"
+  "CHANGES A 1w 2027-01-01T00:00:00Z 2027-01-02T00:00:00Z a-7 HOURS" => "1 periods"
+  "CHANGES A 1w 2028-01-01T00:00:00Z 2029-01-01T00:00:00Z 7 HOURS"   => "cursor"
+  "CHANGES A 1d 2027-01-01T00:00:00Z 2027-01-02T00:00:00Z HOURS"     => "cursor"
 }

@@ -12,7 +12,7 @@ import ./monitor { Warning }
 import ./periods { Length, is_nameable }
 import ./tape { Consequences, Tape }
 import ./trades { Number, Reach, Symbol }
-import ./visits { History }
+import ./visits { Cursor, History, Version }
 
 pub type State {
   pub readonly tape: Tape = Tape(),
@@ -22,6 +22,8 @@ pub type State {
   pub readonly history: History = History(),
   look_back: Duration = 0s,
   look_ahead: Duration = 0s,  // Data that was saved without this was marked with none.
+  pub readonly calendar_digest: Text? = none,
+  pub readonly calendar_changed_in: Version = 0,
 }
 
 pub State is store.Tables
@@ -57,6 +59,18 @@ pub fn State.set_kinds(edit self, kinds: Kinds) {
   claim @follows(old self)
 
   @charts.set_kinds(kinds)
+}
+
+// No bar is saved for a calendar, so all that a new one changes is which cursors are good.
+pub fn State.set_calendar(edit self, digest: Text?) {
+  if digest == @calendar_digest { return }
+  @calendar_digest = digest
+  @calendar_changed_in = @history.next_version()
+}
+
+// Returns whether the bars with HOURS were once as this cursor saw them, under today's calendar.
+pub fn State.accepts_with_hours(self, cursor: Cursor) -> Bool {
+  @history.includes(cursor) and cursor.version >= @calendar_changed_in
 }
 
 pub fn State.is_recounting(self) -> Bool { @tape.is_merging() or @charts.is_recounting() }

@@ -1,6 +1,6 @@
 // These tests deliver random feeds, and compare what charts see with the model.
 import random
-import ./calendar { Calendar }
+import ./calendar { Calendar, Row }
 import ./hours { HoursLength }
 import ./hours_views
 import ./kinds
@@ -14,6 +14,7 @@ import ./random_feeds {
 import ./requests { HoursWindow, Range, Window }
 import ./trades { Dollars, Number, Price, Reach, Trade }
 import ./views { View }
+import ./visits { Cursor }
 
 fn configure(edit state: State, model: Model) {
   rows =
@@ -66,14 +67,19 @@ fn Model.window(self, window: Window) -> List<Shown> {
   @bars(window.symbol, window.length.duration, window.from, window.to)
 }
 
-// Returns what a chart has after it fetches a window from `before`, and then asks `after` for the
-// changes.
-fn updated_chart(before: State, after: State, window: Window) -> List<Shown> {
-  var chart = Map.of(fetch(before, window), bar => (bar.start, bar))
-  changes = views.changes(after, window, before.history.now) else panic("the cursor is stale")
+// Returns what a chart has once it has applied these changes to its bars.
+fn updated(fetched: [Shown], changes: [View]) -> List<Shown> {
+  var chart = Map.of(fetched, bar => (bar.start, bar))
   for view in changes { chart[view.start] = as_shown(view) }
 
   chart.values().filter(bar => bar.trades > 0 or bar.is_incomplete).sorted_by(bar => bar.start)
+}
+
+// Returns what a chart has after it fetches a window from `before`, and then asks `after` for the
+// changes.
+fn updated_chart(before: State, after: State, window: Window) -> List<Shown> {
+  changes = views.changes(after, window, before.history.now) else panic("the cursor is stale")
+  updated(fetch(before, window), changes)
 }
 
 fn compare_after_each_batch(edit rng: random.Rng, feed: List<Message>, windows: [Window]) {
@@ -268,21 +274,44 @@ fn fetch_hours(state: State, exchange: Calendar, window: HoursWindow) -> List<Sh
   hours_views.bars(state, exchange, window).map(as_shown)
 }
 
-test "the bars with HOURS agree with the model, for any calendar" (seed: u64) {
+test "the bars and changes with HOURS agree with the model, as calendars change" (seed: u64) {
   set_time_limit(120s)
   var rng = random.new(seed)
   var (state, model) = start(look_back: 30s * rng.below(4), look_ahead: 30s * rng.below(3))
   spread = each(Spread.all)
   feed = with_conflicts(edit rng, wild_feed(edit rng, spread), spread)
-  rows = random_rows(edit rng, spread)
-  exchange = calendar.parse(calendar_text(rows))
+  var rows = List<Row>(), visits = List<State>(), stale = List<Cursor>()
   for batch in random_batches(edit rng, feed) + [copy feed] {
+    if rows.is_empty() or rng.below(4) == 0 {
+      replacement = random_rows(edit rng, spread)
+      if replacement != rows {
+        stale += visits.map(visit => visit.history.now) + [state.history.now]
+        visits.clear()
+      }
+
+      rows = replacement
+    }
+
+    exchange = calendar.parse(calendar_text(rows))
+    state.set_calendar(exchange.digest())
+    visits.push(copy state)
     deliver(edit state, edit model, batch)
+    if rng.below(4) == 0 {
+      model.look_back = 30s * rng.below(4)
+      configure(edit state, model)
+    }
+
+    last_visit = visits[rng.below(visits.size)]
     for label in hours_labels {
-      symbol = symbols[rng.below(symbols.size)]
       range = random_range(edit rng, exchange)
-      expect fetch_hours(state, exchange, hours_window(symbol, label, range))
-        == model.hours_bars(rows, symbol, label, range.from, range.to)
+      window = hours_window(symbols[rng.below(symbols.size)], label, range)
+      expected = model.hours_bars(rows, window.symbol, label, range.from, range.to)
+      expect fetch_hours(state, exchange, window) == expected
+      expect hours_views.changes(state, exchange, window, last_visit.history.now) is some(changes)
+        and updated(fetch_hours(last_visit, exchange, window), changes) == expected
+      for cursor in stale {
+        expect hours_views.changes(state, exchange, window, cursor) is none
+      }
     }
   }
 }
