@@ -1038,6 +1038,58 @@ test "a new calendar applies at once, and makes earlier cursors stale only with 
   })
 }
 
+test "while a correction moves a trade between two hours, charts with HOURS count it once" {
+  with_new_york(() => {
+    line = "9 {january("11T14:31:00")} CORRECT 5 ACME {at("15:00:00")} 102 100 regular"
+    (_, replies) = simulate(
+      only: [],
+      () => tasks.all(
+        () => tasks.map(["A", "B"], name => feed(name, [line])),
+        () => tasks.map(["one", "two"], name => ask(name, "BARS {month("1d")} HOURS")),
+      ),
+    )
+
+    before = "2027-01-08T14:30:00Z 100 104 100 102 300 3 ok"
+    after = "2027-01-08T14:30:00Z 100 104 100 104 300 3 ok"
+    for reply in replies {
+      news = hours_changes("1d", cursor_in(reply))
+      expect (reply[2] == before and news == [after]) or (reply[2] == after and news == [])
+    }
+  })
+}
+
+test "whatever fails as a calendar changes, no cursor is accepted under another one" {
+  with_new_york(() => {
+    cursor = cursor_now()
+    early: List<Str> = [thursday, "2027-01-08,2027-01-08T14:30:00Z,2027-01-08T18:00:00Z", monday]
+    write_file("calendar.csv", "day,open,close\n{early.join("\n")}\n")
+    reply = simulate(() => {
+      start([])
+      ask("during", "BARS {month("1d")} HOURS")
+    })
+
+    is_restored = each(false, true)
+    power_loss()
+    if is_restored {
+      start_with_calendar([thursday, friday, monday])
+    } else {
+      start_with_calendar(early)
+    }
+
+    was_shown = reply.size == 4
+    if was_shown or not is_restored {
+      expect ask("after", "CHANGES {month("1d")} {cursor} HOURS") == ["ERR stale"]
+    }
+
+    if was_shown {
+      news = ask("after", "CHANGES {month("1d")} {cursor_in(reply)} HOURS")
+      expect news.size == 1 and news[0].starts_with(if is_restored { "ERR stale" } else { "OK 0 " })
+    }
+
+    expect listed("CHANGES {month("1d")} {cursor}", "after") == []
+  })
+}
+
 test "a calendar may hold the earliest and latest times" {
   with_server(() => {
     start_with_calendar([

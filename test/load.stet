@@ -1,5 +1,5 @@
 // Runs the built server on real sockets: two lossy feeds at volume, a kill, the widest request,
-// many charts at once, and a long chain of corrections.
+// many charts at once, a long chain of corrections, and five years of trading hours.
 import exec
 import io
 import net
@@ -15,6 +15,8 @@ const messages_per_datagram = 100
 const chart_count = 50
 const chain_length = 50_000
 const first_minute = Moment.from_seconds(20_000 * 86_400)
+const trading_weeks = 261
+const first_monday = Moment.from_seconds(18_001 * 86_400)
 
 type Client { connection: net.Conn, lines: streams.LineReader }
 
@@ -92,6 +94,7 @@ fn start_server(port: net.Port) -> exec.Child {
     "--feed-a=127.0.0.1:{port_after(port, 1)}",
     "--feed-b=127.0.0.1:{port_after(port, 2)}",
     "--kinds=kinds.csv",
+    "--calendar=calendar.csv",
     "--look-back=2m",
   ])
   :started(server) = exec.start(command, exec.Start { output: :pipe, error: :inherit })
@@ -147,9 +150,63 @@ fn check_long_chain(port: net.Port) {
   if not client.ask(request).is_empty() { panic("the chain's trade wasn't canceled") }
 }
 
+// Each weekday has two rows. Their odd minutes make a day take many plain bars to cover.
+fn trading_rows() -> List<(Moment, Moment)> {
+  var rows = List<(Moment, Moment)>()
+  for day in 0..trading_weeks * 7 {
+    if day % 7 >= 5 { continue }
+    midnight = first_monday + 24h * day
+    rows.push((midnight + 9h + 31m, midnight + 11h + 59m))
+    rows.push((midnight + 13h + 7m, midnight + 15h + 59m))
+  }
+
+  rows
+}
+
+// One stock trades in each of a day's 320 open minutes, and once more at each close.
+fn send_trading_years(port: net.Port) {
+  var client = Client(port)
+  feed = open_feed(port, 1)
+  var number = message_count + chain_length + 2
+  for index, (open, close) in trading_rows() {
+    var datagram = "", minute = open
+    while minute <= close {
+      number += 1
+      price = if minute == close { 99 } else { 1 + index % 2 }
+      datagram.add("{number} {minute} TRADE YEARS {minute} {price} 100 regular\n")
+      minute += 1m
+    }
+
+    send(feed, datagram)
+    if index % 6 == 5 { client.wait_for_status("messages {number}") }
+  }
+}
+
+fn check_trading_years(port: net.Port) {
+  var client = Client(port)
+  range = "{first_monday} {first_monday + 24h * 7 * trading_weeks}"
+  for (length, days) in [("1d", 1), ("1w", 5)] {
+    began = Clock.monotonic()
+    bars = client.ask("BARS YEARS {length} {range} HOURS")
+    if Clock.monotonic() - began > 1s { panic("five years of bars took over a second") }
+    expected = "T09:31:00Z 1 2 1 2 {32_000 * days} {320 * days} ok"
+    if bars.size * days != trading_weeks * 5 or not bars.all(bar => bar.ends_with(expected)) {
+      panic("the bars with HOURS are wrong")
+    }
+  }
+
+  // This is 31 trading days, and 80 minutes of the next.
+  widest = "{first_monday} {first_monday + 24h * 43 + 10h + 51m}"
+  if client.ask("BARS YEARS 1m {widest} HOURS").size != minutes {
+    panic("the widest request with HOURS is wrong")
+  }
+}
+
 fn main() {
   port = settings.port("PORT") else panic("PORT isn't set")
   io.save("kinds.csv", "kind,affects\nregular,prices\n")
+  rows = trading_rows().map(((open, close)) => "{time.date(open)},{open},{close}\n")
+  io.save("calendar.csv", "day,open,close\n{rows.join("")}")
   first_run = start_server(port)
   send_feeds(port)
   _ = exec.stop(first_run, :kill, 10s)
@@ -157,5 +214,7 @@ fn main() {
   second_run = start_server(port)
   tasks.each_index(chart_count, _ => check_chart(port))
   check_long_chain(port)
+  send_trading_years(port)
+  check_trading_years(port)
   if exec.stop(second_run, :term, 10s) is not :exited(0) { panic("the server didn't stop cleanly") }
 }
