@@ -4,6 +4,7 @@ import csv
 import settings
 import sha256
 import time
+import ./periods { Length }
 
 // A stretch of trading, which includes its open but not its close. `day` is the exchange's own
 // date.
@@ -11,6 +12,7 @@ pub data Row { day: time.Date, open: Moment, close: Moment }
 
 // A server that was given no calendar has one with no rows.
 pub type Calendar { pub readonly rows: List<Row> = [] }
+  claim are_in_order(@rows)
 
 pub fn Calendar.new() -> Calendar { Calendar {} }
 
@@ -19,6 +21,11 @@ pub fn Calendar.end(self) -> Moment? { @rows.last()?.close }
 
 // Returns the rows that close after `from` and open before `to`.
 pub fn Calendar.rows_between(self, from: Moment, to: Moment) -> [Row] {
+  claim are_in_order(result)
+  claim every row: Row {
+    result.has(row) == (@rows.has(row) and row.close > from and row.open < to)
+  }
+
   later = @rows[@rows.partition_point(row => row.close <= from)..]
   later[..later.partition_point(row => row.open < to)]
 }
@@ -52,6 +59,8 @@ BadLine is Shown {
 }
 
 fn read_rows(text: Str) -> List<Row> {
+  claim if succeeds { are_in_order(result) }
+
   var reader = csv.named_reader(text, ','), rows = List<Row>()
   if reader.names != ["day", "open", "close"] {
     fail BadLine { line: reader.line, reason: "the heading must be day,open,close" }
@@ -59,6 +68,8 @@ fn read_rows(text: Str) -> List<Row> {
 
   var day_opened = Moment.epoch()
   while reader.next() {
+    invariant are_in_order(rows)
+
     line = reader.line
     cells = reader.decode<Cells>()
     if not is_on_a_minute(cells.open) or not is_on_a_minute(cells.close) {
@@ -88,4 +99,22 @@ fn read_rows(text: Str) -> List<Row> {
 fn is_on_a_minute(timestamp: time.Timestamp) -> Bool {
   (seconds, nanoseconds) = timestamp.to_parts()
   seconds % 60 == 0 and nanoseconds == 0
+}
+
+// ## What's proved
+
+// The rows are on whole minutes, and none overlaps another.
+pub spec fn are_in_order(rows: [Row]) -> Bool {
+  (every row in rows {
+    row.open < row.close
+      and Length.minute.has_period_at(row.open)
+      and Length.minute.has_period_at(row.close)
+  })
+    and every later in 0..rows.size {
+      every earlier in 0..later { rows[earlier].close <= rows[later].open }
+    }
+}
+
+pub spec fn Calendar.is_open(self, moment: Moment) -> Bool {
+  any row in @rows { row.open <= moment < row.close }
 }

@@ -3,12 +3,12 @@
 // A new trade is merged into its bars. A trade can't be taken out that way, since a bar doesn't
 // know its second highest price. So then its minute is rebuilt from the trades that are left, and
 // each longer bar from the shorter ones inside it.
-part proofs/totals, proofs/repairs, proofs/recounts, proofs/agreement
+part proofs/totals, proofs/repairs, proofs/recounts, proofs/agreement, proofs/minutes
 
 import server/store
 import ./bars { Bar, Sale, Tick, Total, describes }
 import ./kinds { Kinds }
-import ./periods { Length, is_nameable, longer_than, shorter_than }
+import ./periods { Length, are_minutes, is_nameable, longer_than, shorter_than }
 import ./trades { Kind, Number, Price, Revision, Shares, Symbol, Trade, follow_on, revised }
 import ./visits { Version }
 
@@ -42,6 +42,8 @@ pub fn Charts.new() -> Charts {
 }
 
 pub fn Charts.get(self, length: Length, symbol: Symbol, start: Moment) -> SavedBar {
+  claim result == @saved(length, symbol, start)
+
   @bars.get((length.key(), symbol, start)) else SavedBar {}
 }
 

@@ -1,7 +1,7 @@
 // The periods that a calendar divides trading hours into, for a request with HOURS.
 import time
 import ./calendar { Calendar, Row }
-import ./periods { Length }
+import ./periods { Length, are_minutes }
 
 // The lengths from 1m to 1h divide each row. The others gather whole rows by their `day`.
 pub type HoursLength = part_of_row(Length) | day | week
@@ -13,14 +13,43 @@ pub fn HoursLength.from_label(label: Str) -> HoursLength? {
 }
 
 // This lasts from its first open moment to its last close, and may have closed time in between.
-pub data Period { start: Moment, end: Moment }
+pub data Period { start: Moment, end: Moment } where start == Length.minute.start_of(start)
 
 // Returns the start of each minute of the period's trading hours, in order.
 pub fn Period.open_minutes(self, calendar: Calendar) -> List<Moment> {
+  claim are_minutes(result)
+  claim every moment: Moment {
+    result.has(moment)
+      == (Length.minute.has_period_at(moment)
+        and @start <= moment < @end
+        and calendar.is_open(moment))
+  }
+
   var minutes = List<Moment>()
-  for row in calendar.rows_between(@start, @end) {
+  rows = calendar.rows_between(@start, @end)
+  for done, row in rows {
+    invariant are_minutes(minutes)
+    invariant every moment: Moment {
+      minutes.has(moment)
+        == (Length.minute.has_period_at(moment)
+          and @start <= moment < @end
+          and any index in 0..done { rows[index].open <= moment < rows[index].close })
+    }
+
     var minute = max(row.open, @start)
+    spec before = minutes
     while minute < min(row.close, @end) {
+      invariant are_minutes(minutes)
+      invariant minute >= max(row.open, @start) and Length.minute.has_period_at(minute)
+      invariant minute <= row.close
+      invariant every moment in minutes { moment < minute }
+      invariant every moment: Moment {
+        minutes.has(moment)
+          == (before.has(moment)
+            or (Length.minute.has_period_at(moment)
+              and max(row.open, @start) <= moment < min(minute, @end)))
+      }
+
       minutes.push(minute)
       minute += 1m
     }

@@ -1,16 +1,33 @@
 // The bars that a chart sees with HOURS. None of them is saved. Each is added up from plain bars as
 // it's asked for, so a new calendar applies to every trade at once.
+import ./bars { Total }
 import ./calendar { Calendar }
-import ./charts { Charts, SavedBar }
-import ./periods { Length }
+import ./charts { SavedBar }
+import ./hours { Period }
+import ./periods { Length, are_minutes }
 import ./requests { HoursWindow, Refusal }
 import ./state { State }
 import ./trades { Symbol }
 import ./views { View }
-import ./visits { Cursor }
+import ./visits { Cursor, Version }
 
 // A period with no trades is left out, unless it's incomplete.
 pub fn bars(state: State, calendar: Calendar, window: HoursWindow) -> List<View> fails Refusal {
+  claim if succeeds and state.is_valid() {
+    every view in result {
+      any period in window.periods(calendar) {
+        look_of(view) == look_in(state, window.symbol, period, period.open_minutes(calendar))
+      }
+    }
+  }
+
+  claim if succeeds and state.is_valid() {
+    every period in window.periods(calendar) {
+      spec look = look_in(state, window.symbol, period, period.open_minutes(calendar))
+      lists(result, look) == (look.total.trades > 0 or look.is_incomplete)
+    }
+  }
+
   every_period(state, calendar, window).filter(view => view.bar.trades > 0 or view.is_incomplete)
 }
 
@@ -18,21 +35,55 @@ pub fn bars(state: State, calendar: Calendar, window: HoursWindow) -> List<View>
 // from before the calendar last changed.
 pub fn changes(state: State, calendar: Calendar, window: HoursWindow, since: Cursor) -> List<View>?
     fails Refusal {
+  claim (succeeds and result is none) == not state.accepts_with_hours(since)
+  claim if succeeds and result is some(listed) and state.is_valid() {
+    every view in listed {
+      any period in window.periods(calendar) {
+        look_of(view) == look_in(state, window.symbol, period, period.open_minutes(calendar))
+      }
+    }
+  }
+
+  // The cursor was given under this calendar, and whatever looks different since then is listed.
+  claim every earlier: State {
+    if succeeds
+        and result is some(listed)
+        and state.is_valid()
+        and earlier.is_valid()
+        and state.follows(earlier)
+        and since == earlier.history.now {
+      state.calendar_digest == earlier.calendar_digest
+        and every period in window.periods(calendar) {
+          spec minutes = period.open_minutes(calendar)
+          spec now = look_in(state, window.symbol, period, minutes)
+          lists(listed, now) or now == look_in(earlier, window.symbol, period, minutes)
+        }
+    }
+  }
+
   if not state.accepts_with_hours(since) { return none }
   every_period(state, calendar, window).filter(view => view.changed_in > since.version)
 }
 
 fn every_period(state: State, calendar: Calendar, window: HoursWindow) -> List<View> fails Refusal {
-  window.periods(calendar).map(period => {
-    view_of(state, window.symbol, period.start, period.open_minutes(calendar))
-  })
+  claim if succeeds {
+    spec covered = window.periods(calendar)
+    result.size == covered.size and every index, period in covered {
+      is_right(result[index], state, window.symbol, period, period.open_minutes(calendar))
+    }
+  }
+
+  window.periods(calendar).map(period => view_of(state, calendar, window.symbol, period))
 }
 
-fn view_of(state: State, symbol: Symbol, start: Moment, minutes: [Moment]) -> View {
-  saved = add_up(state.charts, symbol, minutes)
+fn view_of(state: State, calendar: Calendar, symbol: Symbol, period: Period) -> View {
+  claim is_right(result, state, symbol, period, period.open_minutes(calendar))
+
+  minutes = period.open_minutes(calendar)
+  saved = add_up(state, symbol, minutes)
   marks = state.marks.of_periods(:minute, minutes)
   View {
-    start,
+    start: period.start,
     bar: saved.bar,
     is_incomplete: marks.any(mark => mark.gaps > 0) or saved.bar.unknown_trades > 0,
     changed_in: max(saved.changed_in, marks.map(mark => mark.changed_in).max() else 0),
@@ -41,11 +92,36 @@ fn view_of(state: State, symbol: Symbol, start: Moment, minutes: [Moment]) -> Vi
 
 // Reading every minute's bar would be too slow for years of them. So this reads the fewest plain
 // bars that cover exactly these minutes, which for a usual day is about ten.
-fn add_up(charts: Charts, symbol: Symbol, minutes: [Moment]) -> SavedBar {
+fn add_up(state: State, symbol: Symbol, minutes: [Moment]) -> SavedBar {
+  proved require are_minutes(minutes)
+
+  claim every shown: State {
+    if is_as_it_was(state, shown, result.changed_in) {
+      result.bar.total() == shown.charts.total_of_minutes(symbol, minutes)
+    }
+  }
+
   var sum = SavedBar {}, done = 0
   while done < minutes.size {
+    invariant 0 <= done <= minutes.size
+    invariant every shown: State {
+      if is_as_it_was(state, shown, sum.changed_in) {
+        sum.bar.total() == shown.charts.total_of_minutes(symbol, minutes[..done])
+      }
+    }
+
     length = longest_at_front(minutes[done..])
-    part = charts.get(length, symbol, minutes[done])
+    part = state.charts.get(length, symbol, minutes[done])
+    spec end = done + length.minute_count()
+    prove every shown: State {
+      if is_as_it_was(state, shown, part.changed_in) {
+        shown.charts.total_of_minutes(symbol, minutes[..end])
+          == shown.charts.total_of_minutes(symbol, minutes[..done]).plus(part.bar.total())
+      }
+    } by {
+      charts.a_bar_stands_for_its_minutes(shown.charts, length, symbol, minutes, done, end)
+    }
+
     sum = SavedBar {
       bar: sum.bar.merge(part.bar),
       changed_in: max(sum.changed_in, part.changed_in),
@@ -59,9 +135,56 @@ fn add_up(charts: Charts, symbol: Symbol, minutes: [Moment]) -> SavedBar {
 
 // Returns the longest length that has a whole period at the front of these minutes.
 fn longest_at_front(minutes: [Moment]) -> Length {
+  claim 1 <= result.minute_count() <= minutes.size
+  claim result.start_of(minutes[0]) == minutes[0]
+  claim minutes[result.minute_count() - 1] == minutes[0] + result.duration - 1m
+
   start = minutes[0]
   Length.all.last_where(length => {
     last = minutes.get(length.minute_count() - 1)
     length.start_of(start) == start and last == start + length.duration - 1m
   }) else panic("a calendar's times are on whole minutes")
+}
+
+// ## What's proved
+
+// What a chart sees of a bar.
+spec data Look { start: Moment, total: Total, is_incomplete: Bool }
+
+spec fn look_of(view: View) -> Look {
+  Look { start: view.start, total: view.bar.total(), is_incomplete: view.is_incomplete }
+}
+
+spec fn lists(listed: [View], look: Look) -> Bool {
+  any view in listed { look_of(view) == look }
+}
+
+// A period's bar is the total of its open minutes' plain bars, and is marked if any of them is.
+spec fn look_in(state: State, symbol: Symbol, period: Period, minutes: [Moment]) -> Look {
+  total = state.charts.total_of_minutes(symbol, minutes)
+  is_marked = any minute in minutes { state.marks.at(:minute, minute).gaps > 0 }
+  Look { start: period.start, total, is_incomplete: is_marked or total.unknown_trades > 0 }
+}
+
+// The view is right for this state, and for any earlier one since which it says it hasn't changed.
+spec fn is_right(
+  view: View,
+  state: State,
+  symbol: Symbol,
+  period: Period,
+  minutes: [Moment],
+) -> Bool {
+  every shown: State {
+    if is_as_it_was(state, shown, view.changed_in) {
+      look_of(view) == look_in(shown, symbol, period, minutes)
+    }
+  }
+}
+
+// What `state` last changed in this version is the same in `shown`, which is either that state or
+// an earlier one that had reached the version.
+spec fn is_as_it_was(state: State, shown: State, changed_in: Version) -> Bool {
+  shown.is_valid()
+    and (identical(shown, state)
+      or (state.follows(shown) and changed_in <= shown.history.now.version))
 }

@@ -98,3 +98,18 @@ pub proof fn the_previous_period_is_adjacent(length: Length, earlier: Moment, st
 
   claim length.has_period_at(start - length.duration) and earlier <= start - length.duration
 }
+
+// These are the starts of minutes, in order and each only once.
+pub spec fn are_minutes(starts: [Moment]) -> Bool {
+  starts.strictly_sorted((a, b) => a < b)
+    and every start in starts { Length.minute.has_period_at(start) }
+}
+
+pub proof fn minutes_are_a_minute_apart(minutes: [Moment], first: Int, last: Int) {
+  require are_minutes(minutes) and 0 <= first <= last < minutes.size
+  decreases last - first
+
+  claim minutes[last].micros() - minutes[first].micros() >= 60_000_000 * (last - first)
+
+  if first < last { minutes_are_a_minute_apart(minutes, first, last - 1) }
+}

@@ -63,6 +63,20 @@ pub fn State.set_kinds(edit self, kinds: Kinds) {
 
 // No bar is saved for a calendar, so all that a new one changes is which cursors are good.
 pub fn State.set_calendar(edit self, digest: Text?) {
+  claim @calendar_digest == digest
+  claim if digest == old @calendar_digest { identical(self, old self) }
+
+  // No chart that doesn't ask for HOURS can tell.
+  claim identical(@charts, old @charts) and identical(@marks, old @marks)
+  claim every cursor: Cursor {
+    if (old @history).includes(cursor) { @history.includes(cursor) }
+  }
+
+  // A chart that's told to start again isn't told so forever.
+  claim if digest != old @calendar_digest { @accepts_with_hours(@history.now) }
+  claim if (old self).is_valid() { @is_valid() }
+  claim @follows(old self)
+
   if digest == @calendar_digest { return }
   @calendar_digest = digest
   @calendar_changed_in = @history.next_version()
@@ -313,10 +327,14 @@ pub proof fn a_mark_reaches_longer_periods(
     or count_conflicts(state.conflicts.all_times(), state.reach(), length, longer) > 0
 }
 
-// Each bar or mark that has changed since `earlier` is newer than any cursor that it gave.
+// Each bar, mark or calendar that has changed since `earlier` is newer than any cursor that it
+// gave.
 pub spec fn State.follows(self, earlier: State) -> Bool {
   seen = earlier.history.now.version
   @history.now.version >= seen
+    and (@calendar_changed_in > seen
+      or (@calendar_changed_in == earlier.calendar_changed_in
+        and @calendar_digest == earlier.calendar_digest))
     and (every length: Length, symbol: Symbol, start: Moment {
       spec saved = @charts.saved(length, symbol, start)
       saved.changed_in > seen or saved == earlier.charts.saved(length, symbol, start)
