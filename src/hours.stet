@@ -13,7 +13,8 @@ pub fn HoursLength.from_label(label: Str) -> HoursLength? {
 }
 
 // This lasts from its first open moment to its last close, and may have closed time in between.
-pub data Period { start: Moment, end: Moment } where start == Length.minute.start_of(start)
+pub data Period { start: Moment, end: Moment }
+  where start == Length.minute.start_of(start) and end == Length.minute.start_of(end)
 
 // Returns the start of each minute of the period's trading hours, in order.
 pub fn Period.open_minutes(self, calendar: Calendar) -> List<Moment> {

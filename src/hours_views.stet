@@ -1,11 +1,11 @@
 // The bars that a chart sees with HOURS. None of them is saved. Each is added up from plain bars as
 // it's asked for, so a new calendar applies to every trade at once.
-import ./bars { Total }
+import ./bars { Sale, Total }
 import ./calendar { Calendar }
 import ./charts { SavedBar }
 import ./hours { Period }
 import ./periods { Length, are_minutes }
-import ./requests { HoursWindow, Refusal }
+import ./requests { HoursWindow, Refusal, Window }
 import ./state { State }
 import ./trades { Symbol }
 import ./views { View }
@@ -164,6 +164,47 @@ spec fn look_in(state: State, symbol: Symbol, period: Period, minutes: [Moment])
   total = state.charts.total_of_minutes(symbol, minutes)
   is_marked = any minute in minutes { state.marks.at(:minute, minute).gaps > 0 }
   Look { start: period.start, total, is_incomplete: is_marked or total.unknown_trades > 0 }
+}
+
+// A bar has each trade that's dated in its period's trading hours, once, and no other.
+pub proof fn a_bar_has_just_the_trades_in_hours(
+  state: State,
+  calendar: Calendar,
+  symbol: Symbol,
+  period: Period,
+) {
+  require state.is_valid() and not state.charts.is_recounting()
+
+  claim {
+    spec minutes = period.open_minutes(calendar)
+    spec sales = state.charts.sales_of_minutes(symbol, minutes)
+    look_in(state, symbol, period, minutes).total.describes(sales) and every sale: Sale {
+      spec dated = sale.tick.time
+      sales.count_of(sale) == Int(
+        state.counts(symbol, sale)
+          and period.start <= dated < period.end
+          and calendar.is_open(dated)
+      )
+    }
+  }
+
+  charts.minutes_have_their_trades(state.charts, symbol, period.open_minutes(calendar))
+}
+
+pub proof fn a_bar_is_incomplete_when_a_minute_is(
+  state: State,
+  symbol: Symbol,
+  period: Period,
+  minutes: [Moment],
+  plain: Window,
+) {
+  require state.is_valid() and not state.charts.is_recounting() and are_minutes(minutes)
+  require plain.symbol == symbol and plain.length is :minute
+
+  claim look_in(state, symbol, period, minutes).is_incomplete
+    == any minute in minutes { views.view_at(state, plain, minute).is_incomplete }
+
+  charts.minutes_have_their_trades(state.charts, symbol, minutes)
 }
 
 // The view is right for this state, and for any earlier one since which it says it hasn't changed.

@@ -1,5 +1,6 @@
 // These tests deliver random feeds, and compare what charts see with the model.
 import random
+import ./bars { Bar }
 import ./calendar { Calendar, Row }
 import ./hours { HoursLength }
 import ./hours_views
@@ -312,6 +313,33 @@ test "the bars and changes with HOURS agree with the model, as calendars change"
       for cursor in stale {
         expect hours_views.changes(state, exchange, window, cursor) is none
       }
+    }
+  }
+}
+
+// This doesn't use the model, since a recount leaves some minutes under each table of kinds.
+test "a bar with HOURS totals the plain 1m bars in its hours, even during a recount" (seed: u64) {
+  set_time_limit(120s)
+  var rng = random.new(seed)
+  var (state, model) = start(look_back: 0s)
+  deliver(edit state, edit model, wild_feed(edit rng, :wide))
+  configure(edit state, Model { ..model, price_kinds: ["novel"], volume_kinds: ["regular"] })
+  state.recount_some(rng.below(30))
+
+  exchange = calendar.parse(calendar_text(random_rows(edit rng, :wide)))
+  range = Range { from: midnight - 48h, to: midnight + 48h }
+  plain = views.bars(state, Window { symbol: "A", length: :minute, from: range.from, to: range.to })
+    .filter(view => exchange.rows.any(row => row.open <= view.start < row.close))
+  for label in hours_labels {
+    shown = hours_views.bars(state, exchange, hours_window("A", label, range))
+    expect shown.sum(view => view.bar.trades) == plain.sum(view => view.bar.trades)
+    for index, view in shown {
+      end = shown.get(index + 1)?.start else range.to
+      inside = plain.filter(minute => view.start <= minute.start < end)
+      var total = Bar {}
+      for minute in inside { total = total.merge(minute.bar) }
+
+      expect view.bar == total and view.is_incomplete == inside.any(minute => minute.is_incomplete)
     }
   }
 }

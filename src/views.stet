@@ -66,7 +66,7 @@ fn every_period(state: State, window: Window) -> List<View> {
 
 // ## What's proved
 
-spec fn view_at(state: State, window: Window, start: Moment) -> View {
+pub spec fn view_at(state: State, window: Window, start: Moment) -> View {
   saved = state.charts.saved(window.length, window.symbol, start)
   mark = state.marks.at(window.length, start)
   View {

@@ -7,6 +7,66 @@ pub spec fn Charts.total_of_minutes(self, symbol: Symbol, minutes: [Moment]) -> 
     .plus(@saved(:minute, symbol, last).bar.total())
 }
 
+pub spec fn Charts.sales_of_minutes(self, symbol: Symbol, minutes: [Moment]) -> [Sale] {
+  last = minutes.last() else return []
+  @sales_of_minutes(symbol, minutes[..minutes.size - 1]) + @sales(symbol, last, last + 1m)
+}
+
+// The total is the bar of the minutes' trades, each counted once, and of no others.
+pub proof fn minutes_have_their_trades(charts: Charts, symbol: Symbol, minutes: [Moment]) {
+  require charts.has_right_bars() and not charts.is_recounting() and are_minutes(minutes)
+  decreases minutes.size
+
+  claim charts.total_of_minutes(symbol, minutes).describes(charts.sales_of_minutes(symbol, minutes))
+  claim every sale: Sale {
+    charts.sales_of_minutes(symbol, minutes).count_of(sale) == Int(
+      has_sale(charts.trades, charts.kinds, symbol, sale)
+        and minutes.has(Length.minute.start_of(sale.tick.time))
+    )
+  }
+
+  claim charts.total_of_minutes(symbol, minutes).unknown_trades >= 0
+  claim (charts.total_of_minutes(symbol, minutes).unknown_trades > 0)
+    == any minute in minutes { charts.saved(:minute, symbol, minute).bar.unknown_trades > 0 }
+
+  if minutes.last() is some(last) {
+    earlier = minutes[..minutes.size - 1]
+    minutes_have_their_trades(charts, symbol, earlier)
+    a_bar_has_its_trades(charts, :minute, symbol, last)
+    bars.adding_describes_both(
+      charts.total_of_minutes(symbol, earlier),
+      charts.sales_of_minutes(symbol, earlier),
+      charts.saved(:minute, symbol, last).bar.total(),
+      charts.sales(symbol, last, last + 1m),
+    )
+  } else {
+    bars.an_empty_bar_has_no_trades()
+  }
+}
+
+// So a longer bar with HOURS is the total of any shorter ones that divide up its minutes.
+pub proof fn minutes_add_up_in_groups(
+  charts: Charts,
+  symbol: Symbol,
+  earlier: [Moment],
+  later: [Moment],
+) {
+  decreases later.size
+
+  claim charts.total_of_minutes(symbol, earlier + later)
+    == charts.total_of_minutes(symbol, earlier).plus(charts.total_of_minutes(symbol, later))
+
+  if later.last() is some(last) {
+    others = later[..later.size - 1]
+    minutes_add_up_in_groups(charts, symbol, earlier, others)
+    bars.totals_add_in_any_order(
+      charts.total_of_minutes(symbol, earlier),
+      charts.total_of_minutes(symbol, others),
+      charts.saved(:minute, symbol, last).bar.total(),
+    )
+  }
+}
+
 // The minutes from `first` up to `end` are all of one period. This holds during a recount too.
 pub proof fn a_bar_stands_for_its_minutes(
   charts: Charts,
