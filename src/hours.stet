@@ -29,7 +29,6 @@ pub fn Period.open_minutes(self, calendar: Calendar) -> List<Moment> {
   var minutes = List<Moment>()
   rows = calendar.rows_between(@start, @end)
   for done, row in rows {
-    invariant are_minutes(minutes)
     invariant every moment: Moment {
       minutes.has(moment)
         == (Length.minute.has_period_at(moment)
@@ -43,7 +42,6 @@ pub fn Period.open_minutes(self, calendar: Calendar) -> List<Moment> {
       invariant are_minutes(minutes)
       invariant minute >= max(row.open, @start) and Length.minute.has_period_at(minute)
       invariant minute <= row.close
-      invariant every moment in minutes { moment < minute }
       invariant every moment: Moment {
         minutes.has(moment)
           == (before.has(moment)

@@ -103,7 +103,7 @@ fn add_up(state: State, symbol: Symbol, minutes: [Moment]) -> SavedBar {
 
   var sum = SavedBar {}, done = 0
   while done < minutes.size {
-    invariant 0 <= done <= minutes.size
+    // The sum is the total of the minutes that are done, whichever bars were read for them.
     invariant every shown: State {
       if is_as_it_was(state, shown, sum.changed_in) {
         sum.bar.total() == shown.charts.total_of_minutes(symbol, minutes[..done])

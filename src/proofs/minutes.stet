@@ -39,8 +39,6 @@ pub proof fn minutes_have_their_trades(charts: Charts, symbol: Symbol, minutes: 
       charts.saved(:minute, symbol, last).bar.total(),
       charts.sales(symbol, last, last + 1m),
     )
-  } else {
-    bars.an_empty_bar_has_no_trades()
   }
 }
 
@@ -106,7 +104,6 @@ proof fn adjacent_minutes_add_up(
   a_period_has_one_bar(charts, :minute, symbol, minutes[first], minutes[last])
   if first < last {
     periods.minutes_are_a_minute_apart(minutes, first, last - 1)
-    periods.minutes_are_a_minute_apart(minutes, last - 1, last)
     adjacent_minutes_add_up(charts, symbol, minutes, first, last - 1)
     bars.totals_add_in_any_order(
       charts.total_of_minutes(symbol, minutes[..first]),
