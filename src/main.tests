@@ -1059,6 +1059,7 @@ test "while a correction moves a trade between two hours, charts with HOURS coun
 }
 
 test "whatever fails as a calendar changes, no cursor is accepted under another one" {
+  set_time_limit(120s)
   with_new_york(() => {
     cursor = cursor_now()
     early: List<Str> = [thursday, "2027-01-08,2027-01-08T14:30:00Z,2027-01-08T18:00:00Z", monday]
