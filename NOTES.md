@@ -1,10 +1,9 @@
 # Notes
 
 ## Open questions
-- **Does CHANGES with HOURS get `ERR stale` or `ERR calendar` when both apply,** as when the calendar has
-  been removed since its cursor? It gets `ERR stale`, since every earlier cursor does, and only an
-  otherwise good request gets `ERR calendar`. The chart's BARS then gets `ERR calendar`. A stale cursor
-  also comes before a window of too many periods, which depends on the calendar too.
+- **Does a gap or a conflict in the closing auction's allowance mark the day's last HOURS bar?** The
+  ticket only adds trades to that bar. It's marked, since the lost message may be the official close,
+  and rule 5 forbids `ok` then. So an HOURS bar can be incomplete though no 1m bar in its hours is.
 
 ## Rules that must always hold
 1. A trade counts once, however often and in whatever order the feeds deliver it, and however its
@@ -19,11 +18,14 @@
 6. A chart that asks what has changed since its last visit misses no change, whether of a bar or
    a mark.
 7. What a chart has been shown isn't lost in a crash.
-8. An HOURS bar is exactly the total of the plain 1m bars in its trading hours, mark included. So a
-   trade outside hours never touches it, and a longer HOURS bar agrees with the shorter ones inside it.
+8. An HOURS bar is exactly the total of the plain 1m bars in its trading hours, mark included, and of
+   the closing trades in any allowance that follows its open minutes. No other trade outside hours ever
+   touches it, and a longer HOURS bar agrees with the shorter ones inside it.
 9. A chart that asks what has changed, with HOURS, misses no change or is told that its cursor is stale,
-   even across a new calendar.
-10. The calendar never changes a bar that's asked for without HOURS.
+   even across a new calendar or a new `--closing-auction`.
+10. Neither the calendar nor `--closing-auction` ever changes a bar that's asked for without HOURS.
+11. With HOURS, a closing trade that's dated in trading hours or in the allowance counts in exactly one
+    bar of each length.
 
 ## Other rules
 - Trades at the same instant go in the order of their originals' numbers.
@@ -59,7 +61,11 @@
 - A row's `day` needn't be near its times. It only says which 1d and 1w periods the row is in.
 - A 1d or 1w period lasts from its first open to its last close, so a request that lies wholly in its
   lunch break or in one of its nights still covers it.
-- Going back to an earlier calendar doesn't make its cursors good again.
+- Going back to an earlier calendar or `--closing-auction` doesn't make its cursors good again.
+- With HOURS, `ERR stale` comes before `ERR calendar`, and before `ERR range` for too many periods.
+- A bad `--closing-auction` stops the server even if there's no calendar.
+- The kind has to be exactly `closing`, in lower case. If the table of kinds lacks it, such a trade in
+  the allowance adds only volume and makes its HOURS bars incomplete. No other unknown kind there does.
 - Until STATUS says `recounting false`, some bars still follow the old table of kinds, or an earlier
   build's reading of a chain of corrections, and aren't marked for that.
 - A chart that's silent for five minutes is disconnected.
