@@ -10,8 +10,12 @@ import ./periods { Length }
 // date.
 pub data Row { day: time.Date, open: Moment, close: Moment }
 
+// How long after a day's last close a closing trade still counts in that day.
+pub type Allowance = Duration
+  where 0s <= it <= 1h and it.micros() % 60_000_000 == 0, "must be whole minutes from 0 to 1h"
+
 // A server that was given no calendar has one with no rows.
-pub type Calendar { pub readonly rows: List<Row> = [] }
+pub type Calendar { pub readonly rows: List<Row> = [], allowance: Allowance = 0s }
   claim are_in_order(@rows)
 
 pub fn Calendar.new() -> Calendar { Calendar {} }
@@ -30,15 +34,28 @@ pub fn Calendar.rows_between(self, from: Moment, to: Moment) -> [Row] {
   later[..later.partition_point(row => row.open < to)]
 }
 
+// Returns how many rows close at or before this time.
+pub fn Calendar.closed_by(self, moment: Moment) -> Size {
+  @rows.partition_point(row => row.close <= moment)
+}
+
+// A row's allowance lasts from its close to this time. Only a day's last row has any.
+pub fn Calendar.allowance_end(self, index: Size) -> Moment {
+  row = @rows[index]
+  next = @rows.get(index + 1) else return row.close + @allowance
+  if next.day == row.day { row.close } else { min(row.close + @allowance, next.open) }
+}
+
 // Whether the calendar goes on past this time. After its end, nobody knows when the exchange opens.
 pub fn Calendar.reaches(self, moment: Moment) -> Bool { @end() is some(end) and moment < end }
 
-// Stands for the rows, however they were written. It's saved, so hashing them in another way would
-// make every cursor stale.
+// Stands for the rows and the allowance, however they were written. It's saved, so hashing them in
+// another way would make every cursor stale. That's why an allowance of 0 adds nothing to it.
 pub fn Calendar.digest(self) -> Text? {
   if @rows.is_empty() { return none }
   lines = @rows.map(row => "{row.day.day_number()} {row.open.seconds()} {row.close.seconds()}\n")
-  codec.hex(sha256.sha256(lines.join("")))
+  allowance_line = if @allowance == 0s { "" } else { "{@allowance.seconds()}\n" }
+  codec.hex(sha256.sha256(lines.join("") + allowance_line))
 }
 
 // ## Reading the table
@@ -46,10 +63,10 @@ pub fn Calendar.digest(self) -> Text? {
 // A Timestamp keeps the fractions of a microsecond that a Moment would drop.
 data Cells is csv.Csv { day: time.Date, open: time.Timestamp, close: time.Timestamp }
 
-pub fn parse(text: Str) -> Calendar fails settings.Invalid {
+pub fn parse(text: Str, allowance: Allowance = 0s) -> Calendar fails settings.Invalid {
   rows = read_rows(text) catch e { fail settings.invalid("--calendar", "{e}") }
   if rows.is_empty() { fail settings.invalid("--calendar", "the table has no rows") }
-  Calendar { rows }
+  Calendar { rows, allowance }
 }
 
 type BadLine { line: Int, reason: Literal }

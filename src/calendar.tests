@@ -66,3 +66,12 @@ test "a change to any part of a row changes the digest" {
   )
   expect parse(table_of(other)).digest() != parse(table_of("08 08T14:30 08T21:00")).digest()
 }
+
+// This digest is the one that the last build without --closing-auction saved.
+test "an allowance changes the digest, unless it's 0" {
+  text = table_of("08 08T14:30 08T21:00")
+  expect parse(text, 0s).digest()
+    == "0760e302923699452bdf9ca73944d07a92263d7ccd8bd7f198a39f0f9d26d3d4"
+  expect parse(text, 5m).digest() != parse(text, 0s).digest()
+  expect parse(text, 5m).digest() != parse(text, 6m).digest()
+}

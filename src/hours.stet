@@ -57,6 +57,22 @@ pub fn Period.open_minutes(self, calendar: Calendar) -> List<Moment> {
   minutes
 }
 
+// Returns the start of each minute of the allowances that follow the period's open minutes, in
+// order. The last of them may be past its end.
+pub fn Period.allowance_minutes(self, calendar: Calendar) -> List<Moment> {
+  var minutes = List<Moment>()
+  for index in calendar.closed_by(@start)..calendar.closed_by(@end) {
+    var minute = calendar.rows[index].close
+    end = calendar.allowance_end(index)
+    while minute < end {
+      minutes.push(minute)
+      minute += 1m
+    }
+  }
+
+  minutes
+}
+
 // Returns the periods that end after `from` and start before `to`, or none if there are too many.
 pub fn HoursLength.periods(
   self,

@@ -37,3 +37,29 @@ test covered {
   "1w", "01T00:00", "31T00:00"  => "08T10:00-10T10:30 10T23:00-11T01:00"
   "2w", "01T00:00", "31T00:00"  => "no such length"
 }
+
+// Returns the first and last minute of each period's allowances, and how many minutes they have.
+fn allowances(label: Str, from: Str, to: Str, allowance: calendar.Allowance) -> Text {
+  rows = table_text
+    + "\n2027-01-12,2027-01-11T01:02:00Z,2027-01-11T02:00:00Z"
+    + "\n2027-01-13,2027-01-11T02:00:00Z,2027-01-11T03:00:00Z"
+  exchange = calendar.parse(rows, allowance) catch _ { panic("that's a calendar") }
+  length = HoursLength.from_label(label) else return "no such length"
+  found = length.periods(exchange, january(from), january(to), 3) else return "too many"
+  found
+    .map(period => {
+      minutes = period.allowance_minutes(exchange)
+      last = minutes.last() else return "none"
+      "{brief(minutes[0])}-{brief(last)}/{minutes.size}"
+    })
+    .join(" ")
+}
+
+test allowances {
+  "1h", "08T11:00", "10T10:00", 5m  => "none none 08T14:10-08T14:14/5"
+  "1h", "08T11:00", "10T10:00", 0s  => "none none none"
+  "1m", "08T14:08", "10T10:01", 1h  => "none 08T14:10-08T15:09/60 none"
+  "15m", "10T00:00", "10T12:00", 1m => "none none 10T10:30-10T10:30/1"
+  "1d", "11T00:00", "31T00:00", 5m  => "11T01:00-11T01:01/2 none 11T03:00-11T03:04/5"
+  "1w", "01T00:00", "31T00:00", 5m  => "08T14:10-10T10:34/10 11T01:00-11T03:04/7"
+}

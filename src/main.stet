@@ -9,7 +9,7 @@ import server/listener
 import server/rules
 import server/saved_state
 import server/saved_state_disk
-import ./calendar { Calendar }
+import ./calendar { Allowance, Calendar }
 import ./collector
 import ./inbox { Arrivals, Inbox }
 import ./kinds
@@ -21,14 +21,15 @@ import ./trades { Reach }
 
 // Builds price bars from two redundant trade feeds.
 data Options is cli.Cli {
-  listen: net.Address,        // where charts connect, over TCP
-  feed_a: net.Address,        // where one feed arrives, over UDP
-  feed_b: net.Address,        // where the other feed arrives
-  kinds: cli.File,            // the CSV table of which kinds of trade affect prices
-  calendar: cli.File?,        // the CSV table of when the exchange is open, for bars with HOURS
-  look_back: Duration,        // how far into the past a lost message may have reached, such as 15m
+  listen: net.Address,  // where charts connect, over TCP
+  feed_a: net.Address,  // where one feed arrives, over UDP
+  feed_b: net.Address,  // where the other feed arrives
+  kinds: cli.File,  // the CSV table of which kinds of trade affect prices
+  calendar: cli.File?,  // the CSV table of when the exchange is open, for bars with HOURS
+  closing_auction: Allowance = 0s,  // how long after a day's close its closing trades count
+  look_back: Duration,  // how far back a lost message may have reached, such as 15m
   look_ahead: Duration = 1s,  // how far ahead of its message a trade may be dated
-  data: cli.File?,            // the folder that holds the trades and bars (data by default)
+  data: cli.File?,  // the folder that holds the trades and bars (data by default)
 }
 
 // Returns false if it couldn't listen, or couldn't save the last messages.
@@ -48,9 +49,9 @@ fn serve(address: net.Address, feed_a: net.Socket, feed_b: net.Socket, exchange:
   }
 }
 
-fn read_calendar(file: cli.File) -> Calendar {
+fn read_calendar(file: cli.File, allowance: Allowance) -> Calendar {
   text = io.read_text(file.path()) catch e { fail settings.invalid("--calendar", "{e}") }
-  calendar.parse(text)
+  calendar.parse(text, allowance)
 }
 
 // The exit code is 2 for a bad setting, 3 if the data is in use, 4 if it's damaged, and 1 for any
@@ -63,7 +64,12 @@ fn main() {
   }
 
   kinds_table = kinds.parse(table_text)
-  exchange = if options.calendar is some(file) { read_calendar(file) } else { Calendar() }
+  exchange = if options.calendar is some(file) {
+    read_calendar(file, options.closing_auction)
+  } else {
+    Calendar()
+  }
+
   folder: Path = options.data?.path() else "data"
   with saved_state.Store = saved_state_disk.open_in(database, folder) {
     database.change(rules.no_caller(), (state, tx) => {

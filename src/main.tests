@@ -1149,6 +1149,31 @@ test "the server doesn't start with a calendar that it can't read" {
   })
 }
 
+// ## The closing auction
+
+test "the server starts only if the allowance is whole minutes from 0 to 1h" {
+  (allowance, is_good) = each(
+    ("-1m", false),
+    ("90s", false),
+    ("61m", false),
+    ("60000001us", false),
+    ("0s", true),
+    ("120s", true),
+    ("1h", true),
+  )
+  calendar_words: List<Text> = each([], ["--calendar=calendar.csv"])
+  with_server(() => {
+    write_file("calendar.csv", "day,open,close\n{friday}\n")
+    since = checkpoint()
+    start(arguments() + calendar_words + ["--closing-auction", allowance])
+    if is_good {
+      expect since.exit_codes() == [0] and ask("chart", "GAPS") == ["OK 0"]
+    } else {
+      expect since.exit_codes() == [0, 2] and since.was_logged("--closing-auction")
+    }
+  })
+}
+
 // ## The whole server against the model
 
 fn trade_words(each_trade: Trade) -> Text {
