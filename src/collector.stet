@@ -10,7 +10,8 @@ import ./strays { Strays }
 
 const max_datagram_size = 65_536
 
-// One trade can edit seven rows, and the store advises about 10,000 at most for a change.
+// One trade can edit seven rows, or 13 if it's a closing trade, and the store advises about 10,000
+// at most for a change.
 const max_batch_size = 1_000
 const rows_per_recount = 3_000
 

@@ -21,15 +21,15 @@ import ./trades { Reach }
 
 // Builds price bars from two redundant trade feeds.
 data Options is cli.Cli {
-  listen: net.Address,  // where charts connect, over TCP
-  feed_a: net.Address,  // where one feed arrives, over UDP
-  feed_b: net.Address,  // where the other feed arrives
-  kinds: cli.File,  // the CSV table of which kinds of trade affect prices
-  calendar: cli.File?,  // the CSV table of when the exchange is open, for bars with HOURS
+  listen: net.Address,              // where charts connect, over TCP
+  feed_a: net.Address,              // where one feed arrives, over UDP
+  feed_b: net.Address,              // where the other feed arrives
+  kinds: cli.File,                  // the CSV table of which kinds of trade affect prices
+  calendar: cli.File?,              // the CSV table of when the exchange is open, for HOURS
   closing_auction: Allowance = 0s,  // how long after a day's close its closing trades count
-  look_back: Duration,  // how far back a lost message may have reached, such as 15m
-  look_ahead: Duration = 1s,  // how far ahead of its message a trade may be dated
-  data: cli.File?,  // the folder that holds the trades and bars (data by default)
+  look_back: Duration,              // how far back a lost message may have reached, such as 15m
+  look_ahead: Duration = 1s,        // how far ahead of its message a trade may be dated
+  data: cli.File?,                  // the folder for the trades and bars (data by default)
 }
 
 // Returns false if it couldn't listen, or couldn't save the last messages.

@@ -3,6 +3,7 @@ import server/saved_state
 import server/store
 import ./bars { Sale, describes }
 import ./charts { Charts }
+import ./closings { Closings }
 import ./conflicts { Conflicts }
 import ./gaps { Gap, Span, may_concern }
 import ./kinds { Kinds }
@@ -18,6 +19,7 @@ pub type State {
   pub readonly tape: Tape = Tape(),
   pub readonly conflicts: Conflicts = Conflicts(),
   pub readonly charts: Charts = Charts(),
+  pub readonly closings: Closings = Closings(),
   pub readonly marks: Marks = Marks(),
   pub readonly history: History = History(),
   look_back: Duration = 0s,
@@ -59,6 +61,7 @@ pub fn State.set_kinds(edit self, kinds: Kinds) {
   claim @follows(old self)
 
   @charts.set_kinds(kinds)
+  @closings.set_kinds(kinds)
 }
 
 // No bar is saved for a calendar, so all that a new one changes is which cursors are good.
@@ -87,7 +90,9 @@ pub fn State.accepts_with_hours(self, cursor: Cursor) -> Bool {
   @history.includes(cursor) and cursor.version >= @calendar_changed_in
 }
 
-pub fn State.is_recounting(self) -> Bool { @tape.is_merging() or @charts.is_recounting() }
+pub fn State.is_recounting(self) -> Bool {
+  @tape.is_merging() or @charts.is_recounting() or @closings.charts.is_recounting()
+}
 
 // Repairs the bars in which an earlier build took a correction's number for another trade.
 pub fn State.merge_some(edit self, max_rows: Size) {
@@ -95,14 +100,18 @@ pub fn State.merge_some(edit self, max_rows: Size) {
   claim @follows(old self)
 
   revisions = @tape.merge_some(max_rows)
-  @charts.revise(revisions, @history.next_version())
+  version = @history.next_version()
+  @charts.revise(revisions, version)
+  @closings.revise(revisions, version)
 }
 
 pub fn State.recount_some(edit self, max_rows: Size) {
   claim if (old self).is_valid() { @is_valid() }
   claim @follows(old self)
 
-  @charts.recount_some(max_rows, @history.next_version())
+  version = @history.next_version()
+  @charts.recount_some(max_rows, version)
+  @closings.recount_some(max_rows, version)
 }
 
 fn State.reach(self) -> Reach { Reach { back: @look_back, ahead: @look_ahead } }
@@ -156,6 +165,7 @@ pub fn State.apply(edit self, batch: [Message]) -> List<Warning> {
   dropped = @conflicts.add_all(consequences.conflicts)
   version = @history.next_version()
   @charts.revise(consequences.revisions, version)
+  @closings.revise(consequences.revisions, version)
   @marks.update(
     spans(consequences.opened, dropped, @reach()),
     spans(consequences.closed, [], @reach()),

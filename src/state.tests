@@ -5,7 +5,7 @@ import ./calendar { Calendar, Row }
 import ./hours { HoursLength }
 import ./hours_views
 import ./kinds
-import ./messages { Message }
+import ./messages { Body, Message }
 import ./model { Model, Shown }
 import ./periods { Length }
 import ./random_feeds {
@@ -342,6 +342,36 @@ test "a bar with HOURS totals the plain 1m bars in its hours, even during a reco
       expect view.bar == total and view.is_incomplete == inside.any(minute => minute.is_incomplete)
     }
   }
+}
+
+// ## The closing auction
+
+// A correction to another kind takes a trade out of these bars, and one to `closing` puts it in.
+test "the bars of closing trades follow each correction, and a new table of kinds" {
+  var (state, model) = start(look_back: 1m)
+  closing = Trade { symbol: "A", time: midnight, price: 10, shares: 1, kind: "closing" }
+  regular = Trade { ..closing, shares: 20, kind: "regular" }
+  steps: List<(Body, Int)> = [
+    (:trade(closing), 1),
+    (:trade(regular), 1),
+    (:correct(2, Trade { ..regular, kind: "closing" }), 21),
+    (:correct(1, regular), 20),
+    (:trade(Trade { ..closing, kind: "Closing" }), 20),
+    (:trade(closing), 21),
+    (:cancel(3), 1),
+  ]
+  for index, (body, volume) in steps {
+    _ = state.apply([Message { number: index + 1, sent: midnight, body }])
+    for length in Length.all {
+      expect state.closings.charts.get(length, "A", midnight).bar.volume == volume
+    }
+  }
+
+  expect state.closings.charts.get(:day, "A", midnight).bar.unknown_trades == 1
+  configure(edit state, Model { ..model, price_kinds: ["closing"] })
+  while state.is_recounting() { state.recount_some(3) }
+
+  expect state.closings.charts.get(:day, "A", midnight).bar.prices?.high == closing.price
 }
 
 // ## Many gaps
