@@ -1,9 +1,11 @@
-// The bars that a chart sees with HOURS. None of them is saved. Each is added up from plain bars as
-// it's asked for, so a new calendar applies to every trade at once.
-import ./bars { Sale, Total }
+// The bars that a chart sees with HOURS. None of them is saved. Each is added up as it's asked for,
+// from the plain bars in its trading hours and the bars of closing trades in its allowances. So a
+// new calendar or allowance applies to every trade at once.
+import ./bars { Bar, Sale, Total }
 import ./calendar { Calendar }
-import ./charts { SavedBar }
+import ./charts { Charts, SavedBar, a_bar_stands_for_its_minutes }
 import ./hours { Period }
+import ./marks { Marks }
 import ./periods { Length, are_minutes }
 import ./requests { HoursWindow, Refusal, Window }
 import ./state { State }
@@ -80,46 +82,64 @@ fn view_of(state: State, calendar: Calendar, symbol: Symbol, period: Period) -> 
   claim is_right(result, state, symbol, period, period.open_minutes(calendar))
 
   minutes = period.open_minutes(calendar)
-  saved = add_up(state, symbol, minutes)
-  marks = state.marks.of_periods(:minute, minutes)
+  allowance = period.allowance_minutes(calendar)
+  in_hours = part_of(state.charts, state.marks, symbol, minutes)
+  auction = part_of(state.closings.charts, state.marks, symbol, allowance)
+  bar = in_hours.bar.merge(auction.bar)
   View {
     start: period.start,
-    bar: saved.bar,
-    is_incomplete: marks.any(mark => mark.gaps > 0) or saved.bar.unknown_trades > 0,
-    changed_in: max(saved.changed_in, marks.map(mark => mark.changed_in).max() else 0),
+    bar,
+    // A message that's lost in the allowance may be the official close, so its mark counts too.
+    is_incomplete: in_hours.is_marked or auction.is_marked or bar.unknown_trades > 0,
+    changed_in: max(in_hours.changed_in, auction.changed_in),
   }
 }
 
-// Reading every minute's bar would be too slow for years of them. So this reads the fewest plain
-// bars that cover exactly these minutes, which for a usual day is about ten.
-fn add_up(state: State, symbol: Symbol, minutes: [Moment]) -> SavedBar {
+// What some minutes add to a period's bar.
+data Part { bar: Bar, is_marked: Bool, changed_in: Version }
+
+fn part_of(charts: Charts, marks: Marks, symbol: Symbol, minutes: [Moment]) -> Part {
   proved require are_minutes(minutes)
 
-  claim every shown: State {
-    if is_as_it_was(state, shown, result.changed_in) {
-      result.bar.total() == shown.charts.total_of_minutes(symbol, minutes)
+  saved = add_up(charts, symbol, minutes)
+  found = marks.of_periods(:minute, minutes)
+  Part {
+    bar: saved.bar,
+    is_marked: found.any(mark => mark.gaps > 0),
+    changed_in: max(saved.changed_in, found.map(mark => mark.changed_in).max() else 0),
+  }
+}
+
+// Reading every minute's bar would be too slow for years of them. So this reads the fewest
+// bars that cover exactly these minutes, which for a usual day is about ten.
+fn add_up(charts: Charts, symbol: Symbol, minutes: [Moment]) -> SavedBar {
+  proved require are_minutes(minutes)
+
+  claim every shown: Charts {
+    if has_same_bars(charts, shown, result.changed_in) {
+      result.bar.total() == shown.total_of_minutes(symbol, minutes)
     }
   }
 
   var sum = SavedBar {}, done = 0
   while done < minutes.size {
     // The sum is the total of the minutes that are done, whichever bars were read for them.
-    invariant every shown: State {
-      if is_as_it_was(state, shown, sum.changed_in) {
-        sum.bar.total() == shown.charts.total_of_minutes(symbol, minutes[..done])
+    invariant every shown: Charts {
+      if has_same_bars(charts, shown, sum.changed_in) {
+        sum.bar.total() == shown.total_of_minutes(symbol, minutes[..done])
       }
     }
 
     length = longest_at_front(minutes[done..])
-    part = state.charts.get(length, symbol, minutes[done])
+    part = charts.get(length, symbol, minutes[done])
     spec end = done + length.minute_count()
-    prove every shown: State {
-      if is_as_it_was(state, shown, part.changed_in) {
-        shown.charts.total_of_minutes(symbol, minutes[..end])
-          == shown.charts.total_of_minutes(symbol, minutes[..done]).plus(part.bar.total())
+    prove every shown: Charts {
+      if has_same_bars(charts, shown, part.changed_in) {
+        shown.total_of_minutes(symbol, minutes[..end])
+          == shown.total_of_minutes(symbol, minutes[..done]).plus(part.bar.total())
       }
     } by {
-      charts.a_bar_stands_for_its_minutes(shown.charts, length, symbol, minutes, done, end)
+      a_bar_stands_for_its_minutes(shown, length, symbol, minutes, done, end)
     }
 
     sum = SavedBar {
@@ -228,4 +248,12 @@ spec fn is_as_it_was(state: State, shown: State, changed_in: Version) -> Bool {
   shown.is_valid()
     and (identical(shown, state)
       or (state.follows(shown) and changed_in <= shown.history.now.version))
+}
+
+// Each bar that last changed in this version, or before it, is the same in `shown`.
+spec fn has_same_bars(charts: Charts, shown: Charts, changed_in: Version) -> Bool {
+  shown.has_right_bars() and every length: Length, symbol: Symbol, start: Moment {
+    spec saved = charts.saved(length, symbol, start)
+    saved.changed_in > changed_in or saved == shown.saved(length, symbol, start)
+  }
 }

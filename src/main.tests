@@ -1151,6 +1151,211 @@ test "the server doesn't start with a calendar that it can't read" {
 
 // ## The closing auction
 
+const auction_kinds = "{kinds_csv}closing,prices\n"
+
+fn start_with_auction(allowance: Str, rows: [Str] = [friday, monday]) {
+  write_file("calendar.csv", "day,open,close\n{rows.join("\n")}\n")
+  start(arguments(look_back: "1m") + ["--calendar=calendar.csv", "--closing-auction={allowance}"])
+}
+
+fn send_auction_day() {
+  feed("A", [
+    trade(1, "14:30:00", 100),
+    trade(2, "20:59:59", 102),
+    "3 {at("21:00:00.4")} TRADE ACME {at("21:00:00.4")} 102.5 50000 closing",
+    trade(4, "21:00:02", 90),
+  ])
+}
+
+// Friday has an auction just after the bell, and then an after-hours trade.
+fn with_auction(scenario: fn()) {
+  with_server(() => {
+    write_file("kinds.csv", auction_kinds)
+    start_with_auction("5m")
+    send_auction_day()
+    scenario()
+  })
+}
+
+fn all_friday(length: Str) -> Text { "ACME {length} {at("00:00:00")} {january("09T00:00:00")}" }
+
+fn friday_bars(length: Str, connection: Str = "chart") -> List<Text> {
+  bars_in(ask(connection, "BARS {all_friday(length)} HOURS"))
+}
+
+fn friday_changes(length: Str, cursor: Str, connection: Str = "chart") -> List<Text> {
+  bars_in(ask(connection, "CHANGES {all_friday(length)} {cursor} HOURS"))
+}
+
+const with_the_auction = "14:30 100 102.5 100 102.5 50200 3 ok"
+const without_the_auction = "14:30 100 102 100 102 200 2 ok"
+
+test "the closing auction counts in the day's last bar of each length, and only with HOURS" {
+  with_auction(() => {
+    expect friday_bars("1d") == [with_the_auction] and friday_bars("1w") == [with_the_auction]
+    for (length, last) in [("1m", "20:59"), ("5m", "20:55"), ("15m", "20:45"), ("1h", "20:30")] {
+      expect friday_bars(length)
+        == ["14:30 100 100 100 100 100 1 ok", "{last} 102 102.5 102 102.5 50100 2 ok"]
+    }
+
+    after_the_bell = "BARS ACME 1m {at("21:00:00")} {at("22:00:00")}"
+    expect listed("{after_the_bell} HOURS") == []
+    expect bars_in(ask("chart", after_the_bell)) == ["21:00 102.5 102.5 90 90 50100 2 ok"]
+  })
+}
+
+test "the allowance doesn't include its end" {
+  with_auction(() => {
+    feed("A", [trade(5, "21:04:59.999999", 103, "closing"), trade(6, "21:05:00", 104, "closing")])
+    expect friday_bars("1d") == ["14:30 100 103 100 103 50300 4 ok"]
+  })
+}
+
+test "a chart is told when the auction is canceled, and when a trade's kind is corrected" {
+  with_auction(() => {
+    cursor = cursor_now()
+    feed("A", [cancel(5, "21:00:30", 3)])
+    expect friday_changes("1d", cursor) == [without_the_auction]
+
+    // This changes no plain bar, since both kinds affect prices.
+    later = cursor_now()
+    feed("A", ["6 {at("21:00:40")} CORRECT 4 ACME {at("21:00:02")} 90 100 closing"])
+    expect friday_bars("1d") == ["14:30 100 102 90 90 300 3 ok"]
+    expect friday_changes("1d", later) == ["14:30 100 102 90 90 300 3 ok"]
+    expect listed("CHANGES {all_friday("1m")} {later}") == []
+  })
+}
+
+test "another kind of trade in the allowance doesn't touch a bar with HOURS, even if it's unknown" {
+  with_auction(() => {
+    cursor = cursor_now()
+    feed("A", [trade(5, "21:00:03", 80), trade(6, "21:00:04", 70, "novel")])
+    feed("A", [cancel(7, "21:00:05", 4)])
+    expect friday_bars("1d") == [with_the_auction]
+    for length in ["1m", "1h", "1d", "1w"] { expect friday_changes(length, cursor) == [] }
+  })
+}
+
+test "the table of kinds says whether the auction affects prices, and charts hear of a new one" {
+  with_server(() => {
+    write_file("kinds.csv", "{kinds_csv}closing,volume\n")
+    start_with_auction("5m")
+    send_auction_day()
+    expect friday_bars("1d") == ["14:30 100 102 100 102 50200 3 ok"]
+
+    cursor = cursor_now()
+    (new_kinds, expected) = each(
+      (auction_kinds, with_the_auction),
+      (kinds_csv, "14:30 100 102 100 102 50200 3 incomplete"),
+    )
+    write_file("kinds.csv", new_kinds)
+    start([])
+    expect becomes_true(10s, () => ask("after", "STATUS").has("recounting false"))
+    expect friday_changes("1d", cursor, "after") == [expected]
+  })
+}
+
+test "a new allowance applies at once, and makes earlier cursors stale only with HOURS" {
+  with_server(() => {
+    write_file("kinds.csv", auction_kinds)
+    start_with_calendar([friday, monday])
+    send_auction_day()
+    expect friday_bars("1d") == [without_the_auction]
+    cursor = cursor_now()
+    plain = listed("BARS {all_friday("1m")}")
+    start_with_auction("0s")
+    expect friday_changes("1d", cursor, "zero") == []
+
+    start_with_auction("5m")
+    reply = ask("five", "BARS {all_friday("1d")} HOURS")
+    expect bars_in(reply) == [with_the_auction]
+    expect ask("five", "CHANGES {all_friday("1d")} {cursor} HOURS") == ["ERR stale"]
+    expect listed("CHANGES {all_friday("1m")} {cursor}", "five") == []
+    expect listed("BARS {all_friday("1m")}", "five") == plain
+
+    start_with_auction("300s")
+    expect friday_changes("1d", cursor_in(reply), "same") == []
+
+    start_with_calendar([friday, monday])
+    expect friday_bars("1d", "removed") == [without_the_auction]
+    expect ask("removed", "CHANGES {all_friday("1d")} {cursor_in(reply)} HOURS") == ["ERR stale"]
+  })
+}
+
+test "the allowance has no effect without a calendar" {
+  with_server(() => {
+    cursor = cursor_now()
+    start(arguments() + ["--closing-auction=5m"])
+    expect ask("after", "CHANGES {all_friday("1d")} {cursor} HOURS") == ["ERR calendar"]
+  })
+}
+
+test "a lunch break has no allowance, and the next row's open ends one" {
+  with_server(() => {
+    write_file("kinds.csv", auction_kinds)
+    start_with_auction("5m", [
+      "2027-01-08,{at("14:30:00")},{at("17:00:00")}",
+      "2027-01-08,{at("18:00:00")},{at("21:00:00")}",
+      "2027-01-09,{at("21:02:00")},{at("22:00:00")}",
+    ])
+    feed("A", [
+      trade(1, "17:00:00", 10, "closing"),
+      trade(2, "21:01:00", 11, "closing"),
+      trade(3, "21:02:00", 12, "closing"),
+      trade(4, "22:03:00", 13, "closing"),
+    ])
+    expect friday_bars("1m")
+      == ["20:59 11 11 11 11 100 1 ok", "21:02 12 12 12 12 100 1 ok", "21:59 13 13 13 13 100 1 ok"]
+    expect friday_bars("1d") == ["14:30 11 11 11 11 100 1 ok", "21:02 12 13 12 13 200 2 ok"]
+    expect friday_bars("1w") == ["14:30 11 13 11 13 300 3 ok"]
+  })
+}
+
+test "a gap that reaches only the allowance marks the day's last bars, until it's filled" {
+  with_auction(() => {
+    cursor = cursor_now()
+    feed("A", [heartbeat(5, "21:05:59"), heartbeat(7, "21:06:00"), heartbeat(9, "21:30:00")])
+    expect friday_changes("1m", cursor) == ["20:59 102 102.5 102 102.5 50100 2 incomplete"]
+    expect friday_changes("1w", cursor) == ["14:30 100 102.5 100 102.5 50200 3 incomplete"]
+
+    // The gap that's left reaches back to 21:05, where the allowance has ended.
+    later = cursor_now()
+    feed("B", ["6 {at("21:05:59")} TRADE ACME {at("21:04:59")} 103 100 closing"])
+    expect friday_changes("1d", later) == ["14:30 100 103 100 103 50300 4 ok"]
+  })
+}
+
+test "while a correction moves the auction into trading hours, charts count it once" {
+  with_auction(() => {
+    line = "5 {at("21:00:30")} CORRECT 3 ACME {at("20:59:58")} 102.5 50000 closing"
+    (_, replies) = simulate(
+      only: [],
+      () => tasks.all(
+        () => tasks.map(["A", "B"], name => feed(name, [line])),
+        () => tasks.map(["one", "two"], name => ask(name, "BARS {all_friday("1d")} HOURS")),
+      ),
+    )
+
+    after = "14:30 100 102.5 100 102 50200 3 ok"
+    for reply in replies {
+      news = friday_changes("1d", cursor_in(reply))
+      expect (bars_in(reply) == [with_the_auction] and news == [after])
+        or (bars_in(reply) == [after] and news == [])
+    }
+  })
+}
+
+test "an allowance may run past the latest time" {
+  with_server(() => {
+    write_file("kinds.csv", auction_kinds)
+    start_with_auction("1h", ["9999-12-31,9999-12-31T00:00:00Z,9999-12-31T23:59:00Z"])
+    last = "9999-12-31T23:59:59.999999Z"
+    feed("A", ["1 {last} TRADE ACME {last} 10 100 closing"])
+    expect listed("BARS ACME 1d 9999-12-31T00:00:00Z {last} HOURS")
+      == ["9999-12-31T00:00:00Z 10 10 10 10 100 1 ok"]
+  })
+}
+
 test "the server starts only if the allowance is whole minutes from 0 to 1h" {
   (allowance, is_good) = each(
     ("-1m", false),
