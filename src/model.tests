@@ -15,6 +15,7 @@ pub data Model {
   volume_kinds: List<Text>,
   look_back: Duration,
   look_ahead: Duration = 1s,
+  closing_auction: Duration = 0s,
 }
 
 pub fn Model.deliver(edit self, message: Message) {
@@ -74,13 +75,25 @@ fn Model.is_near_conflict(self, start: Moment, end: Moment) -> Bool {
 
 pub fn Model.conflict_count(self) -> Size { Set.of(@dropped.map(message => message.number)).size }
 
-// Each part has a start and an end. Returns none if there's no bar to show.
-fn Model.bar_of(self, counted: [Trade], parts: [(Moment, Moment)]) -> Shown? {
-  inside = counted.filter(trade => parts.any(((start, end)) => start <= trade.time < end))
+fn holds(parts: [(Moment, Moment)], moment: Moment) -> Bool {
+  parts.any(((start, end)) => start <= moment < end)
+}
+
+// Each part or allowance has a start and an end. Returns none if there's no bar to show.
+fn Model.bar_of(
+  self,
+  counted: [Trade],
+  parts: [(Moment, Moment)],
+  allowances: [(Moment, Moment)] = [],
+) -> Shown? {
+  inside = counted.filter(trade => {
+    holds(parts, trade.time) or (trade.kind == "closing" and holds(allowances, trade.time))
+  })
+
   prices = inside.filter(trade => @price_kinds.has(trade.kind)).map(trade => trade.price)
   ranked = prices.sorted()
   last = prices.size - 1
-  is_incomplete = parts.any(
+  is_incomplete = (parts + allowances).any(
     ((start, end)) => @is_under_gap(start, end) or @is_near_conflict(start, end)
   ) or inside.any(trade => not @price_kinds.has(trade.kind) and not @volume_kinds.has(trade.kind))
   if inside.is_empty() and not is_incomplete { return none }
@@ -127,6 +140,21 @@ fn trading_periods(rows: [Row], label: Str) -> List<List<(Moment, Moment)>> {
   by_name.values()
 }
 
+// Returns the time after each day's last close in which a closing trade still counts.
+fn Model.allowances(self, rows: [Row]) -> List<(Moment, Moment)> {
+  var found = List<(Moment, Moment)>()
+  for row in rows {
+    later = rows.filter(other => other.open >= row.close)
+    if later.any(other => other.day == row.day) { continue }
+    var end = row.close + @closing_auction
+    for other in later { end = min(end, other.open) }
+
+    if end > row.close { found.push((row.close, end)) }
+  }
+
+  found
+}
+
 pub fn Model.hours_bars(
   self,
   rows: [Row],
@@ -136,7 +164,10 @@ pub fn Model.hours_bars(
   to: Moment,
 ) -> List<Shown> {
   counted = @trades().filter(trade => trade.symbol == symbol)
+  allowances = @allowances(rows)
   trading_periods(rows, label)
     .filter(parts => parts.any(part => part.1 > from) and parts.any(part => part.0 < to))
-    .filter_map(parts => @bar_of(counted, parts))
+    .filter_map(parts => {
+      @bar_of(counted, parts, allowances.filter(((close, _)) => holds(parts, close - 1m)))
+    })
 }

@@ -116,6 +116,19 @@ pub fn with_conflicts(edit rng: random.Rng, feed: [Message], spread: Spread) -> 
   })
 }
 
+// Makes about half of the trades and corrections `closing`.
+pub fn with_closings(edit rng: random.Rng, feed: [Message]) -> List<Message> {
+  feed.map(message => {
+    body: Body = match message.body {
+      :trade(trade) => :trade(Trade { ..trade, kind: "closing" })
+      :correct(target, trade) => :correct(target, Trade { ..trade, kind: "closing" })
+      :cancel(_) | :heartbeat => message.body
+    }
+
+    if rng.below(2) == 0 { message } else { Message { ..message, body } }
+  })
+}
+
 // Each of two feeds loses about a quarter of the messages.
 pub fn random_batches(edit rng: random.Rng, feed: [Message]) -> List<List<Message>> {
   var deliveries = (feed + feed).filter(_ => rng.below(4) > 0)

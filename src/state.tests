@@ -1,7 +1,8 @@
 // These tests deliver random feeds, and compare what charts see with the model.
 import random
+import time
 import ./bars { Bar }
-import ./calendar { Calendar, Row }
+import ./calendar { Allowance, Calendar, Row }
 import ./hours { HoursLength }
 import ./hours_views
 import ./kinds
@@ -10,7 +11,7 @@ import ./model { Model, Shown }
 import ./periods { Length }
 import ./random_feeds {
   Spread, calendar_text, chained_feed, midnight, orderly_feed, random_batches, random_rows, symbols,
-  wild_feed, windows_near_trades, with_conflicts,
+  wild_feed, windows_near_trades, with_closings, with_conflicts,
 }
 import ./requests { HoursWindow, Range, Window }
 import ./trades { Dollars, Number, Price, Reach, Trade }
@@ -372,6 +373,111 @@ test "the bars of closing trades follow each correction, and a new table of kind
   while state.is_recounting() { state.recount_some(3) }
 
   expect state.closings.charts.get(:day, "A", midnight).bar.prices?.high == closing.price
+}
+
+const allowances: [Allowance] = [0s, 1m, 2m, 5m, 31m, 1h]
+
+fn calendar_for(rows: [Row], allowance: Allowance) -> Calendar {
+  calendar.parse(calendar_text(rows), allowance)
+}
+
+// The table of kinds may say anything of `closing`, or lack it.
+fn change_kinds(edit rng: random.Rng, edit state: State, edit model: Model) {
+  choice = rng.below(4)
+  model.price_kinds = if choice < 2 { ["regular", "closing"] } else { ["regular"] }
+  model.volume_kinds = if choice == 2 { ["odd_lot", "closing"] } else { ["odd_lot"] }
+  configure(edit state, model)
+}
+
+test "the bars and changes with an allowance agree with the model, as kinds change" (seed: u64) {
+  set_time_limit(120s)
+  var rng = random.new(seed)
+  var (state, model) = start(look_back: 30s * rng.below(4), look_ahead: 30s * rng.below(3))
+  spread = each(Spread.all)
+  feed = with_closings(edit rng, wild_feed(edit rng, spread))
+  rows = random_rows(edit rng, spread)
+  allowance = allowances[rng.below(allowances.size)]
+  exchange = calendar_for(rows, allowance)
+  model.closing_auction = allowance
+  var visits: List<State> = [copy state]
+  for batch in random_batches(edit rng, feed) + [copy feed] {
+    if rng.below(3) == 0 { change_kinds(edit rng, edit state, edit model) }
+    state.recount_some(3)
+    deliver(edit state, edit model, batch)
+    visits.push(copy state)
+    while state.is_recounting() { state.recount_some(3) }
+
+    last_visit = visits[rng.below(visits.size)]
+    for label in hours_labels {
+      range = random_range(edit rng, exchange)
+      window = hours_window(symbols[rng.below(symbols.size)], label, range)
+      expected = model.hours_bars(rows, window.symbol, label, range.from, range.to)
+      expect fetch_hours(state, exchange, window) == expected
+      expect hours_views.changes(state, exchange, window, last_visit.history.now) is some(changes)
+        and updated(fetch_hours(last_visit, exchange, window), changes) == expected
+    }
+  }
+}
+
+// This doesn't use the model. Each trade's shares are a bit of their own, so a volume shows which
+// trades it has, and one that counted twice would carry into another's bit.
+test "a closing trade counts in one bar of each length, and no other outside hours does" (
+  seed: u64,
+) {
+  set_time_limit(120s)
+  var rng = random.new(seed)
+  var (state, _) = start(look_back: 0s)
+  rows = random_rows(edit rng, each(Spread.all))
+  allowance = allowances[rng.below(allowances.size)]
+  var expected = 0
+  for index in 0..24 {
+    edge = rows[rng.below(rows.size)].close + allowance * rng.below(3) / 2
+    dated = edge + 1us * (rng.below(3) - 1)
+    kind: Str = if rng.below(3) == 0 { "regular" } else { "closing" }
+    trade = Trade { symbol: "A", time: dated, price: 1, shares: 1 << index, kind }
+    _ = state.apply([Message { number: index + 1, sent: dated, body: :trade(trade) }])
+
+    latest = rows.last_where(row => row.open <= dated) else continue
+    is_auction = kind == "closing"
+      and dated < latest.close + allowance
+      and rows.last_where(row => row.day == latest.day) == latest
+    if dated < latest.close or is_auction { expected += trade.shares }
+  }
+
+  range = Range { from: midnight - 48h, to: midnight + 48h }
+  for label in hours_labels {
+    shown = fetch_hours(state, calendar_for(rows, allowance), hours_window("A", label, range))
+    expect shown.sum(bar => bar.volume) == expected
+  }
+}
+
+// This is what a customer relies on, and it doesn't depend on the model's rule for marks.
+test "a bar with HOURS that isn't marked lacks no lost closing trade" (seed: u64) {
+  set_time_limit(120s)
+  var rng = random.new(seed)
+  var (state, model) = start(look_back: 3m)
+  model = Model { ..model, price_kinds: ["regular", "closing", "novel"], closing_auction: 1h }
+  configure(edit state, model)
+  feed = with_closings(edit rng, orderly_feed(edit rng))
+  for message in feed { model.deliver(message) }
+
+  // The loss of the last message can't be noticed.
+  lost = 1 + rng.below(feed.size - 1)
+  _ = state.apply(feed.filter(message => message.number != lost))
+
+  rows = [
+    Row { day: time.date(midnight), open: midnight - 1h, close: midnight - 1m * rng.below(9) },
+  ]
+  range = Range { from: midnight - 1h, to: midnight }
+  for symbol in symbols {
+    for label in hours_labels {
+      shown = fetch_hours(state, calendar_for(rows, 1h), hours_window(symbol, label, range))
+      marked = shown.filter(bar => bar.is_incomplete).map(bar => bar.start)
+      expected = model.hours_bars(rows, symbol, label, range.from, range.to)
+      expect shown.filter(bar => not bar.is_incomplete)
+        == expected.filter(bar => not marked.has(bar.start))
+    }
+  }
 }
 
 // ## Many gaps
