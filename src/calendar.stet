@@ -15,7 +15,7 @@ pub type Allowance = Duration
   where 0s <= it <= 1h and it.micros() % 60_000_000 == 0, "must be whole minutes from 0 to 1h"
 
 // A server that was given no calendar has one with no rows.
-pub type Calendar { pub readonly rows: List<Row> = [], allowance: Allowance = 0s }
+pub type Calendar { pub readonly rows: List<Row> = [], pub readonly allowance: Allowance = 0s }
   claim are_in_order(@rows)
 
 pub fn Calendar.new() -> Calendar { Calendar {} }

@@ -12,7 +12,7 @@ import ./periods { Length, are_minutes, is_nameable, longer_than, shorter_than }
 import ./trades { Kind, Number, Price, Revision, Shares, Symbol, Trade, follow_on, revised }
 import ./visits { Version }
 
-type TradeKey = (Symbol, Moment, Number)
+pub type TradeKey = (Symbol, Moment, Number)
 type BarKey = (Int, Symbol, Moment)
 
 data Terms { price: Price, shares: Shares, kind: Kind }
@@ -107,6 +107,16 @@ fn Charts.rows_between(
   }
 
   rows.to_list()
+}
+
+pub fn Charts.has_trades(self) -> Bool { @trades.size() > 0 }
+
+// Returns up to `limit` trades with their numbers, in the order of their keys.
+pub fn Charts.trades_after(self, last: TradeKey?, limit: Size) -> List<(Number, Trade)> {
+  remaining = if last is some(key) { @trades.all().after(key) } else { @trades.all() }
+  remaining.limit(limit).to_list().map((((symbol, time, number), terms)) => {
+    (number, Trade { symbol, time, price: terms.price, shares: terms.shares, kind: terms.kind })
+  })
 }
 
 // What has to be done to a bar.

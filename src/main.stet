@@ -32,6 +32,20 @@ data Options is cli.Cli {
   data: cli.File?,                  // the folder for the trades and bars (data by default)
 }
 
+// Few trades are closing trades, so a change that reads this many edits few rows.
+const trades_per_copy = 10_000
+
+// An earlier build saved no bars of closing trades, and with an allowance the first reply needs
+// them.
+fn copy_old_closings() {
+  while not database.state().closings.is_complete() {
+    database.change(rules.no_caller(), (state, tx) => {
+      tx.allow_when_full()  // so that charts can still read
+      state.copy_some_closings(trades_per_copy)
+    })
+  }
+}
+
 // Returns false if it couldn't listen, or couldn't save the last messages.
 fn serve(address: net.Address, feed_a: net.Socket, feed_b: net.Socket, exchange: Calendar) -> Bool {
   highest_saved = database.state().tape.highest_number()
@@ -82,7 +96,11 @@ fn main() {
 
     feed_a = net.listen_udp(options.feed_a.host, options.feed_a.port)
     feed_b = net.listen_udp(options.feed_b.host, options.feed_b.port)
-    has_succeeded = database.upkeep().run(() => serve(options.listen, feed_a, feed_b, exchange))
+    has_succeeded = database.upkeep().run(() => {
+      if exchange.allowance > 0s { copy_old_closings() }
+      serve(options.listen, feed_a, feed_b, exchange)
+    })
+
     if not has_succeeded { tasks.quit(1) }
   }
 }

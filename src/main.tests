@@ -1282,6 +1282,65 @@ test "a new allowance applies at once, and makes earlier cursors stale only with
   })
 }
 
+// The last build that had no --closing-auction saved this, from `send_auction_day` and under the
+// same calendar and kinds as `with_auction`. Then it gave this cursor.
+const hours_state_0: [u8] = embed "../test/old-data/with-hours/state.0"
+const hours_state_1: [u8] = embed "../test/old-data/with-hours/state.1"
+const hours_cursor = "fe0350f6b170-3"
+
+fn with_old_auction(scenario: fn()) {
+  scenarios.run(
+    main,
+    autostart: false,
+    files: [("data/state.0", hours_state_0), ("data/state.1", hours_state_1)],
+    () => {
+      write_file("kinds.csv", auction_kinds)
+      udp_connect_to("A", 9001)
+      scenario()
+    },
+  )
+}
+
+test "an allowance applies to an earlier build's trades from the first reply" {
+  with_old_auction(() => {
+    start_with_auction("5m")
+    expect friday_bars("1d") == [with_the_auction]
+    expect ask("chart", "CHANGES {all_friday("1d")} {hours_cursor} HOURS") == ["ERR stale"]
+
+    cursor = cursor_now()
+    feed("A", [cancel(5, "21:00:30", 3)])
+    expect friday_changes("1d", cursor) == [without_the_auction]
+  })
+}
+
+test "without an allowance an earlier build's cursor works, and later trades await one too" {
+  with_old_auction(() => {
+    start_with_calendar([friday, monday])
+    expect friday_changes("1d", hours_cursor) == []
+    expect ask("chart", "STATUS").has("recounting false")
+    feed("A", [cancel(5, "21:00:30", 3), trade(6, "21:00:31", 103, "closing")])
+
+    start_with_auction("5m")
+    expect friday_bars("1d", "after") == ["14:30 100 103 100 103 300 3 ok"]
+  })
+}
+
+test "whatever fails as an earlier build's auction is copied, it counts once" {
+  set_time_limit(120s)
+  with_old_auction(() => {
+    start_with_calendar([friday, monday])
+    reply = simulate(() => {
+      start_with_auction("5m")
+      ask("during", "BARS {all_friday("1d")} HOURS")
+    })
+
+    if reply.size == 2 { expect bars_in(reply) == [with_the_auction] }
+    power_loss()
+    start_with_auction("5m")
+    expect friday_bars("1d", "after") == [with_the_auction]
+  })
+}
+
 test "the allowance has no effect without a calendar" {
   with_server(() => {
     cursor = cursor_now()

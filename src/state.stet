@@ -53,6 +53,7 @@ pub fn State.begin_run(edit self, run: Str) {
 
   @history.begin_run(run)
   @tape.skip_needless_merging()
+  @closings.skip_needless_copying(@charts)
 }
 
 pub fn State.set_kinds(edit self, kinds: Kinds) {
@@ -112,6 +113,14 @@ pub fn State.recount_some(edit self, max_rows: Size) {
   version = @history.next_version()
   @charts.recount_some(max_rows, version)
   @closings.recount_some(max_rows, version)
+}
+
+// Makes bars of the closing trades that an earlier build saved.
+pub fn State.copy_some_closings(edit self, max_rows: Size) {
+  claim if (old self).is_valid() { @is_valid() }
+  claim @follows(old self)
+
+  @closings.copy_some(@charts, max_rows, @history.next_version())
 }
 
 fn State.reach(self) -> Reach { Reach { back: @look_back, ahead: @look_ahead } }

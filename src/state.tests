@@ -419,6 +419,41 @@ test "the bars and changes with an allowance agree with the model, as kinds chan
   }
 }
 
+test "an earlier build's closing trades are copied, though messages arrive meanwhile" (seed: u64) {
+  set_time_limit(120s)
+  var rng = random.new(seed)
+  var (state, model) = start(look_back: 1m)
+  spread = each(Spread.all)
+  trades = if rng.below(2) == 0 { wild_feed(edit rng, spread) } else { chained_feed(edit rng) }
+  batches = random_batches(edit rng, with_closings(edit rng, trades))
+  old_count = rng.below(batches.size + 1)
+  for batch in batches[..old_count] { deliver(edit state, edit model, batch) }
+
+  state.closings = Closings()
+  state.begin_run("upgraded")
+  for batch in batches[old_count..] {
+    change_kinds(edit rng, edit state, edit model)
+    state.copy_some_closings(rng.below(4))
+    state.recount_some(rng.below(3))
+    deliver(edit state, edit model, batch)
+  }
+
+  change_kinds(edit rng, edit state, edit model)
+  while not state.closings.is_complete() { state.copy_some_closings(3) }
+
+  while state.is_recounting() { state.recount_some(3) }
+
+  rows = random_rows(edit rng, spread)
+  model.closing_auction = 1h
+  range = Range { from: midnight - 48h, to: midnight + 48h }
+  for symbol in symbols {
+    for label in hours_labels {
+      expect fetch_hours(state, calendar_for(rows, 1h), hours_window(symbol, label, range))
+        == model.hours_bars(rows, symbol, label, range.from, range.to)
+    }
+  }
+}
+
 // This doesn't use the model. Each trade's shares are a bit of their own, so a volume shows which
 // trades it has, and one that counted twice would carry into another's bit.
 test "a closing trade counts in one bar of each length, and no other outside hours does" (
