@@ -1,5 +1,6 @@
 // Runs the built server on real sockets: two lossy feeds at volume, a kill, the widest request,
-// many charts at once, a long chain of corrections, and five years of trading hours.
+// many charts at once, a long chain of corrections, and five years of trading hours, with and
+// without the closing auction.
 import exec
 import io
 import net
@@ -87,7 +88,7 @@ fn open_feed(port: net.Port, offset: Int) -> net.Socket {
   socket
 }
 
-fn start_server(port: net.Port) -> exec.Child {
+fn start_server(port: net.Port, closing_auction: Duration = 0s) -> exec.Child {
   program = Env.get("PROGRAM") else panic("PROGRAM isn't set")
   command = exec.any_program(program, [
     "--listen=127.0.0.1:{port}",
@@ -96,11 +97,16 @@ fn start_server(port: net.Port) -> exec.Child {
     "--kinds=kinds.csv",
     "--calendar=calendar.csv",
     "--look-back=2m",
+    "--closing-auction={closing_auction}",
   ])
   :started(server) = exec.start(command, exec.Start { output: :pipe, error: :inherit })
     else panic("the server didn't start")
   if Exec.stream(server, :output)?.next() is none { panic("the server didn't start") }
   server
+}
+
+fn stop_server(take server: exec.Child) {
+  if exec.stop(server, :term, 10s) is not :exited(0) { panic("the server didn't stop cleanly") }
 }
 
 fn check_chart(port: net.Port) {
@@ -163,7 +169,8 @@ fn trading_rows() -> List<(Moment, Moment)> {
   rows
 }
 
-// One stock trades in each of a day's 320 open minutes, and once more at each close.
+// One stock trades in each of a day's 320 open minutes, and once more at each close. It also has a
+// closing trade in each minute of the hour after a day's last close.
 fn send_trading_years(port: net.Port) {
   var client = Client(port)
   feed = open_feed(port, 1)
@@ -177,19 +184,26 @@ fn send_trading_years(port: net.Port) {
       minute += 1m
     }
 
+    for late in 0..60 * (index % 2) {
+      number += 1
+      dated = close + 1m * late
+      datagram.add("{number} {dated} TRADE YEARS {dated} 3 100 closing\n")
+    }
+
     send(feed, datagram)
     if index % 6 == 5 { client.wait_for_status("messages {number}") }
   }
 }
 
-fn check_trading_years(port: net.Port) {
+fn check_trading_years(port: net.Port, prices: Str, trades_per_day: Int) {
   var client = Client(port)
   range = "{first_monday} {first_monday + 24h * 7 * trading_weeks}"
   for (length, days) in [("1d", 1), ("1w", 5)] {
     began = Clock.monotonic()
     bars = client.ask("BARS YEARS {length} {range} HOURS")
     if Clock.monotonic() - began > 1s { panic("five years of bars took over a second") }
-    expected = "T09:31:00Z 1 2 1 2 {32_000 * days} {320 * days} ok"
+    count = trades_per_day * days
+    expected = "T09:31:00Z {prices} {100 * count} {count} ok"
     if bars.size * days != trading_weeks * 5 or not bars.all(bar => bar.ends_with(expected)) {
       panic("the bars with HOURS are wrong")
     }
@@ -204,7 +218,7 @@ fn check_trading_years(port: net.Port) {
 
 fn main() {
   port = settings.port("PORT") else panic("PORT isn't set")
-  io.save("kinds.csv", "kind,affects\nregular,prices\n")
+  io.save("kinds.csv", "kind,affects\nregular,prices\nclosing,prices\n")
   rows = trading_rows().map(((open, close)) => "{time.date(open)},{open},{close}\n")
   io.save("calendar.csv", "day,open,close\n{rows.join("")}")
   first_run = start_server(port)
@@ -215,6 +229,11 @@ fn main() {
   tasks.each_index(chart_count, _ => check_chart(port))
   check_long_chain(port)
   send_trading_years(port)
-  check_trading_years(port)
-  if exec.stop(second_run, :term, 10s) is not :exited(0) { panic("the server didn't stop cleanly") }
+  check_trading_years(port, "1 2 1 2", 320)
+  stop_server(second_run)
+
+  // This allowance takes the most bars to cover.
+  third_run = start_server(port, closing_auction: 59m)
+  check_trading_years(port, "1 3 1 3", 320 + 59)
+  stop_server(third_run)
 }
