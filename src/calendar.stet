@@ -4,7 +4,7 @@ import csv
 import settings
 import sha256
 import time
-import ./periods { Length }
+import ./periods { Length, is_nameable }
 
 // A stretch of trading, which includes its open but not its close. `day` is the exchange's own
 // date.
@@ -36,11 +36,19 @@ pub fn Calendar.rows_between(self, from: Moment, to: Moment) -> [Row] {
 
 // Returns how many rows close at or before this time.
 pub fn Calendar.closed_by(self, moment: Moment) -> Size {
+  claim result <= @rows.size
+  claim every index, row in @rows { (index < result) == (row.close <= moment) }
+
   @rows.partition_point(row => row.close <= moment)
 }
 
 // A row's allowance lasts from its close to this time. Only a day's last row has any.
 pub fn Calendar.allowance_end(self, index: Size) -> Moment {
+  claim Length.minute.has_period_at(result)
+  claim every moment: Moment {
+    (@rows[index].close <= moment < result) == @is_in_allowance(index, moment)
+  }
+
   row = @rows[index]
   next = @rows.get(index + 1) else return row.close + @allowance
   if next.day == row.day { row.close } else { min(row.close + @allowance, next.open) }
@@ -120,18 +128,30 @@ fn is_on_a_minute(timestamp: time.Timestamp) -> Bool {
 
 // ## What's proved
 
-// The rows are on whole minutes, and none overlaps another.
+// The rows are on whole minutes, in order of day, and none overlaps another.
 pub spec fn are_in_order(rows: [Row]) -> Bool {
   (every row in rows {
     row.open < row.close
       and Length.minute.has_period_at(row.open)
       and Length.minute.has_period_at(row.close)
+      and is_nameable(row.close + 1h)
   })
     and every later in 0..rows.size {
-      every earlier in 0..later { rows[earlier].close <= rows[later].open }
+      every earlier in 0..later {
+        rows[earlier].close <= rows[later].open and rows[earlier].day <= rows[later].day
+      }
     }
 }
 
 pub spec fn Calendar.is_open(self, moment: Moment) -> Bool {
   any row in @rows { row.open <= moment < row.close }
+}
+
+// This row is its day's last, and closed less than the allowance ago, and no row has opened since.
+pub spec fn Calendar.is_in_allowance(self, index: Int, moment: Moment) -> Bool {
+  @rows.get(index) is some(row)
+    and row.close <= moment < row.close + @allowance
+    and every later in index + 1..@rows.size {
+      @rows[later].day != row.day and moment < @rows[later].open
+    }
 }

@@ -109,12 +109,46 @@ fn Charts.rows_between(
   rows.to_list()
 }
 
-pub fn Charts.has_trades(self) -> Bool { @trades.size() > 0 }
+pub fn key_of(number: Number, trade: Trade) -> TradeKey { (trade.symbol, trade.time, number) }
+
+pub fn Charts.has_trades(self) -> Bool {
+  claim every number: Number, trade: Trade { result or not @holds(number, trade) }
+
+  @trades.size() > 0
+}
 
 // Returns up to `limit` trades with their numbers, in the order of their keys.
 pub fn Charts.trades_after(self, last: TradeKey?, limit: Size) -> List<(Number, Trade)> {
+  claim every (number, trade) in result { @has_trade(number, trade) }
+  claim every (number, trade) in result { last is not some(key) or key < key_of(number, trade) }
+  claim result.strictly_sorted((a, b) => key_of(a.0, a.1) < key_of(b.0, b.1))
+
+  // None is skipped.
+  claim every number: Number, trade: Trade {
+    if @has_trade(number, trade) and (last is not some(key) or key < key_of(number, trade)) {
+      result.has((number, trade))
+        or (result.size >= limit
+          and every found in result { key_of(found.0, found.1) < key_of(number, trade) })
+    }
+  }
+
   remaining = if last is some(key) { @trades.all().after(key) } else { @trades.all() }
-  remaining.limit(limit).to_list().map((((symbol, time, number), terms)) => {
+  spec left = remaining.plan.rows
+  prove every key: TradeKey {
+    left.get(key) == if last is some(reached) and key <= reached { none } else { @trades.row(key) }
+  } by {
+    if last is some(reached) { trade_keys_go_in_order(reached, key) }
+  }
+
+  rows = remaining.limit(limit).to_list()
+  prove every (key, terms) in rows { left.get(key) == terms }
+  prove every key: TradeKey {
+    if left.get(key) is some(terms) {
+      rows.has((key, terms)) or (rows.size >= limit and every row in rows { row.0 < key })
+    }
+  }
+
+  rows.map((((symbol, time, number), terms)) => {
     (number, Trade { symbol, time, price: terms.price, shares: terms.shares, kind: terms.kind })
   })
 }
@@ -544,6 +578,11 @@ pub spec fn Charts.is_stamped(self, earlier: Charts, version: Version) -> Bool {
   every key: BarKey {
     @bars.row(key) == earlier.bars.row(key) or @bars.row(key)?.changed_in == version
   }
+}
+
+pub spec fn Charts.has_trade(self, number: Number, trade: Trade) -> Bool {
+  @trades.row(key_of(number, trade))
+    == Terms { price: trade.price, shares: trade.shares, kind: trade.kind }
 }
 
 // This is the only trade that's here under this number.

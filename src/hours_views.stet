@@ -4,7 +4,7 @@
 import ./bars { Bar, Sale, Total }
 import ./calendar { Calendar }
 import ./charts { Charts, SavedBar, a_bar_stands_for_its_minutes }
-import ./hours { Period }
+import ./hours { Minutes, Period }
 import ./marks { Marks }
 import ./periods { Length, are_minutes }
 import ./requests { HoursWindow, Refusal, Window }
@@ -18,14 +18,14 @@ pub fn bars(state: State, calendar: Calendar, window: HoursWindow) -> List<View>
   claim if succeeds and state.is_valid() {
     every view in result {
       any period in window.periods(calendar) {
-        look_of(view) == look_in(state, window.symbol, period, period.open_minutes(calendar))
+        look_of(view) == look_in(state, window.symbol, period, period.minutes(calendar))
       }
     }
   }
 
   claim if succeeds and state.is_valid() {
     every period in window.periods(calendar) {
-      spec look = look_in(state, window.symbol, period, period.open_minutes(calendar))
+      spec look = look_in(state, window.symbol, period, period.minutes(calendar))
       lists(result, look) == (look.total.trades > 0 or look.is_incomplete)
     }
   }
@@ -41,7 +41,7 @@ pub fn changes(state: State, calendar: Calendar, window: HoursWindow, since: Cur
   claim if succeeds and result is some(listed) and state.is_valid() {
     every view in listed {
       any period in window.periods(calendar) {
-        look_of(view) == look_in(state, window.symbol, period, period.open_minutes(calendar))
+        look_of(view) == look_in(state, window.symbol, period, period.minutes(calendar))
       }
     }
   }
@@ -56,7 +56,7 @@ pub fn changes(state: State, calendar: Calendar, window: HoursWindow, since: Cur
         and since == earlier.history.now {
       state.calendar_digest == earlier.calendar_digest
         and every period in window.periods(calendar) {
-          spec minutes = period.open_minutes(calendar)
+          spec minutes = period.minutes(calendar)
           spec now = look_in(state, window.symbol, period, minutes)
           lists(listed, now) or now == look_in(earlier, window.symbol, period, minutes)
         }
@@ -71,7 +71,7 @@ fn every_period(state: State, calendar: Calendar, window: HoursWindow) -> List<V
   claim if succeeds {
     spec covered = window.periods(calendar)
     result.size == covered.size and every index, period in covered {
-      is_right(result[index], state, window.symbol, period, period.open_minutes(calendar))
+      is_right(result[index], state, window.symbol, period, period.minutes(calendar))
     }
   }
 
@@ -79,12 +79,11 @@ fn every_period(state: State, calendar: Calendar, window: HoursWindow) -> List<V
 }
 
 fn view_of(state: State, calendar: Calendar, symbol: Symbol, period: Period) -> View {
-  claim is_right(result, state, symbol, period, period.open_minutes(calendar))
+  claim is_right(result, state, symbol, period, period.minutes(calendar))
 
-  minutes = period.open_minutes(calendar)
-  allowance = period.allowance_minutes(calendar)
-  in_hours = part_of(state.charts, state.marks, symbol, minutes)
-  auction = part_of(state.closings.charts, state.marks, symbol, allowance)
+  minutes = period.minutes(calendar)
+  in_hours = part_of(state.charts, state.marks, symbol, minutes.open)
+  auction = part_of(state.closings.charts, state.marks, symbol, minutes.allowance)
   bar = in_hours.bar.merge(auction.bar)
   View {
     start: period.start,
@@ -100,6 +99,18 @@ data Part { bar: Bar, is_marked: Bool, changed_in: Version }
 
 fn part_of(charts: Charts, marks: Marks, symbol: Symbol, minutes: [Moment]) -> Part {
   proved require are_minutes(minutes)
+
+  claim every shown: Charts {
+    if has_same_bars(charts, shown, result.changed_in) {
+      result.bar.total() == shown.total_of_minutes(symbol, minutes)
+    }
+  }
+
+  claim every shown: Marks {
+    if has_same_marks(marks, shown, result.changed_in) {
+      result.is_marked == has_mark(shown, minutes)
+    }
+  }
 
   saved = add_up(charts, symbol, minutes)
   found = marks.of_periods(:minute, minutes)
@@ -179,52 +190,126 @@ spec fn lists(listed: [View], look: Look) -> Bool {
   any view in listed { look_of(view) == look }
 }
 
-// A period's bar is the total of its open minutes' plain bars, and is marked if any of them is.
-spec fn look_in(state: State, symbol: Symbol, period: Period, minutes: [Moment]) -> Look {
-  total = state.charts.total_of_minutes(symbol, minutes)
-  is_marked = any minute in minutes { state.marks.at(:minute, minute).gaps > 0 }
+// A period's bar is the total of its open minutes' plain bars, and of its allowances' bars of
+// closing trades. It's marked if any of those minutes is.
+spec fn look_in(state: State, symbol: Symbol, period: Period, minutes: Minutes) -> Look {
+  total = state.charts.total_of_minutes(symbol, minutes.open)
+    .plus(state.closings.charts.total_of_minutes(symbol, minutes.allowance))
+  is_marked = has_mark(state.marks, minutes.open) or has_mark(state.marks, minutes.allowance)
   Look { start: period.start, total, is_incomplete: is_marked or total.unknown_trades > 0 }
 }
 
-// A bar has each trade that's dated in its period's trading hours, once, and no other.
-pub proof fn a_bar_has_just_the_trades_in_hours(
+spec fn has_mark(marks: Marks, minutes: [Moment]) -> Bool {
+  any minute in minutes { marks.at(:minute, minute).gaps > 0 }
+}
+
+// A bar has each trade that's dated in its period's trading hours, and each closing trade that's
+// dated in its allowances, once, and no other.
+pub proof fn a_bar_has_just_its_hours_and_auctions(
   state: State,
   calendar: Calendar,
   symbol: Symbol,
   period: Period,
 ) {
   require state.is_valid() and not state.charts.is_recounting()
+  require calendar.allowance == 0s
+    or (state.closings.is_complete() and not state.closings.charts.is_recounting())
 
   claim {
-    spec minutes = period.open_minutes(calendar)
-    spec sales = state.charts.sales_of_minutes(symbol, minutes)
+    spec minutes = period.minutes(calendar)
+    spec sales = state.charts.sales_of_minutes(symbol, minutes.open)
+      + state.closings.charts.sales_of_minutes(symbol, minutes.allowance)
     look_in(state, symbol, period, minutes).total.describes(sales) and every sale: Sale {
       spec dated = sale.tick.time
+      spec is_closing = state.tape.counted(sale.tick.number)?.kind == "closing"
       sales.count_of(sale) == Int(
         state.counts(symbol, sale)
-          and period.start <= dated < period.end
-          and calendar.is_open(dated)
+          and (period.is_open(calendar, dated) or (is_closing and period.allows(calendar, dated)))
       )
     }
   }
 
-  charts.minutes_have_their_trades(state.charts, symbol, period.open_minutes(calendar))
+  minutes = period.minutes(calendar)
+  closing = state.closings.charts
+  charts.minutes_have_their_trades(state.charts, symbol, minutes.open)
+  if calendar.allowance > 0s {
+    charts.minutes_have_their_trades(closing, symbol, minutes.allowance)
+  } else {
+    prove minutes.allowance.size == 0
+    bars.an_empty_bar_has_no_trades()
+  }
+
+  bars.adding_describes_both(
+    state.charts.total_of_minutes(symbol, minutes.open),
+    state.charts.sales_of_minutes(symbol, minutes.open),
+    closing.total_of_minutes(symbol, minutes.allowance),
+    closing.sales_of_minutes(symbol, minutes.allowance),
+  )
+  prove every sale: Sale {
+    state.charts.sales_of_minutes(symbol, minutes.open).count_of(sale)
+      == Int(state.counts(symbol, sale) and period.is_open(calendar, sale.tick.time))
+  } by {
+    hours.a_time_goes_with_its_minute(calendar, period, sale.tick.time)
+  }
+
+  prove every moment: Moment {
+    not (period.allows(calendar, moment) and period.is_open(calendar, moment))
+  } by {
+    hours.a_time_goes_with_its_minute(calendar, period, moment)
+  }
+
+  prove every sale: Sale {
+    closing.sales_of_minutes(symbol, minutes.allowance).count_of(sale) == Int(
+      state.counts(symbol, sale)
+        and state.tape.counted(sale.tick.number)?.kind == "closing"
+        and period.allows(calendar, sale.tick.time)
+    )
+  } by {
+    hours.a_time_goes_with_its_minute(calendar, period, sale.tick.time)
+  }
 }
 
+// In an allowance, only a mark or a closing trade can make the bar incomplete.
 pub proof fn a_bar_is_incomplete_when_a_minute_is(
   state: State,
   symbol: Symbol,
   period: Period,
-  minutes: [Moment],
+  minutes: Minutes,
   plain: Window,
 ) {
-  require state.is_valid() and not state.charts.is_recounting() and are_minutes(minutes)
+  require state.is_valid() and not state.charts.is_recounting()
+  require minutes.allowance.is_empty() or not state.closings.charts.is_recounting()
+  require are_minutes(minutes.open) and are_minutes(minutes.allowance)
   require plain.symbol == symbol and plain.length is :minute
 
   claim look_in(state, symbol, period, minutes).is_incomplete
-    == any minute in minutes { views.view_at(state, plain, minute).is_incomplete }
+    == ((any minute in minutes.open { views.view_at(state, plain, minute).is_incomplete })
+      or any minute in minutes.allowance {
+        state.marks.at(:minute, minute).gaps > 0
+          or state.closings.charts.saved(:minute, symbol, minute).bar.unknown_trades > 0
+      })
 
-  charts.minutes_have_their_trades(state.charts, symbol, minutes)
+  charts.minutes_have_their_trades(state.charts, symbol, minutes.open)
+  if not minutes.allowance.is_empty() {
+    charts.minutes_have_their_trades(state.closings.charts, symbol, minutes.allowance)
+  }
+}
+
+// A chart isn't told that a day's last bar is whole while its official close may have been lost.
+pub proof fn a_lost_auction_marks_its_bar(
+  saved: State,
+  calendar: Calendar,
+  symbol: Symbol,
+  period: Period,
+  dated: Moment,
+) {
+  require saved.is_valid() and saved.reach().is_valid()
+  require saved.is_in_doubt(dated) and period.allows(calendar, dated)
+
+  claim look_in(saved, symbol, period, period.minutes(calendar)).is_incomplete
+
+  hours.a_time_goes_with_its_minute(calendar, period, dated)
+  state.a_doubtful_period_is_marked(saved, :minute, dated)
 }
 
 // The view is right for this state, and for any earlier one since which it says it hasn't changed.
@@ -233,7 +318,7 @@ spec fn is_right(
   state: State,
   symbol: Symbol,
   period: Period,
-  minutes: [Moment],
+  minutes: Minutes,
 ) -> Bool {
   every shown: State {
     if is_as_it_was(state, shown, view.changed_in) {
@@ -255,5 +340,12 @@ spec fn has_same_bars(charts: Charts, shown: Charts, changed_in: Version) -> Boo
   shown.has_right_bars() and every length: Length, symbol: Symbol, start: Moment {
     spec saved = charts.saved(length, symbol, start)
     saved.changed_in > changed_in or saved == shown.saved(length, symbol, start)
+  }
+}
+
+spec fn has_same_marks(marks: Marks, shown: Marks, changed_in: Version) -> Bool {
+  every start: Moment {
+    spec mark = marks.at(:minute, start)
+    mark.changed_in > changed_in or mark.looks_like(shown.at(:minute, start))
   }
 }

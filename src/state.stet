@@ -117,13 +117,19 @@ pub fn State.recount_some(edit self, max_rows: Size) {
 
 // Makes bars of the closing trades that an earlier build saved.
 pub fn State.copy_some_closings(edit self, max_rows: Size) {
+  // No chart that doesn't ask for HOURS can tell.
+  claim identical(@charts, old @charts) and identical(@marks, old @marks)
+  claim every cursor: Cursor {
+    if (old @history).includes(cursor) { @history.includes(cursor) }
+  }
+
   claim if (old self).is_valid() { @is_valid() }
   claim @follows(old self)
 
   @closings.copy_some(@charts, max_rows, @history.next_version())
 }
 
-fn State.reach(self) -> Reach { Reach { back: @look_back, ahead: @look_ahead } }
+pub fn State.reach(self) -> Reach { Reach { back: @look_back, ahead: @look_ahead } }
 
 // The open gaps and the conflicts are marked again, to suit the new settings.
 pub fn State.set_reach(edit self, reach: Reach) {
@@ -223,7 +229,14 @@ pub spec fn State.is_valid(self) -> Bool {
     and @tape.has_right_gaps()
     and @charts.has_right_bars()
     and @has_right_marks()
-    and every number: Number { @charts.holds(number, @tape.counted(number)) }
+    and (every number: Number { @charts.holds(number, @tape.counted(number)) })
+    and @has_right_closings()
+}
+
+spec fn State.has_right_closings(self) -> Bool {
+  @closings.charts.has_right_bars()
+    and @closings.charts.kinds == @charts.kinds
+    and every number: Number { @closings.holds(number, @tape.counted(number)) }
 }
 
 // Whether this is one of the stock's trades, as the tape's messages have left them.
@@ -357,6 +370,10 @@ pub spec fn State.follows(self, earlier: State) -> Bool {
     and (every length: Length, symbol: Symbol, start: Moment {
       spec saved = @charts.saved(length, symbol, start)
       saved.changed_in > seen or saved == earlier.charts.saved(length, symbol, start)
+    })
+    and (every length: Length, symbol: Symbol, start: Moment {
+      spec saved = @closings.charts.saved(length, symbol, start)
+      saved.changed_in > seen or saved == earlier.closings.charts.saved(length, symbol, start)
     })
     and every length: Length, start: Moment {
       spec mark = @marks.at(length, start)

@@ -149,3 +149,18 @@ proof fn trade_keys_go_by_time(symbol: Symbol, edge: Moment, key: TradeKey) {
   claim trade_prefix(symbol).covers(key) == (key.0 == symbol)
   claim if key.0 == symbol { trade_prefix((symbol, edge)).follows(key) == (key.1 < edge) }
 }
+
+// A walk that's narrowed by `after(reached)` keeps just the greater keys.
+proof fn trade_keys_go_in_order(reached: TradeKey, key: TradeKey) {
+  claim (trade_prefix(reached).follows(key) or trade_prefix(reached).covers(key))
+    == (key <= reached)
+
+  trade_keys_go_part_by_part(reached.0, reached.1, reached.2, key)
+}
+
+proof fn trade_keys_go_part_by_part(symbol: Symbol, time: Moment, number: Number, key: TradeKey) {
+  claim trade_prefix((symbol, time, number)).follows(key) == (key < (symbol, time, number))
+
+  prove symbol.size <= 32 and not symbol.bytes.has(0)
+  prove key.0.size <= 32 and not key.0.bytes.has(0)
+}
