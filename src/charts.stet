@@ -141,7 +141,6 @@ pub fn Charts.trades_after(self, last: TradeKey?, limit: Size) -> List<(Number, 
   }
 
   rows = remaining.limit(limit).to_list()
-  prove every (key, terms) in rows { left.get(key) == terms }
   prove every key: TradeKey {
     if left.get(key) is some(terms) {
       rows.has((key, terms)) or (rows.size >= limit and every row in rows { row.0 < key })

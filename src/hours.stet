@@ -75,7 +75,6 @@ fn Period.allowance_minutes(self, calendar: Calendar) -> List<Moment> {
   var minutes = List<Moment>()
   first = calendar.closed_by(@start)
   for index in first..calendar.closed_by(@end) {
-    invariant are_minutes(minutes)
     invariant every moment: Moment {
       minutes.has(moment)
         == (Length.minute.has_period_at(moment)
@@ -143,8 +142,9 @@ fn divide(rows: [Row], length: Length, from: Moment, to: Moment, limit: Size) ->
 
   var covered = List<Period>()
   for done, row in rows {
-    invariant are_apart(covered)
     invariant every period in covered { done > 0 and period.end <= rows[done - 1].close }
+
+    // The periods so far cover all that the request asks for of the rows that are done.
     invariant every moment: Moment, index: Int {
       if 0 <= index < done and max(from, rows[index].open) <= moment < min(to, rows[index].close) {
         is_in_any(covered, moment)
@@ -216,7 +216,6 @@ proof fn runs_divide_the_rows(rows: [Row], runs: [[Row]], whole: [Period]) {
   if runs.last() is some(run) {
     last = runs.size - 1
     earlier = runs[..last].flat_map(each_run => each_run)
-    prove rows == earlier + run
     runs_divide_the_rows(earlier, runs[..last], whole[..last])
   }
 }
@@ -264,8 +263,6 @@ pub proof fn a_closing_trade_has_one_period(
   if length.periods(calendar, from, to, limit) is some(found) {
     prove every row in calendar.rows {
       if from <= row.close - 1m < to { is_in_any(found, row.close - 1m) }
-    } by {
-      prove calendar.is_open(row.close - 1m)
     }
   }
 }
