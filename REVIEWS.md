@@ -49,3 +49,64 @@ otherwise.
 7. **A cancellation that names a correction of a higher number does nothing.** Send 1, a trade; 2,
    `CORRECT 3`; 3, `CORRECT 1`; and 4, `CANCEL 2`. The trade stays, and says `ok`. A correction that names
    a heartbeat also makes a trade that says `ok`. Should such messages mark their bars?
+
+## 2027-01-08, a second look (7059f10)
+
+**Two bugs were found,** and the second is minor. This review looked where the first didn't, all on the
+built server. These went as they should:
+- Feeds with one message in each datagram, during a recount of 3.9 million trades, and with bursts of
+  cancellations in that day's busy minutes.
+- Writes that were refused and then allowed, the data's folder moved, removed or replaced while in use,
+  and eight kills while busy. A copy of a running server's folder either opened with the right totals or
+  was refused as damaged.
+- An upgrade from the first build (a5dd7f8), and going back to the one before the closing auction, which
+  refuses the data.
+- Charts that pipeline, half close, never read, stay silent for five minutes or use up the file descriptors.
+- A look-back or look-ahead of thousands of years, and calendars at the years 0 and 9999.
+
+### Bugs
+
+1. **Busy charts make the server lose messages that both feeds delivered.**
+   - Input: start on new data with `--look-back 1m`, and save a trade in each of 390 minutes for each of
+     50 stocks. Then send 5,000 more trades a second for 15 s, in order and evenly spaced, each in its own
+     datagram to both feeds. Meanwhile 200 connections each ask for one of those stocks' day, as in
+     `BARS S1 1m 2027-01-08T00:00:00Z 2027-01-09T00:00:00Z`, and ask again as soon as they have the reply.
+   - Right answer: all 75,000 trades are saved and every bar is `ok`, however long the charts have to
+     wait. Neither feed had a gap, and the rate is a quarter of README.md's. NOTES.md allows a loss only in
+     a crash, while the server is down, or when it's 200,000 behind.
+   - What it did: four runs lost 4,132, 15,167, 24,578 and 34,569 trades, in 26 to 51 gaps. In the worst, a
+     bar of 1,500 trades was `11 16 10 12 80400 804 incomplete`. The bars are marked, but stay wrong until
+     someone replays the feed. Nothing was logged, and STATUS had no bad lines. /proc/net/udp counted drops
+     on both of the server's sockets.
+   - Charts that ask once a second do it too. With 3,000 of them asking for BARS, it lost 23,703. With 3,000
+     asking for CHANGES, at 10,000 trades a second, three runs lost 217 to 9,345 of 150,000.
+   - Nothing was lost with no charts or 50, at 3,000 trades a second, or with ten in each datagram. The
+     server had two cores to itself, the sender and the charts had one each, and `net.core.rmem_max` was
+     4 MiB.
+   - With no charts, README.md's 20,000 a second over 3,000 stocks also lost 0.1% to 1.4% in each of four
+     runs, when each message had its own datagram.
+2. **A cancellation from beyond the look-back isn't logged if it arrives before its trade.**
+   - Input: with `--look-back 1m`, send `2 2027-01-08T15:30:00Z CANCEL 1`. A second later, send 1, a trade
+     that's made and sent at 14:30.
+   - Right answer: the log says that a message about trade 1 is outside `--look-back`, as it does when they
+     come in order. NOTES.md says that such a message is logged, and that's the operator's only sign that
+     the setting is too short.
+   - What it did: it logged nothing. The bars were right.
+
+### For the owner to decide
+
+These go on from the list above, with the same settings.
+
+8. **When the calendar runs out, HOURS charts stop without a sign.** End the calendar on Thursday the 7th,
+   send a trade at 10 that day, one at 20 on Friday and a heartbeat on Monday, and ask for January. The 1w
+   bar is `10 10 10 10 100 1 ok`, and CHANGES at 1d lists nothing while `as_of` moves on. Nothing is logged.
+   `ERR calendar` comes only once `from` is past the last close, so only `calendar_end` in STATUS tells.
+   Should the server warn when the feeds pass the calendar's end?
+9. **Item 1 also happens when the lost message is a cancellation,** though README.md names only a lost
+   correction. Send 1, a trade at 14:30:10; 3, a heartbeat at 14:30:21; and 4, `CORRECT 1` to a price of 12
+   at 14:31:05. Message 2, a `CANCEL 1` from 14:30:20, is lost. The 14:31 bar is `12 12 12 12 100 1 ok`,
+   and with message 2 there's no such bar. Does the exchange ever correct a canceled trade?
+10. **A backlog needs more memory than a small container has.** With 190,000 messages waiting on each feed
+    while the disk refused writes, a limit of 64 MB (`STET_MEMORY`) ended the server with exit 101. At 80 MB
+    it dropped a chart's connection but saved them all, and from 96 MB all was well. Should README.md give a
+    minimum?
