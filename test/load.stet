@@ -5,9 +5,9 @@ import exec
 import io
 import net
 import settings
-import streams
 import tasks
 import time
+import ./harness { Client, open_feed, send, stop_server }
 
 const minutes = 10_000  // The most that one request can cover.
 const messages_per_minute = 10
@@ -18,31 +18,6 @@ const chain_length = 50_000
 const first_minute = Moment.from_seconds(20_000 * 86_400)
 const trading_weeks = 261
 const first_monday = Moment.from_seconds(18_001 * 86_400)
-
-type Client { connection: net.Conn, lines: streams.LineReader }
-
-fn Client.new(port: net.Port) -> Client {
-  Client { connection: net.connect("127.0.0.1", port), lines: streams.LineReader.new(256) }
-}
-
-fn Client.read_line(edit self) -> Text {
-  if not @connection.next_line(edit @lines) { panic("the server closed the connection") }
-  @lines.line().utf8_lossy()
-}
-
-// Returns the lines after the reply's heading.
-fn Client.ask(edit self, request: Str) -> List<Text> {
-  @connection.add("{request}\n")
-  heading = @read_line()
-  count = heading.words().get(1)?.to_int() else panic("a request was refused")
-  List.filled_by(count, _ => @read_line())
-}
-
-fn Client.wait_for_status(edit self, line: Str) {
-  tasks.limit_waits(60s, () => {
-    while not @ask("STATUS").has(line) { _ = tasks.sleep(5ms) }
-  })
-}
 
 // Each minute has nine trades at $1 to $9. Its last message cancels the $9 trade of the minute
 // before, or in the first minute that of the very last, which hasn't been sent yet.
@@ -75,38 +50,12 @@ fn send_feeds(port: net.Port) {
   }
 }
 
-fn send(feed: net.Socket, datagram: Str) {
-  if Udp.write(feed, datagram) is not :sent { panic("a datagram wasn't sent") }
-}
-
-fn port_after(port: net.Port, offset: Int) -> net.Port {
-  net.Port.of(port.number() + offset) else panic("there's no port after PORT")
-}
-
-fn open_feed(port: net.Port, offset: Int) -> net.Socket {
-  :ok(socket) = Udp.connect("127.0.0.1", port_after(port, offset)) else panic("no UDP socket")
-  socket
-}
-
 fn start_server(port: net.Port, closing_auction: Duration = 0s) -> exec.Child {
-  program = Env.get("PROGRAM") else panic("PROGRAM isn't set")
-  command = exec.any_program(program, [
-    "--listen=127.0.0.1:{port}",
-    "--feed-a=127.0.0.1:{port_after(port, 1)}",
-    "--feed-b=127.0.0.1:{port_after(port, 2)}",
-    "--kinds=kinds.csv",
+  harness.start_server(port, [
     "--calendar=calendar.csv",
     "--look-back=2m",
     "--closing-auction={closing_auction}",
   ])
-  :started(server) = exec.start(command, exec.Start { output: :pipe, error: :inherit })
-    else panic("the server didn't start")
-  if Exec.stream(server, :output)?.next() is none { panic("the server didn't start") }
-  server
-}
-
-fn stop_server(take server: exec.Child) {
-  if exec.stop(server, :term, 10s) is not :exited(0) { panic("the server didn't stop cleanly") }
 }
 
 fn check_chart(port: net.Port) {
