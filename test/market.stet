@@ -1,0 +1,120 @@
+// A busy market for the built server, which has two cores. Each trade comes in its own datagram on
+// both feeds, while charts ask for bars.
+import cores
+import io
+import net
+import settings
+import tasks
+import time
+import unix
+import ./harness { Client, open_feed, send, start_server, stop_server }
+
+const midnight = Moment.from_seconds(20_826 * 86_400)
+const opening = midnight + 14h + 30m
+const saved_minutes = 390
+const saved_stocks = 50
+const saved_count = saved_minutes * saved_stocks
+const live_start = opening + 1m * saved_minutes
+
+// What each chart does until the trades stop.
+pub type Habit =
+  | refetch  // It asks for its day again as soon as it has the reply.
+  | follow   // It fetches its day, and then asks for the changes once a second.
+
+pub data Load {
+  name: Literal,
+  trades_per_second: Int,
+  seconds: Int = 15,
+  stocks: Int = saved_stocks,
+  charts: Size = 0,
+  habit: Habit = :refetch,
+}
+
+fn trade_line(number: Int, stock: Int, at: Moment) -> Text {
+  "{number} {at} TRADE S{stock} {at} {10 + number % 7} 100 regular\n"
+}
+
+fn save_the_day(port: net.Port) {
+  var client = Client(port)
+  feed = open_feed(port, 1)
+  for minute in 0..saved_minutes {
+    before = minute * saved_stocks
+    lines = List.filled_by(saved_stocks, stock => {
+      trade_line(before + stock + 1, stock, opening + 1m * minute)
+    })
+
+    send(feed, lines.join(""))
+    if minute % 30 == 29 { client.wait_for_status("messages {before + saved_stocks}") }
+  }
+}
+
+// If this falls behind, it doesn't catch up in a burst, which would be a higher rate.
+fn send_trades(port: net.Port, load: Load) {
+  feeds = [open_feed(port, 1), open_feed(port, 2)]
+  var due = Clock.monotonic()
+  interval = 1s / load.trades_per_second
+  for index in 0..load.trades_per_second * load.seconds {
+    now = Clock.monotonic()
+    if now < due { _ = tasks.sleep(due - now) }
+    due = max(due, now - 20ms) + interval
+    line = trade_line(saved_count + index + 1, index % load.stocks, live_start + interval * index)
+    for feed in feeds { send(feed, line) }
+  }
+}
+
+// Returns the `as_of` of the chart's last reply.
+fn draw_chart(port: net.Port, load: Load, index: Int, end: MonotonicTime) -> Moment {
+  var client = Client(port)
+  day = "S{index % saved_stocks} 1m {midnight} {midnight + 24h}"
+  var request = "BARS {day}"
+  loop {
+    asked = Clock.monotonic()
+    [_, _, cursor, as_of] = client.exchange(request).heading else panic("a heading is wrong")
+    if load.habit is :follow {
+      request = "CHANGES {day} {cursor}"
+      _ = tasks.sleep(asked + 1s - Clock.monotonic())
+    }
+
+    if Clock.monotonic() >= end { return time.parse(as_of) else panic("as_of isn't a time") }
+  }
+}
+
+fn draw_charts(port: net.Port, load: Load) {
+  duration = 1s * load.seconds
+  end = Clock.monotonic() + duration
+  reached = tasks.map_index(load.charts, index => draw_chart(port, load, index, end))
+  if reached.any(as_of => as_of < live_start + duration / 2) {
+    Log.line("{load.name}: a chart's as_of was under halfway when the trades ended")
+    panic("new trades didn't keep appearing")
+  }
+}
+
+fn check_all_saved(port: net.Port, load: Load) {
+  var client = Client(port)
+  total = saved_count + load.trades_per_second * load.seconds
+  deadline = Clock.monotonic() + 20s
+  loop {
+    status = client.ask("STATUS")
+    if status.has("messages {total}") and status.has("gaps 0") { return }
+    if Clock.monotonic() > deadline {
+      Log.line("{load.name}: {total} were sent, and STATUS has {status[..3].join(", ")}")
+      panic("trades were lost")
+    }
+
+    _ = tasks.sleep(50ms)
+  }
+}
+
+pub fn run(load: Load) {
+  port = settings.port("PORT") else panic("PORT isn't set")
+  io.save("kinds.csv", "kind,affects\nregular,prices\n")
+  server = start_server(
+    port,
+    ["--look-back=1m", "--data={load.name}"],
+    cpus: copy unix.Process.cpus().first_items(2),
+  )
+  save_the_day(port)
+  cores.each(2, core => if core == 0 { send_trades(port, load) } else { draw_charts(port, load) })
+  check_all_saved(port, load)
+  stop_server(server)
+}
