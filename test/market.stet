@@ -3,6 +3,7 @@
 import cores
 import io
 import net
+import random
 import settings
 import tasks
 import time
@@ -14,12 +15,14 @@ const opening = midnight + 14h + 30m
 const saved_minutes = 390
 const saved_stocks = 50
 const saved_count = saved_minutes * saved_stocks
+const calendar_days = 365
 const live_start = opening + 1m * saved_minutes
 
 // What each chart does until the trades stop.
 pub type Habit =
   | refetch  // It asks for its day again as soon as it has the reply.
   | follow   // It fetches its day, and then asks for the changes once a second.
+  | wander   // It asks nonstop for windows of any cost, and may reconnect each time.
 
 pub data Load {
   name: Literal,
@@ -62,17 +65,54 @@ fn send_trades(port: net.Port, load: Load) {
   }
 }
 
+// Twelve breaks a day, on odd minutes, make a request with HOURS as slow as it gets.
+fn calendar_text() -> Text {
+  var text = "day,open,close\n"
+  for days_ago in reverse 0..calendar_days {
+    day = midnight - 24h * days_ago
+    for hour in 10..23 {
+      text.add("{time.date(day)},{day + 1h * hour + 1m},{day + 1h * hour + 59m}\n")
+    }
+  }
+
+  text
+}
+
+// A chart keeps to one size of request, or the slowest would soon have every chart waiting for one.
+fn random_request(edit rng: random.Rng, chart: Int, cursor: Str) -> Text {
+  end = midnight + 24h
+  (length, reach, hours) = match chart % 8 {
+    0 => ("1m", 10_000m, "")
+    1 => ("1m", 10_000m, " HOURS")
+    2 => ("1d", 24h * calendar_days, " HOURS")
+    3 => ("1w", 24h * 7, " HOURS")
+    4 => ("5m", 24h, " HOURS")
+    5 => ("1h", 24h, "")
+    else => ("1m", 24h, "")
+  }
+
+  window = "S{rng.below(saved_stocks)} {length} {end - reach} {end}"
+  if rng.below(2) == 0 { "BARS {window}{hours}" } else { "CHANGES {window} {cursor}{hours}" }
+}
+
 // Returns the `as_of` of the chart's last reply.
 fn draw_chart(port: net.Port, load: Load, index: Int, end: MonotonicTime) -> Moment {
-  var client = Client(port)
+  var client = Client(port), rng = random.new(u64(index))
   day = "S{index % saved_stocks} 1m {midnight} {midnight + 24h}"
   var request = "BARS {day}"
   loop {
     asked = Clock.monotonic()
     [_, _, cursor, as_of] = client.exchange(request).heading else panic("a heading is wrong")
-    if load.habit is :follow {
-      request = "CHANGES {day} {cursor}"
-      _ = tasks.sleep(asked + 1s - Clock.monotonic())
+    match load.habit {
+      :refetch => {}
+      :follow => {
+        request = "CHANGES {day} {cursor}"
+        _ = tasks.sleep(asked + 1s - Clock.monotonic())
+      }
+      :wander => {
+        request = random_request(edit rng, index, cursor)
+        if index % 8 == 7 { client = Client(port) }
+      }
     }
 
     if Clock.monotonic() >= end { return time.parse(as_of) else panic("as_of isn't a time") }
@@ -108,9 +148,10 @@ fn check_all_saved(port: net.Port, load: Load) {
 pub fn run(load: Load) {
   port = settings.port("PORT") else panic("PORT isn't set")
   io.save("kinds.csv", "kind,affects\nregular,prices\n")
+  io.save("calendar.csv", calendar_text())
   server = start_server(
     port,
-    ["--look-back=1m", "--data={load.name}"],
+    ["--look-back=1m", "--calendar=calendar.csv", "--data={load.name}"],
     cpus: copy unix.Process.cpus().first_items(2),
   )
   save_the_day(port)
