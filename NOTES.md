@@ -1,9 +1,7 @@
 # Notes
 
 ## Open questions
-- **Does a gap or a conflict in the closing auction's allowance mark the day's last HOURS bar?** The
-  ticket only adds trades to that bar. It's marked, since the lost message may be the official close,
-  and rule 5 forbids `ok` then. So an HOURS bar can be incomplete though no 1m bar in its hours is.
+None.
 
 ## Rules that must always hold
 1. A trade counts once, however often and in whatever order the feeds deliver it, and however its
@@ -26,6 +24,8 @@
 10. Neither the calendar nor `--closing-auction` ever changes a bar that's asked for without HOURS.
 11. With HOURS, a closing trade that's dated in trading hours or in the allowance counts in exactly one
     bar of each length.
+12. Busy charts never make the server lose a message, with 200 of them asking nonstop at 5,000 trades a
+    second, or 3,000 asking once a second at 10,000.
 
 ## Other rules
 - Trades at the same instant go in the order of their originals' numbers.
@@ -68,4 +68,5 @@
   the allowance adds only volume and makes its HOURS bars incomplete. No other unknown kind there does.
 - Until STATUS says `recounting false`, some bars still follow the old table of kinds, or an earlier
   build's reading of a chain of corrections, and aren't marked for that.
+- Requests for charts wait their turn, in the order that they came, so that saving keeps up.
 - A chart that's silent for five minutes is disconnected.

@@ -5,7 +5,16 @@
 import ../test/market { Load }
 
 fn main() {
-  market.run(Load { name: "stocks", trades_per_second: 10_000, seconds: 120, stocks: 3_000 })
+  // The one chart is there to notice if saving falls behind.
+  market.run(Load {
+    name: "stocks",
+    trades_per_second: 10_000,
+    seconds: 120,
+    stocks: 3_000,
+    charts: 1,
+    habit: :follow,
+  })
+
   market.run(Load { name: "refetching", trades_per_second: 5_000, seconds: 120, charts: 200 })
   market.run(Load {
     name: "following",

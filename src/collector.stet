@@ -1,14 +1,9 @@
-// Receives both feeds, and saves their messages in batches. Receiving never waits for the disk.
-import net
+// Saves the feeds' messages in batches.
 import tasks
 import server/rules
-import ./inbox { Arrivals }
-import ./messages { Message }
-import ./monitor { Feed, Watch }
+import ./inbox { Arrivals, messages_added, room_freed }
+import ./monitor
 import ./state { database }
-import ./strays { Strays }
-
-const max_datagram_size = 65_536
 
 // One trade can edit seven rows, or 13 if it's a closing trade, and the store advises about 10,000
 // at most for a change.
@@ -18,36 +13,8 @@ const rows_per_recount = 3_000
 const pause_between_batches = 20ms
 const pause_after_failure = 1s
 
-const messages_added = tasks.Notify.new()
-const room_freed = tasks.Notify.new()
-
 // Runs until it's canceled.
-pub fn run(feed_a: net.Socket, feed_b: net.Socket) {
-  _ = tasks.all(save_batches, recount, () => receive(:a, feed_a), () => receive(:b, feed_b))
-}
-
-fn receive(feed: Feed, socket: net.Socket) {
-  var bytes = List<u8>()
-  while tasks.yield_now() and room_freed.wait_until(forever, () => Arrivals.has_room(feed)) {
-    bytes.clear()
-    match Udp.receive(socket, edit bytes, max_datagram_size) {
-      :ok(_, _) => {}
-      :refused | :timed_out => continue
-      :canceled => return
-      :closed | :malformed => {
-        Log.line("feed {feed.label}: the socket failed")
-        tasks.quit(1)
-      }
-    }
-
-    datagram = Strays.sift(feed, messages.parse_datagram(bytes))
-    Watch.count(feed, datagram)
-    if datagram.bad_lines > 0 { monitor.warn(:bad_line(feed)) }
-    if datagram.strays.first() is some(number) { monitor.warn(:stray(feed, number)) }
-    Arrivals.add(feed, datagram.messages, Clock.monotonic())
-    messages_added.wake_all()
-  }
-}
+pub fn run() { _ = tasks.all(save_batches, recount) }
 
 fn save_batches() {
   while messages_added.wait_until(forever, () => not Arrivals.is_empty()) {
@@ -60,7 +27,8 @@ fn save_batches() {
   }
 }
 
-// Saves what's left once `run` has returned. Returns false if some of it may have been lost.
+// Saves what's left once `run` and the receiver have returned. Returns false if some of it may have
+// been lost.
 pub fn finish() -> Bool {
   while not Arrivals.is_empty() {
     if save_batch(0s) is none { return false }

@@ -5,6 +5,7 @@
 //
 // Old messages may be sent again faster than they can be saved. So new ones go first, and each feed
 // has its own room.
+import tasks
 import ./messages { Message }
 import ./monitor { Feed }
 import ./trades { Number }
@@ -14,7 +15,10 @@ const capacity_per_feed = 200_000
 
 pub const patience = 250ms
 
-pub shared port Arrivals = Inbox { add, take_batch, put_back, has_room, is_empty }
+pub locked port Arrivals = Inbox { add, take_batch, put_back, has_room, is_empty }
+
+pub const messages_added = tasks.Notify.new()
+pub const room_freed = tasks.Notify.new()
 
 data Waiting { message: Message, feed: Feed, position: Int }
 

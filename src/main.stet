@@ -1,7 +1,9 @@
 // Collects trades from two UDP feeds, and serves price bars to charts. README.md has the protocols.
 import cli
+import cores
 import io
 import net
+import semaphore
 import settings
 import system
 import tasks
@@ -14,9 +16,10 @@ import ./collector
 import ./inbox { Arrivals, Inbox }
 import ./kinds
 import ./monitor { Monitor, Watch }
+import ./receiver { Reception, Switch }
 import ./state { database }
 import ./strays { Sieve, Strays }
-import ./talk
+import ./talk { Turns }
 import ./trades { Reach }
 
 // Builds price bars from two redundant trade feeds.
@@ -46,20 +49,45 @@ fn copy_old_closings() {
   }
 }
 
+// The listener has already logged why.
+type CannotListen {}
+
+// Runs until a shutdown, and then stops the receiver.
+fn serve_charts(address: net.Address, exchange: Calendar) {
+  if not receiver.wait_until_open() { return }
+  if exchange.allowance > 0s { copy_old_closings() }
+  has_listened = listener.serve(
+    address.host,
+    address.port,
+    talk.options,
+    port => Console.line("listening on {address.line_with_port(port)}"),
+    connection => talk.handle_connection(edit connection, exchange),
+    talk.send_goodbye,
+    background: collector.run,
+  )
+  if not has_listened { fail CannotListen {} }
+  receiver.stop()
+}
+
 // Returns false if it couldn't listen, or couldn't save the last messages.
-fn serve(address: net.Address, feed_a: net.Socket, feed_b: net.Socket, exchange: Calendar) -> Bool {
+fn serve(options: Options, exchange: Calendar) -> Bool {
   highest_saved = database.state().tape.highest_number()
-  with Strays = Sieve(highest_saved), Arrivals = Inbox(highest_saved), Watch = Monitor() {
-    has_listened = listener.serve(
-      address.host,
-      address.port,
-      talk.options,
-      port => Console.line("listening on {address.line_with_port(port)}"),
-      connection => talk.handle_connection(edit connection, exchange),
-      talk.send_goodbye,
-      background: () => collector.run(feed_a, feed_b),
-    )
-    has_listened and collector.finish()
+  with Strays = Sieve(highest_saved),
+      Arrivals = Inbox(highest_saved),
+      Watch = Monitor(),
+      Reception = Switch(),
+      Turns = semaphore.Semaphore.new(1) {
+    cores.each(2, core => {
+      if core == 0 {
+        serve_charts(options.listen, exchange)
+      } else {
+        receiver.run(options.feed_a, options.feed_b)
+      }
+    }) catch CannotListen(_) {
+      return false
+    }
+
+    collector.finish()
   }
 }
 
@@ -94,13 +122,7 @@ fn main() {
       state.set_reach(Reach { back: options.look_back, ahead: options.look_ahead })
     })
 
-    feed_a = net.listen_udp(options.feed_a.host, options.feed_a.port)
-    feed_b = net.listen_udp(options.feed_b.host, options.feed_b.port)
-    has_succeeded = database.upkeep().run(() => {
-      if exchange.allowance > 0s { copy_old_closings() }
-      serve(options.listen, feed_a, feed_b, exchange)
-    })
-
+    has_succeeded = database.upkeep().run(() => serve(options, exchange))
     if not has_succeeded { tasks.quit(1) }
   }
 }

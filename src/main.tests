@@ -353,6 +353,14 @@ test "the server doesn't start with a negative look-ahead" {
   })
 }
 
+test "the server stops if it can't open a feed's port" {
+  with_server(() => {
+    since = checkpoint()
+    start(arguments().map(word => word.replace("9002", "9001")))
+    expect since.exit_codes() == [0, 1] and since.was_logged("can't listen")
+  })
+}
+
 test "a gap in both feeds marks its bars, even empty ones, until either feed fills it" {
   with_server(() => {
     lines = [

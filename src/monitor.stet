@@ -19,7 +19,7 @@ pub type Warning =
 
 pub data FeedCounts { messages: Int = 0, bad_lines: Int = 0 }
 
-pub shared port Watch = Monitor { count, counts, may_log }
+pub locked port Watch = Monitor { count, counts, may_log }
 
 pub type Monitor {
   by_feed: Map<Feed, FeedCounts> = Map(),

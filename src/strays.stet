@@ -7,7 +7,7 @@ import ./trades { Number }
 
 const max_jump = 10_000
 
-pub shared port Strays = Sieve { sift }
+pub locked port Strays = Sieve { sift }
 
 pub type Sieve {
   highest: Int,  // of the messages that were accepted, whether or not they're saved yet

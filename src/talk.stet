@@ -1,5 +1,7 @@
 // Handles one chart's connection. Each reply comes from one saved version of the state.
 import net
+import semaphore
+import tasks
 import server/listener
 import server/store
 import ./calendar { Calendar }
@@ -11,11 +13,15 @@ import ./state { database }
 const max_line_size = 256
 const memory_per_bar = 1_000  // The most that a bar takes while its reply is being built.
 
+// The line in which requests wait. It has one permit.
+pub locked port Turns = semaphore.Semaphore
+
 pub const options: listener.Options = listener.Options {
   idle_timeout: 5m,
   request_read_timeout: 30s,
   shutdown_timeout: 4s,
   files_per_connection: 0,
+  queues_new_callers: false,  // Busy charts would keep a new one out for as long as they asked.
 }
 
 pub fn handle_connection(edit connection: listener.Connection, calendar: Calendar) {
@@ -35,7 +41,15 @@ pub fn handle_connection(edit connection: listener.Connection, calendar: Calenda
   }
 }
 
+// Charts share a core with saving, which waits several times for each batch. If every chart could
+// be answered during each of those waits, saving would fall ever further behind. So requests begin
+// one at a time, and other work gets a turn after each. A slow reply doesn't hold up the line.
+fn wait_for_turn() fails listener.EndReason {
+  _ = semaphore.with_permit(Turns, () => tasks.sleep(0s)) catch _ { fail :aborted }
+}
+
 fn respond(edit connection: listener.Connection, calendar: Calendar, request: Request) {
+  wait_for_turn()
   connection.reserve_memory(request.period_count(calendar) * memory_per_bar)
 
   counts = Watch.counts()

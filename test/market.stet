@@ -16,6 +16,7 @@ const saved_minutes = 390
 const saved_stocks = 50
 const saved_count = saved_minutes * saved_stocks
 const calendar_days = 365
+const max_lag = 5s
 const live_start = opening + 1m * saved_minutes
 
 // What each chart does until the trades stop.
@@ -95,14 +96,22 @@ fn random_request(edit rng: random.Rng, chart: Int, cursor: Str) -> Text {
   if rng.below(2) == 0 { "BARS {window}{hours}" } else { "CHANGES {window} {cursor}{hours}" }
 }
 
-// Returns the `as_of` of the chart's last reply.
-fn draw_chart(port: net.Port, load: Load, index: Int, end: MonotonicTime) -> Moment {
+fn draw_chart(port: net.Port, load: Load, index: Int, began: MonotonicTime) {
   var client = Client(port), rng = random.new(u64(index))
   day = "S{index % saved_stocks} 1m {midnight} {midnight + 24h}"
-  var request = "BARS {day}"
-  loop {
+  var request = "BARS {day}", reply_count = 0
+  while Clock.monotonic() - began < 1s * load.seconds {
     asked = Clock.monotonic()
     [_, _, cursor, as_of] = client.exchange(request).heading else panic("a heading is wrong")
+    reply_count += 1
+    lag = live_start + (asked - began) - (time.parse(as_of) else panic("as_of isn't a time"))
+
+    // Until the first new trade is saved, `as_of` is a minute before it.
+    if lag > max_lag and asked - began > max_lag {
+      Log.line("{load.name}: a reply was {lag} behind the feeds when it was asked for")
+      panic("new trades didn't keep appearing")
+    }
+
     match load.habit {
       :refetch => {}
       :follow => {
@@ -114,19 +123,16 @@ fn draw_chart(port: net.Port, load: Load, index: Int, end: MonotonicTime) -> Mom
         if index % 8 == 7 { client = Client(port) }
       }
     }
+  }
 
-    if Clock.monotonic() >= end { return time.parse(as_of) else panic("as_of isn't a time") }
+  if reply_count < 2 {
+    panic("a chart was kept waiting until the trades had stopped")
   }
 }
 
 fn draw_charts(port: net.Port, load: Load) {
-  duration = 1s * load.seconds
-  end = Clock.monotonic() + duration
-  reached = tasks.map_index(load.charts, index => draw_chart(port, load, index, end))
-  if reached.any(as_of => as_of < live_start + duration / 2) {
-    Log.line("{load.name}: a chart's as_of was under halfway when the trades ended")
-    panic("new trades didn't keep appearing")
-  }
+  began = Clock.monotonic()
+  tasks.each_index(load.charts, index => draw_chart(port, load, index, began))
 }
 
 fn check_all_saved(port: net.Port, load: Load) {
