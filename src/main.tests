@@ -778,6 +778,29 @@ test "the log tells of feeds that disagree, an unknown kind and a look-back that
   })
 }
 
+// The correction is sent at the time that it's dated.
+fn redate(number: Int, clock: Str, target: Int, price: Int) -> Text {
+  "{number} {at(clock)} CORRECT {target} ACME {at(clock)} {price} 100 regular"
+}
+
+test "an amendment from beyond the look-back is logged, even if it arrives before its trade" {
+  (amendment, is_logged, bars) = each<(Text, Bool, List<Text>)>(
+    (cancel(2, "15:30:00", 1), true, []),
+    (redate(2, "15:30:00", 1, 11), true, ["15:00 11 11 11 11 100 1 ok"]),
+    (cancel(2, "14:30:30", 1), false, []),
+  )
+  is_restarted = each(false, true)
+  with_server(() => {
+    start(arguments(look_back: "1m"))
+    since = checkpoint()
+    feed("A", [amendment])
+    if is_restarted { start([]) }
+    feed("A", [trade(1, "14:30:00", 10)])
+    expect since.was_logged("a message about trade 1 is outside --look-back") == is_logged
+    expect bars_in(ask("chart", "BARS {all_friday("1h")}")) == bars
+  })
+}
+
 test "a trade that's dated ahead of its message counts, and is logged if it's past --look-ahead" {
   with_server(() => {
     since = checkpoint()
