@@ -52,6 +52,27 @@ fn Model.trades(self) -> List<Trade> {
   by_number.entry_list().sorted_by(entry => (entry.value.time, entry.key)).map(entry => entry.value)
 }
 
+// Returns the shortest look-back that covers every message, taking them in the order of their
+// numbers. A message reaches to the time that it gives its trade, and to any that the last one
+// gave.
+pub fn Model.longest_reach(self) -> Duration {
+  var dated = Map<Int, Moment>(), longest = 0s
+  for message in @arrived {
+    number = match message.body {
+      :cancel(target) | :correct(target, _) => @meant_by(target)
+      :trade(_) | :heartbeat => message.number
+    }
+
+    if dated.swap_remove(number) is some(was) { longest = max(longest, message.sent - was) }
+    if message.body is :trade(trade) | :correct(_, trade) {
+      dated[number] = trade.time
+      longest = max(longest, message.sent - trade.time)
+    }
+  }
+
+  longest
+}
+
 fn Model.is_under_gap(self, start: Moment, end: Moment) -> Bool {
   if @arrived.first() is some(first) and first.number > 1 and start - @look_ahead <= first.sent {
     return true

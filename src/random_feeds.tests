@@ -6,7 +6,7 @@ import ./calendar { Row }
 import ./messages { Body, Message }
 import ./periods { Length }
 import ./requests { Window }
-import ./trades { Dollars, Trade }
+import ./trades { Dollars, Number, Trade }
 
 pub const midnight = Moment.from_seconds(20_000 * 86_400)
 const message_count = 24
@@ -84,6 +84,49 @@ pub fn orderly_feed(edit rng: random.Rng) -> List<Message> {
       0 if can_amend => :cancel(target)
       1 if can_amend => :correct(target, trade)
       else => :trade(trade)
+    }
+
+    feed.push(Message { number, sent, body })
+  }
+
+  feed
+}
+
+// Which of a trade's numbers its cancellations and corrections name.
+pub type Naming = original | latest | any_of_them
+
+// A trade's numbers so far, and the time that the last of them gave it.
+data Story { numbers: List<Number>, dated: Moment }
+
+// This one keeps every rule. Its messages are in order and name earlier ones, and none reaches back
+// over a minute. But corrections walk a trade far from where it began, even once it's canceled.
+pub fn drifting_feed(edit rng: random.Rng, naming: Naming) -> List<Message> {
+  var feed = List<Message>(), stories = List<Story>()
+  for number in 1..=message_count {
+    sent = midnight - 6m + 25s * number
+    trade = Trade { ..random_trade(edit rng, sent - 10s * rng.below(4)), kind: "regular" }
+    stories.retain(story => sent - story.dated <= 1m)
+    choice = rng.below(12)
+    body: Body = if choice == 0 {
+      :heartbeat
+    } else if choice == 1 or stories.is_empty() {
+      stories.push(Story { numbers: [number], dated: trade.time })
+      :trade(trade)
+    } else {
+      edit story = stories[rng.below(stories.size)]
+      target = story.numbers[
+        match naming {
+          :original => 0
+          :latest => story.numbers.size - 1
+          :any_of_them => rng.below(story.numbers.size)
+        }
+      ]
+      if choice == 2 {
+        :cancel(target)
+      } else {
+        story = Story { numbers: story.numbers + [number], dated: trade.time }
+        :correct(target, trade)
+      }
     }
 
     feed.push(Message { number, sent, body })

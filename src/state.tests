@@ -10,8 +10,9 @@ import ./messages { Body, Message }
 import ./model { Model, Shown }
 import ./periods { Length }
 import ./random_feeds {
-  Spread, calendar_text, chained_feed, midnight, orderly_feed, random_batches, random_rows, symbols,
-  wild_feed, windows_near_trades, with_closings, with_conflicts,
+  Naming, Spread, calendar_text, chained_feed, drifting_feed, midnight, orderly_feed,
+  random_batches, random_rows, symbols, wild_feed, windows_near_trades, with_closings,
+  with_conflicts,
 }
 import ./requests { HoursWindow, Range, Window }
 import ./trades { Dollars, Number, Price, Reach, Trade }
@@ -254,6 +255,28 @@ test "an earlier build's bars are repaired, though messages arrive meanwhile" (s
     expect fetch(state, window) == model.window(window)
     expect updated_chart(last_visit, state, window) == model.window(window)
   }
+}
+
+// ## Messages that reach too far
+
+fn reaches_too_far(batches: [List<Message>], look_back: Duration) -> Bool {
+  var (state, _) = start(look_back)
+  batches.flat_map(batch => state.apply(batch)).any(warning => warning is :out_of_reach(_))
+}
+
+test "a look-back that's too short is logged in any order, and an ample one in none" (seed: u64) {
+  var rng = random.new(seed)
+  var (_, model) = start(look_back: 0s)
+  feed = drifting_feed(edit rng, each(Naming.original, Naming.latest))[..2 + rng.below(8)]
+  for message in feed { model.deliver(message) }
+
+  needed = model.longest_reach()
+  shuffled = random_batches(edit rng, feed) + [copy feed]
+  if needed > 0s { expect reaches_too_far(shuffled, needed - 1us) }
+  expect not reaches_too_far([copy feed], needed)
+
+  // While a correction is missing, the message after it seems to reach further than it does.
+  expect not reaches_too_far(shuffled, 1h)
 }
 
 // ## Trading hours
