@@ -118,7 +118,7 @@ fn Closings.copy_next(edit self, number: Number, trade: Trade, version: Version)
 
   @copied = :through(key_of(number, trade))
   if @copied.kept(number, trade) is none { return }
-  @charts.revise([Revision { number, sent: trade.time, before: none, after: trade }], version)
+  @charts.revise([Revision { number, before: none, after: trade }], version)
 }
 
 // ## What's proved

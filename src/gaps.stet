@@ -1,5 +1,5 @@
 // A gap is a run of numbers that neither feed has delivered, though a later one has arrived.
-import ./trades { Number, Reach, Revision }
+import ./trades { Mention, Number, Reach }
 
 // No timestamp can name a time before the year 0.
 const earliest_time = Moment.from_seconds(-62_167_219_200)
@@ -85,10 +85,9 @@ pub spec fn Gap.may_concern(self, time: Moment, reach: Reach) -> Bool {
 
 // A gap covers the trades of a message that was sent between its neighbors, unless receiving that
 // message would have been logged as reaching too far.
-pub proof fn a_lost_revision_is_covered(gap: Gap, lost: Revision, reach: Reach, time: Moment) {
+pub proof fn a_lost_message_is_covered(gap: Gap, lost: Mention, reach: Reach) {
   require (gap.before?.sent else lost.sent) <= lost.sent <= gap.after.sent
-  require lost.is_within(reach) and time >= earliest_time
-  require lost.before?.time == time or lost.after?.time == time
+  require lost.is_within(reach) and lost.time >= earliest_time
 
-  claim gap.span(reach).from <= time <= gap.span(reach).through
+  claim gap.span(reach).from <= lost.time <= gap.span(reach).through
 }

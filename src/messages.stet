@@ -14,6 +14,11 @@ pub fn Body.link(self, own_number: Number) -> Number? {
   if self is :correct(target, _) and target < own_number { target } else { none }
 }
 
+// Returns the trade as this message gives it, if it does.
+pub fn Body.trade_given(self) -> Trade? {
+  if self is :trade(trade) | :correct(_, trade) { trade } else { none }
+}
+
 // `sent` is when the exchange sent the message, which may be long after the trade that it's about.
 pub data Message { number: Number, sent: Moment, body: Body }
 

@@ -204,8 +204,10 @@ fn State.warnings(self, consequences: Consequences) -> List<Warning> {
     if revision.after is some(trade) and @charts.kinds.effect(trade.kind) is :unknown {
       warnings.push(:unknown_kind(revision.number, trade.kind))
     }
+  }
 
-    if not revision.is_within(@reach()) { warnings.push(:out_of_reach(revision.number)) }
+  for mention in consequences.mentions {
+    if not mention.is_within(@reach()) { warnings.push(:out_of_reach(mention.number)) }
   }
 
   warnings

@@ -9,7 +9,7 @@ import server/store
 import ./gaps { Gap, Stamp, is_missing }
 import ./messages { Body, Message }
 import ./standing { Standing }
-import ./trades { Number, Revision, Trade, follow_on, revised }
+import ./trades { Mention, Number, Revision, Trade, follow_on, revised }
 
 // A shortcut from every link of a long chain could be more than one change is allowed to save.
 const shortcuts_per_walk = 16
@@ -29,6 +29,10 @@ pub type Tape {
   // Leads from some of a chain's links to a number further back, so that it's quick to follow
   // again.
   shortcuts: store.Table<Number, Number, store.OnDisk> = store.Table(),
+
+  // The number of each cancellation and correction, under what its original was when it arrived.
+  // Earlier builds didn't keep these.
+  amendments: store.Table<(Number, Number), (), store.OnDisk> = store.Table(),
 
   // Earlier builds didn't follow links. From this number on, `amended` may still have rows for
   // them.
@@ -81,6 +85,7 @@ pub fn Tape.newest_gaps(self, limit: Size) -> List<Gap> {
 // What some messages have changed, for the bars and their marks to follow.
 pub data Consequences {
   revisions: List<Revision> = [],
+  mentions: List<Mention> = [],
   opened: List<Gap> = [],
   closed: List<Gap> = [],
   conflicts: List<Stamp> = [],  // These were dropped, and said something other than what was kept.
@@ -168,12 +173,17 @@ fn Tape.record(edit self, message: Message, edit consequences: Consequences) {
     return
   }
 
-  @add_entry(message, edit consequences.revisions)
+  @add_entry(message, edit consequences.revisions, edit consequences.mentions)
   @update_gaps(message.stamp(), edit consequences)
   if body is :correct(_, _) { @merge(number, edit consequences.revisions) }
 }
 
-fn Tape.add_entry(edit self, message: Message, edit revisions: List<Revision>) {
+fn Tape.add_entry(
+  edit self,
+  message: Message,
+  edit revisions: List<Revision>,
+  edit mentions: List<Mention>,
+) {
   proved require @entries.row(message.number) is none
 
   claim @has_message(message) and @entries.differs_only_at(old @entries, message.number)
@@ -198,12 +208,7 @@ fn Tape.add_entry(edit self, message: Message, edit revisions: List<Revision>) {
     spec target = (old self).original(named)
     spec was = (old self).saved_standing(target)
     spec now = was.combine(news)
-    spec revision = Revision {
-      number: target,
-      sent: message.sent,
-      before: was.trade(),
-      after: now.trade(),
-    }
+    spec revision = Revision { number: target, before: was.trade(), after: now.trade() }
 
     not (old self).has_right_shortcuts()
       or revisions == old revisions + if now == was { [] } else { [revision] }
@@ -223,7 +228,9 @@ fn Tape.add_entry(edit self, message: Message, edit revisions: List<Revision>) {
   // This reads the trade's standing, so it has to come before the entry is added.
   if message.news() is some((named, news)) {
     original = if body is :trade(_) { number } else { @follow_links(named) }
-    @revise(original, news, sent, edit revisions)
+    mentions.append(@mentions_of(message, named, original))
+    if body is not :trade(_) { @amendments.put((original, number), ()) }
+    @revise(original, news, edit revisions)
   }
 
   @entries.put(number, Entry { sent, body })
@@ -234,6 +241,44 @@ fn Tape.add_entry(edit self, message: Message, edit revisions: List<Revision>) {
   prove if (old self).has_right_trades() { @has_right_shortcuts() } by {
     chains_never_split(old @entries, @entries, number)
   }
+}
+
+// A message finds its trade where the one before it left it. That's by their numbers, so whichever
+// of the two arrives second is compared with the other.
+fn Tape.mentions_of(self, message: Message, named: Number, original: Number) -> List<Mention> {
+  Message { number, sent, body } = message
+  var mentions = List<Mention>()
+  if body is not :trade(_)
+      and @entries.get(@previous_about(number, named, original))?.body.trade_given()
+        is some(found) {
+    mentions.push(Mention { number: original, sent, time: found.time })
+  }
+
+  time = body.trade_given()?.time else return mentions
+  mentions.push(Mention { number: original, sent, time })
+  if @next_about(number, original) is some(next) and @entries.get(next) is some(entry) {
+    mentions.push(Mention { number: original, sent: entry.sent, time })
+  }
+
+  mentions
+}
+
+// Returns the nearest lower number that's known to be about the same trade, or else the original.
+fn Tape.previous_about(self, number: Number, named: Number, original: Number) -> Number {
+  rows = @amendments.all().under(original).before((original, number)).reversed().limit(1).keys()
+  var known: List<Number> = rows.map(key => key.1) + [named]
+  if @amended.get(original) is some(:corrected(by, _)) { known.push(by) }
+  known.filter(other => other < number).max() else original
+}
+
+// Those that named this number while it was missing are under it, and not under its original.
+fn Tape.next_about(self, number: Number, original: Number) -> Number? {
+  var rows = @amendments.all().under(number).limit(1).keys()
+  if original != number {
+    rows += @amendments.all().under(original).after((original, number)).limit(1).keys()
+  }
+
+  rows.map(key => key.1).min()
 }
 
 // Returns the original, and leaves shortcuts to it at even steps along the way.
@@ -304,15 +349,15 @@ fn Tape.merge(edit self, number: Number, edit revisions: List<Revision>) {
   }
 
   standing = @amended.get(number) else return
-  Entry { sent, body } = @entries.get(number) else return
+  body = @entries.get(number)?.body else return
   original = @follow_links(body.link(number) else return)
   proof a_link_keeps_the_original(@entries, number)
   proof if (old self).has_right_chains() { only_amendments_are_said(@entries, @amended) }
   @amended.remove(number)
-  withdrawal = Revision { number, sent, before: standing.trade(), after: none }
+  withdrawal = Revision { number, before: standing.trade(), after: none }
   proof trades.one_more_revision(revisions, withdrawal)
   revisions.push(withdrawal)
-  @revise(original, standing, sent, edit revisions)
+  @revise(original, standing, edit revisions)
   prove if (old self).has_right_chains() { are_right(@entries, @amended) } by {
     a_merge_loses_nothing(@entries, old @amended, @amended, number)
   }
@@ -355,18 +400,12 @@ fn Tape.open_gap(edit self, possible_gap: Gap?, edit consequences: Consequences)
   consequences.opened.push(gap)
 }
 
-fn Tape.revise(
-  edit self,
-  number: Number,
-  news: Standing,
-  sent: Moment,
-  edit revisions: List<Revision>,
-) {
+fn Tape.revise(edit self, number: Number, news: Standing, edit revisions: List<Revision>) {
   before = @standing(number)
   after = before.combine(news)
   if after == before { return }
   if after is :corrected(_, _) | :canceled { @amended.put(number, after) }
-  revision = Revision { number, sent, before: before.trade(), after: after.trade() }
+  revision = Revision { number, before: before.trade(), after: after.trade() }
   proof trades.one_more_revision(revisions, revision)
   revisions.push(revision)
 }

@@ -5,7 +5,7 @@ pub fn record_without_links(edit tape: Tape, batch: [Message]) -> Consequences {
   for message in batch {
     if tape.entries.has(message.number) { continue }
     if message.news() is some((named, news)) {
-      tape.revise(named, news, message.sent, edit consequences.revisions)
+      tape.revise(named, news, edit consequences.revisions)
     }
 
     tape.entries.put(message.number, Entry { sent: message.sent, body: message.body })

@@ -17,20 +17,19 @@ fn is_name(text: Str) -> Bool {
 
 pub data Trade { symbol: Symbol, time: Moment, price: Price, shares: Shares, kind: Kind }
 
-// How the message that was sent at `sent` changed a trade. A side is none if the trade didn't count
-// then.
-pub data Revision { number: Number, sent: Moment, before: Trade?, after: Trade? }
+// How a trade changed. A side is none if the trade didn't count then.
+pub data Revision { number: Number, before: Trade?, after: Trade? }
 
 // How long before and after a message was sent the trade that it's about may be dated.
 pub data Reach { back: Duration, ahead: Duration }
 
 pub spec fn Reach.is_valid(self) -> Bool { @back >= 0s and @ahead >= 0s }
 
-// Returns whether the trade's time, both before and after, is within reach of `sent`.
-pub fn Revision.is_within(self, reach: Reach) -> Bool {
-  [@before?.time, @after?.time].all(
-    side => side is not some(time) or @sent - reach.back <= time <= @sent + reach.ahead
-  )
+// The message that was sent at `sent` put the trade with this number at `time`, or found it there.
+pub data Mention { number: Number, sent: Moment, time: Moment }
+
+pub fn Mention.is_within(self, reach: Reach) -> Bool {
+  @sent - reach.back <= @time <= @sent + reach.ahead
 }
 
 // What the trade with this number becomes, if it starts as `trade`.
