@@ -1151,6 +1151,25 @@ test "CALENDAR lists the rows that overlap a range, and STATUS gives the last cl
   })
 }
 
+test "the log says when the feeds have passed the calendar's end, at most once a minute" {
+  with_server(() => {
+    start_with_calendar([thursday])
+    since = checkpoint()
+    feed("A", [january_trade(1, "07T15:00:00", 10)])
+    expect since.log_lines().is_empty()
+
+    feed("A", [january_trade(2, "08T15:00:00", 20)])
+    feed("A", [january_trade(3, "08T15:00:01", 21)])
+    expect since.log_lines() is [line] and line.contains("2027-01-07T21:00:00Z")
+    expect listed("BARS {month("1w")} HOURS") == ["2027-01-07T14:30:00Z 10 10 10 10 100 1 ok"]
+
+    start(arguments())
+    without = checkpoint()
+    feed("A", [january_trade(4, "08T15:00:02", 22)])
+    expect without.log_lines().is_empty()
+  })
+}
+
 test "a bad calendar stops the server, which names the line and leaves the data alone" {
   bad_row = each(
     friday.replace("09:30:00", "09:30:30"),
