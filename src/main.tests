@@ -1660,3 +1660,25 @@ test "in whatever order messages arrive, each is saved once its 250 ms are over"
     }
   })
 }
+
+test "any message that's saved from past the calendar's end is logged, and no other" (seed: u64) {
+  set_time_limit(120s)
+  with_server(() => {
+    var rng = random.new(seed), saved = Set<Int>(), batches_since_warning = 3
+    messages = wild_feed(edit rng, :narrow)[..8]
+    close = messages[0].sent.round_down(1m)
+    start_with_calendar(["{time.date(close)},{close - 1h},{close}"])
+    for batch in random_batches(edit rng, messages) {
+      since = checkpoint()
+
+      // Three of these pauses make a minute, and two don't.
+      feed("A", batch.map(message_line), pause: 25s)
+      batches_since_warning += 1
+      is_due = batches_since_warning >= 3
+        and batch.any(message => message.sent > close and not saved.has(message.number))
+      expect since.log_lines().count(line => line.contains("--calendar")) == Int(is_due)
+      if is_due { batches_since_warning = 0 }
+      for message in batch { saved.add(message.number) }
+    }
+  })
+}
