@@ -1,6 +1,7 @@
 // Saves the feeds' messages in batches.
 import tasks
 import server/rules
+import ./calendar { Calendar }
 import ./inbox { Arrivals, messages_added, room_freed }
 import ./monitor
 import ./state { database }
@@ -14,11 +15,11 @@ const pause_between_batches = 20ms
 const pause_after_failure = 1s
 
 // Runs until it's canceled.
-pub fn run() { _ = tasks.all(save_batches, recount) }
+pub fn run(calendar: Calendar) { _ = tasks.all(() => save_batches(calendar), recount) }
 
-fn save_batches() {
+fn save_batches(calendar: Calendar) {
   while messages_added.wait_until(forever, () => not Arrivals.is_empty()) {
-    pause = match save_batch(inbox.patience) {
+    pause = match save_batch(calendar, inbox.patience) {
       some(size) => if size < max_batch_size { pause_between_batches } else { 0s }
       none => pause_after_failure
     }
@@ -29,9 +30,9 @@ fn save_batches() {
 
 // Saves what's left once `run` and the receiver have returned. Returns false if some of it may have
 // been lost.
-pub fn finish() -> Bool {
+pub fn finish(calendar: Calendar) -> Bool {
   while not Arrivals.is_empty() {
-    if save_batch(0s) is none { return false }
+    if save_batch(calendar, 0s) is none { return false }
   }
 
   true
@@ -39,13 +40,13 @@ pub fn finish() -> Bool {
 
 // Returns the batch's size. If the batch may not have been saved, it goes back in the inbox, and
 // this returns none.
-fn save_batch(patience: Duration) -> Size? {
+fn save_batch(calendar: Calendar, patience: Duration) -> Size? {
   batch = Arrivals.take_batch(Clock.monotonic() - patience, max_batch_size)
   if batch.is_empty() { return 0 }
 
   // A shutdown lets this batch finish, since it would only have to save it again.
   warnings = tasks.uncanceled(forever, () => {
-    database.change(rules.no_caller(), (state, _) => state.apply(batch))
+    database.change(rules.no_caller(), (state, _) => state.apply(batch, calendar.end()))
   }) catch e {
     Log.line("can't save {batch.size} messages: {e}")
     Arrivals.put_back(batch)

@@ -63,7 +63,7 @@ fn serve_charts(address: net.Address, exchange: Calendar) {
     port => Console.line("listening on {address.line_with_port(port)}"),
     connection => talk.handle_connection(edit connection, exchange),
     talk.send_goodbye,
-    background: collector.run,
+    background: () => collector.run(exchange),
   )
   if not has_listened { fail CannotListen {} }
   receiver.stop()
@@ -87,7 +87,7 @@ fn serve(options: Options, exchange: Calendar) -> Bool {
       return false
     }
 
-    collector.finish()
+    collector.finish(exchange)
   }
 }
 

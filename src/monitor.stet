@@ -1,5 +1,6 @@
 // Tells the operator how the feeds are doing, by counts since the server started and by the log.
 import ./messages { Datagram }
+import ./periods { time_text }
 import ./trades { Kind, Number }
 
 // A broken feed could otherwise fill the log.
@@ -16,6 +17,7 @@ pub type Warning =
   | conflict(Number)
   | unknown_kind(Number, Kind)
   | out_of_reach(Number)
+  | past_calendar(last_close: Moment)
 
 pub data FeedCounts { messages: Int = 0, bad_lines: Int = 0 }
 
@@ -59,6 +61,10 @@ pub fn warn(warning: Warning) {
     :out_of_reach(number) => log(
       "reach",
       "a message about trade {number} is outside --look-back or --look-ahead, so losing it wouldn't have marked its bar",
+    )
+    :past_calendar(last_close) => log(
+      "calendar",
+      "the feeds have passed the last close in --calendar, {time_text(last_close)}, so HOURS bars have stopped",
     )
   }
 }

@@ -1,9 +1,9 @@
 // Answers a request from one version of the state. README.md describes the replies.
-import time
 import ./calendar { Calendar, Row }
 import ./gaps { Gap }
 import ./hours_views
 import ./monitor { Feed, FeedCounts }
+import ./periods { time_text }
 import ./requests { Refusal, Request }
 import ./state { State }
 import ./trades { Price }
@@ -84,5 +84,3 @@ fn bar_line(view: View) -> Text {
 }
 
 fn price_text(price: Price) -> Text { price.text().without_trailing_zeros() }
-
-fn time_text(moment: Moment) -> Text { time.format(moment).replace(".000Z", "Z") }

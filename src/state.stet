@@ -156,7 +156,7 @@ pub fn State.set_reach(edit self, reach: Reach) {
 }
 
 // A message that's already here changes nothing, so it's safe to apply a batch again.
-pub fn State.apply(edit self, batch: [Message]) -> List<Warning> {
+pub fn State.apply(edit self, batch: [Message], calendar_end: Moment? = none) -> List<Warning> {
   claim @tape.has_added(old @tape, batch) and @conflicts.has_kept(old @conflicts)
 
   // No message is dropped in silence, unless the tape has one that says the same.
@@ -194,10 +194,10 @@ pub fn State.apply(edit self, batch: [Message]) -> List<Warning> {
     )
   }
 
-  @warnings(consequences)
+  @warnings(consequences, calendar_end)
 }
 
-fn State.warnings(self, consequences: Consequences) -> List<Warning> {
+fn State.warnings(self, consequences: Consequences, calendar_end: Moment?) -> List<Warning> {
   reused = consequences.conflicts.map(stamp => stamp.number) + consequences.redated
   var warnings = reused.map(number => Warning.conflict(number))
   for revision in consequences.revisions {
@@ -208,6 +208,10 @@ fn State.warnings(self, consequences: Consequences) -> List<Warning> {
 
   for mention in consequences.mentions {
     if not mention.is_within(@reach()) { warnings.push(:out_of_reach(mention.number)) }
+  }
+
+  if calendar_end is some(end) and consequences.last_sent is some(sent) and sent > end {
+    warnings.push(:past_calendar(end))
   }
 
   warnings

@@ -90,6 +90,7 @@ pub data Consequences {
   closed: List<Gap> = [],
   conflicts: List<Stamp> = [],  // These were dropped, and said something other than what was kept.
   redated: List<Number> = [],   // These came again, and differed only in when they were sent.
+  last_sent: Moment? = none,    // The latest time at which any of the new ones was sent.
 }
 
 // Of two messages with the same number, the one that came first is kept.
@@ -173,6 +174,7 @@ fn Tape.record(edit self, message: Message, edit consequences: Consequences) {
     return
   }
 
+  consequences.last_sent = max(sent, consequences.last_sent else sent)
   @add_entry(message, edit consequences.revisions, edit consequences.mentions)
   @update_gaps(message.stamp(), edit consequences)
   if body is :correct(_, _) { @merge(number, edit consequences.revisions) }
