@@ -390,6 +390,48 @@ test "a gap in both feeds marks its bars, even empty ones, until either feed fil
   })
 }
 
+// Returns the hour and minute of each 1m bar that's incomplete.
+fn marked_minutes(connection: Str = "chart") -> List<Text> {
+  bars_in(ask(connection, "BARS {window("1m")}"))
+    .filter(bar => bar.ends_with("incomplete"))
+    .map(bar => copy bar[..5])
+}
+
+fn minutes_past_two(first: Int, last: Int) -> List<Text> {
+  List.filled_by(last - first + 1, index => "14:{first + index}")
+}
+
+// Messages 2 to 4 are missing, from between 14:30 and 14:50.
+fn with_wide_gap(scenario: fn()) {
+  with_server(() => {
+    start(arguments(look_back: "1m"))
+    feed("A", [trade(1, "14:30:00", 10), heartbeat(5, "14:50:00")])
+    scenario()
+  })
+}
+
+test "a replay with a new sent leaves the marks of what's still missing" {
+  with_wide_gap(() => {
+    feed("A", ["2 {at("15:00:00")} TRADE ACME {at("14:31:00")} 11 100 regular"])
+    expect marked_minutes() == minutes_past_two(29, 59)
+    start([])
+    expect marked_minutes("after") == minutes_past_two(29, 59)
+    feed("A", [heartbeat(3, "15:00:00")])
+    expect marked_minutes("after") == minutes_past_two(29, 59)
+
+    feed("A", [heartbeat(4, "15:00:00")])
+    expect bars_in(ask("after", "BARS {all_friday("1m")}"))
+      == ["14:30 10 10 10 10 100 1 ok", "14:31 11 11 11 11 100 1 ok"]
+  })
+}
+
+test "a replay that keeps its sent narrows the gap" {
+  with_wide_gap(() => {
+    feed("A", [trade(2, "14:31:00", 11)])
+    expect marked_minutes() == minutes_past_two(30, 50)
+  })
+}
+
 test "if the feeds began before the server did, all earlier bars are incomplete" {
   with_server(() => {
     feed("A", [trade(500, "14:20:00", 9), trade(501, "14:30:00", 10)])
