@@ -193,6 +193,38 @@ test "a bar that isn't marked is what it would be if nothing had been lost" (see
   }
 }
 
+fn marked_minutes(state: State) -> Set<Moment> {
+  window = Window { symbol: "NONE", length: :minute, from: midnight - 1h, to: midnight + 1h }
+  Set.of(fetch(state, window).map(bar => bar.start))
+}
+
+// This doesn't use the model. All but the first and last messages are lost, or all but the last.
+test "a replay never unmarks a message that's missing, whatever later sent it has" (seed: u64) {
+  set_time_limit(120s)
+  var rng = random.new(seed)
+  var (state, _) = start(look_back: 30s * rng.below(3))
+  var missing = orderly_feed(edit rng).map(message => Message { ..message, body: :heartbeat })
+  last = missing.remove(missing.size - 1)
+  if rng.below(4) > 0 { _ = state.apply([missing.remove(0)]) }
+  _ = state.apply([last])
+
+  rng.shuffle(edit missing)
+  while missing.pop() is some(message) {
+    before = marked_minutes(state)
+    is_redated = rng.below(2) == 0
+    sent = if is_redated { last.sent + 1us + 5m * rng.below(4) } else { message.sent }
+    _ = state.apply([Message { ..message, sent }])
+
+    after = marked_minutes(state)
+    expect missing.all(lost => after.has(lost.sent.round_down(1m)))
+    if missing.is_empty() {
+      expect after.is_empty()
+    } else if is_redated {
+      expect after.has_all(before)
+    }
+  }
+}
+
 test "new settings reach every bar, though messages arrive during the recount" (seed: u64) {
   set_time_limit(120s)
   var rng = random.new(seed)
