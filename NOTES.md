@@ -35,6 +35,9 @@ None.
 - A message that skips a number is held for 250 ms, for the other feed to fill the hole. After that
   it's a gap, even if the other feed is only slow.
 - If the first message to arrive isn't number 1, every bar up to `--look-ahead` after it is incomplete.
+- If a message with a later `sent` fills the last hole in one part of a gap, the next part keeps its marks,
+  and marks the time between them too. A replay with its first `sent` can still narrow that part. The parts
+  of a gap that an earlier build had already split count as separate gaps.
 - A lost trade's number is still a gap after its cancellation or correction has arrived.
 - A correction counts as a trade even if its original never arrives.
 - A correction that names a higher number corrects the trade that this number leads to. Its own number

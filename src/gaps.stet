@@ -7,8 +7,13 @@ const earliest_time = Moment.from_seconds(-62_167_219_200)
 // A message's number, and when it was sent.
 pub data Stamp { number: Number, sent: Moment }
 
-// The messages on each side. `before` is none if the gap begins with the feeds' first message.
-pub data Gap { before: Stamp?, after: Stamp }
+// The missing messages were sent between those on each side, or else within `kept`.
+pub data Gap {
+  before: Stamp?,  // This is none if the gap begins with the feeds' first message.
+  after: Stamp,
+  split_from: Stamp? = none,  // If this is part of a larger gap, the message that showed that one.
+  kept: Span? = none,
+}
 
 // A stretch of time that includes both of its ends.
 pub data Span { from: Moment, through: Moment }
@@ -46,6 +51,13 @@ pub fn Gap.first(self) -> Int { (@before?.number else 0) + 1 }
 
 pub fn Gap.last(self) -> Int { @after.number - 1 }
 
+// The message that first showed the gap. It's the same for all the parts that a gap is split into.
+pub fn Gap.first_shown_by(self) -> Stamp { @split_from else @after }
+
+// The gap's messages were all sent before the one that showed it. So one that says it was sent
+// later was given a new time when it was replayed, and tells nothing of when the others were sent.
+pub fn Gap.is_redated(self, arrival: Stamp) -> Bool { arrival.sent > @first_shown_by().sent }
+
 // Returns what's left on each side when one of the gap's messages arrives.
 pub fn Gap.split(self, arrival: Stamp) -> (Gap?, Gap?) {
   require @first() <= arrival.number <= @last()
@@ -55,11 +67,51 @@ pub fn Gap.split(self, arrival: Stamp) -> (Gap?, Gap?) {
       == (is_missing(self, number) and number != arrival.number)
   }
 
-  (Gap.between(@before, arrival), Gap.between(arrival, @after))
+  // A message that's later than the one which first showed the gap narrows neither part.
+  claim if arrival.sent > (@split_from else @after).sent {
+    (result.0 is not some(lower) or lower.covers(self))
+      and (result.1 is not some(upper) or upper.covers(self))
+  }
+
+  is_redated = @is_redated(arrival)
+  follows_redated = @before is some(before) and @is_redated(before)
+  (
+    @part_between(@before, arrival, keeps_span: is_redated or follows_redated),
+    @part_between(arrival, @after, keeps_span: is_redated),
+  )
 }
 
-// Returns the times of the trades that the missing messages may be about. They were sent between
-// their neighbors.
+fn Gap.part_between(self, before: Stamp?, after: Stamp, keeps_span: Bool) -> Gap? {
+  part = Gap { ..try Gap.between(before, after), split_from: @first_shown_by() }
+  if keeps_span { part.keeping(self) } else { part }
+}
+
+// Returns this gap, widened to mark all that the other does.
+pub fn Gap.keeping(self, other: Gap) -> Gap {
+  claim result.covers(self) and result.covers(other)
+  claim result == Gap { ..self, kept: result.kept }
+
+  Gap { ..self, kept: @sent_span().joined(other.sent_span()) }
+}
+
+fn Span.joined(self, other: Span) -> Span {
+  Span { from: min(@from, other.from), through: max(@through, other.through) }
+}
+
+// Returns when the missing messages may have been sent.
+fn Gap.sent_span(self) -> Span {
+  after = Span { from: @after.sent, through: @after.sent }
+
+  // The sender's clock may have been set back during the gap.
+  between = after.joined(Span {
+    from: @before?.sent else earliest_time,
+    through: @before?.sent else @after.sent,
+  })
+
+  between.joined(@kept else return between)
+}
+
+// Returns the times of the trades that the missing messages may be about.
 pub fn Gap.span(self, reach: Reach) -> Span {
   claim every time: Moment {
     if reach.is_valid() {
@@ -67,19 +119,28 @@ pub fn Gap.span(self, reach: Reach) -> Span {
     }
   }
 
-  after = Span.around(@after.sent, reach)
-  before = Span.around(@before?.sent else return Span { ..after, from: earliest_time }, reach)
-
-  // The sender's clock may have been set back during the gap.
-  Span { from: min(before.from, after.from), through: max(before.through, after.through) }
+  sent = @sent_span()
+  Span {
+    from: Span.around(sent.from, reach).from,
+    through: Span.around(sent.through, reach).through,
+  }
 }
 
 // Whether a missing message may be about a trade at this time.
 pub spec fn Gap.may_concern(self, time: Moment, reach: Reach) -> Bool {
-  time >= earliest_time and match @before {
-    none => time - @after.sent <= reach.ahead
-    some(before) => (time - before.sent <= reach.ahead or time - @after.sent <= reach.ahead)
-      and (before.sent - time <= reach.back or @after.sent - time <= reach.back)
+  spec is_early_enough = time - @after.sent <= reach.ahead
+    or (@before is some(before) and time - before.sent <= reach.ahead)
+    or (@kept is some(kept) and time - kept.through <= reach.ahead)
+  spec is_late_enough = @after.sent - time <= reach.back
+    or (@before is not some(before) or before.sent - time <= reach.back)
+    or (@kept is some(kept) and kept.from - time <= reach.back)
+  time >= earliest_time and is_early_enough and is_late_enough
+}
+
+// This gap marks all that the other does.
+pub spec fn Gap.covers(self, other: Gap) -> Bool {
+  every time: Moment, reach: Reach {
+    if reach.is_valid() and other.may_concern(time, reach) { @may_concern(time, reach) }
   }
 }
 

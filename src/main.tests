@@ -1626,7 +1626,7 @@ test "a random feed gives the model's bars, through a power failure" (seed: u64)
     last_before_failure = rng.below(batches.size)
     for index, batch in batches {
       feed(if rng.below(2) == 0 { "A" } else { "B" }, batch.map(message_line))
-      for message in batch { model.deliver(message) }
+      model.deliver_together(batch)
 
       if index == last_before_failure {
         power_loss()
@@ -1671,9 +1671,20 @@ test "saves that are slow or fail make no difference to the bars" (seed: u64) {
   with_server(() => {
     var rng = random.new(seed)
     var model = Model { price_kinds: ["regular"], volume_kinds: ["odd_lot"], look_back: 10s }
-    messages = wild_feed(edit rng, :wide) + wild_feed(edit rng, :wide)
+    var messages = wild_feed(edit rng, :wide) + wild_feed(edit rng, :wide)
+
+    // If messages are sent out of order, a gap's marks depend on which were saved first. So then
+    // the last batch fills every gap.
+    is_sent_in_order = each(true, false)
+    if is_sent_in_order {
+      times = messages[..messages.size / 2].map(message => message.sent).sorted()
+      for edit message in messages { message.sent = times[message.number - 1] }
+    }
+
+    var batches = random_batches(edit rng, messages)
+    if not is_sent_in_order { batches.push(messages) }
     faults: List<scenarios.DiskFault> = [:ok, :slow(500ms), :error, :full]
-    for batch in random_batches(edit rng, messages) {
+    for batch in batches {
       set_disk_fault(faults[rng.below(faults.size)], optional: true)
       feed(if rng.below(2) == 0 { "A" } else { "B" }, batch.map(message_line), pause: 200ms)
       for message in batch { model.deliver(message) }

@@ -8,9 +8,13 @@ import ./trades { Price, Trade }
 // `prices` has the first, highest, lowest and last, or is empty.
 pub data Shown { start: Moment, prices: List<Price>, volume: Int, trades: Int, is_incomplete: Bool }
 
+// A number that hasn't arrived, and the times between which it's taken to have been sent.
+pub data Lost { number: Int, shown_by: Message, earliest: Moment, latest: Moment }
+
 pub data Model {
   arrived: List<Message> = [],
   dropped: List<Message> = [],
+  missing: List<Lost> = [],
   price_kinds: List<Text>,
   volume_kinds: List<Text>,
   look_back: Duration,
@@ -26,6 +30,63 @@ pub fn Model.deliver(edit self, message: Message) {
 
   @arrived.push(message)
   @arrived.sort_by(each_message => each_message.number)
+  if @missing.find_where(lost => lost.number == message.number) is some(index) {
+    @fill(@missing.remove(index), message)
+    return
+  }
+
+  for number in 1..message.number {
+    if @has(number) or @missing.any(lost => lost.number == number) { continue }
+    @missing.push(@between_neighbors(number, message))
+  }
+}
+
+// The server saves messages that arrive together in this order.
+pub fn Model.deliver_together(edit self, messages: [Message]) {
+  highest = @arrived.last()?.number else 0
+  for message in messages.sorted_by(other => max(Int(other.number), highest)) { @deliver(message) }
+}
+
+fn Model.has(self, number: Int) -> Bool { @arrived.any(message => message.number == number) }
+
+fn Model.before(self, number: Int) -> Message? {
+  @arrived.last_where(message => message.number < number)
+}
+
+fn Model.between_neighbors(self, number: Int, shown_by: Message) -> Lost {
+  after = @arrived.first_where(message => message.number > number)?.sent else panic("it's a gap")
+  before = @before(number)?.sent else Moment.from_seconds(-62_167_219_200)
+  Lost { number, shown_by, earliest: min(before, after), latest: max(before, after) }
+}
+
+fn Lost.widen(edit self, other: Lost) {
+  @earliest = min(@earliest, other.earliest)
+  @latest = max(@latest, other.latest)
+}
+
+// Only a message that isn't later than the one which first showed its gap can narrow it.
+fn Model.fill(edit self, filled: Lost, message: Message) {
+  shown = filled.shown_by.sent
+  var has_neighbors = false
+  for index in 0..@missing.size {
+    number = @missing[index].number
+    (low, high) = (min(number, message.number), max(number, message.number))
+    if @arrived.any(other => low < other.number < high) { continue }
+    has_neighbors = true
+    var lost = @between_neighbors(number, filled.shown_by)
+    if message.sent > shown or (@before(number) is some(before) and before.sent > shown) {
+      lost.widen(filled)
+    }
+
+    @missing[index] = lost
+  }
+
+  if has_neighbors or message.sent <= shown { return }
+  rest = @missing.filter(lost => lost.shown_by == filled.shown_by)
+  heir = rest.first_where(lost => lost.number > message.number) else rest.last() else return
+  for index in 0..@missing.size {
+    if @before(@missing[index].number) == @before(heir.number) { @missing[index].widen(filled) }
+  }
 }
 
 // Returns the number of the trade that's meant by a message which names this one.
@@ -74,20 +135,7 @@ pub fn Model.longest_reach(self) -> Duration {
 }
 
 fn Model.is_under_gap(self, start: Moment, end: Moment) -> Bool {
-  if @arrived.first() is some(first) and first.number > 1 and start - @look_ahead <= first.sent {
-    return true
-  }
-
-  for index in 1..@arrived.size {
-    before = @arrived[index - 1]
-    after = @arrived[index]
-    if after.number == before.number + 1 { continue }
-    begins_in_time = start - @look_ahead <= before.sent or start - @look_ahead <= after.sent
-    ends_in_time = end + @look_back > before.sent or end + @look_back > after.sent
-    if begins_in_time and ends_in_time { return true }
-  }
-
-  false
+  @missing.any(lost => start - @look_ahead <= lost.latest and end + @look_back > lost.earliest)
 }
 
 fn Model.is_near_conflict(self, start: Moment, end: Moment) -> Bool {

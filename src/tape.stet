@@ -389,11 +389,27 @@ fn Tape.update_gaps(edit self, arrival: Stamp, edit consequences: Consequences) 
 
   [gap] = @gaps.all().after(arrival.number).limit(1).values()
     else panic("a missing number below the highest is in a gap")
-  @gaps.remove(gap.after.number)
-  consequences.closed.push(gap)
+  @close_gap(gap, edit consequences)
   (lower, upper) = gap.split(arrival)
   @open_gap(lower, edit consequences)
   @open_gap(upper, edit consequences)
+  if lower is none and upper is none and gap.is_redated(arrival) {
+    @pass_on_marks(gap, edit consequences)
+  }
+}
+
+// Has another part of the same gap keep this one's marks, if any is still missing.
+fn Tape.pass_on_marks(edit self, filled: Gap, edit consequences: Consequences) {
+  beside = @gaps.all().after(filled.after.number).limit(1).values()
+    + @gaps.all().before(filled.after.number).reversed().limit(1).values()
+  heir = beside.first_where(gap => gap.first_shown_by() == filled.first_shown_by()) else return
+  @close_gap(heir, edit consequences)
+  @open_gap(heir.keeping(filled), edit consequences)
+}
+
+fn Tape.close_gap(edit self, gap: Gap, edit consequences: Consequences) {
+  @gaps.remove(gap.after.number)
+  consequences.closed.push(gap)
 }
 
 fn Tape.open_gap(edit self, possible_gap: Gap?, edit consequences: Consequences) {
