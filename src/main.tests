@@ -1530,6 +1530,62 @@ test "the server starts only if the allowance is whole minutes from 0 to 1h" {
   })
 }
 
+// ## Corrected trades in doubt
+
+// Message 2 is lost, just after the trade.
+fn with_lost_amendment(scenario: fn()) {
+  with_server(() => {
+    start(arguments(look_back: "1m"))
+    feed("A", [trade(1, "14:30:10", 10), heartbeat(3, "14:30:21")])
+    scenario()
+  })
+}
+
+test "a corrected trade's bar is incomplete while its cancellation may be in a gap" {
+  (lost, repaired) = each(
+    (cancel(2, "14:30:20", 1), "14:31 - - - - 0 0 ok"),
+    (heartbeat(2, "14:30:20"), "14:31 12 12 12 12 100 1 ok"),
+  )
+  with_lost_amendment(() => {
+    feed("A", [redate(4, "14:31:05", 1, 12), trade(5, "14:31:10", 20).replace("ACME", "BETA")])
+    expect chart("1m").last() == "14:31 12 12 12 12 100 1 incomplete"
+    expect bars_in(ask("chart", "BARS {window("1m").replace("ACME", "BETA")}")).last()
+      == "14:31 20 20 20 20 100 1 ok"
+
+    cursor = cursor_now()
+    feed("B", [lost])
+    expect changes("1m", cursor) == ["14:29 - - - - 0 0 ok", "14:30 - - - - 0 0 ok", repaired]
+  })
+}
+
+test "a corrected trade's bar is incomplete while a link of its chain is missing" {
+  with_lost_amendment(() => {
+    feed("A", [redate(4, "14:31:05", 2, 12), cancel(5, "14:31:30", 1)])
+    expect chart("1m").last() == "14:31 12 12 12 12 100 1 incomplete"
+    start([])
+    expect bars_in(ask("after", "BARS {window("1m")}")).last()
+      == "14:31 12 12 12 12 100 1 incomplete"
+
+    feed("B", [redate(2, "14:30:20", 1, 11)])
+    expect bars_in(ask("after", "BARS {window("1m")}")) == []
+  })
+}
+
+test "a trade that's corrected again and again takes its mark along, with or without HOURS" {
+  with_server(() => {
+    start_with_calendar([friday])
+    feed("A", [trade(1, "14:34:10", 10), heartbeat(3, "14:34:21")])
+    feed("A", [redate(4, "14:35:05", 1, 12), redate(5, "14:36:00", 4, 13)])
+    for mark in ["incomplete", "ok"] {
+      if mark == "ok" { feed("B", [heartbeat(2, "14:34:20")]) }
+      for (length, begins) in [("1m", "14:36"), ("5m", "14:35")] {
+        expect chart(length).last() == "{begins} 13 13 13 13 100 1 {mark}"
+        expect friday_bars(length).last() == "{begins} 13 13 13 13 100 1 {mark}"
+      }
+    }
+  })
+}
+
 // ## The whole server against the model
 
 fn trade_words(each_trade: Trade) -> Text {
