@@ -570,6 +570,53 @@ test "a bar with HOURS that isn't marked lacks no lost closing trade" (seed: u64
   }
 }
 
+// ## Filling a gap
+
+// Returns the bars of every length, without HOURS and with, each with the name of its chart.
+fn every_chart(state: State, exchange: Calendar) -> List<(Text, Shown)> {
+  var found = List<(Text, Shown)>()
+  for window in windows_near_midnight() {
+    found += fetch(state, window).map(bar => ("{window.symbol} {window.length.label}", bar))
+  }
+
+  range = Range { from: midnight - 1h, to: midnight + 1h }
+  for symbol in symbols {
+    for label in hours_labels {
+      shown = fetch_hours(state, exchange, hours_window(symbol, label, range))
+      found += shown.map(bar => ("{symbol} {label} HOURS", bar))
+    }
+  }
+
+  found
+}
+
+// This is what a customer relies on, and it doesn't use the model or any rule for marks.
+test "filling a gap never changes a bar that said ok, if the feed keeps its rules" (seed: u64) {
+  set_time_limit(120s)
+  var rng = random.new(seed)
+  var (state, model) = start(look_back: 1m)
+  configure(edit state, Model { ..model, price_kinds: ["regular", "closing"] })
+  row = Row { day: time.date(midnight), open: midnight - 1h, close: midnight - 1m * rng.below(5) }
+  exchange = calendar_for([row], 1h)
+  feed = with_closings(edit rng, drifting_feed(edit rng, each(Naming.all)))
+
+  // The loss of the last message can't be noticed.
+  var lost = copy feed[..feed.size - 1]
+  rng.shuffle(edit lost)
+  lost.truncate(1 + rng.below(6))
+  for batch in feed.filter(message => not lost.has(message)).chunks(5) { _ = state.apply(batch) }
+
+  for message in lost {
+    before = every_chart(state, exchange)
+    marked = before.filter(((_, bar)) => bar.is_incomplete).map(((name, bar)) => (name, bar.start))
+    _ = state.apply([message])
+    expect every_chart(state, exchange).filter(((name, bar)) => not marked.has((name, bar.start)))
+      == before.filter(((_, bar)) => not bar.is_incomplete)
+  }
+
+  expect every_chart(state, exchange).all(((_, bar)) => not bar.is_incomplete)
+}
+
 // ## Many gaps
 // These tests take a second or two. If the work grew as the square of the number of gaps, they'd
 // run out of time.
