@@ -26,6 +26,9 @@ None.
     bar of each length.
 12. Busy charts never make the server lose a message, with 200 of them asking nonstop at 5,000 trades a
     second, or 3,000 asking once a second at 10,000.
+13. Filling a gap never changes a bar that said `ok`, if every message was sent in order, is within the
+    look-back and look-ahead, names only earlier messages, and has no conflict.
+14. A longer bar is marked whenever a shorter one inside it is.
 
 ## Other rules
 - Trades at the same instant go in the order of their originals' numbers.
@@ -43,8 +46,8 @@ None.
 - A correction that names a higher number corrects the trade that this number leads to. Its own number
   isn't followed back, so a cancellation that names it has no effect on that trade.
 - A message that reaches further than `--look-back` or `--look-ahead` is applied like any other, and
-  logged, whether it arrives before or after its trade. If it's lost, its bar is wrong and may not be marked. The same goes for a lost link, if a
-  later correction has moved its trade out of that link's reach.
+  logged, whether it arrives before or after its trade. If it's lost, its bar is wrong and may not be marked.
+- If one message ends the doubt of over 1,000 trades, their marks come off in steps, at thousands a second.
 - A cancellation or a correction is compared with the nearest earlier message that's known to be about its
   trade. So while a correction between them is missing, it may be logged though it's within reach.
 - Any difference between two messages with one number is logged, even one in `sent` alone.

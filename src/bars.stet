@@ -1,4 +1,5 @@
 // What a bar says about a set of trades, and how two bars add up to one.
+import bytes { Bytes }
 import ./trades { Number, Price, Shares }
 
 // What a trade does to its bar. One whose kind isn't in the table counts only toward the volume,
@@ -9,12 +10,15 @@ pub type Effect = prices | volume | unknown
 pub data Tick { time: Moment, number: Number, price: Price }
 
 // A trade, as its bar sees it.
-pub data Sale { tick: Tick, shares: Shares, effect: Effect }
+pub data Sale { tick: Tick, shares: Shares, effect: Effect, is_in_doubt: Bool = false }
 
 pub data Prices { first: Tick, high: Price, low: Price, last: Tick }
 
-// `prices` is none if no trade in the bar affects prices.
-pub data Bar { prices: Prices? = none, volume: Int = 0, trades: Int = 0, unknown_trades: Int = 0 }
+// `prices` is none if no trade in the bar affects prices. A trade is doubtful if it's in doubt or
+// of an unknown kind, and then its bar is incomplete.
+pub data Bar { prices: Prices? = none, volume: Int = 0, trades: Int = 0, doubtful_trades: Int = 0 }
+
+pub Bar is Bytes { doubtful_trades as "unknown_trades" }
 
 // No two trades have the same number, so the price is only here to order all possible ticks.
 fn Tick.is_before(self, other: Tick) -> Bool {
@@ -27,14 +31,14 @@ pub fn Bar.of(sale: Sale) -> Bar {
   claim describes(result, [sale])
 
   tick = sale.tick
-  bar = Bar { volume: sale.shares, trades: 1 }
+  bar = Bar { volume: sale.shares, trades: 1, doubtful_trades: Int(sale.is_in_doubt) }
   match sale.effect {
     :prices => Bar {
       ..bar,
       prices: Prices { first: tick, high: tick.price, low: tick.price, last: tick },
     }
     :volume => bar
-    :unknown => Bar { ..bar, unknown_trades: 1 }
+    :unknown => Bar { ..bar, doubtful_trades: 1 }
   }
 }
 
@@ -46,7 +50,7 @@ pub fn Bar.merge(self, other: Bar) -> Bar {
     prices: merge_prices(@prices, other.prices),
     volume: @volume + other.volume,
     trades: @trades + other.trades,
-    unknown_trades: @unknown_trades + other.unknown_trades,
+    doubtful_trades: @doubtful_trades + other.doubtful_trades,
   }
 }
 
@@ -68,11 +72,11 @@ pub spec data Total {
   prices: Prices? = none,
   volume: Int = 0,
   trades: Int = 0,
-  unknown_trades: Int = 0,
+  doubtful_trades: Int = 0,
 }
 
 pub spec fn Bar.total(self) -> Total {
-  Total { prices: @prices, volume: @volume, trades: @trades, unknown_trades: @unknown_trades }
+  Total { prices: @prices, volume: @volume, trades: @trades, doubtful_trades: @doubtful_trades }
 }
 
 pub spec fn Total.plus(self, other: Total) -> Total {
@@ -85,7 +89,7 @@ pub spec fn Total.plus(self, other: Total) -> Total {
     prices: merge_prices(@prices, other.prices),
     volume: @volume + other.volume,
     trades: @trades + other.trades,
-    unknown_trades: @unknown_trades + other.unknown_trades,
+    doubtful_trades: @doubtful_trades + other.doubtful_trades,
   }
 }
 
@@ -97,7 +101,7 @@ pub spec fn Total.describes(self, sales: [Sale]) -> Bool {
 
   @volume == sales.sum(sale => sale.shares)
     and @trades == sales.size
-    and @unknown_trades == sales.count(sale => sale.effect is :unknown)
+    and @doubtful_trades == sales.count(sale => sale.effect is :unknown or sale.is_in_doubt)
     and match @prices {
       some(prices) => bounds_all(prices, sales) and were_traded(prices, sales)
       none => every sale in sales { sale.effect is not :prices }

@@ -15,7 +15,16 @@ import ./visits { Version }
 pub type TradeKey = (Symbol, Moment, Number)
 type BarKey = (Int, Symbol, Moment)
 
-data Terms { price: Price, shares: Shares, kind: Kind }
+data Terms { price: Price, shares: Shares, kind: Kind, is_in_doubt: Bool = false }
+
+fn terms_of(trade: Trade) -> Terms {
+  Terms {
+    price: trade.price,
+    shares: trade.shares,
+    kind: trade.kind,
+    is_in_doubt: trade.is_in_doubt,
+  }
+}
 
 // A bar stays here after its last trade has gone, so that charts can be told of that too.
 pub data SavedBar { bar: Bar = Bar {}, changed_in: Version = 0 }
@@ -148,7 +157,8 @@ pub fn Charts.trades_after(self, last: TradeKey?, limit: Size) -> List<(Number, 
   }
 
   rows.map((((symbol, time, number), terms)) => {
-    (number, Trade { symbol, time, price: terms.price, shares: terms.shares, kind: terms.kind })
+    Terms { price, shares, kind, is_in_doubt } = terms
+    (number, Trade { symbol, time, price, shares, kind, is_in_doubt })
   })
 }
 
@@ -208,8 +218,7 @@ fn Charts.replace_trade(edit self, revision: Revision, edit repairs: Repairs) {
   }
 
   if revision.after is some(trade) {
-    terms = Terms { price: trade.price, shares: trade.shares, kind: trade.kind }
-    @add_trade((trade.symbol, trade.time, revision.number), terms, edit repairs)
+    @add_trade((trade.symbol, trade.time, revision.number), terms_of(trade), edit repairs)
   }
 }
 
@@ -448,7 +457,12 @@ fn Charts.merge_trades(self, symbol: Symbol, from: Moment, to: Moment) -> Bar {
 fn sale_of(key: TradeKey, terms: Terms, kinds: Kinds) -> Sale {
   (_, time, number) = key
   tick = Tick { time, number, price: terms.price }
-  Sale { tick, shares: terms.shares, effect: kinds.effect(terms.kind) }
+  Sale {
+    tick,
+    shares: terms.shares,
+    effect: kinds.effect(terms.kind),
+    is_in_doubt: terms.is_in_doubt,
+  }
 }
 
 // ## A new table of kinds
@@ -580,16 +594,14 @@ pub spec fn Charts.is_stamped(self, earlier: Charts, version: Version) -> Bool {
 }
 
 pub spec fn Charts.has_trade(self, number: Number, trade: Trade) -> Bool {
-  @trades.row(key_of(number, trade))
-    == Terms { price: trade.price, shares: trade.shares, kind: trade.kind }
+  @trades.row(key_of(number, trade)) == terms_of(trade)
 }
 
 // This is the only trade that's here under this number.
 pub spec fn Charts.holds(self, number: Number, possible_trade: Trade?) -> Bool {
   every symbol: Symbol, time: Moment {
     @trades.row((symbol, time, number)) == match possible_trade {
-      some(trade) if trade.symbol == symbol and trade.time == time =>
-        some(Terms { price: trade.price, shares: trade.shares, kind: trade.kind })
+      some(trade) if trade.symbol == symbol and trade.time == time => some(terms_of(trade))
       else => none
     }
   }

@@ -17,8 +17,11 @@ const pause_after_failure = 1s
 // Runs until it's canceled.
 pub fn run(calendar: Calendar) { _ = tasks.all(() => save_batches(calendar), recount) }
 
+// Even an empty batch takes some marks off then.
+fn is_settling() -> Bool { database.state().doubts.is_settling() }
+
 fn save_batches(calendar: Calendar) {
-  while messages_added.wait_until(forever, () => not Arrivals.is_empty()) {
+  while messages_added.wait_until(forever, () => not Arrivals.is_empty() or is_settling()) {
     pause = match save_batch(calendar, inbox.patience) {
       some(size) => if size < max_batch_size { pause_between_batches } else { 0s }
       none => pause_after_failure
@@ -42,7 +45,7 @@ pub fn finish(calendar: Calendar) -> Bool {
 // this returns none.
 fn save_batch(calendar: Calendar, patience: Duration) -> Size? {
   batch = Arrivals.take_batch(Clock.monotonic() - patience, max_batch_size)
-  if batch.is_empty() { return 0 }
+  if batch.is_empty() and not is_settling() { return 0 }
 
   // A shutdown lets this batch finish, since it would only have to save it again.
   warnings = tasks.uncanceled(forever, () => {

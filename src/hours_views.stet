@@ -89,7 +89,7 @@ fn view_of(state: State, calendar: Calendar, symbol: Symbol, period: Period) -> 
     start: period.start,
     bar,
     // A message that's lost in the allowance may be the official close, so its mark counts too.
-    is_incomplete: in_hours.is_marked or auction.is_marked or bar.unknown_trades > 0,
+    is_incomplete: in_hours.is_marked or auction.is_marked or bar.doubtful_trades > 0,
     changed_in: max(in_hours.changed_in, auction.changed_in),
   }
 }
@@ -196,7 +196,7 @@ spec fn look_in(state: State, symbol: Symbol, period: Period, minutes: Minutes) 
   total = state.charts.total_of_minutes(symbol, minutes.open)
     .plus(state.closings.charts.total_of_minutes(symbol, minutes.allowance))
   is_marked = has_mark(state.marks, minutes.open) or has_mark(state.marks, minutes.allowance)
-  Look { start: period.start, total, is_incomplete: is_marked or total.unknown_trades > 0 }
+  Look { start: period.start, total, is_incomplete: is_marked or total.doubtful_trades > 0 }
 }
 
 spec fn has_mark(marks: Marks, minutes: [Moment]) -> Bool {
@@ -286,7 +286,7 @@ pub proof fn a_bar_is_incomplete_when_a_minute_is(
     == ((any minute in minutes.open { views.view_at(state, plain, minute).is_incomplete })
       or any minute in minutes.allowance {
         state.marks.at(:minute, minute).gaps > 0
-          or state.closings.charts.saved(:minute, symbol, minute).bar.unknown_trades > 0
+          or state.closings.charts.saved(:minute, symbol, minute).bar.doubtful_trades > 0
       })
 
   charts.minutes_have_their_trades(state.charts, symbol, minutes.open)

@@ -1586,6 +1586,32 @@ test "a trade that's corrected again and again takes its mark along, with or wit
   })
 }
 
+test "one message ends any number of doubts, in steps that carry on after a power failure" {
+  set_time_limit(120s)
+  count = 2_500
+  with_server(() => {
+    start(arguments(look_back: "1m"))
+    lines = List.filled_by(count, index => trade(index + 1, "14:30:10", 10))
+      + [heartbeat(count + 2, "14:30:21")]
+      + List.filled_by(count, index => redate(count + index + 3, "14:31:05", index + 1, 12))
+    for datagram in lines.chunks(500) { feed("A", datagram) }
+
+    bar = "14:31 12 12 12 12 250000 2500"
+    set_disk_fault(:slow(500ms))
+    feed("B", [heartbeat(count + 1, "14:30:20")], pause: 700ms)
+    expect chart("1m") == ["{bar} incomplete"]
+    cursor = cursor_now()
+
+    if each(false, true) {
+      power_loss()
+      start([])
+    }
+
+    wait(5s)
+    expect changes("1m", cursor, "after") == ["{bar} ok"]
+  })
+}
+
 // ## The whole server against the model
 
 fn trade_words(each_trade: Trade) -> Text {

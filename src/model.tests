@@ -95,7 +95,8 @@ fn Model.meant_by(self, named: Int) -> Int {
   if body is some(:correct(target, _)) and target < named { @meant_by(target) } else { named }
 }
 
-// Returns the trades that count, in order of time and then of number.
+// Returns the trades that count, in order of time and then of number. A corrected one is in doubt
+// if any number is missing from its own up to that correction's.
 fn Model.trades(self) -> List<Trade> {
   var by_number = Map<Int, Trade>()
   for message in @arrived {
@@ -103,7 +104,10 @@ fn Model.trades(self) -> List<Trade> {
   }
 
   for message in @arrived {
-    if message.body is :correct(target, trade) { by_number[@meant_by(target)] = trade }
+    :correct(target, trade) = message.body else continue
+    number = @meant_by(target)
+    is_in_doubt = @missing.any(lost => number <= lost.number < message.number)
+    by_number[number] = Trade { ..trade, is_in_doubt }
   }
 
   for message in @arrived {
@@ -164,7 +168,11 @@ fn Model.bar_of(
   last = prices.size - 1
   is_incomplete = (parts + allowances).any(
     ((start, end)) => @is_under_gap(start, end) or @is_near_conflict(start, end)
-  ) or inside.any(trade => not @price_kinds.has(trade.kind) and not @volume_kinds.has(trade.kind))
+  )
+    or inside.any(trade => {
+      trade.is_in_doubt or not (@price_kinds.has(trade.kind) or @volume_kinds.has(trade.kind))
+    })
+
   if inside.is_empty() and not is_incomplete { return none }
   Shown {
     start: parts[0].0,

@@ -5,6 +5,7 @@ import ./bars { Sale, describes }
 import ./charts { Charts }
 import ./closings { Closings }
 import ./conflicts { Conflicts }
+import ./doubts { Doubts }
 import ./gaps { Gap, Span, may_concern }
 import ./kinds { Kinds }
 import ./marks { Marks, count_over, is_over }
@@ -18,6 +19,7 @@ import ./visits { Cursor, History, Version }
 pub type State {
   pub readonly tape: Tape = Tape(),
   pub readonly conflicts: Conflicts = Conflicts(),
+  pub readonly doubts: Doubts = Doubts(),
   pub readonly charts: Charts = Charts(),
   pub readonly closings: Closings = Closings(),
   pub readonly marks: Marks = Marks(),
@@ -100,7 +102,8 @@ pub fn State.merge_some(edit self, max_rows: Size) {
   claim if (old self).is_valid() { @is_valid() }
   claim @follows(old self)
 
-  revisions = @tape.merge_some(max_rows)
+  merged = @tape.merge_some(max_rows)
+  revisions = @doubts.follow(@tape, merged, [])
   version = @history.next_version()
   @charts.revise(revisions, version)
   @closings.revise(revisions, version)
@@ -176,11 +179,13 @@ pub fn State.apply(edit self, batch: [Message], calendar_end: Moment? = none) ->
   claim if (old self).is_valid() { @is_valid() }
   claim @follows(old self)
 
+  filled = @tape.missing_among(batch)
   consequences = @tape.record_all(batch)
   dropped = @conflicts.add_all(consequences.conflicts)
+  revisions = @doubts.follow(@tape, consequences.revisions, filled)
   version = @history.next_version()
-  @charts.revise(consequences.revisions, version)
-  @closings.revise(consequences.revisions, version)
+  @charts.revise(revisions, version)
+  @closings.revise(revisions, version)
   @marks.update(
     spans(consequences.opened, dropped, @reach()),
     spans(consequences.closed, [], @reach()),

@@ -267,16 +267,19 @@ fn Tape.mentions_of(self, message: Message, named: Number, original: Number) -> 
 
 // Returns the nearest lower number that's known to be about the same trade, or else the original.
 fn Tape.previous_about(self, number: Number, named: Number, original: Number) -> Number {
+  standing = @amended.get(original) else return original
   rows = @amendments.all().under(original).before((original, number)).reversed().limit(1).keys()
   var known: List<Number> = rows.map(key => key.1) + [named]
-  if @amended.get(original) is some(:corrected(by, _)) { known.push(by) }
+  if standing is :corrected(by, _) { known.push(by) }
   known.filter(other => other < number).max() else original
 }
 
-// Those that named this number while it was missing are under it, and not under its original.
+// Those that named this number while it was missing are under it, and not under its original. The
+// look in `amended` only saves time, since few trades are there.
 fn Tape.next_about(self, number: Number, original: Number) -> Number? {
-  var rows = @amendments.all().under(number).limit(1).keys()
-  if original != number {
+  var rows = List<(Number, Number)>()
+  if @amended.has(number) { rows += @amendments.all().under(number).limit(1).keys() }
+  if original != number and @amended.has(original) {
     rows += @amendments.all().under(original).after((original, number)).limit(1).keys()
   }
 
@@ -433,6 +436,24 @@ fn Tape.standing(self, number: Number) -> Standing {
 
   if @amended.get(number) is some(standing) { return standing }
   if @entries.get(number)?.body is some(:trade(trade)) { :reported(trade) } else { :unheard }
+}
+
+// Returns the numbers of the messages that would fill a gap.
+pub fn Tape.missing_among(self, batch: [Message]) -> List<Number> {
+  batch
+    .map(message => message.number)
+    .filter(number => number < @highest_number() and not @entries.has(number))
+}
+
+// Returns the trade that counts under this number.
+pub fn Tape.trade(self, number: Number) -> Trade? { @standing(number).trade() }
+
+// If the trade has been corrected, returns the highest number that's missing from its own up to its
+// last correction's.
+pub fn Tape.missing_before_correction(self, number: Number) -> Number? {
+  :corrected(by, _) = try @amended.get(number) else return none
+  [gap] = @gaps.all().through(by).reversed().limit(1).values() else return none
+  if gap.last() >= number { gap.last() } else { none }
 }
 
 // ## Data from earlier builds

@@ -15,7 +15,14 @@ fn is_name(text: Str) -> Bool {
     and text.bytes.all(byte => byte.is_letter() or byte.is_digit() or byte is '.' | '-' | '_')
 }
 
-pub data Trade { symbol: Symbol, time: Moment, price: Price, shares: Shares, kind: Kind }
+pub data Trade {
+  symbol: Symbol,
+  time: Moment,
+  price: Price,
+  shares: Shares,
+  kind: Kind,
+  is_in_doubt: Bool = false,  // No message says this. It's set by doubts, on the way to the bars.
+}
 
 // How a trade changed. A side is none if the trade didn't count then.
 pub data Revision { number: Number, before: Trade?, after: Trade? }
