@@ -3,7 +3,7 @@
 // move a trade any distance from the gap's marks, so it carries a mark of its own.
 import server/store
 import ./tape { Tape }
-import ./trades { Number, Revision, Trade, follow_on, revised }
+import ./trades { Number, Revision, Trade, follow_on, names, revised }
 
 // One message may end more doubts than one change is allowed to save.
 const max_reviews = 1_000
@@ -22,7 +22,13 @@ pub type Doubts {
 
 pub Doubts is store.Tables
 
-pub fn Doubts.new() -> Doubts { Doubts {} }
+pub fn Doubts.new() -> Doubts {
+  claim every tape: Tape, number: Number {
+    result.is_settled(tape, number) == not tape.puts_in_doubt(number)
+  }
+
+  Doubts {}
+}
 
 // Takes the tape's revisions, and the numbers that were missing. Returns the revisions for
 // the bars, in which each trade says whether it's in doubt.
@@ -32,11 +38,49 @@ pub fn Doubts.follow(
   revisions: [Revision],
   filled: [Number],
 ) -> List<Revision> {
-  var marked = revisions.map(revision => mark(revision, @awaited.has(revision.number)))
-  for revision in revisions { @review(tape, revision.number, edit marked) }
+  // The result accounts for every change to a trade, or to whether it's in doubt.
+  claim every earlier: Tape {
+    if tape.is_revised_from(earlier, revisions) {
+      every number: Number {
+        @ends_right(tape, (old self).marked(earlier, number), number, result)
+      }
+    }
+  }
 
-  for number in filled {
+  claim every earlier: Tape {
+    if is_sound(tape)
+        and (old self).are_right(earlier)
+        and tape.has_same_doubts(earlier, revisions, filled) {
+      @are_right(tape)
+    }
+  }
+
+  var marked = revisions.map(revision => mark(revision, @awaited.has(revision.number)))
+  proof marking_keeps_the_chain(self, revisions, marked)
+  spec first = marked
+  for done, number in filled {
+    invariant identical(@awaited, old @awaited) and identical(@waiting, old @waiting)
+    invariant every arrival: Number {
+      if (old @due).row(arrival) is not none { @due.row(arrival) is not none }
+    }
+
+    invariant every arrival in filled[..done] {
+      every other: Number {
+        @waiting.row((arrival, other)) is none or @due.row(arrival) is not none
+      }
+    }
+
     if not @waiting_for(number, 1).is_empty() { @due.put(number, ()) }
+  }
+
+  spec noted = self
+  for done, revision in revisions {
+    invariant @has_reviewed(noted, tape, first, marked)
+    invariant every number: Number {
+      if is_sound(tape) and names(revisions[..done], number) { @is_settled(tape, number) }
+    }
+
+    @review(tape, revision.number, edit marked)
   }
 
   @review_some_due(tape, edit marked)
@@ -44,17 +88,41 @@ pub fn Doubts.follow(
 }
 
 // Whether some trades still await a number that has arrived. `follow` gets through more each time.
-pub fn Doubts.is_settling(self) -> Bool { @due.size() > 0 }
+pub fn Doubts.is_settling(self) -> Bool {
+  claim if @has_some_due() { result }
+
+  @due.size() > 0
+}
 
 fn Doubts.waiting_for(self, missing: Number, limit: Size) -> List<Number> {
+  claim result.size <= limit
+  claim every number: Number {
+    if result.size < limit and @waiting.row((missing, number)) is not none { result.has(number) }
+  }
+
   @waiting.all().under(missing).limit(limit).keys().map(key => key.1)
 }
 
 fn Doubts.review_some_due(edit self, tape: Tape, edit revisions: List<Revision>) {
+  claim @keeps_chains(old self, tape, old revisions, revisions)
+  claim if is_sound(tape) and (old self).are_right(tape) { @are_right(tape) }
+
   var room = max_reviews
   for arrival in @due.all().limit(max_reviews).keys() {
+    invariant @keeps_chains(old self, tape, old revisions, revisions)
+    invariant if is_sound(tape) and (old self).are_right(tape) { @are_right(tape) }
+
     numbers = @waiting_for(arrival, room)
-    for number in numbers { @review(tape, number, edit revisions) }
+    spec before = self
+    spec earlier_revisions = revisions
+    for done, number in numbers {
+      invariant @has_reviewed(before, tape, earlier_revisions, revisions)
+      invariant every reviewed in numbers[..done] {
+        not is_sound(tape) or @is_settled(tape, reviewed)
+      }
+
+      @review(tape, number, edit revisions)
+    }
 
     room -= numbers.size
     if room == 0 { return }
@@ -63,6 +131,9 @@ fn Doubts.review_some_due(edit self, tape: Tape, edit revisions: List<Revision>)
 }
 
 fn Doubts.review(edit self, tape: Tape, number: Number, edit revisions: List<Revision>) {
+  claim @has_reviewed(old self, tape, old revisions, revisions)
+  claim if is_sound(tape) { @is_settled(tape, number) }
+
   was = @awaited.get(number)
   now = tape.missing_before_correction(number)
   if now == was { return }
@@ -78,11 +149,14 @@ fn Doubts.review(edit self, tape: Tape, number: Number, edit revisions: List<Rev
 
   if was is not none and now is not none { return }
   trade = tape.trade(number)
-  revisions.push(Revision {
+  revision = Revision {
     number,
     before: with_doubt(trade, was is not none),
     after: with_doubt(trade, now is not none),
-  })
+  }
+
+  proof trades.one_more_revision(revisions, revision)
+  revisions.push(revision)
 }
 
 fn mark(revision: Revision, is_in_doubt: Bool) -> Revision {
@@ -94,3 +168,111 @@ fn mark(revision: Revision, is_in_doubt: Bool) -> Revision {
 }
 
 fn with_doubt(trade: Trade?, is_in_doubt: Bool) -> Trade? { Trade { ..try trade, is_in_doubt } }
+
+// ## What's proved
+
+// The trade that counts under this number, as the bars have it.
+pub spec fn Doubts.marked(self, tape: Tape, number: Number) -> Trade? {
+  with_doubt(tape.counted(number), @awaited.row(number) is not none)
+}
+
+// Each trade in doubt is here. Any other that's here is due to be looked at again.
+pub spec fn Doubts.are_right(self, tape: Tape) -> Bool {
+  every number: Number {
+    @is_listed(number)
+      and (@is_settled(tape, number)
+        or (@awaited.row(number) is some(missing) and @due.row(missing) is not none))
+  }
+}
+
+pub spec fn Doubts.has_some_due(self) -> Bool {
+  any number: Number { @due.row(number) is not none }
+}
+
+spec fn Doubts.is_listed(self, number: Number) -> Bool {
+  @awaited.row(number) is not some(missing) or @waiting.row((missing, number)) is not none
+}
+
+pub spec fn Doubts.is_settled(self, tape: Tape, number: Number) -> Bool {
+  match @awaited.row(number) {
+    some(missing) => tape.hides(number, missing)
+    none => not tape.puts_in_doubt(number)
+  }
+}
+
+pub spec fn is_sound(tape: Tape) -> Bool { tape.has_right_trades() and tape.has_right_gaps() }
+
+// The revisions take this number from `trade` to what it is now.
+pub spec fn Doubts.ends_right(
+  self,
+  tape: Tape,
+  trade: Trade?,
+  number: Number,
+  revisions: [Revision],
+) -> Bool {
+  follow_on(trade, number, revisions) and revised(trade, number, revisions) == @marked(tape, number)
+}
+
+spec fn Doubts.keeps_chains(
+  self,
+  earlier: Doubts,
+  tape: Tape,
+  before: [Revision],
+  after: [Revision],
+) -> Bool {
+  every number: Number, trade: Trade? {
+    if earlier.ends_right(tape, trade, number, before) { @ends_right(tape, trade, number, after) }
+  }
+}
+
+// Some trades have been settled, and nothing else has changed.
+spec fn Doubts.has_reviewed(
+  self,
+  earlier: Doubts,
+  tape: Tape,
+  before: [Revision],
+  after: [Revision],
+) -> Bool {
+  @keeps_chains(earlier, tape, before, after)
+    and identical(@due, earlier.due)
+    and every number: Number {
+      (@is_listed(number) or not earlier.is_listed(number))
+        and (@awaited.row(number) == earlier.awaited.row(number)
+          or not is_sound(tape)
+          or @is_settled(tape, number))
+    }
+}
+
+proof fn marking_keeps_the_chain(doubts: Doubts, revisions: [Revision], marked: [Revision]) {
+  require marked.size == revisions.size
+  require every index, revision in revisions {
+    marked[index] == mark(revision, doubts.awaited.row(revision.number) is not none)
+  }
+
+  decreases revisions.size
+
+  claim every number: Number, trade: Trade? {
+    spec is_in_doubt = doubts.awaited.row(number) is not none
+    spec first = with_doubt(trade, is_in_doubt)
+    revised(first, number, marked) == with_doubt(revised(trade, number, revisions), is_in_doubt)
+      and (follow_on(first, number, marked) or not follow_on(trade, number, revisions))
+  }
+
+  if revisions.size > 0 {
+    last = revisions.size - 1
+    marking_keeps_the_chain(doubts, revisions[..last], marked[..last])
+  }
+}
+
+// So the marks go once the gaps are filled, and no trade that hasn't been corrected has one.
+pub proof fn a_trade_is_marked_while_it_is_in_doubt(doubts: Doubts, tape: Tape, number: Number) {
+  require doubts.are_right(tape)
+
+  claim if doubts.marked(tape, number) is some(trade) {
+    if tape.puts_in_doubt(number) {
+      trade.is_in_doubt
+    } else {
+      not trade.is_in_doubt or doubts.has_some_due()
+    }
+  }
+}

@@ -121,7 +121,7 @@ pub fn Gap.span(self, reach: Reach) -> Span {
 
   sent = @sent_span()
   Span {
-    from: Span.around(sent.from, reach).from,
+    from: if @before is none { earliest_time } else { Span.around(sent.from, reach).from },
     through: Span.around(sent.through, reach).through,
   }
 }

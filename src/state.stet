@@ -13,7 +13,7 @@ import ./messages { Message }
 import ./monitor { Warning }
 import ./periods { Length, is_nameable }
 import ./tape { Consequences, Tape }
-import ./trades { Number, Reach, Symbol }
+import ./trades { Number, Reach, Symbol, Trade }
 import ./visits { Cursor, History, Version }
 
 pub type State {
@@ -182,6 +182,12 @@ pub fn State.apply(edit self, batch: [Message], calendar_end: Moment? = none) ->
   filled = @tape.missing_among(batch)
   consequences = @tape.record_all(batch)
   dropped = @conflicts.add_all(consequences.conflicts)
+  prove if (old self).is_valid() {
+    @tape.has_same_doubts(old @tape, consequences.revisions, filled)
+  } by {
+    tape.a_doubt_is_over_a_gap(old @tape)
+  }
+
   revisions = @doubts.follow(@tape, consequences.revisions, filled)
   version = @history.next_version()
   @charts.revise(revisions, version)
@@ -240,23 +246,28 @@ pub spec fn State.is_valid(self) -> Bool {
     and @tape.has_right_gaps()
     and @charts.has_right_bars()
     and @has_right_marks()
-    and (every number: Number { @charts.holds(number, @tape.counted(number)) })
+    and (every number: Number { @charts.holds(number, @counted(number)) })
+    and @doubts.are_right(@tape)
     and @has_right_closings()
 }
 
 spec fn State.has_right_closings(self) -> Bool {
   @closings.charts.has_right_bars()
     and @closings.charts.kinds == @charts.kinds
-    and every number: Number { @closings.holds(number, @tape.counted(number)) }
+    and every number: Number { @closings.holds(number, @counted(number)) }
 }
+
+// The trade that counts under this number, with whether it's in doubt.
+pub spec fn State.counted(self, number: Number) -> Trade? { @doubts.marked(@tape, number) }
 
 // Whether this is one of the stock's trades, as the tape's messages have left them.
 pub spec fn State.counts(self, symbol: Symbol, sale: Sale) -> Bool {
-  @tape.counted(sale.tick.number) is some(trade)
+  @counted(sale.tick.number) is some(trade)
     and trade.symbol == symbol
     and trade.time == sale.tick.time
     and trade.price == sale.tick.price
     and trade.shares == sale.shares
+    and trade.is_in_doubt == sale.is_in_doubt
     and @charts.kinds.effect(trade.kind) == sale.effect
 }
 
@@ -273,6 +284,32 @@ pub proof fn a_saved_bar_is_exact(state: State, length: Length, symbol: Symbol, 
   }
 
   charts.a_bar_has_its_trades(state.charts, length, symbol, start)
+}
+
+// However far its corrections have moved it, a trade in doubt makes each of its bars incomplete.
+pub proof fn a_trade_in_doubt_marks_its_bars(
+  state: State,
+  number: Number,
+  trade: Trade,
+  length: Length,
+) {
+  require state.is_valid() and not state.charts.is_recounting() and is_nameable(trade.time)
+  require state.tape.counted(number) == trade and state.tape.puts_in_doubt(number)
+
+  claim state.charts.saved(length, trade.symbol, length.start_of(trade.time)).bar.doubtful_trades
+    > 0
+
+  start = length.start_of(trade.time)
+  periods.a_time_has_one_period(length, trade.time)
+  a_saved_bar_is_exact(state, length, trade.symbol, start)
+  sale = Sale {
+    tick: bars.Tick { time: trade.time, number, price: trade.price },
+    shares: trade.shares,
+    effect: state.charts.kinds.effect(trade.kind),
+    is_in_doubt: true,
+  }
+
+  prove state.charts.sales(trade.symbol, start, start + length.duration).count_of(sale) == 1
 }
 
 // Each period's mark has the number of gaps and conflicts that are over it.

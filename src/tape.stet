@@ -9,7 +9,7 @@ import server/store
 import ./gaps { Gap, Stamp, is_missing }
 import ./messages { Body, Message }
 import ./standing { Standing }
-import ./trades { Mention, Number, Revision, Trade, follow_on, revised }
+import ./trades { Mention, Number, Revision, Trade, follow_on, names, revised }
 
 // A shortcut from every link of a long chain could be more than one change is allowed to save.
 const shortcuts_per_walk = 16
@@ -396,6 +396,18 @@ fn Tape.update_gaps(edit self, arrival: Stamp, edit consequences: Consequences) 
   (lower, upper) = gap.split(arrival)
   @open_gap(lower, edit consequences)
   @open_gap(upper, edit consequences)
+  prove every earlier: Tape {
+    if (old self).has_just_added(earlier, arrival) { @has_right_gaps() }
+  }
+
+  prove every earlier: Tape {
+    if (old self).has_just_added(earlier, arrival) {
+      every other: Gap {
+        @gap_balance(other, consequences) == (old self).gap_balance(other, old consequences)
+      }
+    }
+  }
+
   if lower is none and upper is none and gap.is_redated(arrival) {
     @pass_on_marks(gap, edit consequences)
   }
@@ -403,11 +415,54 @@ fn Tape.update_gaps(edit self, arrival: Stamp, edit consequences: Consequences) 
 
 // Has another part of the same gap keep this one's marks, if any is still missing.
 fn Tape.pass_on_marks(edit self, filled: Gap, edit consequences: Consequences) {
-  beside = @gaps.all().after(filled.after.number).limit(1).values()
-    + @gaps.all().before(filled.after.number).reversed().limit(1).values()
-  heir = beside.first_where(gap => gap.first_shown_by() == filled.first_shown_by()) else return
+  claim identical(self, Tape { ..old self, gaps: @gaps })
+  claim consequences.revisions == old consequences.revisions
+  claim consequences.conflicts == old consequences.conflicts
+  claim if (old self).has_right_gaps() { @has_right_gaps() }
+  claim if (old self).has_right_gaps() {
+    every gap: Gap {
+      @gap_balance(gap, consequences) == (old self).gap_balance(gap, old consequences)
+    }
+  }
+
+  heir = @other_part_of(filled) else return
   @close_gap(heir, edit consequences)
   @open_gap(heir.keeping(filled), edit consequences)
+  prove every key: Number, number: Number {
+    if (old self).has_right_gaps() {
+      is_missing(@gaps.row(key), number) == is_missing((old @gaps).row(key), number)
+    }
+  }
+}
+
+// No other gap can lie between the parts of one.
+fn Tape.other_part_of(self, filled: Gap) -> Gap? {
+  claim if @has_right_gaps() and result is some(gap) { @lists_gap(gap) }
+
+  shown_by = filled.first_shown_by()
+  if @gaps.all().after(filled.after.number).limit(1).values() is [next]
+      and next.first_shown_by() == shown_by {
+    return next
+  }
+
+  previous = try @last_gap_below(filled.after.number)
+  if previous.first_shown_by() == shown_by { previous } else { none }
+}
+
+// Returns the last gap that's wholly below this number.
+fn Tape.last_gap_below(self, number: Number) -> Gap? {
+  claim if @has_right_gaps() and result is some(gap) {
+    @lists_gap(gap) and gap.after.number <= number
+  }
+
+  claim every key: Number {
+    if @has_right_gaps() and key <= number and @gaps.row(key) is not none {
+      result is some(gap) and key <= gap.after.number
+    }
+  }
+
+  var rows = @gaps.all().through(number).reversed()
+  rows.next()?.value()
 }
 
 fn Tape.close_gap(edit self, gap: Gap, edit consequences: Consequences) {
@@ -440,19 +495,38 @@ fn Tape.standing(self, number: Number) -> Standing {
 
 // Returns the numbers of the messages that would fill a gap.
 pub fn Tape.missing_among(self, batch: [Message]) -> List<Number> {
+  claim every message in batch {
+    if @has_right_gaps() and @lacks(message.number) { result.has(message.number) }
+  }
+
   batch
     .map(message => message.number)
     .filter(number => number < @highest_number() and not @entries.has(number))
 }
 
 // Returns the trade that counts under this number.
-pub fn Tape.trade(self, number: Number) -> Trade? { @standing(number).trade() }
+pub fn Tape.trade(self, number: Number) -> Trade? {
+  claim result == @counted(number)
+
+  @standing(number).trade()
+}
 
 // If the trade has been corrected, returns the highest number that's missing from its own up to its
 // last correction's.
 pub fn Tape.missing_before_correction(self, number: Number) -> Number? {
+  claim if @has_right_trades() and @has_right_gaps() {
+    if result is some(missing) { @hides(number, missing) } else { not @puts_in_doubt(number) }
+  }
+
+  proof if @has_right_trades() { a_correction_is_on_the_tape(@entries, @amended) }
   :corrected(by, _) = try @amended.get(number) else return none
-  [gap] = @gaps.all().through(by).reversed().limit(1).values() else return none
+  prove every missing: Number {
+    if @has_right_trades() and @has_right_gaps() and @hides(number, missing) {
+      any key: Number { missing < key <= by and is_missing(@gaps.row(key), missing) }
+    }
+  }
+
+  gap = try @last_gap_below(by)
   if gap.last() >= number { gap.last() } else { none }
 }
 
@@ -548,6 +622,32 @@ pub spec fn Tape.is_revised_from(self, earlier: Tape, revisions: [Revision]) -> 
   every number: Number {
     follow_on(earlier.counted(number), number, revisions)
       and revised(earlier.counted(number), number, revisions) == @counted(number)
+      and (@amended.row(number) == earlier.amended.row(number) or names(revisions, number))
+  }
+}
+
+// The trade has been corrected, and this number is missing from its own up to that correction's.
+pub spec fn Tape.hides(self, number: Number, missing: Number) -> Bool {
+  @amended.row(number) is some(:corrected(by, _))
+    and number <= missing < by
+    and @entries.row(missing) is none
+}
+
+pub spec fn Tape.puts_in_doubt(self, number: Number) -> Bool {
+  any missing: Number { @hides(number, missing) }
+}
+
+// A trade's doubt begins only with a revision, and ends only with that or with a filled number.
+pub spec fn Tape.has_same_doubts(
+  self,
+  earlier: Tape,
+  revisions: [Revision],
+  filled: [Number],
+) -> Bool {
+  every number: Number, missing: Number {
+    names(revisions, number)
+      or @hides(number, missing) == earlier.hides(number, missing)
+      or (earlier.hides(number, missing) and filled.has(missing))
   }
 }
 
@@ -616,6 +716,16 @@ pub proof fn only_the_messages_decide(tape: Tape, target: Number) {
 
   only_amendments_are_said(tape.entries, tape.amended)
   prove if tape.amended.row(target) is some(standing) { is_said(tape.entries, target, standing) }
+}
+
+pub proof fn a_doubt_is_over_a_gap(tape: Tape) {
+  require tape.has_right_trades()
+
+  claim every number: Number, missing: Number {
+    if tape.hides(number, missing) { tape.lacks(missing) }
+  }
+
+  a_correction_is_on_the_tape(tape.entries, tape.amended)
 }
 
 // ## What's proved of the gaps

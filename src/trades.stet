@@ -54,7 +54,15 @@ pub spec fn follow_on(trade: Trade?, number: Number, revisions: [Revision]) -> B
     and (last.number != number or last.before == revised(trade, number, earlier))
 }
 
+pub spec fn names(revisions: [Revision], number: Number) -> Bool {
+  any revision in revisions { revision.number == number }
+}
+
 pub proof fn one_more_revision(revisions: [Revision], last: Revision) {
+  claim every number: Number {
+    names(revisions + [last], number) == (names(revisions, number) or last.number == number)
+  }
+
   claim every trade: Trade? {
     every number: Number {
       spec so_far = revised(trade, number, revisions)

@@ -137,6 +137,14 @@ proof fn only_amendments_are_said(entries: EntryTable, amended: AmendedTable) {
   }
 }
 
+proof fn a_correction_is_on_the_tape(entries: EntryTable, amended: AmendedTable) {
+  require are_right(entries, amended)
+
+  claim every key: Number {
+    if amended.row(key) is some(:corrected(by, _)) { entries.row(by) is not none }
+  }
+}
+
 proof fn a_new_message_is_heeded(before: Tape, after: Tape, message: Message) {
   require are_right(before.entries, before.amended)
   require has_one_more(after.entries, before.entries, message.number) and after.has_message(message)

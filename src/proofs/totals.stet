@@ -9,6 +9,7 @@ spec fn has_sale(rows: TradeTable, kinds: Kinds, symbol: Symbol, sale: Sale) -> 
     and sale.tick.price == terms.price
     and sale.shares == terms.shares
     and sale.effect == kinds.effect(terms.kind)
+    and sale.is_in_doubt == terms.is_in_doubt
 }
 
 // One stock's trades from `from` up to `to`, each once.
