@@ -46,10 +46,13 @@ None.
 - A correction that names a higher number corrects the trade that this number leads to. Its own number
   isn't followed back, so a cancellation that names it has no effect on that trade.
 - A message that reaches further than `--look-back` or `--look-ahead` is applied like any other, and
-  logged, whether it arrives before or after its trade. If it's lost, its bar is wrong and may not be marked.
+  logged, whether it arrives before or after its trade. If it's lost, its bar is wrong and may not be
+  marked.
 - If one message ends the doubt of over 1,000 trades, their marks come off in steps, at thousands a second.
 - A cancellation or a correction is compared with the nearest earlier message that's known to be about its
-  trade. So while a correction between them is missing, it may be logged though it's within reach.
+  trade. So while a correction between them is missing, it may be logged though it's within reach. One that
+  arrives early may go unlogged if an earlier build saved it, or if it's only out of reach of a backdated
+  correction and the trade's messages name it sometimes by its own number and sometimes by a correction's.
 - Any difference between two messages with one number is logged, even one in `sent` alone.
 - GAPS doesn't list conflicts. One that's lost before it's saved leaves no mark.
 - A real message that's dropped as a stray shows as a gap once a higher number is accepted. A bad line

@@ -17,7 +17,7 @@ const pause_after_failure = 1s
 // Runs until it's canceled.
 pub fn run(calendar: Calendar) { _ = tasks.all(() => save_batches(calendar), recount) }
 
-// Even an empty batch takes some marks off then.
+// While this is true, even an empty batch takes the marks off some trades.
 fn is_settling() -> Bool { database.state().doubts.is_settling() }
 
 fn save_batches(calendar: Calendar) {

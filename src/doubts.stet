@@ -30,8 +30,8 @@ pub fn Doubts.new() -> Doubts {
   Doubts {}
 }
 
-// Takes the tape's revisions, and the numbers that were missing. Returns the revisions for
-// the bars, in which each trade says whether it's in doubt.
+// Takes the tape's revisions, and the missing numbers that it has just filled. Returns the
+// revisions for the bars, in which each trade says whether it's in doubt.
 pub fn Doubts.follow(
   edit self,
   tape: Tape,

@@ -11,8 +11,8 @@ import ./strays { Strays }
 
 const max_datagram_size = 65_536
 
-// A socket stays on the thread that opened it, so this is how the two threads take turns to start
-// and stop.
+// A socket stays on the thread that opened it. So the main thread learns here that the feeds are
+// open, and asks here for them to be closed.
 pub locked port Reception = Switch { turn, is_on }
 
 pub type Switch { are_feeds_open: Bool = false }
