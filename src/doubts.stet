@@ -59,7 +59,6 @@ pub fn Doubts.follow(
   proof marking_keeps_the_chain(self, revisions, marked)
   spec first = marked
   for done, number in filled {
-    invariant identical(@awaited, old @awaited) and identical(@waiting, old @waiting)
     invariant every arrival: Number {
       if (old @due).row(arrival) is not none { @due.row(arrival) is not none }
     }
@@ -155,7 +154,6 @@ fn Doubts.review(edit self, tape: Tape, number: Number, edit revisions: List<Rev
     after: with_doubt(trade, now is not none),
   }
 
-  proof trades.one_more_revision(revisions, revision)
   revisions.push(revision)
 }
 

@@ -197,6 +197,8 @@ pub fn State.apply(edit self, batch: [Message], calendar_end: Moment? = none) ->
     spans(consequences.closed, [], @reach()),
     version,
   )
+
+  // The gaps now, with those that closed, are the old ones with those that opened.
   prove if (old self).is_valid() { @has_right_marks() } by {
     the_order_of_gaps_is_ignored(
       @tape.all_gaps() + consequences.closed,
@@ -300,7 +302,6 @@ pub proof fn a_trade_in_doubt_marks_its_bars(
     > 0
 
   start = length.start_of(trade.time)
-  periods.a_time_has_one_period(length, trade.time)
   a_saved_bar_is_exact(state, length, trade.symbol, start)
   sale = Sale {
     tick: bars.Tick { time: trade.time, number, price: trade.price },

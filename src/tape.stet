@@ -520,12 +520,6 @@ pub fn Tape.missing_before_correction(self, number: Number) -> Number? {
 
   proof if @has_right_trades() { a_correction_is_on_the_tape(@entries, @amended) }
   :corrected(by, _) = try @amended.get(number) else return none
-  prove every missing: Number {
-    if @has_right_trades() and @has_right_gaps() and @hides(number, missing) {
-      any key: Number { missing < key <= by and is_missing(@gaps.row(key), missing) }
-    }
-  }
-
   gap = try @last_gap_below(by)
   if gap.last() >= number { gap.last() } else { none }
 }
@@ -724,8 +718,6 @@ pub proof fn a_doubt_is_over_a_gap(tape: Tape) {
   claim every number: Number, missing: Number {
     if tape.hides(number, missing) { tape.lacks(missing) }
   }
-
-  a_correction_is_on_the_tape(tape.entries, tape.amended)
 }
 
 // ## What's proved of the gaps
