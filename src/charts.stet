@@ -593,15 +593,20 @@ pub spec fn Charts.is_stamped(self, earlier: Charts, version: Version) -> Bool {
   }
 }
 
+spec fn expected_terms(trade: Trade) -> Terms {
+  Trade { price, shares, kind, is_in_doubt, .. } = trade
+  Terms { price, shares, kind, is_in_doubt }
+}
+
 pub spec fn Charts.has_trade(self, number: Number, trade: Trade) -> Bool {
-  @trades.row(key_of(number, trade)) == terms_of(trade)
+  @trades.row(key_of(number, trade)) == expected_terms(trade)
 }
 
 // This is the only trade that's here under this number.
 pub spec fn Charts.holds(self, number: Number, possible_trade: Trade?) -> Bool {
   every symbol: Symbol, time: Moment {
     @trades.row((symbol, time, number)) == match possible_trade {
-      some(trade) if trade.symbol == symbol and trade.time == time => some(terms_of(trade))
+      some(trade) if trade.symbol == symbol and trade.time == time => some(expected_terms(trade))
       else => none
     }
   }

@@ -171,7 +171,7 @@ fn with_doubt(trade: Trade?, is_in_doubt: Bool) -> Trade? { Trade { ..try trade,
 
 // The trade that counts under this number, as the bars have it.
 pub spec fn Doubts.marked(self, tape: Tape, number: Number) -> Trade? {
-  with_doubt(tape.counted(number), @awaited.row(number) is not none)
+  Trade { ..try tape.counted(number), is_in_doubt: @awaited.row(number) is not none }
 }
 
 // Each trade in doubt is here. Any other that's here is due to be looked at again.
