@@ -79,5 +79,6 @@ None.
   the allowance adds only volume and makes its HOURS bars incomplete. No other unknown kind there does.
 - Until STATUS says `recounting false`, some bars still follow the old table of kinds, or an earlier
   build's reading of a chain of corrections, and aren't marked for that.
-- Requests for charts wait their turn, in the order that they came, so that saving keeps up.
+- Charts' requests begin in the order that they came, so that saving keeps up. A reply that takes more than
+  a few milliseconds then waits behind any other slow ones.
 - A chart that's silent for five minutes is disconnected.

@@ -125,7 +125,9 @@ fn draw_chart(port: net.Port, load: Load, index: Int, began: MonotonicTime) {
     }
   }
 
-  if reply_count < 2 {
+  // A reply that outlasts its time slice waits behind the other slow ones, and wandering charts ask
+  // for more of those than can be answered before the trades stop.
+  if reply_count < 2 and load.habit is not :wander {
     panic("a chart was kept waiting until the trades had stopped")
   }
 }
