@@ -10,29 +10,26 @@ None.
    if the cancellation arrives first. A corrected or late trade leaves them as if it had been right and
    on time.
 3. A trade of a kind that affects only volume never moves a price.
-4. A longer bar always agrees with the shorter ones inside it.
+4. Bars add up. A longer bar agrees with the shorter ones inside it, and is incomplete whenever one of
+   them is, with HOURS or without. An HOURS bar is exactly the total of the plain 1m bars in its trading
+   hours, mark included, and of the closing trades in any allowance that follows its open minutes. So a
+   closing trade that's dated in trading hours or in the allowance counts in exactly one HOURS bar of each
+   length, and no other trade outside hours counts in any.
 5. A bar never says `ok` while a message that may belong in it is missing from both feeds, or was
-   dropped for having another's number.
-6. A chart that asks what has changed since its last visit misses no change, whether of a bar or
-   a mark.
+   dropped for having another's number. So filling a gap never changes a bar that said `ok`, if every
+   message was sent in order, is within the look-back and look-ahead, names only earlier messages, and
+   has no conflict.
+6. A chart that asks what has changed since its last visit misses no change, whether of a bar or a mark,
+   or else is told that its cursor is stale. That holds with HOURS too, even across a new calendar or a
+   new `--closing-auction`.
 7. What a chart has been shown isn't lost in a crash.
-8. An HOURS bar is exactly the total of the plain 1m bars in its trading hours, mark included, and of
-   the closing trades in any allowance that follows its open minutes. No other trade outside hours ever
-   touches it, and a longer HOURS bar agrees with the shorter ones inside it.
-9. A chart that asks what has changed, with HOURS, misses no change or is told that its cursor is stale,
-   even across a new calendar or a new `--closing-auction`.
-10. Neither the calendar nor `--closing-auction` ever changes a bar that's asked for without HOURS.
-11. With HOURS, a closing trade that's dated in trading hours or in the allowance counts in exactly one
-    bar of each length.
-12. Busy charts never make the server lose a message, with 200 of them asking nonstop at 5,000 trades a
-    second, or 3,000 asking once a second at 10,000.
-13. Filling a gap never changes a bar that said `ok`, if every message was sent in order, is within the
-    look-back and look-ahead, names only earlier messages, and has no conflict.
-14. A longer bar is marked whenever a shorter one inside it is.
+8. Busy charts never make the server lose a message, with 200 of them asking nonstop at 5,000 trades a
+   second, or 3,000 asking once a second at 10,000.
 
 ## Other rules
 - Trades at the same instant go in the order of their originals' numbers.
-- A trade in a leap second, at 23:59:60, counts in the next day.
+- A trade in a leap second, at 23:59:60 UTC on June 30 or December 31, counts in the next day. On any
+  other day that time can't be read, so the line is bad.
 - A trade whose kind isn't in the table adds only volume, and its bars are incomplete until the table
   has that kind.
 - A message that skips a number is held for 250 ms, for the other feed to fill the hole. After that
