@@ -9,7 +9,8 @@ import server/scenarios {
 import ./messages { Message }
 import ./model { Model, Shown }
 import ./random_feeds { midnight, random_batches, skewed_feed, wild_feed, windows_near_trades }
-import ./trades { Dollars, Price, Trade }
+import ./scenes/lines { at, cancel, correct, heartbeat, message_line, trade }
+import ./trades { Dollars, Price }
 
 with scenarios
 
@@ -49,21 +50,6 @@ fn ask(connection: Str, request: Str) -> List<Text> {
   write_bytes(connection, "{request}\n", 10s).bytes().utf8_lossy().lines().map(line => copy line)
 }
 
-fn at(clock: Str) -> Text { "2027-01-08T{clock}Z" }
-
-fn heartbeat(number: Int, clock: Str) -> Text { "{number} {at(clock)} HEARTBEAT" }
-
-fn trade(number: Int, clock: Str, price: Int, kind: Str = "regular") -> Text {
-  "{number} {at(clock)} TRADE ACME {at(clock)} {price} 100 {kind}"
-}
-
-fn cancel(number: Int, clock: Str, target: Int) -> Text { "{number} {at(clock)} CANCEL {target}" }
-
-// The correction is sent at 14:50.
-fn correct(number: Int, target: Int, clock: Str, price: Int, symbol: Str = "ACME") -> Text {
-  "{number} {at("14:50:00")} CORRECT {target} {symbol} {at(clock)} {price} 100 regular"
-}
-
 fn window(length: Str) -> Text { "ACME {length} {at("14:00:00")} {at("15:00:00")}" }
 
 // Returns a reply's bars, with just the hour and minute of each one's start.
@@ -99,7 +85,7 @@ test "trades from both feeds make bars at every length" {
 test "a trade that's reported late goes in the bar of its own time" {
   with_server(() => {
     feed("A", [trade(1, "14:30:05", 10)])
-    feed("A", ["2 {at("14:50:00")} TRADE ACME {at("14:30:01")} 10.25 5 regular"])
+    feed("A", [trade(2, "14:50:00", 10.25, dated: "14:30:01", shares: 5)])
     expect chart("1m") == ["14:30 10.25 10.25 10 10 105 2 ok"]
     expect ask("chart", "BARS {window("1m")}")[0].ends_with(at("14:50:00"))
   })
@@ -136,7 +122,7 @@ test "a cancellation is final, and a bar whose only trade is canceled goes away"
   with_server(() => {
     feed("A", [trade(1, "14:30:05", 10)])
     feed("A", [cancel(2, "14:31:00", 1)])
-    feed("B", [trade(1, "14:30:05", 10), correct(3, 1, "14:30:05", 11)])
+    feed("B", [trade(1, "14:30:05", 10), correct(3, "14:50:00", 1, 11, dated: "14:30:05")])
     expect chart("1m") == []
     expect chart("1d") == []
   })
@@ -145,25 +131,24 @@ test "a cancellation is final, and a bar whose only trade is canceled goes away"
 test "the last correction that was sent wins, and can move a trade to another bar or stock" {
   with_server(() => {
     feed("A", [trade(1, "14:30:05", 10), trade(2, "14:30:06", 99)])
-    feed("A", [correct(4, 2, "14:36:00", 12)])
-    feed("B", [correct(3, 2, "14:30:06", 50)])
+    feed("A", [correct(4, "14:50:00", 2, 12, dated: "14:36:00")])
+    feed("B", [correct(3, "14:50:00", 2, 50, dated: "14:30:06")])
     expect chart("5m") == ["14:30 10 10 10 10 100 1 ok", "14:35 12 12 12 12 100 1 ok"]
     expect chart("1h") == ["14:00 10 12 10 12 200 2 ok"]
 
-    feed("A", [correct(5, 1, "14:30:05", 10, "BOLT")])
+    feed("A", [correct(5, "14:50:00", 1, 10, dated: "14:30:05", symbol: "BOLT")])
     expect chart("1h") == ["14:00 12 12 12 12 100 1 ok"]
     expect bars_in(ask("chart", "BARS {window("1h").replace("ACME", "BOLT")}"))
       == ["14:00 10 10 10 10 100 1 ok"]
   })
 }
 
-// The correction keeps the time 14:30:05.
-fn reprice(number: Int, clock: Str, target: Int, price: Int) -> Text {
-  "{number} {at(clock)} CORRECT {target} ACME {at("14:30:05")} {price} 100 regular"
-}
-
 test "a correction of a correction is about the same trade, in whichever order they arrive" {
-  lines = [trade(1, "14:30:05", 10), reprice(2, "14:30:06", 1, 99), reprice(3, "14:30:07", 2, 11)]
+  lines = [
+    trade(1, "14:30:05", 10),
+    correct(2, "14:30:06", 1, 99, dated: "14:30:05"),
+    correct(3, "14:30:07", 2, 11, dated: "14:30:05"),
+  ]
   order = each([0, 1, 2], [0, 2, 1], [1, 0, 2], [1, 2, 0], [2, 0, 1], [2, 1, 0])
   with_server(() => {
     start(arguments(look_back: "1m"))
@@ -175,7 +160,10 @@ test "a correction of a correction is about the same trade, in whichever order t
 
 test "a chain of 5,000 corrections comes to one trade, sent in order, in reverse or shuffled" {
   set_time_limit(120s)
-  var lines = List.filled_by(4_999, index => reprice(index + 2, "14:30:06", index + 1, index + 2))
+  var lines = List.filled_by(4_999, index => {
+    correct(index + 2, "14:30:06", index + 1, Dollars(1) * (index + 2), dated: "14:30:05")
+  })
+
   var rng = random.new(1)
   match each("in order", "reversed", "shuffled") {
     "reversed" => lines.reverse()
@@ -200,7 +188,7 @@ test "canceling a correction cancels its trade, once that correction has arrived
     expect chart("1m") == ["14:29 - - - - 0 0 incomplete", "14:30 10 10 10 10 100 1 incomplete"]
 
     cursor = cursor_now()
-    feed("A", [reprice(2, "14:30:06", 1, 99)])
+    feed("A", [correct(2, "14:30:06", 1, 99, dated: "14:30:05")])
     expect chart("1m") == []
     expect changes("1m", cursor) == ["14:29 - - - - 0 0 ok", "14:30 - - - - 0 0 ok"]
   })
@@ -224,9 +212,9 @@ test "the earliest and latest times, and the largest values, are saved like any 
     longest = "99999999h"
     start(arguments(look_back: each("0s", longest)) + ["--look-ahead", each("0s", longest)])
     feed("A", [
-      "2 {first} TRADE ACME {last} 1000000000 1000000000 regular",
-      "999999999999999999 {last} HEARTBEAT",
-      "1000000000000000000 {last} TRADE ACME {first} 0.0001 1 regular",
+      trade(2, first, 1000000000, dated: last, shares: 1000000000),
+      heartbeat(999999999999999999, last),
+      trade(1000000000000000000, last, 0.0001, dated: first, shares: 1),
     ])
     start([])
     expect ask("chart", "BARS ACME 1d 9999-12-31T00:00:00Z {last}")[1..] == [
@@ -412,7 +400,7 @@ fn with_wide_gap(scenario: fn()) {
 
 test "a replay with a new sent leaves the marks of what's still missing" {
   with_wide_gap(() => {
-    feed("A", ["2 {at("15:00:00")} TRADE ACME {at("14:31:00")} 11 100 regular"])
+    feed("A", [trade(2, "15:00:00", 11, dated: "14:31:00")])
     expect marked_minutes() == minutes_past_two(29, 59)
     start([])
     expect marked_minutes("after") == minutes_past_two(29, 59)
@@ -490,7 +478,7 @@ test "a message that differs only in when it was sent is logged, and marks nothi
   with_server(() => {
     since = checkpoint()
     feed("A", [trade(1, "14:30:05", 10)])
-    feed("B", ["1 {at("14:30:06")} TRADE ACME {at("14:30:05")} 10 100 regular"])
+    feed("B", [trade(1, "14:30:06", 10, dated: "14:30:05")])
     expect chart("1m") == ["14:30 10 10 10 10 100 1 ok"]
     expect ask("operator", "STATUS").has("conflicts 0")
     expect since.was_logged("two different messages have number 1")
@@ -501,7 +489,7 @@ test "if the numbers begin again on Monday, Monday's bars are marked and Friday'
   with_server(() => {
     start(arguments(look_back: "1m"))
     feed("A", [trade(1, "14:30:05", 10)])
-    feed("A", [trade(1, "14:30:05", 20).replace("01-08", "01-11")])
+    feed("A", [trade(1, "11T14:30:05", 20)])
     expect ask("chart", "BARS ACME 1d 2027-01-08T00:00:00Z 2027-01-12T00:00:00Z")[1..] == [
       "2027-01-08T00:00:00Z 10 10 10 10 100 1 ok",
       "2027-01-11T00:00:00Z - - - - 0 0 incomplete",
@@ -560,7 +548,7 @@ test "a chart is told of just the bars that have changed, including one that's g
     expect changes("1m", cursor) == []
 
     // The hour's bar is the same after this correction, since 11.5 is no extreme.
-    feed("A", ["5 {at("14:36:00")} CORRECT 2 ACME {at("14:20:00")} 11.5 100 regular"])
+    feed("A", [correct(5, "14:36:00", 2, 11.5, dated: "14:20:00")])
     expect changes("1m", cursor) == ["14:20 11.5 11.5 11.5 11.5 100 1 ok"]
     expect changes("1h", cursor) == []
 
@@ -820,15 +808,10 @@ test "the log tells of feeds that disagree, an unknown kind and a look-back that
   })
 }
 
-// The correction is sent at the time that it's dated.
-fn redate(number: Int, clock: Str, target: Int, price: Int) -> Text {
-  "{number} {at(clock)} CORRECT {target} ACME {at(clock)} {price} 100 regular"
-}
-
 test "an amendment from beyond the look-back is logged, even if it arrives before its trade" {
   (amendment, is_logged, bars) = each<(Text, Bool, List<Text>)>(
     (cancel(2, "15:30:00", 1), true, []),
-    (redate(2, "15:30:00", 1, 11), true, ["15:00 11 11 11 11 100 1 ok"]),
+    (correct(2, "15:30:00", 1, 11), true, ["15:00 11 11 11 11 100 1 ok"]),
     (cancel(2, "14:30:30", 1), false, []),
   )
   is_restarted = each(false, true)
@@ -846,10 +829,10 @@ test "an amendment from beyond the look-back is logged, even if it arrives befor
 test "a trade that's dated ahead of its message counts, and is logged if it's past --look-ahead" {
   with_server(() => {
     since = checkpoint()
-    feed("A", ["1 {at("14:30:59")} TRADE ACME {at("14:31:00")} 10 100 regular"])
+    feed("A", [trade(1, "14:30:59", 10, dated: "14:31:00")])
     expect since.log_lines().is_empty()
 
-    feed("A", ["2 {at("14:30:59")} TRADE ACME {at("14:31:00.000001")} 11 100 regular"])
+    feed("A", [trade(2, "14:30:59", 11, dated: "14:31:00.000001")])
     expect since.was_logged("trade 2 is outside --look-back or --look-ahead")
     expect chart("1m") == ["14:31 10 11 10 11 200 2 ok"]
   })
@@ -939,13 +922,6 @@ const thursday = "2027-01-07,2027-01-07T09:30:00-05:00,2027-01-07T16:00:00-05:00
 const friday = "2027-01-08,2027-01-08T09:30:00-05:00,2027-01-08T16:00:00-05:00"
 const monday = "2027-01-11,2027-01-11T09:30:00-05:00,2027-01-11T16:00:00-05:00"
 
-// Takes a time such as "08T14:30:00".
-fn january(day_and_clock: Str) -> Text { "2027-01-{day_and_clock}Z" }
-
-fn january_trade(number: Int, day_and_clock: Str, price: Int) -> Text {
-  "{number} {january(day_and_clock)} TRADE ACME {january(day_and_clock)} {price} 100 regular"
-}
-
 fn start_with_calendar(rows: [Str]) {
   write_file("calendar.csv", "day,open,close\n{rows.join("\n")}\n")
   start(arguments(look_back: "1m") + ["--calendar=calendar.csv"])
@@ -956,14 +932,14 @@ fn with_new_york(scenario: fn()) {
   with_server(() => {
     start_with_calendar([thursday, friday, monday])
     feed("A", [
-      january_trade(1, "07T15:00:00", 98),
-      january_trade(2, "08T13:00:00", 95),
-      january_trade(3, "08T14:30:00", 100),
-      january_trade(4, "08T15:29:59", 104),
-      january_trade(5, "08T20:59:59.999999", 102),
-      january_trade(6, "08T21:00:00", 90),
-      january_trade(7, "09T00:30:00", 91),
-      january_trade(8, "11T14:30:00", 103),
+      trade(1, "07T15:00:00", 98),
+      trade(2, "08T13:00:00", 95),
+      trade(3, "08T14:30:00", 100),
+      trade(4, "08T15:29:59", 104),
+      trade(5, "08T20:59:59.999999", 102),
+      trade(6, "08T21:00:00", 90),
+      trade(7, "09T00:30:00", 91),
+      trade(8, "11T14:30:00", 103),
     ])
     scenario()
   })
@@ -1004,11 +980,11 @@ test "a request with HOURS covers whole periods, and closed time doesn't count t
       "2027-01-08T14:30:00Z 100 104 100 104 200 2 ok",
       "2027-01-08T20:30:00Z 102 102 102 102 100 1 ok",
     ]
-    expect ask("chart", "BARS ACME 1d {at("21:00:00")} {january("11T14:30:00")} HOURS")
+    expect ask("chart", "BARS ACME 1d {at("21:00:00")} {at("11T14:30:00")} HOURS")
       == ["OK 0 {cursor_now()} 2027-01-11T14:30:00Z"]
     expect listed("BARS {month("1m")} HOURS").size == 5
     expect ask("chart", "BARS {month("1m")}") == ["ERR range"]
-    expect ask("chart", "BARS ACME 1d {january("11T21:00:00")} {january("31T00:00:00")} HOURS")
+    expect ask("chart", "BARS ACME 1d {at("11T21:00:00")} {at("31T00:00:00")} HOURS")
       == ["ERR calendar"]
   })
 }
@@ -1021,10 +997,10 @@ test "a day may open on the day before in UTC, and each row's periods run from i
       "2027-01-11,2027-01-11T13:07:00+11:00,2027-01-11T16:00:00+11:00",
     ])
     feed("A", [
-      january_trade(1, "08T04:00:00", 19),
-      january_trade(2, "10T23:10:00", 20),
-      january_trade(3, "11T01:30:00", 50),
-      january_trade(4, "11T02:13:00", 21),
+      trade(1, "08T04:00:00", 19),
+      trade(2, "10T23:10:00", 20),
+      trade(3, "11T01:30:00", 50),
+      trade(4, "11T02:13:00", 21),
     ])
     for length in ["1d", "1w"] {
       expect listed("BARS {month(length)} HOURS") == [
@@ -1040,19 +1016,19 @@ test "a day may open on the day before in UTC, and each row's periods run from i
 test "a chart is told when a correction moves a trade out of hours, and not of one outside them" {
   with_new_york(() => {
     cursor = cursor_now()
-    feed("A", ["9 {january("11T14:31:00")} CORRECT 5 ACME {at("21:00:30")} 102 100 regular"])
+    feed("A", [correct(9, "11T14:31:00", 5, 102, dated: "21:00:30")])
     expect hours_changes("1h", cursor) == ["2027-01-08T20:30:00Z - - - - 0 0 ok"]
     expect hours_changes("1d", cursor) == ["2027-01-08T14:30:00Z 100 104 100 104 200 2 ok"]
 
     later = cursor_now()
-    feed("A", [january_trade(10, "11T14:29:59.999999", 1), january_trade(11, "11T21:00:00", 1)])
+    feed("A", [trade(10, "11T14:29:59.999999", 1), trade(11, "11T21:00:00", 1)])
     for length in ["1m", "1h", "1d", "1w"] { expect hours_changes(length, later) == [] }
   })
 }
 
 test "a gap that stays outside trading hours marks no bar with HOURS" {
   with_new_york(() => {
-    feed("A", ["9 {january("11T21:01:00")} HEARTBEAT", "11 {january("11T22:00:00")} HEARTBEAT"])
+    feed("A", [heartbeat(9, "11T21:01:00"), heartbeat(11, "11T22:00:00")])
     expect listed("BARS {month("1d")} HOURS")[2] == "2027-01-11T14:30:00Z 103 103 103 103 100 1 ok"
     expect listed("BARS {month("1d")}").last()
       == "2027-01-11T00:00:00Z 103 103 103 103 100 1 incomplete"
@@ -1061,7 +1037,7 @@ test "a gap that stays outside trading hours marks no bar with HOURS" {
 
 test "a gap that reaches the last open minute marks its bars with HOURS, until it's filled" {
   with_new_york(() => {
-    feed("A", ["9 {january("11T21:00:59")} HEARTBEAT", "11 {january("11T22:00:00")} HEARTBEAT"])
+    feed("A", [heartbeat(9, "11T21:00:59"), heartbeat(11, "11T22:00:00")])
     opening = "2027-01-11T14:30:00Z 103 103 103 103 100 1"
     closing = "2027-01-11T20:30:00Z - - - - 0 0"
     expect listed("BARS {month("1d")} HOURS").last() == "{opening} incomplete"
@@ -1069,7 +1045,7 @@ test "a gap that reaches the last open minute marks its bars with HOURS, until i
     expect listed("BARS {month("1h")} HOURS")[3..] == ["{opening} ok", "{closing} incomplete"]
 
     cursor = cursor_now()
-    feed("B", ["10 {january("11T21:30:00")} HEARTBEAT"])
+    feed("B", [heartbeat(10, "11T21:30:00")])
     expect hours_changes("1d", cursor) == ["{opening} ok"]
     expect hours_changes("1w", cursor) == ["{opening} ok"]
     expect hours_changes("1h", cursor) == ["{closing} ok"]
@@ -1113,7 +1089,7 @@ test "a new calendar applies at once, and makes earlier cursors stale only with 
 
 test "while a correction moves a trade between two hours, charts with HOURS count it once" {
   with_new_york(() => {
-    line = "9 {january("11T14:31:00")} CORRECT 5 ACME {at("15:00:00")} 102 100 regular"
+    line = correct(9, "11T14:31:00", 5, 102, dated: "15:00:00")
     (_, replies) = simulate(
       only: [],
       () => tasks.all(
@@ -1171,7 +1147,7 @@ test "a calendar may hold the earliest and latest times" {
       "0000-01-03,0000-01-02T00:00:00Z,0000-01-03T00:00:00Z",
       "9999-12-31,9999-12-31T00:00:00Z,9999-12-31T23:59:00Z",
     ])
-    feed("A", ["2 9999-12-31T23:58:59Z TRADE ACME 9999-12-31T23:58:59Z 10 100 regular"])
+    feed("A", [trade(2, "9999-12-31T23:58:59Z", 10)])
     expect listed("BARS ACME 1w 0000-01-01T00:00:00Z 9999-12-31T23:59:59Z HOURS") == [
       "0000-01-01T00:00:00Z - - - - 0 0 incomplete",
       "0000-01-02T00:00:00Z - - - - 0 0 incomplete",
@@ -1197,17 +1173,17 @@ test "the log says when the feeds have passed the calendar's end, at most once a
   with_server(() => {
     start_with_calendar([thursday])
     since = checkpoint()
-    feed("A", [january_trade(1, "07T15:00:00", 10)])
+    feed("A", [trade(1, "07T15:00:00", 10)])
     expect since.log_lines().is_empty()
 
-    feed("A", [january_trade(2, "08T15:00:00", 20)])
-    feed("A", [january_trade(3, "08T15:00:01", 21)])
+    feed("A", [trade(2, "08T15:00:00", 20)])
+    feed("A", [trade(3, "08T15:00:01", 21)])
     expect since.log_lines() is [line] and line.contains("2027-01-07T21:00:00Z")
     expect listed("BARS {month("1w")} HOURS") == ["2027-01-07T14:30:00Z 10 10 10 10 100 1 ok"]
 
     start(arguments())
     without = checkpoint()
-    feed("A", [january_trade(4, "08T15:00:02", 22)])
+    feed("A", [trade(4, "08T15:00:02", 22)])
     expect without.log_lines().is_empty()
   })
 }
@@ -1254,7 +1230,7 @@ fn send_auction_day() {
   feed("A", [
     trade(1, "14:30:00", 100),
     trade(2, "20:59:59", 102),
-    "3 {at("21:00:00.4")} TRADE ACME {at("21:00:00.4")} 102.5 50000 closing",
+    trade(3, "21:00:00.4", 102.5, "closing", shares: 50000),
     trade(4, "21:00:02", 90),
   ])
 }
@@ -1269,7 +1245,7 @@ fn with_auction(scenario: fn()) {
   })
 }
 
-fn all_friday(length: Str) -> Text { "ACME {length} {at("00:00:00")} {january("09T00:00:00")}" }
+fn all_friday(length: Str) -> Text { "ACME {length} {at("00:00:00")} {at("09T00:00:00")}" }
 
 fn friday_bars(length: Str, connection: Str = "chart") -> List<Text> {
   bars_in(ask(connection, "BARS {all_friday(length)} HOURS"))
@@ -1311,7 +1287,7 @@ test "a chart is told when the auction is canceled, and when a trade's kind is c
 
     // This changes no plain bar, since both kinds affect prices.
     later = cursor_now()
-    feed("A", ["6 {at("21:00:40")} CORRECT 4 ACME {at("21:00:02")} 90 100 closing"])
+    feed("A", [correct(6, "21:00:40", 4, 90, "closing", dated: "21:00:02")])
     expect friday_bars("1d") == ["14:30 100 102 90 90 300 3 ok"]
     expect friday_changes("1d", later) == ["14:30 100 102 90 90 300 3 ok"]
     expect listed("CHANGES {all_friday("1m")} {later}") == []
@@ -1471,14 +1447,14 @@ test "a gap that reaches only the allowance marks the day's last bars, until it'
 
     // The gap that's left reaches back to 21:05, where the allowance has ended.
     later = cursor_now()
-    feed("B", ["6 {at("21:05:59")} TRADE ACME {at("21:04:59")} 103 100 closing"])
+    feed("B", [trade(6, "21:05:59", 103, "closing", dated: "21:04:59")])
     expect friday_changes("1d", later) == ["14:30 100 103 100 103 50300 4 ok"]
   })
 }
 
 test "while a correction moves the auction into trading hours, charts count it once" {
   with_auction(() => {
-    line = "5 {at("21:00:30")} CORRECT 3 ACME {at("20:59:58")} 102.5 50000 closing"
+    line = correct(5, "21:00:30", 3, 102.5, "closing", dated: "20:59:58", shares: 50000)
     (_, replies) = simulate(
       only: [],
       () => tasks.all(
@@ -1501,7 +1477,7 @@ test "an allowance may run past the latest time" {
     write_file("kinds.csv", auction_kinds)
     start_with_auction("1h", ["9999-12-31,9999-12-31T00:00:00Z,9999-12-31T23:59:00Z"])
     last = "9999-12-31T23:59:59.999999Z"
-    feed("A", ["1 {last} TRADE ACME {last} 10 100 closing"])
+    feed("A", [trade(1, last, 10, "closing")])
     expect listed("BARS ACME 1d 9999-12-31T00:00:00Z {last} HOURS")
       == ["9999-12-31T00:00:00Z 10 10 10 10 100 1 ok"]
   })
@@ -1547,7 +1523,7 @@ test "a corrected trade's bar is incomplete while its cancellation may be in a g
     (heartbeat(2, "14:30:20"), "14:31 12 12 12 12 100 1 ok"),
   )
   with_lost_amendment(() => {
-    feed("A", [redate(4, "14:31:05", 1, 12), trade(5, "14:31:10", 20).replace("ACME", "BETA")])
+    feed("A", [correct(4, "14:31:05", 1, 12), trade(5, "14:31:10", 20, symbol: "BETA")])
     expect chart("1m").last() == "14:31 12 12 12 12 100 1 incomplete"
     expect bars_in(ask("chart", "BARS {window("1m").replace("ACME", "BETA")}")).last()
       == "14:31 20 20 20 20 100 1 ok"
@@ -1560,13 +1536,13 @@ test "a corrected trade's bar is incomplete while its cancellation may be in a g
 
 test "a corrected trade's bar is incomplete while a link of its chain is missing" {
   with_lost_amendment(() => {
-    feed("A", [redate(4, "14:31:05", 2, 12), cancel(5, "14:31:30", 1)])
+    feed("A", [correct(4, "14:31:05", 2, 12), cancel(5, "14:31:30", 1)])
     expect chart("1m").last() == "14:31 12 12 12 12 100 1 incomplete"
     start([])
     expect bars_in(ask("after", "BARS {window("1m")}")).last()
       == "14:31 12 12 12 12 100 1 incomplete"
 
-    feed("B", [redate(2, "14:30:20", 1, 11)])
+    feed("B", [correct(2, "14:30:20", 1, 11)])
     expect bars_in(ask("after", "BARS {window("1m")}")) == []
   })
 }
@@ -1575,7 +1551,7 @@ test "a trade that's corrected again and again takes its mark along, with or wit
   with_server(() => {
     start_with_calendar([friday])
     feed("A", [trade(1, "14:34:10", 10), heartbeat(3, "14:34:21")])
-    feed("A", [redate(4, "14:35:05", 1, 12), redate(5, "14:36:00", 4, 13)])
+    feed("A", [correct(4, "14:35:05", 1, 12), correct(5, "14:36:00", 4, 13)])
     for mark in ["incomplete", "ok"] {
       if mark == "ok" { feed("B", [heartbeat(2, "14:34:20")]) }
       for (length, begins) in [("1m", "14:36"), ("5m", "14:35")] {
@@ -1593,7 +1569,7 @@ test "one message ends any number of doubts, in steps that carry on after a powe
     start(arguments(look_back: "1m"))
     lines = List.filled_by(count, index => trade(index + 1, "14:30:10", 10))
       + [heartbeat(count + 2, "14:30:21")]
-      + List.filled_by(count, index => redate(count + index + 3, "14:31:05", index + 1, 12))
+      + List.filled_by(count, index => correct(count + index + 3, "14:31:05", index + 1, 12))
     for datagram in lines.chunks(500) { feed("A", datagram) }
 
     bar = "14:31 12 12 12 12 250000 2500"
@@ -1613,22 +1589,6 @@ test "one message ends any number of doubts, in steps that carry on after a powe
 }
 
 // ## The whole server against the model
-
-fn trade_words(each_trade: Trade) -> Text {
-  Trade { symbol, price, shares, kind, .. } = each_trade
-  "{symbol} {time.format(each_trade.time)} {price} {shares} {kind}"
-}
-
-fn message_line(message: Message) -> Text {
-  body = match message.body {
-    :trade(reported) => "TRADE {trade_words(reported)}"
-    :cancel(target) => "CANCEL {target}"
-    :correct(target, corrected) => "CORRECT {target} {trade_words(corrected)}"
-    :heartbeat => "HEARTBEAT"
-  }
-
-  "{message.number} {time.format(message.sent)} {body}"
-}
 
 fn read_bar(line: Str) -> Shown? {
   [begin, first, high, low, last, volume, count, mark] = line.words().list() else return none
