@@ -10,45 +10,13 @@ import ./messages { Message }
 import ./model { Model, Shown }
 import ./random_feeds { midnight, random_batches, skewed_feed, wild_feed, windows_near_trades }
 import ./scenes/lines { at, cancel, correct, heartbeat, message_line, trade }
+import ./scenes/server {
+  arguments, ask, auction_kinds, feed, friday, kinds_csv, monday, restart, restart_with_calendar,
+  thursday, with_old_data, with_server, write_calendar,
+}
 import ./trades { Dollars, Price }
 
 with scenarios
-
-fn arguments(look_back: Str = "10s") -> List<Text> {
-  [
-    "--listen=127.0.0.1:8090",
-    "--feed-a=127.0.0.1:9001",
-    "--feed-b=127.0.0.1:9002",
-    "--kinds=kinds.csv",
-    "--look-back={look_back}",
-  ]
-}
-
-const kinds_csv = "kind,affects\nregular,prices\nodd_lot,volume\n"
-
-fn with_server(scenario: fn()) {
-  words = arguments()
-  scenarios.run(
-    main,
-    settings: words.map(word => word[..]),
-    files: [("kinds.csv", kinds_csv)],
-    () => {
-      udp_connect_to("A", 9001)
-      udp_connect_to("B", 9002)
-      scenario()
-    },
-  )
-}
-
-// Sends one datagram on feed "A" or "B", and gives the server time to save it.
-fn feed(name: Str, lines: [Text], pause: Duration = 1s) {
-  _ = write_bytes(name, lines.join("\n"), pause)
-}
-
-// Sends a request on the named connection, which stays open, and returns the reply's lines.
-fn ask(connection: Str, request: Str) -> List<Text> {
-  write_bytes(connection, "{request}\n", 10s).bytes().utf8_lossy().lines().map(line => copy line)
-}
 
 fn window(length: Str) -> Text { "ACME {length} {at("14:00:00")} {at("15:00:00")}" }
 
@@ -58,19 +26,19 @@ fn bars_in(reply: [Text]) -> List<Text> {
   reply[1..].map(line => line.trim_prefix("2027-01-08T").replace(":00Z", ""))
 }
 
-fn chart(length: Str) -> List<Text> { bars_in(ask("chart", "BARS {window(length)}")) }
+fn chart(length: Str) -> List<Text> { bars_in(ask("BARS {window(length)}")) }
 
 fn cursor_in(reply: [Text]) -> Text { reply[0].words().get(2) else panic("there's no cursor") }
 
-fn cursor_now() -> Text { cursor_in(ask("chart", "BARS {window("1d")}")) }
+fn cursor_now() -> Text { cursor_in(ask("BARS {window("1d")}")) }
 
-fn changes(length: Str, cursor: Str, connection: Str = "chart") -> List<Text> {
-  bars_in(ask(connection, "CHANGES {window(length)} {cursor}"))
+fn changes(length: Str, cursor: Str) -> List<Text> {
+  bars_in(ask("CHANGES {window(length)} {cursor}"))
 }
 
 test "trades from both feeds make bars at every length" {
   with_server(() => {
-    expect ask("chart", "BARS {window("1m")}") == ["OK 0 {cursor_now()} -"]
+    expect ask("BARS {window("1m")}") == ["OK 0 {cursor_now()} -"]
     feed("A", [trade(1, "14:30:05", 10), trade(2, "14:30:40", 12), trade(3, "14:31:00", 9)])
     feed("B", [trade(3, "14:31:00", 9), trade(4, "14:35:00", 99, "odd_lot")])
     expect chart("1m")
@@ -87,7 +55,7 @@ test "a trade that's reported late goes in the bar of its own time" {
     feed("A", [trade(1, "14:30:05", 10)])
     feed("A", [trade(2, "14:50:00", 10.25, dated: "14:30:01", shares: 5)])
     expect chart("1m") == ["14:30 10.25 10.25 10 10 105 2 ok"]
-    expect ask("chart", "BARS {window("1m")}")[0].ends_with(at("14:50:00"))
+    expect ask("BARS {window("1m")}")[0].ends_with(at("14:50:00"))
   })
 }
 
@@ -138,7 +106,7 @@ test "the last correction that was sent wins, and can move a trade to another ba
 
     feed("A", [correct(5, "14:50:00", 1, 10, dated: "14:30:05", symbol: "BOLT")])
     expect chart("1h") == ["14:00 12 12 12 12 100 1 ok"]
-    expect bars_in(ask("chart", "BARS {window("1h").replace("ACME", "BOLT")}"))
+    expect bars_in(ask("BARS {window("1h").replace("ACME", "BOLT")}"))
       == ["14:00 10 10 10 10 100 1 ok"]
   })
 }
@@ -150,8 +118,7 @@ test "a correction of a correction is about the same trade, in whichever order t
     correct(3, "14:30:07", 2, 11, dated: "14:30:05"),
   ]
   order = each([0, 1, 2], [0, 2, 1], [1, 0, 2], [1, 2, 0], [2, 0, 1], [2, 1, 0])
-  with_server(() => {
-    start(arguments(look_back: "1m"))
+  with_server(look_back: "1m", () => {
     for index in order { feed("A", [lines[index]]) }
 
     expect chart("1m") == ["14:30 11 11 11 11 100 1 ok"]
@@ -171,8 +138,7 @@ test "a chain of 5,000 corrections comes to one trade, sent in order, in reverse
     else => {}
   }
 
-  with_server(() => {
-    start(arguments(look_back: "1m"))
+  with_server(look_back: "1m", () => {
     feed("A", [trade(1, "14:30:05", 10)])
     for datagram in lines.chunks(100) { feed("A", datagram, pause: 100ms) }
 
@@ -182,8 +148,7 @@ test "a chain of 5,000 corrections comes to one trade, sent in order, in reverse
 }
 
 test "canceling a correction cancels its trade, once that correction has arrived" {
-  with_server(() => {
-    start(arguments(look_back: "1m"))
+  with_server(look_back: "1m", () => {
     feed("A", [trade(1, "14:30:05", 10), cancel(3, "14:30:07", 2)])
     expect chart("1m") == ["14:29 - - - - 0 0 incomplete", "14:30 10 10 10 10 100 1 incomplete"]
 
@@ -195,11 +160,10 @@ test "canceling a correction cancels its trade, once that correction has arrived
 }
 
 test "times keep their microseconds when they're saved" {
-  with_server(() => {
-    start(arguments(look_back: "1500us"))
+  with_server(look_back: "1500us", () => {
     feed("A", [trade(1, "14:30:00.000002", 10), trade(2, "14:30:00.000001", 11)])
     feed("A", [trade(3, "14:30:59.999998", 12), trade(4, "14:30:59.999999", 13)])
-    start([])
+    restart()
     feed("A", [cancel(5, "14:31:00.000001", 4)])
     expect chart("1m") == ["14:30 11 12 10 12 300 3 ok"]
   })
@@ -210,17 +174,17 @@ test "the earliest and latest times, and the largest values, are saved like any 
   last = "9999-12-31T23:59:59.999999Z"
   with_server(() => {
     longest = "99999999h"
-    start(arguments(look_back: each("0s", longest)) + ["--look-ahead", each("0s", longest)])
+    restart(arguments(look_back: each("0s", longest)) + ["--look-ahead", each("0s", longest)])
     feed("A", [
       trade(2, first, 1000000000, dated: last, shares: 1000000000),
       heartbeat(999999999999999999, last),
       trade(1000000000000000000, last, 0.0001, dated: first, shares: 1),
     ])
-    start([])
-    expect ask("chart", "BARS ACME 1d 9999-12-31T00:00:00Z {last}")[1..] == [
+    restart()
+    expect ask("BARS ACME 1d 9999-12-31T00:00:00Z {last}")[1..] == [
       "9999-12-31T00:00:00Z 1000000000 1000000000 1000000000 1000000000 1000000000 1 incomplete",
     ]
-    expect ask("chart", "BARS ACME 1m {first} 0000-01-01T00:01:00Z")[1..]
+    expect ask("BARS ACME 1m {first} 0000-01-01T00:01:00Z")[1..]
       == ["{first} 0.0001 0.0001 0.0001 0.0001 1 1 incomplete"]
     expect chart("1h") == ["14:00 - - - - 0 0 incomplete"]
   })
@@ -228,7 +192,7 @@ test "the earliest and latest times, and the largest values, are saved like any 
 
 test "a request that's refused for its values leaves the connection open" {
   with_server(() => {
-    expect ask("chart", "BARS {window("2m")}\nGAPS") == ["ERR length", "OK 0"]
+    expect ask("BARS {window("2m")}\nGAPS") == ["ERR length", "OK 0"]
   })
 }
 
@@ -248,44 +212,37 @@ test "after a restart with a new table of kinds, old bars follow it and charts a
     ])
     cursor = cursor_now()
     write_file("kinds.csv", "{kinds_csv}novel,prices\n")
-    start([])
+    restart()
     wait(1s)
-    expect changes("1m", cursor, "after") == ["14:30 10 99 10 99 200 2 ok"]
-    expect changes("1h", cursor, "after") == ["14:00 9 99 9 99 300 3 ok"]
-    expect ask("after", "STATUS").has("recounting false")
+    expect changes("1m", cursor) == ["14:30 10 99 10 99 200 2 ok"]
+    expect changes("1h", cursor) == ["14:00 9 99 9 99 300 3 ok"]
+    expect ask("STATUS").has("recounting false")
   })
 }
 
 // The last build that had no chains or look-ahead saved this, with `--look-back 1m`. It has a trade
 // that was corrected twice at 14:30, one whose correction was canceled at 14:35, and a gap that
 // ends at 14:40:59.999.
-const old_state_0: [u8] = embed "../test/old-data/state.0"
-const old_state_1: [u8] = embed "../test/old-data/state.1"
+const format_1 = embed "../test/old-data/format-1/"
 
 test "an earlier build's data opens, and its bars and marks are repaired" {
-  scenarios.run(
-    main,
-    autostart: false,
-    files: [("data/state.0", old_state_0), ("data/state.1", old_state_1)],
-    () => {
-      write_file("kinds.csv", "kind,affects\nregular,prices\n")
-      start(arguments(look_back: "1m"))
-      expect becomes_true(10s, () => ask("chart", "STATUS").has("recounting false"))
-      expect chart("1m") == [
-        "14:30 11 11 11 11 100 1 ok",
-        "14:39 - - - - 0 0 incomplete",
-        "14:40 - - - - 0 0 incomplete",
-        "14:41 - - - - 0 0 incomplete",
-      ]
-    },
-  )
+  with_old_data(format_1, "kind,affects\nregular,prices\n", () => {
+    restart(arguments(look_back: "1m"))
+    expect becomes_true(10s, () => ask("STATUS").has("recounting false"))
+    expect chart("1m") == [
+      "14:30 11 11 11 11 100 1 ok",
+      "14:39 - - - - 0 0 incomplete",
+      "14:40 - - - - 0 0 incomplete",
+      "14:41 - - - - 0 0 incomplete",
+    ]
+  })
 }
 
 test "new data isn't said to be recounting" {
   with_server(() => {
     set_disk_fault(:slow(200ms))  // Otherwise a recount would end before `start` returns.
-    start(arguments() + ["--data=elsewhere"])
-    expect ask("operator", "STATUS").has("recounting false")
+    restart(arguments() + ["--data=elsewhere"])
+    expect ask("STATUS").has("recounting false")
   })
 }
 
@@ -300,17 +257,17 @@ test "a long recount carries on after a power failure and a full disk" {
 
     write_file("kinds.csv", "{kinds_csv}novel,prices\n")
     set_disk_fault(:slow(200ms))  // Otherwise the recount would end before `start` returns.
-    start([])
+    restart()
     power_loss()
-    start([])
+    restart()
     set_disk_fault(:full)
     wait(2s)
-    expect ask("chart", "STATUS").has("recounting true")
+    expect ask("STATUS").has("recounting true")
     expect chart("1m")[2] == "14:22 - - - - 160000 1600 incomplete"
 
     set_disk_fault(:ok)
     wait(10s)
-    expect ask("chart", "STATUS").has("recounting false")
+    expect ask("STATUS").has("recounting false")
     expect chart("1d") == ["00:00 9 9 9 9 480000 4800 ok"]
   })
 }
@@ -319,7 +276,7 @@ test "the server doesn't start with a bad table of kinds" {
   with_server(() => {
     write_file("kinds.csv", "kind,affects\nregular,all\n")
     since = checkpoint()
-    start([])
+    restart()
     expect since.exit_codes() == [0, 2]
     expect since.was_logged("--kinds")
   })
@@ -328,7 +285,7 @@ test "the server doesn't start with a bad table of kinds" {
 test "the server doesn't start with a negative look-back, which would shrink every gap" {
   with_server(() => {
     since = checkpoint()
-    start(arguments(look_back: "-5m"))
+    restart(arguments(look_back: "-5m"))
     expect since.exit_codes() == [0, 2]
   })
 }
@@ -336,7 +293,7 @@ test "the server doesn't start with a negative look-back, which would shrink eve
 test "the server doesn't start with a negative look-ahead" {
   with_server(() => {
     since = checkpoint()
-    start(arguments() + ["--look-ahead", "-1s"])
+    restart(arguments() + ["--look-ahead", "-1s"])
     expect since.exit_codes() == [0, 2]
   })
 }
@@ -344,7 +301,7 @@ test "the server doesn't start with a negative look-ahead" {
 test "the server stops if it can't open a feed's port" {
   with_server(() => {
     since = checkpoint()
-    start(arguments().map(word => word.replace("9002", "9001")))
+    restart(arguments().map(word => word.replace("9002", "9001")))
     expect since.exit_codes() == [0, 1] and since.was_logged("can't listen")
   })
 }
@@ -359,7 +316,7 @@ test "a gap in both feeds marks its bars, even empty ones, until either feed fil
     ]
     feed("A", lines)
     feed("B", lines)
-    expect ask("operator", "GAPS") == ["OK 1", "3 4 {at("14:32:30")}"]
+    expect ask("GAPS") == ["OK 1", "3 4 {at("14:32:30")}"]
     expect chart("1m") == [
       "14:20 9 9 9 9 100 1 ok",
       "14:30 10 10 10 10 100 1 incomplete",
@@ -374,13 +331,13 @@ test "a gap in both feeds marks its bars, even empty ones, until either feed fil
 
     feed("A", [trade(4, "14:32:25", 8)])
     expect chart("15m") == ["14:15 9 9 9 9 100 1 ok", "14:30 10 12 8 12 400 4 ok"]
-    expect ask("operator", "GAPS") == ["OK 0"]
+    expect ask("GAPS") == ["OK 0"]
   })
 }
 
 // Returns the hour and minute of each 1m bar that's incomplete.
-fn marked_minutes(connection: Str = "chart") -> List<Text> {
-  bars_in(ask(connection, "BARS {window("1m")}"))
+fn marked_minutes() -> List<Text> {
+  bars_in(ask("BARS {window("1m")}"))
     .filter(bar => bar.ends_with("incomplete"))
     .map(bar => copy bar[..5])
 }
@@ -391,8 +348,7 @@ fn minutes_past_two(first: Int, last: Int) -> List<Text> {
 
 // Messages 2 to 4 are missing, from between 14:30 and 14:50.
 fn with_wide_gap(scenario: fn()) {
-  with_server(() => {
-    start(arguments(look_back: "1m"))
+  with_server(look_back: "1m", () => {
     feed("A", [trade(1, "14:30:00", 10), heartbeat(5, "14:50:00")])
     scenario()
   })
@@ -402,13 +358,13 @@ test "a replay with a new sent leaves the marks of what's still missing" {
   with_wide_gap(() => {
     feed("A", [trade(2, "15:00:00", 11, dated: "14:31:00")])
     expect marked_minutes() == minutes_past_two(29, 59)
-    start([])
-    expect marked_minutes("after") == minutes_past_two(29, 59)
+    restart()
+    expect marked_minutes() == minutes_past_two(29, 59)
     feed("A", [heartbeat(3, "15:00:00")])
-    expect marked_minutes("after") == minutes_past_two(29, 59)
+    expect marked_minutes() == minutes_past_two(29, 59)
 
     feed("A", [heartbeat(4, "15:00:00")])
-    expect bars_in(ask("after", "BARS {all_friday("1m")}"))
+    expect bars_in(ask("BARS {all_friday("1m")}"))
       == ["14:30 10 10 10 10 100 1 ok", "14:31 11 11 11 11 100 1 ok"]
   })
 }
@@ -437,39 +393,37 @@ test "a gap reaches back as far as the server was last told to" {
     expect chart("15m") == ["14:15 9 9 9 9 100 1 ok", "14:30 - - - - 0 0 incomplete"]
 
     power_loss()
-    start(arguments(look_back: "15m"))
-    expect bars_in(ask("after", "BARS {window("15m")}"))
+    restart(arguments(look_back: "15m"))
+    expect bars_in(ask("BARS {window("15m")}"))
       == ["14:15 9 9 9 9 100 1 incomplete", "14:30 - - - - 0 0 incomplete"]
 
     feed("B", [cancel(3, "14:30:30", 1)])
-    expect bars_in(ask("after", "BARS {window("15m")}")) == []
+    expect bars_in(ask("BARS {window("15m")}")) == []
   })
 }
 
 test "a gap marks the bar just after it, where a fast clock may have dated a lost trade" {
-  with_server(() => {
-    start(arguments(look_back: "1m"))
+  with_server(look_back: "1m", () => {
     feed("A", [trade(1, "14:30:05", 10), heartbeat(3, "14:30:59.999"), trade(4, "14:31:05", 11)])
     expect chart("1m").last() == "14:31 11 11 11 11 100 1 incomplete"
 
     cursor = cursor_now()
-    start(arguments(look_back: "1m") + ["--look-ahead", "0s"])
-    expect changes("1m", cursor, "after") == ["14:31 11 11 11 11 100 1 ok"]
+    restart(arguments(look_back: "1m") + ["--look-ahead", "0s"])
+    expect changes("1m", cursor) == ["14:31 11 11 11 11 100 1 ok"]
   })
 }
 
 test "a message that's dropped for having another's number marks its bars for good" {
-  with_server(() => {
-    start(arguments(look_back: "1m"))
+  with_server(look_back: "1m", () => {
     feed("A", [trade(1, "14:30:05", 10)])
     cursor = cursor_now()
     marked: List<Text> = ["14:29 - - - - 0 0 incomplete", "14:30 10 10 10 10 100 1 incomplete"]
-    for connection in ["first", "repeated", "restarted"] {
-      if connection == "restarted" { start([]) } else { feed("B", [trade(1, "14:30:05", 100)]) }
-      expect bars_in(ask(connection, "BARS {window("1m")}")) == marked
-      expect changes("1m", cursor, connection) == marked
-      expect ask(connection, "GAPS") == ["OK 0"]
-      expect ask(connection, "STATUS").has("conflicts 1")
+    for step in ["first", "repeated", "restarted"] {
+      if step == "restarted" { restart() } else { feed("B", [trade(1, "14:30:05", 100)]) }
+      expect bars_in(ask("BARS {window("1m")}")) == marked
+      expect changes("1m", cursor) == marked
+      expect ask("GAPS") == ["OK 0"]
+      expect ask("STATUS").has("conflicts 1")
     }
   })
 }
@@ -480,17 +434,16 @@ test "a message that differs only in when it was sent is logged, and marks nothi
     feed("A", [trade(1, "14:30:05", 10)])
     feed("B", [trade(1, "14:30:06", 10, dated: "14:30:05")])
     expect chart("1m") == ["14:30 10 10 10 10 100 1 ok"]
-    expect ask("operator", "STATUS").has("conflicts 0")
+    expect ask("STATUS").has("conflicts 0")
     expect since.was_logged("two different messages have number 1")
   })
 }
 
 test "if the numbers begin again on Monday, Monday's bars are marked and Friday's aren't" {
-  with_server(() => {
-    start(arguments(look_back: "1m"))
+  with_server(look_back: "1m", () => {
     feed("A", [trade(1, "14:30:05", 10)])
     feed("A", [trade(1, "11T14:30:05", 20)])
-    expect ask("chart", "BARS ACME 1d 2027-01-08T00:00:00Z 2027-01-12T00:00:00Z")[1..] == [
+    expect ask("BARS ACME 1d 2027-01-08T00:00:00Z 2027-01-12T00:00:00Z")[1..] == [
       "2027-01-08T00:00:00Z 10 10 10 10 100 1 ok",
       "2027-01-11T00:00:00Z - - - - 0 0 incomplete",
     ]
@@ -498,16 +451,15 @@ test "if the numbers begin again on Monday, Monday's bars are marked and Friday'
 }
 
 test "a stray number is logged and counted as a bad line, and changes nothing else" {
-  with_server(() => {
-    start(arguments(look_back: "1m"))
+  with_server(look_back: "1m", () => {
     since = checkpoint()
     feed("A", [trade(1, "14:30:05", 10)])
     feed("A", [heartbeat(9_000_000_000, "14:30:06")])
     feed("A", [trade(2, "14:40:05", 12)])
     expect chart("1m") == ["14:30 10 10 10 10 100 1 ok", "14:40 12 12 12 12 100 1 ok"]
-    expect ask("chart", "BARS {window("1m")}")[0].ends_with(at("14:40:05"))
-    expect ask("operator", "GAPS") == ["OK 0"]
-    status = ask("operator", "STATUS")
+    expect ask("BARS {window("1m")}")[0].ends_with(at("14:40:05"))
+    expect ask("GAPS") == ["OK 0"]
+    status = ask("STATUS")
     expect status.has("highest 2")
     expect status.has("feed_a_messages 2") and status.has("feed_a_bad_lines 1")
     expect since.was_logged("9000000000")
@@ -517,11 +469,11 @@ test "a stray number is logged and counted as a bad line, and changes nothing el
 test "a jump of over 10,000 is believed from a feed's second message" {
   with_server(() => {
     feed("A", [trade(1, "14:30:05", 10), heartbeat(10_002, "14:35:00")])
-    expect ask("operator", "GAPS") == ["OK 0"]
+    expect ask("GAPS") == ["OK 0"]
     feed("B", [heartbeat(10_003, "14:35:01")])
-    expect ask("operator", "GAPS") == ["OK 0"]
+    expect ask("GAPS") == ["OK 0"]
     feed("A", ["nonsense", heartbeat(10_003, "14:35:01")])
-    expect ask("operator", "GAPS") == ["OK 1", "2 10002 {at("14:35:01")}"]
+    expect ask("GAPS") == ["OK 1", "2 10002 {at("14:35:01")}"]
   })
 }
 
@@ -529,13 +481,13 @@ test "a jump of 10,000 is believed at once, from new data, a held message or a s
   with_server(() => {
     feed("A", [heartbeat(10_001, "14:30:00"), trade(1, "14:30:05", 10)])
     feed("A", [heartbeat(10_001, "14:35:00")])
-    expect ask("operator", "GAPS") == ["OK 1", "2 10000 {at("14:35:00")}"]
+    expect ask("GAPS") == ["OK 1", "2 10000 {at("14:35:00")}"]
 
     feed("A", [heartbeat(20_001, "14:36:00")], pause: 1ms)
     feed("B", [heartbeat(30_001, "14:37:00")])
-    start([])
+    restart()
     feed("B", [heartbeat(40_002, "14:38:00"), heartbeat(40_001, "14:38:00")])
-    status = ask("after", "STATUS")
+    status = ask("STATUS")
     expect status.has("messages 5") and status.has("highest 40001")
   })
 }
@@ -579,13 +531,13 @@ test "a cursor works after a restart, but not on other data" {
   with_server(() => {
     feed("A", [trade(1, "14:10:00", 10)])
     cursor = cursor_now()
-    start([])
+    restart()
     feed("A", [trade(2, "14:20:00", 11)])
-    expect changes("1m", cursor, "restarted") == ["14:20 11 11 11 11 100 1 ok"]
+    expect changes("1m", cursor) == ["14:20 11 11 11 11 100 1 ok"]
 
-    start(arguments() + ["--data=elsewhere"])
+    restart(arguments() + ["--data=elsewhere"])
     feed("A", [trade(1, "14:40:00", 12)])
-    expect ask("moved", "CHANGES {window("1m")} {cursor}") == ["ERR stale"]
+    expect ask("CHANGES {window("1m")} {cursor}") == ["ERR stale"]
   })
 }
 
@@ -593,12 +545,12 @@ test "a message is kept once, whichever feeds deliver it, and outlasts a power f
   with_server(() => {
     feed("A", [heartbeat(1, "14:30:00"), heartbeat(2, "14:30:01")])
     feed("B", [heartbeat(2, "14:30:01"), heartbeat(3, "14:30:02")])
-    expect ask("before", "STATUS").has("messages 3")
+    expect ask("STATUS").has("messages 3")
 
     power_loss()
-    start([])
+    restart()
     feed("A", [heartbeat(3, "14:30:02")])
-    expect ask("after", "STATUS").has("messages 3")
+    expect ask("STATUS").has("messages 3")
   })
 }
 
@@ -614,9 +566,9 @@ test "a loss in one feed marks nothing if the other is just behind" {
 test "after a restart, the next number isn't held" {
   with_server(() => {
     feed("A", [heartbeat(1, "14:30:00")])
-    start([])
+    restart()
     feed("A", [heartbeat(2, "14:30:01"), heartbeat(4, "14:30:03")], pause: 50ms)
-    expect ask("after", "STATUS").has("messages 2")
+    expect ask("STATUS").has("messages 2")
   })
 }
 
@@ -668,11 +620,11 @@ test "new messages keep up, whatever old ones arrive faster than they can be sav
     }
 
     wait(500ms)
-    expect ask("operator", "STATUS").has("highest 100029")
+    expect ask("STATUS").has("highest 100029")
 
     wait(1m)
     saved = if step == 0 { 1_030 } else { 30_030 + Int(highest_saved > 30_000) }
-    expect ask("operator", "STATUS").has("messages {saved}")
+    expect ask("STATUS").has("messages {saved}")
   })
 }
 
@@ -683,7 +635,7 @@ test "one feed's backlog doesn't stop the other from being read" {
     replay_on_a(201)
     for number in 1_001..=1_003 { feed("B", [heartbeat(number, "14:30:00")], pause: 1ms) }
 
-    status = ask("operator", "STATUS")
+    status = ask("STATUS")
     expect status.has("feed_a_messages 201000") and status.has("feed_b_messages 3")
     power_loss()  // A shutdown would fail, since the disk is full.
   })
@@ -695,8 +647,8 @@ test "a shutdown saves the messages that were being held" {
     since = checkpoint()
     send_sigterm()
     expect since.exit_codes() == [0]
-    start([])
-    expect ask("after", "STATUS").has("messages 1")
+    restart()
+    expect ask("STATUS").has("messages 1")
   })
 }
 
@@ -709,8 +661,8 @@ test "a shutdown waits for a batch that's on its way to a slow disk" {
     expect since.exit_codes() == [0] and not since.was_logged("can't save")
 
     set_disk_fault(:ok)
-    start([])
-    expect ask("after", "STATUS").has("messages 1")
+    restart()
+    expect ask("STATUS").has("messages 1")
   })
 }
 
@@ -751,7 +703,7 @@ test "a shutdown that can't save its messages fails, and they show as a gap" {
     expect since.exit_codes() == [1]
 
     set_disk_fault(:ok)
-    start([])
+    restart()
     feed("A", [heartbeat(3, "14:30:17")])
     expect chart("1m") == ["14:30 10 10 10 10 100 1 incomplete"]
   })
@@ -760,10 +712,10 @@ test "a shutdown that can't save its messages fails, and they show as a gap" {
 test "GAPS lists the newest 500, newest first" {
   with_server(() => {
     feed("A", List.filled_by(501, index => heartbeat(2 * index + 2, "14:30:00")))
-    reply = ask("operator", "GAPS")
+    reply = ask("GAPS")
     expect reply[0] == "OK 500"
     expect reply[1] == "1001 1001 {at("14:30:00")}" and reply[500] == "3 3 {at("14:30:00")}"
-    expect ask("operator", "STATUS").has("gaps 501")
+    expect ask("STATUS").has("gaps 501")
   })
 }
 
@@ -774,7 +726,7 @@ test "a bad line becomes a gap, and is counted and logged once a minute" {
     feed("B", ["nonsense"])
     expect chart("1m") == ["14:30 - - - - 0 0 incomplete"]
     expect since.log_lines().count(line => line.contains("feed B sent")) == 1
-    expect ask("operator", "STATUS") == [
+    expect ask("STATUS") == [
       "OK 10",
       "messages 2",
       "highest 3",
@@ -815,14 +767,13 @@ test "an amendment from beyond the look-back is logged, even if it arrives befor
     (cancel(2, "14:30:30", 1), false, []),
   )
   is_restarted = each(false, true)
-  with_server(() => {
-    start(arguments(look_back: "1m"))
+  with_server(look_back: "1m", () => {
     since = checkpoint()
     feed("A", [amendment])
-    if is_restarted { start([]) }
+    if is_restarted { restart() }
     feed("A", [trade(1, "14:30:00", 10)])
     expect since.was_logged("a message about trade 1 is outside --look-back") == is_logged
-    expect bars_in(ask("chart", "BARS {all_friday("1h")}")) == bars
+    expect bars_in(ask("BARS {all_friday("1h")}")) == bars
   })
 }
 
@@ -854,7 +805,7 @@ test "while both feeds and two charts act at once, each trade counts once and no
       only: [],
       () => tasks.all(
         () => tasks.map(["A", "B"], name => feed(name, lines)),
-        () => tasks.map(["one", "two"], name => ask(name, "BARS {window("1m")}")),
+        () => tasks.map(["one", "two"], name => ask("BARS {window("1m")}", name)),
       ),
     )
 
@@ -876,19 +827,19 @@ test "whatever fails, a repair reaches all lengths or none, and one that was sho
     cursor = cursor_now()
     reply = simulate(() => {
       feed("A", [cancel(3, "14:30:07", 2)])
-      ask("during", "BARS {window("1m")}")
+      ask("BARS {window("1m")}", "during")
     })
 
     power_loss()
-    start([])
+    restart()
     was_shown = reply.any(line => line.ends_with("10 10 10 10 100 1 ok"))
-    minute = bars_in(ask("after", "BARS {window("1m")}"))
+    minute = bars_in(ask("BARS {window("1m")}"))
     expect minute == ["14:30 10 10 10 10 100 1 ok"]
       or (minute == ["14:30 10 99 10 99 200 2 ok"] and not was_shown)
-    expect bars_in(ask("after", "BARS {window("1d")}")) == [minute[0].replace("14:30", "00:00")]
+    expect bars_in(ask("BARS {window("1d")}")) == [minute[0].replace("14:30", "00:00")]
 
     feed("B", [cancel(3, "14:30:07", 2)])
-    expect changes("1m", cursor, "after") == ["14:30 10 10 10 10 100 1 ok"]
+    expect changes("1m", cursor) == ["14:30 10 10 10 10 100 1 ok"]
   })
 }
 
@@ -897,40 +848,31 @@ test "whatever fails, a gap and its marks go together, and a cursor that was giv
     feed("A", [trade(1, "14:30:15", 10), heartbeat(3, "14:30:17")])
     reply = simulate(() => {
       feed("A", [heartbeat(2, "14:30:16")])
-      ask("during", "BARS {window("1m")}")
+      ask("BARS {window("1m")}", "during")
     })
 
     power_loss()
-    start([])
+    restart()
     whole = "14:30 10 10 10 10 100 1 ok"
-    is_open = ask("after", "GAPS") != ["OK 0"]
-    expect bars_in(ask("after", "BARS {window("1m")}"))
+    is_open = ask("GAPS") != ["OK 0"]
+    expect bars_in(ask("BARS {window("1m")}"))
       == [if is_open { "14:30 10 10 10 10 100 1 incomplete" } else { whole }]
 
     feed("B", [heartbeat(2, "14:30:16")])
     if reply.any(line => line.ends_with(" ok")) {
-      expect not is_open and changes("1m", cursor_in(reply), "after") == []
+      expect not is_open and changes("1m", cursor_in(reply)) == []
     } else if reply.any(line => line.ends_with(" incomplete")) {
-      expect changes("1m", cursor_in(reply), "after") == [whole]
+      expect changes("1m", cursor_in(reply)) == [whole]
     }
   })
 }
 
 // ## Trading hours
 
-const thursday = "2027-01-07,2027-01-07T09:30:00-05:00,2027-01-07T16:00:00-05:00"
-const friday = "2027-01-08,2027-01-08T09:30:00-05:00,2027-01-08T16:00:00-05:00"
-const monday = "2027-01-11,2027-01-11T09:30:00-05:00,2027-01-11T16:00:00-05:00"
-
-fn start_with_calendar(rows: [Str]) {
-  write_file("calendar.csv", "day,open,close\n{rows.join("\n")}\n")
-  start(arguments(look_back: "1m") + ["--calendar=calendar.csv"])
-}
-
 // Three New York days, with trades before, during and after Friday's hours.
 fn with_new_york(scenario: fn()) {
   with_server(() => {
-    start_with_calendar([thursday, friday, monday])
+    restart_with_calendar([thursday, friday, monday])
     feed("A", [
       trade(1, "07T15:00:00", 98),
       trade(2, "08T13:00:00", 95),
@@ -948,14 +890,14 @@ fn with_new_york(scenario: fn()) {
 fn month(length: Str) -> Text { "ACME {length} 2027-01-01T00:00:00Z 2027-02-01T00:00:00Z" }
 
 // Returns the bars of a request that has to succeed.
-fn listed(request: Str, connection: Str = "chart") -> List<Text> {
-  reply = ask(connection, request)
+fn listed(request: Str) -> List<Text> {
+  reply = ask(request)
   expect reply[0].starts_with("OK {reply.size - 1} ")
   reply[1..]
 }
 
-fn hours_changes(length: Str, cursor: Str, connection: Str = "chart") -> List<Text> {
-  listed("CHANGES {month(length)} {cursor} HOURS", connection)
+fn hours_changes(length: Str, cursor: Str) -> List<Text> {
+  listed("CHANGES {month(length)} {cursor} HOURS")
 }
 
 test "days and weeks with HOURS count only the trades in trading hours" {
@@ -970,7 +912,7 @@ test "days and weeks with HOURS count only the trades in trading hours" {
       "2027-01-11T14:30:00Z 103 103 103 103 100 1 ok",
     ]
     expect listed("BARS {month("1d")}")[1] == "2027-01-08T00:00:00Z 95 104 90 90 500 5 ok"
-    expect ask("chart", "BARS {month("1w")}") == ["ERR length"]
+    expect ask("BARS {month("1w")}") == ["ERR length"]
   })
 }
 
@@ -980,18 +922,17 @@ test "a request with HOURS covers whole periods, and closed time doesn't count t
       "2027-01-08T14:30:00Z 100 104 100 104 200 2 ok",
       "2027-01-08T20:30:00Z 102 102 102 102 100 1 ok",
     ]
-    expect ask("chart", "BARS ACME 1d {at("21:00:00")} {at("11T14:30:00")} HOURS")
+    expect ask("BARS ACME 1d {at("21:00:00")} {at("11T14:30:00")} HOURS")
       == ["OK 0 {cursor_now()} 2027-01-11T14:30:00Z"]
     expect listed("BARS {month("1m")} HOURS").size == 5
-    expect ask("chart", "BARS {month("1m")}") == ["ERR range"]
-    expect ask("chart", "BARS ACME 1d {at("11T21:00:00")} {at("31T00:00:00")} HOURS")
-      == ["ERR calendar"]
+    expect ask("BARS {month("1m")}") == ["ERR range"]
+    expect ask("BARS ACME 1d {at("11T21:00:00")} {at("31T00:00:00")} HOURS") == ["ERR calendar"]
   })
 }
 
 test "a day may open on the day before in UTC, and each row's periods run from its own open" {
   with_server(() => {
-    start_with_calendar([
+    restart_with_calendar([
       "2027-01-08,2027-01-08T10:00:00+11:00,2027-01-08T16:00:00+11:00",
       "2027-01-11,2027-01-11T10:00:00+11:00,2027-01-11T12:00:00+11:00",
       "2027-01-11,2027-01-11T13:07:00+11:00,2027-01-11T16:00:00+11:00",
@@ -1056,33 +997,32 @@ test "a new calendar applies at once, and makes earlier cursors stale only with 
   with_new_york(() => {
     cursor = cursor_now()
     plain = listed("BARS {month("1d")}")
-    start_with_calendar([
+    restart_with_calendar([
       "2027-01-07,2027-01-07T14:30:00Z,2027-01-07T21:00:00Z",
       "2027-01-08,2027-01-08T14:30:00Z,2027-01-08T21:00:00Z",
       "2027-01-11,2027-01-11T14:30:00Z,2027-01-11T21:00:00Z",
     ])
-    expect hours_changes("1d", cursor, "same") == []
+    expect hours_changes("1d", cursor) == []
 
-    start_with_calendar([thursday, friday.replace("16:00", "13:00"), monday])
-    expect listed("BARS {month("1d")} HOURS", "early")[1]
-      == "2027-01-08T14:30:00Z 100 104 100 104 200 2 ok"
-    expect ask("early", "CHANGES {month("1d")} {cursor} HOURS") == ["ERR stale"]
-    expect listed("CHANGES {month("1d")} {cursor}", "early") == []
-    expect listed("BARS {month("1d")}", "early") == plain
-    expect hours_changes("1d", cursor_in(ask("early", "BARS {month("1d")} HOURS")), "early") == []
+    restart_with_calendar([thursday, friday.replace("16:00", "13:00"), monday])
+    expect listed("BARS {month("1d")} HOURS")[1] == "2027-01-08T14:30:00Z 100 104 100 104 200 2 ok"
+    expect ask("CHANGES {month("1d")} {cursor} HOURS") == ["ERR stale"]
+    expect listed("CHANGES {month("1d")} {cursor}") == []
+    expect listed("BARS {month("1d")}") == plain
+    expect hours_changes("1d", cursor_in(ask("BARS {month("1d")} HOURS"))) == []
 
-    start(arguments(look_back: "1m"))
-    newest = cursor_in(ask("without", "BARS {month("1d")}"))
-    expect ask("without", "BARS {month("1d")} HOURS") == ["ERR calendar"]
-    expect ask("without", "CHANGES {month("1d")} {newest} HOURS") == ["ERR calendar"]
-    expect ask("without", "CHANGES {month("1d")} {cursor} HOURS") == ["ERR stale"]
-    expect ask("without", "CALENDAR {at("00:00:00")} {at("23:00:00")}") == ["ERR calendar"]
-    expect ask("without", "STATUS").has("calendar_end -")
+    restart(arguments(look_back: "1m"))
+    newest = cursor_in(ask("BARS {month("1d")}"))
+    expect ask("BARS {month("1d")} HOURS") == ["ERR calendar"]
+    expect ask("CHANGES {month("1d")} {newest} HOURS") == ["ERR calendar"]
+    expect ask("CHANGES {month("1d")} {cursor} HOURS") == ["ERR stale"]
+    expect ask("CALENDAR {at("00:00:00")} {at("23:00:00")}") == ["ERR calendar"]
+    expect ask("STATUS").has("calendar_end -")
 
-    start_with_calendar([thursday, friday, monday])
+    restart_with_calendar([thursday, friday, monday])
     for earlier in [cursor, newest] {
-      expect ask("again", "CHANGES {month("1d")} {earlier} HOURS") == ["ERR stale"]
-      expect listed("CHANGES {month("1d")} {earlier}", "again") == []
+      expect ask("CHANGES {month("1d")} {earlier} HOURS") == ["ERR stale"]
+      expect listed("CHANGES {month("1d")} {earlier}") == []
     }
   })
 }
@@ -1094,7 +1034,7 @@ test "while a correction moves a trade between two hours, charts with HOURS coun
       only: [],
       () => tasks.all(
         () => tasks.map(["A", "B"], name => feed(name, [line])),
-        () => tasks.map(["one", "two"], name => ask(name, "BARS {month("1d")} HOURS")),
+        () => tasks.map(["one", "two"], name => ask("BARS {month("1d")} HOURS", name)),
       ),
     )
 
@@ -1112,37 +1052,37 @@ test "whatever fails as a calendar changes, no cursor is accepted under another 
   with_new_york(() => {
     cursor = cursor_now()
     early: List<Str> = [thursday, "2027-01-08,2027-01-08T14:30:00Z,2027-01-08T18:00:00Z", monday]
-    write_file("calendar.csv", "day,open,close\n{early.join("\n")}\n")
+    write_calendar(early)
     reply = simulate(() => {
       start([])
-      ask("during", "BARS {month("1d")} HOURS")
+      ask("BARS {month("1d")} HOURS", "during")
     })
 
     is_restored = each(false, true)
     power_loss()
     if is_restored {
-      start_with_calendar([thursday, friday, monday])
+      restart_with_calendar([thursday, friday, monday])
     } else {
-      start_with_calendar(early)
+      restart_with_calendar(early)
     }
 
     was_shown = reply.size == 4
     if was_shown or not is_restored {
-      expect ask("after", "CHANGES {month("1d")} {cursor} HOURS") == ["ERR stale"]
+      expect ask("CHANGES {month("1d")} {cursor} HOURS") == ["ERR stale"]
     }
 
     if was_shown {
-      news = ask("after", "CHANGES {month("1d")} {cursor_in(reply)} HOURS")
+      news = ask("CHANGES {month("1d")} {cursor_in(reply)} HOURS")
       expect news.size == 1 and news[0].starts_with(if is_restored { "ERR stale" } else { "OK 0 " })
     }
 
-    expect listed("CHANGES {month("1d")} {cursor}", "after") == []
+    expect listed("CHANGES {month("1d")} {cursor}") == []
   })
 }
 
 test "a calendar may hold the earliest and latest times" {
   with_server(() => {
-    start_with_calendar([
+    restart_with_calendar([
       "0000-01-01,0000-01-01T00:00:00Z,0000-01-02T00:00:00Z",
       "0000-01-03,0000-01-02T00:00:00Z,0000-01-03T00:00:00Z",
       "9999-12-31,9999-12-31T00:00:00Z,9999-12-31T23:59:00Z",
@@ -1158,20 +1098,20 @@ test "a calendar may hold the earliest and latest times" {
 
 test "CALENDAR lists the rows that overlap a range, and STATUS gives the last close" {
   with_new_york(() => {
-    expect ask("chart", "CALENDAR 2027-01-07T21:00:00Z 2027-01-11T14:31:00Z") == [
+    expect ask("CALENDAR 2027-01-07T21:00:00Z 2027-01-11T14:31:00Z") == [
       "OK 2",
       "2027-01-08 2027-01-08T14:30:00Z 2027-01-08T21:00:00Z",
       "2027-01-11 2027-01-11T14:30:00Z 2027-01-11T21:00:00Z",
     ]
-    expect ask("chart", "CALENDAR 2027-01-08T21:00:00Z 2027-01-11T14:30:00Z") == ["OK 0"]
-    expect ask("chart", "CALENDAR 2027-01-11T21:00:00Z 2027-02-01T00:00:00Z") == ["ERR calendar"]
-    expect ask("operator", "STATUS").has("calendar_end 2027-01-11T21:00:00Z")
+    expect ask("CALENDAR 2027-01-08T21:00:00Z 2027-01-11T14:30:00Z") == ["OK 0"]
+    expect ask("CALENDAR 2027-01-11T21:00:00Z 2027-02-01T00:00:00Z") == ["ERR calendar"]
+    expect ask("STATUS").has("calendar_end 2027-01-11T21:00:00Z")
   })
 }
 
 test "the log says when the feeds have passed the calendar's end, at most once a minute" {
   with_server(() => {
-    start_with_calendar([thursday])
+    restart_with_calendar([thursday])
     since = checkpoint()
     feed("A", [trade(1, "07T15:00:00", 10)])
     expect since.log_lines().is_empty()
@@ -1181,7 +1121,7 @@ test "the log says when the feeds have passed the calendar's end, at most once a
     expect since.log_lines() is [line] and line.contains("2027-01-07T21:00:00Z")
     expect listed("BARS {month("1w")} HOURS") == ["2027-01-07T14:30:00Z 10 10 10 10 100 1 ok"]
 
-    start(arguments())
+    restart(arguments())
     without = checkpoint()
     feed("A", [trade(4, "08T15:00:02", 22)])
     expect without.log_lines().is_empty()
@@ -1199,32 +1139,25 @@ test "a bad calendar stops the server, which names the line and leaves the data 
   with_new_york(() => {
     cursor = cursor_now()
     since = checkpoint()
-    start_with_calendar([thursday, bad_row, monday])
+    restart_with_calendar([thursday, bad_row, monday])
     expect since.exit_codes() == [0, 2]
     expect since.was_logged("--calendar: line 3")
 
-    start_with_calendar([thursday, friday, monday])
-    expect hours_changes("1m", cursor, "after") == []
+    restart_with_calendar([thursday, friday, monday])
+    expect hours_changes("1m", cursor) == []
   })
 }
 
 test "the server doesn't start with a calendar that it can't read" {
   with_server(() => {
     since = checkpoint()
-    start(arguments() + ["--calendar=missing.csv"])
+    restart(arguments() + ["--calendar=missing.csv"])
     expect since.exit_codes() == [0, 2]
     expect since.was_logged("--calendar")
   })
 }
 
 // ## The closing auction
-
-const auction_kinds = "{kinds_csv}closing,prices\n"
-
-fn start_with_auction(allowance: Str, rows: [Str] = [friday, monday]) {
-  write_file("calendar.csv", "day,open,close\n{rows.join("\n")}\n")
-  start(arguments(look_back: "1m") + ["--calendar=calendar.csv", "--closing-auction={allowance}"])
-}
 
 fn send_auction_day() {
   feed("A", [
@@ -1237,9 +1170,8 @@ fn send_auction_day() {
 
 // Friday has an auction just after the bell, and then an after-hours trade.
 fn with_auction(scenario: fn()) {
-  with_server(() => {
-    write_file("kinds.csv", auction_kinds)
-    start_with_auction("5m")
+  with_server(kinds: auction_kinds, () => {
+    restart_with_calendar([friday, monday], allowance: "5m")
     send_auction_day()
     scenario()
   })
@@ -1247,12 +1179,10 @@ fn with_auction(scenario: fn()) {
 
 fn all_friday(length: Str) -> Text { "ACME {length} {at("00:00:00")} {at("09T00:00:00")}" }
 
-fn friday_bars(length: Str, connection: Str = "chart") -> List<Text> {
-  bars_in(ask(connection, "BARS {all_friday(length)} HOURS"))
-}
+fn friday_bars(length: Str) -> List<Text> { bars_in(ask("BARS {all_friday(length)} HOURS")) }
 
-fn friday_changes(length: Str, cursor: Str, connection: Str = "chart") -> List<Text> {
-  bars_in(ask(connection, "CHANGES {all_friday(length)} {cursor} HOURS"))
+fn friday_changes(length: Str, cursor: Str) -> List<Text> {
+  bars_in(ask("CHANGES {all_friday(length)} {cursor} HOURS"))
 }
 
 const with_the_auction = "14:30 100 102.5 100 102.5 50200 3 ok"
@@ -1268,7 +1198,7 @@ test "the closing auction counts in the day's last bar of each length, and only 
 
     after_the_bell = "BARS ACME 1m {at("21:00:00")} {at("22:00:00")}"
     expect listed("{after_the_bell} HOURS") == []
-    expect bars_in(ask("chart", after_the_bell)) == ["21:00 102.5 102.5 90 90 50100 2 ok"]
+    expect bars_in(ask(after_the_bell)) == ["21:00 102.5 102.5 90 90 50100 2 ok"]
   })
 }
 
@@ -1305,9 +1235,8 @@ test "another kind of trade in the allowance doesn't touch a bar with HOURS, eve
 }
 
 test "the table of kinds says whether the auction affects prices, and charts hear of a new one" {
-  with_server(() => {
-    write_file("kinds.csv", "{kinds_csv}closing,volume\n")
-    start_with_auction("5m")
+  with_server(kinds: "{kinds_csv}closing,volume\n", () => {
+    restart_with_calendar([friday, monday], allowance: "5m")
     send_auction_day()
     expect friday_bars("1d") == ["14:30 100 102 100 102 50200 3 ok"]
 
@@ -1317,63 +1246,48 @@ test "the table of kinds says whether the auction affects prices, and charts hea
       (kinds_csv, "14:30 100 102 100 102 50200 3 incomplete"),
     )
     write_file("kinds.csv", new_kinds)
-    start([])
-    expect becomes_true(10s, () => ask("after", "STATUS").has("recounting false"))
-    expect friday_changes("1d", cursor, "after") == [expected]
+    restart()
+    expect becomes_true(10s, () => ask("STATUS").has("recounting false"))
+    expect friday_changes("1d", cursor) == [expected]
   })
 }
 
 test "a new allowance applies at once, and makes earlier cursors stale only with HOURS" {
-  with_server(() => {
-    write_file("kinds.csv", auction_kinds)
-    start_with_calendar([friday, monday])
+  with_server(kinds: auction_kinds, () => {
+    restart_with_calendar([friday, monday])
     send_auction_day()
     expect friday_bars("1d") == [without_the_auction]
     cursor = cursor_now()
     plain = listed("BARS {all_friday("1m")}")
-    start_with_auction("0s")
-    expect friday_changes("1d", cursor, "zero") == []
+    restart_with_calendar([friday, monday], allowance: "0s")
+    expect friday_changes("1d", cursor) == []
 
-    start_with_auction("5m")
-    reply = ask("five", "BARS {all_friday("1d")} HOURS")
+    restart_with_calendar([friday, monday], allowance: "5m")
+    reply = ask("BARS {all_friday("1d")} HOURS")
     expect bars_in(reply) == [with_the_auction]
-    expect ask("five", "CHANGES {all_friday("1d")} {cursor} HOURS") == ["ERR stale"]
-    expect listed("CHANGES {all_friday("1m")} {cursor}", "five") == []
-    expect listed("BARS {all_friday("1m")}", "five") == plain
+    expect ask("CHANGES {all_friday("1d")} {cursor} HOURS") == ["ERR stale"]
+    expect listed("CHANGES {all_friday("1m")} {cursor}") == []
+    expect listed("BARS {all_friday("1m")}") == plain
 
-    start_with_auction("300s")
-    expect friday_changes("1d", cursor_in(reply), "same") == []
+    restart_with_calendar([friday, monday], allowance: "300s")
+    expect friday_changes("1d", cursor_in(reply)) == []
 
-    start_with_calendar([friday, monday])
-    expect friday_bars("1d", "removed") == [without_the_auction]
-    expect ask("removed", "CHANGES {all_friday("1d")} {cursor_in(reply)} HOURS") == ["ERR stale"]
+    restart_with_calendar([friday, monday])
+    expect friday_bars("1d") == [without_the_auction]
+    expect ask("CHANGES {all_friday("1d")} {cursor_in(reply)} HOURS") == ["ERR stale"]
   })
 }
 
 // The last build that had no --closing-auction saved this, from `send_auction_day` and under the
 // same calendar and kinds as `with_auction`. Then it gave this cursor.
-const hours_state_0: [u8] = embed "../test/old-data/with-hours/state.0"
-const hours_state_1: [u8] = embed "../test/old-data/with-hours/state.1"
+const format_3 = embed "../test/old-data/format-3/"
 const hours_cursor = "fe0350f6b170-3"
 
-fn with_old_auction(scenario: fn()) {
-  scenarios.run(
-    main,
-    autostart: false,
-    files: [("data/state.0", hours_state_0), ("data/state.1", hours_state_1)],
-    () => {
-      write_file("kinds.csv", auction_kinds)
-      udp_connect_to("A", 9001)
-      scenario()
-    },
-  )
-}
-
 test "an allowance applies to an earlier build's trades from the first reply" {
-  with_old_auction(() => {
-    start_with_auction("5m")
+  with_old_data(format_3, auction_kinds, () => {
+    restart_with_calendar([friday, monday], allowance: "5m")
     expect friday_bars("1d") == [with_the_auction]
-    expect ask("chart", "CHANGES {all_friday("1d")} {hours_cursor} HOURS") == ["ERR stale"]
+    expect ask("CHANGES {all_friday("1d")} {hours_cursor} HOURS") == ["ERR stale"]
 
     cursor = cursor_now()
     feed("A", [cancel(5, "21:00:30", 3)])
@@ -1382,49 +1296,51 @@ test "an allowance applies to an earlier build's trades from the first reply" {
 }
 
 test "without an allowance an earlier build's cursor works, and later trades await one too" {
-  with_old_auction(() => {
-    start_with_calendar([friday, monday])
+  with_old_data(format_3, auction_kinds, () => {
+    restart_with_calendar([friday, monday])
     expect friday_changes("1d", hours_cursor) == []
-    expect ask("chart", "STATUS").has("recounting false")
+    expect ask("STATUS").has("recounting false")
     feed("A", [cancel(5, "21:00:30", 3), trade(6, "21:00:31", 103, "closing")])
 
-    start_with_auction("5m")
-    expect friday_bars("1d", "after") == ["14:30 100 103 100 103 300 3 ok"]
+    restart_with_calendar([friday, monday], allowance: "5m")
+    expect friday_bars("1d") == ["14:30 100 103 100 103 300 3 ok"]
   })
 }
 
 test "whatever fails as an earlier build's auction is copied, it counts once" {
   set_time_limit(120s)
-  with_old_auction(() => {
-    start_with_calendar([friday, monday])
+  with_old_data(format_3, auction_kinds, () => {
+    restart_with_calendar([friday, monday])
     reply = simulate(() => {
-      start_with_auction("5m")
-      ask("during", "BARS {all_friday("1d")} HOURS")
+      restart_with_calendar([friday, monday], allowance: "5m")
+      ask("BARS {all_friday("1d")} HOURS", "during")
     })
 
     if reply.size == 2 { expect bars_in(reply) == [with_the_auction] }
     power_loss()
-    start_with_auction("5m")
-    expect friday_bars("1d", "after") == [with_the_auction]
+    restart_with_calendar([friday, monday], allowance: "5m")
+    expect friday_bars("1d") == [with_the_auction]
   })
 }
 
 test "the allowance has no effect without a calendar" {
   with_server(() => {
     cursor = cursor_now()
-    start(arguments() + ["--closing-auction=5m"])
-    expect ask("after", "CHANGES {all_friday("1d")} {cursor} HOURS") == ["ERR calendar"]
+    restart(arguments() + ["--closing-auction=5m"])
+    expect ask("CHANGES {all_friday("1d")} {cursor} HOURS") == ["ERR calendar"]
   })
 }
 
 test "a lunch break has no allowance, and the next row's open ends one" {
-  with_server(() => {
-    write_file("kinds.csv", auction_kinds)
-    start_with_auction("5m", [
-      "2027-01-08,{at("14:30:00")},{at("17:00:00")}",
-      "2027-01-08,{at("18:00:00")},{at("21:00:00")}",
-      "2027-01-09,{at("21:02:00")},{at("22:00:00")}",
-    ])
+  with_server(kinds: auction_kinds, () => {
+    restart_with_calendar(
+      [
+        "2027-01-08,{at("14:30:00")},{at("17:00:00")}",
+        "2027-01-08,{at("18:00:00")},{at("21:00:00")}",
+        "2027-01-09,{at("21:02:00")},{at("22:00:00")}",
+      ],
+      allowance: "5m",
+    )
     feed("A", [
       trade(1, "17:00:00", 10, "closing"),
       trade(2, "21:01:00", 11, "closing"),
@@ -1459,7 +1375,7 @@ test "while a correction moves the auction into trading hours, charts count it o
       only: [],
       () => tasks.all(
         () => tasks.map(["A", "B"], name => feed(name, [line])),
-        () => tasks.map(["one", "two"], name => ask(name, "BARS {all_friday("1d")} HOURS")),
+        () => tasks.map(["one", "two"], name => ask("BARS {all_friday("1d")} HOURS", name)),
       ),
     )
 
@@ -1473,9 +1389,8 @@ test "while a correction moves the auction into trading hours, charts count it o
 }
 
 test "an allowance may run past the latest time" {
-  with_server(() => {
-    write_file("kinds.csv", auction_kinds)
-    start_with_auction("1h", ["9999-12-31,9999-12-31T00:00:00Z,9999-12-31T23:59:00Z"])
+  with_server(kinds: auction_kinds, () => {
+    restart_with_calendar(["9999-12-31,9999-12-31T00:00:00Z,9999-12-31T23:59:00Z"], allowance: "1h")
     last = "9999-12-31T23:59:59.999999Z"
     feed("A", [trade(1, last, 10, "closing")])
     expect listed("BARS ACME 1d 9999-12-31T00:00:00Z {last} HOURS")
@@ -1495,11 +1410,11 @@ test "the server starts only if the allowance is whole minutes from 0 to 1h" {
   )
   calendar_words: List<Text> = each([], ["--calendar=calendar.csv"])
   with_server(() => {
-    write_file("calendar.csv", "day,open,close\n{friday}\n")
+    write_calendar([friday])
     since = checkpoint()
-    start(arguments() + calendar_words + ["--closing-auction", allowance])
+    restart(arguments() + calendar_words + ["--closing-auction", allowance])
     if is_good {
-      expect since.exit_codes() == [0] and ask("chart", "GAPS") == ["OK 0"]
+      expect since.exit_codes() == [0] and ask("GAPS") == ["OK 0"]
     } else {
       expect since.exit_codes() == [0, 2] and since.was_logged("--closing-auction")
     }
@@ -1510,8 +1425,7 @@ test "the server starts only if the allowance is whole minutes from 0 to 1h" {
 
 // Message 2 is lost, just after the trade.
 fn with_lost_amendment(scenario: fn()) {
-  with_server(() => {
-    start(arguments(look_back: "1m"))
+  with_server(look_back: "1m", () => {
     feed("A", [trade(1, "14:30:10", 10), heartbeat(3, "14:30:21")])
     scenario()
   })
@@ -1525,7 +1439,7 @@ test "a corrected trade's bar is incomplete while its cancellation may be in a g
   with_lost_amendment(() => {
     feed("A", [correct(4, "14:31:05", 1, 12), trade(5, "14:31:10", 20, symbol: "BETA")])
     expect chart("1m").last() == "14:31 12 12 12 12 100 1 incomplete"
-    expect bars_in(ask("chart", "BARS {window("1m").replace("ACME", "BETA")}")).last()
+    expect bars_in(ask("BARS {window("1m").replace("ACME", "BETA")}")).last()
       == "14:31 20 20 20 20 100 1 ok"
 
     cursor = cursor_now()
@@ -1538,18 +1452,17 @@ test "a corrected trade's bar is incomplete while a link of its chain is missing
   with_lost_amendment(() => {
     feed("A", [correct(4, "14:31:05", 2, 12), cancel(5, "14:31:30", 1)])
     expect chart("1m").last() == "14:31 12 12 12 12 100 1 incomplete"
-    start([])
-    expect bars_in(ask("after", "BARS {window("1m")}")).last()
-      == "14:31 12 12 12 12 100 1 incomplete"
+    restart()
+    expect bars_in(ask("BARS {window("1m")}")).last() == "14:31 12 12 12 12 100 1 incomplete"
 
     feed("B", [correct(2, "14:30:20", 1, 11)])
-    expect bars_in(ask("after", "BARS {window("1m")}")) == []
+    expect bars_in(ask("BARS {window("1m")}")) == []
   })
 }
 
 test "a trade that's corrected again and again takes its mark along, with or without HOURS" {
   with_server(() => {
-    start_with_calendar([friday])
+    restart_with_calendar([friday])
     feed("A", [trade(1, "14:34:10", 10), heartbeat(3, "14:34:21")])
     feed("A", [correct(4, "14:35:05", 1, 12), correct(5, "14:36:00", 4, 13)])
     for mark in ["incomplete", "ok"] {
@@ -1565,8 +1478,7 @@ test "a trade that's corrected again and again takes its mark along, with or wit
 test "one message ends any number of doubts, in steps that carry on after a power failure" {
   set_time_limit(120s)
   count = 2_500
-  with_server(() => {
-    start(arguments(look_back: "1m"))
+  with_server(look_back: "1m", () => {
     lines = List.filled_by(count, index => trade(index + 1, "14:30:10", 10))
       + [heartbeat(count + 2, "14:30:21")]
       + List.filled_by(count, index => correct(count + index + 3, "14:31:05", index + 1, 12))
@@ -1580,11 +1492,11 @@ test "one message ends any number of doubts, in steps that carry on after a powe
 
     if each(false, true) {
       power_loss()
-      start([])
+      restart()
     }
 
     wait(5s)
-    expect changes("1m", cursor, "after") == ["{bar} ok"]
+    expect changes("1m", cursor) == ["{bar} ok"]
   })
 }
 
@@ -1603,7 +1515,7 @@ fn read_bar(line: Str) -> Shown? {
 
 fn compare_charts(model: Model, messages: [Message]) {
   for asked in windows_near_trades(messages) {
-    reply = ask("chart", "BARS {asked.symbol} {asked.length.label} {asked.from} {asked.to}")
+    reply = ask("BARS {asked.symbol} {asked.length.label} {asked.from} {asked.to}")
     expected = model.bars(asked.symbol, asked.length.duration, asked.from, asked.to)
     expect reply[0].starts_with("OK {expected.size} ")
     expect reply[1..].filter_map(line => read_bar(line)) == expected
@@ -1613,7 +1525,7 @@ fn compare_charts(model: Model, messages: [Message]) {
 // This is what a customer relies on, and it doesn't depend on the model's rule for marks.
 fn check_unmarked_bars(truth: Model, messages: [Message]) {
   for asked in windows_near_trades(messages) {
-    reply = ask("chart", "BARS {asked.symbol} {asked.length.label} {asked.from} {asked.to}")
+    reply = ask("BARS {asked.symbol} {asked.length.label} {asked.from} {asked.to}")
     shown = reply[1..].filter_map(line => read_bar(line))
     marked = shown.filter(bar => bar.is_incomplete).map(bar => bar.start)
     expected = truth.bars(asked.symbol, asked.length.duration, asked.from, asked.to)
@@ -1672,7 +1584,7 @@ test "a random feed gives the model's bars, through a power failure" (seed: u64)
 
       if index == last_before_failure {
         power_loss()
-        start([])
+        restart()
       }
     }
 
@@ -1699,11 +1611,11 @@ test "lone strays make no difference to the bars, whatever they say and wherever
       feed(if rng.below(2) == 0 { "A" } else { "B" }, lines)
       for message in batch { model.deliver(message) }
 
-      if rng.below(8) == 0 { start([]) }
+      if rng.below(8) == 0 { restart() }
     }
 
     compare_charts(model, messages)
-    expect ask("operator", "GAPS") == ["OK 0"]
+    expect ask("GAPS") == ["OK 0"]
   })
 }
 
@@ -1750,7 +1662,7 @@ test "in whatever order messages arrive, each is saved once its 250 ms are over"
 
       // The other 30 ms are for the pause between batches, and the save.
       due = arrivals.count(arrived => Clock.monotonic() - arrived > 280ms)
-      saved = ask("operator", "STATUS")[1].trim_prefix("messages ").to_int()
+      saved = ask("STATUS")[1].trim_prefix("messages ").to_int()
       expect saved is some(count) and count >= due
     }
   })
@@ -1762,7 +1674,7 @@ test "any message that's saved from past the calendar's end is logged, and no ot
     var rng = random.new(seed), saved = Set<Int>(), batches_since_warning = 3
     messages = wild_feed(edit rng, :narrow)[..8]
     close = messages[0].sent.round_down(1m)
-    start_with_calendar(["{time.date(close)},{close - 1h},{close}"])
+    restart_with_calendar(["{time.date(close)},{close - 1h},{close}"])
     for batch in random_batches(edit rng, messages) {
       since = checkpoint()
 
