@@ -9,6 +9,9 @@ import server/scenarios {
 import ./messages { Message }
 import ./model { Model, Shown }
 import ./random_feeds { midnight, random_batches, skewed_feed, wild_feed, windows_near_trades }
+import ./scenes/charts {
+  Chart, bars_in, chart, cursor_in, cursor_now, day_chart, day_hours, month_chart, month_hours,
+}
 import ./scenes/lines { at, cancel, correct, heartbeat, message_line, trade }
 import ./scenes/server {
   arguments, ask, auction_kinds, feed, friday, kinds_csv, monday, restart, restart_with_calendar,
@@ -18,35 +21,17 @@ import ./trades { Dollars, Price }
 
 with scenarios
 
-fn window(length: Str) -> Text { "ACME {length} {at("14:00:00")} {at("15:00:00")}" }
-
-// Returns a reply's bars, with just the hour and minute of each one's start.
-fn bars_in(reply: [Text]) -> List<Text> {
-  expect reply[0].starts_with("OK {reply.size - 1} ")
-  reply[1..].map(line => line.trim_prefix("2027-01-08T").replace(":00Z", ""))
-}
-
-fn chart(length: Str) -> List<Text> { bars_in(ask("BARS {window(length)}")) }
-
-fn cursor_in(reply: [Text]) -> Text { reply[0].words().get(2) else panic("there's no cursor") }
-
-fn cursor_now() -> Text { cursor_in(ask("BARS {window("1d")}")) }
-
-fn changes(length: Str, cursor: Str) -> List<Text> {
-  bars_in(ask("CHANGES {window(length)} {cursor}"))
-}
-
 test "trades from both feeds make bars at every length" {
   with_server(() => {
-    expect ask("BARS {window("1m")}") == ["OK 0 {cursor_now()} -"]
+    expect chart.ask_bars("1m") == ["OK 0 {cursor_now()} -"]
     feed("A", [trade(1, "14:30:05", 10), trade(2, "14:30:40", 12), trade(3, "14:31:00", 9)])
     feed("B", [trade(3, "14:31:00", 9), trade(4, "14:35:00", 99, "odd_lot")])
-    expect chart("1m")
+    expect chart.bars("1m")
       == ["14:30 10 12 10 12 200 2 ok", "14:31 9 9 9 9 100 1 ok", "14:35 - - - - 100 1 ok"]
-    expect chart("5m") == ["14:30 10 12 9 9 300 3 ok", "14:35 - - - - 100 1 ok"]
-    expect chart("15m") == ["14:30 10 12 9 9 400 4 ok"]
-    expect chart("1h") == ["14:00 10 12 9 9 400 4 ok"]
-    expect chart("1d") == ["00:00 10 12 9 9 400 4 ok"]
+    expect chart.bars("5m") == ["14:30 10 12 9 9 300 3 ok", "14:35 - - - - 100 1 ok"]
+    expect chart.bars("15m") == ["14:30 10 12 9 9 400 4 ok"]
+    expect chart.bars("1h") == ["14:00 10 12 9 9 400 4 ok"]
+    expect chart.bars("1d") == ["00:00 10 12 9 9 400 4 ok"]
   })
 }
 
@@ -54,8 +39,8 @@ test "a trade that's reported late goes in the bar of its own time" {
   with_server(() => {
     feed("A", [trade(1, "14:30:05", 10)])
     feed("A", [trade(2, "14:50:00", 10.25, dated: "14:30:01", shares: 5)])
-    expect chart("1m") == ["14:30 10.25 10.25 10 10 105 2 ok"]
-    expect ask("BARS {window("1m")}")[0].ends_with(at("14:50:00"))
+    expect chart.bars("1m") == ["14:30 10.25 10.25 10 10 105 2 ok"]
+    expect chart.ask_bars("1m")[0].ends_with(at("14:50:00"))
   })
 }
 
@@ -65,8 +50,8 @@ test "a canceled trade leaves no trace, in whichever order the messages arrive" 
   with_server(() => {
     for index in order { feed("A", [lines[index]]) }
 
-    expect chart("1m") == ["14:30 10 10 10 10 100 1 ok"]
-    expect chart("1d") == ["00:00 10 10 10 10 100 1 ok"]
+    expect chart.bars("1m") == ["14:30 10 10 10 10 100 1 ok"]
+    expect chart.bars("1d") == ["00:00 10 10 10 10 100 1 ok"]
   })
 }
 
@@ -81,8 +66,8 @@ test "a repaired hour keeps its other quarters, and a repaired day its other hou
       trade(6, "23:59:59.999999", 8),
     ])
     feed("A", [cancel(7, "23:59:59.999999", 3)])
-    expect chart("1h") == ["14:00 10 12 10 12 200 2 ok"]
-    expect chart("1d") == ["00:00 7 20 7 8 500 5 ok"]
+    expect chart.bars("1h") == ["14:00 10 12 10 12 200 2 ok"]
+    expect chart.bars("1d") == ["00:00 7 20 7 8 500 5 ok"]
   })
 }
 
@@ -91,8 +76,8 @@ test "a cancellation is final, and a bar whose only trade is canceled goes away"
     feed("A", [trade(1, "14:30:05", 10)])
     feed("A", [cancel(2, "14:31:00", 1)])
     feed("B", [trade(1, "14:30:05", 10), correct(3, "14:50:00", 1, 11, dated: "14:30:05")])
-    expect chart("1m") == []
-    expect chart("1d") == []
+    expect chart.bars("1m") == []
+    expect chart.bars("1d") == []
   })
 }
 
@@ -101,13 +86,12 @@ test "the last correction that was sent wins, and can move a trade to another ba
     feed("A", [trade(1, "14:30:05", 10), trade(2, "14:30:06", 99)])
     feed("A", [correct(4, "14:50:00", 2, 12, dated: "14:36:00")])
     feed("B", [correct(3, "14:50:00", 2, 50, dated: "14:30:06")])
-    expect chart("5m") == ["14:30 10 10 10 10 100 1 ok", "14:35 12 12 12 12 100 1 ok"]
-    expect chart("1h") == ["14:00 10 12 10 12 200 2 ok"]
+    expect chart.bars("5m") == ["14:30 10 10 10 10 100 1 ok", "14:35 12 12 12 12 100 1 ok"]
+    expect chart.bars("1h") == ["14:00 10 12 10 12 200 2 ok"]
 
     feed("A", [correct(5, "14:50:00", 1, 10, dated: "14:30:05", symbol: "BOLT")])
-    expect chart("1h") == ["14:00 12 12 12 12 100 1 ok"]
-    expect bars_in(ask("BARS {window("1h").replace("ACME", "BOLT")}"))
-      == ["14:00 10 10 10 10 100 1 ok"]
+    expect chart.bars("1h") == ["14:00 12 12 12 12 100 1 ok"]
+    expect Chart { ..chart, symbol: "BOLT" }.bars("1h") == ["14:00 10 10 10 10 100 1 ok"]
   })
 }
 
@@ -121,7 +105,7 @@ test "a correction of a correction is about the same trade, in whichever order t
   with_server(look_back: "1m", () => {
     for index in order { feed("A", [lines[index]]) }
 
-    expect chart("1m") == ["14:30 11 11 11 11 100 1 ok"]
+    expect chart.bars("1m") == ["14:30 11 11 11 11 100 1 ok"]
   })
 }
 
@@ -143,19 +127,20 @@ test "a chain of 5,000 corrections comes to one trade, sent in order, in reverse
     for datagram in lines.chunks(100) { feed("A", datagram, pause: 100ms) }
 
     wait(1s)
-    expect chart("1m") == ["14:30 5000 5000 5000 5000 100 1 ok"]
+    expect chart.bars("1m") == ["14:30 5000 5000 5000 5000 100 1 ok"]
   })
 }
 
 test "canceling a correction cancels its trade, once that correction has arrived" {
   with_server(look_back: "1m", () => {
     feed("A", [trade(1, "14:30:05", 10), cancel(3, "14:30:07", 2)])
-    expect chart("1m") == ["14:29 - - - - 0 0 incomplete", "14:30 10 10 10 10 100 1 incomplete"]
+    expect chart.bars("1m")
+      == ["14:29 - - - - 0 0 incomplete", "14:30 10 10 10 10 100 1 incomplete"]
 
     cursor = cursor_now()
     feed("A", [correct(2, "14:30:06", 1, 99, dated: "14:30:05")])
-    expect chart("1m") == []
-    expect changes("1m", cursor) == ["14:29 - - - - 0 0 ok", "14:30 - - - - 0 0 ok"]
+    expect chart.bars("1m") == []
+    expect chart.changes("1m", cursor) == ["14:29 - - - - 0 0 ok", "14:30 - - - - 0 0 ok"]
   })
 }
 
@@ -165,7 +150,7 @@ test "times keep their microseconds when they're saved" {
     feed("A", [trade(3, "14:30:59.999998", 12), trade(4, "14:30:59.999999", 13)])
     restart()
     feed("A", [cancel(5, "14:31:00.000001", 4)])
-    expect chart("1m") == ["14:30 11 12 10 12 300 3 ok"]
+    expect chart.bars("1m") == ["14:30 11 12 10 12 300 3 ok"]
   })
 }
 
@@ -181,25 +166,25 @@ test "the earliest and latest times, and the largest values, are saved like any 
       trade(1000000000000000000, last, 0.0001, dated: first, shares: 1),
     ])
     restart()
-    expect ask("BARS ACME 1d 9999-12-31T00:00:00Z {last}")[1..] == [
+    expect Chart { from: "9999-12-31T00:00:00Z", to: last }.bars("1d") == [
       "9999-12-31T00:00:00Z 1000000000 1000000000 1000000000 1000000000 1000000000 1 incomplete",
     ]
-    expect ask("BARS ACME 1m {first} 0000-01-01T00:01:00Z")[1..]
+    expect Chart { from: first, to: "0000-01-01T00:01:00Z" }.bars("1m")
       == ["{first} 0.0001 0.0001 0.0001 0.0001 1 1 incomplete"]
-    expect chart("1h") == ["14:00 - - - - 0 0 incomplete"]
+    expect chart.bars("1h") == ["14:00 - - - - 0 0 incomplete"]
   })
 }
 
 test "a request that's refused for its values leaves the connection open" {
   with_server(() => {
-    expect ask("BARS {window("2m")}\nGAPS") == ["ERR length", "OK 0"]
+    expect ask("BARS {chart.window("2m")}\nGAPS") == ["ERR length", "OK 0"]
   })
 }
 
 test "a kind that isn't in the table adds only volume, and marks its bar" {
   with_server(() => {
     feed("A", [trade(1, "14:30:05", 10), trade(2, "14:30:06", 99, "novel")])
-    expect chart("1m") == ["14:30 10 10 10 10 200 2 incomplete"]
+    expect chart.bars("1m") == ["14:30 10 10 10 10 200 2 incomplete"]
   })
 }
 
@@ -214,8 +199,8 @@ test "after a restart with a new table of kinds, old bars follow it and charts a
     write_file("kinds.csv", "{kinds_csv}novel,prices\n")
     restart()
     wait(1s)
-    expect changes("1m", cursor) == ["14:30 10 99 10 99 200 2 ok"]
-    expect changes("1h", cursor) == ["14:00 9 99 9 99 300 3 ok"]
+    expect chart.changes("1m", cursor) == ["14:30 10 99 10 99 200 2 ok"]
+    expect chart.changes("1h", cursor) == ["14:00 9 99 9 99 300 3 ok"]
     expect ask("STATUS").has("recounting false")
   })
 }
@@ -229,7 +214,7 @@ test "an earlier build's data opens, and its bars and marks are repaired" {
   with_old_data(format_1, "kind,affects\nregular,prices\n", () => {
     restart(arguments(look_back: "1m"))
     expect becomes_true(10s, () => ask("STATUS").has("recounting false"))
-    expect chart("1m") == [
+    expect chart.bars("1m") == [
       "14:30 11 11 11 11 100 1 ok",
       "14:39 - - - - 0 0 incomplete",
       "14:40 - - - - 0 0 incomplete",
@@ -263,12 +248,12 @@ test "a long recount carries on after a power failure and a full disk" {
     set_disk_fault(:full)
     wait(2s)
     expect ask("STATUS").has("recounting true")
-    expect chart("1m")[2] == "14:22 - - - - 160000 1600 incomplete"
+    expect chart.bars("1m")[2] == "14:22 - - - - 160000 1600 incomplete"
 
     set_disk_fault(:ok)
     wait(10s)
     expect ask("STATUS").has("recounting false")
-    expect chart("1d") == ["00:00 9 9 9 9 480000 4800 ok"]
+    expect chart.bars("1d") == ["00:00 9 9 9 9 480000 4800 ok"]
   })
 }
 
@@ -317,29 +302,28 @@ test "a gap in both feeds marks its bars, even empty ones, until either feed fil
     feed("A", lines)
     feed("B", lines)
     expect ask("GAPS") == ["OK 1", "3 4 {at("14:32:30")}"]
-    expect chart("1m") == [
+    expect chart.bars("1m") == [
       "14:20 9 9 9 9 100 1 ok",
       "14:30 10 10 10 10 100 1 incomplete",
       "14:31 - - - - 0 0 incomplete",
       "14:32 11 11 11 11 100 1 incomplete",
       "14:40 12 12 12 12 100 1 ok",
     ]
-    expect chart("15m") == ["14:15 9 9 9 9 100 1 ok", "14:30 10 12 10 12 300 3 incomplete"]
+    expect chart.bars("15m") == ["14:15 9 9 9 9 100 1 ok", "14:30 10 12 10 12 300 3 incomplete"]
 
     feed("B", [heartbeat(3, "14:32:20")])
-    expect chart("1m")[1..3] == ["14:30 10 10 10 10 100 1 ok", "14:32 11 11 11 11 100 1 incomplete"]
+    expect chart.bars("1m")[1..3]
+      == ["14:30 10 10 10 10 100 1 ok", "14:32 11 11 11 11 100 1 incomplete"]
 
     feed("A", [trade(4, "14:32:25", 8)])
-    expect chart("15m") == ["14:15 9 9 9 9 100 1 ok", "14:30 10 12 8 12 400 4 ok"]
+    expect chart.bars("15m") == ["14:15 9 9 9 9 100 1 ok", "14:30 10 12 8 12 400 4 ok"]
     expect ask("GAPS") == ["OK 0"]
   })
 }
 
 // Returns the hour and minute of each 1m bar that's incomplete.
 fn marked_minutes() -> List<Text> {
-  bars_in(ask("BARS {window("1m")}"))
-    .filter(bar => bar.ends_with("incomplete"))
-    .map(bar => copy bar[..5])
+  chart.bars("1m").filter(bar => bar.ends_with("incomplete")).map(bar => copy bar[..5])
 }
 
 fn minutes_past_two(first: Int, last: Int) -> List<Text> {
@@ -364,8 +348,7 @@ test "a replay with a new sent leaves the marks of what's still missing" {
     expect marked_minutes() == minutes_past_two(29, 59)
 
     feed("A", [heartbeat(4, "15:00:00")])
-    expect bars_in(ask("BARS {all_friday("1m")}"))
-      == ["14:30 10 10 10 10 100 1 ok", "14:31 11 11 11 11 100 1 ok"]
+    expect day_chart.bars("1m") == ["14:30 10 10 10 10 100 1 ok", "14:31 11 11 11 11 100 1 ok"]
   })
 }
 
@@ -379,7 +362,7 @@ test "a replay that keeps its sent narrows the gap" {
 test "if the feeds began before the server did, all earlier bars are incomplete" {
   with_server(() => {
     feed("A", [trade(500, "14:20:00", 9), trade(501, "14:30:00", 10)])
-    expect chart("15m") == [
+    expect chart.bars("15m") == [
       "14:00 - - - - 0 0 incomplete",
       "14:15 9 9 9 9 100 1 incomplete",
       "14:30 10 10 10 10 100 1 ok",
@@ -390,26 +373,25 @@ test "if the feeds began before the server did, all earlier bars are incomplete"
 test "a gap reaches back as far as the server was last told to" {
   with_server(() => {
     feed("A", [trade(1, "14:20:00", 9), heartbeat(2, "14:30:30"), heartbeat(4, "14:30:31")])
-    expect chart("15m") == ["14:15 9 9 9 9 100 1 ok", "14:30 - - - - 0 0 incomplete"]
+    expect chart.bars("15m") == ["14:15 9 9 9 9 100 1 ok", "14:30 - - - - 0 0 incomplete"]
 
     power_loss()
     restart(arguments(look_back: "15m"))
-    expect bars_in(ask("BARS {window("15m")}"))
-      == ["14:15 9 9 9 9 100 1 incomplete", "14:30 - - - - 0 0 incomplete"]
+    expect chart.bars("15m") == ["14:15 9 9 9 9 100 1 incomplete", "14:30 - - - - 0 0 incomplete"]
 
     feed("B", [cancel(3, "14:30:30", 1)])
-    expect bars_in(ask("BARS {window("15m")}")) == []
+    expect chart.bars("15m") == []
   })
 }
 
 test "a gap marks the bar just after it, where a fast clock may have dated a lost trade" {
   with_server(look_back: "1m", () => {
     feed("A", [trade(1, "14:30:05", 10), heartbeat(3, "14:30:59.999"), trade(4, "14:31:05", 11)])
-    expect chart("1m").last() == "14:31 11 11 11 11 100 1 incomplete"
+    expect chart.bars("1m").last() == "14:31 11 11 11 11 100 1 incomplete"
 
     cursor = cursor_now()
     restart(arguments(look_back: "1m") + ["--look-ahead", "0s"])
-    expect changes("1m", cursor) == ["14:31 11 11 11 11 100 1 ok"]
+    expect chart.changes("1m", cursor) == ["14:31 11 11 11 11 100 1 ok"]
   })
 }
 
@@ -420,8 +402,8 @@ test "a message that's dropped for having another's number marks its bars for go
     marked: List<Text> = ["14:29 - - - - 0 0 incomplete", "14:30 10 10 10 10 100 1 incomplete"]
     for step in ["first", "repeated", "restarted"] {
       if step == "restarted" { restart() } else { feed("B", [trade(1, "14:30:05", 100)]) }
-      expect bars_in(ask("BARS {window("1m")}")) == marked
-      expect changes("1m", cursor) == marked
+      expect chart.bars("1m") == marked
+      expect chart.changes("1m", cursor) == marked
       expect ask("GAPS") == ["OK 0"]
       expect ask("STATUS").has("conflicts 1")
     }
@@ -433,7 +415,7 @@ test "a message that differs only in when it was sent is logged, and marks nothi
     since = checkpoint()
     feed("A", [trade(1, "14:30:05", 10)])
     feed("B", [trade(1, "14:30:06", 10, dated: "14:30:05")])
-    expect chart("1m") == ["14:30 10 10 10 10 100 1 ok"]
+    expect chart.bars("1m") == ["14:30 10 10 10 10 100 1 ok"]
     expect ask("STATUS").has("conflicts 0")
     expect since.was_logged("two different messages have number 1")
   })
@@ -443,10 +425,8 @@ test "if the numbers begin again on Monday, Monday's bars are marked and Friday'
   with_server(look_back: "1m", () => {
     feed("A", [trade(1, "14:30:05", 10)])
     feed("A", [trade(1, "11T14:30:05", 20)])
-    expect ask("BARS ACME 1d 2027-01-08T00:00:00Z 2027-01-12T00:00:00Z")[1..] == [
-      "2027-01-08T00:00:00Z 10 10 10 10 100 1 ok",
-      "2027-01-11T00:00:00Z - - - - 0 0 incomplete",
-    ]
+    expect Chart { from: "00:00:00", to: "12T00:00:00" }.bars("1d")
+      == ["00:00 10 10 10 10 100 1 ok", "11T00:00 - - - - 0 0 incomplete"]
   })
 }
 
@@ -456,8 +436,8 @@ test "a stray number is logged and counted as a bad line, and changes nothing el
     feed("A", [trade(1, "14:30:05", 10)])
     feed("A", [heartbeat(9_000_000_000, "14:30:06")])
     feed("A", [trade(2, "14:40:05", 12)])
-    expect chart("1m") == ["14:30 10 10 10 10 100 1 ok", "14:40 12 12 12 12 100 1 ok"]
-    expect ask("BARS {window("1m")}")[0].ends_with(at("14:40:05"))
+    expect chart.bars("1m") == ["14:30 10 10 10 10 100 1 ok", "14:40 12 12 12 12 100 1 ok"]
+    expect chart.ask_bars("1m")[0].ends_with(at("14:40:05"))
     expect ask("GAPS") == ["OK 0"]
     status = ask("STATUS")
     expect status.has("highest 2")
@@ -497,17 +477,17 @@ test "a chart is told of just the bars that have changed, including one that's g
     feed("A", [trade(1, "14:10:00", 10), trade(2, "14:20:00", 11), trade(3, "14:30:00", 12)])
     cursor = cursor_now()
     feed("B", [trade(3, "14:30:00", 12), heartbeat(4, "14:35:00")])
-    expect changes("1m", cursor) == []
+    expect chart.changes("1m", cursor) == []
 
     // The hour's bar is the same after this correction, since 11.5 is no extreme.
     feed("A", [correct(5, "14:36:00", 2, 11.5, dated: "14:20:00")])
-    expect changes("1m", cursor) == ["14:20 11.5 11.5 11.5 11.5 100 1 ok"]
-    expect changes("1h", cursor) == []
+    expect chart.changes("1m", cursor) == ["14:20 11.5 11.5 11.5 11.5 100 1 ok"]
+    expect chart.changes("1h", cursor) == []
 
     later = cursor_now()
     feed("A", [cancel(6, "14:37:00", 1)])
-    expect changes("1m", later) == ["14:10 - - - - 0 0 ok"]
-    expect changes("1h", later) == ["14:00 11.5 12 11.5 12 200 2 ok"]
+    expect chart.changes("1m", later) == ["14:10 - - - - 0 0 ok"]
+    expect chart.changes("1h", later) == ["14:00 11.5 12 11.5 12 200 2 ok"]
   })
 }
 
@@ -516,14 +496,14 @@ test "a chart is told when a bar becomes incomplete, and when it's whole again" 
     feed("A", [trade(1, "14:30:30", 10)])
     cursor = cursor_now()
     feed("A", [heartbeat(4, "14:31:30")])
-    expect changes("1m", cursor)
+    expect chart.changes("1m", cursor)
       == ["14:30 10 10 10 10 100 1 incomplete", "14:31 - - - - 0 0 incomplete"]
 
     later = cursor_now()
     feed("B", [heartbeat(2, "14:30:40")])
-    expect changes("1m", later) == []
+    expect chart.changes("1m", later) == []
     feed("B", [heartbeat(3, "14:30:50")])
-    expect changes("1m", later) == ["14:30 10 10 10 10 100 1 ok", "14:31 - - - - 0 0 ok"]
+    expect chart.changes("1m", later) == ["14:30 10 10 10 10 100 1 ok", "14:31 - - - - 0 0 ok"]
   })
 }
 
@@ -533,11 +513,11 @@ test "a cursor works after a restart, but not on other data" {
     cursor = cursor_now()
     restart()
     feed("A", [trade(2, "14:20:00", 11)])
-    expect changes("1m", cursor) == ["14:20 11 11 11 11 100 1 ok"]
+    expect chart.changes("1m", cursor) == ["14:20 11 11 11 11 100 1 ok"]
 
     restart(arguments() + ["--data=elsewhere"])
     feed("A", [trade(1, "14:40:00", 12)])
-    expect ask("CHANGES {window("1m")} {cursor}") == ["ERR stale"]
+    expect chart.ask_changes("1m", cursor) == ["ERR stale"]
   })
 }
 
@@ -557,9 +537,9 @@ test "a message is kept once, whichever feeds deliver it, and outlasts a power f
 test "a loss in one feed marks nothing if the other is just behind" {
   with_server(() => {
     feed("A", [trade(1, "14:30:05", 10), trade(3, "14:30:07", 12)], pause: 50ms)
-    expect chart("1m") == ["14:30 10 10 10 10 100 1 ok"]
+    expect chart.bars("1m") == ["14:30 10 10 10 10 100 1 ok"]
     feed("B", [trade(1, "14:30:05", 10), trade(2, "14:30:06", 9)])
-    expect chart("1m") == ["14:30 10 12 9 12 300 3 ok"]
+    expect chart.bars("1m") == ["14:30 10 12 9 12 300 3 ok"]
   })
 }
 
@@ -577,7 +557,7 @@ test "a gap is marked in time, though messages keep arriving in reverse order" {
     feed("A", [trade(1, "14:30:15", 10)])
     for number in reverse 10..20 { feed("A", [trade(number, "14:30:20", 10)], pause: 200ms) }
 
-    expect chart("1m") == ["14:30 10 10 10 10 1100 11 incomplete"]
+    expect chart.bars("1m") == ["14:30 10 10 10 10 1100 11 incomplete"]
   })
 }
 
@@ -597,7 +577,7 @@ test "a new trade doesn't wait behind old messages that are being sent again" {
     feed("B", [trade(1_001, "14:30:05", 10)], pause: 1ms)
     set_disk_fault(:slow(500ms))
     wait(8s)
-    expect chart("1m") == ["14:30 10 10 10 10 100 1 ok"]
+    expect chart.bars("1m") == ["14:30 10 10 10 10 100 1 ok"]
   })
 }
 
@@ -671,11 +651,11 @@ test "messages that arrive while the disk is full are saved once it has room" {
     set_disk_fault(:full)
     feed("A", [trade(1, "14:30:05", 10)])
     feed("A", [trade(2, "14:30:06", 11)])
-    expect chart("1m") == []
+    expect chart.bars("1m") == []
 
     set_disk_fault(:ok)
     wait(10s)
-    expect chart("1m") == ["14:30 10 11 10 11 200 2 ok"]
+    expect chart.bars("1m") == ["14:30 10 11 10 11 200 2 ok"]
   })
 }
 
@@ -689,7 +669,8 @@ test "the first of two messages with one number is kept, though its save failed"
     wait(each(500ms, 1500ms))  // The save is tried again each second.
     set_disk_fault(:ok)
     wait(10s)
-    expect chart("1m") == ["14:29 - - - - 0 0 incomplete", "14:30 10 10 10 10 100 1 incomplete"]
+    expect chart.bars("1m")
+      == ["14:29 - - - - 0 0 incomplete", "14:30 10 10 10 10 100 1 incomplete"]
   })
 }
 
@@ -705,7 +686,7 @@ test "a shutdown that can't save its messages fails, and they show as a gap" {
     set_disk_fault(:ok)
     restart()
     feed("A", [heartbeat(3, "14:30:17")])
-    expect chart("1m") == ["14:30 10 10 10 10 100 1 incomplete"]
+    expect chart.bars("1m") == ["14:30 10 10 10 10 100 1 incomplete"]
   })
 }
 
@@ -724,7 +705,7 @@ test "a bad line becomes a gap, and is counted and logged once a minute" {
     since = checkpoint()
     feed("B", [heartbeat(1, "14:30:30"), trade(2, "14:30:31", 0), heartbeat(3, "14:30:32")])
     feed("B", ["nonsense"])
-    expect chart("1m") == ["14:30 - - - - 0 0 incomplete"]
+    expect chart.bars("1m") == ["14:30 - - - - 0 0 incomplete"]
     expect since.log_lines().count(line => line.contains("feed B sent")) == 1
     expect ask("STATUS") == [
       "OK 10",
@@ -751,7 +732,8 @@ test "the log tells of feeds that disagree, an unknown kind and a look-back that
 
     feed("B", [trade(1, "14:30:05", 11)])
     expect since.was_logged("two different messages have number 1")
-    expect chart("1m") == ["14:29 - - - - 0 0 incomplete", "14:30 10 10 10 10 100 1 incomplete"]
+    expect chart.bars("1m")
+      == ["14:29 - - - - 0 0 incomplete", "14:30 10 10 10 10 100 1 incomplete"]
 
     feed("A", [trade(2, "14:30:06", 10, "novel"), cancel(3, "14:30:15", 1)])
     expect since.was_logged("novel") and not since.was_logged("--look-back")
@@ -773,7 +755,7 @@ test "an amendment from beyond the look-back is logged, even if it arrives befor
     if is_restarted { restart() }
     feed("A", [trade(1, "14:30:00", 10)])
     expect since.was_logged("a message about trade 1 is outside --look-back") == is_logged
-    expect bars_in(ask("BARS {all_friday("1h")}")) == bars
+    expect day_chart.bars("1h") == bars
   })
 }
 
@@ -785,7 +767,7 @@ test "a trade that's dated ahead of its message counts, and is logged if it's pa
 
     feed("A", [trade(2, "14:30:59", 11, dated: "14:31:00.000001")])
     expect since.was_logged("trade 2 is outside --look-back or --look-ahead")
-    expect chart("1m") == ["14:31 10 11 10 11 200 2 ok"]
+    expect chart.bars("1m") == ["14:31 10 11 10 11 200 2 ok"]
   })
 }
 
@@ -805,15 +787,15 @@ test "while both feeds and two charts act at once, each trade counts once and no
       only: [],
       () => tasks.all(
         () => tasks.map(["A", "B"], name => feed(name, lines)),
-        () => tasks.map(["one", "two"], name => ask("BARS {window("1m")}", name)),
+        () => tasks.map(["one", "two"], name => chart.ask_bars("1m", name)),
       ),
     )
 
     before: List<Text> = ["14:30 10 10 10 10 100 1 ok"]
     after: List<Text> = ["14:30 10 12 10 12 200 2 ok"]
-    expect chart("1m") == after
+    expect chart.bars("1m") == after
     for reply in replies {
-      news = changes("1m", cursor_in(reply))
+      news = chart.changes("1m", cursor_in(reply))
       expect (bars_in(reply) == before and news == after)
         or (bars_in(reply) == after and news == [])
     }
@@ -827,19 +809,19 @@ test "whatever fails, a repair reaches all lengths or none, and one that was sho
     cursor = cursor_now()
     reply = simulate(() => {
       feed("A", [cancel(3, "14:30:07", 2)])
-      ask("BARS {window("1m")}", "during")
+      chart.ask_bars("1m", "during")
     })
 
     power_loss()
     restart()
     was_shown = reply.any(line => line.ends_with("10 10 10 10 100 1 ok"))
-    minute = bars_in(ask("BARS {window("1m")}"))
+    minute = chart.bars("1m")
     expect minute == ["14:30 10 10 10 10 100 1 ok"]
       or (minute == ["14:30 10 99 10 99 200 2 ok"] and not was_shown)
-    expect bars_in(ask("BARS {window("1d")}")) == [minute[0].replace("14:30", "00:00")]
+    expect chart.bars("1d") == [minute[0].replace("14:30", "00:00")]
 
     feed("B", [cancel(3, "14:30:07", 2)])
-    expect changes("1m", cursor) == ["14:30 10 10 10 10 100 1 ok"]
+    expect chart.changes("1m", cursor) == ["14:30 10 10 10 10 100 1 ok"]
   })
 }
 
@@ -848,21 +830,20 @@ test "whatever fails, a gap and its marks go together, and a cursor that was giv
     feed("A", [trade(1, "14:30:15", 10), heartbeat(3, "14:30:17")])
     reply = simulate(() => {
       feed("A", [heartbeat(2, "14:30:16")])
-      ask("BARS {window("1m")}", "during")
+      chart.ask_bars("1m", "during")
     })
 
     power_loss()
     restart()
     whole = "14:30 10 10 10 10 100 1 ok"
     is_open = ask("GAPS") != ["OK 0"]
-    expect bars_in(ask("BARS {window("1m")}"))
-      == [if is_open { "14:30 10 10 10 10 100 1 incomplete" } else { whole }]
+    expect chart.bars("1m") == [if is_open { "14:30 10 10 10 10 100 1 incomplete" } else { whole }]
 
     feed("B", [heartbeat(2, "14:30:16")])
     if reply.any(line => line.ends_with(" ok")) {
-      expect not is_open and changes("1m", cursor_in(reply)) == []
+      expect not is_open and chart.changes("1m", cursor_in(reply)) == []
     } else if reply.any(line => line.ends_with(" incomplete")) {
-      expect changes("1m", cursor_in(reply)) == [whole]
+      expect chart.changes("1m", cursor_in(reply)) == [whole]
     }
   })
 }
@@ -887,46 +868,30 @@ fn with_new_york(scenario: fn()) {
   })
 }
 
-fn month(length: Str) -> Text { "ACME {length} 2027-01-01T00:00:00Z 2027-02-01T00:00:00Z" }
-
-// Returns the bars of a request that has to succeed.
-fn listed(request: Str) -> List<Text> {
-  reply = ask(request)
-  expect reply[0].starts_with("OK {reply.size - 1} ")
-  reply[1..]
-}
-
-fn hours_changes(length: Str, cursor: Str) -> List<Text> {
-  listed("CHANGES {month(length)} {cursor} HOURS")
-}
-
 test "days and weeks with HOURS count only the trades in trading hours" {
   with_new_york(() => {
-    expect listed("BARS {month("1d")} HOURS") == [
-      "2027-01-07T14:30:00Z 98 98 98 98 100 1 ok",
-      "2027-01-08T14:30:00Z 100 104 100 102 300 3 ok",
-      "2027-01-11T14:30:00Z 103 103 103 103 100 1 ok",
+    expect month_hours.bars("1d") == [
+      "07T14:30 98 98 98 98 100 1 ok",
+      "14:30 100 104 100 102 300 3 ok",
+      "11T14:30 103 103 103 103 100 1 ok",
     ]
-    expect listed("BARS {month("1w")} HOURS") == [
-      "2027-01-07T14:30:00Z 98 104 98 102 400 4 ok",
-      "2027-01-11T14:30:00Z 103 103 103 103 100 1 ok",
-    ]
-    expect listed("BARS {month("1d")}")[1] == "2027-01-08T00:00:00Z 95 104 90 90 500 5 ok"
-    expect ask("BARS {month("1w")}") == ["ERR length"]
+    expect month_hours.bars("1w")
+      == ["07T14:30 98 104 98 102 400 4 ok", "11T14:30 103 103 103 103 100 1 ok"]
+    expect month_chart.bars("1d")[1] == "00:00 95 104 90 90 500 5 ok"
+    expect month_chart.ask_bars("1w") == ["ERR length"]
   })
 }
 
 test "a request with HOURS covers whole periods, and closed time doesn't count toward its limit" {
   with_new_york(() => {
-    expect listed("BARS ACME 1h {at("15:00:00")} {at("20:31:00")} HOURS") == [
-      "2027-01-08T14:30:00Z 100 104 100 104 200 2 ok",
-      "2027-01-08T20:30:00Z 102 102 102 102 100 1 ok",
-    ]
-    expect ask("BARS ACME 1d {at("21:00:00")} {at("11T14:30:00")} HOURS")
+    expect Chart { from: "15:00:00", to: "20:31:00", has_hours: true }.bars("1h")
+      == ["14:30 100 104 100 104 200 2 ok", "20:30 102 102 102 102 100 1 ok"]
+    expect Chart { from: "21:00:00", to: "11T14:30:00", has_hours: true }.ask_bars("1d")
       == ["OK 0 {cursor_now()} 2027-01-11T14:30:00Z"]
-    expect listed("BARS {month("1m")} HOURS").size == 5
-    expect ask("BARS {month("1m")}") == ["ERR range"]
-    expect ask("BARS ACME 1d {at("11T21:00:00")} {at("31T00:00:00")} HOURS") == ["ERR calendar"]
+    expect month_hours.bars("1m").size == 5
+    expect month_chart.ask_bars("1m") == ["ERR range"]
+    expect Chart { from: "11T21:00:00", to: "31T00:00:00", has_hours: true }.ask_bars("1d")
+      == ["ERR calendar"]
   })
 }
 
@@ -944,13 +909,11 @@ test "a day may open on the day before in UTC, and each row's periods run from i
       trade(4, "11T02:13:00", 21),
     ])
     for length in ["1d", "1w"] {
-      expect listed("BARS {month(length)} HOURS") == [
-        "2027-01-07T23:00:00Z 19 19 19 19 100 1 ok",
-        "2027-01-10T23:00:00Z 20 21 20 21 200 2 ok",
-      ]
+      expect month_hours.bars(length)
+        == ["07T23:00 19 19 19 19 100 1 ok", "10T23:00 20 21 20 21 200 2 ok"]
     }
 
-    expect listed("BARS {month("5m")} HOURS").last() == "2027-01-11T02:12:00Z 21 21 21 21 100 1 ok"
+    expect month_hours.bars("5m").last() == "11T02:12 21 21 21 21 100 1 ok"
   })
 }
 
@@ -958,71 +921,70 @@ test "a chart is told when a correction moves a trade out of hours, and not of o
   with_new_york(() => {
     cursor = cursor_now()
     feed("A", [correct(9, "11T14:31:00", 5, 102, dated: "21:00:30")])
-    expect hours_changes("1h", cursor) == ["2027-01-08T20:30:00Z - - - - 0 0 ok"]
-    expect hours_changes("1d", cursor) == ["2027-01-08T14:30:00Z 100 104 100 104 200 2 ok"]
+    expect month_hours.changes("1h", cursor) == ["20:30 - - - - 0 0 ok"]
+    expect month_hours.changes("1d", cursor) == ["14:30 100 104 100 104 200 2 ok"]
 
     later = cursor_now()
     feed("A", [trade(10, "11T14:29:59.999999", 1), trade(11, "11T21:00:00", 1)])
-    for length in ["1m", "1h", "1d", "1w"] { expect hours_changes(length, later) == [] }
+    for length in ["1m", "1h", "1d", "1w"] { expect month_hours.changes(length, later) == [] }
   })
 }
 
 test "a gap that stays outside trading hours marks no bar with HOURS" {
   with_new_york(() => {
     feed("A", [heartbeat(9, "11T21:01:00"), heartbeat(11, "11T22:00:00")])
-    expect listed("BARS {month("1d")} HOURS")[2] == "2027-01-11T14:30:00Z 103 103 103 103 100 1 ok"
-    expect listed("BARS {month("1d")}").last()
-      == "2027-01-11T00:00:00Z 103 103 103 103 100 1 incomplete"
+    expect month_hours.bars("1d")[2] == "11T14:30 103 103 103 103 100 1 ok"
+    expect month_chart.bars("1d").last() == "11T00:00 103 103 103 103 100 1 incomplete"
   })
 }
 
 test "a gap that reaches the last open minute marks its bars with HOURS, until it's filled" {
   with_new_york(() => {
     feed("A", [heartbeat(9, "11T21:00:59"), heartbeat(11, "11T22:00:00")])
-    opening = "2027-01-11T14:30:00Z 103 103 103 103 100 1"
-    closing = "2027-01-11T20:30:00Z - - - - 0 0"
-    expect listed("BARS {month("1d")} HOURS").last() == "{opening} incomplete"
-    expect listed("BARS {month("1w")} HOURS").last() == "{opening} incomplete"
-    expect listed("BARS {month("1h")} HOURS")[3..] == ["{opening} ok", "{closing} incomplete"]
+    opening = "11T14:30 103 103 103 103 100 1"
+    closing = "11T20:30 - - - - 0 0"
+    expect month_hours.bars("1d").last() == "{opening} incomplete"
+    expect month_hours.bars("1w").last() == "{opening} incomplete"
+    expect month_hours.bars("1h")[3..] == ["{opening} ok", "{closing} incomplete"]
 
     cursor = cursor_now()
     feed("B", [heartbeat(10, "11T21:30:00")])
-    expect hours_changes("1d", cursor) == ["{opening} ok"]
-    expect hours_changes("1w", cursor) == ["{opening} ok"]
-    expect hours_changes("1h", cursor) == ["{closing} ok"]
+    expect month_hours.changes("1d", cursor) == ["{opening} ok"]
+    expect month_hours.changes("1w", cursor) == ["{opening} ok"]
+    expect month_hours.changes("1h", cursor) == ["{closing} ok"]
   })
 }
 
 test "a new calendar applies at once, and makes earlier cursors stale only with HOURS" {
   with_new_york(() => {
     cursor = cursor_now()
-    plain = listed("BARS {month("1d")}")
+    plain = month_chart.bars("1d")
     restart_with_calendar([
       "2027-01-07,2027-01-07T14:30:00Z,2027-01-07T21:00:00Z",
       "2027-01-08,2027-01-08T14:30:00Z,2027-01-08T21:00:00Z",
       "2027-01-11,2027-01-11T14:30:00Z,2027-01-11T21:00:00Z",
     ])
-    expect hours_changes("1d", cursor) == []
+    expect month_hours.changes("1d", cursor) == []
 
     restart_with_calendar([thursday, friday.replace("16:00", "13:00"), monday])
-    expect listed("BARS {month("1d")} HOURS")[1] == "2027-01-08T14:30:00Z 100 104 100 104 200 2 ok"
-    expect ask("CHANGES {month("1d")} {cursor} HOURS") == ["ERR stale"]
-    expect listed("CHANGES {month("1d")} {cursor}") == []
-    expect listed("BARS {month("1d")}") == plain
-    expect hours_changes("1d", cursor_in(ask("BARS {month("1d")} HOURS"))) == []
+    expect month_hours.bars("1d")[1] == "14:30 100 104 100 104 200 2 ok"
+    expect month_hours.ask_changes("1d", cursor) == ["ERR stale"]
+    expect month_chart.changes("1d", cursor) == []
+    expect month_chart.bars("1d") == plain
+    expect month_hours.changes("1d", cursor_in(month_hours.ask_bars("1d"))) == []
 
     restart(arguments(look_back: "1m"))
-    newest = cursor_in(ask("BARS {month("1d")}"))
-    expect ask("BARS {month("1d")} HOURS") == ["ERR calendar"]
-    expect ask("CHANGES {month("1d")} {newest} HOURS") == ["ERR calendar"]
-    expect ask("CHANGES {month("1d")} {cursor} HOURS") == ["ERR stale"]
+    newest = cursor_in(month_chart.ask_bars("1d"))
+    expect month_hours.ask_bars("1d") == ["ERR calendar"]
+    expect month_hours.ask_changes("1d", newest) == ["ERR calendar"]
+    expect month_hours.ask_changes("1d", cursor) == ["ERR stale"]
     expect ask("CALENDAR {at("00:00:00")} {at("23:00:00")}") == ["ERR calendar"]
     expect ask("STATUS").has("calendar_end -")
 
     restart_with_calendar([thursday, friday, monday])
     for earlier in [cursor, newest] {
-      expect ask("CHANGES {month("1d")} {earlier} HOURS") == ["ERR stale"]
-      expect listed("CHANGES {month("1d")} {earlier}") == []
+      expect month_hours.ask_changes("1d", earlier) == ["ERR stale"]
+      expect month_chart.changes("1d", earlier) == []
     }
   })
 }
@@ -1034,15 +996,16 @@ test "while a correction moves a trade between two hours, charts with HOURS coun
       only: [],
       () => tasks.all(
         () => tasks.map(["A", "B"], name => feed(name, [line])),
-        () => tasks.map(["one", "two"], name => ask("BARS {month("1d")} HOURS", name)),
+        () => tasks.map(["one", "two"], name => month_hours.ask_bars("1d", name)),
       ),
     )
 
-    before = "2027-01-08T14:30:00Z 100 104 100 102 300 3 ok"
-    after = "2027-01-08T14:30:00Z 100 104 100 104 300 3 ok"
+    before = "14:30 100 104 100 102 300 3 ok"
+    after = "14:30 100 104 100 104 300 3 ok"
     for reply in replies {
-      news = hours_changes("1d", cursor_in(reply))
-      expect (reply[2] == before and news == [after]) or (reply[2] == after and news == [])
+      shown = bars_in(reply)[1]
+      news = month_hours.changes("1d", cursor_in(reply))
+      expect (shown == before and news == [after]) or (shown == after and news == [])
     }
   })
 }
@@ -1055,7 +1018,7 @@ test "whatever fails as a calendar changes, no cursor is accepted under another 
     write_calendar(early)
     reply = simulate(() => {
       start([])
-      ask("BARS {month("1d")} HOURS", "during")
+      month_hours.ask_bars("1d", "during")
     })
 
     is_restored = each(false, true)
@@ -1068,15 +1031,15 @@ test "whatever fails as a calendar changes, no cursor is accepted under another 
 
     was_shown = reply.size == 4
     if was_shown or not is_restored {
-      expect ask("CHANGES {month("1d")} {cursor} HOURS") == ["ERR stale"]
+      expect month_hours.ask_changes("1d", cursor) == ["ERR stale"]
     }
 
     if was_shown {
-      news = ask("CHANGES {month("1d")} {cursor_in(reply)} HOURS")
+      news = month_hours.ask_changes("1d", cursor_in(reply))
       expect news.size == 1 and news[0].starts_with(if is_restored { "ERR stale" } else { "OK 0 " })
     }
 
-    expect listed("CHANGES {month("1d")} {cursor}") == []
+    expect month_chart.changes("1d", cursor) == []
   })
 }
 
@@ -1088,11 +1051,14 @@ test "a calendar may hold the earliest and latest times" {
       "9999-12-31,9999-12-31T00:00:00Z,9999-12-31T23:59:00Z",
     ])
     feed("A", [trade(2, "9999-12-31T23:58:59Z", 10)])
-    expect listed("BARS ACME 1w 0000-01-01T00:00:00Z 9999-12-31T23:59:59Z HOURS") == [
-      "0000-01-01T00:00:00Z - - - - 0 0 incomplete",
-      "0000-01-02T00:00:00Z - - - - 0 0 incomplete",
-      "9999-12-31T00:00:00Z 10 10 10 10 100 1 incomplete",
-    ]
+    expect Chart { from: "0000-01-01T00:00:00Z", to: "9999-12-31T23:59:59Z", has_hours: true }.bars(
+      "1w"
+    )
+      == [
+        "0000-01-01T00:00:00Z - - - - 0 0 incomplete",
+        "0000-01-02T00:00:00Z - - - - 0 0 incomplete",
+        "9999-12-31T00:00:00Z 10 10 10 10 100 1 incomplete",
+      ]
   })
 }
 
@@ -1119,7 +1085,7 @@ test "the log says when the feeds have passed the calendar's end, at most once a
     feed("A", [trade(2, "08T15:00:00", 20)])
     feed("A", [trade(3, "08T15:00:01", 21)])
     expect since.log_lines() is [line] and line.contains("2027-01-07T21:00:00Z")
-    expect listed("BARS {month("1w")} HOURS") == ["2027-01-07T14:30:00Z 10 10 10 10 100 1 ok"]
+    expect month_hours.bars("1w") == ["07T14:30 10 10 10 10 100 1 ok"]
 
     restart(arguments())
     without = checkpoint()
@@ -1144,7 +1110,7 @@ test "a bad calendar stops the server, which names the line and leaves the data 
     expect since.was_logged("--calendar: line 3")
 
     restart_with_calendar([thursday, friday, monday])
-    expect hours_changes("1m", cursor) == []
+    expect month_hours.changes("1m", cursor) == []
   })
 }
 
@@ -1177,35 +1143,27 @@ fn with_auction(scenario: fn()) {
   })
 }
 
-fn all_friday(length: Str) -> Text { "ACME {length} {at("00:00:00")} {at("09T00:00:00")}" }
-
-fn friday_bars(length: Str) -> List<Text> { bars_in(ask("BARS {all_friday(length)} HOURS")) }
-
-fn friday_changes(length: Str, cursor: Str) -> List<Text> {
-  bars_in(ask("CHANGES {all_friday(length)} {cursor} HOURS"))
-}
-
 const with_the_auction = "14:30 100 102.5 100 102.5 50200 3 ok"
 const without_the_auction = "14:30 100 102 100 102 200 2 ok"
 
 test "the closing auction counts in the day's last bar of each length, and only with HOURS" {
   with_auction(() => {
-    expect friday_bars("1d") == [with_the_auction] and friday_bars("1w") == [with_the_auction]
+    expect day_hours.bars("1d") == [with_the_auction] and day_hours.bars("1w") == [with_the_auction]
     for (length, last) in [("1m", "20:59"), ("5m", "20:55"), ("15m", "20:45"), ("1h", "20:30")] {
-      expect friday_bars(length)
+      expect day_hours.bars(length)
         == ["14:30 100 100 100 100 100 1 ok", "{last} 102 102.5 102 102.5 50100 2 ok"]
     }
 
-    after_the_bell = "BARS ACME 1m {at("21:00:00")} {at("22:00:00")}"
-    expect listed("{after_the_bell} HOURS") == []
-    expect bars_in(ask(after_the_bell)) == ["21:00 102.5 102.5 90 90 50100 2 ok"]
+    after_the_bell = Chart { from: "21:00:00", to: "22:00:00" }
+    expect Chart { ..after_the_bell, has_hours: true }.bars("1m") == []
+    expect after_the_bell.bars("1m") == ["21:00 102.5 102.5 90 90 50100 2 ok"]
   })
 }
 
 test "the allowance doesn't include its end" {
   with_auction(() => {
     feed("A", [trade(5, "21:04:59.999999", 103, "closing"), trade(6, "21:05:00", 104, "closing")])
-    expect friday_bars("1d") == ["14:30 100 103 100 103 50300 4 ok"]
+    expect day_hours.bars("1d") == ["14:30 100 103 100 103 50300 4 ok"]
   })
 }
 
@@ -1213,14 +1171,14 @@ test "a chart is told when the auction is canceled, and when a trade's kind is c
   with_auction(() => {
     cursor = cursor_now()
     feed("A", [cancel(5, "21:00:30", 3)])
-    expect friday_changes("1d", cursor) == [without_the_auction]
+    expect day_hours.changes("1d", cursor) == [without_the_auction]
 
     // This changes no plain bar, since both kinds affect prices.
     later = cursor_now()
     feed("A", [correct(6, "21:00:40", 4, 90, "closing", dated: "21:00:02")])
-    expect friday_bars("1d") == ["14:30 100 102 90 90 300 3 ok"]
-    expect friday_changes("1d", later) == ["14:30 100 102 90 90 300 3 ok"]
-    expect listed("CHANGES {all_friday("1m")} {later}") == []
+    expect day_hours.bars("1d") == ["14:30 100 102 90 90 300 3 ok"]
+    expect day_hours.changes("1d", later) == ["14:30 100 102 90 90 300 3 ok"]
+    expect day_chart.changes("1m", later) == []
   })
 }
 
@@ -1229,8 +1187,8 @@ test "another kind of trade in the allowance doesn't touch a bar with HOURS, eve
     cursor = cursor_now()
     feed("A", [trade(5, "21:00:03", 80), trade(6, "21:00:04", 70, "novel")])
     feed("A", [cancel(7, "21:00:05", 4)])
-    expect friday_bars("1d") == [with_the_auction]
-    for length in ["1m", "1h", "1d", "1w"] { expect friday_changes(length, cursor) == [] }
+    expect day_hours.bars("1d") == [with_the_auction]
+    for length in ["1m", "1h", "1d", "1w"] { expect day_hours.changes(length, cursor) == [] }
   })
 }
 
@@ -1238,7 +1196,7 @@ test "the table of kinds says whether the auction affects prices, and charts hea
   with_server(kinds: "{kinds_csv}closing,volume\n", () => {
     restart_with_calendar([friday, monday], allowance: "5m")
     send_auction_day()
-    expect friday_bars("1d") == ["14:30 100 102 100 102 50200 3 ok"]
+    expect day_hours.bars("1d") == ["14:30 100 102 100 102 50200 3 ok"]
 
     cursor = cursor_now()
     (new_kinds, expected) = each(
@@ -1248,7 +1206,7 @@ test "the table of kinds says whether the auction affects prices, and charts hea
     write_file("kinds.csv", new_kinds)
     restart()
     expect becomes_true(10s, () => ask("STATUS").has("recounting false"))
-    expect friday_changes("1d", cursor) == [expected]
+    expect day_hours.changes("1d", cursor) == [expected]
   })
 }
 
@@ -1256,25 +1214,25 @@ test "a new allowance applies at once, and makes earlier cursors stale only with
   with_server(kinds: auction_kinds, () => {
     restart_with_calendar([friday, monday])
     send_auction_day()
-    expect friday_bars("1d") == [without_the_auction]
+    expect day_hours.bars("1d") == [without_the_auction]
     cursor = cursor_now()
-    plain = listed("BARS {all_friday("1m")}")
+    plain = day_chart.bars("1m")
     restart_with_calendar([friday, monday], allowance: "0s")
-    expect friday_changes("1d", cursor) == []
+    expect day_hours.changes("1d", cursor) == []
 
     restart_with_calendar([friday, monday], allowance: "5m")
-    reply = ask("BARS {all_friday("1d")} HOURS")
+    reply = day_hours.ask_bars("1d")
     expect bars_in(reply) == [with_the_auction]
-    expect ask("CHANGES {all_friday("1d")} {cursor} HOURS") == ["ERR stale"]
-    expect listed("CHANGES {all_friday("1m")} {cursor}") == []
-    expect listed("BARS {all_friday("1m")}") == plain
+    expect day_hours.ask_changes("1d", cursor) == ["ERR stale"]
+    expect day_chart.changes("1m", cursor) == []
+    expect day_chart.bars("1m") == plain
 
     restart_with_calendar([friday, monday], allowance: "300s")
-    expect friday_changes("1d", cursor_in(reply)) == []
+    expect day_hours.changes("1d", cursor_in(reply)) == []
 
     restart_with_calendar([friday, monday])
-    expect friday_bars("1d") == [without_the_auction]
-    expect ask("CHANGES {all_friday("1d")} {cursor_in(reply)} HOURS") == ["ERR stale"]
+    expect day_hours.bars("1d") == [without_the_auction]
+    expect day_hours.ask_changes("1d", cursor_in(reply)) == ["ERR stale"]
   })
 }
 
@@ -1286,24 +1244,24 @@ const hours_cursor = "fe0350f6b170-3"
 test "an allowance applies to an earlier build's trades from the first reply" {
   with_old_data(format_3, auction_kinds, () => {
     restart_with_calendar([friday, monday], allowance: "5m")
-    expect friday_bars("1d") == [with_the_auction]
-    expect ask("CHANGES {all_friday("1d")} {hours_cursor} HOURS") == ["ERR stale"]
+    expect day_hours.bars("1d") == [with_the_auction]
+    expect day_hours.ask_changes("1d", hours_cursor) == ["ERR stale"]
 
     cursor = cursor_now()
     feed("A", [cancel(5, "21:00:30", 3)])
-    expect friday_changes("1d", cursor) == [without_the_auction]
+    expect day_hours.changes("1d", cursor) == [without_the_auction]
   })
 }
 
 test "without an allowance an earlier build's cursor works, and later trades await one too" {
   with_old_data(format_3, auction_kinds, () => {
     restart_with_calendar([friday, monday])
-    expect friday_changes("1d", hours_cursor) == []
+    expect day_hours.changes("1d", hours_cursor) == []
     expect ask("STATUS").has("recounting false")
     feed("A", [cancel(5, "21:00:30", 3), trade(6, "21:00:31", 103, "closing")])
 
     restart_with_calendar([friday, monday], allowance: "5m")
-    expect friday_bars("1d") == ["14:30 100 103 100 103 300 3 ok"]
+    expect day_hours.bars("1d") == ["14:30 100 103 100 103 300 3 ok"]
   })
 }
 
@@ -1313,13 +1271,13 @@ test "whatever fails as an earlier build's auction is copied, it counts once" {
     restart_with_calendar([friday, monday])
     reply = simulate(() => {
       restart_with_calendar([friday, monday], allowance: "5m")
-      ask("BARS {all_friday("1d")} HOURS", "during")
+      day_hours.ask_bars("1d", "during")
     })
 
     if reply.size == 2 { expect bars_in(reply) == [with_the_auction] }
     power_loss()
     restart_with_calendar([friday, monday], allowance: "5m")
-    expect friday_bars("1d") == [with_the_auction]
+    expect day_hours.bars("1d") == [with_the_auction]
   })
 }
 
@@ -1327,7 +1285,7 @@ test "the allowance has no effect without a calendar" {
   with_server(() => {
     cursor = cursor_now()
     restart(arguments() + ["--closing-auction=5m"])
-    expect ask("CHANGES {all_friday("1d")} {cursor} HOURS") == ["ERR calendar"]
+    expect day_hours.ask_changes("1d", cursor) == ["ERR calendar"]
   })
 }
 
@@ -1347,10 +1305,10 @@ test "a lunch break has no allowance, and the next row's open ends one" {
       trade(3, "21:02:00", 12, "closing"),
       trade(4, "22:03:00", 13, "closing"),
     ])
-    expect friday_bars("1m")
+    expect day_hours.bars("1m")
       == ["20:59 11 11 11 11 100 1 ok", "21:02 12 12 12 12 100 1 ok", "21:59 13 13 13 13 100 1 ok"]
-    expect friday_bars("1d") == ["14:30 11 11 11 11 100 1 ok", "21:02 12 13 12 13 200 2 ok"]
-    expect friday_bars("1w") == ["14:30 11 13 11 13 300 3 ok"]
+    expect day_hours.bars("1d") == ["14:30 11 11 11 11 100 1 ok", "21:02 12 13 12 13 200 2 ok"]
+    expect day_hours.bars("1w") == ["14:30 11 13 11 13 300 3 ok"]
   })
 }
 
@@ -1358,13 +1316,13 @@ test "a gap that reaches only the allowance marks the day's last bars, until it'
   with_auction(() => {
     cursor = cursor_now()
     feed("A", [heartbeat(5, "21:05:59"), heartbeat(7, "21:06:00"), heartbeat(9, "21:30:00")])
-    expect friday_changes("1m", cursor) == ["20:59 102 102.5 102 102.5 50100 2 incomplete"]
-    expect friday_changes("1w", cursor) == ["14:30 100 102.5 100 102.5 50200 3 incomplete"]
+    expect day_hours.changes("1m", cursor) == ["20:59 102 102.5 102 102.5 50100 2 incomplete"]
+    expect day_hours.changes("1w", cursor) == ["14:30 100 102.5 100 102.5 50200 3 incomplete"]
 
     // The gap that's left reaches back to 21:05, where the allowance has ended.
     later = cursor_now()
     feed("B", [trade(6, "21:05:59", 103, "closing", dated: "21:04:59")])
-    expect friday_changes("1d", later) == ["14:30 100 103 100 103 50300 4 ok"]
+    expect day_hours.changes("1d", later) == ["14:30 100 103 100 103 50300 4 ok"]
   })
 }
 
@@ -1375,13 +1333,13 @@ test "while a correction moves the auction into trading hours, charts count it o
       only: [],
       () => tasks.all(
         () => tasks.map(["A", "B"], name => feed(name, [line])),
-        () => tasks.map(["one", "two"], name => ask("BARS {all_friday("1d")} HOURS", name)),
+        () => tasks.map(["one", "two"], name => day_hours.ask_bars("1d", name)),
       ),
     )
 
     after = "14:30 100 102.5 100 102 50200 3 ok"
     for reply in replies {
-      news = friday_changes("1d", cursor_in(reply))
+      news = day_hours.changes("1d", cursor_in(reply))
       expect (bars_in(reply) == [with_the_auction] and news == [after])
         or (bars_in(reply) == [after] and news == [])
     }
@@ -1393,7 +1351,7 @@ test "an allowance may run past the latest time" {
     restart_with_calendar(["9999-12-31,9999-12-31T00:00:00Z,9999-12-31T23:59:00Z"], allowance: "1h")
     last = "9999-12-31T23:59:59.999999Z"
     feed("A", [trade(1, last, 10, "closing")])
-    expect listed("BARS ACME 1d 9999-12-31T00:00:00Z {last} HOURS")
+    expect Chart { from: "9999-12-31T00:00:00Z", to: last, has_hours: true }.bars("1d")
       == ["9999-12-31T00:00:00Z 10 10 10 10 100 1 ok"]
   })
 }
@@ -1438,25 +1396,24 @@ test "a corrected trade's bar is incomplete while its cancellation may be in a g
   )
   with_lost_amendment(() => {
     feed("A", [correct(4, "14:31:05", 1, 12), trade(5, "14:31:10", 20, symbol: "BETA")])
-    expect chart("1m").last() == "14:31 12 12 12 12 100 1 incomplete"
-    expect bars_in(ask("BARS {window("1m").replace("ACME", "BETA")}")).last()
-      == "14:31 20 20 20 20 100 1 ok"
+    expect chart.bars("1m").last() == "14:31 12 12 12 12 100 1 incomplete"
+    expect Chart { ..chart, symbol: "BETA" }.bars("1m").last() == "14:31 20 20 20 20 100 1 ok"
 
     cursor = cursor_now()
     feed("B", [lost])
-    expect changes("1m", cursor) == ["14:29 - - - - 0 0 ok", "14:30 - - - - 0 0 ok", repaired]
+    expect chart.changes("1m", cursor) == ["14:29 - - - - 0 0 ok", "14:30 - - - - 0 0 ok", repaired]
   })
 }
 
 test "a corrected trade's bar is incomplete while a link of its chain is missing" {
   with_lost_amendment(() => {
     feed("A", [correct(4, "14:31:05", 2, 12), cancel(5, "14:31:30", 1)])
-    expect chart("1m").last() == "14:31 12 12 12 12 100 1 incomplete"
+    expect chart.bars("1m").last() == "14:31 12 12 12 12 100 1 incomplete"
     restart()
-    expect bars_in(ask("BARS {window("1m")}")).last() == "14:31 12 12 12 12 100 1 incomplete"
+    expect chart.bars("1m").last() == "14:31 12 12 12 12 100 1 incomplete"
 
     feed("B", [correct(2, "14:30:20", 1, 11)])
-    expect bars_in(ask("BARS {window("1m")}")) == []
+    expect chart.bars("1m") == []
   })
 }
 
@@ -1468,8 +1425,8 @@ test "a trade that's corrected again and again takes its mark along, with or wit
     for mark in ["incomplete", "ok"] {
       if mark == "ok" { feed("B", [heartbeat(2, "14:34:20")]) }
       for (length, begins) in [("1m", "14:36"), ("5m", "14:35")] {
-        expect chart(length).last() == "{begins} 13 13 13 13 100 1 {mark}"
-        expect friday_bars(length).last() == "{begins} 13 13 13 13 100 1 {mark}"
+        expect chart.bars(length).last() == "{begins} 13 13 13 13 100 1 {mark}"
+        expect day_hours.bars(length).last() == "{begins} 13 13 13 13 100 1 {mark}"
       }
     }
   })
@@ -1487,7 +1444,7 @@ test "one message ends any number of doubts, in steps that carry on after a powe
     bar = "14:31 12 12 12 12 250000 2500"
     set_disk_fault(:slow(500ms))
     feed("B", [heartbeat(count + 1, "14:30:20")], pause: 700ms)
-    expect chart("1m") == ["{bar} incomplete"]
+    expect chart.bars("1m") == ["{bar} incomplete"]
     cursor = cursor_now()
 
     if each(false, true) {
@@ -1496,7 +1453,7 @@ test "one message ends any number of doubts, in steps that carry on after a powe
     }
 
     wait(5s)
-    expect changes("1m", cursor) == ["{bar} ok"]
+    expect chart.changes("1m", cursor) == ["{bar} ok"]
   })
 }
 
