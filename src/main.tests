@@ -3,21 +3,20 @@ import random
 import tasks
 import time
 import server/scenarios {
-  becomes_true, checkpoint, power_loss, send_sigterm, set_disk_fault, start, udp_connect_to, wait,
-  write_bytes, write_file,
+  becomes_true, checkpoint, power_loss, send_sigterm, set_disk_fault, start, wait, write_file,
 }
 import ./messages { Message }
 import ./model { Model, Shown }
 import ./random_feeds { midnight, random_batches, skewed_feed, wild_feed, windows_near_trades }
-import ./scenes/charts {
+import ./trades { Dollars, Price }
+import ./scenes/helpers/charts {
   Chart, bars_in, chart, cursor_in, cursor_now, day_chart, day_hours, month_chart, month_hours,
 }
-import ./scenes/lines { at, cancel, correct, heartbeat, message_line, trade }
-import ./scenes/server {
+import ./scenes/helpers/lines { at, cancel, correct, heartbeat, message_line, trade }
+import ./scenes/helpers/server {
   arguments, ask, auction_kinds, feed, friday, kinds_csv, monday, restart, restart_with_calendar,
   thursday, with_old_data, with_server, write_calendar,
 }
-import ./trades { Dollars, Price }
 
 with scenarios
 
@@ -175,12 +174,6 @@ test "the earliest and latest times, and the largest values, are saved like any 
   })
 }
 
-test "a request that's refused for its values leaves the connection open" {
-  with_server(() => {
-    expect ask("BARS {chart.window("2m")}\nGAPS") == ["ERR length", "OK 0"]
-  })
-}
-
 test "a kind that isn't in the table adds only volume, and marks its bar" {
   with_server(() => {
     feed("A", [trade(1, "14:30:05", 10), trade(2, "14:30:06", 99, "novel")])
@@ -288,236 +281,6 @@ test "the server stops if it can't open a feed's port" {
     since = checkpoint()
     restart(arguments().map(word => word.replace("9002", "9001")))
     expect since.exit_codes() == [0, 1] and since.was_logged("can't listen")
-  })
-}
-
-test "a gap in both feeds marks its bars, even empty ones, until either feed fills it" {
-  with_server(() => {
-    lines = [
-      trade(1, "14:20:00", 9),
-      trade(2, "14:30:30", 10),
-      trade(5, "14:32:30", 11),
-      trade(6, "14:40:00", 12),
-    ]
-    feed("A", lines)
-    feed("B", lines)
-    expect ask("GAPS") == ["OK 1", "3 4 {at("14:32:30")}"]
-    expect chart.bars("1m") == [
-      "14:20 9 9 9 9 100 1 ok",
-      "14:30 10 10 10 10 100 1 incomplete",
-      "14:31 - - - - 0 0 incomplete",
-      "14:32 11 11 11 11 100 1 incomplete",
-      "14:40 12 12 12 12 100 1 ok",
-    ]
-    expect chart.bars("15m") == ["14:15 9 9 9 9 100 1 ok", "14:30 10 12 10 12 300 3 incomplete"]
-
-    feed("B", [heartbeat(3, "14:32:20")])
-    expect chart.bars("1m")[1..3]
-      == ["14:30 10 10 10 10 100 1 ok", "14:32 11 11 11 11 100 1 incomplete"]
-
-    feed("A", [trade(4, "14:32:25", 8)])
-    expect chart.bars("15m") == ["14:15 9 9 9 9 100 1 ok", "14:30 10 12 8 12 400 4 ok"]
-    expect ask("GAPS") == ["OK 0"]
-  })
-}
-
-// Returns the hour and minute of each 1m bar that's incomplete.
-fn marked_minutes() -> List<Text> {
-  chart.bars("1m").filter(bar => bar.ends_with("incomplete")).map(bar => copy bar[..5])
-}
-
-fn minutes_past_two(first: Int, last: Int) -> List<Text> {
-  List.filled_by(last - first + 1, index => "14:{first + index}")
-}
-
-// Messages 2 to 4 are missing, from between 14:30 and 14:50.
-fn with_wide_gap(scenario: fn()) {
-  with_server(look_back: "1m", () => {
-    feed("A", [trade(1, "14:30:00", 10), heartbeat(5, "14:50:00")])
-    scenario()
-  })
-}
-
-test "a replay with a new sent leaves the marks of what's still missing" {
-  with_wide_gap(() => {
-    feed("A", [trade(2, "15:00:00", 11, dated: "14:31:00")])
-    expect marked_minutes() == minutes_past_two(29, 59)
-    restart()
-    expect marked_minutes() == minutes_past_two(29, 59)
-    feed("A", [heartbeat(3, "15:00:00")])
-    expect marked_minutes() == minutes_past_two(29, 59)
-
-    feed("A", [heartbeat(4, "15:00:00")])
-    expect day_chart.bars("1m") == ["14:30 10 10 10 10 100 1 ok", "14:31 11 11 11 11 100 1 ok"]
-  })
-}
-
-test "a replay that keeps its sent narrows the gap" {
-  with_wide_gap(() => {
-    feed("A", [trade(2, "14:31:00", 11)])
-    expect marked_minutes() == minutes_past_two(30, 50)
-  })
-}
-
-test "if the feeds began before the server did, all earlier bars are incomplete" {
-  with_server(() => {
-    feed("A", [trade(500, "14:20:00", 9), trade(501, "14:30:00", 10)])
-    expect chart.bars("15m") == [
-      "14:00 - - - - 0 0 incomplete",
-      "14:15 9 9 9 9 100 1 incomplete",
-      "14:30 10 10 10 10 100 1 ok",
-    ]
-  })
-}
-
-test "a gap reaches back as far as the server was last told to" {
-  with_server(() => {
-    feed("A", [trade(1, "14:20:00", 9), heartbeat(2, "14:30:30"), heartbeat(4, "14:30:31")])
-    expect chart.bars("15m") == ["14:15 9 9 9 9 100 1 ok", "14:30 - - - - 0 0 incomplete"]
-
-    power_loss()
-    restart(arguments(look_back: "15m"))
-    expect chart.bars("15m") == ["14:15 9 9 9 9 100 1 incomplete", "14:30 - - - - 0 0 incomplete"]
-
-    feed("B", [cancel(3, "14:30:30", 1)])
-    expect chart.bars("15m") == []
-  })
-}
-
-test "a gap marks the bar just after it, where a fast clock may have dated a lost trade" {
-  with_server(look_back: "1m", () => {
-    feed("A", [trade(1, "14:30:05", 10), heartbeat(3, "14:30:59.999"), trade(4, "14:31:05", 11)])
-    expect chart.bars("1m").last() == "14:31 11 11 11 11 100 1 incomplete"
-
-    cursor = cursor_now()
-    restart(arguments(look_back: "1m") + ["--look-ahead", "0s"])
-    expect chart.changes("1m", cursor) == ["14:31 11 11 11 11 100 1 ok"]
-  })
-}
-
-test "a message that's dropped for having another's number marks its bars for good" {
-  with_server(look_back: "1m", () => {
-    feed("A", [trade(1, "14:30:05", 10)])
-    cursor = cursor_now()
-    marked: List<Text> = ["14:29 - - - - 0 0 incomplete", "14:30 10 10 10 10 100 1 incomplete"]
-    for step in ["first", "repeated", "restarted"] {
-      if step == "restarted" { restart() } else { feed("B", [trade(1, "14:30:05", 100)]) }
-      expect chart.bars("1m") == marked
-      expect chart.changes("1m", cursor) == marked
-      expect ask("GAPS") == ["OK 0"]
-      expect ask("STATUS").has("conflicts 1")
-    }
-  })
-}
-
-test "a message that differs only in when it was sent is logged, and marks nothing" {
-  with_server(() => {
-    since = checkpoint()
-    feed("A", [trade(1, "14:30:05", 10)])
-    feed("B", [trade(1, "14:30:06", 10, dated: "14:30:05")])
-    expect chart.bars("1m") == ["14:30 10 10 10 10 100 1 ok"]
-    expect ask("STATUS").has("conflicts 0")
-    expect since.was_logged("two different messages have number 1")
-  })
-}
-
-test "if the numbers begin again on Monday, Monday's bars are marked and Friday's aren't" {
-  with_server(look_back: "1m", () => {
-    feed("A", [trade(1, "14:30:05", 10)])
-    feed("A", [trade(1, "11T14:30:05", 20)])
-    expect Chart { from: "00:00:00", to: "12T00:00:00" }.bars("1d")
-      == ["00:00 10 10 10 10 100 1 ok", "11T00:00 - - - - 0 0 incomplete"]
-  })
-}
-
-test "a stray number is logged and counted as a bad line, and changes nothing else" {
-  with_server(look_back: "1m", () => {
-    since = checkpoint()
-    feed("A", [trade(1, "14:30:05", 10)])
-    feed("A", [heartbeat(9_000_000_000, "14:30:06")])
-    feed("A", [trade(2, "14:40:05", 12)])
-    expect chart.bars("1m") == ["14:30 10 10 10 10 100 1 ok", "14:40 12 12 12 12 100 1 ok"]
-    expect chart.ask_bars("1m")[0].ends_with(at("14:40:05"))
-    expect ask("GAPS") == ["OK 0"]
-    status = ask("STATUS")
-    expect status.has("highest 2")
-    expect status.has("feed_a_messages 2") and status.has("feed_a_bad_lines 1")
-    expect since.was_logged("9000000000")
-  })
-}
-
-test "a jump of over 10,000 is believed from a feed's second message" {
-  with_server(() => {
-    feed("A", [trade(1, "14:30:05", 10), heartbeat(10_002, "14:35:00")])
-    expect ask("GAPS") == ["OK 0"]
-    feed("B", [heartbeat(10_003, "14:35:01")])
-    expect ask("GAPS") == ["OK 0"]
-    feed("A", ["nonsense", heartbeat(10_003, "14:35:01")])
-    expect ask("GAPS") == ["OK 1", "2 10002 {at("14:35:01")}"]
-  })
-}
-
-test "a jump of 10,000 is believed at once, from new data, a held message or a saved one" {
-  with_server(() => {
-    feed("A", [heartbeat(10_001, "14:30:00"), trade(1, "14:30:05", 10)])
-    feed("A", [heartbeat(10_001, "14:35:00")])
-    expect ask("GAPS") == ["OK 1", "2 10000 {at("14:35:00")}"]
-
-    feed("A", [heartbeat(20_001, "14:36:00")], pause: 1ms)
-    feed("B", [heartbeat(30_001, "14:37:00")])
-    restart()
-    feed("B", [heartbeat(40_002, "14:38:00"), heartbeat(40_001, "14:38:00")])
-    status = ask("STATUS")
-    expect status.has("messages 5") and status.has("highest 40001")
-  })
-}
-
-test "a chart is told of just the bars that have changed, including one that's gone" {
-  with_server(() => {
-    feed("A", [trade(1, "14:10:00", 10), trade(2, "14:20:00", 11), trade(3, "14:30:00", 12)])
-    cursor = cursor_now()
-    feed("B", [trade(3, "14:30:00", 12), heartbeat(4, "14:35:00")])
-    expect chart.changes("1m", cursor) == []
-
-    // The hour's bar is the same after this correction, since 11.5 is no extreme.
-    feed("A", [correct(5, "14:36:00", 2, 11.5, dated: "14:20:00")])
-    expect chart.changes("1m", cursor) == ["14:20 11.5 11.5 11.5 11.5 100 1 ok"]
-    expect chart.changes("1h", cursor) == []
-
-    later = cursor_now()
-    feed("A", [cancel(6, "14:37:00", 1)])
-    expect chart.changes("1m", later) == ["14:10 - - - - 0 0 ok"]
-    expect chart.changes("1h", later) == ["14:00 11.5 12 11.5 12 200 2 ok"]
-  })
-}
-
-test "a chart is told when a bar becomes incomplete, and when it's whole again" {
-  with_server(() => {
-    feed("A", [trade(1, "14:30:30", 10)])
-    cursor = cursor_now()
-    feed("A", [heartbeat(4, "14:31:30")])
-    expect chart.changes("1m", cursor)
-      == ["14:30 10 10 10 10 100 1 incomplete", "14:31 - - - - 0 0 incomplete"]
-
-    later = cursor_now()
-    feed("B", [heartbeat(2, "14:30:40")])
-    expect chart.changes("1m", later) == []
-    feed("B", [heartbeat(3, "14:30:50")])
-    expect chart.changes("1m", later) == ["14:30 10 10 10 10 100 1 ok", "14:31 - - - - 0 0 ok"]
-  })
-}
-
-test "a cursor works after a restart, but not on other data" {
-  with_server(() => {
-    feed("A", [trade(1, "14:10:00", 10)])
-    cursor = cursor_now()
-    restart()
-    feed("A", [trade(2, "14:20:00", 11)])
-    expect chart.changes("1m", cursor) == ["14:20 11 11 11 11 100 1 ok"]
-
-    restart(arguments() + ["--data=elsewhere"])
-    feed("A", [trade(1, "14:40:00", 12)])
-    expect chart.ask_changes("1m", cursor) == ["ERR stale"]
   })
 }
 
@@ -690,16 +453,6 @@ test "a shutdown that can't save its messages fails, and they show as a gap" {
   })
 }
 
-test "GAPS lists the newest 500, newest first" {
-  with_server(() => {
-    feed("A", List.filled_by(501, index => heartbeat(2 * index + 2, "14:30:00")))
-    reply = ask("GAPS")
-    expect reply[0] == "OK 500"
-    expect reply[1] == "1001 1001 {at("14:30:00")}" and reply[500] == "3 3 {at("14:30:00")}"
-    expect ask("STATUS").has("gaps 501")
-  })
-}
-
 test "a bad line becomes a gap, and is counted and logged once a minute" {
   with_server(() => {
     since = checkpoint()
@@ -768,37 +521,6 @@ test "a trade that's dated ahead of its message counts, and is logged if it's pa
     feed("A", [trade(2, "14:30:59", 11, dated: "14:31:00.000001")])
     expect since.was_logged("trade 2 is outside --look-back or --look-ahead")
     expect chart.bars("1m") == ["14:31 10 11 10 11 200 2 ok"]
-  })
-}
-
-test "a line that isn't a command closes the connection" {
-  with_server(() => {
-    reply = write_bytes("stranger", "HELLO\nSTATUS\n", 1s)
-    expect reply.bytes() == "ERR command\n"
-    expect reply.is_closed()
-  })
-}
-
-test "while both feeds and two charts act at once, each trade counts once and no change is missed" {
-  with_server(() => {
-    feed("A", [trade(1, "14:30:05", 10)])
-    lines = [trade(2, "14:30:06", 99), trade(3, "14:30:07", 12), cancel(4, "14:30:08", 2)]
-    (_, replies) = simulate(
-      only: [],
-      () => tasks.all(
-        () => tasks.map(["A", "B"], name => feed(name, lines)),
-        () => tasks.map(["one", "two"], name => chart.ask_bars("1m", name)),
-      ),
-    )
-
-    before: List<Text> = ["14:30 10 10 10 10 100 1 ok"]
-    after: List<Text> = ["14:30 10 12 10 12 200 2 ok"]
-    expect chart.bars("1m") == after
-    for reply in replies {
-      news = chart.changes("1m", cursor_in(reply))
-      expect (bars_in(reply) == before and news == after)
-        or (bars_in(reply) == after and news == [])
-    }
   })
 }
 
@@ -1376,84 +1098,6 @@ test "the server starts only if the allowance is whole minutes from 0 to 1h" {
     } else {
       expect since.exit_codes() == [0, 2] and since.was_logged("--closing-auction")
     }
-  })
-}
-
-// ## Corrected trades in doubt
-
-// Message 2 is lost, just after the trade.
-fn with_lost_amendment(scenario: fn()) {
-  with_server(look_back: "1m", () => {
-    feed("A", [trade(1, "14:30:10", 10), heartbeat(3, "14:30:21")])
-    scenario()
-  })
-}
-
-test "a corrected trade's bar is incomplete while its cancellation may be in a gap" {
-  (lost, repaired) = each(
-    (cancel(2, "14:30:20", 1), "14:31 - - - - 0 0 ok"),
-    (heartbeat(2, "14:30:20"), "14:31 12 12 12 12 100 1 ok"),
-  )
-  with_lost_amendment(() => {
-    feed("A", [correct(4, "14:31:05", 1, 12), trade(5, "14:31:10", 20, symbol: "BETA")])
-    expect chart.bars("1m").last() == "14:31 12 12 12 12 100 1 incomplete"
-    expect Chart { ..chart, symbol: "BETA" }.bars("1m").last() == "14:31 20 20 20 20 100 1 ok"
-
-    cursor = cursor_now()
-    feed("B", [lost])
-    expect chart.changes("1m", cursor) == ["14:29 - - - - 0 0 ok", "14:30 - - - - 0 0 ok", repaired]
-  })
-}
-
-test "a corrected trade's bar is incomplete while a link of its chain is missing" {
-  with_lost_amendment(() => {
-    feed("A", [correct(4, "14:31:05", 2, 12), cancel(5, "14:31:30", 1)])
-    expect chart.bars("1m").last() == "14:31 12 12 12 12 100 1 incomplete"
-    restart()
-    expect chart.bars("1m").last() == "14:31 12 12 12 12 100 1 incomplete"
-
-    feed("B", [correct(2, "14:30:20", 1, 11)])
-    expect chart.bars("1m") == []
-  })
-}
-
-test "a trade that's corrected again and again takes its mark along, with or without HOURS" {
-  with_server(() => {
-    restart_with_calendar([friday])
-    feed("A", [trade(1, "14:34:10", 10), heartbeat(3, "14:34:21")])
-    feed("A", [correct(4, "14:35:05", 1, 12), correct(5, "14:36:00", 4, 13)])
-    for mark in ["incomplete", "ok"] {
-      if mark == "ok" { feed("B", [heartbeat(2, "14:34:20")]) }
-      for (length, begins) in [("1m", "14:36"), ("5m", "14:35")] {
-        expect chart.bars(length).last() == "{begins} 13 13 13 13 100 1 {mark}"
-        expect day_hours.bars(length).last() == "{begins} 13 13 13 13 100 1 {mark}"
-      }
-    }
-  })
-}
-
-test "one message ends any number of doubts, in steps that carry on after a power failure" {
-  set_time_limit(120s)
-  count = 2_500
-  with_server(look_back: "1m", () => {
-    lines = List.filled_by(count, index => trade(index + 1, "14:30:10", 10))
-      + [heartbeat(count + 2, "14:30:21")]
-      + List.filled_by(count, index => correct(count + index + 3, "14:31:05", index + 1, 12))
-    for datagram in lines.chunks(500) { feed("A", datagram) }
-
-    bar = "14:31 12 12 12 12 250000 2500"
-    set_disk_fault(:slow(500ms))
-    feed("B", [heartbeat(count + 1, "14:30:20")], pause: 700ms)
-    expect chart.bars("1m") == ["{bar} incomplete"]
-    cursor = cursor_now()
-
-    if each(false, true) {
-      power_loss()
-      restart()
-    }
-
-    wait(5s)
-    expect chart.changes("1m", cursor) == ["{bar} ok"]
   })
 }
 

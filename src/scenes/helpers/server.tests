@@ -1,6 +1,6 @@
 // Starts the real main on a simulated network, disk and clock, and talks to it.
 import server/scenarios { close, start, udp_connect_to, write_bytes, write_file }
-import ../main
+import ../../main
 
 pub const kinds_csv = "kind,affects\nregular,prices\nodd_lot,volume\n"
 pub const auction_kinds = "{kinds_csv}closing,prices\n"

@@ -1,8 +1,8 @@
 // Writes the feeds' messages. Unless it says otherwise, a trade is 100 regular shares of ACME, and
 // is dated when its message is sent.
 import time
-import ../messages { Message }
-import ../trades { Dollars, Trade }
+import ../../messages { Message }
+import ../../trades { Dollars, Trade }
 
 // Most scenes happen on Friday, 2027-01-08, and give just a time of day, such as "14:30:00".
 // Another day of that month is written as in "11T14:30:00", and any other time in full.

@@ -1,0 +1,83 @@
+// Corrected trades that are in doubt, while a number before their last correction is missing.
+import server/scenarios { power_loss, set_disk_fault, wait }
+import ./helpers/charts { Chart, chart, cursor_now, day_hours }
+import ./helpers/lines { cancel, correct, heartbeat, trade }
+import ./helpers/server { feed, friday, restart, restart_with_calendar, with_server }
+
+with scenarios
+
+// Message 2 is lost, just after the trade.
+fn with_lost_amendment(scenario: fn()) {
+  with_server(look_back: "1m", () => {
+    feed("A", [trade(1, "14:30:10", 10), heartbeat(3, "14:30:21")])
+    scenario()
+  })
+}
+
+test "a corrected trade's bar is incomplete while its cancellation may be in a gap" {
+  (lost, repaired) = each(
+    (cancel(2, "14:30:20", 1), "14:31 - - - - 0 0 ok"),
+    (heartbeat(2, "14:30:20"), "14:31 12 12 12 12 100 1 ok"),
+  )
+  with_lost_amendment(() => {
+    feed("A", [correct(4, "14:31:05", 1, 12), trade(5, "14:31:10", 20, symbol: "BETA")])
+    expect chart.bars("1m").last() == "14:31 12 12 12 12 100 1 incomplete"
+    expect Chart { ..chart, symbol: "BETA" }.bars("1m").last() == "14:31 20 20 20 20 100 1 ok"
+
+    cursor = cursor_now()
+    feed("B", [lost])
+    expect chart.changes("1m", cursor) == ["14:29 - - - - 0 0 ok", "14:30 - - - - 0 0 ok", repaired]
+  })
+}
+
+test "a corrected trade's bar is incomplete while a link of its chain is missing" {
+  with_lost_amendment(() => {
+    feed("A", [correct(4, "14:31:05", 2, 12), cancel(5, "14:31:30", 1)])
+    expect chart.bars("1m").last() == "14:31 12 12 12 12 100 1 incomplete"
+    restart()
+    expect chart.bars("1m").last() == "14:31 12 12 12 12 100 1 incomplete"
+
+    feed("B", [correct(2, "14:30:20", 1, 11)])
+    expect chart.bars("1m") == []
+  })
+}
+
+test "a trade that's corrected again and again takes its mark along, with or without HOURS" {
+  with_server(() => {
+    restart_with_calendar([friday])
+    feed("A", [trade(1, "14:34:10", 10), heartbeat(3, "14:34:21")])
+    feed("A", [correct(4, "14:35:05", 1, 12), correct(5, "14:36:00", 4, 13)])
+    for mark in ["incomplete", "ok"] {
+      if mark == "ok" { feed("B", [heartbeat(2, "14:34:20")]) }
+      for (length, begins) in [("1m", "14:36"), ("5m", "14:35")] {
+        expect chart.bars(length).last() == "{begins} 13 13 13 13 100 1 {mark}"
+        expect day_hours.bars(length).last() == "{begins} 13 13 13 13 100 1 {mark}"
+      }
+    }
+  })
+}
+
+test "one message ends any number of doubts, in steps that carry on after a power failure" {
+  set_time_limit(120s)
+  count = 2_500
+  with_server(look_back: "1m", () => {
+    lines = List.filled_by(count, index => trade(index + 1, "14:30:10", 10))
+      + [heartbeat(count + 2, "14:30:21")]
+      + List.filled_by(count, index => correct(count + index + 3, "14:31:05", index + 1, 12))
+    for datagram in lines.chunks(500) { feed("A", datagram) }
+
+    bar = "14:31 12 12 12 12 250000 2500"
+    set_disk_fault(:slow(500ms))
+    feed("B", [heartbeat(count + 1, "14:30:20")], pause: 700ms)
+    expect chart.bars("1m") == ["{bar} incomplete"]
+    cursor = cursor_now()
+
+    if each(false, true) {
+      power_loss()
+      restart()
+    }
+
+    wait(5s)
+    expect chart.changes("1m", cursor) == ["{bar} ok"]
+  })
+}
