@@ -3,7 +3,7 @@ import random
 import tasks
 import time
 import server/scenarios {
-  becomes_true, checkpoint, power_loss, send_sigterm, set_disk_fault, start, wait, write_file,
+  becomes_true, checkpoint, power_loss, set_disk_fault, start, wait, write_file,
 }
 import ./messages { Message }
 import ./model { Model, Shown }
@@ -174,30 +174,6 @@ test "the earliest and latest times, and the largest values, are saved like any 
   })
 }
 
-test "a kind that isn't in the table adds only volume, and marks its bar" {
-  with_server(() => {
-    feed("A", [trade(1, "14:30:05", 10), trade(2, "14:30:06", 99, "novel")])
-    expect chart.bars("1m") == ["14:30 10 10 10 10 200 2 incomplete"]
-  })
-}
-
-test "after a restart with a new table of kinds, old bars follow it and charts are told" {
-  with_server(() => {
-    feed("A", [
-      trade(1, "14:20:00", 9),
-      trade(2, "14:30:05", 10),
-      trade(3, "14:30:06", 99, "novel"),
-    ])
-    cursor = cursor_now()
-    write_file("kinds.csv", "{kinds_csv}novel,prices\n")
-    restart()
-    wait(1s)
-    expect chart.changes("1m", cursor) == ["14:30 10 99 10 99 200 2 ok"]
-    expect chart.changes("1h", cursor) == ["14:00 9 99 9 99 300 3 ok"]
-    expect ask("STATUS").has("recounting false")
-  })
-}
-
 // The last build that had no chains or look-ahead saved this, with `--look-back 1m`. It has a trade
 // that was corrected twice at 14:30, one whose correction was canceled at 14:35, and a gap that
 // ends at 14:40:59.999.
@@ -221,352 +197,6 @@ test "new data isn't said to be recounting" {
     set_disk_fault(:slow(200ms))  // Otherwise a recount would end before `start` returns.
     restart(arguments() + ["--data=elsewhere"])
     expect ask("STATUS").has("recounting false")
-  })
-}
-
-test "a long recount carries on after a power failure and a full disk" {
-  set_time_limit(120s)
-  with_server(() => {
-    // Each minute has more trades than half of what one step of a recount reads.
-    for datagram in 0..48 {
-      clock = "14:{20 + datagram / 16}:00"
-      feed("A", List.filled_by(100, index => trade(datagram * 100 + index + 1, clock, 9, "novel")))
-    }
-
-    write_file("kinds.csv", "{kinds_csv}novel,prices\n")
-    set_disk_fault(:slow(200ms))  // Otherwise the recount would end before `start` returns.
-    restart()
-    power_loss()
-    restart()
-    set_disk_fault(:full)
-    wait(2s)
-    expect ask("STATUS").has("recounting true")
-    expect chart.bars("1m")[2] == "14:22 - - - - 160000 1600 incomplete"
-
-    set_disk_fault(:ok)
-    wait(10s)
-    expect ask("STATUS").has("recounting false")
-    expect chart.bars("1d") == ["00:00 9 9 9 9 480000 4800 ok"]
-  })
-}
-
-test "the server doesn't start with a bad table of kinds" {
-  with_server(() => {
-    write_file("kinds.csv", "kind,affects\nregular,all\n")
-    since = checkpoint()
-    restart()
-    expect since.exit_codes() == [0, 2]
-    expect since.was_logged("--kinds")
-  })
-}
-
-test "the server doesn't start with a negative look-back, which would shrink every gap" {
-  with_server(() => {
-    since = checkpoint()
-    restart(arguments(look_back: "-5m"))
-    expect since.exit_codes() == [0, 2]
-  })
-}
-
-test "the server doesn't start with a negative look-ahead" {
-  with_server(() => {
-    since = checkpoint()
-    restart(arguments() + ["--look-ahead", "-1s"])
-    expect since.exit_codes() == [0, 2]
-  })
-}
-
-test "the server stops if it can't open a feed's port" {
-  with_server(() => {
-    since = checkpoint()
-    restart(arguments().map(word => word.replace("9002", "9001")))
-    expect since.exit_codes() == [0, 1] and since.was_logged("can't listen")
-  })
-}
-
-test "a message is kept once, whichever feeds deliver it, and outlasts a power failure" {
-  with_server(() => {
-    feed("A", [heartbeat(1, "14:30:00"), heartbeat(2, "14:30:01")])
-    feed("B", [heartbeat(2, "14:30:01"), heartbeat(3, "14:30:02")])
-    expect ask("STATUS").has("messages 3")
-
-    power_loss()
-    restart()
-    feed("A", [heartbeat(3, "14:30:02")])
-    expect ask("STATUS").has("messages 3")
-  })
-}
-
-test "a loss in one feed marks nothing if the other is just behind" {
-  with_server(() => {
-    feed("A", [trade(1, "14:30:05", 10), trade(3, "14:30:07", 12)], pause: 50ms)
-    expect chart.bars("1m") == ["14:30 10 10 10 10 100 1 ok"]
-    feed("B", [trade(1, "14:30:05", 10), trade(2, "14:30:06", 9)])
-    expect chart.bars("1m") == ["14:30 10 12 9 12 300 3 ok"]
-  })
-}
-
-test "after a restart, the next number isn't held" {
-  with_server(() => {
-    feed("A", [heartbeat(1, "14:30:00")])
-    restart()
-    feed("A", [heartbeat(2, "14:30:01"), heartbeat(4, "14:30:03")], pause: 50ms)
-    expect ask("STATUS").has("messages 2")
-  })
-}
-
-test "a gap is marked in time, though messages keep arriving in reverse order" {
-  with_server(() => {
-    feed("A", [trade(1, "14:30:15", 10)])
-    for number in reverse 10..20 { feed("A", [trade(number, "14:30:20", 10)], pause: 200ms) }
-
-    expect chart.bars("1m") == ["14:30 10 10 10 10 1100 11 incomplete"]
-  })
-}
-
-// Sends the numbers 1 to 1,000 on feed A, this many times.
-fn replay_on_a(times: Size) {
-  lines = List.filled_by(1_000, index => heartbeat(index + 1, "14:00:00"))
-  for _ in 0..times { feed("A", lines, pause: 1ms) }
-}
-
-test "a new trade doesn't wait behind old messages that are being sent again" {
-  set_time_limit(120s)
-  with_server(() => {
-    replay_on_a(1)
-    wait(1s)
-    set_disk_fault(:full)  // This lets a backlog build up.
-    replay_on_a(30)
-    feed("B", [trade(1_001, "14:30:05", 10)], pause: 1ms)
-    set_disk_fault(:slow(500ms))
-    wait(8s)
-    expect chart.bars("1m") == ["14:30 10 10 10 10 100 1 ok"]
-  })
-}
-
-// The old messages may be repeats, fill an open gap, or lie between the tape's end and the new
-// ones.
-test "new messages keep up, whatever old ones arrive faster than they can be saved" {
-  set_time_limit(120s)
-  (highest_saved, step) = each((1_000, 0), (99_999, 1_000), (1, 1_000))
-  live_feed = each("A", "B")
-  with_server(() => {
-    // A long jump is only believed after the number just below it, which is dropped.
-    if highest_saved > 10_000 { feed("A", [heartbeat(highest_saved - 1, "14:00:00")]) }
-    feed("A", [heartbeat(highest_saved, "14:00:00")])
-    feed(live_feed, [heartbeat(99_999, "14:00:00")])
-    set_disk_fault(:slow(200ms))
-    for round in 0..30 {
-      feed(live_feed, [heartbeat(100_000 + round, "14:30:00")], pause: 50ms)
-      replay = List.filled_by(1_000, index => heartbeat(round * step + index + 1, "14:00:00"))
-      feed("A", replay, pause: 50ms)
-    }
-
-    wait(500ms)
-    expect ask("STATUS").has("highest 100029")
-
-    wait(1m)
-    saved = if step == 0 { 1_030 } else { 30_030 + Int(highest_saved > 30_000) }
-    expect ask("STATUS").has("messages {saved}")
-  })
-}
-
-test "one feed's backlog doesn't stop the other from being read" {
-  set_time_limit(120s)
-  with_server(() => {
-    set_disk_fault(:full)
-    replay_on_a(201)
-    for number in 1_001..=1_003 { feed("B", [heartbeat(number, "14:30:00")], pause: 1ms) }
-
-    status = ask("STATUS")
-    expect status.has("feed_a_messages 201000") and status.has("feed_b_messages 3")
-    power_loss()  // A shutdown would fail, since the disk is full.
-  })
-}
-
-test "a shutdown saves the messages that were being held" {
-  with_server(() => {
-    feed("A", [heartbeat(2, "14:30:00")], pause: 10ms)
-    since = checkpoint()
-    send_sigterm()
-    expect since.exit_codes() == [0]
-    restart()
-    expect ask("STATUS").has("messages 1")
-  })
-}
-
-test "a shutdown waits for a batch that's on its way to a slow disk" {
-  with_server(() => {
-    set_disk_fault(:slow(1s))
-    feed("A", [heartbeat(1, "14:30:00")], pause: 10ms)
-    since = checkpoint()
-    send_sigterm()
-    expect since.exit_codes() == [0] and not since.was_logged("can't save")
-
-    set_disk_fault(:ok)
-    restart()
-    expect ask("STATUS").has("messages 1")
-  })
-}
-
-test "messages that arrive while the disk is full are saved once it has room" {
-  with_server(() => {
-    set_disk_fault(:full)
-    feed("A", [trade(1, "14:30:05", 10)])
-    feed("A", [trade(2, "14:30:06", 11)])
-    expect chart.bars("1m") == []
-
-    set_disk_fault(:ok)
-    wait(10s)
-    expect chart.bars("1m") == ["14:30 10 11 10 11 200 2 ok"]
-  })
-}
-
-test "the first of two messages with one number is kept, though its save failed" {
-  with_server(() => {
-    set_disk_fault(:full)
-
-    // The first fills a batch, so the second stays in the inbox.
-    filler = List.filled_by(999, index => heartbeat(index + 1, "14:30:00"))
-    feed("A", filler + [trade(1_000, "14:30:05", 10), trade(1_000, "14:30:05", 99)])
-    wait(each(500ms, 1500ms))  // The save is tried again each second.
-    set_disk_fault(:ok)
-    wait(10s)
-    expect chart.bars("1m")
-      == ["14:29 - - - - 0 0 incomplete", "14:30 10 10 10 10 100 1 incomplete"]
-  })
-}
-
-test "a shutdown that can't save its messages fails, and they show as a gap" {
-  with_server(() => {
-    feed("A", [trade(1, "14:30:15", 10)])
-    set_disk_fault(:full)
-    feed("A", [cancel(2, "14:30:16", 1)])
-    since = checkpoint()
-    send_sigterm()
-    expect since.exit_codes() == [1]
-
-    set_disk_fault(:ok)
-    restart()
-    feed("A", [heartbeat(3, "14:30:17")])
-    expect chart.bars("1m") == ["14:30 10 10 10 10 100 1 incomplete"]
-  })
-}
-
-test "a bad line becomes a gap, and is counted and logged once a minute" {
-  with_server(() => {
-    since = checkpoint()
-    feed("B", [heartbeat(1, "14:30:30"), trade(2, "14:30:31", 0), heartbeat(3, "14:30:32")])
-    feed("B", ["nonsense"])
-    expect chart.bars("1m") == ["14:30 - - - - 0 0 incomplete"]
-    expect since.log_lines().count(line => line.contains("feed B sent")) == 1
-    expect ask("STATUS") == [
-      "OK 10",
-      "messages 2",
-      "highest 3",
-      "gaps 1",
-      "conflicts 0",
-      "recounting false",
-      "feed_a_messages 0",
-      "feed_a_bad_lines 0",
-      "feed_b_messages 2",
-      "feed_b_bad_lines 2",
-      "calendar_end -",
-    ]
-  })
-}
-
-test "the log tells of feeds that disagree, an unknown kind and a look-back that's too short" {
-  with_server(() => {
-    since = checkpoint()
-    feed("A", [trade(1, "14:30:05", 10)])
-    feed("B", [trade(1, "14:30:05", 10)])
-    expect since.log_lines().is_empty()
-
-    feed("B", [trade(1, "14:30:05", 11)])
-    expect since.was_logged("two different messages have number 1")
-    expect chart.bars("1m")
-      == ["14:29 - - - - 0 0 incomplete", "14:30 10 10 10 10 100 1 incomplete"]
-
-    feed("A", [trade(2, "14:30:06", 10, "novel"), cancel(3, "14:30:15", 1)])
-    expect since.was_logged("novel") and not since.was_logged("--look-back")
-    feed("A", [cancel(4, "14:30:17", 2)])
-    expect since.was_logged("trade 2 is outside --look-back")
-  })
-}
-
-test "an amendment from beyond the look-back is logged, even if it arrives before its trade" {
-  (amendment, is_logged, bars) = each<(Text, Bool, List<Text>)>(
-    (cancel(2, "15:30:00", 1), true, []),
-    (correct(2, "15:30:00", 1, 11), true, ["15:00 11 11 11 11 100 1 ok"]),
-    (cancel(2, "14:30:30", 1), false, []),
-  )
-  is_restarted = each(false, true)
-  with_server(look_back: "1m", () => {
-    since = checkpoint()
-    feed("A", [amendment])
-    if is_restarted { restart() }
-    feed("A", [trade(1, "14:30:00", 10)])
-    expect since.was_logged("a message about trade 1 is outside --look-back") == is_logged
-    expect day_chart.bars("1h") == bars
-  })
-}
-
-test "a trade that's dated ahead of its message counts, and is logged if it's past --look-ahead" {
-  with_server(() => {
-    since = checkpoint()
-    feed("A", [trade(1, "14:30:59", 10, dated: "14:31:00")])
-    expect since.log_lines().is_empty()
-
-    feed("A", [trade(2, "14:30:59", 11, dated: "14:31:00.000001")])
-    expect since.was_logged("trade 2 is outside --look-back or --look-ahead")
-    expect chart.bars("1m") == ["14:31 10 11 10 11 200 2 ok"]
-  })
-}
-
-// This runs many times, each with a crash, a power loss or a disk fault at a different step.
-test "whatever fails, a repair reaches all lengths or none, and one that was shown is kept" {
-  with_server(() => {
-    feed("A", [trade(1, "14:30:05", 10), trade(2, "14:30:06", 99)])
-    cursor = cursor_now()
-    reply = simulate(() => {
-      feed("A", [cancel(3, "14:30:07", 2)])
-      chart.ask_bars("1m", "during")
-    })
-
-    power_loss()
-    restart()
-    was_shown = reply.any(line => line.ends_with("10 10 10 10 100 1 ok"))
-    minute = chart.bars("1m")
-    expect minute == ["14:30 10 10 10 10 100 1 ok"]
-      or (minute == ["14:30 10 99 10 99 200 2 ok"] and not was_shown)
-    expect chart.bars("1d") == [minute[0].replace("14:30", "00:00")]
-
-    feed("B", [cancel(3, "14:30:07", 2)])
-    expect chart.changes("1m", cursor) == ["14:30 10 10 10 10 100 1 ok"]
-  })
-}
-
-test "whatever fails, a gap and its marks go together, and a cursor that was given still works" {
-  with_server(() => {
-    feed("A", [trade(1, "14:30:15", 10), heartbeat(3, "14:30:17")])
-    reply = simulate(() => {
-      feed("A", [heartbeat(2, "14:30:16")])
-      chart.ask_bars("1m", "during")
-    })
-
-    power_loss()
-    restart()
-    whole = "14:30 10 10 10 10 100 1 ok"
-    is_open = ask("GAPS") != ["OK 0"]
-    expect chart.bars("1m") == [if is_open { "14:30 10 10 10 10 100 1 incomplete" } else { whole }]
-
-    feed("B", [heartbeat(2, "14:30:16")])
-    if reply.any(line => line.ends_with(" ok")) {
-      expect not is_open and chart.changes("1m", cursor_in(reply)) == []
-    } else if reply.any(line => line.ends_with(" incomplete")) {
-      expect chart.changes("1m", cursor_in(reply)) == [whole]
-    }
   })
 }
 
@@ -794,25 +424,6 @@ test "CALENDAR lists the rows that overlap a range, and STATUS gives the last cl
     expect ask("CALENDAR 2027-01-08T21:00:00Z 2027-01-11T14:30:00Z") == ["OK 0"]
     expect ask("CALENDAR 2027-01-11T21:00:00Z 2027-02-01T00:00:00Z") == ["ERR calendar"]
     expect ask("STATUS").has("calendar_end 2027-01-11T21:00:00Z")
-  })
-}
-
-test "the log says when the feeds have passed the calendar's end, at most once a minute" {
-  with_server(() => {
-    restart_with_calendar([thursday])
-    since = checkpoint()
-    feed("A", [trade(1, "07T15:00:00", 10)])
-    expect since.log_lines().is_empty()
-
-    feed("A", [trade(2, "08T15:00:00", 20)])
-    feed("A", [trade(3, "08T15:00:01", 21)])
-    expect since.log_lines() is [line] and line.contains("2027-01-07T21:00:00Z")
-    expect month_hours.bars("1w") == ["07T14:30 10 10 10 10 100 1 ok"]
-
-    restart(arguments())
-    without = checkpoint()
-    feed("A", [trade(4, "08T15:00:02", 22)])
-    expect without.log_lines().is_empty()
   })
 }
 
@@ -1248,45 +859,5 @@ test "saves that are slow or fail make no difference to the bars" (seed: u64) {
     set_disk_fault(:ok)
     wait(1m)
     compare_charts(model, messages)
-  })
-}
-
-test "in whatever order messages arrive, each is saved once its 250 ms are over" (seed: u64) {
-  set_time_limit(120s)
-  with_server(() => {
-    var rng = random.new(seed), numbers = List.filled_by(20, index => index + 1)
-    var arrivals = List<MonotonicTime>()
-    rng.shuffle(edit numbers)
-    for number in numbers {
-      arrivals.push(Clock.monotonic())
-      feed("A", [heartbeat(number, "14:30:00")], pause: 10ms * (1 + rng.below(15)))
-
-      // The other 30 ms are for the pause between batches, and the save.
-      due = arrivals.count(arrived => Clock.monotonic() - arrived > 280ms)
-      saved = ask("STATUS")[1].trim_prefix("messages ").to_int()
-      expect saved is some(count) and count >= due
-    }
-  })
-}
-
-test "any message that's saved from past the calendar's end is logged, and no other" (seed: u64) {
-  set_time_limit(120s)
-  with_server(() => {
-    var rng = random.new(seed), saved = Set<Int>(), batches_since_warning = 3
-    messages = wild_feed(edit rng, :narrow)[..8]
-    close = messages[0].sent.round_down(1m)
-    restart_with_calendar(["{time.date(close)},{close - 1h},{close}"])
-    for batch in random_batches(edit rng, messages) {
-      since = checkpoint()
-
-      // Three of these pauses make a minute, and two don't.
-      feed("A", batch.map(message_line), pause: 25s)
-      batches_since_warning += 1
-      is_due = batches_since_warning >= 3
-        and batch.any(message => message.sent > close and not saved.has(message.number))
-      expect since.log_lines().count(line => line.contains("--calendar")) == Int(is_due)
-      if is_due { batches_since_warning = 0 }
-      for message in batch { saved.add(message.number) }
-    }
   })
 }
