@@ -1,16 +1,16 @@
-// These tests run the real main on a simulated network, disk and clock.
+// A scene runs the real main on a simulated network, disk and clock. These are the scenes of
+// trades, cancellations and corrections. src/scenes has a file for each other feature, and the
+// helpers.
 import random
-import time
-import server/scenarios { power_loss, set_disk_fault, wait }
-import ./messages { Message }
-import ./model { Model, Shown }
-import ./random_feeds { midnight, random_batches, skewed_feed, wild_feed, windows_near_trades }
-import ./trades { Dollars, Price }
+import server/scenarios { wait }
+import ./trades { Dollars }
 import ./scenes/helpers/charts { Chart, chart, cursor_now }
-import ./scenes/helpers/lines { at, cancel, correct, heartbeat, message_line, trade }
-import ./scenes/helpers/server { arguments, ask, feed, restart, with_server }
+import ./scenes/helpers/lines { at, cancel, correct, heartbeat, trade }
+import ./scenes/helpers/server { arguments, feed, restart, with_server }
 
 with scenarios
+
+// ## Trades
 
 test "trades from both feeds make bars at every length" {
   with_server(() => {
@@ -34,6 +34,8 @@ test "a trade that's reported late goes in the bar of its own time" {
     expect chart.ask_bars("1m")[0].ends_with(at("14:50:00"))
   })
 }
+
+// ## Cancellations and corrections
 
 test "a canceled trade leaves no trace, in whichever order the messages arrive" {
   lines = [trade(1, "14:30:05", 10), trade(2, "14:30:06", 99), cancel(3, "14:32:00", 2)]
@@ -135,6 +137,8 @@ test "canceling a correction cancels its trade, once that correction has arrived
   })
 }
 
+// ## Times and prices
+
 test "times keep their microseconds when they're saved" {
   with_server(look_back: "1500us", () => {
     feed("A", [trade(1, "14:30:00.000002", 10), trade(2, "14:30:00.000001", 11)])
@@ -163,155 +167,5 @@ test "the earliest and latest times, and the largest values, are saved like any 
     expect Chart { from: first, to: "0000-01-01T00:01:00Z" }.bars("1m")
       == ["{first} 0.0001 0.0001 0.0001 0.0001 1 1 incomplete"]
     expect chart.bars("1h") == ["14:00 - - - - 0 0 incomplete"]
-  })
-}
-
-// ## The whole server against the model
-
-fn read_bar(line: Str) -> Shown? {
-  [begin, first, high, low, last, volume, count, mark] = line.words().list() else return none
-  Shown {
-    start: try time.parse(begin),
-    prices: [first, high, low, last].filter_map(word => Price.of(try Dollars.read(word))),
-    volume: try volume.to_int(),
-    trades: try count.to_int(),
-    is_incomplete: mark == "incomplete",
-  }
-}
-
-fn compare_charts(model: Model, messages: [Message]) {
-  for asked in windows_near_trades(messages) {
-    reply = ask("BARS {asked.symbol} {asked.length.label} {asked.from} {asked.to}")
-    expected = model.bars(asked.symbol, asked.length.duration, asked.from, asked.to)
-    expect reply[0].starts_with("OK {expected.size} ")
-    expect reply[1..].filter_map(line => read_bar(line)) == expected
-  }
-}
-
-// This is what a customer relies on, and it doesn't depend on the model's rule for marks.
-fn check_unmarked_bars(truth: Model, messages: [Message]) {
-  for asked in windows_near_trades(messages) {
-    reply = ask("BARS {asked.symbol} {asked.length.label} {asked.from} {asked.to}")
-    shown = reply[1..].filter_map(line => read_bar(line))
-    marked = shown.filter(bar => bar.is_incomplete).map(bar => bar.start)
-    expected = truth.bars(asked.symbol, asked.length.duration, asked.from, asked.to)
-    expect shown.filter(bar => not bar.is_incomplete)
-      == expected.filter(bar => not marked.has(bar.start))
-  }
-}
-
-test "a bar that says ok lacks no lost trade, though the clocks differ by a second" (seed: u64) {
-  set_time_limit(120s)
-  with_server(() => {
-    var rng = random.new(seed)
-    var truth = Model { price_kinds: ["regular"], volume_kinds: ["odd_lot"], look_back: 10s }
-    messages = skewed_feed(edit rng)
-    for message in messages { truth.deliver(message) }
-
-    // The loss of the last message can't be noticed.
-    lost = each(1..messages.size)
-    feed("A", messages.filter(message => message.number != lost).map(message_line))
-    check_unmarked_bars(truth, messages)
-  })
-}
-
-test "a bar that says ok lacks no trade that came with a number already in use" (seed: u64) {
-  set_time_limit(120s)
-  with_server(() => {
-    var rng = random.new(seed)
-    var messages = List<Message>()
-    for delay in [0m, 1m + 1m * rng.below(2), 72h] {
-      restarted = skewed_feed(edit rng, around: midnight + delay)
-      sent = if messages.is_empty() { restarted } else { restarted.filter(_ => rng.below(4) == 0) }
-      feed(if rng.below(2) == 0 { "A" } else { "B" }, sent.map(message_line))
-      messages.extend(sent)
-    }
-
-    // Here every trade has a number of its own.
-    var truth = Model { price_kinds: ["regular"], volume_kinds: ["odd_lot"], look_back: 10s }
-    for index, message in messages { truth.deliver(Message { ..message, number: index + 1 }) }
-
-    check_unmarked_bars(truth, messages)
-  })
-}
-
-// This reaches what the proofs don't: the datagrams, the inbox, the rows on disk and the replies.
-test "a random feed gives the model's bars, through a power failure" (seed: u64) {
-  set_time_limit(120s)
-  with_server(() => {
-    var rng = random.new(seed)
-    var model = Model { price_kinds: ["regular"], volume_kinds: ["odd_lot"], look_back: 10s }
-    messages = wild_feed(edit rng, :wide)
-    batches = random_batches(edit rng, messages)
-    last_before_failure = rng.below(batches.size)
-    for index, batch in batches {
-      feed(if rng.below(2) == 0 { "A" } else { "B" }, batch.map(message_line))
-      model.deliver_together(batch)
-
-      if index == last_before_failure {
-        power_loss()
-        restart()
-      }
-    }
-
-    compare_charts(model, messages)
-  })
-}
-
-// The model never hears of the strays. Each has the number after the last, but a real message comes
-// between any two on one feed.
-test "lone strays make no difference to the bars, whatever they say and wherever they come" (
-  seed: u64,
-) {
-  set_time_limit(120s)
-  with_server(() => {
-    var rng = random.new(seed)
-    var model = Model { price_kinds: ["regular"], volume_kinds: ["odd_lot"], look_back: 10s }
-    messages = wild_feed(edit rng, :wide)
-    var stray_number = each(messages.size + 10_001, 9_000_000_000)
-    for batch in random_batches(edit rng, messages) + [copy messages] {
-      var lines = batch.map(message_line)
-      stray = Message { ..messages[rng.below(messages.size)], number: stray_number }
-      lines.insert(rng.below(lines.size), message_line(stray))
-      stray_number += 1
-      feed(if rng.below(2) == 0 { "A" } else { "B" }, lines)
-      for message in batch { model.deliver(message) }
-
-      if rng.below(8) == 0 { restart() }
-    }
-
-    compare_charts(model, messages)
-    expect ask("GAPS") == ["OK 0"]
-  })
-}
-
-// The feeds disagree about every number, so the bars show which message was taken first.
-test "saves that are slow or fail make no difference to the bars" (seed: u64) {
-  set_time_limit(120s)
-  with_server(() => {
-    var rng = random.new(seed)
-    var model = Model { price_kinds: ["regular"], volume_kinds: ["odd_lot"], look_back: 10s }
-    var messages = wild_feed(edit rng, :wide) + wild_feed(edit rng, :wide)
-
-    // If messages are sent out of order, a gap's marks depend on which were saved first. So then
-    // the last batch fills every gap.
-    is_sent_in_order = each(true, false)
-    if is_sent_in_order {
-      times = messages[..messages.size / 2].map(message => message.sent).sorted()
-      for edit message in messages { message.sent = times[message.number - 1] }
-    }
-
-    var batches = random_batches(edit rng, messages)
-    if not is_sent_in_order { batches.push(messages) }
-    faults: List<scenarios.DiskFault> = [:ok, :slow(500ms), :error, :full]
-    for batch in batches {
-      set_disk_fault(faults[rng.below(faults.size)], optional: true)
-      feed(if rng.below(2) == 0 { "A" } else { "B" }, batch.map(message_line), pause: 200ms)
-      for message in batch { model.deliver(message) }
-    }
-
-    set_disk_fault(:ok)
-    wait(1m)
-    compare_charts(model, messages)
   })
 }
