@@ -78,12 +78,18 @@ fn updated(fetched: [Shown], changes: [View]) -> List<Shown> {
   chart.values().filter(bar => bar.trades > 0 or bar.is_incomplete).sorted_by(bar => bar.start)
 }
 
-// Returns what a chart has after it fetches a window from `before`, and then asks `after` for the
-// changes.
-fn updated_chart(before: State, after: State, window: Window) -> List<Shown> {
-  changes = views.changes(after, window, before.history.now) else panic("the cursor is stale")
-  updated(fetch(before, window), changes)
+// Compares each window, both as it's fetched and as a chart has it once it has asked for the
+// changes since its last visit.
+fn compare(state: State, last_visit: State, model: Model, windows: [Window]) {
+  for window in windows {
+    expected = model.window(window)
+    expect fetch(state, window) == expected
+    expect views.changes(state, window, last_visit.history.now) is some(changes)
+      and updated(fetch(last_visit, window), changes) == expected
+  }
 }
+
+// ## Plain bars
 
 fn compare_after_each_batch(edit rng: random.Rng, feed: List<Message>, windows: [Window]) {
   var (state, model) = start(look_back: 30s * rng.below(4), look_ahead: 30s * rng.below(3))
@@ -93,12 +99,7 @@ fn compare_after_each_batch(edit rng: random.Rng, feed: List<Message>, windows: 
   for batch in random_batches(edit rng, feed) + [feed] {
     deliver(edit state, edit model, batch)
     last_visit = visits[rng.below(visits.size)]
-    for window in windows {
-      expected = model.window(window)
-      expect fetch(state, window) == expected
-      expect updated_chart(last_visit, state, window) == expected
-    }
-
+    compare(state, last_visit, model, windows)
     visits.push(copy state)
   }
 
@@ -168,11 +169,7 @@ test "the marks of conflicts agree with the model, and follow new settings" (see
     model = Model { ..model, look_back: 30s * rng.below(3), look_ahead: 30s * rng.below(2) }
     configure(edit state, model)
     expect state.conflicts.number_count() == model.conflict_count()
-    for window in windows_for(feed, spread) {
-      expected = model.window(window)
-      expect fetch(state, window) == expected
-      expect updated_chart(last_visit, state, window) == expected
-    }
+    compare(state, last_visit, model, windows_for(feed, spread))
   }
 }
 
@@ -192,6 +189,8 @@ test "a bar that isn't marked is what it would be if nothing had been lost" (see
       == model.window(window).filter(bar => not marked.has(bar.start))
   }
 }
+
+// ## Replays
 
 fn marked_minutes(state: State) -> Set<Moment> {
   window = Window { symbol: "NONE", length: :minute, from: midnight - 1h, to: midnight + 1h }
@@ -225,6 +224,8 @@ test "a replay never unmarks a message that's missing, whatever later sent it ha
   }
 }
 
+// ## Catching up
+
 test "new settings reach every bar, though messages arrive during the recount" (seed: u64) {
   set_time_limit(120s)
   var rng = random.new(seed)
@@ -251,10 +252,7 @@ test "new settings reach every bar, though messages arrive during the recount" (
 
   while state.charts.is_recounting() { state.recount_some(3) }
 
-  for window in windows_for(feed, spread) {
-    expect fetch(state, window) == model.window(window)
-    expect updated_chart(last_visit, state, window) == model.window(window)
-  }
+  compare(state, last_visit, model, windows_for(feed, spread))
 }
 
 test "an earlier build's bars are repaired, though messages arrive meanwhile" (seed: u64) {
@@ -283,10 +281,7 @@ test "an earlier build's bars are repaired, though messages arrive meanwhile" (s
 
   while state.is_recounting() { state.merge_some(3) }
 
-  for window in windows_near_trades(feed) {
-    expect fetch(state, window) == model.window(window)
-    expect updated_chart(last_visit, state, window) == model.window(window)
-  }
+  compare(state, last_visit, model, windows_near_trades(feed))
 }
 
 // ## Messages that reach too far
@@ -315,6 +310,10 @@ test "a look-back that's too short is logged in any order, and an ample one in n
 
 const hours_labels: [Str] = ["1m", "5m", "15m", "1h", "1d", "1w"]
 
+fn calendar_for(rows: [Row], allowance: Allowance = 0s) -> Calendar {
+  calendar.parse(calendar_text(rows), allowance)
+}
+
 // Half of these are the whole calendar. The others begin just beside a row's open, or well past it.
 fn random_range(edit rng: random.Rng, exchange: Calendar) -> Range {
   if rng.below(2) == 0 { return Range { from: midnight - 48h, to: midnight + 48h } }
@@ -329,6 +328,30 @@ fn hours_window(symbol: Str, label: Str, range: Range) -> HoursWindow {
 
 fn fetch_hours(state: State, exchange: Calendar, window: HoursWindow) -> List<Shown> {
   hours_views.bars(state, exchange, window).map(as_shown)
+}
+
+// Compares a random window of each length, both as it's fetched and as a chart has it once it has
+// asked for the changes since its last visit. The `stale` cursors have to be refused.
+fn compare_hours(
+  edit rng: random.Rng,
+  state: State,
+  last_visit: State,
+  model: Model,
+  rows: [Row],
+  stale: [Cursor] = [],
+) {
+  exchange = calendar_for(rows, model.closing_auction)
+  for label in hours_labels {
+    range = random_range(edit rng, exchange)
+    window = hours_window(symbols[rng.below(symbols.size)], label, range)
+    expected = model.hours_bars(rows, window.symbol, label, range.from, range.to)
+    expect fetch_hours(state, exchange, window) == expected
+    expect hours_views.changes(state, exchange, window, last_visit.history.now) is some(changes)
+      and updated(fetch_hours(last_visit, exchange, window), changes) == expected
+    for cursor in stale {
+      expect hours_views.changes(state, exchange, window, cursor) is none
+    }
+  }
 }
 
 test "the bars and changes with HOURS agree with the model, as calendars change" (seed: u64) {
@@ -349,8 +372,7 @@ test "the bars and changes with HOURS agree with the model, as calendars change"
       rows = replacement
     }
 
-    exchange = calendar.parse(calendar_text(rows))
-    state.set_calendar(exchange.digest())
+    state.set_calendar(calendar_for(rows).digest())
     visits.push(copy state)
     deliver(edit state, edit model, batch)
     if rng.below(4) == 0 {
@@ -359,17 +381,7 @@ test "the bars and changes with HOURS agree with the model, as calendars change"
     }
 
     last_visit = visits[rng.below(visits.size)]
-    for label in hours_labels {
-      range = random_range(edit rng, exchange)
-      window = hours_window(symbols[rng.below(symbols.size)], label, range)
-      expected = model.hours_bars(rows, window.symbol, label, range.from, range.to)
-      expect fetch_hours(state, exchange, window) == expected
-      expect hours_views.changes(state, exchange, window, last_visit.history.now) is some(changes)
-        and updated(fetch_hours(last_visit, exchange, window), changes) == expected
-      for cursor in stale {
-        expect hours_views.changes(state, exchange, window, cursor) is none
-      }
-    }
+    compare_hours(edit rng, state, last_visit, model, rows, stale)
   }
 }
 
@@ -382,7 +394,7 @@ test "a bar with HOURS totals the plain 1m bars in its hours, even during a reco
   configure(edit state, Model { ..model, price_kinds: ["novel"], volume_kinds: ["regular"] })
   state.recount_some(rng.below(30))
 
-  exchange = calendar.parse(calendar_text(random_rows(edit rng, :wide)))
+  exchange = calendar_for(random_rows(edit rng, :wide))
   range = Range { from: midnight - 48h, to: midnight + 48h }
   plain = views.bars(state, Window { symbol: "A", length: :minute, from: range.from, to: range.to })
     .filter(view => exchange.rows.any(row => row.open <= view.start < row.close))
@@ -432,10 +444,6 @@ test "the bars of closing trades follow each correction, and a new table of kind
 
 const allowances: [Allowance] = [0s, 1m, 2m, 5m, 31m, 1h]
 
-fn calendar_for(rows: [Row], allowance: Allowance) -> Calendar {
-  calendar.parse(calendar_text(rows), allowance)
-}
-
 // The table of kinds may say anything of `closing`, or lack it.
 fn change_kinds(edit rng: random.Rng, edit state: State, edit model: Model) {
   choice = rng.below(4)
@@ -451,9 +459,7 @@ test "the bars and changes with an allowance agree with the model, as kinds chan
   spread = each(Spread.all)
   feed = with_closings(edit rng, wild_feed(edit rng, spread))
   rows = random_rows(edit rng, spread)
-  allowance = allowances[rng.below(allowances.size)]
-  exchange = calendar_for(rows, allowance)
-  model.closing_auction = allowance
+  model.closing_auction = allowances[rng.below(allowances.size)]
   var visits: List<State> = [copy state]
   for batch in random_batches(edit rng, feed) + [copy feed] {
     if rng.below(3) == 0 { change_kinds(edit rng, edit state, edit model) }
@@ -463,14 +469,7 @@ test "the bars and changes with an allowance agree with the model, as kinds chan
     while state.is_recounting() { state.recount_some(3) }
 
     last_visit = visits[rng.below(visits.size)]
-    for label in hours_labels {
-      range = random_range(edit rng, exchange)
-      window = hours_window(symbols[rng.below(symbols.size)], label, range)
-      expected = model.hours_bars(rows, window.symbol, label, range.from, range.to)
-      expect fetch_hours(state, exchange, window) == expected
-      expect hours_views.changes(state, exchange, window, last_visit.history.now) is some(changes)
-        and updated(fetch_hours(last_visit, exchange, window), changes) == expected
-    }
+    compare_hours(edit rng, state, last_visit, model, rows)
   }
 }
 
