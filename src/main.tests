@@ -6,7 +6,7 @@ import server/scenarios { wait }
 import ./trades { Dollars }
 import ./scenes/helpers/charts { Chart, chart, cursor_now }
 import ./scenes/helpers/lines { at, cancel, correct, heartbeat, trade }
-import ./scenes/helpers/server { arguments, feed, restart, with_server }
+import ./scenes/helpers/server { arguments, ask, feed, restart, with_server }
 
 with scenarios
 
@@ -167,5 +167,30 @@ test "the earliest and latest times, and the largest values, are saved like any 
     expect Chart { from: first, to: "0000-01-01T00:01:00Z" }.bars("1m")
       == ["{first} 0.0001 0.0001 0.0001 0.0001 1 1 incomplete"]
     expect chart.bars("1h") == ["14:00 - - - - 0 0 incomplete"]
+  })
+}
+
+test "a price may have an exponent, a plus sign or no whole part" {
+  with_server(() => {
+    feed("A", [
+      trade(1, "14:30:00", 10).replace(" 10 ", " 1e3 "),
+      trade(2, "14:30:01", 10).replace(" 10 ", " +1 "),
+      trade(3, "14:30:02", 10).replace(" 10 ", " .5 "),
+    ])
+    expect chart.bars("1m") == ["14:30 1000 1000 0.5 0.5 300 3 ok"]
+  })
+}
+
+test "a leap second counts in the next day, if it ends June or December, and is otherwise a bad line" {
+  (leap_second, bars) = each<(Str, List<Text>)>(
+    ("2026-12-31T23:59:60Z", ["01T00:00 10 10 10 10 100 1 ok"]),
+    ("2027-06-30T23:59:60Z", ["2027-07-01T00:00:00Z 10 10 10 10 100 1 ok"]),
+    ("2027-01-08T23:59:60Z", []),
+    ("2027-01-31T23:59:60Z", []),
+  )
+  with_server(() => {
+    feed("A", [trade(1, leap_second, 10)])
+    expect Chart { from: "2026-12-01T00:00:00Z", to: "2027-08-01T00:00:00Z" }.bars("1d") == bars
+    expect ask("STATUS").has("feed_a_bad_lines {1 - bars.size}")
   })
 }

@@ -1,8 +1,10 @@
 // Corrected trades that are in doubt, while a number before their last correction is missing.
-import server/scenarios { power_loss, set_disk_fault, wait }
+import server/scenarios { becomes_true, power_loss, set_disk_fault, wait, write_file }
 import ./helpers/charts { Chart, chart, cursor_now, day_hours }
 import ./helpers/lines { cancel, correct, heartbeat, trade }
-import ./helpers/server { feed, friday, restart, restart_with_calendar, with_server }
+import ./helpers/server {
+  ask, auction_kinds, feed, friday, restart, restart_with_calendar, with_server,
+}
 
 with scenarios
 
@@ -54,6 +56,71 @@ test "a trade that's corrected again and again takes its mark along, with or wit
         expect day_hours.bars(length).last() == "{begins} 13 13 13 13 100 1 {mark}"
       }
     }
+  })
+}
+
+test "a gap before a trade or after its last correction doesn't put it in doubt" {
+  with_server(look_back: "1m", () => {
+    feed("A", [
+      heartbeat(1, "14:20:00"),
+      heartbeat(3, "14:20:10"),
+      trade(4, "14:30:10", 10),
+      correct(5, "14:31:05", 4, 12),
+      heartbeat(6, "14:40:00"),
+      heartbeat(8, "14:40:10"),
+    ])
+    expect chart.bars("1m") == [
+      "14:19 - - - - 0 0 incomplete",
+      "14:20 - - - - 0 0 incomplete",
+      "14:31 12 12 12 12 100 1 ok",
+      "14:39 - - - - 0 0 incomplete",
+      "14:40 - - - - 0 0 incomplete",
+    ]
+  })
+}
+
+test "a conflict puts no trade in doubt" {
+  with_server(look_back: "1m", () => {
+    feed("A", [trade(1, "14:30:10", 10), heartbeat(2, "14:30:21"), correct(3, "14:31:05", 1, 12)])
+    feed("A", [cancel(2, "14:30:21", 1)])
+    expect ask("STATUS").has("conflicts 1") and ask("GAPS") == ["OK 0"]
+    expect chart.bars("1m") == [
+      "14:29 - - - - 0 0 incomplete",
+      "14:30 - - - - 0 0 incomplete",
+      "14:31 12 12 12 12 100 1 ok",
+    ]
+  })
+}
+
+test "a trade stays in doubt through a recount, until its gap is filled" {
+  with_lost_amendment(() => {
+    feed("A", [correct(4, "14:31:05", 1, 12)])
+    write_file("kinds.csv", "kind,affects\nregular,volume\n")
+    restart()
+    expect becomes_true(10s, () => ask("STATUS").has("recounting false"))
+    expect chart.bars("1m").last() == "14:31 - - - - 100 1 incomplete"
+
+    feed("A", [heartbeat(2, "14:30:20")])
+    expect chart.bars("1m") == ["14:31 - - - - 100 1 ok"]
+  })
+}
+
+test "a closing trade that's in doubt marks its day, though the gap is past the allowance" {
+  with_server(kinds: auction_kinds, () => {
+    restart_with_calendar([friday], allowance: "5m")
+    feed("A", [
+      trade(1, "21:04:10", 10, "closing"),
+      heartbeat(2, "21:10:00"),
+      heartbeat(4, "21:10:10"),
+    ])
+    expect day_hours.bars("1d") == ["14:30 10 10 10 10 100 1 ok"]
+
+    feed("A", [correct(5, "21:10:20", 1, 12, "closing", dated: "21:04:10")])
+    expect day_hours.bars("1d") == ["14:30 12 12 12 12 100 1 incomplete"]
+
+    cursor = cursor_now()
+    feed("A", [heartbeat(3, "21:10:05")])
+    expect day_hours.changes("1d", cursor) == ["14:30 12 12 12 12 100 1 ok"]
   })
 }
 

@@ -1,6 +1,6 @@
 // Messages that neither feed has delivered, and the replays that bring them.
 import server/scenarios { power_loss }
-import ./helpers/charts { chart, cursor_now, day_chart }
+import ./helpers/charts { Chart, chart, cursor_now, day_chart }
 import ./helpers/lines { at, cancel, heartbeat, trade }
 import ./helpers/server { arguments, ask, feed, restart, with_server }
 
@@ -84,13 +84,16 @@ test "GAPS lists the newest 500, newest first" {
 
 // ## Replays
 
-// Returns the hour and minute of each 1m bar that's incomplete.
+// Returns the hour and minute of each of Friday's 1m bars that's incomplete.
 fn marked_minutes() -> List<Text> {
-  chart.bars("1m").filter(bar => bar.ends_with("incomplete")).map(bar => copy bar[..5])
+  day_chart.bars("1m").filter(bar => bar.ends_with("incomplete")).map(bar => copy bar[..5])
 }
 
-fn minutes_past_two(first: Int, last: Int) -> List<Text> {
-  List.filled_by(last - first + 1, index => "14:{first + index}")
+// This includes both ends.
+fn minutes(first: Str, last: Str) -> List<Text> {
+  List
+    .filled_by(24 * 60, minute => "{(minute / 60).zero_pad(2)}:{(minute % 60).zero_pad(2)}")
+    .filter(minute => first <= minute <= last)
 }
 
 // Messages 2 to 4 are missing, from between 14:30 and 14:50.
@@ -104,11 +107,11 @@ fn with_wide_gap(scenario: fn()) {
 test "a replay with a new sent leaves the marks of what's still missing" {
   with_wide_gap(() => {
     feed("A", [trade(2, "15:00:00", 11, dated: "14:31:00")])
-    expect marked_minutes() == minutes_past_two(29, 59)
+    expect marked_minutes() == minutes("14:29", "15:00")
     restart()
-    expect marked_minutes() == minutes_past_two(29, 59)
+    expect marked_minutes() == minutes("14:29", "15:00")
     feed("A", [heartbeat(3, "15:00:00")])
-    expect marked_minutes() == minutes_past_two(29, 59)
+    expect marked_minutes() == minutes("14:29", "15:00")
 
     feed("A", [heartbeat(4, "15:00:00")])
     expect day_chart.bars("1m") == ["14:30 10 10 10 10 100 1 ok", "14:31 11 11 11 11 100 1 ok"]
@@ -118,6 +121,48 @@ test "a replay with a new sent leaves the marks of what's still missing" {
 test "a replay that keeps its sent narrows the gap" {
   with_wide_gap(() => {
     feed("A", [trade(2, "14:31:00", 11)])
-    expect marked_minutes() == minutes_past_two(30, 50)
+    expect marked_minutes() == minutes("14:30", "14:50")
+  })
+}
+
+test "a replay doesn't narrow the part between it and a late one, even under a new look-back" {
+  with_wide_gap(() => {
+    feed("A", [heartbeat(2, "15:00:00")])
+    feed("A", [heartbeat(4, "14:45:00")])
+    expect ask("GAPS") == ["OK 1", "3 3 {at("14:45:00")}"]
+    expect marked_minutes() == minutes("14:29", "15:00")
+    restart(arguments(look_back: "5m"))
+    expect marked_minutes() == minutes("14:25", "15:00")
+  })
+}
+
+test "a late replay that fills one part of a gap passes that part's marks on to the next" {
+  with_wide_gap(() => {
+    feed("A", [heartbeat(3, "14:40:00")])
+    feed("A", [heartbeat(2, "15:00:00")])
+    expect ask("GAPS") == ["OK 1", "4 4 {at("14:50:00")}"]
+    expect marked_minutes() == minutes("14:29", "14:50")
+  })
+}
+
+test "a replay isn't late if it was sent just when the message that showed its gap was" {
+  with_wide_gap(() => {
+    feed("A", [heartbeat(2, "14:50:00")])
+    expect chart.bars("1m")[0] == "14:30 10 10 10 10 100 1 ok"
+    expect marked_minutes() == minutes("14:49", "14:50")
+  })
+}
+
+test "a late replay of the feeds' first message leaves all earlier bars incomplete" {
+  with_server(() => {
+    feed("A", [heartbeat(3, "14:50:00")])
+    feed("A", [heartbeat(1, "15:00:00")])
+    restart(arguments(look_back: "5m"))
+    expect marked_minutes() == minutes("00:00", "15:00")
+    first_day = Chart { from: "0000-01-01T00:00:00Z", to: "0000-01-02T00:00:00Z" }
+    expect first_day.bars("1d") == ["0000-01-01T00:00:00Z - - - - 0 0 incomplete"]
+
+    feed("A", [heartbeat(2, "14:40:00")])
+    expect marked_minutes() == [] and first_day.bars("1d") == []
   })
 }

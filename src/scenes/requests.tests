@@ -96,3 +96,11 @@ test "a line that isn't a command closes the connection" {
     expect reply.is_closed()
   })
 }
+
+test "a line that's too long closes the connection" {
+  with_server(() => {
+    reply = write_bytes("stranger", "{"x".repeat(300)}\n", 1s)
+    expect reply.bytes() == "ERR command\n"
+    expect reply.is_closed()
+  })
+}
