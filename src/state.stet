@@ -12,7 +12,7 @@ import ./marks { Marks, count_over, is_over }
 import ./messages { Message }
 import ./monitor { Warning }
 import ./periods { Length, is_nameable }
-import ./tape { Consequences, Tape }
+import ./tape { Consequences, Remarks, Tape }
 import ./trades { Number, Reach, Symbol, Trade }
 import ./visits { Cursor, History, Version }
 
@@ -179,16 +179,15 @@ pub fn State.apply(edit self, batch: [Message], calendar_end: Moment? = none) ->
   claim if (old self).is_valid() { @is_valid() }
   claim @follows(old self)
 
-  filled = @tape.missing_among(batch)
-  consequences = @tape.record_all(batch)
+  (consequences, remarks) = @tape.record_all(batch)
   dropped = @conflicts.add_all(consequences.conflicts)
   prove if (old self).is_valid() {
-    @tape.has_same_doubts(old @tape, consequences.revisions, filled)
+    @tape.has_same_doubts(old @tape, consequences.revisions, consequences.filled)
   } by {
     tape.a_doubt_is_over_a_gap(old @tape)
   }
 
-  revisions = @doubts.follow(@tape, consequences.revisions, filled)
+  revisions = @doubts.follow(@tape, consequences.revisions, consequences.filled)
   version = @history.next_version()
   @charts.revise(revisions, version)
   @closings.revise(revisions, version)
@@ -207,11 +206,16 @@ pub fn State.apply(edit self, batch: [Message], calendar_end: Moment? = none) ->
     )
   }
 
-  @warnings(consequences, calendar_end)
+  @warnings(consequences, remarks, calendar_end)
 }
 
-fn State.warnings(self, consequences: Consequences, calendar_end: Moment?) -> List<Warning> {
-  reused = consequences.conflicts.map(stamp => stamp.number) + consequences.redated
+fn State.warnings(
+  self,
+  consequences: Consequences,
+  remarks: Remarks,
+  calendar_end: Moment?,
+) -> List<Warning> {
+  reused = consequences.conflicts.map(stamp => stamp.number) + remarks.resent
   var warnings = reused.map(number => Warning.conflict(number))
   for revision in consequences.revisions {
     if revision.after is some(trade) and @charts.kinds.effect(trade.kind) is :unknown {
@@ -219,11 +223,11 @@ fn State.warnings(self, consequences: Consequences, calendar_end: Moment?) -> Li
     }
   }
 
-  for mention in consequences.mentions {
+  for mention in remarks.mentions {
     if not mention.is_within(@reach()) { warnings.push(:out_of_reach(mention.number)) }
   }
 
-  if calendar_end is some(end) and consequences.last_sent is some(sent) and sent > end {
+  if calendar_end is some(end) and remarks.last_sent is some(sent) and sent > end {
     warnings.push(:past_calendar(end))
   }
 

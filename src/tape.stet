@@ -23,8 +23,9 @@ pub type Tape {
   // The key is the number of the message after the gap.
   gaps: store.Table<Number, Gap, store.OnDisk> = store.Table(),
 
-  // Has a row for each original that has been canceled or corrected, even one that hasn't arrived.
-  amended: store.Table<Number, Standing, store.OnDisk> = store.Table(),
+  // What each trade has become, under its original. Only one that has been canceled or corrected
+  // has a row, even if the original hasn't arrived.
+  standings: store.Table<Number, Standing, store.OnDisk> = store.Table(),
 
   // Leads from some of a chain's links to a number further back, so that it's quick to follow
   // again.
@@ -34,12 +35,12 @@ pub type Tape {
   // Earlier builds didn't keep these.
   amendments: store.Table<(Number, Number), (), store.OnDisk> = store.Table(),
 
-  // Earlier builds didn't follow links. From this number on, `amended` may still have rows for
+  // Earlier builds didn't follow links. From this number on, `standings` may still have rows for
   // them.
   unmerged_from: Number? = 1,
 }
 
-pub Tape is store.Tables
+pub Tape is store.Tables { standings as "amended" }
 
 pub fn Tape.new() -> Tape {
   claim result.has_right_trades() and result.has_right_gaps() and result.all_gaps().size == 0
@@ -85,28 +86,35 @@ pub fn Tape.newest_gaps(self, limit: Size) -> List<Gap> {
 // What some messages have changed, for the bars and their marks to follow.
 pub data Consequences {
   revisions: List<Revision> = [],
-  mentions: List<Mention> = [],
+  filled: List<Number> = [],  // These were in a gap.
   opened: List<Gap> = [],
   closed: List<Gap> = [],
   conflicts: List<Stamp> = [],  // These were dropped, and said something other than what was kept.
-  redated: List<Number> = [],   // These came again, and differed only in when they were sent.
-  last_sent: Moment? = none,    // The latest time at which any of the new ones was sent.
+}
+
+// What else was seen in them, which is only for the log.
+pub data Remarks {
+  mentions: List<Mention> = [],
+  resent: List<Number> = [],  // These came again, and differed only in when they were sent.
+  last_sent: Moment? = none,  // The latest time at which any of the new ones was sent.
 }
 
 // Of two messages with the same number, the one that came first is kept.
-pub fn Tape.record_all(edit self, batch: [Message]) -> Consequences {
-  claim @has_added(old self, batch) and @has_dropped(batch, result.conflicts)
+pub fn Tape.record_all(edit self, batch: [Message]) -> (Consequences, Remarks) {
+  claim @has_added(old self, batch) and @has_dropped(batch, result.0.conflicts)
   claim @is_merging() == (old self).is_merging()
   claim if (old self).has_right_trades() {
-    @has_right_trades() and @is_revised_from(old self, result.revisions)
+    @has_right_trades() and @is_revised_from(old self, result.0.revisions)
   }
 
   claim if (old self).has_right_gaps() {
     @has_right_gaps()
-      and is_permutation(@all_gaps() + result.closed, (old self).all_gaps() + result.opened)
+      and is_permutation(@all_gaps() + result.0.closed, (old self).all_gaps() + result.0.opened)
   }
 
-  var consequences = Consequences {}
+  claim if (old self).has_right_gaps() { @has_filled(old self, result.0.filled) }
+
+  var consequences = Consequences {}, remarks = Remarks {}
   for done, message in batch {
     invariant every earlier in batch[..done] { @entries.row(earlier.number) is not none }
     invariant @has_dropped(batch[..done], consequences.conflicts)
@@ -114,14 +122,22 @@ pub fn Tape.record_all(edit self, batch: [Message]) -> Consequences {
       @has_right_gaps() and @has_gaps_from(old self, consequences)
     }
 
-    @record(message, edit consequences)
+    invariant @has_kept(old self)
+    invariant if (old self).has_right_gaps() { @has_filled(old self, consequences.filled) }
+
+    @record(message, edit consequences, edit remarks)
   }
 
-  consequences
+  (consequences, remarks)
 }
 
 // A message whose number the tape already has changes nothing.
-fn Tape.record(edit self, message: Message, edit consequences: Consequences) {
+fn Tape.record(
+  edit self,
+  message: Message,
+  edit consequences: Consequences,
+  edit remarks: Remarks,
+) {
   claim @entries.row(message.number) is not none
   claim @entries.differs_only_at(old @entries, message.number)
   claim if (old @entries).row(message.number) is not none {
@@ -163,19 +179,26 @@ fn Tape.record(edit self, message: Message, edit consequences: Consequences) {
     }
   }
 
+  claim if (old self).has_right_gaps() {
+    consequences.filled
+      == old consequences.filled
+        + if (old self).lacks(message.number) { [message.number] } else { [] }
+  }
+
   Message { number, sent, body } = message
   if @entries.get(number) is some(earlier) {
     if earlier.body != body {
       consequences.conflicts.push(message.stamp())
     } else if earlier.sent != sent {
-      consequences.redated.push(number)
+      remarks.resent.push(number)
     }
 
     return
   }
 
-  consequences.last_sent = max(sent, consequences.last_sent else sent)
-  @add_entry(message, edit consequences.revisions, edit consequences.mentions)
+  remarks.last_sent = max(sent, remarks.last_sent else sent)
+  if number < @highest_number() { consequences.filled.push(number) }
+  @add_entry(message, edit consequences.revisions, edit remarks.mentions)
   @update_gaps(message.stamp(), edit consequences)
   if body is :correct(_, _) { @merge(number, edit consequences.revisions) }
 }
@@ -225,7 +248,7 @@ fn Tape.add_entry(
   }
 
   Message { number, sent, body } = message
-  proof if @has_right_trades() { only_amendments_are_said(@entries, @amended) }
+  proof if @has_right_trades() { only_amendments_are_said(@entries, @standings) }
 
   // This reads the trade's standing, so it has to come before the entry is added.
   if message.news() is some((named, news)) {
@@ -236,7 +259,7 @@ fn Tape.add_entry(
   }
 
   @entries.put(number, Entry { sent, body })
-  prove if (old self).has_right_trades() { are_right(@entries, @amended) } by {
+  prove if (old self).has_right_trades() { are_right(@entries, @standings) } by {
     a_new_message_is_heeded(old self, self, message)
   }
 
@@ -267,7 +290,7 @@ fn Tape.mentions_of(self, message: Message, named: Number, original: Number) -> 
 
 // Returns the nearest lower number that's known to be about the same trade, or else the original.
 fn Tape.previous_about(self, number: Number, named: Number, original: Number) -> Number {
-  standing = @amended.get(original) else return original
+  standing = @standings.get(original) else return original
   rows = @amendments.all().under(original).before((original, number)).reversed().limit(1).keys()
   var known: List<Number> = rows.map(key => key.1) + [named]
   if standing is :corrected(by, _) { known.push(by) }
@@ -275,11 +298,11 @@ fn Tape.previous_about(self, number: Number, named: Number, original: Number) ->
 }
 
 // Those that named this number while it was missing are under it, and not under its original. The
-// look in `amended` only saves time, since few trades are there.
+// look in `standings` only saves time, since few trades are there.
 fn Tape.next_about(self, number: Number, original: Number) -> Number? {
   var rows = List<(Number, Number)>()
-  if @amended.has(number) { rows += @amendments.all().under(number).limit(1).keys() }
-  if original != number and @amended.has(original) {
+  if @standings.has(number) { rows += @amendments.all().under(number).limit(1).keys() }
+  if original != number and @standings.has(original) {
     rows += @amendments.all().under(original).after((original, number)).limit(1).keys()
   }
 
@@ -330,14 +353,14 @@ fn Tape.merge(edit self, number: Number, edit revisions: List<Revision>) {
   }
 
   claim if (old self).has_right_chains() {
-    @has_right_chains() and (@amended.row(number) is none or link_in(@entries, number) is none)
+    @has_right_chains() and (@standings.row(number) is none or link_in(@entries, number) is none)
   }
 
   claim every other: Number {
     if (old self).has_right_chains()
-        and (old @amended).row(other) is none
+        and (old @standings).row(other) is none
         and link_in(@entries, other) is not none {
-      @amended.row(other) is none
+      @standings.row(other) is none
     }
   }
 
@@ -353,25 +376,24 @@ fn Tape.merge(edit self, number: Number, edit revisions: List<Revision>) {
     }
   }
 
-  standing = @amended.get(number) else return
+  standing = @standings.get(number) else return
   body = @entries.get(number)?.body else return
   original = @follow_links(body.link(number) else return)
   proof a_link_keeps_the_original(@entries, number)
-  proof if (old self).has_right_chains() { only_amendments_are_said(@entries, @amended) }
-  @amended.remove(number)
+  proof if (old self).has_right_chains() { only_amendments_are_said(@entries, @standings) }
+  @standings.remove(number)
   withdrawal = Revision { number, before: standing.trade(), after: none }
   proof trades.one_more_revision(revisions, withdrawal)
   revisions.push(withdrawal)
   @revise(original, standing, edit revisions)
-  prove if (old self).has_right_chains() { are_right(@entries, @amended) } by {
-    a_merge_loses_nothing(@entries, old @amended, @amended, number)
+  prove if (old self).has_right_chains() { are_right(@entries, @standings) } by {
+    a_merge_loses_nothing(@entries, old @standings, @standings, number)
   }
 }
 
 fn Tape.update_gaps(edit self, arrival: Stamp, edit consequences: Consequences) {
   claim identical(self, Tape { ..old self, gaps: @gaps, latest: @latest })
-  claim consequences.revisions == old consequences.revisions
-  claim consequences.conflicts == old consequences.conflicts
+  claim consequences.differs_only_in_gaps(old consequences)
   claim every earlier: Tape {
     if (old self).has_just_added(earlier, arrival) { @has_right_gaps() }
   }
@@ -416,8 +438,7 @@ fn Tape.update_gaps(edit self, arrival: Stamp, edit consequences: Consequences) 
 // Has another part of the same gap keep this one's marks, if any is still missing.
 fn Tape.pass_on_marks(edit self, filled: Gap, edit consequences: Consequences) {
   claim identical(self, Tape { ..old self, gaps: @gaps })
-  claim consequences.revisions == old consequences.revisions
-  claim consequences.conflicts == old consequences.conflicts
+  claim consequences.differs_only_in_gaps(old consequences)
   claim if (old self).has_right_gaps() { @has_right_gaps() }
   claim if (old self).has_right_gaps() {
     every gap: Gap {
@@ -480,7 +501,7 @@ fn Tape.revise(edit self, number: Number, news: Standing, edit revisions: List<R
   before = @standing(number)
   after = before.combine(news)
   if after == before { return }
-  if after is :corrected(_, _) | :canceled { @amended.put(number, after) }
+  if after is :corrected(_, _) | :canceled { @standings.put(number, after) }
   revision = Revision { number, before: before.trade(), after: after.trade() }
   proof trades.one_more_revision(revisions, revision)
   revisions.push(revision)
@@ -489,19 +510,8 @@ fn Tape.revise(edit self, number: Number, news: Standing, edit revisions: List<R
 fn Tape.standing(self, number: Number) -> Standing {
   claim result == @saved_standing(number)
 
-  if @amended.get(number) is some(standing) { return standing }
+  if @standings.get(number) is some(standing) { return standing }
   if @entries.get(number)?.body is some(:trade(trade)) { :reported(trade) } else { :unheard }
-}
-
-// Returns the numbers of the messages that would fill a gap.
-pub fn Tape.missing_among(self, batch: [Message]) -> List<Number> {
-  claim every message in batch {
-    if @has_right_gaps() and @lacks(message.number) { result.has(message.number) }
-  }
-
-  batch
-    .map(message => message.number)
-    .filter(number => number < @highest_number() and not @entries.has(number))
 }
 
 // Returns the trade that counts under this number.
@@ -518,8 +528,8 @@ pub fn Tape.missing_before_correction(self, number: Number) -> Number? {
     if result is some(missing) { @hides(number, missing) } else { not @puts_in_doubt(number) }
   }
 
-  proof if @has_right_trades() { a_correction_is_on_the_tape(@entries, @amended) }
-  :corrected(by, _) = try @amended.get(number) else return none
+  proof if @has_right_trades() { a_correction_is_on_the_tape(@entries, @standings) }
+  :corrected(by, _) = try @standings.get(number) else return none
   gap = try @last_gap_below(by)
   if gap.last() >= number { gap.last() } else { none }
 }
@@ -530,7 +540,7 @@ pub fn Tape.is_merging(self) -> Bool { @unmerged_from is not none }
 
 // New data has nothing to merge, and shouldn't be said to be recounting.
 pub fn Tape.skip_needless_merging(edit self) {
-  if @amended.size() == 0 { @unmerged_from = none }
+  if @standings.size() == 0 { @unmerged_from = none }
 }
 
 // Merges the links among the next `max_rows` rows. New messages may be recorded between two calls.
@@ -550,7 +560,7 @@ pub fn Tape.merge_some(edit self, max_rows: Size) -> List<Revision> {
     }
 
     from = @unmerged_from else break
-    if @amended.all().from(from).limit(1).keys() is [number] {
+    if @standings.all().from(from).limit(1).keys() is [number] {
       @merge(number, edit revisions)
       @unmerged_from = Number.of(number + 1)
     } else {
@@ -599,10 +609,10 @@ pub spec fn Tape.has_dropped(self, batch: [Message], conflicts: [Stamp]) -> Bool
     }
 }
 
-spec fn Tape.is_canceled(self, number: Number) -> Bool { @amended.row(number) is some(:canceled) }
+spec fn Tape.is_canceled(self, number: Number) -> Bool { @standings.row(number) is some(:canceled) }
 
 spec fn Tape.saved_standing(self, number: Number) -> Standing {
-  match (@amended.row(number), @body(number)) {
+  match (@standings.row(number), @body(number)) {
     (some(standing), _) => standing
     (none, some(:trade(trade))) => :reported(trade)
     (none, _) => :unheard
@@ -616,13 +626,13 @@ pub spec fn Tape.is_revised_from(self, earlier: Tape, revisions: [Revision]) -> 
   every number: Number {
     follow_on(earlier.counted(number), number, revisions)
       and revised(earlier.counted(number), number, revisions) == @counted(number)
-      and (@amended.row(number) == earlier.amended.row(number) or names(revisions, number))
+      and (@standings.row(number) == earlier.standings.row(number) or names(revisions, number))
   }
 }
 
 // The trade has been corrected, and this number is missing from its own up to that correction's.
 pub spec fn Tape.hides(self, number: Number, missing: Number) -> Bool {
-  @amended.row(number) is some(:corrected(by, _))
+  @standings.row(number) is some(:corrected(by, _))
     and number <= missing < by
     and @entries.row(missing) is none
 }
@@ -645,13 +655,13 @@ pub spec fn Tape.has_same_doubts(
   }
 }
 
-// `amended` agrees with the messages, and has no row for a link that a recount won't reach.
+// `standings` agrees with the messages, and has no row for a link that a recount won't reach.
 pub spec fn Tape.has_right_trades(self) -> Bool {
   @has_right_chains() and every number: Number { @is_merged_or_awaited(number) }
 }
 
 spec fn Tape.has_right_chains(self) -> Bool {
-  are_right(@entries, @amended) and @has_right_shortcuts()
+  are_right(@entries, @standings) and @has_right_shortcuts()
 }
 
 spec fn Tape.has_right_shortcuts(self) -> Bool {
@@ -661,13 +671,13 @@ spec fn Tape.has_right_shortcuts(self) -> Bool {
 }
 
 spec fn Tape.is_merged_or_awaited(self, number: Number) -> Bool {
-  @amended.row(number) is none
+  @standings.row(number) is none
     or link_in(@entries, number) is none
     or (@unmerged_from is some(from) and from <= number)
 }
 
 spec fn Tape.differs_only_in_chains(self, earlier: Tape) -> Bool {
-  identical(self, Tape { ..earlier, amended: @amended, shortcuts: @shortcuts })
+  identical(self, Tape { ..earlier, standings: @standings, shortcuts: @shortcuts })
 }
 
 // Whether a message cancels this original, by any of its numbers.
@@ -708,8 +718,8 @@ pub proof fn only_the_messages_decide(tape: Tape, target: Number) {
   // So a trade can't count twice, under its own number and a correction's.
   claim if tape.original(target) != target { tape.counted(target) is none }
 
-  only_amendments_are_said(tape.entries, tape.amended)
-  prove if tape.amended.row(target) is some(standing) { is_said(tape.entries, target, standing) }
+  only_amendments_are_said(tape.entries, tape.standings)
+  prove if tape.standings.row(target) is some(standing) { is_said(tape.entries, target, standing) }
 }
 
 pub proof fn a_doubt_is_over_a_gap(tape: Tape) {
@@ -765,6 +775,17 @@ spec fn Tape.has_just_added(self, earlier: Tape, arrival: Stamp) -> Bool {
 // This stays the same as long as the consequences report each time that the gap opens or closes.
 spec fn Tape.gap_balance(self, gap: Gap, consequences: Consequences) -> Int {
   Int(@lists_gap(gap)) - consequences.opened.count_of(gap) + consequences.closed.count_of(gap)
+}
+
+spec fn Consequences.differs_only_in_gaps(self, earlier: Consequences) -> Bool {
+  @revisions == earlier.revisions and @filled == earlier.filled and @conflicts == earlier.conflicts
+}
+
+// `filled` has each number that was missing and has now arrived.
+pub spec fn Tape.has_filled(self, earlier: Tape, filled: [Number]) -> Bool {
+  every number: Number {
+    if earlier.lacks(number) and @entries.row(number) is not none { filled.has(number) }
+  }
 }
 
 spec fn Tape.has_gaps_from(self, earlier: Tape, consequences: Consequences) -> Bool {

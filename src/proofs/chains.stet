@@ -1,8 +1,9 @@
-// Where the links lead, and why `amended` stays right as they arrive and as their rows are merged.
+// Where the links lead, and why `standings` stays right as they arrive and as their rows are
+// merged.
 part of tape
 
 type EntryTable = store.Table<Number, Entry, store.OnDisk>
-type AmendedTable = store.Table<Number, Standing, store.OnDisk>
+type StandingTable = store.Table<Number, Standing, store.OnDisk>
 
 spec fn link_in(entries: EntryTable, number: Number) -> Number? {
   if entries.row(number)?.body is some(:correct(target, _)) and target < number {
@@ -96,32 +97,32 @@ spec fn covers(row: Standing?, news: Standing) -> Bool {
 
 spec fn is_heeded(
   entries: EntryTable,
-  amended: AmendedTable,
+  standings: StandingTable,
   named: Number,
   news: Standing,
 ) -> Bool {
   opaque
 
   any key: Number {
-    original_in(entries, key) == original_in(entries, named) and covers(amended.row(key), news)
+    original_in(entries, key) == original_in(entries, named) and covers(standings.row(key), news)
   }
 }
 
-spec fn heeds(entries: EntryTable, amended: AmendedTable, number: Number) -> Bool {
+spec fn heeds(entries: EntryTable, standings: StandingTable, number: Number) -> Bool {
   match entries.row(number)?.body {
-    some(:cancel(named)) => is_heeded(entries, amended, named, :canceled)
-    some(:correct(named, trade)) => is_heeded(entries, amended, named, :corrected(number, trade))
+    some(:cancel(named)) => is_heeded(entries, standings, named, :canceled)
+    some(:correct(named, trade)) => is_heeded(entries, standings, named, :corrected(number, trade))
     else => true
   }
 }
 
 // Each row comes from a message about its chain, and no message is left out of its chain's rows.
-spec fn are_right(entries: EntryTable, amended: AmendedTable) -> Bool {
+spec fn are_right(entries: EntryTable, standings: StandingTable) -> Bool {
   opaque
 
   (every key: Number {
-    if amended.row(key) is some(standing) { is_said(entries, key, standing) }
-  }) and every number: Number { heeds(entries, amended, number) }
+    if standings.row(key) is some(standing) { is_said(entries, key, standing) }
+  }) and every number: Number { heeds(entries, standings, number) }
 }
 
 // The row that an original has once it's given this news.
@@ -129,34 +130,34 @@ spec fn with_news(row: Standing?, news: Standing) -> Standing? {
   if news is :corrected(_, _) | :canceled and not covers(row, news) { news } else { row }
 }
 
-proof fn only_amendments_are_said(entries: EntryTable, amended: AmendedTable) {
-  require are_right(entries, amended)
+proof fn only_amendments_are_said(entries: EntryTable, standings: StandingTable) {
+  require are_right(entries, standings)
 
   claim every key: Number {
-    amended.row(key) is none | some(:corrected(_, _)) | some(:canceled)
+    standings.row(key) is none | some(:corrected(_, _)) | some(:canceled)
   }
 }
 
-proof fn a_correction_is_on_the_tape(entries: EntryTable, amended: AmendedTable) {
-  require are_right(entries, amended)
+proof fn a_correction_is_on_the_tape(entries: EntryTable, standings: StandingTable) {
+  require are_right(entries, standings)
 
   claim every key: Number {
-    if amended.row(key) is some(:corrected(by, _)) { entries.row(by) is not none }
+    if standings.row(key) is some(:corrected(by, _)) { entries.row(by) is not none }
   }
 }
 
 proof fn a_new_message_is_heeded(before: Tape, after: Tape, message: Message) {
-  require are_right(before.entries, before.amended)
+  require are_right(before.entries, before.standings)
   require has_one_more(after.entries, before.entries, message.number) and after.has_message(message)
   require if message.news() is some((named, news)) {
-    after.amended.differs_only_at(before.amended, before.original(named))
-      and after.amended.row(before.original(named))
-        == with_news(before.amended.row(before.original(named)), news)
+    after.standings.differs_only_at(before.standings, before.original(named))
+      and after.standings.row(before.original(named))
+        == with_news(before.standings.row(before.original(named)), news)
   } else {
-    identical(after.amended, before.amended)
+    identical(after.standings, before.standings)
   }
 
-  claim are_right(after.entries, after.amended)
+  claim are_right(after.entries, after.standings)
 
   chains_never_split(before.entries, after.entries, message.number)
   prove every key: Number, news: Standing {
@@ -164,16 +165,16 @@ proof fn a_new_message_is_heeded(before: Tape, after: Tape, message: Message) {
   }
 
   prove every named: Number, news: Standing {
-    if is_heeded(before.entries, before.amended, named, news) {
-      is_heeded(after.entries, after.amended, named, news)
+    if is_heeded(before.entries, before.standings, named, news) {
+      is_heeded(after.entries, after.standings, named, news)
     }
   }
 }
 
 // The link's row has gone to its original.
 spec fn has_moved(
-  after: AmendedTable,
-  before: AmendedTable,
+  after: StandingTable,
+  before: StandingTable,
   link: Number,
   original: Number,
 ) -> Bool {
@@ -187,8 +188,8 @@ spec fn has_moved(
 
 proof fn a_merge_loses_nothing(
   entries: EntryTable,
-  before: AmendedTable,
-  after: AmendedTable,
+  before: StandingTable,
+  after: StandingTable,
   link: Number,
 ) {
   require are_right(entries, before) and has_moved(after, before, link, original_in(entries, link))
