@@ -2,7 +2,7 @@
 // correction's. That message may have canceled it, or may link it to another trade. Corrections can
 // move a trade any distance from the gap's marks, so it carries a mark of its own.
 import server/store
-import ./tape { Tape }
+import ./tape { Tape, a_last_correction_has_arrived }
 import ./trades { Number, Revision, Trade, follow_on, names, revised }
 
 // One message may end more doubts than one change is allowed to save.
@@ -24,7 +24,7 @@ pub Doubts is store.Tables
 
 pub fn Doubts.new() -> Doubts {
   claim every tape: Tape, number: Number {
-    result.is_settled(tape, number) == not tape.puts_in_doubt(number)
+    result.is_settled(tape, number) == not puts_in_doubt(tape, number)
   }
 
   Doubts {}
@@ -50,7 +50,7 @@ pub fn Doubts.follow(
   claim every earlier: Tape {
     if is_sound(tape)
         and (old self).are_right(earlier)
-        and tape.has_same_doubts(earlier, revisions, filled) {
+        and has_same_doubts(tape, earlier, revisions, filled) {
       @are_right(tape)
     }
   }
@@ -134,7 +134,7 @@ fn Doubts.review(edit self, tape: Tape, number: Number, edit revisions: List<Rev
   claim if is_sound(tape) { @is_settled(tape, number) }
 
   was = @awaited.get(number)
-  now = tape.missing_before_correction(number)
+  now = missing_before_correction(tape, number)
   if now == was { return }
   if was is some(missing) {
     @awaited.remove(number)
@@ -157,6 +157,22 @@ fn Doubts.review(edit self, tape: Tape, number: Number, edit revisions: List<Rev
   revisions.push(revision)
 }
 
+// If the trade has been corrected, returns the highest number that's missing from its own up to its
+// last correction's.
+fn missing_before_correction(tape: Tape, number: Number) -> Number? {
+  claim if is_sound(tape) {
+    if result is some(missing) {
+      hides(tape, number, missing)
+    } else {
+      not puts_in_doubt(tape, number)
+    }
+  }
+
+  proof if is_sound(tape) { a_last_correction_has_arrived(tape) }
+  missing = try tape.last_missing_below(try tape.last_correction(number))
+  if missing >= number { missing } else { none }
+}
+
 fn mark(revision: Revision, is_in_doubt: Bool) -> Revision {
   Revision {
     ..revision,
@@ -168,6 +184,39 @@ fn mark(revision: Revision, is_in_doubt: Bool) -> Revision {
 fn with_doubt(trade: Trade?, is_in_doubt: Bool) -> Trade? { Trade { ..try trade, is_in_doubt } }
 
 // ## What's proved
+
+// The trade has been corrected, and this number is missing from its own up to that correction's.
+pub spec fn hides(tape: Tape, number: Number, missing: Number) -> Bool {
+  tape.corrected_by(number) is some(by) and number <= missing < by and not tape.has(missing)
+}
+
+pub spec fn puts_in_doubt(tape: Tape, number: Number) -> Bool {
+  any missing: Number { hides(tape, number, missing) }
+}
+
+// A trade's doubt begins only with a revision, and ends only with that or with a filled number.
+pub spec fn has_same_doubts(
+  tape: Tape,
+  earlier: Tape,
+  revisions: [Revision],
+  filled: [Number],
+) -> Bool {
+  every number: Number, missing: Number {
+    names(revisions, number)
+      or hides(tape, number, missing) == hides(earlier, number, missing)
+      or (hides(earlier, number, missing) and filled.has(missing))
+  }
+}
+
+pub proof fn a_doubt_is_over_a_gap(tape: Tape) {
+  require tape.has_right_trades()
+
+  claim every number: Number, missing: Number {
+    if hides(tape, number, missing) { tape.lacks(missing) }
+  }
+
+  a_last_correction_has_arrived(tape)
+}
 
 // The trade that counts under this number, as the bars have it.
 pub spec fn Doubts.marked(self, tape: Tape, number: Number) -> Trade? {
@@ -193,8 +242,8 @@ spec fn Doubts.is_listed(self, number: Number) -> Bool {
 
 pub spec fn Doubts.is_settled(self, tape: Tape, number: Number) -> Bool {
   match @awaited.row(number) {
-    some(missing) => tape.hides(number, missing)
-    none => not tape.puts_in_doubt(number)
+    some(missing) => hides(tape, number, missing)
+    none => not puts_in_doubt(tape, number)
   }
 }
 
@@ -267,7 +316,7 @@ pub proof fn a_trade_is_marked_while_it_is_in_doubt(doubts: Doubts, tape: Tape, 
   require doubts.are_right(tape)
 
   claim if doubts.marked(tape, number) is some(trade) {
-    if tape.puts_in_doubt(number) {
+    if puts_in_doubt(tape, number) {
       trade.is_in_doubt
     } else {
       not trade.is_in_doubt or doubts.has_some_due()

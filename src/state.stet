@@ -5,7 +5,7 @@ import ./bars { Sale, describes }
 import ./charts { Charts }
 import ./closings { Closings }
 import ./conflicts { Conflicts }
-import ./doubts { Doubts }
+import ./doubts { Doubts, a_doubt_is_over_a_gap, has_same_doubts, puts_in_doubt }
 import ./gaps { Gap, Span, may_concern }
 import ./kinds { Kinds }
 import ./marks { Marks, count_over, is_over }
@@ -182,9 +182,9 @@ pub fn State.apply(edit self, batch: [Message], calendar_end: Moment? = none) ->
   (consequences, remarks) = @tape.record_all(batch)
   dropped = @conflicts.add_all(consequences.conflicts)
   prove if (old self).is_valid() {
-    @tape.has_same_doubts(old @tape, consequences.revisions, consequences.filled)
+    has_same_doubts(@tape, old @tape, consequences.revisions, consequences.filled)
   } by {
-    tape.a_doubt_is_over_a_gap(old @tape)
+    a_doubt_is_over_a_gap(old @tape)
   }
 
   revisions = @doubts.follow(@tape, consequences.revisions, consequences.filled)
@@ -300,7 +300,7 @@ pub proof fn a_trade_in_doubt_marks_its_bars(
   length: Length,
 ) {
   require state.is_valid() and not state.charts.is_recounting() and is_nameable(trade.time)
-  require state.tape.counted(number) == trade and state.tape.puts_in_doubt(number)
+  require state.tape.counted(number) == trade and puts_in_doubt(state.tape, number)
 
   claim state.charts.saved(length, trade.symbol, length.start_of(trade.time)).bar.doubtful_trades
     > 0

@@ -521,17 +521,23 @@ pub fn Tape.trade(self, number: Number) -> Trade? {
   @standing(number).trade()
 }
 
-// If the trade has been corrected, returns the highest number that's missing from its own up to its
-// last correction's.
-pub fn Tape.missing_before_correction(self, number: Number) -> Number? {
-  claim if @has_right_trades() and @has_right_gaps() {
-    if result is some(missing) { @hides(number, missing) } else { not @puts_in_doubt(number) }
+// Returns the number of the correction that gives this trade, if one does.
+pub fn Tape.last_correction(self, number: Number) -> Number? {
+  claim result == @corrected_by(number)
+
+  if @standings.get(number) is some(:corrected(by, _)) { by } else { none }
+}
+
+// Returns the highest missing number below this one, which has to have arrived.
+pub fn Tape.last_missing_below(self, number: Number) -> Number? {
+  claim if @has_right_gaps() and result is some(missing) { missing < number and not @has(missing) }
+  claim every other: Number {
+    if @has_right_gaps() and @has(number) and other < number and not @has(other) {
+      result is some(missing) and other <= missing
+    }
   }
 
-  proof if @has_right_trades() { a_correction_is_on_the_tape(@entries, @standings) }
-  :corrected(by, _) = try @standings.get(number) else return none
-  gap = try @last_gap_below(by)
-  if gap.last() >= number { gap.last() } else { none }
+  Number.of((try @last_gap_below(number)).last())
 }
 
 // ## Data from earlier builds
@@ -572,6 +578,8 @@ pub fn Tape.merge_some(edit self, max_rows: Size) -> List<Revision> {
 }
 
 // ## What's proved of the trades
+
+pub spec fn Tape.has(self, number: Number) -> Bool { @entries.row(number) is not none }
 
 spec fn Tape.body(self, number: Number) -> Body? { @entries.row(number)?.body }
 
@@ -622,36 +630,15 @@ spec fn Tape.saved_standing(self, number: Number) -> Standing {
 // The trade that counts under this number. `only_the_messages_decide` says which that is.
 pub spec fn Tape.counted(self, number: Number) -> Trade? { @saved_standing(number).trade() }
 
+pub spec fn Tape.corrected_by(self, number: Number) -> Number? {
+  if @standings.row(number) is some(:corrected(by, _)) { by } else { none }
+}
+
 pub spec fn Tape.is_revised_from(self, earlier: Tape, revisions: [Revision]) -> Bool {
   every number: Number {
     follow_on(earlier.counted(number), number, revisions)
       and revised(earlier.counted(number), number, revisions) == @counted(number)
       and (@standings.row(number) == earlier.standings.row(number) or names(revisions, number))
-  }
-}
-
-// The trade has been corrected, and this number is missing from its own up to that correction's.
-pub spec fn Tape.hides(self, number: Number, missing: Number) -> Bool {
-  @standings.row(number) is some(:corrected(by, _))
-    and number <= missing < by
-    and @entries.row(missing) is none
-}
-
-pub spec fn Tape.puts_in_doubt(self, number: Number) -> Bool {
-  any missing: Number { @hides(number, missing) }
-}
-
-// A trade's doubt begins only with a revision, and ends only with that or with a filled number.
-pub spec fn Tape.has_same_doubts(
-  self,
-  earlier: Tape,
-  revisions: [Revision],
-  filled: [Number],
-) -> Bool {
-  every number: Number, missing: Number {
-    names(revisions, number)
-      or @hides(number, missing) == earlier.hides(number, missing)
-      or (earlier.hides(number, missing) and filled.has(missing))
   }
 }
 
@@ -722,12 +709,14 @@ pub proof fn only_the_messages_decide(tape: Tape, target: Number) {
   prove if tape.standings.row(target) is some(standing) { is_said(tape.entries, target, standing) }
 }
 
-pub proof fn a_doubt_is_over_a_gap(tape: Tape) {
+pub proof fn a_last_correction_has_arrived(tape: Tape) {
   require tape.has_right_trades()
 
-  claim every number: Number, missing: Number {
-    if tape.hides(number, missing) { tape.lacks(missing) }
+  claim every number: Number {
+    if tape.corrected_by(number) is some(by) { tape.has(by) }
   }
+
+  a_correction_is_on_the_tape(tape.entries, tape.standings)
 }
 
 // ## What's proved of the gaps
