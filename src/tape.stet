@@ -1,18 +1,14 @@
 // The tape is the two feeds combined. It has one copy of each message that either has delivered.
 //
-// A message may name its trade by a correction's number. Following the links back from there leads
-// to the *original*, which is the number that the trade counts under. A missing link is an original
-// until it arrives, and then what was said of it is merged into its own.
-part proofs/chains
+// This file records the messages. Each part keeps one thing that follows from them. They share one
+// type because a table is saved under its path in the state.
+part tape/chains, tape/old_chains, tape/mentions, proofs/chains
 
 import server/store
 import ./gaps { Gap, Stamp, is_missing }
 import ./messages { Body, Message }
 import ./standing { Standing }
 import ./trades { Mention, Number, Revision, Trade, follow_on, names, revised }
-
-// A shortcut from every link of a long chain could be more than one change is allowed to save.
-const shortcuts_per_walk = 16
 
 data Entry { sent: Moment, body: Body }
 
@@ -268,129 +264,6 @@ fn Tape.add_entry(
   }
 }
 
-// A message finds its trade where the one before it left it. That's by their numbers, so whichever
-// of the two arrives second is compared with the other.
-fn Tape.mentions_of(self, message: Message, named: Number, original: Number) -> List<Mention> {
-  Message { number, sent, body } = message
-  var mentions = List<Mention>()
-  if body is not :trade(_)
-      and @entries.get(@previous_about(number, named, original))?.body.trade_given()
-        is some(found) {
-    mentions.push(Mention { number: original, sent, time: found.time })
-  }
-
-  time = body.trade_given()?.time else return mentions
-  mentions.push(Mention { number: original, sent, time })
-  if @next_about(number, original) is some(next) and @entries.get(next) is some(entry) {
-    mentions.push(Mention { number: original, sent: entry.sent, time })
-  }
-
-  mentions
-}
-
-// Returns the nearest lower number that's known to be about the same trade, or else the original.
-fn Tape.previous_about(self, number: Number, named: Number, original: Number) -> Number {
-  standing = @standings.get(original) else return original
-  rows = @amendments.all().under(original).before((original, number)).reversed().limit(1).keys()
-  var known: List<Number> = rows.map(key => key.1) + [named]
-  if standing is :corrected(by, _) { known.push(by) }
-  known.filter(other => other < number).max() else original
-}
-
-// Those that named this number while it was missing are under it, and not under its original. The
-// look in `standings` only saves time, since few trades are there.
-fn Tape.next_about(self, number: Number, original: Number) -> Number? {
-  var rows = List<(Number, Number)>()
-  if @standings.has(number) { rows += @amendments.all().under(number).limit(1).keys() }
-  if original != number and @standings.has(original) {
-    rows += @amendments.all().under(original).after((original, number)).limit(1).keys()
-  }
-
-  rows.map(key => key.1).min()
-}
-
-// Returns the original, and leaves shortcuts to it at even steps along the way.
-fn Tape.follow_links(edit self, named: Number) -> Number {
-  claim identical(self, Tape { ..old self, shortcuts: @shortcuts })
-  claim if (old self).has_right_shortcuts() {
-    @has_right_shortcuts() and result == @original(named)
-  }
-
-  var number = named, passed = List<Number>()
-  while @step_back(number) is some(earlier) {
-    invariant if @has_right_shortcuts() {
-      @original(number) == @original(named)
-        and every link in passed { @original(link) == @original(named) }
-    }
-
-    passed.push(number)
-    number = earlier
-  }
-
-  // The last of them leads straight there already.
-  for index in 0..passed.size - 1 by 1 + passed.size / shortcuts_per_walk {
-    @shortcuts.put(passed[index], number)
-  }
-
-  number
-}
-
-fn Tape.step_back(self, number: Number) -> Number? {
-  claim (result is none) == (link_in(@entries, number) is none)
-  claim if @has_right_shortcuts() and result is some(earlier) {
-    @original(earlier) == @original(number)
-  }
-
-  target = try @entries.get(number)?.body.link(number)
-  @shortcuts.get(number) else target
-}
-
-// If this number is a link, moves what has been said of it to its original.
-fn Tape.merge(edit self, number: Number, edit revisions: List<Revision>) {
-  claim @differs_only_in_chains(old self)
-  claim if link_in(@entries, number) is none {
-    identical(self, old self) and revisions == old revisions
-  }
-
-  claim if (old self).has_right_chains() {
-    @has_right_chains() and (@standings.row(number) is none or link_in(@entries, number) is none)
-  }
-
-  claim every other: Number {
-    if (old self).has_right_chains()
-        and (old @standings).row(other) is none
-        and link_in(@entries, other) is not none {
-      @standings.row(other) is none
-    }
-  }
-
-  claim every other: Number {
-    if (old self).has_right_chains() and (old self).is_canceled(other) {
-      @is_canceled(other) or @is_canceled(@original(other))
-    }
-  }
-
-  claim every earlier: Tape {
-    if (old self).has_right_chains() and (old self).is_revised_from(earlier, old revisions) {
-      @is_revised_from(earlier, revisions)
-    }
-  }
-
-  standing = @standings.get(number) else return
-  body = @entries.get(number)?.body else return
-  original = @follow_links(body.link(number) else return)
-  proof a_link_keeps_the_original(@entries, number)
-  proof if (old self).has_right_chains() { only_amendments_are_said(@entries, @standings) }
-  @standings.remove(number)
-  withdrawal = Revision { number, before: standing.trade(), after: none }
-  proof trades.one_more_revision(revisions, withdrawal)
-  revisions.push(withdrawal)
-  @revise(original, standing, edit revisions)
-  prove if (old self).has_right_chains() { are_right(@entries, @standings) } by {
-    a_merge_loses_nothing(@entries, old @standings, @standings, number)
-  }
-}
-
 fn Tape.update_gaps(edit self, arrival: Stamp, edit consequences: Consequences) {
   claim identical(self, Tape { ..old self, gaps: @gaps, latest: @latest })
   claim consequences.differs_only_in_gaps(old consequences)
@@ -497,37 +370,6 @@ fn Tape.open_gap(edit self, possible_gap: Gap?, edit consequences: Consequences)
   consequences.opened.push(gap)
 }
 
-fn Tape.revise(edit self, number: Number, news: Standing, edit revisions: List<Revision>) {
-  before = @standing(number)
-  after = before.combine(news)
-  if after == before { return }
-  if after is :corrected(_, _) | :canceled { @standings.put(number, after) }
-  revision = Revision { number, before: before.trade(), after: after.trade() }
-  proof trades.one_more_revision(revisions, revision)
-  revisions.push(revision)
-}
-
-fn Tape.standing(self, number: Number) -> Standing {
-  claim result == @saved_standing(number)
-
-  if @standings.get(number) is some(standing) { return standing }
-  if @entries.get(number)?.body is some(:trade(trade)) { :reported(trade) } else { :unheard }
-}
-
-// Returns the trade that counts under this number.
-pub fn Tape.trade(self, number: Number) -> Trade? {
-  claim result == @counted(number)
-
-  @standing(number).trade()
-}
-
-// Returns the number of the correction that gives this trade, if one does.
-pub fn Tape.last_correction(self, number: Number) -> Number? {
-  claim result == @corrected_by(number)
-
-  if @standings.get(number) is some(:corrected(by, _)) { by } else { none }
-}
-
 // Returns the highest missing number below this one, which has to have arrived.
 pub fn Tape.last_missing_below(self, number: Number) -> Number? {
   claim if @has_right_gaps() and result is some(missing) { missing < number and not @has(missing) }
@@ -540,50 +382,11 @@ pub fn Tape.last_missing_below(self, number: Number) -> Number? {
   Number.of((try @last_gap_below(number)).last())
 }
 
-// ## Data from earlier builds
-
-pub fn Tape.is_merging(self) -> Bool { @unmerged_from is not none }
-
-// New data has nothing to merge, and shouldn't be said to be recounting.
-pub fn Tape.skip_needless_merging(edit self) {
-  if @standings.size() == 0 { @unmerged_from = none }
-}
-
-// Merges the links among the next `max_rows` rows. New messages may be recorded between two calls.
-pub fn Tape.merge_some(edit self, max_rows: Size) -> List<Revision> {
-  claim identical(@entries, old @entries) and identical(@gaps, old @gaps) and @latest == old @latest
-  claim if (old self).has_right_trades() {
-    @has_right_trades() and @is_revised_from(old self, result)
-  }
-
-  var revisions = List<Revision>()
-  for _ in 0..max_rows {
-    invariant identical(@entries, old @entries)
-      and identical(@gaps, old @gaps)
-      and @latest == old @latest
-    invariant if (old self).has_right_trades() {
-      @has_right_trades() and @is_revised_from(old self, revisions)
-    }
-
-    from = @unmerged_from else break
-    if @standings.all().from(from).limit(1).keys() is [number] {
-      @merge(number, edit revisions)
-      @unmerged_from = Number.of(number + 1)
-    } else {
-      @unmerged_from = none
-    }
-  }
-
-  revisions
-}
-
-// ## What's proved of the trades
+// ## What's proved
 
 pub spec fn Tape.has(self, number: Number) -> Bool { @entries.row(number) is not none }
 
 spec fn Tape.body(self, number: Number) -> Body? { @entries.row(number)?.body }
-
-spec fn Tape.original(self, number: Number) -> Number { original_in(@entries, number) }
 
 spec fn Tape.has_message(self, message: Message) -> Bool {
   @entries.row(message.number) == Entry { sent: message.sent, body: message.body }
@@ -616,110 +419,6 @@ pub spec fn Tape.has_dropped(self, batch: [Message], conflicts: [Stamp]) -> Bool
       any message in batch { message.stamp() == stamp and not @agrees_with(message) }
     }
 }
-
-spec fn Tape.is_canceled(self, number: Number) -> Bool { @standings.row(number) is some(:canceled) }
-
-spec fn Tape.saved_standing(self, number: Number) -> Standing {
-  match (@standings.row(number), @body(number)) {
-    (some(standing), _) => standing
-    (none, some(:trade(trade))) => :reported(trade)
-    (none, _) => :unheard
-  }
-}
-
-// The trade that counts under this number. `only_the_messages_decide` says which that is.
-pub spec fn Tape.counted(self, number: Number) -> Trade? { @saved_standing(number).trade() }
-
-pub spec fn Tape.corrected_by(self, number: Number) -> Number? {
-  if @standings.row(number) is some(:corrected(by, _)) { by } else { none }
-}
-
-pub spec fn Tape.is_revised_from(self, earlier: Tape, revisions: [Revision]) -> Bool {
-  every number: Number {
-    follow_on(earlier.counted(number), number, revisions)
-      and revised(earlier.counted(number), number, revisions) == @counted(number)
-      and (@standings.row(number) == earlier.standings.row(number) or names(revisions, number))
-  }
-}
-
-// `standings` agrees with the messages, and has no row for a link that a recount won't reach.
-pub spec fn Tape.has_right_trades(self) -> Bool {
-  @has_right_chains() and every number: Number { @is_merged_or_awaited(number) }
-}
-
-spec fn Tape.has_right_chains(self) -> Bool {
-  are_right(@entries, @standings) and @has_right_shortcuts()
-}
-
-spec fn Tape.has_right_shortcuts(self) -> Bool {
-  every number: Number {
-    if @shortcuts.row(number) is some(earlier) { @original(earlier) == @original(number) }
-  }
-}
-
-spec fn Tape.is_merged_or_awaited(self, number: Number) -> Bool {
-  @standings.row(number) is none
-    or link_in(@entries, number) is none
-    or (@unmerged_from is some(from) and from <= number)
-}
-
-spec fn Tape.differs_only_in_chains(self, earlier: Tape) -> Bool {
-  identical(self, Tape { ..earlier, standings: @standings, shortcuts: @shortcuts })
-}
-
-// Whether a message cancels this original, by any of its numbers.
-spec fn Tape.has_cancellation(self, original: Number) -> Bool {
-  any number: Number {
-    @body(number) is some(:cancel(named)) and @original(named) == original
-  }
-}
-
-// What this message says the trade was, if it corrects this original by any of its numbers.
-spec fn Tape.correction(self, number: Number, original: Number) -> Trade? {
-  if @body(number) is some(:correct(named, trade)) and @original(named) == original {
-    trade
-  } else {
-    none
-  }
-}
-
-// What counts depends on which messages are on the tape, and not on the order that they came in.
-pub proof fn only_the_messages_decide(tape: Tape, target: Number) {
-  require tape.has_right_trades() and not tape.is_merging()
-
-  claim if tape.has_cancellation(target) { tape.counted(target) is none }
-
-  claim every last: Number {
-    if not tape.has_cancellation(target)
-        and tape.correction(last, target) is some(trade)
-        and (every number: Number { number <= last or tape.correction(number, target) is none }) {
-      tape.counted(target) == trade
-    }
-  }
-
-  claim if not tape.has_cancellation(target)
-      and (every number: Number { tape.correction(number, target) is none }) {
-    tape.counted(target) == if tape.body(target) is some(:trade(trade)) { trade } else { none }
-  }
-
-  // So a trade can't count twice, under its own number and a correction's.
-  claim if tape.original(target) != target { tape.counted(target) is none }
-
-  only_amendments_are_said(tape.entries, tape.standings)
-  prove if tape.standings.row(target) is some(standing) { is_said(tape.entries, target, standing) }
-}
-
-pub proof fn a_last_correction_has_arrived(tape: Tape) {
-  require tape.has_right_trades()
-
-  claim every number: Number {
-    if tape.corrected_by(number) is some(by) { tape.has(by) }
-  }
-
-  a_correction_is_on_the_tape(tape.entries, tape.standings)
-}
-
-// ## What's proved of the gaps
 
 spec fn Tape.has_stamp(self, stamp: Stamp) -> Bool {
   @entries.row(stamp.number)?.sent == stamp.sent
