@@ -3,7 +3,7 @@ import bytes { Bytes }
 import ./trades { Number, Price, Shares }
 
 // What a trade does to its bar. One whose kind isn't in the table counts only toward the volume,
-// and leaves the bar's prices in doubt.
+// and makes the bar incomplete, since it may have belonged in the prices.
 pub type Effect = prices | volume | unknown
 
 // A price, and its place in time. Trades at the same instant go in the order of their numbers.
@@ -14,11 +14,12 @@ pub data Sale { tick: Tick, shares: Shares, effect: Effect, is_in_doubt: Bool = 
 
 pub data Prices { first: Tick, high: Price, low: Price, last: Tick }
 
-// `prices` is none if no trade in the bar affects prices. A trade is doubtful if it's in doubt or
+// `prices` is none if no trade in the bar affects prices. A trade is flagged if it's in doubt or
 // of an unknown kind, and then its bar is incomplete.
-pub data Bar { prices: Prices? = none, volume: Int = 0, trades: Int = 0, doubtful_trades: Int = 0 }
+pub data Bar { prices: Prices? = none, volume: Int = 0, trades: Int = 0, flagged_trades: Int = 0 }
 
-pub Bar is Bytes { doubtful_trades as "unknown_trades" }
+// The saved name is from before format 5, when only an unknown kind flagged a trade.
+pub Bar is Bytes { flagged_trades as "unknown_trades" }
 
 // No two trades have the same number, so the price is only here to order all possible ticks.
 fn Tick.is_before(self, other: Tick) -> Bool {
@@ -31,14 +32,14 @@ pub fn Bar.of(sale: Sale) -> Bar {
   claim describes(result, [sale])
 
   tick = sale.tick
-  bar = Bar { volume: sale.shares, trades: 1, doubtful_trades: Int(sale.is_in_doubt) }
+  bar = Bar { volume: sale.shares, trades: 1, flagged_trades: Int(sale.is_in_doubt) }
   match sale.effect {
     :prices => Bar {
       ..bar,
       prices: Prices { first: tick, high: tick.price, low: tick.price, last: tick },
     }
     :volume => bar
-    :unknown => Bar { ..bar, doubtful_trades: 1 }
+    :unknown => Bar { ..bar, flagged_trades: 1 }
   }
 }
 
@@ -50,7 +51,7 @@ pub fn Bar.merge(self, other: Bar) -> Bar {
     prices: merge_prices(@prices, other.prices),
     volume: @volume + other.volume,
     trades: @trades + other.trades,
-    doubtful_trades: @doubtful_trades + other.doubtful_trades,
+    flagged_trades: @flagged_trades + other.flagged_trades,
   }
 }
 
@@ -72,11 +73,11 @@ pub spec data Total {
   prices: Prices? = none,
   volume: Int = 0,
   trades: Int = 0,
-  doubtful_trades: Int = 0,
+  flagged_trades: Int = 0,
 }
 
 pub spec fn Bar.total(self) -> Total {
-  Total { prices: @prices, volume: @volume, trades: @trades, doubtful_trades: @doubtful_trades }
+  Total { prices: @prices, volume: @volume, trades: @trades, flagged_trades: @flagged_trades }
 }
 
 pub spec fn Total.plus(self, other: Total) -> Total {
@@ -89,7 +90,7 @@ pub spec fn Total.plus(self, other: Total) -> Total {
     prices: merge_prices(@prices, other.prices),
     volume: @volume + other.volume,
     trades: @trades + other.trades,
-    doubtful_trades: @doubtful_trades + other.doubtful_trades,
+    flagged_trades: @flagged_trades + other.flagged_trades,
   }
 }
 
@@ -101,7 +102,7 @@ pub spec fn Total.describes(self, sales: [Sale]) -> Bool {
 
   @volume == sales.sum(sale => sale.shares)
     and @trades == sales.size
-    and @doubtful_trades == sales.count(sale => sale.effect is :unknown or sale.is_in_doubt)
+    and @flagged_trades == sales.count(sale => sale.effect is :unknown or sale.is_in_doubt)
     and match @prices {
       some(prices) => bounds_all(prices, sales) and were_traded(prices, sales)
       none => every sale in sales { sale.effect is not :prices }

@@ -22,7 +22,7 @@ test "the first and last prices go by time, and then by number" {
 
 test "a trade that affects only volume gives a bar no prices" {
   sales = [sale(1, 1, 99, :volume), sale(9, 2, 1, :unknown)]
-  expect bar_of(sales) == Bar { volume: 20, trades: 2, doubtful_trades: 1 }
+  expect bar_of(sales) == Bar { volume: 20, trades: 2, flagged_trades: 1 }
   expect prices_of([sales[0], sale(5, 3, 50), sales[1]]) == [50, 50, 50, 50]
 }
 

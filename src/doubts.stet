@@ -42,7 +42,7 @@ pub fn Doubts.follow(
   claim every earlier: Tape {
     if tape.is_revised_from(earlier, revisions) {
       every number: Number {
-        @ends_right(tape, (old self).marked(earlier, number), number, result)
+        @ends_right(tape, (old self).counted(earlier, number), number, result)
       }
     }
   }
@@ -55,9 +55,10 @@ pub fn Doubts.follow(
     }
   }
 
-  var marked = revisions.map(revision => mark(revision, @awaited.has(revision.number)))
-  proof marking_keeps_the_chain(self, revisions, marked)
-  spec first = marked
+  var for_bars =
+    revisions.map(revision => revision_with_doubt(revision, @awaited.has(revision.number)))
+  proof adding_doubts_keeps_the_chain(self, revisions, for_bars)
+  spec first = for_bars
   for done, number in filled {
     invariant every arrival: Number {
       if (old @due).row(arrival) is not none { @due.row(arrival) is not none }
@@ -74,16 +75,16 @@ pub fn Doubts.follow(
 
   spec noted = self
   for done, revision in revisions {
-    invariant @has_reviewed(noted, tape, first, marked)
+    invariant @has_reviewed(noted, tape, first, for_bars)
     invariant every number: Number {
       if is_sound(tape) and names(revisions[..done], number) { @is_settled(tape, number) }
     }
 
-    @review(tape, revision.number, edit marked)
+    @review(tape, revision.number, edit for_bars)
   }
 
-  @review_some_due(tape, edit marked)
-  marked
+  @review_some_due(tape, edit for_bars)
+  for_bars
 }
 
 // Whether some trades still await a number that has arrived. `follow` gets through more each time.
@@ -173,7 +174,7 @@ fn missing_before_correction(tape: Tape, number: Number) -> Number? {
   if missing >= number { missing } else { none }
 }
 
-fn mark(revision: Revision, is_in_doubt: Bool) -> Revision {
+fn revision_with_doubt(revision: Revision, is_in_doubt: Bool) -> Revision {
   Revision {
     ..revision,
     before: with_doubt(revision.before, is_in_doubt),
@@ -219,7 +220,7 @@ pub proof fn a_doubt_is_over_a_gap(tape: Tape) {
 }
 
 // The trade that counts under this number, as the bars have it.
-pub spec fn Doubts.marked(self, tape: Tape, number: Number) -> Trade? {
+pub spec fn Doubts.counted(self, tape: Tape, number: Number) -> Trade? {
   Trade { ..try tape.counted(number), is_in_doubt: @awaited.row(number) is not none }
 }
 
@@ -257,7 +258,8 @@ pub spec fn Doubts.ends_right(
   number: Number,
   revisions: [Revision],
 ) -> Bool {
-  follow_on(trade, number, revisions) and revised(trade, number, revisions) == @marked(tape, number)
+  follow_on(trade, number, revisions)
+    and revised(trade, number, revisions) == @counted(tape, number)
 }
 
 spec fn Doubts.keeps_chains(
@@ -290,10 +292,15 @@ spec fn Doubts.has_reviewed(
     }
 }
 
-proof fn marking_keeps_the_chain(doubts: Doubts, revisions: [Revision], marked: [Revision]) {
-  require marked.size == revisions.size
+proof fn adding_doubts_keeps_the_chain(
+  doubts: Doubts,
+  revisions: [Revision],
+  for_bars: [Revision],
+) {
+  require for_bars.size == revisions.size
   require every index, revision in revisions {
-    marked[index] == mark(revision, doubts.awaited.row(revision.number) is not none)
+    for_bars[index]
+      == revision_with_doubt(revision, doubts.awaited.row(revision.number) is not none)
   }
 
   decreases revisions.size
@@ -301,13 +308,13 @@ proof fn marking_keeps_the_chain(doubts: Doubts, revisions: [Revision], marked: 
   claim every number: Number, trade: Trade? {
     spec is_in_doubt = doubts.awaited.row(number) is not none
     spec first = with_doubt(trade, is_in_doubt)
-    revised(first, number, marked) == with_doubt(revised(trade, number, revisions), is_in_doubt)
-      and (follow_on(first, number, marked) or not follow_on(trade, number, revisions))
+    revised(first, number, for_bars) == with_doubt(revised(trade, number, revisions), is_in_doubt)
+      and (follow_on(first, number, for_bars) or not follow_on(trade, number, revisions))
   }
 
   if revisions.size > 0 {
     last = revisions.size - 1
-    marking_keeps_the_chain(doubts, revisions[..last], marked[..last])
+    adding_doubts_keeps_the_chain(doubts, revisions[..last], for_bars[..last])
   }
 }
 
@@ -315,7 +322,7 @@ proof fn marking_keeps_the_chain(doubts: Doubts, revisions: [Revision], marked: 
 pub proof fn a_trade_is_marked_while_it_is_in_doubt(doubts: Doubts, tape: Tape, number: Number) {
   require doubts.are_right(tape)
 
-  claim if doubts.marked(tape, number) is some(trade) {
+  claim if doubts.counted(tape, number) is some(trade) {
     if puts_in_doubt(tape, number) {
       trade.is_in_doubt
     } else {

@@ -89,7 +89,7 @@ fn view_of(state: State, calendar: Calendar, symbol: Symbol, period: Period) -> 
     start: period.start,
     bar,
     // A message that's lost in the allowance may be the official close, so its mark counts too.
-    is_incomplete: in_hours.is_marked or auction.is_marked or bar.doubtful_trades > 0,
+    is_incomplete: in_hours.is_marked or auction.is_marked or bar.flagged_trades > 0,
     changed_in: max(in_hours.changed_in, auction.changed_in),
   }
 }
@@ -116,7 +116,7 @@ fn part_of(charts: Charts, marks: Marks, symbol: Symbol, minutes: [Moment]) -> P
   found = marks.of_periods(:minute, minutes)
   Part {
     bar: saved.bar,
-    is_marked: found.any(mark => mark.gaps > 0),
+    is_marked: found.any(mark => mark.losses > 0),
     changed_in: max(saved.changed_in, found.map(mark => mark.changed_in).max() else 0),
   }
 }
@@ -196,11 +196,11 @@ spec fn look_in(state: State, symbol: Symbol, period: Period, minutes: Minutes) 
   total = state.charts.total_of_minutes(symbol, minutes.open)
     .plus(state.closings.charts.total_of_minutes(symbol, minutes.allowance))
   is_marked = has_mark(state.marks, minutes.open) or has_mark(state.marks, minutes.allowance)
-  Look { start: period.start, total, is_incomplete: is_marked or total.doubtful_trades > 0 }
+  Look { start: period.start, total, is_incomplete: is_marked or total.flagged_trades > 0 }
 }
 
 spec fn has_mark(marks: Marks, minutes: [Moment]) -> Bool {
-  any minute in minutes { marks.at(:minute, minute).gaps > 0 }
+  any minute in minutes { marks.at(:minute, minute).losses > 0 }
 }
 
 // A bar has each trade that's dated in its period's trading hours, and each closing trade that's
@@ -285,8 +285,8 @@ pub proof fn a_bar_is_incomplete_when_a_minute_is(
   claim look_in(state, symbol, period, minutes).is_incomplete
     == ((any minute in minutes.open { views.view_at(state, plain, minute).is_incomplete })
       or any minute in minutes.allowance {
-        state.marks.at(:minute, minute).gaps > 0
-          or state.closings.charts.saved(:minute, symbol, minute).bar.doubtful_trades > 0
+        state.marks.at(:minute, minute).losses > 0
+          or state.closings.charts.saved(:minute, symbol, minute).bar.flagged_trades > 0
       })
 
   charts.minutes_have_their_trades(state.charts, symbol, minutes.open)
@@ -304,12 +304,12 @@ pub proof fn a_lost_auction_marks_its_bar(
   dated: Moment,
 ) {
   require saved.is_valid() and saved.reach().is_valid()
-  require saved.is_in_doubt(dated) and period.allows(calendar, dated)
+  require saved.has_loss_at(dated) and period.allows(calendar, dated)
 
   claim look_in(saved, symbol, period, period.minutes(calendar)).is_incomplete
 
   hours.a_time_goes_with_its_minute(calendar, period, dated)
-  state.a_doubtful_period_is_marked(saved, :minute, dated)
+  state.a_period_with_a_loss_is_marked(saved, :minute, dated)
 }
 
 // The view is right for this state, and for any earlier one since which it says it hasn't changed.

@@ -1,13 +1,17 @@
-// Which periods lie under a gap. A conflict counts here as a gap that never closes. A missing
-// message could be about any stock, so they all share these marks. A gap can last for years, so the
-// marks are kept as runs of periods and not one by one.
+// Which periods lie under a *loss*, which is a gap or a conflict. A lost message could be about any
+// stock, so they all share these marks. A gap can last for years, so the marks are kept as runs of
+// periods and not one by one.
+import bytes { Bytes }
 import server/store
 import ./gaps { Span }
 import ./periods { Length, is_nameable }
 import ./visits { Version }
 
-// `changed_in` is when the period last went from no gaps to some, or from some to none.
-pub data Mark { gaps: Size = 0, changed_in: Version = 0 }
+// `changed_in` is when the period last went from no losses to some, or from some to none.
+pub data Mark { losses: Size = 0, changed_in: Version = 0 }
+
+// The saved name is from format 1, which had no conflicts.
+pub Mark is Bytes { losses as "gaps" }
 
 pub type Marks {
   // The key is the length's, and the start of a run. Each run lasts until the next one.
@@ -73,13 +77,13 @@ fn Marks.mark_at(self, length: Length, start: Moment) -> Mark {
   runs.next()?.value() else Mark {}
 }
 
-// Marks the spans of gaps that have opened, and unmarks those of gaps that have closed. A gap can
+// Marks the spans of new losses, and unmarks those of gaps that have closed. A span can
 // be in both lists.
 pub fn Marks.update(edit self, opened: [Span], closed: [Span], version: Version) {
   claim @is_stamped(old self, version)
   claim every length: Length, start: Moment {
-    @at(length, start).gaps
-      == (old self).at(length, start).gaps
+    @at(length, start).losses
+      == (old self).at(length, start).losses
         + count_over(opened, length, start)
         - count_over(closed, length, start)
   }
@@ -87,15 +91,15 @@ pub fn Marks.update(edit self, opened: [Span], closed: [Span], version: Version)
   for done, length in Length.all {
     invariant every other: Length, start: Moment {
       spec change = count_over(opened, other, start) - count_over(closed, other, start)
-      @at(other, start).gaps
-        == (old self).at(other, start).gaps + if Int(other) < done { change } else { 0 }
+      @at(other, start).losses
+        == (old self).at(other, start).losses + if Int(other) < done { change } else { 0 }
     }
 
     @apply(length, net_steps(opened, closed, length), version)
   }
 }
 
-// How many gaps to add to every period from this time on. A span is a step up and a step down.
+// How many losses to add to every period from this time on. A span is a step up and a step down.
 type Step = MapEntry<Moment, Int>
 
 // When a gap is filled a message at a time, most of its steps cancel out here.
@@ -150,8 +154,8 @@ fn Marks.apply(edit self, length: Length, steps: [Step], version: Version) {
 
   claim @is_stamped(old self, version)
   claim every other: Length, start: Moment {
-    @at(other, start).gaps
-      == (old self).at(other, start).gaps
+    @at(other, start).losses
+      == (old self).at(other, start).losses
         + if other == length { height_at(steps, start) } else { 0 }
   }
 
@@ -164,11 +168,11 @@ fn Marks.apply(edit self, length: Length, steps: [Step], version: Version) {
     invariant every index in done..in_order.size { from <= in_order[index].key }
     invariant every other: Length, start: Moment {
       spec added = height_at(in_order[..done], start) - if from <= start { change } else { 0 }
-      @at(other, start).gaps
-        == (old self).at(other, start).gaps + if other == length { added } else { 0 }
+      @at(other, start).losses
+        == (old self).at(other, start).losses + if other == length { added } else { 0 }
     }
 
-    if change != 0 { @add_gaps(length, from, step.key, change, version) }
+    if change != 0 { @add_losses(length, from, step.key, change, version) }
     from = step.key
     change += step.value
   }
@@ -188,7 +192,7 @@ fn periods_under(span: Span, length: Length) -> (Moment, Moment) {
   (length.start_of(span.from), length.start_of(span.through) + length.duration)
 }
 
-fn Marks.add_gaps(
+fn Marks.add_losses(
   edit self,
   length: Length,
   from: Moment,
@@ -198,8 +202,8 @@ fn Marks.add_gaps(
 ) {
   claim every other: Length, time: Moment {
     spec was = (old self).at(other, time)
-    @at(other, time).gaps
-        == was.gaps + (if other == length and from <= time < to { change } else { 0 })
+    @at(other, time).losses
+        == was.losses + (if other == length and from <= time < to { change } else { 0 })
       and @at(other, time).is_stamped(was, version)
   }
 
@@ -211,7 +215,7 @@ fn Marks.add_gaps(
   for done, (key, mark) in covered {
     invariant every index in 0..done {
       @runs.row(covered[index].0) is some(now)
-        and now.gaps == covered[index].1.gaps + change
+        and now.losses == covered[index].1.losses + change
         and now.is_stamped(covered[index].1, version)
     }
 
@@ -220,15 +224,15 @@ fn Marks.add_gaps(
         or (other.0 == length.key() and from <= other.1 < to and split.runs.row(other) is not none)
     }
 
-    gaps = mark.gaps + change
-    has_flipped = (gaps == 0) != (mark.gaps == 0)
-    @runs.put(key, Mark { gaps, changed_in: if has_flipped { version } else { mark.changed_in } })
+    losses = mark.losses + change
+    has_flipped = (losses == 0) != (mark.losses == 0)
+    @runs.put(key, Mark { losses, changed_in: if has_flipped { version } else { mark.changed_in } })
   }
 
   prove every time: Moment {
     if from <= time < to and split.runs.row((length.key(), time)) is some(was) {
       @runs.row((length.key(), time)) is some(now)
-        and now.gaps == was.gaps + change
+        and now.losses == was.losses + change
         and now.is_stamped(was, version)
     }
   }
@@ -296,9 +300,9 @@ pub spec fn Marks.at(self, length: Length, time: Moment) -> Mark {
   @runs.row((length.key(), start)) else Mark {}
 }
 
-// A chart can't tell one gap from several.
+// A chart can't tell one loss from several.
 pub spec fn Mark.looks_like(self, other: Mark) -> Bool {
-  @changed_in == other.changed_in and (@gaps == 0) == (other.gaps == 0)
+  @changed_in == other.changed_in and (@losses == 0) == (other.losses == 0)
 }
 
 // A mark that has come or gone has this version.

@@ -14,7 +14,7 @@ pub table Feed | label: Literal {
 pub type Warning =
   | bad_line(Feed)
   | stray(Feed, Number)
-  | conflict(Number)
+  | reused_number(Number)  // It came in a conflict, or in a repeat with another `sent`.
   | unknown_kind(Number, Kind)
   | out_of_reach(Number)
   | past_calendar(last_close: Moment)
@@ -54,8 +54,8 @@ pub fn warn(warning: Warning) {
       "stray {feed.name}",
       "feed {feed.label} sent number {number}, which is too far above the rest and was dropped",
     )
-    :conflict(number) =>
-      log("conflict", "two different messages have number {number}, and the first was kept")
+    :reused_number(number) =>
+      log("reused", "two different messages have number {number}, and the first was kept")
     :unknown_kind(number, kind) =>
       log("kind", "trade {number} is of kind {kind}, which isn't in --kinds")
     :out_of_reach(number) => log(

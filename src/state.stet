@@ -216,7 +216,7 @@ fn State.warnings(
   calendar_end: Moment?,
 ) -> List<Warning> {
   reused = consequences.conflicts.map(stamp => stamp.number) + remarks.resent
-  var warnings = reused.map(number => Warning.conflict(number))
+  var warnings = reused.map(number => Warning.reused_number(number))
   for revision in consequences.revisions {
     if revision.after is some(trade) and @charts.kinds.effect(trade.kind) is :unknown {
       warnings.push(:unknown_kind(revision.number, trade.kind))
@@ -264,7 +264,7 @@ spec fn State.has_right_closings(self) -> Bool {
 }
 
 // The trade that counts under this number, with whether it's in doubt.
-pub spec fn State.counted(self, number: Number) -> Trade? { @doubts.marked(@tape, number) }
+pub spec fn State.counted(self, number: Number) -> Trade? { @doubts.counted(@tape, number) }
 
 // Whether this is one of the stock's trades, as the tape's messages have left them.
 pub spec fn State.counts(self, symbol: Symbol, sale: Sale) -> Bool {
@@ -302,8 +302,7 @@ pub proof fn a_trade_in_doubt_marks_its_bars(
   require state.is_valid() and not state.charts.is_recounting() and is_nameable(trade.time)
   require state.tape.counted(number) == trade and puts_in_doubt(state.tape, number)
 
-  claim state.charts.saved(length, trade.symbol, length.start_of(trade.time)).bar.doubtful_trades
-    > 0
+  claim state.charts.saved(length, trade.symbol, length.start_of(trade.time)).bar.flagged_trades > 0
 
   start = length.start_of(trade.time)
   a_saved_bar_is_exact(state, length, trade.symbol, start)
@@ -320,7 +319,7 @@ pub proof fn a_trade_in_doubt_marks_its_bars(
 // Each period's mark has the number of gaps and conflicts that are over it.
 spec fn State.has_right_marks(self) -> Bool {
   every length: Length, start: Moment {
-    @marks.at(length, start).gaps
+    @marks.at(length, start).losses
       == count_gaps(@tape.all_gaps(), @reach(), length, start)
         + count_conflicts(@conflicts.all_times(), @reach(), length, start)
   }
@@ -352,16 +351,16 @@ proof fn the_order_of_conflicts_is_ignored(a: [Moment], b: [Moment], reach: Reac
 
 // Whether a message that's missing from both feeds, or was dropped for having another's number, may
 // be about a trade at this time.
-pub spec fn State.is_in_doubt(self, time: Moment) -> Bool {
+pub spec fn State.has_loss_at(self, time: Moment) -> Bool {
   (any gap in @tape.all_gaps() { gap.may_concern(time, @reach()) })
     or any sent in @conflicts.all_times() { may_concern(sent, time, @reach()) }
 }
 
-pub proof fn a_doubtful_period_is_marked(state: State, length: Length, time: Moment) {
+pub proof fn a_period_with_a_loss_is_marked(state: State, length: Length, time: Moment) {
   require state.is_valid() and state.reach().is_valid() and is_nameable(time)
-  require state.is_in_doubt(time)
+  require state.has_loss_at(time)
 
-  claim state.marks.at(length, length.start_of(time)).gaps > 0
+  claim state.marks.at(length, length.start_of(time)).losses > 0
 
   periods.a_time_is_in_its_period(length, time)
 }
@@ -369,7 +368,7 @@ pub proof fn a_doubtful_period_is_marked(state: State, length: Length, time: Mom
 // So a mark goes once the gaps around it are filled, unless a conflict reaches it.
 pub proof fn a_marked_period_has_a_cause(state: State, length: Length, start: Moment) {
   require state.is_valid() and length.has_period_at(start)
-  require state.marks.at(length, start).gaps > 0
+  require state.marks.at(length, start).losses > 0
 
   claim (any gap in state.tape.all_gaps() { overlaps(gap.span(state.reach()), length, start) })
     or any sent in state.conflicts.all_times() {
@@ -397,9 +396,9 @@ pub proof fn a_mark_reaches_longer_periods(
   start: Moment,
 ) {
   require state.is_valid() and shorter.has_period_at(start) and shorter.duration <= length.duration
-  require state.reach().is_valid() and state.marks.at(shorter, start).gaps > 0
+  require state.reach().is_valid() and state.marks.at(shorter, start).losses > 0
 
-  claim state.marks.at(length, length.start_of(start)).gaps > 0
+  claim state.marks.at(length, length.start_of(start)).losses > 0
 
   a_marked_period_has_a_cause(state, shorter, start)
   periods.a_period_lies_in_a_longer_one(length, shorter, start)

@@ -435,7 +435,7 @@ test "the bars of closing trades follow each correction, and a new table of kind
     }
   }
 
-  expect state.closings.charts.get(:day, "A", midnight).bar.doubtful_trades == 1
+  expect state.closings.charts.get(:day, "A", midnight).bar.flagged_trades == 1
   configure(edit state, Model { ..model, price_kinds: ["closing"] })
   while state.is_recounting() { state.recount_some(3) }
 

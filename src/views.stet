@@ -58,7 +58,7 @@ fn every_period(state: State, window: Window) -> List<View> {
     View {
       start: starts[index],
       bar: saved.bar,
-      is_incomplete: marks[index].gaps > 0 or saved.bar.doubtful_trades > 0,
+      is_incomplete: marks[index].losses > 0 or saved.bar.flagged_trades > 0,
       changed_in: max(saved.changed_in, marks[index].changed_in),
     }
   })
@@ -72,7 +72,7 @@ pub spec fn view_at(state: State, window: Window, start: Moment) -> View {
   View {
     start,
     bar: saved.bar,
-    is_incomplete: mark.gaps > 0 or saved.bar.doubtful_trades > 0,
+    is_incomplete: mark.losses > 0 or saved.bar.flagged_trades > 0,
     changed_in: max(saved.changed_in, mark.changed_in),
   }
 }

@@ -25,10 +25,9 @@ pub proof fn minutes_have_their_trades(charts: Charts, symbol: Symbol, minutes: 
     )
   }
 
-  claim charts.total_of_minutes(symbol, minutes).doubtful_trades >= 0
-  claim (charts.total_of_minutes(symbol, minutes).doubtful_trades > 0) == any minute in minutes {
-    charts.saved(:minute, symbol, minute).bar.doubtful_trades > 0
-  }
+  claim charts.total_of_minutes(symbol, minutes).flagged_trades >= 0
+  claim (charts.total_of_minutes(symbol, minutes).flagged_trades > 0)
+    == any minute in minutes { charts.saved(:minute, symbol, minute).bar.flagged_trades > 0 }
 
   if minutes.last() is some(last) {
     earlier = minutes[..minutes.size - 1]
