@@ -4,6 +4,10 @@ import ./trades { Mention, Number, Reach }
 // No timestamp can name a time before the year 0.
 const earliest_time = Moment.from_seconds(-62_167_219_200)
 
+// The feeds' first message may have been sent at any time, and this is the lowest that a Moment
+// holds.
+const distant_past = Moment.from_seconds(-576_460_752_304)
+
 // A message's number, and when it was sent.
 pub data Stamp { number: Number, sent: Moment }
 
@@ -12,21 +16,25 @@ pub data Gap {
   before: Stamp?,  // This is none if the gap begins with the feeds' first message.
   after: Stamp,
   split_from: Stamp? = none,  // If this is part of a larger gap, the message that showed that one.
-  kept: Span? = none,
+  kept: SentSpan? = none,
 }
 
-// A stretch of time that includes both of its ends.
-pub data Span { from: Moment, through: Moment }
+// When some messages may have been sent. It includes both of its ends.
+pub data SentSpan { from: Moment, through: Moment }
+
+// When the trades that they're about may be dated. This is what's marked, and includes its ends
+// too.
+pub data DatedSpan { from: Moment, through: Moment }
 
 // Returns the times of the trades that a message may be about, if it was sent at this time.
-pub fn Span.around(sent: Moment, reach: Reach) -> Span {
+pub fn DatedSpan.around(sent: Moment, reach: Reach) -> DatedSpan {
   claim every time: Moment {
     if reach.is_valid() {
       (result.from <= time <= result.through) == may_concern(sent, time, reach)
     }
   }
 
-  Span { from: max(sent - reach.back, earliest_time), through: sent + reach.ahead }
+  DatedSpan { from: max(sent - reach.back, earliest_time), through: sent + reach.ahead }
 }
 
 pub spec fn may_concern(sent: Moment, time: Moment, reach: Reach) -> Bool {
@@ -94,25 +102,21 @@ pub fn Gap.keeping(self, other: Gap) -> Gap {
   Gap { ..self, kept: @sent_span().joined(other.sent_span()) }
 }
 
-fn Span.joined(self, other: Span) -> Span {
-  Span { from: min(@from, other.from), through: max(@through, other.through) }
+fn SentSpan.joined(self, other: SentSpan) -> SentSpan {
+  SentSpan { from: min(@from, other.from), through: max(@through, other.through) }
 }
 
 // Returns when the missing messages may have been sent.
-fn Gap.sent_span(self) -> Span {
-  after = Span { from: @after.sent, through: @after.sent }
+fn Gap.sent_span(self) -> SentSpan {
+  before = @before?.sent else distant_past
 
   // The sender's clock may have been set back during the gap.
-  between = after.joined(Span {
-    from: @before?.sent else earliest_time,
-    through: @before?.sent else @after.sent,
-  })
-
+  between = SentSpan { from: min(before, @after.sent), through: max(before, @after.sent) }
   between.joined(@kept else return between)
 }
 
 // Returns the times of the trades that the missing messages may be about.
-pub fn Gap.span(self, reach: Reach) -> Span {
+pub fn Gap.dated_span(self, reach: Reach) -> DatedSpan {
   claim every time: Moment {
     if reach.is_valid() {
       (result.from <= time <= result.through) == @may_concern(time, reach)
@@ -120,9 +124,9 @@ pub fn Gap.span(self, reach: Reach) -> Span {
   }
 
   sent = @sent_span()
-  Span {
-    from: if @before is none { earliest_time } else { Span.around(sent.from, reach).from },
-    through: Span.around(sent.through, reach).through,
+  DatedSpan {
+    from: DatedSpan.around(sent.from, reach).from,
+    through: DatedSpan.around(sent.through, reach).through,
   }
 }
 
@@ -150,5 +154,5 @@ pub proof fn a_lost_message_is_covered(gap: Gap, lost: Mention, reach: Reach) {
   require (gap.before?.sent else lost.sent) <= lost.sent <= gap.after.sent
   require lost.is_within(reach) and lost.time >= earliest_time
 
-  claim gap.span(reach).from <= lost.time <= gap.span(reach).through
+  claim gap.dated_span(reach).from <= lost.time <= gap.dated_span(reach).through
 }

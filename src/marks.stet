@@ -3,7 +3,7 @@
 // periods and not one by one.
 import bytes { Bytes }
 import server/store
-import ./gaps { Span }
+import ./gaps { DatedSpan }
 import ./periods { Length, is_nameable }
 import ./visits { Version }
 
@@ -79,7 +79,7 @@ fn Marks.mark_at(self, length: Length, start: Moment) -> Mark {
 
 // Marks the spans of new losses, and unmarks those of gaps that have closed. A span can
 // be in both lists.
-pub fn Marks.update(edit self, opened: [Span], closed: [Span], version: Version) {
+pub fn Marks.update(edit self, opened: [DatedSpan], closed: [DatedSpan], version: Version) {
   claim @is_stamped(old self, version)
   claim every length: Length, start: Moment {
     @at(length, start).losses
@@ -103,7 +103,7 @@ pub fn Marks.update(edit self, opened: [Span], closed: [Span], version: Version)
 type Step = MapEntry<Moment, Int>
 
 // When a gap is filled a message at a time, most of its steps cancel out here.
-fn net_steps(opened: [Span], closed: [Span], length: Length) -> List<Step> {
+fn net_steps(opened: [DatedSpan], closed: [DatedSpan], length: Length) -> List<Step> {
   claim height(result) == 0
   claim every start: Moment {
     height_at(result, start)
@@ -131,7 +131,7 @@ fn net_steps(opened: [Span], closed: [Span], length: Length) -> List<Step> {
   steps.entry_list()
 }
 
-fn add_steps(edit steps: Map<Moment, Int>, span: Span, length: Length, change: Int) {
+fn add_steps(edit steps: Map<Moment, Int>, span: DatedSpan, length: Length, change: Int) {
   claim height(steps.entry_list()) == height((old steps).entry_list())
   claim every start: Moment {
     height_at(steps.entry_list(), start)
@@ -179,7 +179,7 @@ fn Marks.apply(edit self, length: Length, steps: [Step], version: Version) {
 }
 
 // Returns the start of the first period, and the end of the last.
-fn periods_under(span: Span, length: Length) -> (Moment, Moment) {
+fn periods_under(span: DatedSpan, length: Length) -> (Moment, Moment) {
   // Every time in the span is in one of the periods, and each of the periods overlaps the span.
   claim every time: Moment {
     if is_nameable(time) {
@@ -316,12 +316,12 @@ pub spec fn Marks.is_stamped(self, earlier: Marks, version: Version) -> Bool {
   }
 }
 
-pub spec fn is_over(span: Span, length: Length, start: Moment) -> Bool {
+pub spec fn is_over(span: DatedSpan, length: Length, start: Moment) -> Bool {
   (from, to) = periods_under(span, length)
   from <= start < to
 }
 
-pub spec fn count_over(spans: [Span], length: Length, start: Moment) -> Int {
+pub spec fn count_over(spans: [DatedSpan], length: Length, start: Moment) -> Int {
   spans.count(span => is_over(span, length, start))
 }
 

@@ -6,7 +6,7 @@ import ./charts { Charts }
 import ./closings { Closings }
 import ./conflicts { Conflicts }
 import ./doubts { Doubts, a_doubt_is_over_a_gap, has_same_doubts, puts_in_doubt }
-import ./gaps { Gap, Span, may_concern }
+import ./gaps { Gap, DatedSpan, may_concern }
 import ./kinds { Kinds }
 import ./marks { Marks, count_over, is_over }
 import ./messages { Message }
@@ -235,13 +235,13 @@ fn State.warnings(
 }
 
 // `dropped` has the times at which conflicting messages were sent.
-fn spans(gaps: [Gap], dropped: [Moment], reach: Reach) -> List<Span> {
+fn spans(gaps: [Gap], dropped: [Moment], reach: Reach) -> List<DatedSpan> {
   claim every length: Length, start: Moment {
     count_over(result, length, start)
       == count_gaps(gaps, reach, length, start) + count_conflicts(dropped, reach, length, start)
   }
 
-  gaps.map(gap => gap.span(reach)) + dropped.map(sent => Span.around(sent, reach))
+  gaps.map(gap => gap.dated_span(reach)) + dropped.map(sent => DatedSpan.around(sent, reach))
 }
 
 // ## What's proved
@@ -326,7 +326,7 @@ spec fn State.has_right_marks(self) -> Bool {
 }
 
 spec fn count_gaps(gaps: [Gap], reach: Reach, length: Length, start: Moment) -> Int {
-  gaps.count(gap => is_over(gap.span(reach), length, start))
+  gaps.count(gap => is_over(gap.dated_span(reach), length, start))
 }
 
 proof fn the_order_of_gaps_is_ignored(a: [Gap], b: [Gap], reach: Reach) {
@@ -338,7 +338,7 @@ proof fn the_order_of_gaps_is_ignored(a: [Gap], b: [Gap], reach: Reach) {
 }
 
 spec fn count_conflicts(dropped: [Moment], reach: Reach, length: Length, start: Moment) -> Int {
-  dropped.count(sent => is_over(Span.around(sent, reach), length, start))
+  dropped.count(sent => is_over(DatedSpan.around(sent, reach), length, start))
 }
 
 proof fn the_order_of_conflicts_is_ignored(a: [Moment], b: [Moment], reach: Reach) {
@@ -370,13 +370,15 @@ pub proof fn a_marked_period_has_a_cause(state: State, length: Length, start: Mo
   require state.is_valid() and length.has_period_at(start)
   require state.marks.at(length, start).losses > 0
 
-  claim (any gap in state.tape.all_gaps() { overlaps(gap.span(state.reach()), length, start) })
+  claim (any gap in state.tape.all_gaps() {
+    overlaps(gap.dated_span(state.reach()), length, start)
+  })
     or any sent in state.conflicts.all_times() {
-      overlaps(Span.around(sent, state.reach()), length, start)
+      overlaps(DatedSpan.around(sent, state.reach()), length, start)
     }
 
   periods.a_time_has_one_period(length, start)
-  prove every span: Span {
+  prove every span: DatedSpan {
     is_over(span, length, start) == overlaps(span, length, start)
   }
 
@@ -384,7 +386,7 @@ pub proof fn a_marked_period_has_a_cause(state: State, length: Length, start: Mo
     or count_conflicts(state.conflicts.all_times(), state.reach(), length, start) > 0
 }
 
-spec fn overlaps(span: Span, length: Length, start: Moment) -> Bool {
+spec fn overlaps(span: DatedSpan, length: Length, start: Moment) -> Bool {
   start <= span.through and span.from < start + length.duration
 }
 
@@ -403,7 +405,7 @@ pub proof fn a_mark_reaches_longer_periods(
   a_marked_period_has_a_cause(state, shorter, start)
   periods.a_period_lies_in_a_longer_one(length, shorter, start)
   longer = length.start_of(start)
-  prove every span: Span {
+  prove every span: DatedSpan {
     if overlaps(span, shorter, start) { is_over(span, length, longer) }
   }
 
