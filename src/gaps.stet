@@ -11,12 +11,13 @@ const distant_past = Moment.from_seconds(-576_460_752_304)
 // A message's number, and when it was sent.
 pub data Stamp { number: Number, sent: Moment }
 
-// The missing messages were sent between those on each side, or else within `kept`.
+// The missing messages were sent between those on each side, or else within `kept`. Only a replay
+// sets the last two fields, and src/tape/replays.stet has the rule for that.
 pub data Gap {
   before: Stamp?,  // This is none if the gap begins with the feeds' first message.
   after: Stamp,
   split_from: Stamp? = none,  // If this is part of a larger gap, the message that showed that one.
-  kept: SentSpan? = none,
+  kept: SentSpan? = none,  // The times that it has taken over from a gap that was split or filled.
 }
 
 // When some messages may have been sent. It includes both of its ends.
@@ -58,41 +59,6 @@ pub fn Gap.between(before: Stamp?, after: Stamp) -> Gap? {
 pub fn Gap.first(self) -> Int { (@before?.number else 0) + 1 }
 
 pub fn Gap.last(self) -> Int { @after.number - 1 }
-
-// The message that first showed the gap. It's the same for all the parts that a gap is split into.
-pub fn Gap.first_shown_by(self) -> Stamp { @split_from else @after }
-
-// The gap's messages were all sent before the one that showed it. So one that says it was sent
-// later was given a new time when it was replayed, and tells nothing of when the others were sent.
-pub fn Gap.is_redated(self, arrival: Stamp) -> Bool { arrival.sent > @first_shown_by().sent }
-
-// Returns what's left on each side when one of the gap's messages arrives.
-pub fn Gap.split(self, arrival: Stamp) -> (Gap?, Gap?) {
-  require @first() <= arrival.number <= @last()
-
-  claim every number: Number {
-    (is_missing(result.0, number) or is_missing(result.1, number))
-      == (is_missing(self, number) and number != arrival.number)
-  }
-
-  // A message that's later than the one which first showed the gap narrows neither part.
-  claim if arrival.sent > (@split_from else @after).sent {
-    (result.0 is not some(lower) or lower.covers(self))
-      and (result.1 is not some(upper) or upper.covers(self))
-  }
-
-  is_redated = @is_redated(arrival)
-  follows_redated = @before is some(before) and @is_redated(before)
-  (
-    @part_between(@before, arrival, keeps_span: is_redated or follows_redated),
-    @part_between(arrival, @after, keeps_span: is_redated),
-  )
-}
-
-fn Gap.part_between(self, before: Stamp?, after: Stamp, keeps_span: Bool) -> Gap? {
-  part = Gap { ..try Gap.between(before, after), split_from: @first_shown_by() }
-  if keeps_span { part.keeping(self) } else { part }
-}
 
 // Returns this gap, widened to mark all that the other does.
 pub fn Gap.keeping(self, other: Gap) -> Gap {

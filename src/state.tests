@@ -210,15 +210,15 @@ test "a replay never unmarks a message that's missing, whatever later sent it ha
   rng.shuffle(edit missing)
   while missing.pop() is some(message) {
     before = marked_minutes(state)
-    is_redated = rng.below(2) == 0
-    sent = if is_redated { last.sent + 1us + 5m * rng.below(4) } else { message.sent }
+    is_restamped = rng.below(2) == 0
+    sent = if is_restamped { last.sent + 1us + 5m * rng.below(4) } else { message.sent }
     _ = state.apply([Message { ..message, sent }])
 
     after = marked_minutes(state)
     expect missing.all(lost => after.has(lost.sent.round_down(1m)))
     if missing.is_empty() {
       expect after.is_empty()
-    } else if is_redated {
+    } else if is_restamped {
       expect after.has_all(before)
     }
   }

@@ -2,7 +2,7 @@
 //
 // This file records the messages. Each part keeps one thing that follows from them. They share one
 // type because a table is saved under its path in the state.
-part tape/chains, tape/old_chains, tape/missing, tape/mentions, proofs/chains
+part tape/chains, tape/old_chains, tape/missing, tape/replays, tape/mentions, proofs/chains
 
 import server/store
 import ./gaps { Gap, Stamp, is_missing }

@@ -125,7 +125,7 @@ test "a replay that keeps its sent narrows the gap" {
   })
 }
 
-test "a replay doesn't narrow the part between it and a late one, even under a new look-back" {
+test "a replay doesn't narrow the part between it and a restamped one, under any look-back" {
   with_wide_gap(() => {
     feed("A", [heartbeat(2, "15:00:00")])
     feed("A", [heartbeat(4, "14:45:00")])
@@ -136,7 +136,7 @@ test "a replay doesn't narrow the part between it and a late one, even under a n
   })
 }
 
-test "a late replay that fills one part of a gap passes that part's marks on to the next" {
+test "a restamped replay that fills one part of a gap passes that part's marks on to the next" {
   with_wide_gap(() => {
     feed("A", [heartbeat(3, "14:40:00")])
     feed("A", [heartbeat(2, "15:00:00")])
@@ -145,7 +145,7 @@ test "a late replay that fills one part of a gap passes that part's marks on to 
   })
 }
 
-test "a replay isn't late if it was sent just when the message that showed its gap was" {
+test "a replay isn't restamped if it was sent just when the message that showed its gap was" {
   with_wide_gap(() => {
     feed("A", [heartbeat(2, "14:50:00")])
     expect chart.bars("1m")[0] == "14:30 10 10 10 10 100 1 ok"
@@ -153,7 +153,7 @@ test "a replay isn't late if it was sent just when the message that showed its g
   })
 }
 
-test "a late replay of the feeds' first message leaves all earlier bars incomplete" {
+test "a restamped replay of the feeds' first message leaves all earlier bars incomplete" {
   with_server(() => {
     feed("A", [heartbeat(3, "14:50:00")])
     feed("A", [heartbeat(1, "15:00:00")])

@@ -91,7 +91,7 @@ test "whatever fails as an earlier build's auction is copied, it counts once" {
 // saved with `--look-back 1m` from these messages, and then the server gave the cursor below.
 //
 //     1 14:30 TRADE at 10, and 5 14:50 HEARTBEAT
-//     2 15:00 HEARTBEAT, which is a late replay
+//     2 15:00 HEARTBEAT, which is a restamped replay
 //     6 16:10 CORRECT 1 to 12, which is in doubt
 //     7 17:10 TRADE of an unknown kind
 //     8 18:10 HEARTBEAT, and 10 18:20 CANCEL 9

@@ -77,65 +77,9 @@ fn Tape.update_gaps(edit self, arrival: Stamp, edit consequences: Consequences) 
   if arrival.number > @highest_number() {
     @open_gap(Gap.between(@latest, arrival), edit consequences)
     @latest = arrival
-    return
+  } else {
+    @fill_gap(arrival, edit consequences)
   }
-
-  [gap] = @gaps.all().after(arrival.number).limit(1).values()
-    else panic("a missing number below the highest is in a gap")
-  @close_gap(gap, edit consequences)
-  (lower, upper) = gap.split(arrival)
-  @open_gap(lower, edit consequences)
-  @open_gap(upper, edit consequences)
-  prove every earlier: Tape {
-    if (old self).has_just_added(earlier, arrival) { @has_right_gaps() }
-  }
-
-  prove every earlier: Tape {
-    if (old self).has_just_added(earlier, arrival) {
-      every other: Gap {
-        @gap_balance(other, consequences) == (old self).gap_balance(other, old consequences)
-      }
-    }
-  }
-
-  if lower is none and upper is none and gap.is_redated(arrival) {
-    @pass_on_marks(gap, edit consequences)
-  }
-}
-
-// Has another part of the same gap keep this one's marks, if any is still missing.
-fn Tape.pass_on_marks(edit self, filled: Gap, edit consequences: Consequences) {
-  claim identical(self, Tape { ..old self, gaps: @gaps })
-  claim consequences.differs_only_in_gaps(old consequences)
-  claim if (old self).has_right_gaps() { @has_right_gaps() }
-  claim if (old self).has_right_gaps() {
-    every gap: Gap {
-      @gap_balance(gap, consequences) == (old self).gap_balance(gap, old consequences)
-    }
-  }
-
-  heir = @other_part_of(filled) else return
-  @close_gap(heir, edit consequences)
-  @open_gap(heir.keeping(filled), edit consequences)
-  prove every key: Number, number: Number {
-    if (old self).has_right_gaps() {
-      is_missing(@gaps.row(key), number) == is_missing((old @gaps).row(key), number)
-    }
-  }
-}
-
-// No other gap can lie between the parts of one.
-fn Tape.other_part_of(self, filled: Gap) -> Gap? {
-  claim if @has_right_gaps() and result is some(gap) { @lists_gap(gap) }
-
-  shown_by = filled.first_shown_by()
-  if @gaps.all().after(filled.after.number).limit(1).values() is [next]
-      and next.first_shown_by() == shown_by {
-    return next
-  }
-
-  previous = try @last_gap_below(filled.after.number)
-  if previous.first_shown_by() == shown_by { previous } else { none }
 }
 
 fn Tape.close_gap(edit self, gap: Gap, edit consequences: Consequences) {
