@@ -1,5 +1,5 @@
 // Corrected trades that are in doubt, while a number before their last correction is missing.
-import server/scenarios { becomes_true, power_loss, set_disk_fault, wait, write_file }
+import server/scenarios { becomes_true, checkpoint, power_loss, set_disk_fault, wait, write_file }
 import ./helpers/charts { Chart, chart, cursor_now, day_hours }
 import ./helpers/lines { cancel, correct, heartbeat, trade }
 import ./helpers/server {
@@ -124,8 +124,12 @@ test "a closing trade that's in doubt marks its day, though the gap is past the 
   })
 }
 
-test "one message ends any number of doubts, in steps that carry on after a power failure" {
-  set_time_limit(120s)
+// ## More doubts than one change can end
+
+const doubted_bar = "14:31 12 12 12 12 250000 2500"
+
+// One message has just ended 2,500 doubts, and a slow disk is saving the steps.
+fn with_doubts_ending(scenario: fn()) {
   count = 2_500
   with_server(look_back: "1m", () => {
     lines = List.filled_by(count, index => trade(index + 1, "14:30:10", 10))
@@ -133,18 +137,43 @@ test "one message ends any number of doubts, in steps that carry on after a powe
       + List.filled_by(count, index => correct(count + index + 3, "14:31:05", index + 1, 12))
     for datagram in lines.chunks(500) { feed("A", datagram) }
 
-    bar = "14:31 12 12 12 12 250000 2500"
     set_disk_fault(:slow(500ms))
     feed("B", [heartbeat(count + 1, "14:30:20")], pause: 700ms)
-    expect chart.bars("1m") == ["{bar} incomplete"]
-    cursor = cursor_now()
+    expect chart.bars("1m") == ["{doubted_bar} incomplete"]
+    scenario()
+  })
+}
 
+test "one message ends any number of doubts, in steps that carry on after a power failure" {
+  set_time_limit(120s)
+  with_doubts_ending(() => {
+    cursor = cursor_now()
     if each(false, true) {
       power_loss()
       restart()
     }
 
     wait(5s)
-    expect chart.changes("1m", cursor) == ["{bar} ok"]
+    expect chart.changes("1m", cursor) == ["{doubted_bar} ok"]
+  })
+}
+
+test "doubts go on ending after a shutdown or a full disk, and aren't called a recount" {
+  set_time_limit(120s)
+  with_doubts_ending(() => {
+    expect ask("STATUS").has("recounting false")
+    since = checkpoint()
+    if each(false, true) {
+      restart()
+      expect since.exit_codes() == [0] and not since.was_logged("can't")
+    } else {
+      set_disk_fault(:full)
+      wait(3s)
+      expect since.was_logged("can't save") and chart.bars("1m") == ["{doubted_bar} incomplete"]
+      set_disk_fault(:ok)
+    }
+
+    wait(10s)
+    expect chart.bars("1m") == ["{doubted_bar} ok"]
   })
 }
