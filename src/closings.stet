@@ -8,7 +8,7 @@ import ./kinds { Kinds }
 import ./trades { Number, Revision, Trade, follow_on, revised }
 import ./visits { Version }
 
-// Earlier builds didn't keep these bars. This is how far the saved trades have been copied to them.
+// These bars are new in format 4. This is how far the saved trades have been copied to them.
 type Copied = nothing | through(TradeKey) | everything
 
 pub type Closings { pub readonly charts: Charts = Charts(), copied: Copied = :nothing }
@@ -68,7 +68,7 @@ pub fn Closings.recount_some(edit self, max_rows: Size, version: Version) {
   @charts.recount_some(max_rows, version)
 }
 
-// ## Data from earlier builds
+// ## Data from before format 4
 
 pub fn Closings.is_complete(self) -> Bool { @copied is :everything }
 

@@ -6,10 +6,10 @@ import ./tape { Tape, a_last_correction_has_arrived }
 import ./trades { Number, Revision, Trade, follow_on, names, revised }
 
 // One message may end more doubts than one change is allowed to save.
-const max_reviews = 1_000
+pub const trades_per_step = 1_000
 
 // Each trade in doubt awaits one of its missing numbers, and is looked at again when that arrives.
-// Earlier builds didn't keep these.
+// These are new in format 5, so a trade that was last corrected before then is never in doubt.
 pub type Doubts {
   awaited: store.Table<Number, Number, store.OnDisk> = store.Table(),
 
@@ -32,6 +32,9 @@ pub fn Doubts.new() -> Doubts {
 
 // Takes the tape's revisions, and the missing numbers that it has just filled. Returns the
 // revisions for the bars, in which each trade says whether it's in doubt.
+//
+// This takes the first step of settling, so that a gap and its doubts usually end in one change. If
+// that's already under way, it's left to `settle_some`, so that saving doesn't wait for it twice.
 pub fn Doubts.follow(
   edit self,
   tape: Tape,
@@ -55,6 +58,7 @@ pub fn Doubts.follow(
     }
   }
 
+  was_settling = @is_settling()
   var for_bars =
     revisions.map(revision => revision_with_doubt(revision, @awaited.has(revision.number)))
   proof adding_doubts_keeps_the_chain(self, revisions, for_bars)
@@ -83,15 +87,28 @@ pub fn Doubts.follow(
     @review(tape, revision.number, edit for_bars)
   }
 
-  @review_some_due(tape, edit for_bars)
+  if not was_settling { @review_some_due(tape, trades_per_step, edit for_bars) }
   for_bars
 }
 
-// Whether some trades still await a number that has arrived. `follow` gets through more each time.
+// Whether some trades still await a number that has arrived.
 pub fn Doubts.is_settling(self) -> Bool {
   claim if @has_some_due() { result }
 
   @due.size() > 0
+}
+
+// Looks again at some of those trades, and returns the revisions for the bars.
+pub fn Doubts.settle_some(edit self, tape: Tape, max_trades: Size) -> List<Revision> {
+  claim every number: Number {
+    @ends_right(tape, (old self).counted(tape, number), number, result)
+  }
+
+  claim if is_sound(tape) and (old self).are_right(tape) { @are_right(tape) }
+
+  var revisions = List<Revision>()
+  @review_some_due(tape, max_trades, edit revisions)
+  revisions
 }
 
 fn Doubts.waiting_for(self, missing: Number, limit: Size) -> List<Number> {
@@ -103,12 +120,12 @@ fn Doubts.waiting_for(self, missing: Number, limit: Size) -> List<Number> {
   @waiting.all().under(missing).limit(limit).keys().map(key => key.1)
 }
 
-fn Doubts.review_some_due(edit self, tape: Tape, edit revisions: List<Revision>) {
+fn Doubts.review_some_due(edit self, tape: Tape, max_trades: Size, edit revisions: List<Revision>) {
   claim @keeps_chains(old self, tape, old revisions, revisions)
   claim if is_sound(tape) and (old self).are_right(tape) { @are_right(tape) }
 
-  var room = max_reviews
-  for arrival in @due.all().limit(max_reviews).keys() {
+  var room = max_trades
+  for arrival in @due.all().limit(max_trades).keys() {
     invariant @keeps_chains(old self, tape, old revisions, revisions)
     invariant if is_sound(tape) and (old self).are_right(tape) { @are_right(tape) }
 

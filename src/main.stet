@@ -12,6 +12,7 @@ import server/rules
 import server/saved_state
 import server/saved_state_disk
 import ./calendar { Allowance, Calendar }
+import ./catching_up
 import ./collector
 import ./inbox { Arrivals, Inbox }
 import ./kinds
@@ -35,27 +36,13 @@ data Options is cli.Cli {
   data: cli.File?,                  // the folder for the trades and bars (data by default)
 }
 
-// Few trades are closing trades, so a change that reads this many edits few rows.
-const trades_per_copy = 10_000
-
-// An earlier build saved no bars of closing trades, and with an allowance the first reply needs
-// them.
-fn copy_old_closings() {
-  while not database.state().closings.is_complete() {
-    database.change(rules.no_caller(), (state, tx) => {
-      tx.allow_when_full()  // so that charts can still read
-      state.copy_some_closings(trades_per_copy)
-    })
-  }
-}
-
 // The listener has already logged why.
 type CannotListen {}
 
 // Runs until a shutdown, and then stops the receiver.
 fn serve_charts(address: net.Address, exchange: Calendar) {
   if not receiver.wait_until_open() { return }
-  if exchange.allowance > 0s { copy_old_closings() }
+  catching_up.before_listening(exchange.allowance)
   has_listened = listener.serve(
     address.host,
     address.port,
@@ -63,7 +50,9 @@ fn serve_charts(address: net.Address, exchange: Calendar) {
     port => Console.line("listening on {address.line_with_port(port)}"),
     connection => talk.handle_connection(edit connection, exchange),
     talk.send_goodbye,
-    background: () => collector.run(exchange),
+    background: () => {
+      _ = tasks.all(() => collector.run(exchange), catching_up.run)
+    },
   )
   if not has_listened { fail CannotListen {} }
   receiver.stop()

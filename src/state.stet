@@ -1,4 +1,7 @@
 // Everything that's saved, and the one path by which the feeds' messages change it.
+//
+// Comments name each layout that it has had as a *format*, by its number in saved/. README.md lists
+// them under Upgrades.
 import server/saved_state
 import server/store
 import ./bars { Sale, describes }
@@ -13,7 +16,7 @@ import ./messages { Message }
 import ./monitor { Warning }
 import ./periods { Length, is_nameable }
 import ./tape { Consequences, Remarks, Tape }
-import ./trades { Number, Reach, Symbol, Trade }
+import ./trades { Number, Reach, Revision, Symbol, Trade }
 import ./visits { Cursor, History, Version }
 
 pub type State {
@@ -25,7 +28,7 @@ pub type State {
   pub readonly marks: Marks = Marks(),
   pub readonly history: History = History(),
   look_back: Duration = 0s,
-  look_ahead: Duration = 0s,  // Data that was saved without this was marked with none.
+  look_ahead: Duration = 0s,  // Format 1 lacks this, and was marked with none.
   pub readonly calendar_digest: Text? = none,
   pub readonly calendar_changed_in: Version = 0,
 }
@@ -48,6 +51,8 @@ pub fn State.new() -> State {
 
   State {}
 }
+
+// ## Starting
 
 pub fn State.begin_run(edit self, run: Str) {
   claim if (old self).is_valid() { @is_valid() }
@@ -93,45 +98,6 @@ pub fn State.accepts_with_hours(self, cursor: Cursor) -> Bool {
   @history.includes(cursor) and cursor.version >= @calendar_changed_in
 }
 
-pub fn State.is_recounting(self) -> Bool {
-  @tape.is_merging() or @charts.is_recounting() or @closings.charts.is_recounting()
-}
-
-// Repairs the bars in which an earlier build took a correction's number for another trade.
-pub fn State.merge_some(edit self, max_rows: Size) {
-  claim if (old self).is_valid() { @is_valid() }
-  claim @follows(old self)
-
-  merged = @tape.merge_some(max_rows)
-  revisions = @doubts.follow(@tape, merged, [])
-  version = @history.next_version()
-  @charts.revise(revisions, version)
-  @closings.revise(revisions, version)
-}
-
-pub fn State.recount_some(edit self, max_rows: Size) {
-  claim if (old self).is_valid() { @is_valid() }
-  claim @follows(old self)
-
-  version = @history.next_version()
-  @charts.recount_some(max_rows, version)
-  @closings.recount_some(max_rows, version)
-}
-
-// Makes bars of the closing trades that an earlier build saved.
-pub fn State.copy_some_closings(edit self, max_rows: Size) {
-  // No chart that doesn't ask for HOURS can tell.
-  claim identical(@charts, old @charts) and identical(@marks, old @marks)
-  claim every cursor: Cursor {
-    if (old @history).includes(cursor) { @history.includes(cursor) }
-  }
-
-  claim if (old self).is_valid() { @is_valid() }
-  claim @follows(old self)
-
-  @closings.copy_some(@charts, max_rows, @history.next_version())
-}
-
 pub fn State.reach(self) -> Reach { Reach { back: @look_back, ahead: @look_ahead } }
 
 // The open gaps and the conflicts are marked again, to suit the new settings.
@@ -157,6 +123,8 @@ pub fn State.set_reach(edit self, reach: Reach) {
     the_order_of_conflicts_is_ignored(dropped, @conflicts.all_times(), (old self).reach())
   }
 }
+
+// ## Saving messages
 
 // A message that's already here changes nothing, so it's safe to apply a batch again.
 pub fn State.apply(edit self, batch: [Message], calendar_end: Moment? = none) -> List<Warning> {
@@ -187,10 +155,7 @@ pub fn State.apply(edit self, batch: [Message], calendar_end: Moment? = none) ->
     a_doubt_is_over_a_gap(old @tape)
   }
 
-  revisions = @doubts.follow(@tape, consequences.revisions, consequences.filled)
-  version = @history.next_version()
-  @charts.revise(revisions, version)
-  @closings.revise(revisions, version)
+  version = @revise_bars(@doubts.follow(@tape, consequences.revisions, consequences.filled))
   @marks.update(
     spans(consequences.opened, dropped, @reach()),
     spans(consequences.closed, [], @reach()),
@@ -207,6 +172,14 @@ pub fn State.apply(edit self, batch: [Message], calendar_end: Moment? = none) ->
   }
 
   @warnings(consequences, remarks, calendar_end)
+}
+
+// Returns the new version, which the bars that have changed now have.
+fn State.revise_bars(edit self, revisions: [Revision]) -> Version {
+  version = @history.next_version()
+  @charts.revise(revisions, version)
+  @closings.revise(revisions, version)
+  version
 }
 
 fn State.warnings(
@@ -242,6 +215,56 @@ fn spans(gaps: [Gap], dropped: [Moment], reach: Reach) -> List<DatedSpan> {
   }
 
   gaps.map(gap => gap.dated_span(reach)) + dropped.map(sent => DatedSpan.around(sent, reach))
+}
+
+// ## Catching up
+// src/catching_up.stet takes these steps.
+
+// This is what STATUS reports. It leaves out the doubts, since their bars still say incomplete.
+pub fn State.is_recounting(self) -> Bool { @tape.is_merging() or @has_bars_to_recount() }
+
+// Whether some bars still follow an old table of kinds.
+pub fn State.has_bars_to_recount(self) -> Bool {
+  @charts.is_recounting() or @closings.charts.is_recounting()
+}
+
+// Repairs the bars in which format 1 took a correction's number for another trade.
+pub fn State.merge_some(edit self, max_rows: Size) {
+  claim if (old self).is_valid() { @is_valid() }
+  claim @follows(old self)
+
+  merged = @tape.merge_some(max_rows)
+  _ = @revise_bars(@doubts.follow(@tape, merged, []))
+}
+
+pub fn State.recount_some(edit self, max_rows: Size) {
+  claim if (old self).is_valid() { @is_valid() }
+  claim @follows(old self)
+
+  version = @history.next_version()
+  @charts.recount_some(max_rows, version)
+  @closings.recount_some(max_rows, version)
+}
+
+pub fn State.settle_some_doubts(edit self, max_trades: Size) {
+  claim if (old self).is_valid() { @is_valid() }
+  claim @follows(old self)
+
+  _ = @revise_bars(@doubts.settle_some(@tape, max_trades))
+}
+
+// Makes bars of the closing trades that were saved before format 4.
+pub fn State.copy_some_closings(edit self, max_rows: Size) {
+  // No chart that doesn't ask for HOURS can tell.
+  claim identical(@charts, old @charts) and identical(@marks, old @marks)
+  claim every cursor: Cursor {
+    if (old @history).includes(cursor) { @history.includes(cursor) }
+  }
+
+  claim if (old self).is_valid() { @is_valid() }
+  claim @follows(old self)
+
+  @closings.copy_some(@charts, max_rows, @history.next_version())
 }
 
 // ## What's proved

@@ -28,10 +28,10 @@ pub type Tape {
   shortcuts: store.Table<Number, Number, store.OnDisk> = store.Table(),
 
   // The number of each cancellation and correction, under what its original was when it arrived.
-  // Earlier builds didn't keep these.
+  // These are new in format 5, so older messages have no rows.
   amendments: store.Table<(Number, Number), (), store.OnDisk> = store.Table(),
 
-  // Earlier builds didn't follow links. From this number on, `standings` may still have rows for
+  // Format 1 didn't follow links. From this number on, `standings` may still have rows for
   // them.
   unmerged_from: Number? = 1,
 }

@@ -1,4 +1,4 @@
-// Records the batch as builds did before they followed links, so each amendment stays under the
+// Records the batch as format 1 did, without following links, so each amendment stays under the
 // number that it names.
 pub fn record_without_links(edit tape: Tape, batch: [Message]) -> Consequences {
   var consequences = Consequences {}
