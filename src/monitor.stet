@@ -1,6 +1,6 @@
 // Tells the operator how the feeds are doing, by counts since the server started and by the log.
 import ./messages { Datagram }
-import ./periods { time_text }
+import ./timestamps { time_text }
 import ./trades { Kind, Number }
 
 // A broken feed could otherwise fill the log.

@@ -1,6 +1,5 @@
 // The lengths that bars come in, and the periods that they divide time into. A period is known by
 // its start, and doesn't include its end.
-import time
 
 // Each length is a whole number of the one before it, and its bars are built from that one's.
 pub table Length  | label: Str | duration: Duration {
@@ -38,9 +37,6 @@ pub fn Length.minute_count(self) -> Int { @duration / 1m }
 
 // Returns the start of the period that contains `time`.
 pub fn Length.start_of(self, time: Moment) -> Moment { time.round_down(@duration) }
-
-// Returns a time as replies and the log give it.
-pub fn time_text(moment: Moment) -> Text { time.format(moment).replace(".000Z", "Z") }
 
 // This covers every time that a timestamp can name, which is the years 0 to 9999. It's a whole
 // number of days, so no period is partly inside it.

@@ -3,9 +3,9 @@ import ./calendar { Calendar, Row }
 import ./gaps { Gap }
 import ./hours_views
 import ./monitor { Feed, FeedCounts }
-import ./periods { time_text }
 import ./requests { Refusal, Request }
 import ./state { State }
+import ./timestamps { time_text }
 import ./trades { Price }
 import ./views { View }
 
@@ -20,11 +20,11 @@ pub fn answer(
   match request {
     :bars(window) => bar_listing(state, views.bars(state, window))
     :changes(window, since) => {
-      bar_listing(state, views.changes(state, window, since) else return "ERR stale\n")
+      bar_listing(state, views.changes(state, window, since) else fail :stale)
     }
     :hours_bars(window) => bar_listing(state, hours_views.bars(state, calendar, window))
     :hours_changes(window, since) => {
-      changed = hours_views.changes(state, calendar, window, since) else return "ERR stale\n"
+      changed = hours_views.changes(state, calendar, window, since) else fail :stale
       bar_listing(state, changed)
     }
     :calendar(range) => listing(range.rows(calendar).map(row_line))

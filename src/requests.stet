@@ -30,7 +30,17 @@ pub type Request =
   | status
 
 // A case's name is the word after ERR in the reply.
-pub type Refusal = command | symbol | length | time | range | cursor | calendar
+pub type Refusal =
+  | command
+  | symbol
+  | length
+  | time
+  | range
+  | cursor
+  | stale
+  | calendar
+  | down
+  | full
 
 pub fn parse(line: [u8]) -> Request fails Refusal {
   claim if succeeds and result is :bars(window) | :changes(window, _) { window.is_aligned() }

@@ -60,7 +60,7 @@ fn respond(edit connection: listener.Connection, calendar: Calendar, request: Re
     },
   ) catch e {
     Log.line("can't read the store: {e}")
-    "ERR down\n"
+    replies.refuse(:down)
   }
 
   connection.send(reply)
@@ -68,8 +68,8 @@ fn respond(edit connection: listener.Connection, calendar: Calendar, request: Re
 
 pub fn send_goodbye(socket: net.Conn, reason: listener.EndReason) {
   match reason {
-    :full => _ = Net.write(socket, "ERR full\n")
-    :too_long => _ = Net.write(socket, "ERR command\n")
+    :full => _ = Net.write(socket, replies.refuse(:full))
+    :too_long => _ = Net.write(socket, replies.refuse(:command))
     :draining | :idle | :stopped(_) | :closed | :aborted => {}
   }
 }
