@@ -133,12 +133,7 @@ spec fn is_in_order(a: Tick, b: Tick) -> Bool {
 
 pub proof fn an_empty_bar_has_no_trades() { claim describes(Bar {}, []) }
 
-pub proof fn merging_describes_both(a: Bar, a_sales: [Sale], b: Bar, b_sales: [Sale]) {
-  require describes(a, a_sales) and describes(b, b_sales)
-
-  claim describes(a.merge(b), a_sales + b_sales)
-}
-
+// With the claim on `Bar.merge`, this says that two bars merge into the bar of all their trades.
 pub proof fn adding_describes_both(a: Total, a_sales: [Sale], b: Total, b_sales: [Sale]) {
   require a.describes(a_sales) and b.describes(b_sales)
 

@@ -61,6 +61,8 @@ pub proof fn a_time_has_one_period(length: Length, time: Moment) {
   }
 }
 
+// No other proof calls this. It checks the tables above, for when a length is added: repairs go up
+// by `longer_than` and rebuilds down by `shorter_than`, and no two lengths may share saved rows.
 pub proof fn lengths_form_a_chain() {
   claim every a: Length, b: Length { (shorter_than(a) == b) == (longer_than(b) == a) }
   claim every a: Length, b: Length { (a.key() == b.key()) == (a == b) }
@@ -73,12 +75,6 @@ pub proof fn a_time_is_in_its_period(length: Length, time: Moment) {
 }
 
 // A shorter period is never split between two longer ones.
-pub proof fn periods_nest(length: Length, shorter: Length, time: Moment) {
-  require is_nameable(time) and shorter.duration <= length.duration
-
-  claim length.start_of(shorter.start_of(time)) == length.start_of(time)
-}
-
 pub proof fn a_period_lies_in_a_longer_one(length: Length, shorter: Length, start: Moment) {
   require shorter.has_period_at(start) and shorter.duration <= length.duration
 
