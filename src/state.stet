@@ -176,6 +176,22 @@ pub fn State.apply(edit self, batch: [Message], calendar_end: Moment? = none) ->
 
 // Returns the new version, which the bars that have changed now have.
 fn State.revise_bars(edit self, revisions: [Revision]) -> Version {
+  claim identical(self, State {
+    ..old self,
+    charts: @charts,
+    closings: @closings,
+    history: @history,
+  })
+
+  claim result == @history.now.version and result > old @history.now.version and @follows(old self)
+  claim identical(@charts.kinds, old @charts.kinds)
+    and @charts.is_recounting() == (old @charts).is_recounting()
+
+  // If the revisions bring the trades from an earlier state's to this one's, the bars follow.
+  claim every earlier: State {
+    if earlier.has_right_bars() and (old self).awaits(revisions, earlier) { @has_right_bars() }
+  }
+
   version = @history.next_version()
   @charts.revise(revisions, version)
   @closings.revise(revisions, version)
@@ -273,11 +289,24 @@ pub fn State.copy_some_closings(edit self, max_rows: Size) {
 pub spec fn State.is_valid(self) -> Bool {
   @tape.has_right_trades()
     and @tape.has_right_gaps()
-    and @charts.has_right_bars()
     and @has_right_marks()
-    and (every number: Number { @charts.holds(number, @counted(number)) })
     and @doubts.are_right(@tape)
+    and @has_right_bars()
+}
+
+spec fn State.has_right_bars(self) -> Bool {
+  @charts.has_right_bars()
+    and (every number: Number { @charts.holds(number, @counted(number)) })
     and @has_right_closings()
+}
+
+// The bars are still the earlier state's, and these revisions are what has become of its trades.
+spec fn State.awaits(self, revisions: [Revision], earlier: State) -> Bool {
+  identical(@charts, earlier.charts)
+    and identical(@closings, earlier.closings)
+    and every number: Number {
+      @doubts.ends_right(@tape, earlier.counted(number), number, revisions)
+    }
 }
 
 spec fn State.has_right_closings(self) -> Bool {

@@ -36,6 +36,11 @@ fn Tape.fill_gap(edit self, replay: Stamp, edit consequences: Consequences) {
   @open_gap(upper, edit consequences)
   prove every earlier: Tape {
     if (old self).has_just_added(earlier, replay) { @has_right_gaps() }
+  } by {
+    if (old self).has_just_added(earlier, replay) {
+      prove earlier.lists_gap(gap) and is_missing(gap, replay.number)
+      a_split_keeps_the_gaps_right(earlier, self, gap, replay, lower, upper)
+    }
   }
 
   prove every earlier: Tape {
@@ -66,6 +71,8 @@ fn split(gap: Gap, replay: Stamp) -> (Gap?, Gap?) {
     (is_missing(result.0, number) or is_missing(result.1, number))
       == (is_missing(gap, number) and number != replay.number)
   }
+
+  claim is_between(result.0, gap.before, replay) and is_between(result.1, replay, gap.after)
 
   // A message that's later than the one which first showed the gap narrows neither part.
   claim if replay.sent > (gap.split_from else gap.after).sent {
@@ -121,4 +128,36 @@ fn Tape.heir_of(self, filled: Gap) -> Gap? {
 
   previous = try @last_gap_below(filled.after.number)
   if first_shown_by(previous) == shown_by { previous } else { none }
+}
+
+// ## What's proved
+
+// The part has these neighbors, or is none if no number is between them.
+spec fn is_between(part: Gap?, before: Stamp?, after: Stamp) -> Bool {
+  spec has_room = (before?.number else 0) + 1 < after.number
+  if part is some(gap) {
+    has_room and gap.before == before and gap.after == after
+  } else {
+    not has_room
+  }
+}
+
+proof fn a_split_keeps_the_gaps_right(
+  before: Tape,
+  after: Tape,
+  gap: Gap,
+  replay: Stamp,
+  lower: Gap?,
+  upper: Gap?,
+) {
+  require before.has_right_gaps() and before.lists_gap(gap) and is_missing(gap, replay.number)
+  require after.latest == before.latest and after.has_stamp(replay)
+  require after.entries.differs_only_at(before.entries, replay.number)
+  require is_between(lower, gap.before, replay) and is_between(upper, replay, gap.after)
+  require after.gaps.row(replay.number) == lower and after.gaps.row(gap.after.number) == upper
+  require every key: Number {
+    key == replay.number or key == gap.after.number or after.gaps.row(key) == before.gaps.row(key)
+  }
+
+  claim after.has_right_gaps()
 }
