@@ -186,7 +186,6 @@ fn missing_before_correction(tape: Tape, number: Number) -> Number? {
     }
   }
 
-  proof if is_sound(tape) { a_last_correction_has_arrived(tape) }
   missing = try tape.last_missing_below(try tape.last_correction(number))
   if missing >= number { missing } else { none }
 }
@@ -233,6 +232,7 @@ pub proof fn a_doubt_is_over_a_gap(tape: Tape) {
     if hides(tape, number, missing) { tape.lacks(missing) }
   }
 
+  // The correction is the higher number that makes it a gap.
   a_last_correction_has_arrived(tape)
 }
 

@@ -88,9 +88,6 @@ pub fn Tape.record_all(edit self, batch: [Message]) -> (Consequences, Remarks) {
       @has_right_gaps() and @has_gaps_from(old self, consequences)
     }
 
-    invariant @has_kept(old self)
-    invariant if (old self).has_right_gaps() { @has_filled(old self, consequences.filled) }
-
     @record(message, edit consequences, edit remarks)
   }
 

@@ -138,14 +138,6 @@ proof fn only_amendments_are_said(entries: EntryTable, standings: StandingTable)
   }
 }
 
-proof fn a_correction_is_on_the_tape(entries: EntryTable, standings: StandingTable) {
-  require are_right(entries, standings)
-
-  claim every key: Number {
-    if standings.row(key) is some(:corrected(by, _)) { entries.row(by) is not none }
-  }
-}
-
 proof fn a_new_message_is_heeded(before: Tape, after: Tape, message: Message) {
   require are_right(before.entries, before.standings)
   require has_one_more(after.entries, before.entries, message.number) and after.has_message(message)

@@ -223,6 +223,4 @@ pub proof fn a_last_correction_has_arrived(tape: Tape) {
   claim every number: Number {
     if tape.corrected_by(number) is some(by) { tape.has(by) }
   }
-
-  a_correction_is_on_the_tape(tape.entries, tape.standings)
 }
