@@ -30,39 +30,29 @@ None.
 - Trades at the same instant go in the order of their originals' numbers.
 - A trade in a leap second, at 23:59:60 UTC on June 30 or December 31, counts in the next day. On any
   other day that time can't be read, so the line is bad.
-- A trade whose kind isn't in the table adds only volume, and its bars are incomplete until the table
-  has that kind.
 - A message that skips a number is held for 250 ms, for the other feed to fill the hole. After that
   it's a gap, even if the other feed is only slow.
 - If the first message to arrive isn't number 1, every bar up to `--look-ahead` after it is incomplete.
 - If a message with a later `sent` fills the last hole in one part of a gap, the next part keeps its marks,
-  and marks the time between them too. A replay with its first `sent` can still narrow that part. The parts
-  of a gap that an earlier build had already split count as separate gaps.
+  and marks the time between them too. A replay with its first `sent` can still narrow that part.
 - A lost trade's number is still a gap after its cancellation or correction has arrived.
 - A correction counts as a trade even if its original never arrives.
 - A correction that names a higher number corrects the trade that this number leads to. Its own number
   isn't followed back, so a cancellation that names it has no effect on that trade.
-- A message that reaches further than `--look-back` or `--look-ahead` is applied like any other, and
-  logged, whether it arrives before or after its trade. If it's lost, its bar is wrong and may not be
-  marked.
 - If one message ends the doubt of over 1,000 trades, their marks come off in steps, at thousands a second.
-- A cancellation or a correction is compared with the nearest earlier message that's known to be about its
-  trade. So while a correction between them is missing, it may be logged though it's within reach. One that
-  arrives early may go unlogged if an earlier build saved it, or if it's only out of reach of a backdated
-  correction and the trade's messages name it sometimes by its own number and sometimes by a correction's.
-- Any difference between two messages with one number is logged, even one in `sent` alone.
+- A message that's outside `--look-back` or `--look-ahead` is logged whether it arrives before or after its
+  trade. A cancellation or a correction is compared with the nearest earlier message that's known to be
+  about its trade. So while a correction between them is missing, it may be logged though it's within reach.
+  One that arrives early may go unlogged if it was saved before format 5, or if it's only out of reach of a
+  backdated correction and the trade's messages name it sometimes by its own number and sometimes by a
+  correction's.
 - GAPS doesn't list conflicts. One that's lost before it's saved leaves no mark.
 - A real message that's dropped as a stray shows as a gap once a higher number is accepted. A bad line
   doesn't count as a feed's previous message, and nor does a message from before a restart. So a feed
   that mixes a replay with new messages isn't believed until two new ones come together.
 - A bad line is dropped, and the rest of its datagram is kept. A datagram with a zero byte is dropped
   whole.
-- Each sort of warning about the feeds is logged at most once a minute. Every failed read or save is
-  logged, and a save is tried again each second.
 - New messages are saved before repeats and those that fill a gap, so a replay doesn't delay them.
-- Messages that weren't saved before a crash, or that arrive while the server is down or 200,000
-  behind on their feed, are lost, and show as a gap unless the other feed has them. A shutdown first
-  saves those that it has read, and exits with 1 if it can't.
 - CHANGES may list a bar that looks the same, as when it changed and then changed back. With HOURS, it
   may also list one whose minutes have changed though their total hasn't.
 - The calendar has just its three columns, in that order. Its blank lines are ignored.
@@ -71,11 +61,8 @@ None.
   lunch break or in one of its nights still covers it.
 - Going back to an earlier calendar or `--closing-auction` doesn't make its cursors good again.
 - With HOURS, `ERR stale` comes before `ERR calendar`, and before `ERR range` for too many periods.
-- A bad `--closing-auction` stops the server even if there's no calendar.
 - The kind has to be exactly `closing`, in lower case. If the table of kinds lacks it, such a trade in
   the allowance adds only volume and makes its HOURS bars incomplete. No other unknown kind there does.
-- Until STATUS says `recounting false`, some bars still follow the old table of kinds, or an earlier
-  build's reading of a chain of corrections, and aren't marked for that.
 - Charts' requests begin in the order that they came, so that saving keeps up. A reply that takes more than
   a few milliseconds then waits behind any other slow ones.
 - A chart that's silent for five minutes is disconnected.
