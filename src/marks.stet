@@ -77,8 +77,8 @@ fn Marks.mark_at(self, length: Length, start: Moment) -> Mark {
   runs.next()?.value() else Mark {}
 }
 
-// Marks the spans of new losses, and unmarks those of gaps that have closed. A span can
-// be in both lists.
+// Marks the spans of new losses, and unmarks those of gaps that have closed. A span can be in
+// both lists.
 pub fn Marks.update(edit self, opened: [DatedSpan], closed: [DatedSpan], version: Version) {
   claim @is_stamped(old self, version)
   claim every length: Length, start: Moment {

@@ -1,4 +1,4 @@
-// What a *replay* does to the gaps. That's a message whose number was saved as missing.
+// What a replay does to the gaps, when it brings a number that was saved as missing.
 //
 // A gap's messages were all sent before the one that first showed it. So a replay that says it was
 // sent later has been *restamped*, and tells nothing of when the others were sent. The rule is:
